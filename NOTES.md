@@ -1,0 +1,15 @@
+# Notes
+
+## Open questions
+- **Does a drive that's being rebuilt count as missing?** SPEC.md doesn't say. It counts as missing for the stripes that the rebuild hasn't reached, so a power cut can cost blocks there, and only in marked regions.
+- **What is a "sound" stripe?** Taken as one with no unknowable block. The array keeps parity matching in the others too, so a later drive failure costs nothing more.
+- **Can a power cut tear a block?** Taken as no: a drive writes each 4,096-byte block whole or not at all. It may keep any of its unflushed blocks and lose the others.
+
+## Rules that must always hold
+1. Audio that I flushed reads back exactly after one drive fails, at whatever moment, and I can go on recording.
+2. Audio that I flushed reads back exactly after a power cut at any write, even one during recovery.
+3. I'm never given wrong audio. A block that a power cut and a missing drive left unknowable gives an error until I write it again, even after a rebuild or a restart. No block outside the marked regions is lost.
+4. Once recovery or a rebuild finishes, parity matches data in every stripe.
+5. An interrupted rebuild resumes where it left off, and loses nothing that I recorded while it ran.
+6. A drive that missed writes is never trusted again until it has been rebuilt.
+7. A full-stripe write reads nothing, and recovery revisits only the marked regions.
