@@ -1,0 +1,21 @@
+// What the array needs from its drives. The simulator provides it, and so can your own code.
+
+pub module
+
+// The unit of every read and write, in bytes. A drive stores a block whole or not at all.
+pub const block_size = 4096
+
+// `dead` is about one bay, and also covers one that's empty. `no_power` is about all of them.
+pub type Fault = dead | no_power
+
+// A row of bays, numbered from 0, each of which may hold a drive. A request covers a whole number
+// of blocks, starting at `block`, and stays inside the drive.
+pub port Drives {
+  bay_count() readonly -> Size
+  block_count(bay: Size) readonly -> Size fails Fault
+  read(bay: Size, block: Size, edit into: [u8]) fails Fault
+
+  // Until the next flush, a power cut may undo any of the written blocks, in any order.
+  write(bay: Size, block: Size, bytes: [u8]) fails Fault
+  flush(bay: Size) fails Fault
+}
