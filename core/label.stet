@@ -1,0 +1,117 @@
+// The label in each drive's first block, which says what the drive belongs to and what state that
+// array is in. It's one block, so a power cut leaves either the old label or the new one.
+
+import bitset { BitSet }
+import crc
+import ../drives { block_size }
+import ./layout { ChunkBlocks, DriveCount, Layout, StripeCount, max_regions }
+
+const magic = "StParity"
+
+// Where each field starts. Numbers are little-endian, and the checksum covers all that's before it.
+const array_id_at = 8
+const generation_at = 16
+const stripes_at = 24
+const region_stripes_at = 28
+const chunk_blocks_at = 32
+const drives_at = 34
+const slot_at = 35
+const health_at = 36
+const weak_slot_at = 37
+const rebuilt_at = 40
+const marks_at = 64
+const checksum_at = block_size - 4
+
+// While a slot is being rebuilt, its spare is good for the stripes below `rebuilt`.
+pub type Health = whole | degraded(slot: Size) | rebuilding(slot: Size, rebuilt: Size)
+
+// The part of a label that's the same on every drive.
+pub data State {
+  array_id: u64,
+  layout: Layout,
+  generation: Size = 0,  // This goes up each time that the labels are saved.
+  health: Health = :whole,
+  marks: BitSet = BitSet.new(),  // The regions whose parity may not match their data on the drives.
+}
+
+pub data Label { slot: Size, state: State }
+
+pub fn encode(slot: Size, state: State) -> List<u8> {
+  layout = state.layout
+  (health, weak_slot, rebuilt) = match state.health {
+    :whole => (0, 0, 0)
+    :degraded(weak) => (1, weak, 0)
+    :rebuilding(weak, done) => (2, weak, done)
+  }
+
+  var bytes = List.filled(block_size, u8(0))
+  bytes[..magic.size].copy_from(magic)
+  bytes.store_le64(array_id_at, state.array_id)
+  bytes.store_le64(generation_at, u64(state.generation))
+  bytes.store_le32(stripes_at, u32(layout.stripes))
+  bytes.store_le32(region_stripes_at, u32(layout.region_stripes))
+  bytes.store_le16(chunk_blocks_at, u16(layout.chunk_blocks))
+  bytes[drives_at] = u8(layout.drives)
+  bytes[slot_at] = u8(slot)
+  bytes[health_at] = u8(health)
+  bytes[weak_slot_at] = u8(weak_slot)
+  bytes.store_le32(rebuilt_at, u32(rebuilt))
+  store_bits(state.marks, 0, edit bytes[marks_at..marks_at + max_regions / 8])
+  bytes.store_le32(checksum_at, crc.crc32c(0, bytes[..checksum_at]))
+  bytes
+}
+
+// Returns none for a block that isn't a label, such as a blank or a damaged one.
+pub fn decode(bytes: [u8]) -> Label? {
+  if bytes.size != block_size or not bytes.starts_with(magic) { return none }
+  if bytes.load_le32(checksum_at) != crc.crc32c(0, bytes[..checksum_at]) { return none }
+
+  layout = Layout {
+    drives: try DriveCount.of(bytes[drives_at]),
+    chunk_blocks: try ChunkBlocks.of(bytes.load_le16(chunk_blocks_at)),
+    stripes: try StripeCount.of(bytes.load_le32(stripes_at)),
+    region_stripes: try StripeCount.of(bytes.load_le32(region_stripes_at)),
+  }
+
+  slot = Int(bytes[slot_at])
+  weak_slot = Int(bytes[weak_slot_at])
+  rebuilt = Int(bytes.load_le32(rebuilt_at))
+  if max(slot, weak_slot) >= layout.drives or rebuilt >= layout.stripes { return none }
+  health: Health = match bytes[health_at] {
+    0 => :whole
+    1 => :degraded(weak_slot)
+    2 => :rebuilding(weak_slot, rebuilt)
+    else => return none
+  }
+
+  var marks = BitSet.new()
+  load_bits(edit marks, 0, bytes[marks_at..marks_at + max_regions / 8])
+  if marks.first_from(layout.regions()) is not none { return none }
+
+  array_id = bytes.load_le64(array_id_at)
+  generation = try Size.of(bytes.load_le64(generation_at))
+  Label { slot, state: State { array_id, layout, generation, health, marks } }
+}
+
+// Fills `bytes` with the part of a set that starts at `first`, lowest bit first.
+pub fn store_bits(set: BitSet, first: Size, edit bytes: [u8]) {
+  bytes.fill(0)
+  set.each_in(first, first + bytes.size * 8, number => {
+    bytes[(number - first) / 8] |= u8(1) << ((number - first) % 8)
+  })
+}
+
+// Adds to a set what `store_bits` wrote.
+pub fn load_bits(edit set: BitSet, first: Size, bytes: [u8]) {
+  require bytes.size % 8 == 0
+
+  for at in 0..bytes.size by 8 {
+    var word = bytes.load_le64(at)
+    while word != 0 {
+      decreases word
+
+      set.add(first + at * 8 + word.trailing_zeros())
+      word &= word - 1
+    }
+  }
+}

@@ -1,0 +1,40 @@
+fn sample(health: Health) -> State {
+  State {
+    array_id: 0xfedc_ba98_7654_3210,
+    layout: Layout {
+      drives: 255,
+      chunk_blocks: 0xffff,
+      stripes: 4_096_000_000,
+      region_stripes: 128_000,
+    },
+    generation: 1 << 40,
+    health,
+    marks: BitSet.of([0, 7, 8, 64, max_regions - 1]),
+  }
+}
+
+test "a label reads back as it was written" {
+  state = sample(each(Health.whole, :degraded(254), :rebuilding(3, 4_095_999_999)))
+  expect decode(encode(254, state)) == Label { slot: 254, state }
+}
+
+test "a blank or damaged block isn't a label" {
+  expect decode(List.filled(block_size, u8(0))) is none
+
+  var bytes = encode(0, sample(:whole))
+  bytes[each(0, generation_at, slot_at, marks_at, checksum_at - 1, checksum_at)] ^= 1
+  expect decode(bytes) is none
+}
+
+test "a label that points outside its array is refused, even with a good checksum" {
+  small = State {
+    array_id: 1,
+    layout: Layout { drives: 3, chunk_blocks: 1, stripes: 4, region_stripes: 2 },
+  }
+
+  expect decode(encode(2, small)) is not none
+  expect decode(encode(3, small)) is none
+  expect decode(encode(0, State { ..small, health: :degraded(3) })) is none
+  expect decode(encode(0, State { ..small, health: :rebuilding(0, 4) })) is none
+  expect decode(encode(0, State { ..small, marks: BitSet.of([2]) })) is none
+}
