@@ -1,0 +1,43 @@
+// Work on drives that aren't members of a running array.
+
+import ../drives { Drives, Fault, block_size }
+import ./label { Label }
+import ./layout { label_block }
+import ./problem { Problem }
+
+// How many blocks are zeroed by one request.
+const erase_blocks = 256
+
+pub data Drive { bay: Size, blocks: Size, label: Label? }
+
+pub fn inspect(bay: Size) -> Drive fails Problem {
+  {
+    blocks = Drives.block_count(bay)
+    var bytes = List.filled(block_size, u8(0))
+    if blocks > label_block { Drives.read(bay, label_block, edit bytes) }
+    Drive { bay, blocks, label: label.decode(bytes) }
+  } catch fault {
+    fail problem_with(bay, fault)
+  }
+}
+
+// Zeroes a drive's first blocks, and flushes them.
+pub fn erase(bay: Size, blocks: Size) fails Problem {
+  zeros = List.filled(min(blocks, erase_blocks) * block_size, u8(0))
+  {
+    for block in 0..blocks by erase_blocks {
+      Drives.write(bay, block, zeros.first_items((blocks - block) * block_size))
+    }
+
+    Drives.flush(bay)
+  } catch fault {
+    fail problem_with(bay, fault)
+  }
+}
+
+fn problem_with(bay: Size, fault: Fault) -> Problem {
+  match fault {
+    :dead => :unusable_drive(bay)
+    :no_power => :no_power
+  }
+}

@@ -1,0 +1,28 @@
+// Every way in which a call on the array can fail.
+
+pub type Problem =
+  // The call was refused, and changed nothing.
+  | out_of_range
+  | partial_block
+  | bad_drive_count
+  | unusable_drive(bay: Size)
+  | drive_too_small(bay: Size)
+  | drive_in_use(bay: Size)
+  // The array has stopped, and every later call fails in the same way.
+  | no_power
+  | too_many_failures
+
+pub Problem is Shown {
+  fn text(self) -> Text {
+    match self {
+      :out_of_range => "the blocks aren't all inside the array"
+      :partial_block => "the bytes aren't a whole number of blocks"
+      :bad_drive_count => "an array needs from 3 to 255 drives"
+      :unusable_drive(bay) => "bay {bay} has no working drive"
+      :drive_too_small(bay) => "the drive in bay {bay} is too small"
+      :drive_in_use(bay) => "the drive in bay {bay} is already in use"
+      :no_power => "the drives have lost power"
+      :too_many_failures => "more than one of the array's drives is missing"
+    }
+  }
+}

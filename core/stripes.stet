@@ -1,0 +1,96 @@
+// Reads and writes the data in stripes, and keeps their parity.
+
+import ../drives { block_size }
+import ./layout { Layout }
+import ./members { Members }
+import ./plan { Band }
+
+// Room for two chunks, kept from one call to the next.
+pub type Buffers { sum: List<u8>, operand: List<u8> }
+
+pub fn Buffers.new(layout: Layout) -> Buffers {
+  chunk = List.filled(layout.chunk_blocks * block_size, u8(0))
+  Buffers { sum: chunk, operand: chunk }
+}
+
+// Reads whole blocks of data, starting at `first`.
+pub fn read(edit members: Members, first: Size, edit into: [u8]) {
+  layout = members.state.layout
+  var done: Size = 0
+  while done < into.size {
+    decreases into.size - done
+
+    place = layout.place_of(first + done / block_size)
+    end = min(into.size, done + (layout.chunk_blocks - place.row) * block_size)
+    slot = layout.data_slot(place.stripe, place.chunk)
+    members.read(slot, layout.stripe_start(place.stripe) + place.row, edit into[done..end])
+    done = end
+  }
+}
+
+// Writes whole blocks of data, starting at `first`, along with their parity.
+pub fn write(edit members: Members, edit buffers: Buffers, first: Size, bytes: [u8]) {
+  layout = members.state.layout
+  stripe_blocks = layout.stripe_blocks()
+  end = first + bytes.size / block_size
+  for stripe in first / stripe_blocks..end.ceil_div(stripe_blocks) {
+    base = stripe * stripe_blocks
+    from = max(first - base, 0)
+    to = min(end - base, stripe_blocks)
+    for band in plan.bands(from, to, layout.chunk_blocks) {
+      if band.is_empty() { continue }
+      change = Change { layout, stripe, band, bytes, first }
+      write_band(edit members, edit buffers, change)
+    }
+  }
+}
+
+// One band of a write, whose `bytes` start at the array's block `first`.
+type Change { layout: Layout, stripe: Size, band: Band, bytes: [u8], first: Size }
+
+// The band's first block on each drive, and its size there in bytes.
+fn Change.block(self) -> Size { @layout.stripe_start(@stripe) + @band.first_row }
+fn Change.size(self) -> Size { (@band.end_row - @band.first_row) * block_size }
+
+fn Change.new_bytes(self, chunk: Size) -> [u8] {
+  block = @layout.block_at(layout.Place { stripe: @stripe, chunk, row: @band.first_row })
+  @bytes[(block - @first) * block_size..][..@size()]
+}
+
+fn write_band(edit members: Members, edit buffers: Buffers, change: Change) {
+  Change { layout, stripe, band, .. } = change
+  edit parity = buffers.sum[..change.size()]
+  compute_parity(edit members, change, edit parity, edit buffers.operand[..change.size()])
+  for chunk in band.first_chunk..band.end_chunk {
+    members.write(layout.data_slot(stripe, chunk), change.block(), change.new_bytes(chunk))
+  }
+
+  members.write(layout.parity_slot(stripe), change.block(), parity)
+}
+
+fn compute_parity(edit members: Members, change: Change, edit parity: [u8], edit operand: [u8]) {
+  Change { layout, stripe, band, .. } = change
+  method = plan.method_for(band, layout.data_chunks(), :nothing)
+  if method is :update {
+    members.read(layout.parity_slot(stripe), change.block(), edit parity)
+  } else {
+    parity.fill(0)
+  }
+
+  for chunk in 0..layout.data_chunks() {
+    // An update cancels the chunks that are replaced. Recomputing adds up the ones that stay.
+    if band.has_chunk(chunk) == (method is :update) {
+      members.read(layout.data_slot(stripe, chunk), change.block(), edit operand)
+      xor_into(edit parity, operand)
+    }
+
+    if band.has_chunk(chunk) { xor_into(edit parity, change.new_bytes(chunk)) }
+  }
+}
+
+simd fn xor_into(edit sum: [u8], operand: [u8]) {
+  require sum.size == operand.size
+  claim every at in 0..sum.size { sum[at] == ((old sum)[at] ^ operand[at]) }
+
+  for at in 0..sum.size { sum[at] ^= operand[at] }
+}
