@@ -28,6 +28,10 @@ pub data Options {
   overwrite: Bool = false,
 }
 
+// A degraded array works, but has a drive missing and can't lose another. Nor can one that's being
+// rebuilt, until all its stripes are done.
+pub type Status = healthy | degraded | rebuilding(done: Size, stripes: Size)
+
 // Every call on one has to be made with the same drives as the call that made it.
 pub unique type DiskArray { members: Members, buffers: Buffers }
 
@@ -52,7 +56,7 @@ pub fn DiskArray.create(in_bays: [Size], options: Options = Options {}) -> DiskA
   for bay in in_bays { bays.erase(bay, layout.drive_blocks()) }
 
   state = State { array_id: Random.bytes(8).load_le64(0), layout }
-  var members = Members.new(state, in_bays.list())
+  var members = Members.new(state, in_bays.map(bay => some(bay)))
   members.save()
   DiskArray { members, buffers: Buffers.new(layout) }
 }
@@ -64,12 +68,20 @@ pub fn DiskArray.blocks(self) -> Size { @layout().blocks() }
 pub fn DiskArray.stripe_blocks(self) -> Size { @layout().stripe_blocks() }
 
 // The bays of the drives that are in use.
-pub fn DiskArray.bays(self) -> List<Size> { @members.bays }
+pub fn DiskArray.bays(self) -> List<Size> { @members.bays.filter_map(bay => bay) }
+
+pub fn DiskArray.status(self) -> Status {
+  match @members.state.health {
+    :whole => :healthy
+    :degraded(_) => :degraded
+    :rebuilding(_, rebuilt) => :rebuilding(rebuilt, @layout().stripes)
+  }
+}
 
 // Fills `into` with whole blocks, starting at `first`.
 pub fn DiskArray.read(edit self, first: Int, edit into: [u8]) fails Problem uses Drives {
   @check_request(first, into.size)
-  stripes.read(edit @members, first, edit into)
+  stripes.read(edit @members, edit @buffers, first, edit into)
 }
 
 // Writes whole blocks, starting at `first`. Until the next flush, a power cut may leave each of

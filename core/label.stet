@@ -25,6 +25,14 @@ const checksum_at = block_size - 4
 // While a slot is being rebuilt, its spare is good for the stripes below `rebuilt`.
 pub type Health = whole | degraded(slot: Size) | rebuilding(slot: Size, rebuilt: Size)
 
+// The health once a slot's drive is gone, or none if the array can't do without it.
+pub fn Health.without(self, slot: Size) -> Health? {
+  match self {
+    :whole => :degraded(slot)
+    :degraded(weak) | :rebuilding(weak, _) => if weak == slot { :degraded(slot) } else { none }
+  }
+}
+
 // The part of a label that's the same on every drive.
 pub data State {
   array_id: u64,

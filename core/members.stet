@@ -1,4 +1,8 @@
 // The drives that make up an array, and the labels that they share.
+//
+// A drive that fails is dropped, and the others' labels say so before the call goes on. So it can't
+// come back unnoticed with stale data. A second failure stops the array without changing the
+// labels, and then it can be opened again if that drive comes back.
 
 import ../drives { Drives, Fault }
 import ./label { State }
@@ -7,39 +11,98 @@ import ./problem { Problem }
 
 pub type Members {
   pub readonly state: State,
-  pub readonly bays: List<Size>,  // The bay of each slot's drive.
+  pub readonly bays: List<Size?>,  // The bay of each slot's drive, unless that's missing.
   stopped_by: Problem? = none,
 }
 
-pub fn Members.new(take state: State, take bays: List<Size>) -> Members { Members { state, bays } }
+pub fn Members.new(take state: State, take bays: List<Size?>) -> Members { Members { state, bays } }
 
 pub fn Members.check_running(self) {
   if @stopped_by is some(problem) { fail problem }
 }
 
-pub fn Members.read(edit self, slot: Size, block: Size, edit into: [u8]) {
-  Drives.read(@bays[slot], block, edit into) catch fault { @stop(fault) }
-}
-
-pub fn Members.write(edit self, slot: Size, block: Size, bytes: [u8]) {
-  Drives.write(@bays[slot], block, bytes) catch fault { @stop(fault) }
-}
-
-pub fn Members.flush(edit self) {
-  for slot in 0..@bays.size {
-    Drives.flush(@bays[slot]) catch fault { @stop(fault) }
+// The slot whose chunk of this stripe has to be worked out from the others.
+pub fn Members.missing_slot(self, stripe: Size) -> Size? {
+  match @state.health {
+    :whole => none
+    :degraded(slot) => slot
+    :rebuilding(slot, rebuilt) => if stripe < rebuilt { none } else { slot }
   }
 }
 
-// Writes the state to every drive as a new generation, and flushes it.
-pub fn Members.save(edit self) {
-  @state.generation += 1
-  for slot in 0..@bays.size { @write(slot, label_block, label.encode(slot, @state)) }
-  @flush()
+// Returns false if the drive failed, which leaves its slot missing.
+pub fn Members.read(edit self, slot: Size, block: Size, edit into: [u8]) -> Bool {
+  bay = @bays[slot] else panic("a missing drive is never read")
+  Drives.read(bay, block, edit into) catch fault {
+    @drop_drive(slot, fault)
+    @save()
+    return false
+  }
+
+  true
 }
 
-fn Members.stop(edit self, fault: Fault) {
-  problem: Problem = if fault is :no_power { :no_power } else { :too_many_failures }
+// If the drive is missing or fails, the bytes live on in the stripe's parity.
+pub fn Members.write(edit self, slot: Size, block: Size, bytes: [u8]) {
+  if not @try_write(slot, block, bytes) { @save() }
+}
+
+pub fn Members.flush(edit self) {
+  if not @try_flush() { @save() }
+}
+
+// Writes the state to every drive as a new generation, and flushes it. If a drive fails on the way,
+// one more generation says so.
+pub fn Members.save(edit self) {
+  @state.generation += 1
+  if not @try_write_labels() {
+    @state.generation += 1
+    if not @try_write_labels() { panic("a second failure stops the array") }
+  }
+}
+
+// Each `try_` method returns false if it dropped a drive, and the labels have yet to say so.
+
+fn Members.try_write_labels(edit self) -> Bool {
+  state = @state  // A drive that's dropped on the way mustn't change this generation.
+  var is_intact = true
+  for slot in 0..@bays.size {
+    if not @try_write(slot, label_block, label.encode(slot, state)) { is_intact = false }
+  }
+
+  @try_flush() and is_intact
+}
+
+fn Members.try_write(edit self, slot: Size, block: Size, bytes: [u8]) -> Bool {
+  bay = @bays[slot] else return true
+  Drives.write(bay, block, bytes) catch fault {
+    @drop_drive(slot, fault)
+    return false
+  }
+
+  true
+}
+
+fn Members.try_flush(edit self) -> Bool {
+  var is_intact = true
+  for slot in 0..@bays.size {
+    bay = @bays[slot] else continue
+    Drives.flush(bay) catch fault {
+      @drop_drive(slot, fault)
+      is_intact = false
+    }
+  }
+
+  is_intact
+}
+
+fn Members.drop_drive(edit self, slot: Size, fault: Fault) {
+  if fault is :no_power { @stop(:no_power) }
+  @state.health = @state.health.without(slot) else { @stop(:too_many_failures) }
+  @bays[slot] = none
+}
+
+fn Members.stop(edit self, problem: Problem) -> never {
   @stopped_by = problem
   fail problem
 }

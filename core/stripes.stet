@@ -3,7 +3,7 @@
 import ../drives { block_size }
 import ./layout { Layout }
 import ./members { Members }
-import ./plan { Band }
+import ./plan { Band, Gap }
 
 // Room for two chunks, kept from one call to the next.
 pub type Buffers { sum: List<u8>, operand: List<u8> }
@@ -14,7 +14,7 @@ pub fn Buffers.new(layout: Layout) -> Buffers {
 }
 
 // Reads whole blocks of data, starting at `first`.
-pub fn read(edit members: Members, first: Size, edit into: [u8]) {
+pub fn read(edit members: Members, edit buffers: Buffers, first: Size, edit into: [u8]) {
   layout = members.state.layout
   var done: Size = 0
   while done < into.size {
@@ -23,7 +23,12 @@ pub fn read(edit members: Members, first: Size, edit into: [u8]) {
     place = layout.place_of(first + done / block_size)
     end = min(into.size, done + (layout.chunk_blocks - place.row) * block_size)
     slot = layout.data_slot(place.stripe, place.chunk)
-    members.read(slot, layout.stripe_start(place.stripe) + place.row, edit into[done..end])
+    block = layout.stripe_start(place.stripe) + place.row
+    edit piece = into[done..end]
+    is_read = (slot != members.missing_slot(place.stripe) and members.read(slot, block, edit piece))
+      or sum_others(edit members, slot, block, edit piece, edit buffers.operand)
+
+    if not is_read { panic("a second failure stops the array") }
     done = end
   }
 }
@@ -57,35 +62,82 @@ fn Change.new_bytes(self, chunk: Size) -> [u8] {
   @bytes[(block - @first) * block_size..][..@size()]
 }
 
+// All the reads come before the first write, so a drive that fails at any point leaves a stripe
+// from which its chunk can be worked out.
 fn write_band(edit members: Members, edit buffers: Buffers, change: Change) {
   Change { layout, stripe, band, .. } = change
   edit parity = buffers.sum[..change.size()]
-  compute_parity(edit members, change, edit parity, edit buffers.operand[..change.size()])
-  for chunk in band.first_chunk..band.end_chunk {
-    members.write(layout.data_slot(stripe, chunk), change.block(), change.new_bytes(chunk))
+  edit operand = buffers.operand[..change.size()]
+  if not compute_parity(edit members, change, edit parity, edit operand)
+      and not compute_parity(edit members, change, edit parity, edit operand) {
+    panic("a second failure stops the array")
   }
 
-  members.write(layout.parity_slot(stripe), change.block(), parity)
+  missing = members.missing_slot(stripe)
+  for chunk in band.first_chunk..band.end_chunk {
+    slot = layout.data_slot(stripe, chunk)
+    if slot != missing { members.write(slot, change.block(), change.new_bytes(chunk)) }
+  }
+
+  slot = layout.parity_slot(stripe)
+  if slot != missing { members.write(slot, change.block(), parity) }
 }
 
-fn compute_parity(edit members: Members, change: Change, edit parity: [u8], edit operand: [u8]) {
+// Returns false if a drive failed, and the band has to be planned again without it.
+fn compute_parity(
+  edit members: Members,
+  change: Change,
+  edit parity: [u8],
+  edit operand: [u8],
+) -> Bool {
   Change { layout, stripe, band, .. } = change
-  method = plan.method_for(band, layout.data_chunks(), :nothing)
-  if method is :update {
-    members.read(layout.parity_slot(stripe), change.block(), edit parity)
-  } else {
-    parity.fill(0)
+  method = plan.method_for(band, layout.data_chunks(), gap_in(members, stripe))
+  match method {
+    :skip => return true
+    :recompute => parity.fill(0)
+    :update => if not members.read(layout.parity_slot(stripe), change.block(), edit parity) {
+      return false
+    }
   }
 
   for chunk in 0..layout.data_chunks() {
     // An update cancels the chunks that are replaced. Recomputing adds up the ones that stay.
     if band.has_chunk(chunk) == (method is :update) {
-      members.read(layout.data_slot(stripe, chunk), change.block(), edit operand)
+      if not members.read(layout.data_slot(stripe, chunk), change.block(), edit operand) {
+        return false
+      }
+
       xor_into(edit parity, operand)
     }
 
     if band.has_chunk(chunk) { xor_into(edit parity, change.new_bytes(chunk)) }
   }
+
+  true
+}
+
+fn gap_in(members: Members, stripe: Size) -> Gap {
+  slot = members.missing_slot(stripe) else return :nothing
+  if members.state.layout.chunk_in(stripe, slot) is some(chunk) { :chunk(chunk) } else { :parity }
+}
+
+// Works out what a slot should hold from what all the others do. Returns false if one of them
+// failed.
+fn sum_others(
+  edit members: Members,
+  slot: Size,
+  block: Size,
+  edit sum: [u8],
+  edit operand: [u8],
+) -> Bool {
+  sum.fill(0)
+  for other in 0..members.state.layout.drives {
+    if other == slot { continue }
+    if not members.read(other, block, edit operand[..sum.size]) { return false }
+    xor_into(edit sum, operand[..sum.size])
+  }
+
+  true
 }
 
 simd fn xor_into(edit sum: [u8], operand: [u8]) {

@@ -1,0 +1,63 @@
+import parity { DiskArray }
+import ../drives { Drives }
+import ./helpers { audio, play, small_array }
+
+test "with any drive missing, a write of any place and length reads back" {
+  var (rack, array) = small_array(4)
+  with Drives = edit rack { array.write(0, audio(1, 0, 12)) }
+  rack.fail_drive(each(0..4))
+  first = each(0..6)
+  count = each(1..=6)
+  with Drives = edit rack {
+    array.write(first, audio(2, first, count))
+    expect play(edit array, 0, 12)
+      == audio(1, 0, first) + audio(2, first, count) + audio(1, first + count, 12 - first - count)
+  }
+}
+
+// Overdubs that between them update parity, recompute it and fill whole stripes.
+fn overdub(edit array: DiskArray) {
+  array.write(3, audio(2, 3, 1))
+  array.write(9, audio(2, 9, 18))
+  array.flush()
+  expect play(edit array, 0, 32)
+    == audio(1, 0, 3) + audio(2, 3, 1) + audio(1, 4, 5) + audio(2, 9, 18) + audio(1, 27, 5)
+}
+
+test "nothing is lost when any drive fails during any request" {
+  victim = each(0..5)
+  for after in 0..1000 {
+    var (rack, array) = small_array(5, seed: after)
+    with Drives = edit rack { array.write(0, audio(1, 0, 32)) }
+    rack.schedule(:drive_failure(victim), after)
+    end = rack.traffic.requests + after
+    with Drives = edit rack { overdub(edit array) }
+    if rack.traffic.requests <= end { return }
+
+    with Drives = edit rack { overdub(edit array) }
+    expect array.status() == :degraded and not array.bays().has(victim)
+  }
+
+  panic("the session never ended")
+}
+
+test "full stripes need no reads with a drive missing either" {
+  var (rack, array) = small_array(4)
+  rack.fail_drive(each(0..4))
+  before = rack.traffic
+  with Drives = edit rack { array.write(0, audio(1, 0, array.blocks())) }
+  expect rack.traffic.blocks_read == before.blocks_read
+}
+
+test "a second failure stops the array" {
+  var (rack, array) = small_array(4)
+  rack.fail_drive(0)
+  rack.fail_drive(2)
+  with Drives = edit rack { expect play(edit array, 0, 6) fails :too_many_failures }
+  rack.revive_drive(2)
+  with Drives = edit rack {
+    expect play(edit array, 2, 1) fails :too_many_failures
+    expect array.write(0, audio(1, 0, 1)) fails :too_many_failures
+    expect array.flush() fails :too_many_failures
+  }
+}
