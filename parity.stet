@@ -2,6 +2,7 @@
 
 pub module
 
+import ./core/assembly { Assembly }
 import ./core/bays
 import ./core/label { State }
 import ./core/layout { DriveCount, Layout }
@@ -59,6 +60,14 @@ pub fn DiskArray.create(in_bays: [Size], options: Options = Options {}) -> DiskA
   var members = Members.new(state, in_bays.map(bay => some(bay)))
   members.save()
   DiskArray { members, buffers: Buffers.new(layout) }
+}
+
+// Finds the array among the drives, whichever bays they're in. It can do without one of them.
+pub fn DiskArray.open() -> DiskArray fails Problem uses Drives {
+  Assembly { state, bays: in_bays } = assembly.assemble(bays.survey())
+  var members = Members.new(state, in_bays)
+  members.take_over()
+  DiskArray { members, buffers: Buffers.new(state.layout) }
 }
 
 // How many blocks the array holds.

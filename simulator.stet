@@ -59,7 +59,8 @@ pub fn Rack.fail_drive(edit self, bay: Size) {
   @drives[bay].is_dead = true
 }
 
-// A failed drive answers again, with what it held when it failed, as after a loose cable.
+// A failed drive answers again, with what it held when it failed, as after a loose cable. An
+// array that's open must have seen it fail first, or nothing could tell it that writes were lost.
 pub fn Rack.revive_drive(edit self, bay: Size) { @drives[bay].is_dead = false }
 
 // Each drive loses some or all of its cache, and every request fails until `restore_power`.
@@ -68,6 +69,7 @@ pub fn Rack.cut_power(edit self) {
   @has_power = false
 }
 
+// A real power cut ends the program too, so open the array afresh, and don't use the old value.
 pub fn Rack.restore_power(edit self) { @has_power = true }
 
 // Lets `after` more requests through, and has the event strike during the one that follows.

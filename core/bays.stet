@@ -21,6 +21,17 @@ pub fn inspect(bay: Size) -> Drive fails Problem {
   }
 }
 
+// Inspects every drive that answers.
+pub fn survey() -> List<Drive> fails Problem {
+  var found = List<Drive>()
+  for bay in 0..Drives.bay_count() {
+    drive = inspect(bay) catch :unusable_drive(_) { continue }
+    found.push(drive)
+  }
+
+  found
+}
+
 // Zeroes a drive's first blocks, and flushes them.
 pub fn erase(bay: Size, blocks: Size) fails Problem {
   zeros = List.filled(min(blocks, erase_blocks) * block_size, u8(0))

@@ -61,6 +61,15 @@ pub fn Members.save(edit self) {
   }
 }
 
+// Makes this state outrank every other label, before anything is written that would contradict one.
+// A save that was interrupted may have left a member one generation behind, so that's caught up
+// first. It may also have left an absent drive one generation ahead, so two saves follow.
+pub fn Members.take_over(edit self) {
+  _ = @try_write_labels()  // If this drops a drive, the next save says so.
+  @save()
+  @save()
+}
+
 // Each `try_` method returns false if it dropped a drive, and the labels have yet to say so.
 
 fn Members.try_write_labels(edit self) -> Bool {

@@ -8,6 +8,8 @@ pub type Problem =
   | unusable_drive(bay: Size)
   | drive_too_small(bay: Size)
   | drive_in_use(bay: Size)
+  | no_array
+  | several_arrays
   // The array has stopped, and every later call fails in the same way.
   | no_power
   | too_many_failures
@@ -21,6 +23,8 @@ pub Problem is Shown {
       :unusable_drive(bay) => "bay {bay} has no working drive"
       :drive_too_small(bay) => "the drive in bay {bay} is too small"
       :drive_in_use(bay) => "the drive in bay {bay} is already in use"
+      :no_array => "none of the drives belongs to an array"
+      :several_arrays => "the drives hold more than one array"
       :no_power => "the drives have lost power"
       :too_many_failures => "more than one of the array's drives is missing"
     }

@@ -1,6 +1,6 @@
 // What the tests share. It works out the drives' contents by itself, without the package's layout.
 
-import parity { DiskArray, Options }
+import parity { DiskArray, Options, Problem }
 import ../drives { Drives, block_size }
 import ../simulator { Rack }
 
@@ -52,4 +52,36 @@ pub fn parity_matches(rack: Rack, bays: [Size]) -> Bool {
   }
 
   true
+}
+
+// Cuts the power, brings it back and opens the array.
+pub fn restart(edit rack: Rack) -> DiskArray {
+  rack.cancel_schedule()
+  rack.cut_power()
+  rack.restore_power()
+  with Drives = edit rack { DiskArray.open() }
+}
+
+// Does some work with the power set to fail after so many requests. Returns whether it did fail.
+pub fn is_cut_short(edit rack: Rack, after: Size, work: fn(edit Rack) fails Problem) -> Bool {
+  rack.restore_power()
+  rack.schedule(:power_cut, after)
+  work(edit rack) catch :no_power { return true }
+  rack.cancel_schedule()
+  false
+}
+
+pub fn open_and_drop(edit rack: Rack) {
+  with Drives = edit rack { _ = DiskArray.open() }
+}
+
+// A small array that's full of take 1, all of it flushed.
+pub fn recorded_array(drives: Size, seed: Int = 0) -> (Rack, DiskArray) {
+  var (rack, array) = small_array(drives, seed)
+  with Drives = edit rack {
+    array.write(0, audio(1, 0, array.blocks()))
+    array.flush()
+  }
+
+  (rack, array)
 }

@@ -1,0 +1,87 @@
+import parity { DiskArray, Options }
+import ../drives { Drives }
+import ../simulator { Rack }
+import ./helpers {
+  audio, drive_blocks, is_cut_short, open_and_drop, play, recorded_array, restart, small,
+}
+
+test "an array opens with its drives in other bays, and with any one of them gone" {
+  var (rack, array) = recorded_array(4)
+  rack.swap_drives(0, rack.add_drive(drive_blocks))
+  rack.swap_drives(1, 3)
+  victim = each(0..5)
+  rack.fail_drive(victim)
+  array = restart(edit rack)
+  expect array.status() == if victim == 0 { :healthy } else { :degraded }
+  expect array.bays() == [4, 3, 2, 1].filter(bay => bay != victim)
+  with Drives = edit rack { expect play(edit array, 0, 36) == audio(1, 0, 36) }
+}
+
+test "a drive that missed writes isn't trusted when it comes back" {
+  var (rack, array) = recorded_array(3)
+  stale = each(0..3)
+  rack.fail_drive(stale)
+  if each(false, true) { array = restart(edit rack) }
+  with Drives = edit rack {
+    array.write(0, audio(2, 0, 24))
+    array.flush()
+  }
+
+  rack.revive_drive(stale)
+  array = restart(edit rack)
+  expect array.status() == :degraded
+  with Drives = edit rack { expect play(edit array, 0, 24) == audio(2, 0, 24) }
+
+  rack.fail_drive((stale + 1) % 3)
+  expect restart(edit rack) fails :too_many_failures
+}
+
+test "interrupted openings can't make a stale drive's label the newest" {
+  after = each(0..21)
+  var (rack, array) = recorded_array(3, seed: each(0..4))
+  for _ in 0..12 { expect is_cut_short(edit rack, after, open_and_drop) }
+  rack.fail_drive(0)
+  array = restart(edit rack)
+  with Drives = edit rack {
+    array.write(0, audio(2, 0, 24))
+    array.flush()
+  }
+
+  rack.revive_drive(0)
+  array = restart(edit rack)
+  expect array.bays() == [1, 2]
+  with Drives = edit rack { expect play(edit array, 0, 24) == audio(2, 0, 24) }
+}
+
+test "with two drives gone nothing is written, and the array opens once they're back" {
+  var (rack, array) = recorded_array(4)
+  for bay in [1, 2] { rack.fail_drive(bay) }
+  written = rack.traffic.blocks_written
+  expect restart(edit rack) fails :too_many_failures
+  expect rack.traffic.blocks_written == written
+
+  for bay in [1, 2] { rack.revive_drive(bay) }
+  array = restart(edit rack)
+  expect array.status() == :healthy
+}
+
+test "blank drives have no array, and two arrays aren't guessed between" {
+  var rack = Rack.new(6, drive_blocks)
+  with Drives = edit rack {
+    expect DiskArray.open() fails :no_array
+    _ = DiskArray.create([0, 1, 2], small)
+    _ = DiskArray.create([3, 4, 5], small)
+    expect DiskArray.open() fails :several_arrays
+  }
+}
+
+test "a drive left over from an older array is ignored" {
+  var (rack, array) = recorded_array(4)
+  with Drives = edit rack {
+    _ = DiskArray.create([1, 2, 3], Options { ..small, overwrite: true })
+  }
+
+  array = restart(edit rack)
+  expect array.bays() == [1, 2, 3]
+  with Drives = edit rack { expect play(edit array, 0, 24) == audio(0, 0, 24) }
+}
