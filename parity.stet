@@ -62,12 +62,16 @@ pub fn DiskArray.create(in_bays: [Size], options: Options = Options {}) -> DiskA
   DiskArray { members, buffers: Buffers.new(layout) }
 }
 
-// Finds the array among the drives, whichever bays they're in. It can do without one of them.
+// Finds the array among the drives, whichever bays they're in. It can do without one of them. If
+// writes were under way when it was last used, their regions are recovered first.
 pub fn DiskArray.open() -> DiskArray fails Problem uses Drives {
   Assembly { state, bays: in_bays } = assembly.assemble(bays.survey())
   var members = Members.new(state, in_bays)
   members.take_over()
-  DiskArray { members, buffers: Buffers.new(state.layout) }
+
+  var array = DiskArray { members, buffers: Buffers.new(state.layout) }
+  array.recover()
+  array
 }
 
 // How many blocks the array holds.
@@ -96,14 +100,38 @@ pub fn DiskArray.read(edit self, first: Int, edit into: [u8]) fails Problem uses
 // Writes whole blocks, starting at `first`. Until the next flush, a power cut may leave each of
 // them as it was before.
 pub fn DiskArray.write(edit self, first: Int, bytes: [u8]) fails Problem uses Drives {
+  // A region is marked before anything in it changes.
+  claim before stripes.write(_, _, _, _) { Members.mark returned _ }
+
   @check_request(first, bytes.size)
+  if bytes.is_empty() { return }
+
+  end = first + bytes.size / block_size
+  region_blocks = @layout().region_blocks()
+  @members.mark(first / region_blocks, end.ceil_div(region_blocks))
   stripes.write(edit @members, edit @buffers, first, bytes)
 }
 
 // Makes everything that has been written safe.
 pub fn DiskArray.flush(edit self) fails Problem uses Drives {
+  claim before Members.clear_marks(_) { Members.flush returned _ }
+
   @members.check_running()
   @members.flush()
+  @members.clear_marks()
+}
+
+// The marks stay until the end, so a recovery that's interrupted just starts again.
+fn DiskArray.recover(edit self) {
+  shape = @layout()
+  for region in @members.state.marks.list() {
+    first = region * shape.region_stripes
+    for stripe in first..min(first + shape.region_stripes, shape.stripes) {
+      _ = stripes.resync(edit @members, edit @buffers, stripe)
+    }
+  }
+
+  @flush()
 }
 
 fn DiskArray.layout(self) -> Layout { @members.state.layout }

@@ -51,6 +51,18 @@ pub fn Members.flush(edit self) {
   if not @try_flush() { @save() }
 }
 
+// Marks the regions `first..end` on the drives, so that they may be changed.
+pub fn Members.mark(edit self, first: Size, end: Size) {
+  if @state.marks.add_range(first, end) > 0 { @save() }
+}
+
+// The caller must have flushed all its writes to the marked regions.
+pub fn Members.clear_marks(edit self) {
+  if @state.marks.is_empty() { return }
+  @state.marks.clear()
+  @save()
+}
+
 // Writes the state to every drive as a new generation, and flushes it. If a drive fails on the way,
 // one more generation says so.
 pub fn Members.save(edit self) {

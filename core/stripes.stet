@@ -50,6 +50,24 @@ pub fn write(edit members: Members, edit buffers: Buffers, first: Size, bytes: [
   }
 }
 
+// Makes a stripe's parity match its data. Returns false if a drive is missing, or fails before it
+// has been read.
+pub fn resync(edit members: Members, edit buffers: Buffers, stripe: Size) -> Bool {
+  if members.missing_slot(stripe) is not none { return false }
+  layout = members.state.layout
+  recompute_chunk(edit members, edit buffers, stripe, layout.parity_slot(stripe))
+}
+
+fn recompute_chunk(edit members: Members, edit buffers: Buffers, stripe: Size, slot: Size) -> Bool {
+  block = members.state.layout.stripe_start(stripe)
+  if not sum_others(edit members, slot, block, edit buffers.sum, edit buffers.operand) {
+    return false
+  }
+
+  members.write(slot, block, buffers.sum)
+  true
+}
+
 // One band of a write, whose `bytes` start at the array's block `first`.
 type Change { layout: Layout, stripe: Size, band: Band, bytes: [u8], first: Size }
 

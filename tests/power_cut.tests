@@ -1,0 +1,97 @@
+import parity { DiskArray }
+import ../drives { Drives }
+import ../simulator { Rack }
+import ./helpers {
+  audio, is_cut_short, open_and_drop, parity_matches, play, recorded_array, restart,
+}
+
+// Take 2 is written to blocks 5..15 and flushed, and then take 3 to blocks 13..16 and flushed.
+fn session(edit array: DiskArray, edit flushes: Int) {
+  array.write(5, audio(2, 5, 10))
+  array.flush()
+  flushes += 1
+  array.write(13, audio(3, 13, 3))
+  array.flush()
+  flushes += 1
+}
+
+// Which take a block has after so many of the session's flushes.
+fn take_at(block: Size, flushes: Int) -> Size {
+  if flushes >= 2 and 13 <= block < 16 {
+    3
+  } else if flushes >= 1 and 5 <= block < 15 {
+    2
+  } else {
+    1
+  }
+}
+
+fn expect_recovered(edit rack: Rack, flushes: Int) {
+  var array = restart(edit rack)
+  expect array.status() == :healthy and parity_matches(rack, array.bays())
+  with Drives = edit rack {
+    for block in 0..array.blocks() {
+      bytes = play(edit array, block, 1)
+      expect bytes == audio(take_at(block, flushes), block, 1)
+        or bytes == audio(take_at(block, flushes + 1), block, 1)
+    }
+  }
+}
+
+test "flushed audio survives a power cut during any request" {
+  seed = each(0..8)
+  for after in 0..1000 {
+    var (rack, array) = recorded_array(4, seed: seed * 1000 + after)
+    var flushes = 0
+    is_cut = is_cut_short(edit rack, after, (edit live) => {
+      with Drives = edit live { session(edit array, edit flushes) }
+    })
+
+    expect_recovered(edit rack, flushes)
+    if not is_cut { return }
+  }
+
+  panic("the session never ended")
+}
+
+test "recovery survives a power cut during any of its own requests" {
+  seed = each(0..8)
+  for after in 0..1000 {
+    var (rack, array) = recorded_array(4, seed: seed * 1000 + after)
+    with Drives = edit rack { array.write(5, audio(2, 5, 10)) }
+    rack.cut_power()
+    is_cut = is_cut_short(edit rack, after, open_and_drop)
+    expect_recovered(edit rack, 0)
+    if not is_cut { return }
+  }
+
+  panic("the recovery never ended")
+}
+
+fn blocks_read_by_restart(edit rack: Rack) -> Int {
+  before = rack.traffic.blocks_read
+  _ = restart(edit rack)
+  rack.traffic.blocks_read - before
+}
+
+test "recovery reads the data of the marked regions and no more" {
+  var (rack, array) = recorded_array(4)
+  metadata = blocks_read_by_restart(edit rack)
+  expect metadata <= 4 * helpers.metadata_blocks
+
+  array = restart(edit rack)
+  with Drives = edit rack { array.write(12, audio(2, 12, 12)) }
+  expect blocks_read_by_restart(edit rack) == metadata + 12
+  expect blocks_read_by_restart(edit rack) == metadata
+}
+
+test "an array that has seen the power fail does no more" {
+  var (rack, array) = recorded_array(3)
+  rack.cut_power()
+  with Drives = edit rack { expect array.write(0, audio(2, 0, 1)) fails :no_power }
+  rack.restore_power()
+  with Drives = edit rack {
+    expect array.write(0, audio(2, 0, 1)) fails :no_power
+    expect array.flush() fails :no_power
+  }
+}
