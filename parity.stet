@@ -5,7 +5,8 @@ pub module
 import ./core/assembly { Assembly }
 import ./core/bays
 import ./core/label { State }
-import ./core/layout { DriveCount, Layout }
+import ./core/layout { DriveCount, Layout, Place }
+import ./core/lost { LostBlocks }
 import ./core/members { Members }
 import ./core/problem
 import ./core/stripes { Buffers }
@@ -34,7 +35,7 @@ pub data Options {
 pub type Status = healthy | degraded | rebuilding(done: Size, stripes: Size)
 
 // Every call on one has to be made with the same drives as the call that made it.
-pub unique type DiskArray { members: Members, buffers: Buffers }
+pub unique type DiskArray { members: Members, lost: LostBlocks, buffers: Buffers }
 
 // Makes an array of zeros from the drives in these bays. The smallest of them sets its size.
 pub fn DiskArray.create(in_bays: [Size], options: Options = Options {}) -> DiskArray fails Problem
@@ -59,7 +60,7 @@ pub fn DiskArray.create(in_bays: [Size], options: Options = Options {}) -> DiskA
   state = State { array_id: Random.bytes(8).load_le64(0), layout }
   var members = Members.new(state, in_bays.map(bay => some(bay)))
   members.save()
-  DiskArray { members, buffers: Buffers.new(layout) }
+  DiskArray { members, lost: LostBlocks.new(), buffers: Buffers.new(layout) }
 }
 
 // Finds the array among the drives, whichever bays they're in. It can do without one of them. If
@@ -69,7 +70,8 @@ pub fn DiskArray.open() -> DiskArray fails Problem uses Drives {
   var members = Members.new(state, in_bays)
   members.take_over()
 
-  var array = DiskArray { members, buffers: Buffers.new(state.layout) }
+  lost = LostBlocks.load(edit members)
+  var array = DiskArray { members, lost, buffers: Buffers.new(state.layout) }
   array.recover()
   array
 }
@@ -91,9 +93,21 @@ pub fn DiskArray.status(self) -> Status {
   }
 }
 
-// Fills `into` with whole blocks, starting at `first`.
+// The blocks that can't be read until they've been written again, in order.
+pub fn DiskArray.unknowable_blocks(self) -> List<Size> { @lost.list() }
+
+// Fills `into` with whole blocks, starting at `first`. If any is unknowable, it names the first of
+// those and reads nothing.
 pub fn DiskArray.read(edit self, first: Int, edit into: [u8]) fails Problem uses Drives {
+  claim before stripes.read(_, _, from, bytes) {
+    LostBlocks.first_in(_, from, from + bytes.size / block_size) returned none
+  }
+
   @check_request(first, into.size)
+  if @lost.first_in(first, first + into.size / block_size) is some(block) {
+    fail Problem.unknowable(block)
+  }
+
   stripes.read(edit @members, edit @buffers, first, edit into)
 }
 
@@ -110,14 +124,19 @@ pub fn DiskArray.write(edit self, first: Int, bytes: [u8]) fails Problem uses Dr
   region_blocks = @layout().region_blocks()
   @members.mark(first / region_blocks, end.ceil_div(region_blocks))
   stripes.write(edit @members, edit @buffers, first, bytes)
+  @lost.remove(first, end)
 }
 
 // Makes everything that has been written safe.
 pub fn DiskArray.flush(edit self) fails Problem uses Drives {
-  claim before Members.clear_marks(_) { Members.flush returned _ }
+  // New audio is safe before its block stops being lost, and a loss is on record before the marks
+  // that show it are cleared.
+  claim before LostBlocks.save(_, _) { Members.flush returned _ }
+  claim before Members.clear_marks(_) { LostBlocks.save returned _ }
 
   @members.check_running()
   @members.flush()
+  @lost.save(edit @members)
   @members.clear_marks()
 }
 
@@ -127,11 +146,19 @@ fn DiskArray.recover(edit self) {
   for region in @members.state.marks.list() {
     first = region * shape.region_stripes
     for stripe in first..min(first + shape.region_stripes, shape.stripes) {
-      _ = stripes.resync(edit @members, edit @buffers, stripe)
+      if not stripes.resync(edit @members, edit @buffers, stripe) { @lose_missing_chunk(stripe) }
     }
   }
 
   @flush()
+}
+
+// The stripe's parity can't be trusted, so what it had on the missing drive can't be worked out.
+fn DiskArray.lose_missing_chunk(edit self, stripe: Size) {
+  slot = @members.missing_slot(stripe) else panic("only a missing drive prevents a resync")
+  chunk = @layout().chunk_in(stripe, slot) else return
+  first = @layout().block_at(Place { stripe, chunk, row: 0 })
+  @lost.add(first, first + @layout().chunk_blocks)
 }
 
 fn DiskArray.layout(self) -> Layout { @members.state.layout }

@@ -4,6 +4,7 @@ pub type Problem =
   // The call was refused, and changed nothing.
   | out_of_range
   | partial_block
+  | unknowable(block: Size)
   | bad_drive_count
   | unusable_drive(bay: Size)
   | drive_too_small(bay: Size)
@@ -19,6 +20,7 @@ pub Problem is Shown {
     match self {
       :out_of_range => "the blocks aren't all inside the array"
       :partial_block => "the bytes aren't a whole number of blocks"
+      :unknowable(block) => "block {block} was lost to a power cut while a drive was missing"
       :bad_drive_count => "an array needs from 3 to 255 drives"
       :unusable_drive(bay) => "bay {bay} has no working drive"
       :drive_too_small(bay) => "the drive in bay {bay} is too small"
