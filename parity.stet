@@ -16,6 +16,9 @@ pub type StripeCount = layout.StripeCount
 
 pub type ChunkBlocks = layout.ChunkBlocks
 
+// A long call of `rebuild` saves its progress after this many stripes.
+const checkpoint_stripes = 64
+
 pub type Problem = problem.Problem
 
 pub data Options {
@@ -138,6 +141,48 @@ pub fn DiskArray.flush(edit self) fails Problem uses Drives {
   @members.flush()
   @lost.save(edit @members)
   @members.clear_marks()
+}
+
+// Flushes, and then takes the drive in this bay as the spare for the one that's missing. It may be
+// a drive that this array dropped. One from another array is only erased with `overwrite`.
+pub fn DiskArray.start_rebuild(edit self, bay: Size, overwrite: Bool = false) fails Problem
+    uses Drives {
+  @flush()  // This also finds a drive that has failed since it was last used.
+  if @status() is not :degraded { fail Problem.not_degraded }
+  @prepare_spare(bay, overwrite) catch :no_power { @members.stop(:no_power) }
+  @members.attach_spare(bay)
+  if @status() is :degraded { fail Problem.unusable_drive(bay) }
+}
+
+fn DiskArray.prepare_spare(self, bay: Size, overwrite: Bool) {
+  drive = bays.inspect(bay)
+  is_foreign = drive.label is some(label) and label.state.array_id != @members.state.array_id
+  if @bays().has(bay) or (is_foreign and not overwrite) { fail Problem.drive_in_use(bay) }
+  if drive.blocks < @layout().drive_blocks() { fail Problem.drive_too_small(bay) }
+  bays.prepare_spare(bay, @lost.encode(0, @layout().lost_pages()))
+}
+
+// Rebuilds up to this many more stripes, and saves its progress. Call it between writes until it
+// returns true, which means that the array is healthy. After `open`, it goes on where it left off.
+pub fn DiskArray.rebuild(edit self, max_stripes: Size) -> Bool fails Problem uses Drives {
+  claim if succeeds { result == (@status() is :healthy) }
+
+  @members.check_running()
+  var left = max_stripes
+  while left > 0 and @members.state.health is :rebuilding(slot, rebuilt) {
+    decreases left
+
+    count = min(min(left, checkpoint_stripes), @layout().stripes - rebuilt)
+    for stripe in rebuilt..rebuilt + count {
+      stripes.rebuild(edit @members, edit @buffers, stripe, slot)
+    }
+
+    @members.checkpoint(rebuilt + count)
+    left -= min(left, checkpoint_stripes)
+  }
+
+  if @status() is :degraded { fail Problem.no_spare }
+  @status() is :healthy
 }
 
 // The marks stay until the end, so a recovery that's interrupted just starts again.

@@ -2,7 +2,7 @@
 
 import ../drives { Drives, Fault, block_size }
 import ./label { Label }
-import ./layout { label_block }
+import ./layout { label_block, lost_table_block }
 import ./problem { Problem }
 
 // How many blocks are zeroed by one request.
@@ -40,6 +40,17 @@ pub fn erase(bay: Size, blocks: Size) fails Problem {
       Drives.write(bay, block, zeros.first_items((blocks - block) * block_size))
     }
 
+    Drives.flush(bay)
+  } catch fault {
+    fail problem_with(bay, fault)
+  }
+}
+
+// Gives a spare the table of lost blocks, which it has to have before its label makes it a member.
+pub fn prepare_spare(bay: Size, lost_table: [u8]) fails Problem {
+  erase(bay, 1)
+  {
+    Drives.write(bay, lost_table_block, lost_table)
     Drives.flush(bay)
   } catch fault {
     fail problem_with(bay, fault)

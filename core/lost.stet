@@ -57,7 +57,7 @@ fn LostBlocks.note_change(edit self, first: Size, end: Size) {
 pub fn LostBlocks.save(edit self, edit members: Members) {
   if @unsaved_pages.is_empty() { return }
   for page in @unsaved_pages.iter() {
-    bytes = @page_bytes(page)
+    bytes = @encode(page, 1)
     for slot in 0..members.bays.size { members.write(slot, lost_table_block + page, bytes) }
   }
 
@@ -65,8 +65,8 @@ pub fn LostBlocks.save(edit self, edit members: Members) {
   @unsaved_pages.clear()
 }
 
-fn LostBlocks.page_bytes(self, page: Size) -> List<u8> {
-  var bytes = List.filled(block_size, u8(0))
-  store_bits(@blocks, page * page_bits, edit bytes)
+pub fn LostBlocks.encode(self, first_page: Size, pages: Size) -> List<u8> {
+  var bytes = List.filled(pages * block_size, u8(0))
+  store_bits(@blocks, first_page * page_bits, edit bytes)
   bytes
 }

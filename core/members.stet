@@ -63,6 +63,22 @@ pub fn Members.clear_marks(edit self) {
   @save()
 }
 
+// Gives the missing slot a spare, on which no stripe is good yet.
+pub fn Members.attach_spare(edit self, bay: Size) {
+  :degraded(slot) = @state.health else panic("a spare needs an empty slot")
+  @bays[slot] = bay
+  @state.health = :rebuilding(slot, 0)
+  @save()
+}
+
+// Records that the spare has been given the stripes below `end`, unless it has failed meanwhile.
+pub fn Members.checkpoint(edit self, end: Size) {
+  @flush()  // The stripes have to be safe before a label says that they are.
+  :rebuilding(slot, _) = @state.health else return
+  @state.health = if end == @state.layout.stripes { :whole } else { :rebuilding(slot, end) }
+  @save()
+}
+
 // Writes the state to every drive as a new generation, and flushes it. If a drive fails on the way,
 // one more generation says so.
 pub fn Members.save(edit self) {
@@ -123,7 +139,8 @@ fn Members.drop_drive(edit self, slot: Size, fault: Fault) {
   @bays[slot] = none
 }
 
-fn Members.stop(edit self, problem: Problem) -> never {
+// Fails with this problem, now and in every later call.
+pub fn Members.stop(edit self, problem: Problem) -> never {
   @stopped_by = problem
   fail problem
 }

@@ -1,7 +1,7 @@
 // Every way in which a call on the array can fail.
 
 pub type Problem =
-  // The call was refused, and changed nothing.
+  // The call was refused, and the array goes on working.
   | out_of_range
   | partial_block
   | unknowable(block: Size)
@@ -9,6 +9,8 @@ pub type Problem =
   | unusable_drive(bay: Size)
   | drive_too_small(bay: Size)
   | drive_in_use(bay: Size)
+  | not_degraded
+  | no_spare
   | no_array
   | several_arrays
   // The array has stopped, and every later call fails in the same way.
@@ -25,6 +27,8 @@ pub Problem is Shown {
       :unusable_drive(bay) => "bay {bay} has no working drive"
       :drive_too_small(bay) => "the drive in bay {bay} is too small"
       :drive_in_use(bay) => "the drive in bay {bay} is already in use"
+      :not_degraded => "the array has no place for a spare"
+      :no_spare => "a drive is missing, and there's no working spare to rebuild it on"
       :no_array => "none of the drives belongs to an array"
       :several_arrays => "the drives hold more than one array"
       :no_power => "the drives have lost power"

@@ -58,6 +58,13 @@ pub fn resync(edit members: Members, edit buffers: Buffers, stripe: Size) -> Boo
   recompute_chunk(edit members, edit buffers, stripe, layout.parity_slot(stripe))
 }
 
+// Gives the spare in `slot` its chunk of a stripe.
+pub fn rebuild(edit members: Members, edit buffers: Buffers, stripe: Size, slot: Size) {
+  if not recompute_chunk(edit members, edit buffers, stripe, slot) {
+    panic("a second failure stops the array")
+  }
+}
+
 fn recompute_chunk(edit members: Members, edit buffers: Buffers, stripe: Size, slot: Size) -> Bool {
   block = members.state.layout.stripe_start(stripe)
   if not sum_others(edit members, slot, block, edit buffers.sum, edit buffers.operand) {

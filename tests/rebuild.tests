@@ -1,0 +1,174 @@
+import parity { DiskArray, Options }
+import ../drives { Drives, block_size }
+import ../simulator { Rack }
+import ./helpers {
+  audio, drive_blocks, is_cut_short, parity_matches, play, recorded_array, restart, small,
+}
+
+// A spare isn't always blank.
+fn add_used_drive(edit rack: Rack) -> Size {
+  bay = rack.add_drive(drive_blocks)
+  with Drives = edit rack {
+    Drives.write(bay, 0, List.filled(drive_blocks * block_size, u8(0xa5))) catch _ {
+      panic("no fault is due")
+    }
+
+    Drives.flush(bay) catch _ { panic("no fault is due") }
+  }
+
+  bay
+}
+
+// Four drives full of take 1, of which the one in bay 1 has failed. Bay 4 has a spare.
+fn degraded_array(seed: Int = 0) -> (Rack, DiskArray) {
+  var (rack, array) = recorded_array(4, seed)
+  rack.fail_drive(1)
+  _ = add_used_drive(edit rack)
+  (rack, array)
+}
+
+// Finishes the rebuild, and checks that the array can lose another drive.
+fn expect_rebuilt(edit rack: Rack, edit array: DiskArray, expected: [u8]) {
+  with Drives = edit rack { expect array.rebuild(6) }
+  expect parity_matches(rack, array.bays())
+  rack.fail_drive(0)
+  with Drives = edit rack { expect play(edit array, 0, 36) == expected }
+}
+
+test "writes behind, across and ahead of a rebuild all reach the spare" {
+  var (rack, array) = degraded_array()
+  done = each(0..6)
+  first = each(0, 7, 16, 27)
+  with Drives = edit rack {
+    array.start_rebuild(4)
+    expect not array.rebuild(done) and array.status() == :rebuilding(done, 6)
+    array.write(first, audio(2, first, 9))
+  }
+
+  expected = audio(1, 0, first) + audio(2, first, 9) + audio(1, first + 9, 27 - first)
+  expect_rebuilt(edit rack, edit array, expected)
+}
+
+test "a rebuild resumes after a power cut during any request" {
+  seed = each(0..4)
+  for after in 0..1000 {
+    var (rack, array) = degraded_array(seed * 1000 + after)
+    var done = 0
+    is_cut = is_cut_short(edit rack, after, (edit live) => {
+      with Drives = edit live {
+        array.start_rebuild(4)
+        while not array.rebuild(2) { done += 2 }
+      }
+    })
+
+    array = restart(edit rack)
+    match array.status() {
+      :healthy => expect done == 4
+      :rebuilding(saved, _) => expect saved == done or saved == done + 2
+      :degraded => {
+        expect done == 0
+        with Drives = edit rack { array.start_rebuild(4) }
+      }
+    }
+
+    expect_rebuilt(edit rack, edit array, audio(1, 0, 36))
+    if not is_cut { return }
+  }
+
+  panic("the rebuild never ended")
+}
+
+test "a resumed rebuild reads only the stripes that were left" {
+  var (rack, array) = degraded_array()
+  with Drives = edit rack {
+    array.start_rebuild(4)
+    expect not array.rebuild(5)
+  }
+
+  array = restart(edit rack)
+  before = rack.traffic.blocks_read
+  with Drives = edit rack { expect array.rebuild(100) }
+  expect rack.traffic.blocks_read == before + 6
+}
+
+test "one long call saves its progress as it goes" {
+  var rack = Rack.new(4, 202)
+  var array = with Drives = edit rack { DiskArray.create([0, 1, 2], Options { chunk_blocks: 1 }) }
+  rack.fail_drive(2)
+  with Drives = edit rack { array.start_rebuild(3) }
+  rack.schedule(:power_cut, after: 500)
+  with Drives = edit rack { expect array.rebuild(200) fails :no_power }
+  array = restart(edit rack)
+  expect array.status() == :rebuilding(128, 200)
+}
+
+test "a spare that fails during any request can be replaced" {
+  for after in 0..1000 {
+    var (rack, array) = degraded_array(seed: after)
+    other = add_used_drive(edit rack)
+    rack.schedule(:drive_failure(4), after)
+    problem: parity.Problem? = with Drives = edit rack {
+      {
+        array.start_rebuild(4)
+        while not array.rebuild(2) {}
+        none
+      } catch refusal {
+        refusal
+      }
+    }
+
+    if problem is none { return }
+    expect problem == :no_spare or problem == :unusable_drive(4)
+    with Drives = edit rack { array.start_rebuild(other) }
+
+    // The failed spare has a label for the same slot, and comes first in the rack.
+    rack.revive_drive(4)
+    array = restart(edit rack)
+    expect array.bays() == [0, other, 2, 3]
+    expect_rebuilt(edit rack, edit array, audio(1, 0, 36))
+  }
+
+  panic("the rebuild never ended")
+}
+
+test "a lost block stays lost after every drive has been replaced" {
+  var (rack, array) = recorded_array(3)
+  with Drives = edit rack { array.write(0, audio(1, 0, 1)) }
+  rack.fail_drive(0)
+  array = restart(edit rack)
+  for victim in 0..3 {
+    rack.fail_drive(victim)
+    spare = add_used_drive(edit rack)
+    with Drives = edit rack {
+      array.start_rebuild(spare)
+      expect array.rebuild(6)
+    }
+  }
+
+  array = restart(edit rack)
+  expect array.unknowable_blocks() == [0, 1, 6, 7] and parity_matches(rack, [3, 4, 5])
+  with Drives = edit rack {
+    expect play(edit array, 2, 4) == audio(1, 2, 4) and play(edit array, 8, 16) == audio(1, 8, 16)
+  }
+}
+
+test "a spare that won't do is refused" {
+  var (rack, array) = recorded_array(3)
+  for _ in 0..3 { _ = rack.add_drive(drive_blocks) }
+  tiny = rack.add_drive(drive_blocks - 1)
+  with Drives = edit rack {
+    _ = DiskArray.create([3, 4, 5], small)
+    expect array.start_rebuild(3, overwrite: true) fails :not_degraded
+  }
+
+  rack.fail_drive(0)
+  with Drives = edit rack {
+    expect array.start_rebuild(0) fails :unusable_drive(0)
+    expect array.start_rebuild(1, overwrite: true) fails :drive_in_use(1)
+    expect array.start_rebuild(3) fails :drive_in_use(3)
+    expect array.start_rebuild(tiny) fails :drive_too_small(6)
+    expect array.rebuild(1) fails :no_spare
+    array.start_rebuild(3, overwrite: true)
+    expect array.start_rebuild(4, overwrite: true) fails :not_degraded
+  }
+}
