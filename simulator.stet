@@ -59,6 +59,8 @@ pub fn Rack.fail_drive(edit self, bay: Size) {
   @drives[bay].is_dead = true
 }
 
+pub fn Rack.has_failed(self, bay: Size) -> Bool { @drives[bay].is_dead }
+
 // A failed drive answers again, with what it held when it failed, as after a loose cable. An
 // array that's open must have seen it fail first, or nothing could tell it that writes were lost.
 pub fn Rack.revive_drive(edit self, bay: Size) { @drives[bay].is_dead = false }
