@@ -49,6 +49,9 @@ test "a lost block has its new audio or is still lost, wherever its rewrite is c
     })
 
     array = restart(edit rack)
+
+    // The table's copies agree again.
+    expect [2, 3].all(bay => rack.peek(bay, 1) == rack.peek(1, 1))
     with Drives = edit rack {
       expect play(edit array, 17, 1) fails :unknowable(17)
       if is_cut and array.unknowable_blocks() == [16, 17] { continue }

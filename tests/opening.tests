@@ -85,3 +85,49 @@ test "a drive left over from an older array is ignored" {
   expect array.bays() == [1, 2, 3]
   with Drives = edit rack { expect play(edit array, 0, 24) == audio(0, 0, 24) }
 }
+
+test "a drive that left with the newest label isn't mistaken for its spare" {
+  var (rack, array) = recorded_array(3, seed: each(0..8))
+  spare = rack.add_drive(drive_blocks)
+  expect is_cut_short(edit rack, each(0..21), open_and_drop)
+  rack.fail_drive(0)
+  array = restart(edit rack)
+  with Drives = edit rack { array.start_rebuild(spare) }
+  rack.revive_drive(0)
+  array = restart(edit rack)
+  expect array.bays() == [spare, 1, 2]
+}
+
+test "a copy of a drive that was cut short isn't used" {
+  var (rack, array) = recorded_array(3)
+  short = rack.add_drive(drive_blocks - 1)
+  label = rack.peek(0, 0).list()
+  with Drives = edit rack {
+    Drives.write(short, 0, label)
+    Drives.flush(short)
+  }
+
+  rack.fail_drive(0)
+  array = restart(edit rack)
+  expect array.bays() == [1, 2]
+}
+
+test "an interrupted overwrite leaves the old array, the new one or none, and never a mixture" {
+  for after in 0..1000 {
+    var (rack, array) = recorded_array(3, seed: after)
+    is_cut = is_cut_short(edit rack, after, (edit live) => {
+      with Drives = edit live {
+        _ = DiskArray.create([0, 1, 2], Options { ..small, overwrite: true })
+      }
+    })
+
+    array = restart(edit rack) catch :no_array | :too_many_failures { continue }
+    with Drives = edit rack {
+      expect [audio(0, 0, 24), audio(1, 0, 24)].has(play(edit array, 0, 24))
+    }
+
+    if not is_cut { return }
+  }
+
+  panic("the array was never made")
+}
