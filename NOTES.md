@@ -13,3 +13,14 @@
 5. An interrupted rebuild resumes where it left off, and loses nothing that I recorded while it ran.
 6. A drive that missed writes is never trusted again until it has been rebuilt.
 7. A full-stripe write reads nothing, and recovery revisits only the marked regions.
+
+## Other rules
+- After a power cut, a block that was written but not flushed holds any one of the versions that it has had since its last flush.
+- A drive that fails one request, or is absent at `open`, is dropped. If it comes back, it can be rebuilt as a spare. If it was the spare, the rebuild starts again.
+- A second missing drive stops the array, reads included, even during a rebuild. The array opens again if that drive comes back, as if after a power cut.
+- Dropping an array without a flush counts as a power cut.
+- A read that includes an unknowable block reads nothing, and names the first such block.
+- Drives of another array are only erased with `overwrite`. `open` refuses a rack that holds two working arrays.
+- The smallest drive sets the array's size. Regions are made larger than asked if there would be more than 32,000.
+- The label's fields limit a chunk to 65,535 blocks, and an array to 2^32 - 1 stripes. Space beyond that isn't used.
+- A long call of `rebuild` saves its progress every 64 stripes.
