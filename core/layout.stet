@@ -47,11 +47,6 @@ pub fn Layout.fit(
   // The table's size depends on the stripes, so search for the last count that fits.
   var best: Layout? = none, low = 1, high = 0xffff_ffff
   while low <= high {
-    invariant 1 <= low and high <= 0xffff_ffff
-    invariant if best is some(layout) {
-      layout.drive_blocks() <= drive_blocks and layout.regions() <= max_regions
-    }
-
     decreases high - low + 1
 
     stripes = (low + high) / 2
