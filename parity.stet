@@ -12,14 +12,12 @@ import ./core/problem
 import ./core/stripes { Buffers }
 import ./drives { Drives, block_size }
 
-pub type StripeCount = layout.StripeCount
-
-pub type ChunkBlocks = layout.ChunkBlocks
-
 // A long call of `rebuild` saves its progress after this many stripes.
 const checkpoint_stripes = 64
 
 pub type Problem = problem.Problem
+pub type ChunkBlocks = layout.ChunkBlocks
+pub type StripeCount = layout.StripeCount
 
 pub data Options {
   // How many blocks in a row go to one drive.
@@ -102,6 +100,7 @@ pub fn DiskArray.unknowable_blocks(self) -> List<Size> { @lost.list() }
 // Fills `into` with whole blocks, starting at `first`. If any is unknowable, it names the first of
 // those and reads nothing.
 pub fn DiskArray.read(edit self, first: Int, edit into: [u8]) fails Problem uses Drives {
+  claim before stripes.read(_, _, from, bytes) { fits((old self).blocks(), from, bytes.size) }
   claim before stripes.read(_, _, from, bytes) {
     LostBlocks.first_in(_, from, from + bytes.size / block_size) returned none
   }
@@ -117,6 +116,8 @@ pub fn DiskArray.read(edit self, first: Int, edit into: [u8]) fails Problem uses
 // Writes whole blocks, starting at `first`. Until the next flush, a power cut may leave each of
 // them as it was before.
 pub fn DiskArray.write(edit self, first: Int, bytes: [u8]) fails Problem uses Drives {
+  claim before stripes.write(_, _, from, audio) { fits((old self).blocks(), from, audio.size) }
+
   // A region is marked before anything in it changes.
   claim before stripes.write(_, _, _, _) { Members.mark returned _ }
 
@@ -209,11 +210,14 @@ fn DiskArray.lose_missing_chunk(edit self, stripe: Size) {
 fn DiskArray.layout(self) -> Layout { @members.state.layout }
 
 fn DiskArray.check_request(self, first: Int, size: Size) {
-  claim if succeeds {
-    size % block_size == 0 and 0 <= first <= @blocks() - size / block_size
-  }
+  claim if succeeds { fits(@blocks(), first, size) }
 
   @members.check_running()
   if size % block_size != 0 { fail Problem.partial_block }
   if first < 0 or first > @blocks() - size / block_size { fail Problem.out_of_range }
+}
+
+// Whether `size` bytes from block `first` are whole blocks inside an array of this many.
+spec fn fits(blocks: Int, first: Int, size: Int) -> Bool {
+  size % block_size == 0 and first >= 0 and first * block_size + size <= blocks * block_size
 }
