@@ -1,0 +1,35 @@
+// Takes the widest array, and the one with the largest chunks, through a failure and a rebuild.
+
+import parity { ChunkBlocks, DiskArray, Options }
+import ../drives { Drives, block_size }
+import ../simulator { Rack }
+
+fn survives(drive_count: Size, chunk_blocks: ChunkBlocks) -> Bool {
+  var rack = Rack.new(drives: drive_count + 1, blocks: chunk_blocks + 8)
+  bays = List.filled_by(drive_count, bay => Size(bay))
+  var array = with Drives = edit rack { DiskArray.create(bays, Options { chunk_blocks }) }
+
+  // This straddles the last two chunks of the first stripe.
+  first = array.stripe_blocks() - chunk_blocks - 1
+  audio = List.filled_by(2 * block_size, at => u8(at % 251))
+  var played = List.filled(audio.size, u8(0))
+  with Drives = edit rack { array.write(first, audio) }
+
+  rack.fail_drive(drive_count - 2)
+  with Drives = edit rack {
+    array.start_rebuild(drive_count)
+    _ = array.rebuild(8)
+  }
+
+  rack.fail_drive(drive_count - 3)
+  with Drives = edit rack {
+    array = DiskArray.open()
+    array.read(first, edit played)
+  }
+
+  played == audio
+}
+
+fn main() -> u8 {
+  if survives(255, 16) and survives(3, 65_535) { 0 } else { 1 }
+}
