@@ -4,6 +4,7 @@
 pub module
 
 import random
+import ./core/pool { Home, Pool }
 import ./drives { Drives, Fault, block_size }
 
 // A drive whose cache has this many blocks writes them out without being asked.
@@ -21,6 +22,7 @@ pub data Traffic {
 
 pub type Rack {
   drives: List<Drive> = [],
+  pool: Pool = Pool.new(),
   plans: List<Plan> = [],
   rng: random.Rng,
   pub readonly has_power: Bool = true,
@@ -29,14 +31,10 @@ pub type Rack {
 
 type Plan { event: Event, request: Size }
 
-// Writes go straight to `bytes`. The cache is kept as an undo log: each block that was written
-// since the last flush, and what it held before.
-type Drive {
-  bytes: List<u8>,
-  is_dead: Bool = false,
-  undo_blocks: List<Size> = [],
-  undo_bytes: List<u8> = [],
-}
+// A write gives its block a new home in the pool. The cache is kept as an undo log, of each block
+// that was written since the last flush and the home that it had before.
+type Drive { homes: List<Home>, is_dead: Bool = false, undo: List<Undo> = [] }
+type Undo { block: Size, home: Home }
 
 // Makes a rack of blank drives, each of `blocks` blocks. The seed decides what a fault loses.
 pub fn Rack.new(drives: Size, blocks: Size, seed: Int = 0) -> Rack {
@@ -47,7 +45,7 @@ pub fn Rack.new(drives: Size, blocks: Size, seed: Int = 0) -> Rack {
 
 // Puts a blank drive in a new bay, and returns that bay.
 pub fn Rack.add_drive(edit self, blocks: Size) -> Size {
-  @drives.push(Drive { bytes: List.filled(blocks * block_size, u8(0)) })
+  @drives.push(Drive { homes: List.filled(blocks, pool.blank) })
   @drives.size - 1
 }
 
@@ -55,7 +53,7 @@ pub fn Rack.swap_drives(edit self, bay: Size, other_bay: Size) { @drives.swap(ba
 
 // The drive stops answering, and loses some or all of its cache.
 pub fn Rack.fail_drive(edit self, bay: Size) {
-  @drives[bay].lose_cache(edit @rng)
+  @drives[bay].lose_cache(edit @pool, edit @rng)
   @drives[bay].is_dead = true
 }
 
@@ -67,7 +65,7 @@ pub fn Rack.revive_drive(edit self, bay: Size) { @drives[bay].is_dead = false }
 
 // Each drive loses some or all of its cache, and every request fails until `restore_power`.
 pub fn Rack.cut_power(edit self) {
-  for edit drive in @drives { drive.lose_cache(edit @rng) }
+  for edit drive in @drives { drive.lose_cache(edit @pool, edit @rng) }
   @has_power = false
 }
 
@@ -84,35 +82,33 @@ pub fn Rack.schedule(edit self, event: Event, after: Size) {
 pub fn Rack.cancel_schedule(edit self) { @plans.clear() }
 
 // Looks at a block without making a request, even on a drive that's dead.
-pub fn Rack.peek(self, bay: Size, block: Size) -> [u8] {
-  @drives[bay].bytes[block * block_size..(block + 1) * block_size]
-}
+pub fn Rack.peek(self, bay: Size, block: Size) -> [u8] { @pool.get(@drives[bay].homes[block]) }
 
 pub Rack is Drives {
   fn bay_count(self) -> Size { @drives.size }
 
   fn block_count(self, bay: Size) -> Size fails Fault {
     @check_answers(bay)
-    @drives[bay].bytes.size / block_size
+    @drives[bay].homes.size
   }
 
   fn read(edit self, bay: Size, block: Size, edit into: [u8]) fails Fault {
     @count_request(bay)
-    start = @drives[bay].start_of(block, into.size)
-    into.copy_from(@drives[bay].bytes[start..start + into.size])
+    end = @drives[bay].end_of(block, into.size)
+    @pool.gather(@drives[bay].homes[block..end], edit into)
     @traffic.blocks_read += into.size / block_size
   }
 
   fn write(edit self, bay: Size, block: Size, bytes: [u8]) fails Fault {
     // The blocks reach the cache first, so that an event during this request can tear it.
-    if @fault_at(bay) is none { @drives[bay].store(block, bytes) }
+    if @fault_at(bay) is none { @drives[bay].store(edit @pool, block, bytes) }
     @count_request(bay)
     @traffic.blocks_written += bytes.size / block_size
   }
 
   fn flush(edit self, bay: Size) fails Fault {
     @count_request(bay)
-    @drives[bay].empty_cache()
+    @drives[bay].empty_cache(edit @pool)
     @traffic.flushes += 1
   }
 }
@@ -140,35 +136,34 @@ fn Rack.count_request(edit self, bay: Size) fails Fault {
   @check_answers(bay)
 }
 
-// Returns the byte at which a request starts. One that breaks the port's rules is a driver's bug.
-fn Drive.start_of(self, block: Size, size: Size) -> Size {
+// Returns the block after a request's last. One that breaks the port's rules is a driver's bug.
+fn Drive.end_of(self, block: Size, size: Size) -> Size {
   if size % block_size != 0 { panic("a request covers part of a block") }
-  if block + size / block_size > @bytes.size / block_size { panic("a request runs off the drive") }
-  block * block_size
+  if block + size / block_size > @homes.size { panic("a request runs off the drive") }
+  block + size / block_size
 }
 
-fn Drive.store(edit self, block: Size, bytes: [u8]) {
-  start = @start_of(block, bytes.size)
-  if @undo_blocks.size >= cache_blocks { @empty_cache() }
-  for offset in 0..bytes.size / block_size { @undo_blocks.push(block + offset) }
-  @undo_bytes.extend(@bytes[start..start + bytes.size])
-  @bytes[start..start + bytes.size].copy_from(bytes)
+fn Drive.store(edit self, edit pool: Pool, first: Size, bytes: [u8]) {
+  end = @end_of(first, bytes.size)
+  if @undo.size >= cache_blocks { @empty_cache(edit pool) }
+  for block in first..end {
+    @undo.push(Undo { block, home: @homes[block] })
+    @homes[block] = pool.put(bytes.chunk(block - first, block_size))
+  }
 }
 
-fn Drive.empty_cache(edit self) {
-  @undo_blocks.clear()
-  @undo_bytes.clear()
+fn Drive.empty_cache(edit self, edit pool: Pool) {
+  for entry in @undo { pool.release(entry.home) }
+  @undo.clear()
 }
 
 // Leaves each cached block at some version that it has had since the last flush. Losing all and
 // losing nothing are drawn on purpose, since a coin for each block would hardly ever give them.
-fn Drive.lose_cache(edit self, edit rng: random.Rng) {
+fn Drive.lose_cache(edit self, edit pool: Pool, edit rng: random.Rng) {
   chance_of_loss = F64(rng.below(3)) / 2.0
-  for entry, block in reverse @undo_blocks {
-    if rng.chance(chance_of_loss) {
-      @bytes.chunk(block, block_size).copy_from(@undo_bytes.chunk(entry, block_size))
-    }
+  for edit entry in reverse @undo {
+    if rng.chance(chance_of_loss) { swap(edit @homes[entry.block], edit entry.home) }
   }
 
-  @empty_cache()
+  @empty_cache(edit pool)
 }

@@ -1,0 +1,126 @@
+// Compares the simulator with the plain one.
+
+import parity { DiskArray }
+import random { Rng }
+import ../drives { Drives, Fault, block_size }
+import ../simulator { Event, Rack }
+import ./helpers { audio, small }
+import ./plain_rack { PlainRack }
+
+type Pair { rack: Rack, plain: PlainRack, bays: Size, blocks: Size }
+
+fn Pair.new(bays: Size, blocks: Size, seed: Int) -> Pair {
+  Pair {
+    rack: Rack.new(bays, blocks, seed),
+    plain: PlainRack.new(bays, blocks, seed),
+    bays,
+    blocks,
+  }
+}
+
+type Request = fetch(Size, Size, Size) | store(Size, Size, List<u8>) | flush(Size)
+
+// Returns the request's fault, and what it read.
+fn answer(request: Request) -> (Fault?, List<u8>) {
+  var bytes = List<u8>()
+  {
+    match request {
+      :fetch(bay, first, count) => {
+        bytes.grow_by(count * block_size, 0xee)
+        Drives.read(bay, first, edit bytes)
+      }
+      :store(bay, first, written) => Drives.write(bay, first, written)
+      :flush(bay) => Drives.flush(bay)
+    }
+  } catch fault {
+    return (fault, bytes)
+  }
+
+  (none, bytes)
+}
+
+fn Pair.ask(edit self, request: Request) {
+  got = with Drives = edit @rack { answer(request) }
+  wanted = with Drives = edit @plain { answer(request) }
+  expect got == wanted
+}
+
+fn Pair.schedule(edit self, event: Event, after: Size) {
+  @rack.schedule(event, after)
+  @plain.schedule(event, after)
+}
+
+fn Pair.restart(edit self) {
+  @rack.cut_power()
+  @plain.cut_power()
+  @rack.restore_power()
+  @plain.restore_power()
+}
+
+fn Pair.expect_same(self) {
+  expect @rack.traffic == @plain.traffic and @rack.has_power == @plain.has_power
+  for bay in 0..@bays {
+    for block in 0..@blocks { expect @rack.peek(bay, block) == @plain.peek(bay, block) }
+  }
+}
+
+// Blocks that are often blank, repeated or one byte away from either.
+fn any_blocks(edit rng: Rng, first: Size, count: Size) -> List<u8> {
+  var bytes = List<u8>()
+  for block in first..first + count {
+    bytes.append(audio(rng.below(3), block, 1))
+    if rng.below(4) == 0 { bytes[bytes.size - 1 - rng.below(block_size)] ^= 1 }
+  }
+
+  bytes
+}
+
+fn Pair.act(edit self, edit rng: Rng) {
+  bay = rng.below(@bays)
+  first = rng.below(@blocks)
+  count = rng.below(@blocks - first + 1)
+  match rng.below(16) {
+    0..=5 => @ask(:store(bay, first, any_blocks(edit rng, first, count)))
+    6..=8 => @ask(:fetch(bay, first, count))
+    9..=10 => @ask(:flush(bay))
+    11 => @schedule(if rng.below(4) == 0 { :power_cut } else { :drive_failure(bay) }, rng.below(4))
+    12..=13 => @restart()
+    14 => {
+      @rack.revive_drive(bay)
+      @plain.revive_drive(bay)
+    }
+    else => {
+      @rack.swap_drives(bay, 0)
+      @plain.swap_drives(bay, 0)
+    }
+  }
+}
+
+test "any requests and faults leave the same drives" (seed: Int) {
+  var rng = random.new(seed), pair = Pair.new(bays: 3, blocks: 10, seed)
+  for _ in 0..100 {
+    pair.act(edit rng)
+    pair.expect_same()
+  }
+}
+
+test "so does a drive that overfills its cache and several slabs of memory" {
+  var pair = Pair.new(bays: 1, blocks: 9000, seed: each(0..3))
+  for first in 0..9000 by 300 { pair.ask(:store(0, first, audio(1, first, 300))) }
+  pair.ask(:store(0, 4000, audio(2, 4000, 300)))
+  pair.restart()
+  pair.ask(:fetch(0, 0, 9000))
+  pair.expect_same()
+}
+
+test "a copy of a rack goes its own way" {
+  var rack = Rack.new(3, 8)
+  var array = with Drives = edit rack { DiskArray.create([0, 1, 2], small) }
+  before = copy rack
+  with Drives = edit rack {
+    array.write(0, audio(1, 0, 4))
+    array.flush()
+  }
+
+  expect rack.peek(0, 2) == audio(1, 0, 1) and before.peek(0, 2) == audio(0, 0, 1)
+}
