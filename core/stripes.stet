@@ -4,13 +4,17 @@ import ../drives { block_size }
 import ./layout { Layout }
 import ./members { Members }
 import ./plan { Band, Gap }
+import ./sums { Terms, terms_at_once }
 
-// Room for two chunks, kept from one call to the next.
-pub type Buffers { sum: List<u8>, operand: List<u8> }
+// Room for a sum, and for the chunks that one pass adds to it. It's kept from one call to the next.
+pub type Buffers { sum: List<u8>, operands: List<u8> }
 
 pub fn Buffers.new(layout: Layout) -> Buffers {
-  chunk = List.filled(layout.chunk_blocks * block_size, u8(0))
-  Buffers { sum: chunk, operand: chunk }
+  size = layout.chunk_blocks * block_size
+  Buffers {
+    sum: List.filled(size, u8(0)),
+    operands: List.filled(min(layout.drives - 2, terms_at_once) * size, u8(0)),
+  }
 }
 
 // Reads whole blocks of data, starting at `first`.
@@ -26,7 +30,7 @@ pub fn read(edit members: Members, edit buffers: Buffers, first: Size, edit into
     block = layout.stripe_start(place.stripe) + place.row
     edit piece = into[done..end]
     is_read = (slot != members.missing_slot(place.stripe) and members.read(slot, block, edit piece))
-      or sum_others(edit members, slot, block, edit piece, edit buffers.operand)
+      or sum_others(edit members, slot, block, edit piece, edit buffers.operands)
 
     if not is_read { panic("a second failure stops the array") }
     done = end
@@ -67,7 +71,7 @@ pub fn rebuild(edit members: Members, edit buffers: Buffers, stripe: Size, slot:
 
 fn recompute_chunk(edit members: Members, edit buffers: Buffers, stripe: Size, slot: Size) -> Bool {
   block = members.state.layout.stripe_start(stripe)
-  if not sum_others(edit members, slot, block, edit buffers.sum, edit buffers.operand) {
+  if not sum_others(edit members, slot, block, edit buffers.sum, edit buffers.operands) {
     return false
   }
 
@@ -82,9 +86,20 @@ type Change { layout: Layout, stripe: Size, band: Band, bytes: [u8], first: Size
 fn Change.block(self) -> Size { @layout.stripe_start(@stripe) + @band.first_row }
 fn Change.size(self) -> Size { (@band.end_row - @band.first_row) * block_size }
 
-fn Change.new_bytes(self, chunk: Size) -> [u8] {
+fn Change.new_bytes(self, chunk: Size) -> [u8] { @bytes[@start_of(chunk)..][..@size()] }
+
+// The new bytes of all the band's chunks.
+fn Change.terms(self) -> Terms {
+  Terms {
+    bytes: @bytes[@start_of(@band.first_chunk)..],
+    count: @band.end_chunk - @band.first_chunk,
+    stride: @layout.chunk_blocks * block_size,
+  }
+}
+
+fn Change.start_of(self, chunk: Size) -> Size {
   block = @layout.block_at(layout.Place { stripe: @stripe, chunk, row: @band.first_row })
-  @bytes[(block - @first) * block_size..][..@size()]
+  (block - @first) * block_size
 }
 
 // All the reads come before the first write, so a drive that fails at any point leaves a stripe
@@ -92,9 +107,8 @@ fn Change.new_bytes(self, chunk: Size) -> [u8] {
 fn write_band(edit members: Members, edit buffers: Buffers, change: Change) {
   Change { layout, stripe, band, .. } = change
   edit parity = buffers.sum[..change.size()]
-  edit operand = buffers.operand[..change.size()]
-  if not compute_parity(edit members, change, edit parity, edit operand)
-      and not compute_parity(edit members, change, edit parity, edit operand) {
+  if not compute_parity(edit members, change, edit parity, edit buffers.operands)
+      and not compute_parity(edit members, change, edit parity, edit buffers.operands) {
     panic("a second failure stops the array")
   }
 
@@ -113,32 +127,29 @@ fn compute_parity(
   edit members: Members,
   change: Change,
   edit parity: [u8],
-  edit operand: [u8],
+  edit operands: [u8],
 ) -> Bool {
   Change { layout, stripe, band, .. } = change
-  method = plan.method_for(band, layout.data_chunks(), gap_in(members, stripe))
-  match method {
-    :skip => return true
-    :recompute => parity.fill(0)
-    :update => if not members.read(layout.parity_slot(stripe), change.block(), edit parity) {
-      return false
+  block = change.block()
+  match plan.method_for(band, layout.data_chunks(), gap_in(members, stripe)) {
+    :skip => true
+    :recompute => {
+      sums.set(edit parity, change.terms())
+      add_drives(edit members, block, edit parity, edit operands, slot => {
+        layout.chunk_in(stripe, slot) is some(chunk) and not band.has_chunk(chunk)
+      })
     }
-  }
-
-  for chunk in 0..layout.data_chunks() {
-    // An update cancels the chunks that are replaced. Recomputing adds up the ones that stay.
-    if band.has_chunk(chunk) == (method is :update) {
-      if not members.read(layout.data_slot(stripe, chunk), change.block(), edit operand) {
-        return false
+    :update => {
+      if not members.read(layout.parity_slot(stripe), block, edit parity) { return false }
+      edit replaced = operands[..parity.size]
+      for chunk in band.first_chunk..band.end_chunk {
+        if not members.read(layout.data_slot(stripe, chunk), block, edit replaced) { return false }
+        sums.add_two(edit parity, replaced, change.new_bytes(chunk))
       }
 
-      xor_into(edit parity, operand)
+      true
     }
-
-    if band.has_chunk(chunk) { xor_into(edit parity, change.new_bytes(chunk)) }
   }
-
-  true
 }
 
 fn gap_in(members: Members, stripe: Size) -> Gap {
@@ -153,21 +164,34 @@ fn sum_others(
   slot: Size,
   block: Size,
   edit sum: [u8],
-  edit operand: [u8],
+  edit operands: [u8],
 ) -> Bool {
-  sum.fill(0)
-  for other in 0..members.state.layout.drives {
-    if other == slot { continue }
-    if not members.read(other, block, edit operand[..sum.size]) { return false }
-    xor_into(edit sum, operand[..sum.size])
-  }
-
-  true
+  first = if slot == 0 { 1 } else { 0 }
+  members.read(first, block, edit sum)
+    and add_drives(edit members, block, edit sum, edit operands, other => {
+      other != first and other != slot
+    })
 }
 
-simd fn xor_into(edit sum: [u8], operand: [u8]) {
-  require sum.size == operand.size
-  claim every at in 0..sum.size { sum[at] == ((old sum)[at] ^ operand[at]) }
+// Adds to `sum` what some slots hold at `block`. Returns false if one of their drives failed.
+fn add_drives(
+  edit members: Members,
+  block: Size,
+  edit sum: [u8],
+  edit operands: [u8],
+  is_wanted: fn(Size) -> Bool,
+) -> Bool {
+  var count: Size = 0
+  for slot in 0..members.state.layout.drives {
+    if not is_wanted(slot) { continue }
+    if not members.read(slot, block, edit operands.chunk(count, sum.size)) { return false }
+    count += 1
+    if count == terms_at_once {
+      sums.add(edit sum, Terms { bytes: operands, count, stride: sum.size })
+      count = 0
+    }
+  }
 
-  for at in 0..sum.size { sum[at] ^= operand[at] }
+  sums.add(edit sum, Terms { bytes: operands, count, stride: sum.size })
+  true
 }
