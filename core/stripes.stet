@@ -20,21 +20,84 @@ pub fn Buffers.new(layout: Layout) -> Buffers {
 // Reads whole blocks of data, starting at `first`.
 pub fn read(edit members: Members, edit buffers: Buffers, first: Size, edit into: [u8]) {
   layout = members.state.layout
+  stripe_blocks = layout.stripe_blocks()
   var done: Size = 0
   while done < into.size {
     decreases into.size - done
 
-    place = layout.place_of(first + done / block_size)
-    end = min(into.size, done + (layout.chunk_blocks - place.row) * block_size)
-    slot = layout.data_slot(place.stripe, place.chunk)
-    block = layout.stripe_start(place.stripe) + place.row
-    edit piece = into[done..end]
-    is_read = (slot != members.missing_slot(place.stripe) and members.read(slot, block, edit piece))
-      or sum_others(edit members, slot, block, edit piece, edit buffers.operands)
-
-    if not is_read { panic("a second failure stops the array") }
+    block = first + done / block_size
+    from = block % stripe_blocks
+    end = min(into.size, done + (stripe_blocks - from) * block_size)
+    read_stripe(edit members, edit buffers, block / stripe_blocks, from, edit into[done..end])
     done = end
   }
+}
+
+// Reads some of one stripe's data, starting at its block `from`. What's on a missing drive is left
+// until last, since most of what it's worked out from has often been read by then.
+fn read_stripe(
+  edit members: Members,
+  edit buffers: Buffers,
+  stripe: Size,
+  from: Size,
+  edit into: [u8],
+) {
+  layout = members.state.layout
+  var missing: Piece? = none, done: Size = 0
+  while done < into.size {
+    decreases into.size - done
+
+    offset = from + done / block_size
+    row = offset % layout.chunk_blocks
+    end = min(into.size, done + (layout.chunk_blocks - row) * block_size)
+    chunk = offset / layout.chunk_blocks
+    slot = layout.data_slot(stripe, chunk)
+    block = layout.stripe_start(stripe) + row
+    if slot == members.missing_slot(stripe) or not members.read(slot, block, edit into[done..end]) {
+      missing = Piece { stripe, chunk, block, start: done, end }
+    }
+
+    done = end
+  }
+
+  if missing is some(piece) and not work_out(edit members, edit buffers, piece, edit into) {
+    panic("a second failure stops the array")
+  }
+}
+
+// The part of a read that's in one chunk. It's at `block` on its drive, and fills the bytes
+// `start..end` of what's read from its stripe.
+type Piece { stripe: Size, chunk: Size, block: Size, start: Size, end: Size }
+
+// Fills a missing piece, once the rest of `into` has been read. Returns false if a drive failed.
+fn work_out(edit members: Members, edit buffers: Buffers, piece: Piece, edit into: [u8]) -> Bool {
+  Piece { stripe, chunk, block, start, end } = piece
+  layout = members.state.layout
+
+  // The same rows of the neighboring chunks are at multiples of this distance, as far as they fit.
+  stride = layout.chunk_blocks * block_size
+  before = start / stride
+  after = (into.size - end) / stride
+  edit sum = into[start..end]
+  is_read = members.read(layout.parity_slot(stripe), block, edit sum)
+    and add_drives(edit members, block, edit sum, edit buffers.operands, slot => {
+      layout.chunk_in(stripe, slot) is some(other) and not (-before <= other - chunk <= after)
+    })
+
+  if not is_read { return false }
+  into.edit_split(start, (edit earlier, edit rest) => {
+    rest.edit_split(end - start, (edit middle, edit later) => {
+      sums.add(edit middle, Terms { bytes: earlier, start: start % stride, count: before, stride })
+      sums.add(edit middle, Terms {
+        bytes: later,
+        start: stride - middle.size,
+        count: after,
+        stride,
+      })
+    })
+  })
+
+  true
 }
 
 // Writes whole blocks of data, starting at `first`, along with their parity.
@@ -69,14 +132,17 @@ pub fn rebuild(edit members: Members, edit buffers: Buffers, stripe: Size, slot:
   }
 }
 
+// Gives a slot the sum of what all the others hold. Returns false if one of those failed.
 fn recompute_chunk(edit members: Members, edit buffers: Buffers, stripe: Size, slot: Size) -> Bool {
   block = members.state.layout.stripe_start(stripe)
-  if not sum_others(edit members, slot, block, edit buffers.sum, edit buffers.operands) {
-    return false
-  }
+  first = if slot == 0 { 1 } else { 0 }
+  is_read = members.read(first, block, edit buffers.sum)
+    and add_drives(edit members, block, edit buffers.sum, edit buffers.operands, other => {
+      other != first and other != slot
+    })
 
-  members.write(slot, block, buffers.sum)
-  true
+  if is_read { members.write(slot, block, buffers.sum) }
+  is_read
 }
 
 // One band of a write, whose `bytes` start at the array's block `first`.
@@ -91,7 +157,8 @@ fn Change.new_bytes(self, chunk: Size) -> [u8] { @bytes[@start_of(chunk)..][..@s
 // The new bytes of all the band's chunks.
 fn Change.terms(self) -> Terms {
   Terms {
-    bytes: @bytes[@start_of(@band.first_chunk)..],
+    bytes: @bytes,
+    start: @start_of(@band.first_chunk),
     count: @band.end_chunk - @band.first_chunk,
     stride: @layout.chunk_blocks * block_size,
   }
@@ -155,22 +222,6 @@ fn compute_parity(
 fn gap_in(members: Members, stripe: Size) -> Gap {
   slot = members.missing_slot(stripe) else return :nothing
   if members.state.layout.chunk_in(stripe, slot) is some(chunk) { :chunk(chunk) } else { :parity }
-}
-
-// Works out what a slot should hold from what all the others do. Returns false if one of them
-// failed.
-fn sum_others(
-  edit members: Members,
-  slot: Size,
-  block: Size,
-  edit sum: [u8],
-  edit operands: [u8],
-) -> Bool {
-  first = if slot == 0 { 1 } else { 0 }
-  members.read(first, block, edit sum)
-    and add_drives(edit members, block, edit sum, edit operands, other => {
-      other != first and other != slot
-    })
 }
 
 // Adds to `sum` what some slots hold at `block`. Returns false if one of their drives failed.

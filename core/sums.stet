@@ -4,10 +4,10 @@
 // The most terms that one pass adds to a sum.
 pub const terms_at_once = 3
 
-// Some runs of bytes of one size, which start at equal distances.
-pub data Terms { bytes: [u8], count: Size, stride: Size }
+// Some runs of bytes of one size, the first at `start` and the others `stride` apart.
+pub data Terms { bytes: [u8], start: Size = 0, count: Size, stride: Size }
 
-fn Terms.get(self, number: Size, size: Size) -> [u8] { @bytes[number * @stride..][..size] }
+fn Terms.get(self, number: Size, size: Size) -> [u8] { @bytes[@start + number * @stride..][..size] }
 
 // Makes `sum` the sum of the terms.
 pub fn set(edit sum: [u8], terms: Terms) {

@@ -1,5 +1,6 @@
-import parity { DiskArray }
+import parity { DiskArray, Options }
 import ../drives { Drives }
+import ../simulator { Rack }
 import ./helpers { audio, play, small_array }
 
 test "with any drive missing, a write of any place and length reads back" {
@@ -47,6 +48,29 @@ test "full stripes need no reads with a drive missing either" {
   before = rack.traffic
   with Drives = edit rack { array.write(0, audio(1, 0, array.blocks())) }
   expect rack.traffic.blocks_read == before.blocks_read
+}
+
+test "with any drive missing, a read of any place and length is exact" {
+  var rack = Rack.new(6, 8)
+  options = Options { chunk_blocks: 3 }
+  var array = with Drives = edit rack { DiskArray.create([0, 1, 2, 3, 4, 5], options) }
+  with Drives = edit rack { array.write(0, audio(1, 0, 30)) }
+  rack.fail_drive(each(0..6))
+  with Drives = edit rack {
+    for first in 0..15 {
+      for count in 0..=16 {
+        expect play(edit array, first, count) == audio(1, first, count)
+      }
+    }
+  }
+}
+
+test "with a drive missing, reading full stripes reads no block twice" {
+  var (rack, array) = small_array(5)
+  rack.fail_drive(each(0..5))
+  before = rack.traffic
+  with Drives = edit rack { _ = play(edit array, 0, array.blocks()) }
+  expect rack.traffic.blocks_read == before.blocks_read + array.blocks()
 }
 
 test "a second failure stops the array" {
