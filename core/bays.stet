@@ -5,8 +5,8 @@ import ./label { Label }
 import ./layout { label_block, lost_table_block }
 import ./problem { Problem }
 
-// How many blocks are zeroed by one request.
-const erase_blocks = 256
+// How many blocks are zeroed by one request. These few stay in the processor's cache.
+const erase_blocks = 32
 
 pub data Drive { bay: Size, blocks: Size, label: Label? }
 

@@ -60,13 +60,18 @@ pub fn encode(slot: Size, state: State) -> List<u8> {
   bytes.store_le32(region_stripes_at, u32(layout.region_stripes))
   bytes.store_le16(chunk_blocks_at, u16(layout.chunk_blocks))
   bytes[drives_at] = u8(layout.drives)
-  bytes[slot_at] = u8(slot)
   bytes[health_at] = u8(health)
   bytes[weak_slot_at] = u8(weak_slot)
   bytes.store_le32(rebuilt_at, u32(rebuilt))
   store_bits(state.marks, 0, edit bytes[marks_at..marks_at + max_regions / 8])
-  bytes.store_le32(checksum_at, crc.crc32c(0, bytes[..checksum_at]))
+  set_slot(edit bytes, slot)
   bytes
+}
+
+// Turns one member's label into another's.
+pub fn set_slot(edit bytes: [u8], slot: Size) {
+  bytes[slot_at] = u8(slot)
+  bytes.store_le32(checksum_at, crc.crc32c(0, bytes[..checksum_at]))
 }
 
 // Returns none for a block that isn't a label, such as a blank or a damaged one.

@@ -18,6 +18,12 @@ test "a label reads back as it was written" {
   expect decode(encode(254, state)) == Label { slot: 254, state }
 }
 
+test "a label can be given to another slot" {
+  var bytes = encode(0, sample(:whole))
+  set_slot(edit bytes, 7)
+  expect decode(bytes) == Label { slot: 7, state: sample(:whole) }
+}
+
 test "a blank or damaged block isn't a label" {
   expect decode(List.filled(block_size, u8(0))) is none
 

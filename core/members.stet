@@ -101,10 +101,11 @@ pub fn Members.take_over(edit self) {
 // Each `try_` method returns false if it dropped a drive, and the labels have yet to say so.
 
 fn Members.try_write_labels(edit self) -> Bool {
-  state = @state  // A drive that's dropped on the way mustn't change this generation.
-  var is_intact = true
+  // This is encoded once, so a drive that's dropped on the way can't change this generation.
+  var bytes = label.encode(0, @state), is_intact = true
   for slot in 0..@bays.size {
-    if not @try_write(slot, label_block, label.encode(slot, state)) { is_intact = false }
+    if slot > 0 { label.set_slot(edit bytes, slot) }
+    if not @try_write(slot, label_block, bytes) { is_intact = false }
   }
 
   @try_flush() and is_intact
