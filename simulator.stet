@@ -23,6 +23,7 @@ pub data Traffic {
 pub type Rack {
   drives: List<Drive> = [],
   pool: Pool = Pool.new(),
+  last_failed: Size? = none,  // The bay in which a drive last failed.
   plans: List<Plan> = [],
   rng: random.Rng,
   pub readonly has_power: Bool = true,
@@ -55,6 +56,7 @@ pub fn Rack.swap_drives(edit self, bay: Size, other_bay: Size) { @drives.swap(ba
 pub fn Rack.fail_drive(edit self, bay: Size) {
   @drives[bay].lose_cache(edit @pool, edit @rng)
   @drives[bay].is_dead = true
+  @last_failed = bay
 }
 
 pub fn Rack.has_failed(self, bay: Size) -> Bool { @drives[bay].is_dead }
@@ -101,7 +103,7 @@ pub Rack is Drives {
 
   fn write(edit self, bay: Size, block: Size, bytes: [u8]) fails Fault {
     // The blocks reach the cache first, so that an event during this request can tear it.
-    if @fault_at(bay) is none { @drives[bay].store(edit @pool, block, bytes) }
+    if @fault_at(bay) is none { @store(bay, block, bytes) }
     @count_request(bay)
     @traffic.blocks_written += bytes.size / block_size
   }
@@ -136,20 +138,23 @@ fn Rack.count_request(edit self, bay: Size) fails Fault {
   @check_answers(bay)
 }
 
+// A spare is mostly given what the drive that failed still holds, so the two can share that memory.
+fn Rack.store(edit self, bay: Size, first: Size, bytes: [u8]) {
+  end = @drives[bay].end_of(first, bytes.size)
+  if @drives[bay].undo.size >= cache_blocks { @drives[bay].empty_cache(edit @pool) }
+  for block in first..end {
+    twin = if @last_failed is some(failed) { @drives[failed].homes.get(block) } else { none }
+    home = @pool.put(bytes.chunk(block - first, block_size), twin: twin else pool.blank)
+    edit drive = @drives[bay]
+    drive.undo.push(Undo { block, home: replace(edit drive.homes[block], home) })
+  }
+}
+
 // Returns the block after a request's last. One that breaks the port's rules is a driver's bug.
 fn Drive.end_of(self, block: Size, size: Size) -> Size {
   if size % block_size != 0 { panic("a request covers part of a block") }
   if block + size / block_size > @homes.size { panic("a request runs off the drive") }
   block + size / block_size
-}
-
-fn Drive.store(edit self, edit pool: Pool, first: Size, bytes: [u8]) {
-  end = @end_of(first, bytes.size)
-  if @undo.size >= cache_blocks { @empty_cache(edit pool) }
-  for block in first..end {
-    @undo.push(Undo { block, home: @homes[block] })
-    @homes[block] = pool.put(bytes.chunk(block - first, block_size))
-  }
 }
 
 fn Drive.empty_cache(edit self, edit pool: Pool) {

@@ -20,7 +20,8 @@ pub const blank: Home = 0
 
 pub type Pool {
   slabs: List<List<u8>> = [],
-  free: List<Home> = [],  // The last of these is used first, while it's still in the cache.
+  sharers: List<u32> = [],  // For a home that's been shared, how many hold it besides the first.
+  free: List<Home> = [],    // The last of these is used first, while it's still in the cache.
 }
 
 pub fn Pool.new() -> Pool {
@@ -33,11 +34,17 @@ pub fn Pool.get(self, home: Home) -> [u8] {
   @slabs[home / slab_blocks].chunk(home % slab_blocks, block_size)
 }
 
-// Keeps a copy of one block until it's released.
-pub fn Pool.put(edit self, block: [u8]) -> Home {
+// Keeps one block until it's released. If the block at `twin` is the same, they share that home.
+pub fn Pool.put(edit self, block: [u8], twin: Home) -> Home {
   require block.size == block_size
 
   if is_zeros(block) { return blank }
+  if twin != blank and @get(twin) == block {
+    @sharers.grow_to(Int(twin) + 1, 0)
+    @sharers[twin] += 1
+    return twin
+  }
+
   if @free.pop() is some(home) {
     @slabs[home / slab_blocks].chunk(home % slab_blocks, block_size).copy_from(block)
     return home
@@ -52,7 +59,8 @@ pub fn Pool.put(edit self, block: [u8]) -> Home {
 }
 
 pub fn Pool.release(edit self, home: Home) {
-  if home != blank { @free.push(home) }
+  if home == blank { return }
+  if home < @sharers.size and @sharers[home] > 0 { @sharers[home] -= 1 } else { @free.push(home) }
 }
 
 // Fills `into` with the blocks that have these homes.

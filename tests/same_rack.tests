@@ -113,6 +113,23 @@ test "so does a drive that overfills its cache and several slabs of memory" {
   pair.expect_same()
 }
 
+test "a spare and the failed drive that it matches can each change without the other" {
+  var pair = Pair.new(bays: 2, blocks: 4, seed: each(0..4))
+  pair.ask(:store(0, 0, audio(1, 0, 4)))
+  pair.schedule(:drive_failure(0), after: 1)
+  pair.ask(:flush(0))
+  pair.ask(:flush(1))
+  pair.ask(:store(1, 0, audio(1, 0, 4)))
+  pair.rack.revive_drive(0)
+  pair.plain.revive_drive(0)
+  changed = each(0, 1)
+  for take_number in 2..6 {
+    pair.ask(:store(changed, 1, audio(take_number, 1, 2)))
+    if take_number == 3 { pair.restart() } else { pair.ask(:flush(changed)) }
+    pair.expect_same()
+  }
+}
+
 test "a copy of a rack goes its own way" {
   var rack = Rack.new(3, 8)
   var array = with Drives = edit rack { DiskArray.create([0, 1, 2], small) }
