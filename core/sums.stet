@@ -52,18 +52,21 @@ simd fn add_one(edit sum: [u8], a: [u8]) {
 
 pub simd fn add_two(edit sum: [u8], a: [u8], b: [u8]) {
   require a.size == sum.size, b.size == sum.size
+  claim every at in 0..sum.size { sum[at] == ((old sum)[at] ^ (a[at] ^ b[at])) }
 
   for at in 0..sum.size { sum[at] ^= a[at] ^ b[at] }
 }
 
 simd fn add_three(edit sum: [u8], a: [u8], b: [u8], c: [u8]) {
   require a.size == sum.size, b.size == sum.size, c.size == sum.size
+  claim every at in 0..sum.size { sum[at] == ((old sum)[at] ^ (a[at] ^ b[at] ^ c[at])) }
 
   for at in 0..sum.size { sum[at] ^= a[at] ^ b[at] ^ c[at] }
 }
 
 simd fn set_four(edit sum: [u8], a: [u8], b: [u8], c: [u8], d: [u8]) {
   require a.size == sum.size, b.size == sum.size, c.size == sum.size, d.size == sum.size
+  claim every at in 0..sum.size { sum[at] == (a[at] ^ b[at] ^ c[at] ^ d[at]) }
 
   for at in 0..sum.size { sum[at] = a[at] ^ b[at] ^ c[at] ^ d[at] }
 }
