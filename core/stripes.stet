@@ -1,7 +1,7 @@
 // Reads and writes the data in stripes, and keeps their parity.
 
 import ../drives { block_size }
-import ./layout { Layout }
+import ./layout { Layout, Place }
 import ./members { Members }
 import ./plan { Band, Gap }
 import ./sums { Terms, terms_at_once }
@@ -19,38 +19,28 @@ pub fn Buffers.new(layout: Layout) -> Buffers {
 
 // Reads whole blocks of data, starting at `first`.
 pub fn read(edit members: Members, edit buffers: Buffers, first: Size, edit into: [u8]) {
-  layout = members.state.layout
-  stripe_blocks = layout.stripe_blocks()
+  stripe_blocks = members.state.layout.stripe_blocks()
   var done: Size = 0
   while done < into.size {
     decreases into.size - done
 
     block = first + done / block_size
-    from = block % stripe_blocks
-    end = min(into.size, done + (stripe_blocks - from) * block_size)
-    read_stripe(edit members, edit buffers, block / stripe_blocks, from, edit into[done..end])
+    end = min(into.size, done + (stripe_blocks - block % stripe_blocks) * block_size)
+    read_stripe(edit members, edit buffers, block, edit into[done..end])
     done = end
   }
 }
 
-// Reads some of one stripe's data, starting at its block `from`. What's on a missing drive is left
-// until last, since most of what it's worked out from has often been read by then.
-fn read_stripe(
-  edit members: Members,
-  edit buffers: Buffers,
-  stripe: Size,
-  from: Size,
-  edit into: [u8],
-) {
+// Reads blocks that are all in one stripe. What's on a missing drive is left until last, since most
+// of what it's worked out from has often been read by then.
+fn read_stripe(edit members: Members, edit buffers: Buffers, first: Size, edit into: [u8]) {
   layout = members.state.layout
   var missing: Piece? = none, done: Size = 0
   while done < into.size {
     decreases into.size - done
 
-    offset = from + done / block_size
-    row = offset % layout.chunk_blocks
+    Place { stripe, chunk, row } = layout.place_of(first + done / block_size)
     end = min(into.size, done + (layout.chunk_blocks - row) * block_size)
-    chunk = offset / layout.chunk_blocks
     slot = layout.data_slot(stripe, chunk)
     block = layout.stripe_start(stripe) + row
     if slot == members.missing_slot(stripe) or not members.read(slot, block, edit into[done..end]) {
@@ -165,7 +155,7 @@ fn Change.terms(self) -> Terms {
 }
 
 fn Change.start_of(self, chunk: Size) -> Size {
-  block = @layout.block_at(layout.Place { stripe: @stripe, chunk, row: @band.first_row })
+  block = @layout.block_at(Place { stripe: @stripe, chunk, row: @band.first_row })
   (block - @first) * block_size
 }
 
