@@ -63,7 +63,14 @@ Calls fail with a `Problem` (core/problem.stet). After `:no_power` or `:too_many
 ## The demo
     stet build demo/main.stet -o tmp/demo && tmp/demo
 
-It records 48 tracks, 377 MB in all, through a drive failure, a rebuild and a power cut. Then it fails another drive and checks every byte. That takes about a second and 750 MB of memory, nearly all of it the simulated drives.
+It records 48 tracks, 377 MB in all, through a drive failure, a rebuild and a power cut. Then it fails another drive and checks every byte. That takes about half a second and 470 MB of memory, nearly all of it the simulated drives.
+
+## Speed
+    stet build bench/main.stet -o tmp/bench && tmp/bench
+
+It repeats a harder session on ten fresh racks: 403 MB, half of it in short writes, with two drive failures, a rebuild and two power cuts. Each takes about 0.3 s on a 2.5 GHz Xeon, and the peak is 520 MB. Most of that time goes on moving the drives' blocks to and from memory.
+
+A rack takes memory only for blocks that aren't all zeros, and a spare shares those that it has in common with the drive that failed (core/pool.stet). A read of more than 512 KB from one drive uses several cores, so a program that uses the rack gets Stet's runtime for threads. That runtime also keeps a dropped rack's memory for the next one.
 
 ## How it works
 Each drive holds a label, a table of lost blocks and then its chunks (core/layout.stet). The label is one checksummed block with the write-intent bitmap, the rebuild's progress and a generation number, by which stale drives are recognized (core/assembly.stet).
@@ -75,6 +82,6 @@ Each drive holds a label, a table of lost blocks and then its chunks (core/layou
 - Steps come in a safe order: a write calls for its marks before it changes a stripe, a read looks for lost blocks in its range first, and a flush goes to the drives, then the table of lost blocks, then the marks. What each step does, including which regions get marked, is only tested.
 
 ## What's only tested
-The promises themselves, which NOTES.md lists, are tested and not proved. On small arrays, the tests cut the power during every request of a recording, a recovery and a rebuild, and fail each drive during every request of a recording. Random sessions with overlapping faults are compared with a plain model. Indexes and sums that aren't proved safe are checked at run time.
+The promises themselves, which NOTES.md lists, are tested and not proved. On small arrays, the tests cut the power during every request of a recording, a recovery and a rebuild, and fail each drive during every request of a recording. Random sessions with overlapping faults are compared with a plain model, and the simulator is compared with a plain version of itself. Indexes and sums that aren't proved safe are checked at run time.
 
 Drives that return wrong data without an error aren't simulated, and wouldn't be noticed.
