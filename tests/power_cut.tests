@@ -1,4 +1,4 @@
-import parity { DiskArray }
+import parity { DiskArray, Options, StripeCount }
 import ../drives { Drives }
 import ../simulator { Rack }
 import ./helpers {
@@ -94,4 +94,37 @@ test "an array that has seen the power fail does no more" {
     expect array.write(0, audio(2, 0, 1)) fails :no_power
     expect array.flush() fails :no_power
   }
+}
+
+// Five stripes in regions of two or more, so the last region would run past the end.
+fn array_with_short_last_region(region_stripes: StripeCount) -> (Rack, DiskArray) {
+  var rack = Rack.new(3, 7)
+  options = Options { chunk_blocks: 1, region_stripes }
+  var array = with Drives = edit rack { DiskArray.create([0, 1, 2], options) }
+  with Drives = edit rack {
+    array.write(0, audio(1, 0, 10))
+    array.flush()
+  }
+
+  (rack, array)
+}
+
+test "recovery of a short last region stops at the last stripe" {
+  (region_stripes, last_region_blocks) = each((2, 2), (3, 4), (4, 2), (9, 10))
+  var (rack, array) = array_with_short_last_region(region_stripes)
+  metadata = blocks_read_by_restart(edit rack)
+  array = restart(edit rack)
+  with Drives = edit rack { array.write(9, audio(1, 9, 1)) }
+  expect blocks_read_by_restart(edit rack) == metadata + last_region_blocks
+
+  array = restart(edit rack)
+  with Drives = edit rack { expect play(edit array, 0, 10) == audio(1, 0, 10) }
+}
+
+test "a short last region loses no block beyond the array's end" {
+  var (rack, array) = array_with_short_last_region(4)
+  with Drives = edit rack { array.write(9, audio(1, 9, 1)) }
+  rack.fail_drive(0)
+  array = restart(edit rack)
+  expect array.unknowable_blocks() == [9]
 }

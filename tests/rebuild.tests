@@ -5,9 +5,9 @@ import ./helpers {
   audio, drive_blocks, is_cut_short, parity_matches, play, recorded_array, restart, small,
 }
 
-// A spare isn't always blank.
-fn add_used_drive(edit rack: Rack) -> Size {
-  bay = rack.add_drive(drive_blocks)
+// A spare isn't always blank. This one has noise in as many blocks as a small array uses.
+fn add_used_drive(edit rack: Rack, blocks: Size = drive_blocks) -> Size {
+  bay = rack.add_drive(blocks)
   with Drives = edit rack {
     Drives.write(bay, 0, List.filled(drive_blocks * block_size, u8(0xa5))) catch _ {
       panic("no fault is due")
@@ -91,15 +91,34 @@ test "a resumed rebuild reads only the stripes that were left" {
   expect rack.traffic.blocks_read == before + 6
 }
 
-test "one long call saves its progress as it goes" {
+// Three drives of 200 stripes, and a spare that has none of them yet.
+fn long_rebuild() -> (Rack, DiskArray) {
   var rack = Rack.new(4, 202)
   var array = with Drives = edit rack { DiskArray.create([0, 1, 2], Options { chunk_blocks: 1 }) }
   rack.fail_drive(2)
   with Drives = edit rack { array.start_rebuild(3) }
+  (rack, array)
+}
+
+test "one long call saves its progress as it goes" {
+  var (rack, array) = long_rebuild()
   rack.schedule(:power_cut, after: 500)
   with Drives = edit rack { expect array.rebuild(200) fails :no_power }
   array = restart(edit rack)
   expect array.status() == :rebuilding(128, 200)
+}
+
+test "a call does just as many stripes as it's asked for, and saves them" {
+  var (rack, array) = long_rebuild()
+  done = each(0, 7)
+  count = each(63, 64, 65, 128, 129, 192)
+  before = rack.traffic.blocks_read
+  with Drives = edit rack { expect not array.rebuild(done) and not array.rebuild(count) }
+  expect rack.traffic.blocks_read == before + 2 * (done + count)
+
+  array = restart(edit rack)
+  expect array.status() == :rebuilding(done + count, 200)
+  with Drives = edit rack { expect array.rebuild(200 - done - count) }
 }
 
 test "a spare that fails during any request can be replaced" {
@@ -150,6 +169,30 @@ test "a lost block stays lost after every drive has been replaced" {
   with Drives = edit rack {
     expect play(edit array, 2, 4) == audio(1, 2, 4) and play(edit array, 8, 16) == audio(1, 8, 16)
   }
+}
+
+test "so does one on the table's second page, and a used spare brings no losses of its own" {
+  // The table's second page starts with stripe 2,048.
+  var rack = Rack.new(3, 3 + 2050 * 8)
+  options = Options { chunk_blocks: 8, region_stripes: 1 }
+  var array = with Drives = edit rack { DiskArray.create([0, 1, 2], options) }
+  with Drives = edit rack { array.write(32_767, audio(1, 32_767, 2)) }
+  rack.fail_drive(2)
+  array = restart(edit rack)
+  lost = array.unknowable_blocks()
+  expect lost == List.filled_by(8, at => 32_752 + at) + List.filled_by(8, at => 32_776 + at)
+
+  for victim in [2, 1, 0] {
+    rack.fail_drive(victim)
+    spare = add_used_drive(edit rack, 3 + 2050 * 8)
+    with Drives = edit rack {
+      array.start_rebuild(spare)
+      expect array.rebuild(2050)
+    }
+  }
+
+  array = restart(edit rack)
+  expect array.bays() == [5, 4, 3] and array.unknowable_blocks() == lost
 }
 
 test "a spare that won't do is refused" {
