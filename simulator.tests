@@ -53,3 +53,48 @@ test "a failed drive takes no writes, and comes back with what it had" {
   with Drives = edit rack { Drives.read(0, 0, edit bytes) }
   expect bytes == blocks_of([1])
 }
+
+type Bay = Int where 0 <= it <= 1
+type Value = u8 where it <= 2  // With so few, the drives often hold blanks, and twins.
+type Step = write(Bay, Value, Value) | flush(Bay) | fail_and_revive(Bay) | restart
+
+fn Rack.take_step(edit self, step: Step) {
+  match step {
+    :write(bay, first, second) => @write(bay, 0, blocks_of([first, second]))
+    :flush(bay) => @flush(bay)
+    :fail_and_revive(bay) => {
+      @fail_drive(bay)
+      @revive_drive(bay)
+    }
+    :restart => {
+      @cut_power()
+      @restore_power()
+    }
+  }
+}
+
+fn next_homes(take memory: Pool, count: Size) -> List<Home> {
+  var homes = List<Home>()
+  for _ in 0..count { homes.push(memory.put(blocks_of([9]), twin: pool.blank)) }
+  homes.sorted()
+}
+
+// Once the drives and their caches have let go of their blocks, the pool has to be as good as new.
+test "a rack holds no memory but its blocks and caches" (steps: List<Step>, seed: Int) {
+  var rack = Rack.new(2, 2, seed)
+  for step in steps { rack.take_step(step) }
+  for drive in rack.drives {
+    for home in drive.homes + drive.undo.map(entry => entry.home) { rack.pool.release(home) }
+  }
+
+  expect next_homes(rack.pool, 2 * steps.size) == next_homes(Pool.new(), 2 * steps.size)
+}
+
+test "overwriting a block again and again takes no more memory" {
+  var rack = Rack.new(1, 1)
+  for take_number in 1..=200 {
+    rack.write(0, 0, blocks_of([u8(take_number)]))
+    rack.flush(0)
+    expect rack.drives[0].homes[0] <= 2
+  }
+}

@@ -93,6 +93,7 @@ fn empty_slab(blocks: Size) -> List<u8> {
 
 simd fn is_zeros(block: [u8]) -> Bool {
   require block.size == block_size
+  claim result == every byte in block { byte == 0 }
 
   if block.load_le64(0) != 0 { return false }
   var bits: u8 = 0
@@ -107,6 +108,7 @@ const cache_line = 64
 
 simd fn append_block(edit slab: List<u8>, block: [u8]) {
   require block.size == block_size
+  claim slab == old slab + block
 
   for at in 0..block_size by 8 * cache_line {
     for line in 0..8 { slab.prefetch(slab.size + block_size + line * cache_line) }
@@ -116,6 +118,7 @@ simd fn append_block(edit slab: List<u8>, block: [u8]) {
 
 simd fn copy_block(from: [u8], edit to: [u8], next: [u8]) {
   require from.size == block_size, to.size == block_size
+  claim to == from
 
   for at in 0..block_size by 2 * cache_line {
     for line in 0..2 { next.prefetch(at + line * cache_line) }
