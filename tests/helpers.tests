@@ -41,7 +41,11 @@ pub fn play(edit array: DiskArray, first: Int, count: Size) -> List<u8> {
 
 // Whether the drives in these bays add up to zero in every stripe of a small array.
 pub fn parity_matches(rack: Rack, bays: [Size]) -> Bool {
-  for block in metadata_blocks..drive_blocks {
+  add_up_to_zero(rack, bays, metadata_blocks, drive_blocks)
+}
+
+pub fn add_up_to_zero(rack: Rack, bays: [Size], first: Size, end: Size) -> Bool {
+  for block in first..end {
     var sum = [u64(0); block_size / 8]
     for bay in bays {
       bytes = rack.peek(bay, block)

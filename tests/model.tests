@@ -5,30 +5,28 @@ import parity { DiskArray, Problem }
 import random { Rng }
 import ../drives { Drives }
 import ../simulator { Rack }
-import ./helpers {
-  audio, chunk_blocks, drive_blocks, parity_matches, play, region_stripes, small_array,
-}
+import ./helpers { audio, play }
+import ./shapes { Shape }
 
 // A version is a take's number, or none if the block is unknowable. `versions` has the one that was
 // last flushed, and then each one since.
-data Block { versions: List<Size?>, is_marked: Bool = false }
+data Block { versions: List<Size?> = [0] }
 
 fn Block.latest(self) -> Size? { @versions[@versions.size - 1] }
 
 type Model {
-  blocks: List<Block>,
-  region_blocks: Size,
+  shape: Shape,
+  blocks: Map<Size, Block>,   // Those in the shape's spans, and any others that have been lost.
+  marked: Set<Size> = Set(),  // The regions that have been written since the last flush.
   takes: Size = 0,
   failed_bays: Set<Size> = Set(),  // The drives that have failed since the array was last healthy.
 }
 
 fn Model.write(edit self, edit array: DiskArray, first: Size, count: Size) {
   @takes += 1
-  for number, edit block in @blocks {
-    if first <= number < first + count { block.versions.push(@takes) }
-    if first / @region_blocks <= number / @region_blocks <= (first + count - 1) / @region_blocks {
-      block.is_marked = true
-    }
+  for number in first..first + count {
+    @blocks[number].versions.push(@takes)
+    @marked.add(@shape.region_of(number))
   }
 
   array.write(first, audio(@takes, first, count))
@@ -36,7 +34,8 @@ fn Model.write(edit self, edit array: DiskArray, first: Size, count: Size) {
 
 fn Model.flush(edit self, edit array: DiskArray) {
   array.flush()
-  for edit block in @blocks { block = Block { versions: [block.latest()] } }
+  @marked.clear()
+  for _, edit block in @blocks { block = Block { versions: [block.latest()] } }
 }
 
 fn Model.read(self, edit array: DiskArray, first: Size, count: Size) {
@@ -57,11 +56,13 @@ fn Model.read(self, edit array: DiskArray, first: Size, count: Size) {
 // Checks what a recovered array holds, which from then on is what it has to hold.
 fn Model.settle(edit self, edit array: DiskArray) {
   lost = array.unknowable_blocks()
+  for number in lost { _ = @blocks.get_or_insert(number, Block {}) }
+
   var newly_lost = List<Size>()
   for number, edit block in @blocks {
     if lost.has(number) {
       if not block.versions.has(none) {
-        expect block.is_marked and array.status() is not :healthy
+        expect @marked.has(@shape.region_of(number)) and array.status() is not :healthy
         newly_lost.push(number)
       }
 
@@ -75,13 +76,14 @@ fn Model.settle(edit self, edit array: DiskArray) {
   }
 
   for _, in_stripe in newly_lost.group_by(number => number / array.stripe_blocks()) {
-    expect in_stripe.size <= chunk_blocks
+    expect in_stripe.size <= @shape.chunk_blocks
   }
+
+  @marked.clear()
 }
 
 fn Model.act(edit self, edit array: DiskArray, edit rng: Rng) {
-  first = rng.below(array.blocks())
-  count = 1 + rng.below(min(array.blocks() - first, 2 * array.stripe_blocks()))
+  (first, count) = @shape.any_blocks(edit rng)
   match rng.below(10) {
     0..=2 => @write(edit array, first, count)
     3..=4 => @read(edit array, first, count)
@@ -91,7 +93,7 @@ fn Model.act(edit self, edit array: DiskArray, edit rng: Rng) {
       array.start_rebuild(rng.below(Drives.bay_count())) catch :unusable_drive(_)
         | :drive_in_use(_) {}
     }
-    else => _ = array.rebuild(rng.below(4)) catch :no_spare { false }
+    else => _ = array.rebuild(@shape.any_rebuild_step(edit rng)) catch :no_spare { false }
   }
 }
 
@@ -134,15 +136,11 @@ fn Model.expect_excused(self, problem: Problem) {
   expect problem == :no_power or (problem == :too_many_failures and @failed_bays.size >= 2)
 }
 
-fn run_session(seed: Int, drives: Size) {
+fn run_session(seed: Int, shape: Shape) {
   var rng = random.new(seed)
-  var (rack, array) = small_array(drives, seed)
-  bays = 1 + rack.add_drive(drive_blocks)
-  var model = Model {
-    blocks: List.filled(array.blocks(), Block { versions: [0] }),
-    region_blocks: region_stripes * chunk_blocks * (drives - 1),
-  }
-
+  var (rack, array) = shape.new_array(seed)
+  bays = 1 + rack.add_drive(shape.drive_blocks())
+  var model = Model { shape, blocks: Map.of(shape.used_blocks(), number => (number, Block {})) }
   for _ in 0..150 {
     model.plan_faults(edit rack, edit rng, bays, odds: 8)
     var is_running = true
@@ -154,16 +152,28 @@ fn run_session(seed: Int, drives: Size) {
     rack.cancel_schedule()
     if not is_running { array = model.restart(edit rack, edit rng, bays) }
     if array.status() is :healthy and array.bays().all(bay => not rack.has_failed(bay)) {
-      expect parity_matches(rack, array.bays())
+      expect shape.parity_matches(rack, array.bays())
       model.failed_bays.retain(bay => rack.has_failed(bay))
     }
   }
 }
 
 test "the array agrees with the model in some fixed sessions" {
-  run_session(each(0..20), drives: each(3, 4, 6))
+  run_session(each(0..20), shapes.small(drives: each(3, 4, 6)))
 }
 
 test "the array agrees with the model in any session" (seed: Int, extra_drives: u8) {
-  run_session(seed, drives: 3 + extra_drives % 4)
+  run_session(seed, shapes.small(drives: 3 + extra_drives % 4))
+}
+
+test "it agrees in any small shape" (seed: Int) { run_session(seed, shapes.any_small(seed)) }
+
+test "it agrees with a short last region" { run_session(each(0..10), shapes.short_last_region) }
+
+test "it agrees through rebuilds that pass checkpoints" { run_session(each(0..10), shapes.long) }
+
+test "it agrees across two pages of lost blocks" { run_session(each(0..6), shapes.two_pages) }
+
+test "it agrees when the regions have been enlarged" {
+  run_session(each(0..6), shapes.enlarged_regions)
 }
