@@ -1,7 +1,7 @@
 // Long random sessions, with faults during any request, against a plain list of what each block
 // may hold.
 
-import parity { DiskArray, Problem }
+import parity { DiskArray, Problem, Status }
 import random { Rng }
 import ../drives { Drives }
 import ../simulator { Rack }
@@ -19,6 +19,10 @@ type Model {
   blocks: Map<Size, Block>,   // Those in the shape's spans, and any others that have been lost.
   marked: Set<Size> = Set(),  // The regions that have been written since the last flush.
   takes: Size = 0,
+  members: List<Size>,  // The bays that the array used after the last step.
+  status: Status = :healthy,
+  spare: Size? = none,             // The bay that this step offered as a spare.
+  stripes_asked: Size = 0,         // How many stripes this step asked to have rebuilt.
   failed_bays: Set<Size> = Set(),  // The drives that have failed since the array was last healthy.
 }
 
@@ -90,11 +94,51 @@ fn Model.act(edit self, edit array: DiskArray, edit rng: Rng) {
     5 => @flush(edit array)
     6 => if array.status() is :degraded {
       @flush(edit array)
-      array.start_rebuild(rng.below(Drives.bay_count())) catch :unusable_drive(_)
-        | :drive_in_use(_) {}
+      bay = rng.below(Drives.bay_count())
+      @spare = bay
+      array.start_rebuild(bay) catch :unusable_drive(_) | :drive_in_use(_) {}
     }
-    else => _ = array.rebuild(@shape.any_rebuild_step(edit rng)) catch :no_spare { false }
+    else => @rebuild(edit array, @shape.any_rebuild_step(edit rng))
   }
+}
+
+fn Model.rebuild(edit self, edit array: DiskArray, stripes: Size) {
+  @stripes_asked = stripes
+  is_healthy = array.rebuild(stripes) catch :no_spare {
+    expect array.status() is :degraded
+    return
+  }
+
+  expect @progress(array.status()) == min(@progress(@status) + stripes, @shape.stripes)
+  expect is_healthy == (array.status() is :healthy)
+}
+
+// How many stripes have all their drives.
+fn Model.progress(self, status: Status) -> Size {
+  match status {
+    :healthy => @shape.stripes
+    :degraded => 0
+    :rebuilding(done, _) => done
+  }
+}
+
+// Checks which drives the array uses after a step, and any restarts that it led to.
+fn Model.check_members(edit self, array: DiskArray) {
+  status = array.status()
+  expect array.bays().size == @shape.drives - Int(status is :degraded)
+
+  // A drive only leaves if it failed, and only comes back as a spare with no stripes done.
+  for bay in @members { expect array.bays().has(bay) or @failed_bays.has(bay) }
+  for bay in array.bays() {
+    expect @members.has(bay) or (bay == @spare and status is :rebuilding(0, _))
+  }
+
+  // A rebuild never goes back, and never counts stripes that it wasn't asked to do.
+  if status is not :degraded {
+    expect @progress(@status) <= @progress(status) <= @progress(@status) + @stripes_asked
+  }
+
+  (@members, @status, @spare, @stripes_asked) = (array.bays(), status, none, 0)
 }
 
 // Sometimes plans a power cut, and sometimes a drive's failure, for the next few requests.
@@ -110,17 +154,22 @@ fn Model.plan_faults(edit self, edit rack: Rack, edit rng: Rng, bays: Size, odds
 // Starts the array again, through whatever further faults come while it's being opened.
 fn Model.restart(edit self, edit rack: Rack, edit rng: Rng, bays: Size) -> DiskArray {
   loop {
-    rack.cut_power()
+    if rng.below(4) > 0 { rack.cut_power() }  // Otherwise the drives may keep their caches.
     rack.restore_power()
     for bay in 0..bays {
       if rng.below(2) == 0 { rack.revive_drive(bay) }
     }
 
     @plan_faults(edit rack, edit rng, bays, odds: 2)
+    before = rack.traffic.blocks_read
     var array = with Drives = edit rack { DiskArray.open() } catch problem {
       @expect_excused(problem)
       continue
     }
+
+    // Beyond the labels and the tables, only the data in the marked regions may be read.
+    expect rack.traffic.blocks_read - before
+      <= bays * @shape.metadata_blocks() + @marked.keys().sum(region => @shape.blocks_in(region))
 
     rack.cancel_schedule()
     with Drives = edit rack { @settle(edit array) } catch problem {
@@ -140,7 +189,8 @@ fn run_session(seed: Int, shape: Shape) {
   var rng = random.new(seed)
   var (rack, array) = shape.new_array(seed)
   bays = 1 + rack.add_drive(shape.drive_blocks())
-  var model = Model { shape, blocks: Map.of(shape.used_blocks(), number => (number, Block {})) }
+  blocks = Map.of(shape.used_blocks(), number => (number, Block {}))
+  var model = Model { shape, blocks, members: array.bays() }
   for _ in 0..150 {
     model.plan_faults(edit rack, edit rng, bays, odds: 8)
     var is_running = true
@@ -150,7 +200,8 @@ fn run_session(seed: Int, shape: Shape) {
     }
 
     rack.cancel_schedule()
-    if not is_running { array = model.restart(edit rack, edit rng, bays) }
+    if not is_running or rng.below(50) == 0 { array = model.restart(edit rack, edit rng, bays) }
+    model.check_members(array)
     if array.status() is :healthy and array.bays().all(bay => not rack.has_failed(bay)) {
       expect shape.parity_matches(rack, array.bays())
       model.failed_bays.retain(bay => rack.has_failed(bay))

@@ -71,8 +71,14 @@ pub const enlarged_regions = Shape {
 
 pub fn Shape.stripe_blocks(self) -> Size { (@drives - 1) * @chunk_blocks }
 
-pub fn Shape.region_of(self, block: Size) -> Size {
-  block / @stripe_blocks() / max(@region_stripes, @stripes.ceil_div(32_000))
+fn Shape.region_blocks(self) -> Size {
+  max(@region_stripes, @stripes.ceil_div(32_000)) * @stripe_blocks()
+}
+
+pub fn Shape.region_of(self, block: Size) -> Size { block / @region_blocks() }
+
+pub fn Shape.blocks_in(self, region: Size) -> Size {
+  min(@region_blocks(), @stripes * @stripe_blocks() - region * @region_blocks())
 }
 
 // The label, and the pages of the table of lost blocks.
