@@ -68,11 +68,10 @@ fn work_out(edit members: Members, edit buffers: Buffers, piece: Piece, edit int
   stride = layout.chunk_blocks * block_size
   before = start / stride
   after = (into.size - end) / stride
+  others = Others { stripe, block, first_skipped: chunk - before, end_skipped: chunk + 1 + after }
   edit sum = into[start..end]
   is_read = members.read(layout.parity_slot(stripe), block, edit sum)
-    and add_drives(edit members, block, edit sum, edit buffers.operands, slot => {
-      layout.chunk_in(stripe, slot) is some(other) and not (-before <= other - chunk <= after)
-    })
+    and add_others(edit members, others, edit sum, edit buffers.operands)
 
   if not is_read { return false }
   into.edit_split(start, (edit earlier, edit rest) => {
@@ -124,12 +123,16 @@ pub fn rebuild(edit members: Members, edit buffers: Buffers, stripe: Size, slot:
 
 // Gives a slot the sum of what all the others hold. Returns false if one of those failed.
 fn recompute_chunk(edit members: Members, edit buffers: Buffers, stripe: Size, slot: Size) -> Bool {
-  block = members.state.layout.stripe_start(stripe)
-  first = if slot == 0 { 1 } else { 0 }
+  layout = members.state.layout
+  block = layout.stripe_start(stripe)
+
+  // The sum of the parity starts with the first chunk, and that of a chunk starts with the parity.
+  chunk = layout.chunk_in(stripe, slot)
+  first = if chunk is none { layout.data_slot(stripe, 0) } else { layout.parity_slot(stripe) }
+  skipped = chunk else 0
+  others = Others { stripe, block, first_skipped: skipped, end_skipped: skipped + 1 }
   is_read = members.read(first, block, edit buffers.sum)
-    and add_drives(edit members, block, edit buffers.sum, edit buffers.operands, other => {
-      other != first and other != slot
-    })
+    and add_others(edit members, others, edit buffers.sum, edit buffers.operands)
 
   if is_read { members.write(slot, block, buffers.sum) }
   is_read
@@ -192,9 +195,14 @@ fn compute_parity(
     :skip => true
     :recompute => {
       sums.set(edit parity, change.terms())
-      add_drives(edit members, block, edit parity, edit operands, slot => {
-        layout.chunk_in(stripe, slot) is some(chunk) and not band.has_chunk(chunk)
-      })
+      others = Others {
+        stripe,
+        block,
+        first_skipped: band.first_chunk,
+        end_skipped: band.end_chunk,
+      }
+
+      add_others(edit members, others, edit parity, edit operands)
     }
     :update => {
       if not members.read(layout.parity_slot(stripe), block, edit parity) { return false }
@@ -214,18 +222,17 @@ fn gap_in(members: Members, stripe: Size) -> Gap {
   if members.state.layout.chunk_in(stripe, slot) is some(chunk) { :chunk(chunk) } else { :parity }
 }
 
-// Adds to `sum` what some slots hold at `block`. Returns false if one of their drives failed.
-fn add_drives(
-  edit members: Members,
-  block: Size,
-  edit sum: [u8],
-  edit operands: [u8],
-  is_wanted: fn(Size) -> Bool,
-) -> Bool {
+// The rows from `block` on, of all a stripe's chunks of data but a run of them.
+type Others { stripe: Size, block: Size, first_skipped: Size, end_skipped: Size }
+
+// Reads those rows, and adds them to `sum`. Returns false if one of their drives failed.
+fn add_others(edit members: Members, others: Others, edit sum: [u8], edit operands: [u8]) -> Bool {
+  layout = members.state.layout
   var count: Size = 0
-  for slot in 0..members.state.layout.drives {
-    if not is_wanted(slot) { continue }
-    if not members.read(slot, block, edit operands.chunk(count, sum.size)) { return false }
+  for chunk in 0..layout.data_chunks() {
+    if others.first_skipped <= chunk < others.end_skipped { continue }
+    slot = layout.data_slot(others.stripe, chunk)
+    if not members.read(slot, others.block, edit operands.chunk(count, sum.size)) { return false }
     count += 1
     if count == terms_at_once {
       sums.add(edit sum, Terms { bytes: operands, count, stride: sum.size })
