@@ -1,6 +1,9 @@
 // Reads and writes the data in stripes, and keeps their parity.
 
+part steps/stripes
+
 import ../drives { block_size }
+import ./column { Column, reads_agree }
 import ./layout { Layout, Place }
 import ./members { Members }
 import ./plan { Band, Gap }
@@ -59,8 +62,44 @@ fn read_stripe(edit members: Members, edit buffers: Buffers, first: Size, edit i
 // `start..end` of what's read from its stripe.
 type Piece { stripe: Size, chunk: Size, block: Size, start: Size, end: Size }
 
+// Whether a read of `size` bytes that has this piece stays in the piece's stripe.
+spec fn Piece.is_within(self, layout: Layout, size: Int) -> Bool {
+  stride = layout.chunk_blocks * block_size
+  @start < @end <= min(size, @start + stride)
+    and @chunk < layout.drives - 1
+    and size - @end < (layout.drives - 1 - @chunk) * stride
+}
+
+// Whether `into` has the column's byte of each other chunk that it reaches.
+spec fn Piece.has_neighbors(self, layout: Layout, column: Column, into: [u8]) -> Bool {
+  every other in 0..layout.drives - 1 {
+    at = @start
+      + (other - @chunk) * (layout.chunk_blocks * block_size)
+      + column.index_in(layout, @block)
+    if other != @chunk and 0 <= at < into.size { into[at] == column.byte(other) }
+  }
+}
+
 // Fills a missing piece, once the rest of `into` has been read. Returns false if a drive failed.
 fn work_out(edit members: Members, edit buffers: Buffers, piece: Piece, edit into: [u8]) -> Bool {
+  spec shape = (old members).state.layout
+  claim members.state.layout == shape
+  claim every at in 0..into.size { piece.start <= at < piece.end or into[at] == (old into)[at] }
+
+  // The parity and each other chunk count exactly once, whether from `into` or from their drive.
+  claim every column: Column {
+    at = column.index_in(shape, piece.block)
+    if succeeds
+        and result
+        and column.stripe == piece.stripe
+        and 0 <= at < piece.end - piece.start
+        and reads_agree(shape, column)
+        and piece.is_within(shape, into.size)
+        and piece.has_neighbors(shape, column, old into) {
+      into[piece.start + at] == (column.parity ^ column.total(shape) ^ column.byte(piece.chunk))
+    }
+  }
+
   Piece { stripe, chunk, block, start, end } = piece
   layout = members.state.layout
 
@@ -74,6 +113,7 @@ fn work_out(edit members: Members, edit buffers: Buffers, piece: Piece, edit int
     and add_others(edit members, others, edit sum, edit buffers.operands)
 
   if not is_read { return false }
+  spec partial = into
   into.edit_split(start, (edit earlier, edit rest) => {
     rest.edit_split(end - start, (edit middle, edit later) => {
       sums.add(edit middle, Terms { bytes: earlier, start: start % stride, count: before, stride })
@@ -85,6 +125,28 @@ fn work_out(edit members: Members, edit buffers: Buffers, piece: Piece, edit int
       })
     })
   })
+
+  prove every at in 0..end - start {
+    into[start + at]
+      == (partial[start + at]
+        ^ piece.earlier(stride, partial).total(before, at)
+        ^ piece.later(stride, partial).total(after, at))
+  }
+
+  prove every column: Column {
+    at = column.index_in(layout, block)
+    if column.stripe == stripe
+        and 0 <= at < end - start
+        and reads_agree(layout, column)
+        and piece.is_within(layout, into.size)
+        and piece.has_neighbors(layout, column, old into) {
+      into[start + at] == (column.parity ^ column.total(layout) ^ column.byte(chunk))
+    }
+  } by {
+    prove partial[start + column.index_in(layout, block)]
+      == (column.parity ^ others.total(column, layout.drives - 1))
+    neighbors_complete(piece, others, layout, column, partial)
+  }
 
   true
 }
@@ -123,6 +185,15 @@ pub fn rebuild(edit members: Members, edit buffers: Buffers, stripe: Size, slot:
 
 // Gives a slot the sum of what all the others hold. Returns false if one of those failed.
 fn recompute_chunk(edit members: Members, edit buffers: Buffers, stripe: Size, slot: Size) -> Bool {
+  spec shape = (old members).state.layout
+  claim before Members.write(_, to, at_block, bytes) {
+    to == slot and at_block == shape.stripe_start(stripe) and every column: Column {
+      if column.stripe == stripe and column.offset < bytes.size and reads_agree(shape, column) {
+        bytes[column.offset] == column.rest_of(shape, slot)
+      }
+    }
+  }
+
   layout = members.state.layout
   block = layout.stripe_start(stripe)
 
@@ -133,6 +204,23 @@ fn recompute_chunk(edit members: Members, edit buffers: Buffers, stripe: Size, s
   others = Others { stripe, block, first_skipped: skipped, end_skipped: skipped + 1 }
   is_read = members.read(first, block, edit buffers.sum)
     and add_others(edit members, others, edit buffers.sum, edit buffers.operands)
+
+  prove every column: Column {
+    if is_read
+        and column.stripe == stripe
+        and column.offset < buffers.sum.size
+        and reads_agree(layout, column) {
+      buffers.sum[column.offset] == column.rest_of(layout, slot)
+    }
+  } by {
+    others_complete(others, column, layout)
+    prove column.index_in(layout, block) == column.offset
+    prove column.run(skipped, 1) == column.byte(skipped)
+    prove layout.chunk_in(stripe, first) == if chunk is none { some(0) } else { none }
+    prove buffers.sum[column.offset]
+      == (column.in_slot(layout, first) ^ others.total(column, layout.drives - 1))
+    cancel(column.parity, others.total(column, layout.drives - 1), column.byte(skipped))
+  }
 
   if is_read { members.write(slot, block, buffers.sum) }
   is_read
@@ -225,15 +313,84 @@ fn gap_in(members: Members, stripe: Size) -> Gap {
 // The rows from `block` on, of all a stripe's chunks of data but a run of them.
 type Others { stripe: Size, block: Size, first_skipped: Size, end_skipped: Size }
 
+// The sum of those that are below `end`.
+spec fn Others.total(self, column: Column, end: Int) -> u8 {
+  if end <= 0 { return 0 }
+  is_skipped = @first_skipped <= end - 1 < @end_skipped
+  @total(column, end - 1) ^ if is_skipped { 0 } else { column.byte(end - 1) }
+}
+
 // Reads those rows, and adds them to `sum`. Returns false if one of their drives failed.
 fn add_others(edit members: Members, others: Others, edit sum: [u8], edit operands: [u8]) -> Bool {
+  spec shape = (old members).state.layout
+  claim members.state.layout == shape
+  claim every column: Column {
+    at = column.index_in(shape, others.block)
+    if succeeds
+        and result
+        and column.stripe == others.stripe
+        and 0 <= at < sum.size
+        and reads_agree(shape, column) {
+      sum[at] == ((old sum)[at] ^ others.total(column, shape.data_chunks()))
+    }
+  }
+
   layout = members.state.layout
   var count: Size = 0
   for chunk in 0..layout.data_chunks() {
+    invariant members.state.layout == layout and count < 3 and count * sum.size <= operands.size
+    invariant every column: Column {
+      at = column.index_in(layout, others.block)
+      if column.stripe == others.stripe and 0 <= at < sum.size and reads_agree(layout, column) {
+        (sum[at] ^ waiting(operands, count, sum.size, at))
+          == ((old sum)[at] ^ others.total(column, chunk))
+      }
+    }
+
     if others.first_skipped <= chunk < others.end_skipped { continue }
     slot = layout.data_slot(others.stripe, chunk)
+    spec earlier = operands
     if not members.read(slot, others.block, edit operands.chunk(count, sum.size)) { return false }
+    prove layout.chunk_in(others.stripe, slot) == chunk
+    prove every column: Column {
+      at = column.index_in(layout, others.block)
+      if column.stripe == others.stripe and 0 <= at < sum.size and reads_agree(layout, column) {
+        operands[count * sum.size + at] == column.byte(chunk)
+      }
+    }
+
+    prove every at in 0..sum.size {
+      waiting(operands, count + 1, sum.size, at)
+        == (waiting(earlier, count, sum.size, at) ^ operands[count * sum.size + at])
+    } by {
+      cases count
+    }
+
+    prove every column: Column {
+      at = column.index_in(layout, others.block)
+      if column.stripe == others.stripe and 0 <= at < sum.size and reads_agree(layout, column) {
+        (sum[at] ^ waiting(earlier, count, sum.size, at))
+          == ((old sum)[at] ^ others.total(column, chunk))
+      }
+    }
+
+    prove every column: Column {
+      others.total(column, chunk + 1) == (others.total(column, chunk) ^ column.byte(chunk))
+    }
+
     count += 1
+    prove every column: Column {
+      at = column.index_in(layout, others.block)
+      if column.stripe == others.stripe and 0 <= at < sum.size and reads_agree(layout, column) {
+        (sum[at] ^ waiting(operands, count, sum.size, at))
+          == ((old sum)[at] ^ others.total(column, chunk + 1))
+      }
+    } by {
+      at = column.index_in(layout, others.block)
+      regroup(sum[at], waiting(earlier, count - 1, sum.size, at), column.byte(chunk))
+      regroup((old sum)[at], others.total(column, chunk), column.byte(chunk))
+    }
+
     if count == terms_at_once {
       sums.add(edit sum, Terms { bytes: operands, count, stride: sum.size })
       count = 0
