@@ -13,6 +13,8 @@ pub data Assembly { state: State, bays: List<Size?> }
 
 // Finds the one array that has enough of its drives here to run. They may be in any bays.
 pub fn assemble(found: [Drive]) -> Assembly fails Problem {
+  claim if succeeds { result.state.describes(result.bays) }
+
   labels = found.filter_map(drive => drive.label)
   if labels.is_empty() { fail Problem.no_array }
 
@@ -27,8 +29,19 @@ pub fn assemble(found: [Drive]) -> Assembly fails Problem {
 }
 
 fn gather(newest: State, found: [Drive]) -> Assembly? {
+  claim if result is some(assembly) { assembly.state.describes(assembly.bays) }
+
   var assembly = Assembly { state: newest, bays: [] }
   for slot in 0..newest.layout.drives {
+    invariant assembly.bays.size == slot and assembly.state.layout == newest.layout
+    invariant newest.health.leads_to(assembly.state.health)
+    invariant every done in 0..slot {
+      (assembly.bays[done] is none) == (assembly.state.health == :degraded(done))
+    }
+
+    invariant assembly.state.health == newest.health
+      or (assembly.state.health is :degraded(missing) and missing < slot)
+
     bay = found.first_where(drive => is_member(drive, slot, newest))?.bay
     if bay is none {
       assembly.state.health = try assembly.state.health.without(slot)

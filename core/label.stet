@@ -33,6 +33,11 @@ pub fn Health.without(self, slot: Size) -> Health? {
   }
 }
 
+// Whether drives that fail can take an array from this health to that one.
+pub spec fn Health.leads_to(self, later: Health) -> Bool {
+  later == self or (later is :degraded(slot) and @without(slot) == later)
+}
+
 // The part of a label that's the same on every drive.
 pub data State {
   array_id: u64,
@@ -40,6 +45,13 @@ pub data State {
   generation: Size = 0,  // This goes up each time that the labels are saved.
   health: Health = :whole,
   marks: BitSet = BitSet.new(),  // The regions whose parity may not match their data on the drives.
+}
+
+// Whether each slot has a bay, except for the one that this state names as missing.
+pub spec fn State.describes(self, bays: [Size?]) -> Bool {
+  bays.size == @layout.drives and every slot in 0..bays.size {
+    (bays[slot] is none) == (@health is :degraded(missing) and missing == slot)
+  }
 }
 
 pub data Label { slot: Size, state: State }

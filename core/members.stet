@@ -13,9 +13,45 @@ pub type Members {
   pub readonly state: State,
   pub readonly bays: List<Size?>,  // The bay of each slot's drive, unless that's missing.
   stopped_by: Problem? = none,
+  labeled: ProofOnly<State?> = proof_only(none),  // What was last flushed to every member's label.
+}
+  claim @state.describes(@bays)
+
+  claim every method { @state.layout == old @state.layout }
+  claim every method {
+    if fails { @is_stopped() }
+  }
+
+  // A call doesn't go on until the labels name any drive that it dropped, and hold any new marks.
+  claim every pub method {
+    if succeeds and (old self).is_saved() { @is_saved() }
+  }
+
+  // Only a spare fills a slot, and only a checkpoint makes its chunks count.
+  claim every method except [attach_spare, checkpoint] {
+    (old @state.health).leads_to(@state.health)
+  }
+  claim every method except [attach_spare] {
+    every slot, bay in @bays { bay is none or bay == (old @bays)[slot] }
+  }
+
+  claim every method except [mark, clear_marks] { identical(@state.marks, old @state.marks) }
+
+pub spec fn Members.is_stopped(self) -> Bool { @stopped_by is not none }
+
+// Whether every member's label is known to hold this state.
+pub spec fn Members.is_saved(self) -> Bool {
+  @labeled is some(saved)
+    and saved.generation == @state.generation
+    and saved.health == @state.health
+    and every region: Int { saved.marks.has(region) == @state.marks.has(region) }
 }
 
-pub fn Members.new(take state: State, take bays: List<Size?>) -> Members { Members { state, bays } }
+pub fn Members.new(take state: State, take bays: List<Size?>) -> Members {
+  proved require state.describes(bays)
+
+  Members { state, bays }
+}
 
 pub fn Members.check_running(self) {
   if @stopped_by is some(problem) { fail problem }
@@ -32,6 +68,10 @@ pub fn Members.missing_slot(self, stripe: Size) -> Size? {
 
 // Returns false if the drive failed, which leaves its slot missing.
 pub fn Members.read(edit self, slot: Size, block: Size, edit into: [u8]) -> Bool {
+  claim if succeeds {
+    @state.health == if result { old @state.health } else { :degraded(slot) }
+  }
+
   bay = @bays[slot] else panic("a missing drive is never read")
   Drives.read(bay, block, edit into) catch fault {
     @drop_drive(slot, fault)
@@ -53,7 +93,21 @@ pub fn Members.flush(edit self) {
 
 // Marks the regions `first..end` on the drives, so that they may be changed.
 pub fn Members.mark(edit self, first: Size, end: Size) {
-  if @state.marks.add_range(first, end) > 0 { @save() }
+  claim every region: Int {
+    @state.marks.has(region) == (first <= region < end or (old @state.marks).has(region))
+  }
+
+  var is_changed = false
+  for region in first..end {
+    invariant is_changed or not (old self).is_saved() or @is_saved()
+    invariant every other: Int {
+      @state.marks.has(other) == (first <= other < region or (old @state.marks).has(other))
+    }
+
+    if @state.marks.add(region) { is_changed = true }
+  }
+
+  if is_changed { @save() }
 }
 
 // The caller must have flushed all its writes to the marked regions.
@@ -82,6 +136,11 @@ pub fn Members.checkpoint(edit self, end: Size) {
 // Writes the state to every drive as a new generation, and flushes it. If a drive fails on the way,
 // one more generation says so.
 pub fn Members.save(edit self) {
+  claim if succeeds { @is_saved() }
+  claim if succeeds {
+    @state.generation == old @state.generation + 1 + Int(@bays != old @bays)
+  }
+
   @state.generation += 1
   if not @try_write_labels() {
     @state.generation += 1
@@ -93,6 +152,12 @@ pub fn Members.save(edit self) {
 // A save that was interrupted may have left a member one generation behind, so that's caught up
 // first. It may also have left an absent drive one generation ahead, so two saves follow.
 pub fn Members.take_over(edit self) {
+  claim if succeeds {
+    @is_saved() and @state.generation >= old @state.generation + 2
+  }
+
+  claim before Members.save(_) { Members.try_write_labels returned _ }
+
   _ = @try_write_labels()  // If this drops a drive, the next save says so.
   @save()
   @save()
@@ -101,14 +166,31 @@ pub fn Members.take_over(edit self) {
 // Each `try_` method returns false if it dropped a drive, and the labels have yet to say so.
 
 fn Members.try_write_labels(edit self) -> Bool {
+  claim if succeeds { result == (@bays == old @bays) }
+  claim @state.generation == old @state.generation
+  claim if succeeds and result { @is_saved() and @state.health == old @state.health }
+  claim before Members.try_flush(members) {
+    every bay in members.bays {
+      if bay is some(number) { Drives.write(number, label_block) returned _ }
+    }
+  }
+
   // This is encoded once, so a drive that's dropped on the way can't change this generation.
   var bytes = label.encode(0, @state), is_intact = true
   for slot in 0..@bays.size {
+    invariant is_intact == (@bays == old @bays)
+    invariant if is_intact { @state.health == old @state.health }
+    invariant every other in 0..@bays.size {
+      @bays[other] is none or @bays[other] == (old @bays)[other]
+    }
+
     if slot > 0 { label.set_slot(edit bytes, slot) }
     if not @try_write(slot, label_block, bytes) { is_intact = false }
   }
 
-  @try_flush() and is_intact
+  if not @try_flush() or not is_intact { return false }
+  @labeled = proof_only(@state)
+  true
 }
 
 fn Members.try_write(edit self, slot: Size, block: Size, bytes: [u8]) -> Bool {
@@ -122,6 +204,14 @@ fn Members.try_write(edit self, slot: Size, block: Size, bytes: [u8]) -> Bool {
 }
 
 fn Members.try_flush(edit self) -> Bool {
+  claim if succeeds { result == (@bays == old @bays) }
+  claim if succeeds and result { identical(self, old self) }
+  claim if succeeds {
+    every bay in @bays {
+      if bay is some(number) { Drives.flush(number) returned _ }
+    }
+  }
+
   var is_intact = true
   for slot in 0..@bays.size {
     bay = @bays[slot] else continue
