@@ -67,6 +67,14 @@ pub fn DiskArray.create(in_bays: [Size], options: Options = Options {}) -> DiskA
 // Finds the array among the drives, whichever bays they're in. It can do without one of them. If
 // writes were under way when it was last used, their regions are recovered first.
 pub fn DiskArray.open() -> DiskArray fails Problem uses Drives {
+  // It uses no drive but those that the labels vouch for.
+  claim if succeeds {
+    any assembly.assemble(_) returned trusted { result.members.has_no_new_drive(trusted.bays) }
+  }
+
+  // The absent drives' labels are outranked before anything else is written.
+  claim before Members.write(_, _, _, _) { Members.take_over returned _ }
+
   Assembly { state, bays: in_bays } = assembly.assemble(bays.survey())
   var members = Members.new(state, in_bays)
   members.take_over()
@@ -188,6 +196,8 @@ pub fn DiskArray.rebuild(edit self, max_stripes: Size) -> Bool fails Problem use
 
 // The marks stay until the end, so a recovery that's interrupted just starts again.
 fn DiskArray.recover(edit self) {
+  claim @members.has_no_new_drive(old @members.bays)
+
   shape = @layout()
   for region in @members.state.marks.list() {
     first = region * shape.region_stripes

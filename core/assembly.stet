@@ -11,16 +11,78 @@ import ./problem { Problem }
 
 pub data Assembly { state: State, bays: List<Size?> }
 
+// Whether a drive has kept up with an array whose newest label holds this state.
+spec fn is_current(drive: Drive, slot: Int, newest: State) -> Bool {
+  drive.label is some(label)
+    and (label.state.array_id, label.slot) == (newest.array_id, slot)
+    and newest.generation - label.state.generation < 2
+    and drive.blocks >= newest.layout.drive_blocks()
+}
+
+// Whether this is what a label's state becomes when it's set beside the drives that were found.
+spec fn Assembly.follows(self, newest: State, found: [Drive]) -> Bool {
+  identical(@state, State { ..newest, health: @state.health })
+    and newest.health.leads_to(@state.health)
+    and @state.describes(@bays)
+    and every slot, bay in @bays {
+      if bay is some(number) {
+        any drive in found { drive.bay == number and is_current(drive, slot, newest) }
+      } else {
+        newest.health == :degraded(slot)
+          or every drive in found { not is_current(drive, slot, newest) }
+      }
+    }
+}
+
+// Whether no drive has a later label of the same array.
+spec fn is_newest(state: State, found: [Drive]) -> Bool {
+  every drive in found {
+    if drive.label is some(label) and label.state.array_id == state.array_id {
+      label.state.generation <= state.generation
+    }
+  }
+}
+
 // Finds the one array that has enough of its drives here to run. They may be in any bays.
 pub fn assemble(found: [Drive]) -> Assembly fails Problem {
   claim if succeeds { result.state.describes(result.bays) }
+
+  // It goes by the newest label, uses only current drives, and leaves none of those out.
+  claim if succeeds {
+    any drive in found {
+      drive.label is some(label)
+        and is_newest(label.state, found)
+        and result.follows(label.state, found)
+    }
+  }
+
+  claim (fails :no_array) == every drive in found { drive.label is none }
 
   labels = found.filter_map(drive => drive.label)
   if labels.is_empty() { fail Problem.no_array }
 
   var arrays = List<Assembly>()
   for _, group in labels.group_by(label => label.state.array_id) {
+    invariant every assembly in arrays {
+      any drive in found {
+        drive.label is some(label)
+          and is_newest(label.state, found)
+          and assembly.follows(label.state, found)
+      }
+    }
+
     newest = group.max_by(label => label.state.generation) else panic("a group isn't empty")
+    prove any member in group { identical(member, newest) }
+    prove every member in group {
+      any label in labels { identical(label, member) }
+    }
+
+    prove every label in labels {
+      any drive in found { identical(drive.label, some(label)) }
+    }
+
+    prove any drive in found { drive.label is some(label) and identical(label, newest) }
+    prove is_newest(newest.state, found)
     if gather(newest.state, found) is some(assembly) { arrays.push(assembly) }
   }
 
@@ -29,12 +91,31 @@ pub fn assemble(found: [Drive]) -> Assembly fails Problem {
 }
 
 fn gather(newest: State, found: [Drive]) -> Assembly? {
-  claim if result is some(assembly) { assembly.state.describes(assembly.bays) }
+  claim if result is some(assembly) { assembly.follows(newest, found) }
+
+  // One missing drive never stops it.
+  claim every weak in 0..newest.layout.drives {
+    if newest.health.without(weak) is not none and every slot in 0..newest.layout.drives {
+      slot == weak or any drive in found { is_current(drive, slot, newest) }
+    } {
+      result is not none
+    }
+  }
 
   var assembly = Assembly { state: newest, bays: [] }
   for slot in 0..newest.layout.drives {
     invariant assembly.bays.size == slot and assembly.state.layout == newest.layout
     invariant newest.health.leads_to(assembly.state.health)
+    invariant identical(assembly.state, State { ..newest, health: assembly.state.health })
+    invariant every done, bay in assembly.bays {
+      if bay is some(number) {
+        any drive in found { drive.bay == number and is_current(drive, done, newest) }
+      } else {
+        newest.health == :degraded(done)
+          or every drive in found { not is_current(drive, done, newest) }
+      }
+    }
+
     invariant every done in 0..slot {
       (assembly.bays[done] is none) == (assembly.state.health == :degraded(done))
     }
@@ -42,8 +123,15 @@ fn gather(newest: State, found: [Drive]) -> Assembly? {
     invariant assembly.state.health == newest.health
       or (assembly.state.health is :degraded(missing) and missing < slot)
 
+    invariant if assembly.state.health != newest.health
+        and assembly.state.health is :degraded(missing) {
+      every drive in found { not is_current(drive, missing, newest) }
+    }
+
     bay = found.first_where(drive => is_member(drive, slot, newest))?.bay
     if bay is none {
+      prove newest.health == :degraded(slot)
+        or every drive in found { not is_current(drive, slot, newest) }
       assembly.state.health = try assembly.state.health.without(slot)
     }
 
@@ -54,6 +142,8 @@ fn gather(newest: State, found: [Drive]) -> Assembly? {
 }
 
 fn is_member(drive: Drive, slot: Size, newest: State) -> Bool {
+  claim result == (is_current(drive, slot, newest) and newest.health != :degraded(slot))
+
   label = drive.label else return false
   label.state.array_id == newest.array_id
     and label.slot == slot

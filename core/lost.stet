@@ -17,6 +17,8 @@ pub fn LostBlocks.new() -> LostBlocks { LostBlocks {} }
 // Reads every drive's copy. They differ if a save was interrupted, and then a block that's lost in
 // any of them is lost.
 pub fn LostBlocks.load(edit members: Members) -> LostBlocks {
+  claim members.has_no_new_drive(old members.bays)
+
   var lost = LostBlocks {}, bytes = List.filled(block_size, u8(0))
   for page in 0..members.state.layout.lost_pages() {
     var first_copy: List<u8>? = none

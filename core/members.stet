@@ -31,13 +31,15 @@ pub type Members {
   claim every method except [attach_spare, checkpoint] {
     (old @state.health).leads_to(@state.health)
   }
-  claim every method except [attach_spare] {
-    every slot, bay in @bays { bay is none or bay == (old @bays)[slot] }
-  }
+  claim every method except [attach_spare] { @has_no_new_drive(old @bays) }
 
   claim every method except [mark, clear_marks] { identical(@state.marks, old @state.marks) }
 
 pub spec fn Members.is_stopped(self) -> Bool { @stopped_by is not none }
+
+pub spec fn Members.has_no_new_drive(self, earlier: [Size?]) -> Bool {
+  @bays.size == earlier.size and every slot, bay in @bays { bay is none or bay == earlier[slot] }
+}
 
 // Whether every member's label is known to hold this state.
 pub spec fn Members.is_saved(self) -> Bool {

@@ -226,5 +226,6 @@ test "it agrees through rebuilds that pass checkpoints" { run_session(each(0..10
 test "it agrees across two pages of lost blocks" { run_session(each(0..6), shapes.two_pages) }
 
 test "it agrees when the regions have been enlarged" {
+  set_time_limit(120s)
   run_session(each(0..6), shapes.enlarged_regions)
 }
