@@ -37,6 +37,8 @@ pub type Status = healthy | degraded | rebuilding(done: Size, stripes: Size)
 
 // Every call on one has to be made with the same drives as the call that made it.
 pub unique type DiskArray { members: Members, lost: LostBlocks, buffers: Buffers }
+  // While it runs, the labels are up to date between one call and the next.
+  claim @members.is_stopped() or @members.is_saved()
 
 // Makes an array of zeros from the drives in these bays. The smallest of them sets its size.
 pub fn DiskArray.create(in_bays: [Size], options: Options = Options {}) -> DiskArray fails Problem
@@ -128,15 +130,49 @@ pub fn DiskArray.write(edit self, first: Int, bytes: [u8]) fails Problem uses Dr
 
   // A region is marked before anything in it changes.
   claim before stripes.write(_, _, _, _) { Members.mark returned _ }
+  claim before Members.write(members, _, block, written) {
+    stripes.is_covered(members, block, written.size)
+  }
+
+  claim never uses Drives.write except [Members.write, Members.save]
+
+  // It marks no region that it doesn't write to, and clears no mark.
+  claim if succeeds {
+    every region: Size {
+      is_written = @layout().overlaps(region, first, first + bytes.size / block_size)
+      @members.state.marks.has(region) == (is_written or (old @members).state.marks.has(region))
+    }
+  }
 
   @check_request(first, bytes.size)
   if bytes.is_empty() { return }
 
   end = first + bytes.size / block_size
-  region_blocks = @layout().region_blocks()
-  @members.mark(first / region_blocks, end.ceil_div(region_blocks))
+  @mark(first, end)
   stripes.write(edit @members, edit @buffers, first, bytes)
   @lost.remove(first, end)
+}
+
+// Marks the regions of the blocks `first..end`.
+fn DiskArray.mark(edit self, first: Size, end: Size) {
+  spec shape = (old self).layout()
+  proved require first < end and @members.is_saved()
+  claim @layout() == shape and identical(@lost, old @lost)
+  claim every region: Size {
+    @members.state.marks.has(region)
+      == (shape.overlaps(region, first, end) or (old @members).state.marks.has(region))
+  }
+
+  claim if succeeds { @members.is_saved() }
+  claim if succeeds {
+    every stripe in first / shape.stripe_blocks()..end.ceil_div(shape.stripe_blocks()) {
+      @members.is_marked(stripe)
+    }
+  }
+
+  region_blocks = @layout().region_blocks()
+  proof layout.regions_cover_stripes(shape, first, end)
+  @members.mark(first / region_blocks, end.ceil_div(region_blocks))
 }
 
 // Makes everything that has been written safe.
@@ -180,9 +216,12 @@ pub fn DiskArray.rebuild(edit self, max_stripes: Size) -> Bool fails Problem use
   var left = max_stripes
   while left > 0 and @members.state.health is :rebuilding(slot, rebuilt) {
     decreases left
+    invariant @members.is_saved()
 
     count = min(min(left, checkpoint_stripes), @layout().stripes - rebuilt)
     for stripe in rebuilt..rebuilt + count {
+      invariant @members.is_saved()
+
       stripes.rebuild(edit @members, edit @buffers, stripe, slot)
     }
 
@@ -196,12 +235,17 @@ pub fn DiskArray.rebuild(edit self, max_stripes: Size) -> Bool fails Problem use
 
 // The marks stay until the end, so a recovery that's interrupted just starts again.
 fn DiskArray.recover(edit self) {
-  claim @members.has_no_new_drive(old @members.bays)
+  proved require @members.is_saved()
+  claim if succeeds { @members.has_no_new_drive(old @members.bays) }
 
   shape = @layout()
   for region in @members.state.marks.list() {
+    invariant @members.follows(old @members)
+
     first = region * shape.region_stripes
     for stripe in first..min(first + shape.region_stripes, shape.stripes) {
+      invariant @members.follows(old @members)
+
       if not stripes.resync(edit @members, edit @buffers, stripe) { @lose_missing_chunk(stripe) }
     }
   }

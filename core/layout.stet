@@ -83,6 +83,11 @@ pub fn Layout.stripe_start(self, stripe: Size) -> Size {
   lost_table_block + @lost_pages() + stripe * @chunk_blocks
 }
 
+// The stripe that a block of a drive is in, which is negative for the metadata.
+pub spec fn Layout.stripe_at(self, block: Int) -> Int {
+  (block - lost_table_block - @lost_pages()).floor_div(@chunk_blocks)
+}
+
 // How many blocks the array uses on each drive.
 pub fn Layout.drive_blocks(self) -> Size { @stripe_start(@stripes) }
 
@@ -143,4 +148,38 @@ pub proof fn blocks_have_homes_of_their_own(layout: Layout, block: Size, other: 
   require block < layout.blocks(), other < layout.blocks(), block != other
   claim layout.home_of(block) != layout.home_of(other)
   claim lost_table_block + layout.lost_pages() <= layout.home_of(block).1 < layout.drive_blocks()
+}
+
+// Whether a region has any of the blocks `first..end`.
+pub spec fn Layout.overlaps(self, region: Int, first: Int, end: Int) -> Bool {
+  opaque
+  max(first, region * @region_blocks()) < min(end, (region + 1) * @region_blocks())
+}
+
+// The regions that a range of blocks reaches are those of the stripes that it reaches.
+pub proof fn regions_cover_stripes(layout: Layout, first: Size, end: Size) {
+  spec stripe_blocks = layout.stripe_blocks()
+  spec region_blocks = layout.region_blocks()
+
+  require first < end
+
+  claim every stripe in first / stripe_blocks..end.ceil_div(stripe_blocks) {
+    first / region_blocks <= stripe / layout.region_stripes < end.ceil_div(region_blocks)
+  } by {
+    region = stripe / layout.region_stripes
+    mul_monotonic(region * layout.region_stripes, stripe, stripe_blocks)
+    mul_monotonic(stripe + 1, (region + 1) * layout.region_stripes, stripe_blocks)
+    prove first < (stripe + 1) * stripe_blocks and stripe * stripe_blocks < end
+    prove first < (region + 1) * region_blocks and region * region_blocks < end
+  }
+
+  claim every region: Size {
+    (first / region_blocks <= region < end.ceil_div(region_blocks))
+      == layout.overlaps(region, first, end)
+  } by {
+    prove (first / region_blocks <= region) == (first < (region + 1) * region_blocks)
+    prove (region < end.ceil_div(region_blocks)) == (region * region_blocks < end)
+    prove region * region_blocks < (region + 1) * region_blocks
+    unfold layout.overlaps(region, first, end)
+  }
 }

@@ -17,12 +17,16 @@ pub fn LostBlocks.new() -> LostBlocks { LostBlocks {} }
 // Reads every drive's copy. They differ if a save was interrupted, and then a block that's lost in
 // any of them is lost.
 pub fn LostBlocks.load(edit members: Members) -> LostBlocks {
-  claim members.has_no_new_drive(old members.bays)
+  claim if succeeds { members.follows(old members) } else { members.is_stopped() }
 
   var lost = LostBlocks {}, bytes = List.filled(block_size, u8(0))
   for page in 0..members.state.layout.lost_pages() {
+    invariant members.follows(old members)
+
     var first_copy: List<u8>? = none
     for slot in 0..members.bays.size {
+      invariant members.follows(old members)
+
       if members.bays[slot] is none { continue }
       if not members.read(slot, lost_table_block + page, edit bytes) { continue }
       load_bits(edit lost.blocks, page * page_bits, bytes)
@@ -57,10 +61,18 @@ fn LostBlocks.note_change(edit self, first: Size, end: Size) {
 // Writes the pages that have changed to every drive, and flushes them. The caller must have flushed
 // the new audio of the blocks that it removed.
 pub fn LostBlocks.save(edit self, edit members: Members) {
+  claim if succeeds { members.follows(old members) } else { members.is_stopped() }
+
   if @unsaved_pages.is_empty() { return }
   for page in @unsaved_pages.iter() {
+    invariant members.follows(old members)
+
     bytes = @encode(page, 1)
-    for slot in 0..members.bays.size { members.write(slot, lost_table_block + page, bytes) }
+    for slot in 0..members.bays.size {
+      invariant members.follows(old members)
+
+      members.write(slot, lost_table_block + page, bytes)
+    }
   }
 
   members.flush()

@@ -42,11 +42,20 @@ pub spec fn Members.has_no_new_drive(self, earlier: [Size?]) -> Bool {
 }
 
 // Whether every member's label is known to hold this state.
-pub spec fn Members.is_saved(self) -> Bool {
-  @labeled is some(saved)
-    and saved.generation == @state.generation
-    and saved.health == @state.health
-    and every region: Int { saved.marks.has(region) == @state.marks.has(region) }
+pub spec fn Members.is_saved(self) -> Bool { @labeled is some(saved) and identical(saved, @state) }
+
+// All that reads and writes can do to the members is to drop a drive, and have the labels say so.
+pub spec fn Members.follows(self, earlier: Members) -> Bool {
+  @state.layout == earlier.state.layout
+    and identical(@state.marks, earlier.state.marks)
+    and earlier.state.health.leads_to(@state.health)
+    and @has_no_new_drive(earlier.bays)
+    and (@is_saved() or not earlier.is_saved())
+}
+
+// Whether the drives' labels mark this stripe's region, so that a recovery would revisit it.
+pub spec fn Members.is_marked(self, stripe: Int) -> Bool {
+  @is_saved() and @state.marks.has(stripe / @state.layout.region_stripes)
 }
 
 pub fn Members.new(take state: State, take bays: List<Size?>) -> Members {
@@ -106,7 +115,9 @@ pub fn Members.mark(edit self, first: Size, end: Size) {
       @state.marks.has(other) == (first <= other < region or (old @state.marks).has(other))
     }
 
-    if @state.marks.add(region) { is_changed = true }
+    if @state.marks.has(region) { continue }
+    @state.marks.add(region)
+    is_changed = true
   }
 
   if is_changed { @save() }

@@ -22,10 +22,13 @@ pub fn Buffers.new(layout: Layout) -> Buffers {
 
 // Reads whole blocks of data, starting at `first`.
 pub fn read(edit members: Members, edit buffers: Buffers, first: Size, edit into: [u8]) {
+  claim if succeeds { members.follows(old members) } else { members.is_stopped() }
+
   stripe_blocks = members.state.layout.stripe_blocks()
   var done: Size = 0
   while done < into.size {
     decreases into.size - done
+    invariant members.follows(old members)
 
     block = first + done / block_size
     end = min(into.size, done + (stripe_blocks - block % stripe_blocks) * block_size)
@@ -37,10 +40,13 @@ pub fn read(edit members: Members, edit buffers: Buffers, first: Size, edit into
 // Reads blocks that are all in one stripe. What's on a missing drive is left until last, since most
 // of what it's worked out from has often been read by then.
 fn read_stripe(edit members: Members, edit buffers: Buffers, first: Size, edit into: [u8]) {
+  claim if succeeds { members.follows(old members) } else { members.is_stopped() }
+
   layout = members.state.layout
   var missing: Piece? = none, done: Size = 0
   while done < into.size {
     decreases into.size - done
+    invariant members.follows(old members)
 
     Place { stripe, chunk, row } = layout.place_of(first + done / block_size)
     end = min(into.size, done + (layout.chunk_blocks - row) * block_size)
@@ -83,7 +89,7 @@ spec fn Piece.has_neighbors(self, layout: Layout, column: Column, into: [u8]) ->
 // Fills a missing piece, once the rest of `into` has been read. Returns false if a drive failed.
 fn work_out(edit members: Members, edit buffers: Buffers, piece: Piece, edit into: [u8]) -> Bool {
   spec shape = (old members).state.layout
-  claim members.state.layout == shape
+  claim if succeeds { members.follows(old members) } else { members.is_stopped() }
   claim every at in 0..into.size { piece.start <= at < piece.end or into[at] == (old into)[at] }
 
   // The parity and each other chunk count exactly once, whether from `into` or from their drive.
@@ -151,16 +157,39 @@ fn work_out(edit members: Members, edit buffers: Buffers, piece: Piece, edit int
   true
 }
 
+// Whether a recovery would revisit all that a request to a drive changes.
+pub spec fn is_covered(members: Members, block: Int, size: Int) -> Bool {
+  layout = members.state.layout
+  stripe = layout.stripe_at(block)
+  0 <= stripe < layout.stripes
+    and layout.stripe_at(block + size / block_size - 1) == stripe
+    and members.is_marked(stripe)
+}
+
 // Writes whole blocks of data, starting at `first`, along with their parity.
 pub fn write(edit members: Members, edit buffers: Buffers, first: Size, bytes: [u8]) {
+  spec shape = (old members).state.layout
+  spec end_stripe = (first + bytes.size / block_size).ceil_div(shape.stripe_blocks())
+  proved require end_stripe <= shape.stripes
+  proved require every stripe in first / shape.stripe_blocks()..end_stripe {
+    members.is_marked(stripe)
+  }
+
+  claim before Members.write(now, _, block, written) { is_covered(now, block, written.size) }
+  claim if succeeds { members.follows(old members) } else { members.is_stopped() }
+
   layout = members.state.layout
   stripe_blocks = layout.stripe_blocks()
   end = first + bytes.size / block_size
   for stripe in first / stripe_blocks..end.ceil_div(stripe_blocks) {
+    invariant members.follows(old members)
+
     base = stripe * stripe_blocks
     from = max(first - base, 0)
     to = min(end - base, stripe_blocks)
     for band in plan.bands(from, to, layout.chunk_blocks) {
+      invariant members.follows(old members)
+
       if band.is_empty() { continue }
       change = Change { layout, stripe, band, bytes, first }
       write_band(edit members, edit buffers, change)
@@ -171,6 +200,8 @@ pub fn write(edit members: Members, edit buffers: Buffers, first: Size, bytes: [
 // Makes a stripe's parity match its data. Returns false if a drive is missing, or fails before it
 // has been read.
 pub fn resync(edit members: Members, edit buffers: Buffers, stripe: Size) -> Bool {
+  claim if succeeds { members.follows(old members) } else { members.is_stopped() }
+
   if members.missing_slot(stripe) is not none { return false }
   layout = members.state.layout
   recompute_chunk(edit members, edit buffers, stripe, layout.parity_slot(stripe))
@@ -178,6 +209,8 @@ pub fn resync(edit members: Members, edit buffers: Buffers, stripe: Size) -> Boo
 
 // Gives the spare in `slot` its chunk of a stripe.
 pub fn rebuild(edit members: Members, edit buffers: Buffers, stripe: Size, slot: Size) {
+  claim if succeeds { members.follows(old members) } else { members.is_stopped() }
+
   if not recompute_chunk(edit members, edit buffers, stripe, slot) {
     panic("a second failure stops the array")
   }
@@ -186,6 +219,7 @@ pub fn rebuild(edit members: Members, edit buffers: Buffers, stripe: Size, slot:
 // Gives a slot the sum of what all the others hold. Returns false if one of those failed.
 fn recompute_chunk(edit members: Members, edit buffers: Buffers, stripe: Size, slot: Size) -> Bool {
   spec shape = (old members).state.layout
+  claim if succeeds { members.follows(old members) } else { members.is_stopped() }
   claim before Members.write(_, to, at_block, bytes) {
     to == slot and at_block == shape.stripe_start(stripe) and every column: Column {
       if column.stripe == stripe and column.offset < bytes.size and reads_agree(shape, column) {
@@ -229,6 +263,12 @@ fn recompute_chunk(edit members: Members, edit buffers: Buffers, stripe: Size, s
 // One band of a write, whose `bytes` start at the array's block `first`.
 type Change { layout: Layout, stripe: Size, band: Band, bytes: [u8], first: Size }
 
+spec fn Change.is_within(self, layout: Layout) -> Bool {
+  @layout == layout
+    and @stripe < layout.stripes
+    and @band.first_row < @band.end_row <= layout.chunk_blocks
+}
+
 // The band's first block on each drive, and its size there in bytes.
 fn Change.block(self) -> Size { @layout.stripe_start(@stripe) + @band.first_row }
 fn Change.size(self) -> Size { (@band.end_row - @band.first_row) * block_size }
@@ -253,7 +293,13 @@ fn Change.start_of(self, chunk: Size) -> Size {
 // All the reads come before the first write, so a drive that fails at any point leaves a stripe
 // from which its chunk can be worked out.
 fn write_band(edit members: Members, edit buffers: Buffers, change: Change) {
+  proved require change.is_within(members.state.layout) and members.is_marked(change.stripe)
+  claim before Members.write(now, _, block, written) { is_covered(now, block, written.size) }
+  claim if succeeds { members.follows(old members) } else { members.is_stopped() }
+
   Change { layout, stripe, band, .. } = change
+  prove layout.stripe_at(change.block()) == stripe
+  prove layout.stripe_at(change.block() + change.size() / block_size - 1) == stripe
   edit parity = buffers.sum[..change.size()]
   if not compute_parity(edit members, change, edit parity, edit buffers.operands)
       and not compute_parity(edit members, change, edit parity, edit buffers.operands) {
@@ -262,6 +308,8 @@ fn write_band(edit members: Members, edit buffers: Buffers, change: Change) {
 
   missing = members.missing_slot(stripe)
   for chunk in band.first_chunk..band.end_chunk {
+    invariant members.follows(old members)
+
     slot = layout.data_slot(stripe, chunk)
     if slot != missing { members.write(slot, change.block(), change.new_bytes(chunk)) }
   }
@@ -277,6 +325,8 @@ fn compute_parity(
   edit parity: [u8],
   edit operands: [u8],
 ) -> Bool {
+  claim if succeeds { members.follows(old members) } else { members.is_stopped() }
+
   Change { layout, stripe, band, .. } = change
   block = change.block()
   match plan.method_for(band, layout.data_chunks(), gap_in(members, stripe)) {
@@ -296,6 +346,8 @@ fn compute_parity(
       if not members.read(layout.parity_slot(stripe), block, edit parity) { return false }
       edit replaced = operands[..parity.size]
       for chunk in band.first_chunk..band.end_chunk {
+        invariant members.follows(old members)
+
         if not members.read(layout.data_slot(stripe, chunk), block, edit replaced) { return false }
         sums.add_two(edit parity, replaced, change.new_bytes(chunk))
       }
@@ -323,7 +375,7 @@ spec fn Others.total(self, column: Column, end: Int) -> u8 {
 // Reads those rows, and adds them to `sum`. Returns false if one of their drives failed.
 fn add_others(edit members: Members, others: Others, edit sum: [u8], edit operands: [u8]) -> Bool {
   spec shape = (old members).state.layout
-  claim members.state.layout == shape
+  claim if succeeds { members.follows(old members) } else { members.is_stopped() }
   claim every column: Column {
     at = column.index_in(shape, others.block)
     if succeeds
@@ -338,7 +390,8 @@ fn add_others(edit members: Members, others: Others, edit sum: [u8], edit operan
   layout = members.state.layout
   var count: Size = 0
   for chunk in 0..layout.data_chunks() {
-    invariant members.state.layout == layout and count < 3 and count * sum.size <= operands.size
+    invariant members.follows(old members)
+    invariant count < 3 and count * sum.size <= operands.size
     invariant every column: Column {
       at = column.index_in(layout, others.block)
       if column.stripe == others.stripe and 0 <= at < sum.size and reads_agree(layout, column) {
