@@ -40,6 +40,11 @@ pub unique type DiskArray { members: Members, lost: LostBlocks, buffers: Buffers
   // While it runs, the labels are up to date between one call and the next.
   claim @members.is_stopped() or @members.is_saved()
 
+  // Only a write changes which blocks are lost, once the array is open.
+  claim every pub method except [write] {
+    every block: Size { @lost.has(block) == (old @lost).has(block) }
+  }
+
 // Makes an array of zeros from the drives in these bays. The smallest of them sets its size.
 pub fn DiskArray.create(in_bays: [Size], options: Options = Options {}) -> DiskArray fails Problem
     uses Drives, Random {
@@ -115,6 +120,14 @@ pub fn DiskArray.read(edit self, first: Int, edit into: [u8]) fails Problem uses
     LostBlocks.first_in(_, from, from + bytes.size / block_size) returned none
   }
 
+  claim before stripes.read(_, _, from, bytes) {
+    every block in from..from + bytes.size / block_size { not (old @lost).has(block) }
+  }
+
+  claim if not @members.is_stopped() and fails :unknowable(block) {
+    @lost.has(block) and first <= block < first + into.size / block_size
+  }
+
   @check_request(first, into.size)
   if @lost.first_in(first, first + into.size / block_size) is some(block) {
     fail Problem.unknowable(block)
@@ -142,6 +155,12 @@ pub fn DiskArray.write(edit self, first: Int, bytes: [u8]) fails Problem uses Dr
       is_written = @layout().overlaps(region, first, first + bytes.size / block_size)
       @members.state.marks.has(region) == (is_written or (old @members).state.marks.has(region))
     }
+  }
+
+  // A lost block stays lost until a write to it succeeds.
+  claim every block: Size {
+    is_written = succeeds and first <= block < first + bytes.size / block_size
+    @lost.has(block) == ((old @lost).has(block) and not is_written)
   }
 
   @check_request(first, bytes.size)

@@ -11,6 +11,7 @@ import ./layout { lost_table_block, page_bits }
 import ./members { Members }
 
 pub type LostBlocks { blocks: BitSet = BitSet.new(), unsaved_pages: BitSet = BitSet.new() }
+  claim every method except [save] { @notes_changes_since(old self) }
 
 pub fn LostBlocks.new() -> LostBlocks { LostBlocks {} }
 
@@ -38,38 +39,102 @@ pub fn LostBlocks.load(edit members: Members) -> LostBlocks {
   lost
 }
 
+pub spec fn LostBlocks.has(self, block: Int) -> Bool { @blocks.has(block) }
+
+// Whether the next save writes each page that was unsaved in `earlier`, or has changed since.
+spec fn LostBlocks.notes_changes_since(self, earlier: LostBlocks) -> Bool {
+  every block: Size {
+    page = block / page_bits
+    @unsaved_pages.has(page)
+      or (@has(block) == earlier.has(block) and not earlier.unsaved_pages.has(page))
+  }
+}
+
 pub fn LostBlocks.list(self) -> List<Size> { @blocks.list() }
 
 pub fn LostBlocks.first_in(self, first: Size, end: Size) -> Size? {
-  if @blocks.count_in(first, end) == 0 { none } else { @blocks.first_from(first) }
+  claim every block in first..(result else end) { not @has(block) }
+  claim if result is some(block) { first <= block < end and @has(block) }
+
+  for block in first..end {
+    if @blocks.has(block) { return block }
+  }
+
+  none
 }
 
 pub fn LostBlocks.add(edit self, first: Size, end: Size) {
-  if @blocks.add_range(first, end) > 0 { @note_change(first, end) }
+  claim every block: Size {
+    @has(block) == ((old self).has(block) or first <= block < end)
+  }
+
+  for block in first..end {
+    invariant every other: Size {
+      @has(other) == ((old self).has(other) or first <= other < block)
+    }
+
+    invariant @notes_changes_since(old self)
+
+    if @blocks.add(block) { @unsaved_pages.add(block / page_bits) }
+  }
 }
 
 pub fn LostBlocks.remove(edit self, first: Size, end: Size) {
-  if @blocks.count_in(first, end) == 0 { return }
-  for block in first..end { @blocks.remove(block) }
-  @note_change(first, end)
-}
+  claim every block: Size {
+    @has(block) == ((old self).has(block) and not (first <= block < end))
+  }
 
-fn LostBlocks.note_change(edit self, first: Size, end: Size) {
-  _ = @unsaved_pages.add_range(first / page_bits, end.ceil_div(page_bits))
+  for block in first..end {
+    invariant every other: Size {
+      @has(other) == ((old self).has(other) and not (first <= other < block))
+    }
+
+    invariant @notes_changes_since(old self)
+
+    if @blocks.remove(block) { @unsaved_pages.add(block / page_bits) }
+  }
 }
 
 // Writes the pages that have changed to every drive, and flushes them. The caller must have flushed
 // the new audio of the blocks that it removed.
 pub fn LostBlocks.save(edit self, edit members: Members) {
   claim if succeeds { members.follows(old members) } else { members.is_stopped() }
+  claim identical(@blocks, old @blocks)
+  claim after Members.write(_, _, _, _) returned _ { fails or Members.flush returned _ }
+  claim if succeeds {
+    every page: Size {
+      if (old @unsaved_pages).has(page) {
+        every slot in 0..members.bays.size {
+          Members.write(_, slot, lost_table_block + page) returned _
+        }
+      }
+    }
+  }
 
   if @unsaved_pages.is_empty() { return }
-  for page in @unsaved_pages.iter() {
+  pages = @unsaved_pages.list()
+  for done, page in pages {
+    invariant every earlier in pages[..done] {
+      every slot in 0..members.bays.size {
+        Members.write(_, slot, lost_table_block + earlier) returned _
+      }
+    }
+
     invariant members.follows(old members)
 
     bytes = @encode(page, 1)
     for slot in 0..members.bays.size {
       invariant members.follows(old members)
+
+      invariant every earlier in pages[..done] {
+        every other in 0..members.bays.size {
+          Members.write(_, other, lost_table_block + earlier) returned _
+        }
+      }
+
+      invariant every other in 0..slot {
+        Members.write(_, other, lost_table_block + page) returned _
+      }
 
       members.write(slot, lost_table_block + page, bytes)
     }
