@@ -254,27 +254,83 @@ pub fn DiskArray.rebuild(edit self, max_stripes: Size) -> Bool fails Problem use
 
 // The marks stay until the end, so a recovery that's interrupted just starts again.
 fn DiskArray.recover(edit self) {
+  spec marks = (old @members).state.marks
+  spec plan = (old self).layout()
   proved require @members.is_saved()
   claim if succeeds { @members.has_no_new_drive(old @members.bays) }
 
+  // It revisits only marked stripes, and all of them before the marks are cleared.
+  claim before stripes.resync(_, _, stripe) {
+    stripe < plan.stripes and marks.has(stripe / plan.region_stripes)
+  }
+
+  claim before DiskArray.flush(_) {
+    every stripe in 0..plan.stripes {
+      if marks.has(stripe / plan.region_stripes) { is_recovered(stripe) }
+    }
+  }
+
+  claim never uses Members.clear_marks except [DiskArray.flush]
+
+  // No block outside the marked regions is lost, and none is found again.
+  claim if succeeds { @only_loses_marked_blocks(old self) }
+
   shape = @layout()
-  for region in @members.state.marks.list() {
-    invariant @members.follows(old @members)
+  regions = @members.state.marks.list()
+  for done, region in regions {
+    invariant @members.follows(old @members) and @only_loses_marked_blocks(old self)
+    invariant every stripe in 0..shape.stripes {
+      if regions[..done].has(stripe / shape.region_stripes) { is_recovered(stripe) }
+    }
 
     first = region * shape.region_stripes
     for stripe in first..min(first + shape.region_stripes, shape.stripes) {
-      invariant @members.follows(old @members)
+      invariant @members.follows(old @members) and @only_loses_marked_blocks(old self)
+      invariant every earlier in 0..shape.stripes {
+        if regions[..done].has(earlier / shape.region_stripes) or first <= earlier < stripe {
+          is_recovered(earlier)
+        }
+      }
 
+      prove stripe / shape.region_stripes == region
       if not stripes.resync(edit @members, edit @buffers, stripe) { @lose_missing_chunk(stripe) }
+    }
+
+    prove every stripe in 0..shape.stripes {
+      if stripe / shape.region_stripes == region { first <= stripe < first + shape.region_stripes }
     }
   }
 
   @flush()
 }
 
+spec fn is_recovered(stripe: Int) -> Bool {
+  stripes.resync(_, _, stripe) returned true or DiskArray.lose_missing_chunk(_, stripe) returned _
+}
+
+spec fn DiskArray.only_loses_marked_blocks(self, earlier: DiskArray) -> Bool {
+  every block: Size {
+    @lost.has(block) == earlier.lost.has(block)
+      or (@lost.has(block)
+        and block < earlier.blocks()
+        and earlier.members.is_marked(block / earlier.stripe_blocks()))
+  }
+}
+
 // The stripe's parity can't be trusted, so what it had on the missing drive can't be worked out.
 fn DiskArray.lose_missing_chunk(edit self, stripe: Size) {
+  proved require stripe < @layout().stripes
+  claim identical(@members, old @members)
+  claim every block: Size {
+    @lost.has(block)
+      == ((old @lost).has(block)
+        or (block < @blocks()
+          and block / @stripe_blocks() == stripe
+          and @members.missing_slot(stripe) == @layout().home_of(block).0))
+  }
+
   slot = @members.missing_slot(stripe) else panic("only a missing drive prevents a resync")
+  proof layout.slots_hold_runs(@layout(), stripe, slot)
   chunk = @layout().chunk_in(stripe, slot) else return
   first = @layout().block_at(Place { stripe, chunk, row: 0 })
   @lost.add(first, first + @layout().chunk_blocks)

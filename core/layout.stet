@@ -138,7 +138,7 @@ pub fn Layout.block_at(self, place: Place) -> Size {
 }
 
 // The slot that holds a block of data, and the block's number on that drive.
-spec fn Layout.home_of(self, block: Size) -> (Int, Int) {
+pub spec fn Layout.home_of(self, block: Size) -> (Int, Int) {
   place = @place_of(block)
   (@data_slot(place.stripe, place.chunk), @stripe_start(place.stripe) + place.row)
 }
@@ -182,4 +182,34 @@ pub proof fn regions_cover_stripes(layout: Layout, first: Size, end: Size) {
     prove region * region_blocks < (region + 1) * region_blocks
     unfold layout.overlaps(region, first, end)
   }
+}
+
+// The blocks that a slot has of a stripe are one chunk's, or none if it has the parity.
+pub proof fn slots_hold_runs(layout: Layout, stripe: Size, slot: Size) {
+  require stripe < layout.stripes
+  claim every block: Size {
+    (block < layout.blocks()
+        and block / layout.stripe_blocks() == stripe
+        and layout.home_of(block).0 == slot)
+      == (slot < layout.drives
+        and layout.chunk_in(stripe, slot) is some(chunk)
+        and 0 <= block - layout.block_at(Place { stripe, chunk, row: 0 }) < layout.chunk_blocks)
+  } by {
+    if slot < layout.drives and layout.chunk_in(stripe, slot) is some(chunk) {
+      row = block - layout.block_at(Place { stripe, chunk, row: 0 })
+      if 0 <= row < layout.chunk_blocks { places_are_unique(layout, Place { stripe, chunk, row }) }
+    }
+  }
+}
+
+pub proof fn places_are_unique(layout: Layout, place: Place) {
+  require place.stripe < layout.stripes,
+    place.chunk < layout.data_chunks(),
+    place.row < layout.chunk_blocks
+  claim layout.block_at(place) < layout.blocks()
+  claim layout.block_at(place) / layout.stripe_blocks() == place.stripe
+  claim layout.place_of(layout.block_at(place)) == place
+
+  mul_monotonic(place.chunk + 1, layout.data_chunks(), layout.chunk_blocks)
+  mul_monotonic(place.stripe + 1, layout.stripes, layout.stripe_blocks())
 }
