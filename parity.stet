@@ -211,6 +211,9 @@ pub fn DiskArray.flush(edit self) fails Problem uses Drives {
 // a drive that this array dropped. One from another array is only erased with `overwrite`.
 pub fn DiskArray.start_rebuild(edit self, bay: Size, overwrite: Bool = false) fails Problem
     uses Drives {
+  claim before Members.attach_spare(_, spare) { bays.prepare_spare(spare) returned _ }
+  claim if succeeds { @status() is :rebuilding(0, _) }
+
   @flush()  // This also finds a drive that has failed since it was last used.
   if @status() is not :degraded { fail Problem.not_degraded }
   @prepare_spare(bay, overwrite) catch :no_power { @members.stop(:no_power) }
@@ -219,6 +222,11 @@ pub fn DiskArray.start_rebuild(edit self, bay: Size, overwrite: Bool = false) fa
 }
 
 fn DiskArray.prepare_spare(self, bay: Size, overwrite: Bool) {
+  // The spare isn't a member, and its table has a bit for every block of the array.
+  claim before bays.prepare_spare(spare, table) {
+    not @members.bays.has(spare) and table.size * 8 >= @blocks()
+  }
+
   drive = bays.inspect(bay)
   is_foreign = drive.label is some(label) and label.state.array_id != @members.state.array_id
   if @bays().has(bay) or (is_foreign and not overwrite) { fail Problem.drive_in_use(bay) }
@@ -231,15 +239,44 @@ fn DiskArray.prepare_spare(self, bay: Size, overwrite: Bool) {
 pub fn DiskArray.rebuild(edit self, max_stripes: Size) -> Bool fails Problem uses Drives {
   claim if succeeds { result == (@status() is :healthy) }
 
+  // It does just as many stripes as it was asked for, from where it left off.
+  claim if succeeds and (old self).status() is :rebuilding(done, all) and done < all {
+    if done + max_stripes < all {
+      @status() is :rebuilding(now, _) and now == done + max_stripes
+    } else {
+      result
+    }
+  }
+
+  // No stripe counts as rebuilt until it has been.
+  claim before Members.checkpoint(_, end) {
+    (old @members).state.health is :rebuilding(slot, done)
+      and every stripe in done..end { stripes.rebuild(_, _, stripe, slot) returned _ }
+  }
+
   @members.check_running()
   var left = max_stripes
   while left > 0 and @members.state.health is :rebuilding(slot, rebuilt) {
     decreases left
-    invariant @members.is_saved()
+    invariant @members.is_saved() and @layout() == (old self).layout() and left <= max_stripes
+    invariant match (old @members).state.health {
+      :rebuilding(spare, done) => match @members.state.health {
+        :whole => done + max_stripes - left >= @layout().stripes
+        :degraded(_) => true
+        :rebuilding(still, now) => still == spare
+          and now == done + max_stripes - left
+          and (now < @layout().stripes or done >= @layout().stripes)
+          and every stripe in done..now { stripes.rebuild(_, _, stripe, spare) returned _ }
+      }
+      else => @members.state.health == (old @members).state.health
+    }
 
+    spec before = @members
     count = min(min(left, checkpoint_stripes), @layout().stripes - rebuilt)
     for stripe in rebuilt..rebuilt + count {
-      invariant @members.is_saved()
+      invariant @members.follows(before)
+      invariant (old @members).state.health is :rebuilding(_, done)
+        and every earlier in done..stripe { stripes.rebuild(_, _, earlier, slot) returned _ }
 
       stripes.rebuild(edit @members, edit @buffers, stripe, slot)
     }

@@ -140,7 +140,12 @@ pub fn Members.attach_spare(edit self, bay: Size) {
 
 // Records that the spare has been given the stripes below `end`, unless it has failed meanwhile.
 pub fn Members.checkpoint(edit self, end: Size) {
-  @flush()  // The stripes have to be safe before a label says that they are.
+  // The stripes have to be safe before a label says that they are.
+  claim before Members.save(members) {
+    members.state.health is :degraded(_) or Members.flush returned _
+  }
+
+  @flush()
   :rebuilding(slot, _) = @state.health else return
   @state.health = if end == @state.layout.stripes { :whole } else { :rebuilding(slot, end) }
   @save()

@@ -202,6 +202,10 @@ pub fn write(edit members: Members, edit buffers: Buffers, first: Size, bytes: [
 pub fn resync(edit members: Members, edit buffers: Buffers, stripe: Size) -> Bool {
   claim if succeeds { members.follows(old members) } else { members.is_stopped() }
 
+  claim if succeeds and result {
+    Members.write(_, (old members).state.layout.parity_slot(stripe)) returned _
+  }
+
   if members.missing_slot(stripe) is not none { return false }
   layout = members.state.layout
   recompute_chunk(edit members, edit buffers, stripe, layout.parity_slot(stripe))
@@ -210,6 +214,7 @@ pub fn resync(edit members: Members, edit buffers: Buffers, stripe: Size) -> Boo
 // Gives the spare in `slot` its chunk of a stripe.
 pub fn rebuild(edit members: Members, edit buffers: Buffers, stripe: Size, slot: Size) {
   claim if succeeds { members.follows(old members) } else { members.is_stopped() }
+  claim if succeeds { Members.write(_, slot) returned _ }
 
   if not recompute_chunk(edit members, edit buffers, stripe, slot) {
     panic("a second failure stops the array")
@@ -220,6 +225,7 @@ pub fn rebuild(edit members: Members, edit buffers: Buffers, stripe: Size, slot:
 fn recompute_chunk(edit members: Members, edit buffers: Buffers, stripe: Size, slot: Size) -> Bool {
   spec shape = (old members).state.layout
   claim if succeeds { members.follows(old members) } else { members.is_stopped() }
+  claim if succeeds and result { Members.write(_, slot) returned _ }
   claim before Members.write(_, to, at_block, bytes) {
     to == slot and at_block == shape.stripe_start(stripe) and every column: Column {
       if column.stripe == stripe and column.offset < bytes.size and reads_agree(shape, column) {
