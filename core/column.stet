@@ -29,6 +29,12 @@ pub spec fn Column.index_in(self, layout: Layout, block: Int) -> Int {
   (layout.stripe_start(@stripe) - block) * block_size + @offset
 }
 
+// Where a chunk's byte is, in audio that starts at this block of the array.
+pub spec fn Column.place_in(self, layout: Layout, chunk: Int, first: Int) -> Int {
+  opaque
+  ((@stripe * (layout.drives - 1) + chunk) * layout.chunk_blocks - first) * block_size + @offset
+}
+
 // What the drive in a slot holds.
 pub spec fn Column.in_slot(self, layout: Layout, slot: Size) -> u8 {
   if slot < layout.drives and layout.chunk_in(@stripe, slot) is some(chunk) {
@@ -42,6 +48,8 @@ pub spec fn Column.in_slot(self, layout: Layout, slot: Size) -> u8 {
 pub spec fn Column.rest_of(self, layout: Layout, slot: Size) -> u8 {
   @parity ^ @total(layout) ^ @in_slot(layout, slot)
 }
+
+pub spec fn Column.is_sound(self, layout: Layout) -> Bool { @parity == @total(layout) }
 
 // Each read so far that covered the column gave its byte.
 pub spec fn reads_agree(layout: Layout, column: Column) -> Bool {

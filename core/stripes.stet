@@ -273,16 +273,31 @@ spec fn Change.is_within(self, layout: Layout) -> Bool {
   @layout == layout
     and @stripe < layout.stripes
     and @band.first_row < @band.end_row <= layout.chunk_blocks
+    and @band.first_chunk < @band.end_chunk <= layout.drives - 1
 }
 
 // The band's first block on each drive, and its size there in bytes.
 fn Change.block(self) -> Size { @layout.stripe_start(@stripe) + @band.first_row }
 fn Change.size(self) -> Size { (@band.end_row - @band.first_row) * block_size }
 
-fn Change.new_bytes(self, chunk: Size) -> [u8] { @bytes[@start_of(chunk)..][..@size()] }
+fn Change.new_bytes(self, chunk: Size) -> [u8] {
+  claim result.size == @size()
+  claim every column: Column {
+    if @reaches(column) and @band.has_chunk(chunk) {
+      result[column.offset - @band.first_row * block_size] == @byte_after(column, chunk)
+    }
+  }
+
+  @bytes[@start_of(chunk)..][..@size()]
+}
 
 // The new bytes of all the band's chunks.
 fn Change.terms(self) -> Terms {
+  claim result.count == @band.end_chunk - @band.first_chunk
+  claim every column: Column {
+    if @reaches(column) { @has_terms(result, column) }
+  }
+
   Terms {
     bytes: @bytes,
     start: @start_of(@band.first_chunk),
@@ -292,8 +307,43 @@ fn Change.terms(self) -> Terms {
 }
 
 fn Change.start_of(self, chunk: Size) -> Size {
+  claim result
+    == ((@stripe * (@layout.drives - 1) + chunk) * @layout.chunk_blocks + @band.first_row - @first)
+      * block_size
+
   block = @layout.block_at(Place { stripe: @stripe, chunk, row: @band.first_row })
   (block - @first) * block_size
+}
+
+// Whether this change has the column's row.
+spec fn Change.reaches(self, column: Column) -> Bool {
+  column.stripe == @stripe
+    and @band.first_row * block_size <= column.offset < @band.end_row * block_size
+}
+
+// The column's data with the new audio in it.
+spec fn Change.applied_to(self, column: Column) -> Column {
+  opaque
+  chunks = range_list(0, @layout.drives - 1).map(chunk => @byte_after(column, chunk))
+  Column { ..column, chunks }
+}
+
+spec fn Change.byte_after(self, column: Column, chunk: Int) -> u8 {
+  if not (@band.first_chunk <= chunk < @band.end_chunk) { return column.byte(chunk) }
+  @bytes.get(column.place_in(@layout, chunk, @first)) else 0
+}
+
+// What a slot has to hold once the change is made.
+spec fn Change.new_byte(self, column: Column, slot: Size) -> u8 {
+  if slot < @layout.drives and @layout.chunk_in(@stripe, slot) is some(chunk) {
+    @byte_after(column, chunk)
+  } else {
+    @applied_to(column).total(@layout)
+  }
+}
+
+spec fn is_given(members: Members, stripe: Size, slot: Size) -> Bool {
+  Members.write(_, slot) returned _ or members.missing_slot(stripe) == slot
 }
 
 // All the reads come before the first write, so a drive that fails at any point leaves a stripe
@@ -302,6 +352,25 @@ fn write_band(edit members: Members, edit buffers: Buffers, change: Change) {
   proved require change.is_within(members.state.layout) and members.is_marked(change.stripe)
   claim before Members.write(now, _, block, written) { is_covered(now, block, written.size) }
   claim if succeeds { members.follows(old members) } else { members.is_stopped() }
+
+  // Each drive gets its own chunk's new audio, or the parity of the stripe with that audio in it.
+  claim before Members.write(_, slot, block, written) {
+    block == change.block() and written.size == change.size() and every column: Column {
+      if change.reaches(column)
+          and column.is_sound(change.layout)
+          and reads_agree(change.layout, column) {
+        written[column.offset - change.band.first_row * block_size] == change.new_byte(column, slot)
+      }
+    }
+  }
+
+  // Only the missing drive is left out.
+  claim if succeeds {
+    is_given(members, change.stripe, change.layout.parity_slot(change.stripe))
+      and every chunk in change.band.first_chunk..change.band.end_chunk {
+        is_given(members, change.stripe, change.layout.data_slot(change.stripe, chunk))
+      }
+  }
 
   Change { layout, stripe, band, .. } = change
   prove layout.stripe_at(change.block()) == stripe
@@ -315,8 +384,14 @@ fn write_band(edit members: Members, edit buffers: Buffers, change: Change) {
   missing = members.missing_slot(stripe)
   for chunk in band.first_chunk..band.end_chunk {
     invariant members.follows(old members)
+    invariant missing is none or members.missing_slot(stripe) == missing
+    invariant every earlier in band.first_chunk..chunk {
+      layout.data_slot(stripe, earlier) == missing
+        or Members.write(_, layout.data_slot(stripe, earlier)) returned _
+    }
 
     slot = layout.data_slot(stripe, chunk)
+    prove layout.chunk_in(stripe, slot) == chunk
     if slot != missing { members.write(slot, change.block(), change.new_bytes(chunk)) }
   }
 
@@ -331,10 +406,28 @@ fn compute_parity(
   edit parity: [u8],
   edit operands: [u8],
 ) -> Bool {
+  proved require change.is_within(members.state.layout) and parity.size == change.size()
   claim if succeeds { members.follows(old members) } else { members.is_stopped() }
+  claim every column: Column {
+    if succeeds
+        and result
+        and (old members).missing_slot(change.stripe) != change.layout.parity_slot(change.stripe)
+        and change.reaches(column)
+        and column.is_sound(change.layout)
+        and reads_agree(change.layout, column) {
+      parity[column.offset - change.band.first_row * block_size]
+        == change.applied_to(column).total(change.layout)
+    }
+  }
 
   Change { layout, stripe, band, .. } = change
   block = change.block()
+  prove every column: Column {
+    if column.stripe == stripe {
+      column.index_in(layout, block) == column.offset - band.first_row * block_size
+    }
+  }
+
   match plan.method_for(band, layout.data_chunks(), gap_in(members, stripe)) {
     :skip => true
     :recompute => {
@@ -346,7 +439,18 @@ fn compute_parity(
         end_skipped: band.end_chunk,
       }
 
-      add_others(edit members, others, edit parity, edit operands)
+      spec terms = change.terms()
+      is_read = add_others(edit members, others, edit parity, edit operands)
+      prove every column: Column {
+        at = column.index_in(layout, block)
+        if is_read and change.reaches(column) and reads_agree(layout, column) {
+          parity[at] == change.applied_to(column).total(layout)
+        }
+      } by {
+        recomputing_works(change, others, terms, column)
+      }
+
+      is_read
     }
     :update => {
       if not members.read(layout.parity_slot(stripe), block, edit parity) { return false }
@@ -354,8 +458,38 @@ fn compute_parity(
       for chunk in band.first_chunk..band.end_chunk {
         invariant members.follows(old members)
 
+        invariant every column: Column {
+          done = chunk - band.first_chunk
+          if change.reaches(column) and reads_agree(layout, column) {
+            parity[column.index_in(layout, block)]
+              == (column.parity ^ change.difference(column, done))
+          }
+        }
+
         if not members.read(layout.data_slot(stripe, chunk), block, edit replaced) { return false }
+        spec earlier = parity
         sums.add_two(edit parity, replaced, change.new_bytes(chunk))
+        prove every column: Column {
+          if change.reaches(column) and reads_agree(layout, column) {
+            parity[column.index_in(layout, block)]
+              == (column.parity ^ change.difference(column, chunk + 1 - band.first_chunk))
+          }
+        } by {
+          at = column.index_in(layout, block)
+          step = column.byte(chunk) ^ change.byte_after(column, chunk)
+          prove layout.chunk_in(stripe, layout.data_slot(stripe, chunk)) == chunk
+          prove replaced[at] == column.byte(chunk)
+          prove parity[at] == (earlier[at] ^ step)
+          regroup(column.parity, change.difference(column, chunk - band.first_chunk), step)
+        }
+      }
+
+      prove every column: Column {
+        if change.reaches(column) and column.is_sound(layout) and reads_agree(layout, column) {
+          parity[column.index_in(layout, block)] == change.applied_to(column).total(layout)
+        }
+      } by {
+        updating_works(change, column, layout.drives - 1)
       }
 
       true
