@@ -4,6 +4,7 @@ pub module
 
 import ./core/assembly { Assembly }
 import ./core/bays
+import ./core/column { Column, reads_agree }
 import ./core/label { State }
 import ./core/layout { DriveCount, Layout, Place }
 import ./core/lost { LostBlocks }
@@ -126,6 +127,13 @@ pub fn DiskArray.read(edit self, first: Int, edit into: [u8]) fails Problem uses
 
   claim if not @members.is_stopped() and fails :unknowable(block) {
     @lost.has(block) and first <= block < first + into.size / block_size
+  }
+
+  // Whichever drive is missing or fails, it gives the stripes' data if their parity matches that.
+  claim every column: Column {
+    if succeeds and column.is_sound(@layout()) and reads_agree(@layout(), column) {
+      column.is_in(@layout(), first, into)
+    }
   }
 
   @check_request(first, into.size)

@@ -49,7 +49,18 @@ pub spec fn Column.rest_of(self, layout: Layout, slot: Size) -> u8 {
   @parity ^ @total(layout) ^ @in_slot(layout, slot)
 }
 
-pub spec fn Column.is_sound(self, layout: Layout) -> Bool { @parity == @total(layout) }
+pub spec fn Column.is_sound(self, layout: Layout) -> Bool {
+  @offset < layout.chunk_blocks * block_size and @parity == @total(layout)
+}
+
+// Whether audio that starts at this block of the array has each of the column's bytes that it
+// reaches.
+pub spec fn Column.is_in(self, layout: Layout, first: Int, audio: [u8]) -> Bool {
+  every chunk in 0..layout.drives - 1 {
+    at = @place_in(layout, chunk, first)
+    if 0 <= at < audio.size { audio[at] == @byte(chunk) }
+  }
+}
 
 // Each read so far that covered the column gave its byte.
 pub spec fn reads_agree(layout: Layout, column: Column) -> Bool {

@@ -4,7 +4,7 @@ part steps/stripes
 
 import ../drives { block_size }
 import ./column { Column, reads_agree }
-import ./layout { Layout, Place }
+import ./layout { Layout, Place, places_are_unique }
 import ./members { Members }
 import ./plan { Band, Gap }
 import ./sums { Terms, terms_at_once }
@@ -22,17 +22,40 @@ pub fn Buffers.new(layout: Layout) -> Buffers {
 
 // Reads whole blocks of data, starting at `first`.
 pub fn read(edit members: Members, edit buffers: Buffers, first: Size, edit into: [u8]) {
+  spec shape = (old members).state.layout
+  proved require into.size % block_size == 0
   claim if succeeds { members.follows(old members) } else { members.is_stopped() }
+  claim every column: Column {
+    if succeeds and column.is_sound(shape) and reads_agree(shape, column) {
+      column.is_in(shape, first, into)
+    }
+  }
 
   stripe_blocks = members.state.layout.stripe_blocks()
   var done: Size = 0
   while done < into.size {
     decreases into.size - done
-    invariant members.follows(old members)
+    invariant members.follows(old members) and done % block_size == 0 and done <= into.size
+    invariant done == 0 or done == into.size or (first + done / block_size) % stripe_blocks == 0
+    invariant every column: Column {
+      if column.is_sound(shape) and reads_agree(shape, column) {
+        column.is_in(shape, first, into[..done])
+      }
+    }
 
     block = first + done / block_size
     end = min(into.size, done + (stripe_blocks - block % stripe_blocks) * block_size)
+    spec earlier = into
     read_stripe(edit members, edit buffers, block, edit into[done..end])
+    prove into[..done] == earlier[..done]
+    prove every column: Column {
+      if column.is_sound(shape) and reads_agree(shape, column) {
+        column.is_in(shape, first, into[..end])
+      }
+    } by {
+      stripes_join(shape, column, first, into, done, end)
+    }
+
     done = end
   }
 }
@@ -40,27 +63,99 @@ pub fn read(edit members: Members, edit buffers: Buffers, first: Size, edit into
 // Reads blocks that are all in one stripe. What's on a missing drive is left until last, since most
 // of what it's worked out from has often been read by then.
 fn read_stripe(edit members: Members, edit buffers: Buffers, first: Size, edit into: [u8]) {
+  spec shape = (old members).state.layout
+  spec this = first / shape.stripe_blocks()
+  proved require into.size % block_size == 0
+  proved require first % shape.stripe_blocks() + into.size / block_size <= shape.stripe_blocks()
   claim if succeeds { members.follows(old members) } else { members.is_stopped() }
+  claim every column: Column {
+    if succeeds
+        and column.stripe == this
+        and column.is_sound(shape)
+        and reads_agree(shape, column) {
+      column.is_in(shape, first, into)
+    }
+  }
 
   layout = members.state.layout
   var missing: Piece? = none, done: Size = 0
+  spec var next = first % layout.stripe_blocks() / layout.chunk_blocks
+  proof first_chunk_has_the_start(layout, first)
   while done < into.size {
     decreases into.size - done
     invariant members.follows(old members)
+    invariant next >= 0 and chunk_start(layout, first, next + 1) > 0
+    invariant done == min(into.size, max(0, chunk_start(layout, first, next)))
+      and done % block_size == 0
+    invariant if missing is some(piece) {
+      piece.chunk < next
+        and piece.is_of(layout, first, into.size)
+        and members.missing_slot(piece.stripe) == layout.data_slot(piece.stripe, piece.chunk)
+    }
+
+    invariant every column: Column {
+      if column.stripe == this and column.is_sound(layout) and reads_agree(layout, column) {
+        every chunk in 0..next {
+          at = chunk_start(layout, first, chunk) + column.offset
+          if 0 <= at < into.size and missing?.chunk != chunk {
+            at < done and into[at] == column.byte(chunk)
+          }
+        }
+      }
+    }
 
     Place { stripe, chunk, row } = layout.place_of(first + done / block_size)
+    proof next_chunk_is_found(layout, first, next, done)
+    prove stripe == this
+      and chunk == next
+      and row * block_size == done - chunk_start(layout, first, chunk)
     end = min(into.size, done + (layout.chunk_blocks - row) * block_size)
     slot = layout.data_slot(stripe, chunk)
     block = layout.stripe_start(stripe) + row
+    prove layout.chunk_in(stripe, slot) == chunk
+    prove every column: Column {
+      if column.stripe == this {
+        column.index_in(layout, block) == chunk_start(layout, first, chunk) + column.offset - done
+      }
+    }
+
     if slot == members.missing_slot(stripe) or not members.read(slot, block, edit into[done..end]) {
+      prove missing is none
       missing = Piece { stripe, chunk, block, start: done, end }
     }
 
     done = end
+    spec next += 1
+  }
+
+  spec partial = into
+  prove every column: Column {
+    if column.stripe == this and column.is_sound(layout) and reads_agree(layout, column) {
+      has_all_but(layout, first, column, missing?.chunk, partial)
+    }
+  } by {
+    chunks_are_in_order(layout, first, next)
   }
 
   if missing is some(piece) and not work_out(edit members, edit buffers, piece, edit into) {
     panic("a second failure stops the array")
+  }
+
+  prove every column: Column {
+    if column.stripe == this and column.is_sound(layout) and reads_agree(layout, column) {
+      column.is_in(layout, first, into)
+    }
+  } by {
+    places_follow_chunks(layout, first, column)
+    if missing is some(piece) {
+      piece_fits(piece, layout, first, column, partial)
+      prove every chunk in 0..layout.drives - 1 {
+        at = chunk_start(layout, first, chunk) + column.offset
+        if 0 <= at < into.size { into[at] == column.byte(chunk) }
+      } by {
+        cases chunk == piece.chunk
+      }
+    }
   }
 }
 

@@ -217,3 +217,135 @@ proof fn byte_cancels(sum: u8, difference: u8, was: u8, now: u8) {
   claim (sum ^ difference ^ now) == (sum ^ was ^ (difference ^ (was ^ now)))
   claim (sum ^ difference ^ was) == (sum ^ was ^ difference)
 }
+
+// Where a chunk would start in a read from block `first` of its stripe, which may be before the
+// read.
+spec fn chunk_start(layout: Layout, first: Int, chunk: Int) -> Int {
+  (chunk * layout.chunk_blocks - first % layout.stripe_blocks()) * block_size
+}
+
+// Whether this is all that such a read of `size` bytes has of its chunk.
+spec fn Piece.is_of(self, layout: Layout, first: Int, size: Int) -> Bool {
+  start = chunk_start(layout, first, @chunk)
+  @stripe == first / layout.stripe_blocks()
+    and @stripe < layout.stripes
+    and @chunk < layout.drives - 1
+    and @start == max(0, start)
+    and @end == min(size, start + layout.chunk_blocks * block_size)
+    and @start < @end
+    and (@block - layout.stripe_start(@stripe)) * block_size == @start - start
+}
+
+spec fn has_all_but(
+  layout: Layout,
+  first: Int,
+  column: Column,
+  missing: Size?,
+  into: [u8],
+) -> Bool {
+  every chunk in 0..layout.drives - 1 {
+    at = chunk_start(layout, first, chunk) + column.offset
+    if 0 <= at < into.size and missing != chunk { into[at] == column.byte(chunk) }
+  }
+}
+
+proof fn first_chunk_has_the_start(layout: Layout, first: Size) {
+  spec chunk = first % layout.stripe_blocks() / layout.chunk_blocks
+  claim chunk >= 0
+    and chunk_start(layout, first, chunk) <= 0 < chunk_start(layout, first, chunk + 1)
+}
+
+proof fn next_chunk_is_found(layout: Layout, first: Size, chunk: Int, done: Size) {
+  spec block = first + done / block_size
+  spec row = (done - chunk_start(layout, first, chunk)) / block_size
+
+  require chunk >= 0, block < layout.blocks(), chunk_start(layout, first, chunk + 1) > 0
+  require done == max(0, chunk_start(layout, first, chunk))
+  require first % layout.stripe_blocks() + done / block_size < layout.stripe_blocks()
+
+  claim layout.place_of(block).stripe == first / layout.stripe_blocks()
+  claim layout.place_of(block).chunk == chunk and layout.place_of(block).row == row
+
+  prove 0 <= row < layout.chunk_blocks
+  prove first % layout.stripe_blocks() + done / block_size == chunk * layout.chunk_blocks + row
+  prove chunk < layout.data_chunks()
+  prove first / layout.stripe_blocks() < layout.stripes
+  places_are_unique(layout, Place { stripe: first / layout.stripe_blocks(), chunk, row })
+}
+
+proof fn chunks_are_in_order(layout: Layout, first: Size, next: Int) {
+  claim every chunk in next..layout.drives - 1 {
+    chunk_start(layout, first, chunk) >= chunk_start(layout, first, next)
+  } by {
+    mul_monotonic(next, chunk, layout.chunk_blocks)
+  }
+}
+
+proof fn places_follow_chunks(layout: Layout, first: Size, column: Column) {
+  require column.stripe == first / layout.stripe_blocks()
+  claim every chunk in 0..layout.drives - 1 {
+    column.place_in(layout, chunk, first) == chunk_start(layout, first, chunk) + column.offset
+  } by {
+    unfold column.place_in(layout, chunk, first)
+  }
+}
+
+proof fn piece_fits(piece: Piece, layout: Layout, first: Size, column: Column, into: [u8]) {
+  require piece.is_of(layout, first, into.size),
+    column.stripe == piece.stripe,
+    column.is_sound(layout)
+  require first % layout.stripe_blocks() * block_size + into.size
+    <= layout.stripe_blocks() * block_size
+  require has_all_but(layout, first, column, piece.chunk, into)
+  claim piece.is_within(layout, into.size) and piece.has_neighbors(layout, column, into)
+  claim piece.start + column.index_in(layout, piece.block)
+    == chunk_start(layout, first, piece.chunk) + column.offset
+  claim (column.parity ^ column.total(layout) ^ column.byte(piece.chunk))
+    == column.byte(piece.chunk)
+  claim every chunk in 0..layout.drives - 1 {
+    chunk == piece.chunk
+      or not (piece.start <= chunk_start(layout, first, chunk) + column.offset < piece.end)
+  } by {
+    if chunk < piece.chunk { mul_monotonic(chunk + 1, piece.chunk, layout.chunk_blocks) }
+    if chunk > piece.chunk { mul_monotonic(piece.chunk + 1, chunk, layout.chunk_blocks) }
+  }
+
+  unfold column.index_in(layout, piece.block)
+}
+
+// A part of a read that's all in one stripe has none of the other stripes' columns.
+proof fn stripes_join(
+  layout: Layout,
+  column: Column,
+  first: Size,
+  into: [u8],
+  done: Size,
+  end: Size,
+) {
+  spec block = first + done / block_size
+  spec stripe = block / layout.stripe_blocks()
+
+  require column.is_sound(layout), done <= end <= into.size, done % block_size == 0
+  require end - done <= (layout.stripe_blocks() - block % layout.stripe_blocks()) * block_size
+  require column.is_in(layout, first, into[..done])
+  require column.stripe != stripe or column.is_in(layout, block, into[done..end])
+
+  claim column.is_in(layout, first, into[..end])
+
+  prove every chunk in 0..layout.drives - 1 {
+    at = column.place_in(layout, chunk, first)
+    column.place_in(layout, chunk, block) == at - done
+      and (column.stripe == stripe or not (done <= at < end))
+  } by {
+    unfold column.place_in(layout, chunk, first)
+    unfold column.place_in(layout, chunk, block)
+    mul_monotonic(chunk + 1, layout.drives - 1, layout.chunk_blocks)
+    if column.stripe < stripe {
+      mul_monotonic(column.stripe + 1, stripe, layout.stripe_blocks())
+    }
+
+    if column.stripe > stripe {
+      mul_monotonic(stripe + 1, column.stripe, layout.stripe_blocks())
+    }
+  }
+}
