@@ -68,6 +68,7 @@ fn read_stripe(edit members: Members, edit buffers: Buffers, first: Size, edit i
   proved require into.size % block_size == 0
   proved require first % shape.stripe_blocks() + into.size / block_size <= shape.stripe_blocks()
   claim if succeeds { members.follows(old members) } else { members.is_stopped() }
+  claim before Members.read(now, slot, _, _) { slot != now.missing_slot(this) }
   claim every column: Column {
     if succeeds
         and column.stripe == this
@@ -295,6 +296,7 @@ pub fn write(edit members: Members, edit buffers: Buffers, first: Size, bytes: [
 // Makes a stripe's parity match its data. Returns false if a drive is missing, or fails before it
 // has been read.
 pub fn resync(edit members: Members, edit buffers: Buffers, stripe: Size) -> Bool {
+  claim before Members.read(now, slot, _, _) { slot != now.missing_slot(stripe) }
   claim if succeeds { members.follows(old members) } else { members.is_stopped() }
 
   claim if succeeds and result {
@@ -308,6 +310,8 @@ pub fn resync(edit members: Members, edit buffers: Buffers, stripe: Size) -> Boo
 
 // Gives the spare in `slot` its chunk of a stripe.
 pub fn rebuild(edit members: Members, edit buffers: Buffers, stripe: Size, slot: Size) {
+  proved require members.missing_slot(stripe) == slot
+  claim before Members.read(now, other, _, _) { other != now.missing_slot(stripe) }
   claim if succeeds { members.follows(old members) } else { members.is_stopped() }
   claim if succeeds { Members.write(_, slot) returned _ }
 
@@ -502,6 +506,11 @@ fn compute_parity(
   edit operands: [u8],
 ) -> Bool {
   proved require change.is_within(members.state.layout) and parity.size == change.size()
+  claim before Members.read(now, slot, _, _) { slot != now.missing_slot(change.stripe) }
+  claim if change.band.first_chunk == 0 and change.band.end_chunk == change.layout.drives - 1 {
+    Members.read never called
+  }
+
   claim if succeeds { members.follows(old members) } else { members.is_stopped() }
   claim every column: Column {
     if succeeds
@@ -553,6 +562,7 @@ fn compute_parity(
       for chunk in band.first_chunk..band.end_chunk {
         invariant members.follows(old members)
 
+        invariant members.state.health == (old members).state.health
         invariant every column: Column {
           done = chunk - band.first_chunk
           if change.reaches(column) and reads_agree(layout, column) {
@@ -611,6 +621,15 @@ spec fn Others.total(self, column: Column, end: Int) -> u8 {
 fn add_others(edit members: Members, others: Others, edit sum: [u8], edit operands: [u8]) -> Bool {
   spec shape = (old members).state.layout
   claim if succeeds { members.follows(old members) } else { members.is_stopped() }
+  claim if succeeds and result { members.state.health == old members.state.health }
+  claim before Members.read(now, slot, block, _) {
+    now.state.health == (old members).state.health
+      and block == others.block
+      and slot < shape.drives
+      and shape.chunk_in(others.stripe, slot) is some(chunk)
+      and not (others.first_skipped <= chunk < others.end_skipped)
+  }
+
   claim every column: Column {
     at = column.index_in(shape, others.block)
     if succeeds
@@ -626,6 +645,7 @@ fn add_others(edit members: Members, others: Others, edit sum: [u8], edit operan
   var count: Size = 0
   for chunk in 0..layout.data_chunks() {
     invariant members.follows(old members)
+    invariant members.state.health == (old members).state.health
     invariant count < 3 and count * sum.size <= operands.size
     invariant every column: Column {
       at = column.index_in(layout, others.block)
