@@ -157,6 +157,10 @@ pub fn DiskArray.write(edit self, first: Int, bytes: [u8]) fails Problem uses Dr
 
   claim never uses Drives.write except [Members.write, Members.save]
 
+  // Full stripes need no reads.
+  claim if (old self).layout().is_full_stripes(first, bytes.size) { Members.read never called }
+  claim never uses Drives.read except [Members.read]
+
   // It marks no region that it doesn't write to, and clears no mark.
   claim if succeeds {
     every region: Size {

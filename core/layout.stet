@@ -150,6 +150,11 @@ pub proof fn blocks_have_homes_of_their_own(layout: Layout, block: Size, other: 
   claim lost_table_block + layout.lost_pages() <= layout.home_of(block).1 < layout.drive_blocks()
 }
 
+// Whether `size` bytes from block `first` are some number of full stripes.
+pub spec fn Layout.is_full_stripes(self, first: Int, size: Int) -> Bool {
+  first % @stripe_blocks() == 0 and (first + size / block_size) % @stripe_blocks() == 0
+}
+
 // Whether a region has any of the blocks `first..end`.
 pub spec fn Layout.overlaps(self, region: Int, first: Int, end: Int) -> Bool {
   opaque

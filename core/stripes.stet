@@ -273,6 +273,7 @@ pub fn write(edit members: Members, edit buffers: Buffers, first: Size, bytes: [
 
   claim before Members.write(now, _, block, written) { is_covered(now, block, written.size) }
   claim if succeeds { members.follows(old members) } else { members.is_stopped() }
+  claim if shape.is_full_stripes(first, bytes.size) { Members.read never called }
 
   layout = members.state.layout
   stripe_blocks = layout.stripe_blocks()
@@ -283,10 +284,15 @@ pub fn write(edit members: Members, edit buffers: Buffers, first: Size, bytes: [
     base = stripe * stripe_blocks
     from = max(first - base, 0)
     to = min(end - base, stripe_blocks)
+    prove if layout.is_full_stripes(first, bytes.size) { from == 0 and to == stripe_blocks }
     for band in plan.bands(from, to, layout.chunk_blocks) {
       invariant members.follows(old members)
 
       if band.is_empty() { continue }
+      prove if from == 0 and to == stripe_blocks {
+        band.first_chunk == 0 and band.end_chunk == layout.drives - 1
+      }
+
       change = Change { layout, stripe, band, bytes, first }
       write_band(edit members, edit buffers, change)
     }
@@ -451,6 +457,10 @@ fn write_band(edit members: Members, edit buffers: Buffers, change: Change) {
   proved require change.is_within(members.state.layout) and members.is_marked(change.stripe)
   claim before Members.write(now, _, block, written) { is_covered(now, block, written.size) }
   claim if succeeds { members.follows(old members) } else { members.is_stopped() }
+
+  claim if change.band.first_chunk == 0 and change.band.end_chunk == change.layout.drives - 1 {
+    Members.read never called
+  }
 
   // Each drive gets its own chunk's new audio, or the parity of the stripe with that audio in it.
   claim before Members.write(_, slot, block, written) {
