@@ -98,3 +98,21 @@ test "overwriting a block again and again takes no more memory" {
     expect rack.drives[0].homes[0] <= 2
   }
 }
+
+test "a spare shares the memory of the blocks that it has in common with the failed drive" {
+  var rack = Rack.new(2, 2)
+  rack.write(0, 0, blocks_of([1, 2]))
+  rack.flush(0)
+  rack.fail_drive(0)
+  rack.write(1, 0, blocks_of([1, 3]))
+  expect rack.drives[1].homes[0] == rack.drives[0].homes[0]
+  expect rack.peek(0, 1) == blocks_of([2]) and rack.peek(1, 1) == blocks_of([3])
+}
+
+test "a drive that's never flushed keeps no more old blocks than its cache holds" {
+  var rack = Rack.new(1, 1)
+  for _ in 0..cache_blocks { rack.write(0, 0, blocks_of([1])) }
+  expect rack.drives[0].undo.size == cache_blocks
+  rack.write(0, 0, blocks_of([1]))
+  expect rack.drives[0].undo.size == 1
+}

@@ -44,3 +44,26 @@ test "a label that points outside its array is refused, even with a good checksu
   expect decode(encode(0, State { ..small, health: :rebuilding(0, 4) })) is none
   expect decode(encode(0, State { ..small, marks: BitSet.of([2]) })) is none
 }
+
+test "a block of another kind or size isn't a label, even with a good checksum" {
+  var bytes = encode(0, sample(:whole))
+  expect decode(bytes[..block_size - 1]) is none and decode([]) is none
+
+  bytes[each(0, magic.size - 1, health_at)] = 3
+  set_slot(edit bytes, 0)
+  expect decode(bytes) is none
+}
+
+test "any part of a set reads back, whatever the bytes held before" (
+  numbers: List<u8>,
+  first: u8,
+  noise: u8,
+) {
+  var bytes = List.filled(16, noise), loaded = BitSet.new()
+  store_bits(BitSet.of(numbers.map(number => Size(number))), first, edit bytes)
+  load_bits(edit loaded, first, bytes)
+  for number in 0..400 {
+    expect loaded.has(number)
+      == (0 <= number - first < 128 and numbers.any(added => added == number))
+  }
+}

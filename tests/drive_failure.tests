@@ -1,7 +1,7 @@
 import parity { DiskArray, Options }
-import ../drives { Drives }
+import ../drives { Drives, Fault }
 import ../simulator { Rack }
-import ./helpers { audio, play, small_array }
+import ./helpers { audio, play, restart, small_array }
 
 test "with any drive missing, a write of any place and length reads back" {
   var (rack, array) = small_array(4)
@@ -83,5 +83,58 @@ test "a second failure stops the array" {
     expect play(edit array, 2, 1) fails :too_many_failures
     expect array.write(0, audio(1, 0, 1)) fails :too_many_failures
     expect array.flush() fails :too_many_failures
+    expect array.start_rebuild(0) fails :too_many_failures
+    expect array.rebuild(1) fails :too_many_failures
   }
+}
+
+// Has one request fail and do nothing, though its drive goes on answering.
+type Hiccup { requests_left: Int, victim: Size? = none }
+
+fn Hiccup.count_request(edit self, bay: Size) fails Fault {
+  @requests_left -= 1
+  if @requests_left == -1 {
+    @victim = bay
+    fail Fault.dead
+  }
+}
+
+Hiccup is Drives {
+  forward bay_count, block_count
+
+  fn read(edit self, bay: Size, block: Size, edit into: [u8]) fails Fault {
+    into.fill(0xbd)  // A failed read may leave anything.
+    @count_request(bay)
+    Drives.read(bay, block, edit into)
+  }
+
+  fn write(edit self, bay: Size, block: Size, bytes: [u8]) fails Fault {
+    @count_request(bay)
+    Drives.write(bay, block, bytes)
+  }
+
+  fn flush(edit self, bay: Size) fails Fault {
+    @count_request(bay)
+    Drives.flush(bay)
+  }
+}
+
+test "a drive that fails any one request is dropped for good, though it answers the next" {
+  for after in 0..1000 {
+    var (rack, array) = small_array(5, seed: after)
+    with Drives = edit rack { array.write(0, audio(1, 0, 32)) }
+    var hiccup = Hiccup { requests_left: after }
+    with Drives = edit rack {
+      with Drives = edit hiccup { overdub(edit array) }
+    }
+
+    victim = hiccup.victim else return
+    expect array.bays() == [0, 1, 2, 3, 4].filter(bay => bay != victim)
+
+    array = restart(edit rack)
+    expect array.status() == :degraded and not array.bays().has(victim)
+    with Drives = edit rack { overdub(edit array) }
+  }
+
+  panic("the session never ended")
 }

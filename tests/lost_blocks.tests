@@ -87,3 +87,15 @@ test "losses on both sides of a page of the table are kept" {
   array = restart(edit rack)
   expect array.unknowable_blocks() == [32_736, 32_769]
 }
+
+test "the table is only written when it has changed" {
+  var rack = damaged_rack(0)
+  var array = restart(edit rack)
+  before = rack.traffic.blocks_written
+  with Drives = edit rack { array.flush() }
+  expect rack.traffic.blocks_written == before
+
+  // Opening writes three generations of labels, on each of three drives.
+  array = restart(edit rack)
+  expect rack.traffic.blocks_written == before + 9
+}

@@ -113,8 +113,9 @@ test "a copy of a drive that was cut short isn't used" {
 }
 
 test "an interrupted overwrite leaves the old array, the new one or none, and never a mixture" {
+  seed = each(0..16)
   for after in 0..1000 {
-    var (rack, array) = recorded_array(3, seed: after)
+    var (rack, array) = recorded_array(3, seed: seed * 1000 + after)
     is_cut = is_cut_short(edit rack, after, (edit live) => {
       with Drives = edit live {
         _ = DiskArray.create([0, 1, 2], Options { ..small, overwrite: true })

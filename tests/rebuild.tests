@@ -129,6 +129,7 @@ test "a spare that fails during any request can be replaced" {
     problem: parity.Problem? = with Drives = edit rack {
       {
         array.start_rebuild(4)
+        expect array.status() == :rebuilding(0, 6)
         while not array.rebuild(2) {}
         none
       } catch refusal {
@@ -214,4 +215,30 @@ test "a spare that won't do is refused" {
     array.start_rebuild(3, overwrite: true)
     expect array.start_rebuild(4, overwrite: true) fails :not_degraded
   }
+}
+
+test "a spare leaves its old array before it's given this one's table of lost blocks" {
+  seed = each(0..4)
+  for after in 0..1000 {
+    var (rack, array) = recorded_array(3, seed: seed * 1000 + after)
+    with Drives = edit rack { array.write(0, audio(1, 0, 1)) }
+    rack.fail_drive(0)
+    array = restart(edit rack)
+    others = [
+      rack.add_drive(drive_blocks),
+      rack.add_drive(drive_blocks),
+      rack.add_drive(drive_blocks),
+    ]
+    with Drives = edit rack { _ = DiskArray.create(others, small) }
+    is_cut = is_cut_short(edit rack, after, (edit live) => {
+      with Drives = edit live { array.start_rebuild(3, overwrite: true) }
+    })
+
+    for bay in [1, 2] { rack.fail_drive(bay) }
+    array = restart(edit rack)
+    expect array.bays().has(4) and array.unknowable_blocks().is_empty()
+    if not is_cut { return }
+  }
+
+  panic("the spare was never taken")
 }

@@ -76,3 +76,14 @@ test "an array is only overwritten on request, and the new one is silent" {
 
   expect parity_matches(rack, [0, 1, 2])
 }
+
+test "an empty write marks nothing, and a flush with nothing to record writes nothing" {
+  var (rack, array) = small_array(3)
+  before = rack.traffic
+  with Drives = edit rack {
+    array.write(each(0, 1, 24), [])
+    array.flush()
+  }
+
+  expect rack.traffic.blocks_written == before.blocks_written
+}
