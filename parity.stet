@@ -328,6 +328,8 @@ fn DiskArray.recover(edit self) {
   regions = @members.state.marks.list()
   for done, region in regions {
     invariant @members.follows(old @members) and @only_loses_marked_blocks(old self)
+
+    // No stripe of the regions so far has been left out.
     invariant every stripe in 0..shape.stripes {
       if regions[..done].has(stripe / shape.region_stripes) { is_recovered(stripe) }
     }
@@ -343,10 +345,6 @@ fn DiskArray.recover(edit self) {
 
       prove stripe / shape.region_stripes == region
       if not stripes.resync(edit @members, edit @buffers, stripe) { @lose_missing_chunk(stripe) }
-    }
-
-    prove every stripe in 0..shape.stripes {
-      if stripe / shape.region_stripes == region { first <= stripe < first + shape.region_stripes }
     }
   }
 

@@ -81,7 +81,6 @@ pub fn assemble(found: [Drive]) -> Assembly fails Problem {
       any drive in found { identical(drive.label, some(label)) }
     }
 
-    prove any drive in found { drive.label is some(label) and identical(label, newest) }
     prove is_newest(newest.state, found)
     if gather(newest.state, found) is some(assembly) { arrays.push(assembly) }
   }
@@ -106,7 +105,8 @@ fn gather(newest: State, found: [Drive]) -> Assembly? {
   for slot in 0..newest.layout.drives {
     invariant assembly.bays.size == slot and assembly.state.layout == newest.layout
     invariant newest.health.leads_to(assembly.state.health)
-    invariant identical(assembly.state, State { ..newest, health: assembly.state.health })
+
+    // Each slot so far has a current drive, unless it's named as missing or there's none to be had.
     invariant every done, bay in assembly.bays {
       if bay is some(number) {
         any drive in found { drive.bay == number and is_current(drive, done, newest) }
@@ -114,10 +114,6 @@ fn gather(newest: State, found: [Drive]) -> Assembly? {
         newest.health == :degraded(done)
           or every drive in found { not is_current(drive, done, newest) }
       }
-    }
-
-    invariant every done in 0..slot {
-      (assembly.bays[done] is none) == (assembly.state.health == :degraded(done))
     }
 
     invariant assembly.state.health == newest.health
@@ -130,8 +126,6 @@ fn gather(newest: State, found: [Drive]) -> Assembly? {
 
     bay = found.first_where(drive => is_member(drive, slot, newest))?.bay
     if bay is none {
-      prove newest.health == :degraded(slot)
-        or every drive in found { not is_current(drive, slot, newest) }
       assembly.state.health = try assembly.state.health.without(slot)
     }
 

@@ -174,7 +174,11 @@ pub proof fn regions_cover_stripes(layout: Layout, first: Size, end: Size) {
     region = stripe / layout.region_stripes
     mul_monotonic(region * layout.region_stripes, stripe, stripe_blocks)
     mul_monotonic(stripe + 1, (region + 1) * layout.region_stripes, stripe_blocks)
+
+    // The range reaches the stripe.
     prove first < (stripe + 1) * stripe_blocks and stripe * stripe_blocks < end
+
+    // So it reaches the region around that.
     prove first < (region + 1) * region_blocks and region * region_blocks < end
   }
 
@@ -184,7 +188,6 @@ pub proof fn regions_cover_stripes(layout: Layout, first: Size, end: Size) {
   } by {
     prove (first / region_blocks <= region) == (first < (region + 1) * region_blocks)
     prove (region < end.ceil_div(region_blocks)) == (region * region_blocks < end)
-    prove region * region_blocks < (region + 1) * region_blocks
     unfold layout.overlaps(region, first, end)
   }
 }
@@ -216,5 +219,4 @@ pub proof fn places_are_unique(layout: Layout, place: Place) {
   claim layout.place_of(layout.block_at(place)) == place
 
   mul_monotonic(place.chunk + 1, layout.data_chunks(), layout.chunk_blocks)
-  mul_monotonic(place.stripe + 1, layout.stripes, layout.stripe_blocks())
 }

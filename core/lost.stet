@@ -69,12 +69,6 @@ pub fn LostBlocks.add(edit self, first: Size, end: Size) {
   }
 
   for block in first..end {
-    invariant every other: Size {
-      @has(other) == ((old self).has(other) or first <= other < block)
-    }
-
-    invariant @notes_changes_since(old self)
-
     if @blocks.add(block) { @unsaved_pages.add(block / page_bits) }
   }
 }
@@ -85,12 +79,6 @@ pub fn LostBlocks.remove(edit self, first: Size, end: Size) {
   }
 
   for block in first..end {
-    invariant every other: Size {
-      @has(other) == ((old self).has(other) and not (first <= other < block))
-    }
-
-    invariant @notes_changes_since(old self)
-
     if @blocks.remove(block) { @unsaved_pages.add(block / page_bits) }
   }
 }

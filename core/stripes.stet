@@ -36,7 +36,6 @@ pub fn read(edit members: Members, edit buffers: Buffers, first: Size, edit into
   while done < into.size {
     decreases into.size - done
     invariant members.follows(old members) and done % block_size == 0 and done <= into.size
-    invariant done == 0 or done == into.size or (first + done / block_size) % stripe_blocks == 0
     invariant every column: Column {
       if column.is_sound(shape) and reads_agree(shape, column) {
         column.is_in(shape, first, into[..done])
@@ -45,9 +44,7 @@ pub fn read(edit members: Members, edit buffers: Buffers, first: Size, edit into
 
     block = first + done / block_size
     end = min(into.size, done + (stripe_blocks - block % stripe_blocks) * block_size)
-    spec earlier = into
     read_stripe(edit members, edit buffers, block, edit into[done..end])
-    prove into[..done] == earlier[..done]
     prove every column: Column {
       if column.is_sound(shape) and reads_agree(shape, column) {
         column.is_in(shape, first, into[..end])
@@ -81,11 +78,8 @@ fn read_stripe(edit members: Members, edit buffers: Buffers, first: Size, edit i
   layout = members.state.layout
   var missing: Piece? = none, done: Size = 0
   spec var next = first % layout.stripe_blocks() / layout.chunk_blocks
-  proof first_chunk_has_the_start(layout, first)
   while done < into.size {
     decreases into.size - done
-    invariant members.follows(old members)
-    invariant next >= 0 and chunk_start(layout, first, next + 1) > 0
     invariant done == min(into.size, max(0, chunk_start(layout, first, next)))
       and done % block_size == 0
     invariant if missing is some(piece) {
@@ -148,15 +142,7 @@ fn read_stripe(edit members: Members, edit buffers: Buffers, first: Size, edit i
     }
   } by {
     places_follow_chunks(layout, first, column)
-    if missing is some(piece) {
-      piece_fits(piece, layout, first, column, partial)
-      prove every chunk in 0..layout.drives - 1 {
-        at = chunk_start(layout, first, chunk) + column.offset
-        if 0 <= at < into.size { into[at] == column.byte(chunk) }
-      } by {
-        cases chunk == piece.chunk
-      }
-    }
+    if missing is some(piece) { piece_fits(piece, layout, first, column, partial) }
   }
 }
 
@@ -245,8 +231,6 @@ fn work_out(edit members: Members, edit buffers: Buffers, piece: Piece, edit int
       into[start + at] == (column.parity ^ column.total(layout) ^ column.byte(chunk))
     }
   } by {
-    prove partial[start + column.index_in(layout, block)]
-      == (column.parity ^ others.total(column, layout.drives - 1))
     neighbors_complete(piece, others, layout, column, partial)
   }
 
@@ -359,11 +343,7 @@ fn recompute_chunk(edit members: Members, edit buffers: Buffers, stripe: Size, s
     }
   } by {
     others_complete(others, column, layout)
-    prove column.index_in(layout, block) == column.offset
-    prove column.run(skipped, 1) == column.byte(skipped)
     prove layout.chunk_in(stripe, first) == if chunk is none { some(0) } else { none }
-    prove buffers.sum[column.offset]
-      == (column.in_slot(layout, first) ^ others.total(column, layout.drives - 1))
     cancel(column.parity, others.total(column, layout.drives - 1), column.byte(skipped))
   }
 
@@ -654,8 +634,6 @@ fn add_others(edit members: Members, others: Others, edit sum: [u8], edit operan
   layout = members.state.layout
   var count: Size = 0
   for chunk in 0..layout.data_chunks() {
-    invariant members.follows(old members)
-    invariant members.state.health == (old members).state.health
     invariant count < 3 and count * sum.size <= operands.size
     invariant every column: Column {
       at = column.index_in(layout, others.block)
@@ -670,30 +648,10 @@ fn add_others(edit members: Members, others: Others, edit sum: [u8], edit operan
     spec earlier = operands
     if not members.read(slot, others.block, edit operands.chunk(count, sum.size)) { return false }
     prove layout.chunk_in(others.stripe, slot) == chunk
-    prove every column: Column {
-      at = column.index_in(layout, others.block)
-      if column.stripe == others.stripe and 0 <= at < sum.size and reads_agree(layout, column) {
-        operands[count * sum.size + at] == column.byte(chunk)
-      }
-    }
 
     prove every at in 0..sum.size {
       waiting(operands, count + 1, sum.size, at)
         == (waiting(earlier, count, sum.size, at) ^ operands[count * sum.size + at])
-    } by {
-      cases count
-    }
-
-    prove every column: Column {
-      at = column.index_in(layout, others.block)
-      if column.stripe == others.stripe and 0 <= at < sum.size and reads_agree(layout, column) {
-        (sum[at] ^ waiting(earlier, count, sum.size, at))
-          == ((old sum)[at] ^ others.total(column, chunk))
-      }
-    }
-
-    prove every column: Column {
-      others.total(column, chunk + 1) == (others.total(column, chunk) ^ column.byte(chunk))
     }
 
     count += 1

@@ -109,18 +109,14 @@ proof fn neighbors_complete(
   Piece { chunk, start, end, .. } = piece
   earlier = piece.earlier(stride, into)
   later = piece.later(stride, into)
-  prove chunk + 1 + after <= layout.drives - 1
+
+  // The terms before the piece are the chunks just before its own.
   prove every number in 0..before {
     earlier.byte(number, at) == column.byte(chunk - before + number)
-  } by {
-    prove start % stride + number * stride == start + (chunk - before + number - chunk) * stride
-    prove start % stride + number * stride + at < start
   }
 
-  prove every number in 0..after { later.byte(number, at) == column.byte(chunk + 1 + number) } by {
-    prove stride + number * stride == (chunk + 1 + number - chunk) * stride
-    prove stride + number * stride <= into.size - end
-  }
+  // Those after it are the chunks just after.
+  prove every number in 0..after { later.byte(number, at) == column.byte(chunk + 1 + number) }
 
   terms_add_up(earlier, at, column, chunk - before, before)
   terms_add_up(later, at, column, chunk + 1, after)
@@ -128,30 +124,12 @@ proof fn neighbors_complete(
   prove column.run(chunk - before, before + 1)
     == (column.run(chunk - before, before) ^ column.byte(chunk))
   others_complete(others, column, layout)
-  middle_cancels(
-    column.parity,
-    from_drives,
-    column.run(chunk - before, before),
-    column.byte(chunk),
-    column.run(chunk + 1, after),
-  )
-}
-
-proof fn middle_cancels(parity: u8, others: u8, earlier: u8, middle: u8, later: u8) {
-  claim (parity ^ others ^ earlier ^ later)
-    == (parity ^ (others ^ (earlier ^ middle ^ later)) ^ middle)
 }
 
 spec fn Change.has_terms(self, terms: Terms, column: Column) -> Bool {
   at = column.offset - @band.first_row * block_size
   every number in 0..@band.end_chunk - @band.first_chunk {
     terms.byte(number, at) == @byte_after(column, @band.first_chunk + number)
-  }
-}
-
-proof fn applies_each_byte(change: Change, column: Column) {
-  claim every chunk in 0..change.layout.drives - 1 {
-    change.applied_to(column).byte(chunk) == change.byte_after(column, chunk)
   }
 }
 
@@ -178,7 +156,6 @@ proof fn recomputing_works(change: Change, others: Others, terms: Terms, column:
       ^ others.total(column, layout.drives - 1))
 
   after = change.applied_to(column)
-  applies_each_byte(change, column)
   terms_add_up(terms, at, after, band.first_chunk, band.end_chunk - band.first_chunk)
   others_are_kept(others, column, after, layout.drives - 1)
   others_complete(others, after, layout)
@@ -202,7 +179,6 @@ proof fn updating_works(change: Change, column: Column, end: Int) {
 
   if end > 0 {
     updating_works(change, column, end - 1)
-    applies_each_byte(change, column)
     difference = change.difference(column, min(end - 1, band.end_chunk) - band.first_chunk)
     byte_cancels(
       column.run(0, end - 1),
@@ -249,12 +225,6 @@ spec fn has_all_but(
   }
 }
 
-proof fn first_chunk_has_the_start(layout: Layout, first: Size) {
-  spec chunk = first % layout.stripe_blocks() / layout.chunk_blocks
-  claim chunk >= 0
-    and chunk_start(layout, first, chunk) <= 0 < chunk_start(layout, first, chunk + 1)
-}
-
 proof fn next_chunk_is_found(layout: Layout, first: Size, chunk: Int, done: Size) {
   spec block = first + done / block_size
   spec row = (done - chunk_start(layout, first, chunk)) / block_size
@@ -268,16 +238,11 @@ proof fn next_chunk_is_found(layout: Layout, first: Size, chunk: Int, done: Size
 
   prove 0 <= row < layout.chunk_blocks
   prove first % layout.stripe_blocks() + done / block_size == chunk * layout.chunk_blocks + row
-  prove chunk < layout.data_chunks()
-  prove first / layout.stripe_blocks() < layout.stripes
-  places_are_unique(layout, Place { stripe: first / layout.stripe_blocks(), chunk, row })
 }
 
 proof fn chunks_are_in_order(layout: Layout, first: Size, next: Int) {
   claim every chunk in next..layout.drives - 1 {
     chunk_start(layout, first, chunk) >= chunk_start(layout, first, next)
-  } by {
-    mul_monotonic(next, chunk, layout.chunk_blocks)
   }
 }
 
@@ -285,8 +250,6 @@ proof fn places_follow_chunks(layout: Layout, first: Size, column: Column) {
   require column.stripe == first / layout.stripe_blocks()
   claim every chunk in 0..layout.drives - 1 {
     column.place_in(layout, chunk, first) == chunk_start(layout, first, chunk) + column.offset
-  } by {
-    unfold column.place_in(layout, chunk, first)
   }
 }
 
@@ -305,12 +268,7 @@ proof fn piece_fits(piece: Piece, layout: Layout, first: Size, column: Column, i
   claim every chunk in 0..layout.drives - 1 {
     chunk == piece.chunk
       or not (piece.start <= chunk_start(layout, first, chunk) + column.offset < piece.end)
-  } by {
-    if chunk < piece.chunk { mul_monotonic(chunk + 1, piece.chunk, layout.chunk_blocks) }
-    if chunk > piece.chunk { mul_monotonic(piece.chunk + 1, chunk, layout.chunk_blocks) }
   }
-
-  unfold column.index_in(layout, piece.block)
 }
 
 // A part of a read that's all in one stripe has none of the other stripes' columns.
@@ -331,21 +289,4 @@ proof fn stripes_join(
   require column.stripe != stripe or column.is_in(layout, block, into[done..end])
 
   claim column.is_in(layout, first, into[..end])
-
-  prove every chunk in 0..layout.drives - 1 {
-    at = column.place_in(layout, chunk, first)
-    column.place_in(layout, chunk, block) == at - done
-      and (column.stripe == stripe or not (done <= at < end))
-  } by {
-    unfold column.place_in(layout, chunk, first)
-    unfold column.place_in(layout, chunk, block)
-    mul_monotonic(chunk + 1, layout.drives - 1, layout.chunk_blocks)
-    if column.stripe < stripe {
-      mul_monotonic(column.stripe + 1, stripe, layout.stripe_blocks())
-    }
-
-    if column.stripe > stripe {
-      mul_monotonic(stripe + 1, column.stripe, layout.stripe_blocks())
-    }
-  }
 }
