@@ -212,6 +212,7 @@ pub fn DiskArray.flush(edit self) fails Problem uses Drives {
   // that show it are cleared.
   claim before LostBlocks.save(_, _) { Members.flush returned _ }
   claim before Members.clear_marks(_) { LostBlocks.save returned _ }
+  claim if succeeds { Members.clear_marks returned _ }
 
   @members.check_running()
   @members.flush()

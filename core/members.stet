@@ -83,6 +83,12 @@ pub fn Members.read(edit self, slot: Size, block: Size, edit into: [u8]) -> Bool
     @state.health == if result { old @state.health } else { :degraded(slot) }
   }
 
+  claim if succeeds and result {
+    any Drives.read(from, at, bytes) returned _ {
+      @bays.get(slot) == some(some(from)) and at == block and bytes == into
+    }
+  }
+
   bay = @bays[slot] else panic("a missing drive is never read")
   Drives.read(bay, block, edit into) catch fault {
     @drop_drive(slot, fault)
@@ -95,10 +101,20 @@ pub fn Members.read(edit self, slot: Size, block: Size, edit into: [u8]) -> Bool
 
 // If the drive is missing or fails, the bytes live on in the stripe's parity.
 pub fn Members.write(edit self, slot: Size, block: Size, bytes: [u8]) {
+  claim if succeeds and @bays.get(slot) is some(some(bay)) {
+    Drives.write(bay, block, bytes) returned _
+  }
+
   if not @try_write(slot, block, bytes) { @save() }
 }
 
 pub fn Members.flush(edit self) {
+  claim if succeeds {
+    every bay in @bays {
+      if bay is some(number) { Drives.flush(number) returned _ }
+    }
+  }
+
   if not @try_flush() { @save() }
 }
 
@@ -212,6 +228,10 @@ fn Members.try_write_labels(edit self) -> Bool {
 }
 
 fn Members.try_write(edit self, slot: Size, block: Size, bytes: [u8]) -> Bool {
+  claim before Drives.write(to, at, written) {
+    (old @bays).get(slot) == some(some(to)) and at == block and written == bytes
+  }
+
   bay = @bays[slot] else return true
   Drives.write(bay, block, bytes) catch fault {
     @drop_drive(slot, fault)
