@@ -148,6 +148,7 @@ pub fn DiskArray.read(edit self, first: Int, edit into: [u8]) fails Problem uses
 // them as it was before.
 pub fn DiskArray.write(edit self, first: Int, bytes: [u8]) fails Problem uses Drives {
   claim before stripes.write(_, _, from, audio) { fits((old self).blocks(), from, audio.size) }
+  claim if succeeds and not bytes.is_empty() { stripes.write(_, _, first, bytes) returned _ }
 
   // A region is marked before anything in it changes.
   claim before stripes.write(_, _, _, _) { Members.mark returned _ }

@@ -7,7 +7,7 @@ pub data Band { first_chunk: Size, end_chunk: Size, first_row: Size, end_row: Si
 pub fn Band.has_chunk(self, chunk: Size) -> Bool { @first_chunk <= chunk < @end_chunk }
 pub fn Band.is_empty(self) -> Bool { @first_chunk >= @end_chunk or @first_row >= @end_row }
 
-spec fn Band.has(self, chunk: Int, row: Int) -> Bool {
+pub spec fn Band.has(self, chunk: Int, row: Int) -> Bool {
   @first_chunk <= chunk < @end_chunk and @first_row <= row < @end_row
 }
 

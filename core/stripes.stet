@@ -259,27 +259,73 @@ pub fn write(edit members: Members, edit buffers: Buffers, first: Size, bytes: [
   claim if succeeds { members.follows(old members) } else { members.is_stopped() }
   claim if shape.is_full_stripes(first, bytes.size) { Members.read never called }
 
-  layout = members.state.layout
-  stripe_blocks = layout.stripe_blocks()
+  // Every band is of this audio, and every block of it is in a band.
+  claim before write_band(_, _, change) { change.first == first and change.bytes == bytes }
+  claim if succeeds {
+    every block in first..first + bytes.size / block_size { is_written(shape, block) }
+  }
+
+  stripe_blocks = members.state.layout.stripe_blocks()
   end = first + bytes.size / block_size
   for stripe in first / stripe_blocks..end.ceil_div(stripe_blocks) {
     invariant members.follows(old members)
+    invariant every block in first..min(end, stripe * stripe_blocks) { is_written(shape, block) }
 
-    base = stripe * stripe_blocks
-    from = max(first - base, 0)
-    to = min(end - base, stripe_blocks)
-    prove if layout.is_full_stripes(first, bytes.size) { from == 0 and to == stripe_blocks }
-    for band in plan.bands(from, to, layout.chunk_blocks) {
-      invariant members.follows(old members)
+    write_stripe(edit members, edit buffers, stripe, first, bytes)
+  }
+}
 
-      if band.is_empty() { continue }
-      prove if from == 0 and to == stripe_blocks {
-        band.first_chunk == 0 and band.end_chunk == layout.drives - 1
-      }
+// Whether a band that has this block of the array has been written.
+spec fn is_written(layout: Layout, block: Int) -> Bool {
+  any write_band(_, _, change) returned _ { change.has(layout, block) }
+}
 
-      change = Change { layout, stripe, band, bytes, first }
-      write_band(edit members, edit buffers, change)
+// Does the part of such a write that's in one stripe.
+fn write_stripe(
+  edit members: Members,
+  edit buffers: Buffers,
+  stripe: Size,
+  first: Size,
+  bytes: [u8],
+) {
+  spec shape = (old members).state.layout
+  spec start = stripe * shape.stripe_blocks()
+  spec end = first + bytes.size / block_size
+  proved require stripe < shape.stripes and members.is_marked(stripe)
+  claim before Members.write(now, _, block, written) { is_covered(now, block, written.size) }
+  claim if succeeds { members.follows(old members) } else { members.is_stopped() }
+  claim if first <= start and start + shape.stripe_blocks() <= end { Members.read never called }
+  claim before write_band(_, _, change) { change.first == first and change.bytes == bytes }
+  claim if succeeds {
+    every block in max(first, start)..min(end, start + shape.stripe_blocks()) {
+      is_written(shape, block)
     }
+  }
+
+  layout = members.state.layout
+  stripe_blocks = layout.stripe_blocks()
+  base = stripe * stripe_blocks
+  from = max(first - base, 0)
+  to = min(first + bytes.size / block_size - base, stripe_blocks)
+  bands = plan.bands(from, to, layout.chunk_blocks)
+  for done, band in bands {
+    invariant members.follows(old members)
+    invariant every block in base + from..base + to {
+      offset = block - base
+      if any earlier in 0..done {
+        bands[earlier].has(offset / layout.chunk_blocks, offset % layout.chunk_blocks)
+      } {
+        is_written(shape, block)
+      }
+    }
+
+    if band.is_empty() { continue }
+    prove if from == 0 and to == stripe_blocks {
+      band.first_chunk == 0 and band.end_chunk == layout.drives - 1
+    }
+
+    change = Change { layout, stripe, band, bytes, first }
+    write_band(edit members, edit buffers, change)
   }
 }
 
@@ -359,6 +405,12 @@ spec fn Change.is_within(self, layout: Layout) -> Bool {
     and @stripe < layout.stripes
     and @band.first_row < @band.end_row <= layout.chunk_blocks
     and @band.first_chunk < @band.end_chunk <= layout.drives - 1
+}
+
+// Whether the band has this block of the array.
+spec fn Change.has(self, layout: Layout, block: Int) -> Bool {
+  offset = block - @stripe * layout.stripe_blocks()
+  offset >= 0 and @band.has(offset / layout.chunk_blocks, offset % layout.chunk_blocks)
 }
 
 // The band's first block on each drive, and its size there in bytes.
