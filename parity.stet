@@ -204,7 +204,15 @@ fn DiskArray.mark(edit self, first: Size, end: Size) {
 
   region_blocks = @layout().region_blocks()
   proof layout.regions_cover_stripes(shape, first, end)
-  @members.mark(first / region_blocks, end.ceil_div(region_blocks))
+  first_region = first / region_blocks
+  end_region = end.ceil_div(region_blocks)
+
+  // Without this step, the prover takes a minute to connect the lemma with the marks.
+  prove every region: Size {
+    (first_region <= region < end_region) == shape.overlaps(region, first, end)
+  }
+
+  @members.mark(first_region, end_region)
 }
 
 // Makes everything that has been written safe.
