@@ -13,9 +13,13 @@ pub type Fault = dead | no_power
 pub port Drives {
   bay_count() readonly -> Size
   block_count(bay: Size) readonly -> Size fails Fault
+
   read(bay: Size, block: Size, edit into: [u8]) fails Fault
+    require into.size % block_size == 0
 
   // Until the next flush, a power cut may undo any of the written blocks, in any order.
   write(bay: Size, block: Size, bytes: [u8]) fails Fault
+    require bytes.size % block_size == 0
+
   flush(bay: Size) fails Fault
 }
