@@ -336,7 +336,7 @@ pub fn resync(edit members: Members, edit buffers: Buffers, stripe: Size) -> Boo
   claim if succeeds { members.follows(old members) } else { members.is_stopped() }
 
   claim if succeeds and result {
-    Members.write(_, (old members).state.layout.parity_slot(stripe)) returned _
+    recompute_chunk(_, _, stripe, (old members).state.layout.parity_slot(stripe)) returned true
   }
 
   if members.missing_slot(stripe) is not none { return false }
@@ -349,7 +349,7 @@ pub fn rebuild(edit members: Members, edit buffers: Buffers, stripe: Size, slot:
   proved require members.missing_slot(stripe) == slot
   claim before Members.read(now, other, _, _) { other != now.missing_slot(stripe) }
   claim if succeeds { members.follows(old members) } else { members.is_stopped() }
-  claim if succeeds { Members.write(_, slot) returned _ }
+  claim if succeeds { recompute_chunk(_, _, stripe, slot) returned true }
 
   if not recompute_chunk(edit members, edit buffers, stripe, slot) {
     panic("a second failure stops the array")
@@ -359,8 +359,10 @@ pub fn rebuild(edit members: Members, edit buffers: Buffers, stripe: Size, slot:
 // Gives a slot the sum of what all the others hold. Returns false if one of those failed.
 fn recompute_chunk(edit members: Members, edit buffers: Buffers, stripe: Size, slot: Size) -> Bool {
   spec shape = (old members).state.layout
+  require buffers.sum.size == members.state.layout.chunk_blocks * block_size
   claim if succeeds { members.follows(old members) } else { members.is_stopped() }
   claim if succeeds and result { Members.write(_, slot) returned _ }
+  claim before Members.write(_, _, _, bytes) { bytes.size == shape.chunk_blocks * block_size }
   claim before Members.write(_, to, at_block, bytes) {
     to == slot and at_block == shape.stripe_start(stripe) and every column: Column {
       if column.stripe == stripe and column.offset < bytes.size and reads_agree(shape, column) {
