@@ -76,12 +76,31 @@ A rack takes memory only for blocks that aren't all zeros, and a spare shares th
 Each drive holds a label, a table of lost blocks and then its chunks (core/layout.stet). The label is one checksummed block with the write-intent bitmap, the rebuild's progress and a generation number, by which stale drives are recognized (core/assembly.stet).
 
 ## What's proved
-- The layout gives each block a place of its own: inside the drives, clear of the metadata, and not on its stripe's parity drive.
-- The plan for a write to a stripe covers exactly the blocks asked for. The method chosen for parity never needs the missing chunk, needs no reads for a full stripe, and is the cheaper of the two when no drive is missing. Carrying out the plan is only tested.
-- A read or a write is refused unless it's whole blocks inside the array.
-- Steps come in a safe order: a write calls for its marks before it changes a stripe, a read looks for lost blocks in its range first, and a flush goes to the drives, then the table of lost blocks, then the marks. What each step does, including which regions get marked, is only tested.
+Each proof is about one call, and the requests that it makes. None knows what the drives hold, or what a power cut leaves there. So the promises in NOTES.md are proved in these parts, and are only tested from one call or restart to the next.
 
-## What's only tested
-The promises themselves, which NOTES.md lists, are tested and not proved. On small arrays, the tests cut the power during every request of a recording, a recovery and a rebuild, and fail each drive during every request of a recording. Random sessions with overlapping faults are compared with a plain model, and the simulator is compared with a plain version of itself. Indexes and sums that aren't proved safe are checked at run time.
+| About | Proved | Only tested |
+|-|-|-|
+| Layout | Each block has a place of its own: inside the drives, clear of the metadata, and not on its stripe's parity drive. A read or a write is refused unless it's whole blocks inside the array. | That parity rotates, and that a valid request is accepted. |
+| Reading (rule 1) | If a stripe's parity matches its data, a read that succeeds gives that data, whichever drive is missing or fails. A missing chunk is the sum of the parity and each other chunk, counted once, whether it came from the same read or from its drive. No stripe is read from a missing drive, or from a spare that hasn't reached it. | That one failure never stops the array. |
+| Writing (rules 1, 4) | A write that succeeds leaves out none of its blocks. It's cut into bands, and for each one every drive but a missing one is given its new audio or the stripe's new parity, if the old parity matched. | That it changes no other block, that a drive may fail partway through a band, and that parity therefore matches from one write to the next. |
+| Marks (rule 2) | A write changes only stripes whose marks have been saved and flushed on every member. It marks no other region. A flush goes to every member, then the table of lost blocks, and only then clears the marks. | The label's bytes, and that they read back. |
+| Recovery (rules 2, 4, 7) | It revisits only the marked stripes, and all of them before the marks are cleared. Each gets the parity of its data, or else loses just its chunk on the missing drive. No other block is lost. | That this is enough after a power cut. |
+| Lost blocks (rule 3) | A read that includes one doesn't go to the drives. While the array is open, a block stays lost until a write to it succeeds. Each page of the table that changed is written to every member and flushed. A spare is first given a table with a bit for every block. | The table's bytes, and loading them at `open`. |
+| Rebuilding (rules 4, 5) | A call that succeeds does just as many stripes as it was asked for, from where it left off, or finishes. The spare is given the sum of the other drives' chunks, and is flushed before the labels count them. | That it resumes after a restart. |
+| Trust (rule 6) | `open` goes by the newest label. It uses a drive only if that label doesn't name it as missing and its own is at most one generation older, and it leaves no slot empty that has such a drive. The labels name a dropped drive before the call goes on, and its slot is only filled by a spare with no stripes done. | That generations tell every stale drive apart, through interrupted saves. Choosing between arrays. |
+| Cost (rule 7) | Writing full stripes reads nothing. With no drive missing, the plan for a band's parity is the one with fewer reads. | Speed and memory. |
+| Sums | Each pass over a sum (core/sums.stet) adds its terms at every byte, and `set` and `add` count each term once, whichever passes they choose. | |
+| The rack | Its test for a silent block is exact, and so are its two loops that copy a block. | All the rest, including that it frees its memory. |
+
+The claims on reading and writing are in core/stripes.stet, in the words of core/column.stet. The claims share a few small definitions with the code, which are only tested: the layout's sizes and offsets, which slot a stripe is missing (`missing_slot`), and which failures an array can bear (`Health.without`). Those about requests assume that a provider of `Drives` doesn't call back into the package.
+
+## What's checked at run time
+Indexes and sums that aren't proved safe, the sizes of buffers, and that each request to a drive is whole blocks. So is that a second failure stops the array before a stripe is worked out without it. A check that fails is a panic, and it isn't proved that none can.
+
+## What's tested
+- On small arrays, the power is cut during every request of a recording, a recovery and a rebuild. Each drive fails during every request of a recording, for good or for just that request.
+- Random sessions with overlapping faults are compared with a plain model, which also checks which drives are used, how far a rebuild gets and how much recovery reads. They run on 3 to 10 drives, and meet short last regions, enlarged regions, a second page of lost blocks and rebuilds that pass checkpoints (tests/shapes.tests).
+- The simulator is compared with a plain version of itself, and the drives' bytes with those of an earlier version.
+- Scripts in test/ run sessions at full size, the widest array and the largest chunks.
 
 Drives that return wrong data without an error aren't simulated, and wouldn't be noticed.
