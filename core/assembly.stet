@@ -63,6 +63,7 @@ pub fn assemble(found: [Drive]) -> Assembly fails Problem {
 
   var arrays = List<Assembly>()
   for _, group in labels.group_by(label => label.state.array_id) {
+    // Each array so far was gathered by its own newest label.
     invariant every assembly in arrays {
       any drive in found {
         drive.label is some(label)
@@ -72,13 +73,8 @@ pub fn assemble(found: [Drive]) -> Assembly fails Problem {
     }
 
     newest = group.max_by(label => label.state.generation) else panic("a group isn't empty")
-    prove any member in group { identical(member, newest) }
     prove every member in group {
       any label in labels { identical(label, member) }
-    }
-
-    prove every label in labels {
-      any drive in found { identical(drive.label, some(label)) }
     }
 
     prove is_newest(newest.state, found)
@@ -103,9 +99,6 @@ fn gather(newest: State, found: [Drive]) -> Assembly? {
 
   var assembly = Assembly { state: newest, bays: [] }
   for slot in 0..newest.layout.drives {
-    invariant assembly.bays.size == slot and assembly.state.layout == newest.layout
-    invariant newest.health.leads_to(assembly.state.health)
-
     // Each slot so far has a current drive, unless it's named as missing or there's none to be had.
     invariant every done, bay in assembly.bays {
       if bay is some(number) {

@@ -173,7 +173,6 @@ pub proof fn regions_cover_stripes(layout: Layout, first: Size, end: Size) {
   } by {
     region = stripe / layout.region_stripes
     mul_monotonic(region * layout.region_stripes, stripe, stripe_blocks)
-    mul_monotonic(stripe + 1, (region + 1) * layout.region_stripes, stripe_blocks)
 
     // The range reaches the stripe.
     prove first < (stripe + 1) * stripe_blocks and stripe * stripe_blocks < end
@@ -188,7 +187,6 @@ pub proof fn regions_cover_stripes(layout: Layout, first: Size, end: Size) {
   } by {
     prove (first / region_blocks <= region) == (first < (region + 1) * region_blocks)
     prove (region < end.ceil_div(region_blocks)) == (region * region_blocks < end)
-    unfold layout.overlaps(region, first, end)
   }
 }
 

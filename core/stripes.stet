@@ -101,9 +101,12 @@ fn read_stripe(edit members: Members, edit buffers: Buffers, first: Size, edit i
 
     Place { stripe, chunk, row } = layout.place_of(first + done / block_size)
     proof next_chunk_is_found(layout, first, next, done)
+
+    // The read has reached the next chunk of this stripe.
     prove stripe == this
       and chunk == next
       and row * block_size == done - chunk_start(layout, first, chunk)
+
     end = min(into.size, done + (layout.chunk_blocks - row) * block_size)
     slot = layout.data_slot(stripe, chunk)
     block = layout.stripe_start(stripe) + row
@@ -128,8 +131,6 @@ fn read_stripe(edit members: Members, edit buffers: Buffers, first: Size, edit i
     if column.stripe == this and column.is_sound(layout) and reads_agree(layout, column) {
       has_all_but(layout, first, column, missing?.chunk, partial)
     }
-  } by {
-    chunks_are_in_order(layout, first, next)
   }
 
   if missing is some(piece) and not work_out(edit members, edit buffers, piece, edit into) {
@@ -320,6 +321,8 @@ fn write_stripe(
     }
 
     if band.is_empty() { continue }
+
+    // A full stripe's band has every chunk, so there's nothing to read.
     prove if from == 0 and to == stripe_blocks {
       band.first_chunk == 0 and band.end_chunk == layout.drives - 1
     }

@@ -236,14 +236,7 @@ proof fn next_chunk_is_found(layout: Layout, first: Size, chunk: Int, done: Size
   claim layout.place_of(block).stripe == first / layout.stripe_blocks()
   claim layout.place_of(block).chunk == chunk and layout.place_of(block).row == row
 
-  prove 0 <= row < layout.chunk_blocks
   prove first % layout.stripe_blocks() + done / block_size == chunk * layout.chunk_blocks + row
-}
-
-proof fn chunks_are_in_order(layout: Layout, first: Size, next: Int) {
-  claim every chunk in next..layout.drives - 1 {
-    chunk_start(layout, first, chunk) >= chunk_start(layout, first, next)
-  }
 }
 
 proof fn places_follow_chunks(layout: Layout, first: Size, column: Column) {
