@@ -1,7 +1,7 @@
 import parity { DiskArray, Options }
 import ../drives { Drives, Fault }
 import ../simulator { Rack }
-import ./helpers { audio, play, restart, small_array }
+import ./helpers { audio, play, recorded_array, restart, small_array }
 
 test "with any drive missing, a write of any place and length reads back" {
   var (rack, array) = small_array(4)
@@ -85,6 +85,20 @@ test "a second failure stops the array" {
     expect array.flush() fails :too_many_failures
     expect array.start_rebuild(0) fails :too_many_failures
     expect array.rebuild(1) fails :too_many_failures
+  }
+}
+
+test "the array opens when the second drive comes back, though the first had failed unnoticed" {
+  var (rack, array) = recorded_array(4)
+  rack.fail_drive(3)  // It has the first stripe's parity, so playing that doesn't touch it.
+  with Drives = edit rack { expect play(edit array, 0, 6) == audio(1, 0, 6) }
+  rack.fail_drive(1)
+  with Drives = edit rack { expect play(edit array, 0, 6) fails :too_many_failures }
+
+  rack.revive_drive(1)
+  with Drives = edit rack {
+    array = DiskArray.open()
+    expect play(edit array, 0, 36) == audio(1, 0, 36)
   }
 }
 
