@@ -102,6 +102,46 @@ test "the array opens when the second drive comes back, though the first had fai
   }
 }
 
+// Reads, writes, saves labels and recovers, and leaves take 1 as it was.
+fn rerecord(edit array: DiskArray) {
+  _ = play(edit array, 0, 4)
+  array.write(1, audio(1, 1, 1))
+  array = DiskArray.open()
+  array.flush()
+}
+
+test "whenever two drives fail, the array opens again with just the later one back" {
+  drives = each(3, 4)
+  first = each(0..drives)
+  second = (first + each(1..drives)) % drives
+  gap = each(0, 1, 3, 8)
+  for after in 0..1000 {
+    var (rack, array) = recorded_array(drives, seed: after)
+    rack.schedule(:drive_failure(first), after)
+    rack.schedule(:drive_failure(second), after + gap)
+    with Drives = edit rack {
+      rerecord(edit array) catch :too_many_failures {}
+    }
+
+    if not rack.has_failed(second) { return }
+
+    rack.revive_drive(second)
+    with Drives = edit rack {
+      array = DiskArray.open()
+      expect array.status() == :degraded and not array.bays().has(first)
+
+      // Only the first region was ever marked.
+      lost = array.unknowable_blocks()
+      expect lost.all(block => block < helpers.region_stripes * array.stripe_blocks())
+      for block in 0..array.blocks() {
+        expect lost.has(block) or play(edit array, block, 1) == audio(1, block, 1)
+      }
+    }
+  }
+
+  panic("the session never ended")
+}
+
 // Has one request fail and do nothing, though its drive goes on answering.
 type Hiccup { requests_left: Int, victim: Size? = none }
 
