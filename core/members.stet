@@ -192,6 +192,7 @@ pub fn Members.take_over(edit self) {
 
   claim before Members.save(_) { Members.try_write_labels returned _ }
 
+  if @state.health is :degraded(_) { @check_survivors() }
   _ = @try_write_labels()  // If this drops a drive, the next save says so.
   @save()
   @save()
@@ -266,6 +267,20 @@ fn Members.drop_drive(edit self, slot: Size, fault: Fault) {
   if fault is :no_power { @stop(:no_power) }
   @state.health = @state.health.without(slot) else { @stop(:too_many_failures) }
   @bays[slot] = none
+  @check_survivors()
+}
+
+// Stops the array unless all the drives that are left still answer. One may have failed unnoticed,
+// and then no label may name the missing drive, which the array will need if it comes back.
+fn Members.check_survivors(edit self) {
+  claim if succeeds { identical(self, old self) }
+
+  for slot in 0..@bays.size {
+    bay = @bays[slot] else continue
+    Drives.flush(bay) catch fault {
+      @stop(if fault is :no_power { :no_power } else { :too_many_failures })
+    }
+  }
 }
 
 // Fails with this problem, now and in every later call.
