@@ -1,7 +1,9 @@
 // Faults that are over before the open array makes its next request.
 
+import parity { DiskArray, Problem }
 import ../drives { Drives }
-import ./helpers { audio, drive_blocks, play, recorded_array, restart }
+import ../simulator { Rack }
+import ./helpers { audio, drive_blocks, parity_matches, play, recorded_array, restart }
 
 test "a blank drive in the bay of one that failed unnoticed isn't taken for it" {
   var (rack, array) = recorded_array(3)
@@ -35,4 +37,100 @@ test "a flush fails if the power was cut since the write, though it's back" {
   rack.cut_power()
   rack.restore_power()
   with Drives = edit rack { expect array.flush() fails :no_power }
+}
+
+type Bay = Int where 0 <= it <= 3
+type Distance = Int where 1 <= it <= 3
+type Mishap = loose_cable(Bay) | replacement(Bay) | exchange(Bay, Distance) | flicker
+
+fn Mishap.strike(self, edit rack: Rack) {
+  match self {
+    :loose_cable(bay) => {
+      rack.fail_drive(bay)
+      rack.revive_drive(bay)
+    }
+    :replacement(bay) => {
+      rack.fail_drive(bay)
+      rack.swap_drives(bay, rack.add_drive(drive_blocks))
+    }
+    :exchange(bay, distance) => rack.swap_drives(bay, (bay + distance) % 4)
+    :flicker => {
+      rack.cut_power()
+      rack.restore_power()
+    }
+  }
+}
+
+// What it may stop the array with. One that affects a single drive mustn't stop it.
+fn Mishap.excuse(self) -> Problem? {
+  match self {
+    :loose_cable(_) | :replacement(_) => none
+    :exchange(_, _) => :too_many_failures
+    :flicker => :no_power
+  }
+}
+
+data Overdub { first: Int where 0 <= it <= 24, count: Int where 0 <= it <= 12 }
+
+fn Overdub.take_at(self, block: Size) -> Size {
+  if 0 <= block - @first < @count { 2 } else { 1 }
+}
+
+fn Overdub.expect_in(self, edit array: DiskArray) {
+  for block in 0..array.blocks() {
+    bytes = play(edit array, block, 1)  // A fault may end this, so it's outside the expect.
+    expect bytes == audio(@take_at(block), block, 1)
+  }
+}
+
+// The call that comes first after the mishap.
+type Call = read | write(Overdub) | flush
+
+test "no mishap between two calls gives wrong audio, or leaves wrong parity" (
+  overdub: Overdub,
+  mishap: Mishap,
+  next: Call,
+  seed: Int,
+) {
+  var (rack, array) = recorded_array(4, seed)
+  with Drives = edit rack {
+    array.write(overdub.first, audio(2, overdub.first, overdub.count))
+  }
+
+  mishap.strike(edit rack)
+
+  var is_flushed = true
+  with Drives = edit rack {
+    match next {
+      :read => overdub.expect_in(edit array)
+      :write(again) => {
+        for block in again.first..again.first + again.count {
+          array.write(block, audio(overdub.take_at(block), block, 1))
+        }
+      }
+      :flush => {}
+    }
+
+    array.flush()
+  } catch problem {
+    expect problem == mishap.excuse()
+    is_flushed = false
+  }
+
+  with Drives = edit rack {
+    array = DiskArray.open()
+    if mishap is :loose_cable(bay) | :replacement(bay) and array.status() is :degraded {
+      array.start_rebuild(bay)
+      expect array.rebuild(helpers.stripes)
+    }
+
+    expect array.status() == :healthy
+    for block in 0..array.blocks() {
+      bytes = play(edit array, block, 1)
+      expect bytes == audio(overdub.take_at(block), block, 1)
+        or (not is_flushed and bytes == audio(1, block, 1))
+    }
+  }
+
+  expect parity_matches(rack, array.bays())
 }
