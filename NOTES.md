@@ -16,8 +16,9 @@
 
 ## Other rules
 - After a power cut, a block that was written but not flushed holds any one of the versions that it has had since its last flush.
-- A drive that fails one request, or is absent at `open`, is dropped. If it comes back, it can be rebuilt as a spare. If it was the spare, the rebuild starts again.
+- A drive that fails one request, or is absent at `open`, is dropped. Only the read of a label is tried twice, since that may just report an earlier loss. If a dropped drive comes back, it can be rebuilt as a spare. If it was the spare, the rebuild starts again.
 - A second missing drive stops the array, reads included, even during a rebuild. The array opens again if that drive comes back, as if after a power cut, whichever of the two failures it met first.
+- A drive that's moved to another bay while the array is open counts as failed. So two that trade bays stop the array, and it opens again with both.
 - Dropping an array without a flush counts as a power cut.
 - A read that includes an unknowable block reads nothing, and names the first such block.
 - Drives of another array are only erased with `overwrite`. `open` refuses a rack that holds two working arrays.

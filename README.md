@@ -58,6 +58,8 @@ Calls fail with a `Problem` (core/problem.stet). After `:no_power` or `:too_many
 | `add_drive(blocks)`, `swap_drives(a, b)` | Change what's in the bays. |
 | `traffic`, `peek(bay, block)` | Count the requests, and look at a drive. |
 
+No loss is silent. A bay whose drive was changed, or had unflushed writes when a fault struck, fails its next request even if the fault is over by then. That's how an open array finds out, so a provider of `Drives` that you write has to do the same.
+
 **What can be lost.** A write marks its regions until the next flush. If the power fails in that time *and* a drive is missing, that drive's blocks in the marked regions are unknowable, even ones that were flushed earlier. They give an error until they're written again. Smaller regions and more flushes put less at risk.
 
 ## The demo
@@ -99,6 +101,7 @@ Indexes and sums that aren't proved safe, the sizes of buffers, and that each re
 
 ## What's tested
 - On small arrays, the power is cut during every request of a recording, a recovery and a rebuild. Each drive fails during every request of a recording, for good or for just that request.
+- Any two drives fail at any request, and the array opens with the later one back. Drives come loose, are replaced or trade bays, and the power flickers, between two calls (tests/unnoticed.tests).
 - Random sessions with overlapping faults are compared with a plain model, which also checks which drives are used, how far a rebuild gets and how much recovery reads. They run on 3 to 10 drives, and meet short last regions, enlarged regions, a second page of lost blocks and rebuilds that pass checkpoints (tests/shapes.tests).
 - The simulator is compared with a plain version of itself, and the drives' bytes with those of an earlier version.
 - Scripts in test/ run sessions at full size, the widest array and the largest chunks.

@@ -10,6 +10,10 @@ pub type Fault = dead | no_power
 
 // A row of bays, numbered from 0, each of which may hold a drive. A request covers a whole number
 // of blocks, starting at `block`, and stays inside the drive.
+//
+// If a drive may have lost writes, or another takes its place, its bay has to fail a request before
+// it answers one, unless some request has failed with `no_power` meanwhile. An open array has no
+// other way to know.
 pub port Drives {
   bay_count() readonly -> Size
   block_count(bay: Size) readonly -> Size fails Fault

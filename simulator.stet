@@ -1,5 +1,8 @@
 // A rack of drives in memory, with write caches that a fault can lose. The same seed and the same
 // calls always give the same run.
+//
+// No loss is silent. A bay whose drive was changed, or had unflushed writes when a fault struck,
+// fails its next request even if the fault is over by then.
 
 pub module
 
@@ -23,7 +26,8 @@ pub data Traffic {
 pub type Rack {
   drives: List<Drive> = [],
   pool: Pool = Pool.new(),
-  last_failed: Size? = none,  // The bay in which a drive last failed.
+  last_failed: Size? = none,             // The bay in which a drive last failed.
+  unreported: Map<Size, Fault> = Map(),  // What each bay's next request has to fail with.
   plans: List<Plan> = [],
   rng: random.Rng,
   pub readonly has_power: Bool = true,
@@ -50,10 +54,16 @@ pub fn Rack.add_drive(edit self, blocks: Size) -> Size {
   @drives.size - 1
 }
 
-pub fn Rack.swap_drives(edit self, bay: Size, other_bay: Size) { @drives.swap(bay, other_bay) }
+pub fn Rack.swap_drives(edit self, bay: Size, other_bay: Size) {
+  @drives.swap(bay, other_bay)
+  if bay == other_bay { return }
+  @unreported[bay] = :dead
+  @unreported[other_bay] = :dead
+}
 
 // The drive stops answering, and loses some or all of its cache.
 pub fn Rack.fail_drive(edit self, bay: Size) {
+  if not @drives[bay].undo.is_empty() { @unreported[bay] = :dead }
   @drives[bay].lose_cache(edit @pool, edit @rng)
   @drives[bay].is_dead = true
   @last_failed = bay
@@ -61,17 +71,19 @@ pub fn Rack.fail_drive(edit self, bay: Size) {
 
 pub fn Rack.has_failed(self, bay: Size) -> Bool { @drives[bay].is_dead }
 
-// A failed drive answers again, with what it held when it failed, as after a loose cable. An
-// array that's open must have seen it fail first, or nothing could tell it that writes were lost.
+// A failed drive answers again, with what it held when it failed, as after a loose cable.
 pub fn Rack.revive_drive(edit self, bay: Size) { @drives[bay].is_dead = false }
 
 // Each drive loses some or all of its cache, and every request fails until `restore_power`.
 pub fn Rack.cut_power(edit self) {
-  for edit drive in @drives { drive.lose_cache(edit @pool, edit @rng) }
+  for bay, edit drive in @drives {
+    if not drive.undo.is_empty() { @unreported[bay] = :no_power }
+    drive.lose_cache(edit @pool, edit @rng)
+  }
+
   @has_power = false
 }
 
-// A real power cut ends the program too, so open the array afresh, and don't use the old value.
 pub fn Rack.restore_power(edit self) { @has_power = true }
 
 // Lets `after` more requests through, and has the event strike during the one that follows.
@@ -103,7 +115,7 @@ pub Rack is Drives {
 
   fn write(edit self, bay: Size, block: Size, bytes: [u8]) fails Fault {
     // The blocks reach the cache first, so that an event during this request can tear it.
-    if @fault_at(bay) is none { @store(bay, block, bytes) }
+    if @fault_at(bay) is none and not @unreported.has(bay) { @store(bay, block, bytes) }
     @count_request(bay)
     @traffic.blocks_written += bytes.size / block_size
   }
@@ -124,7 +136,8 @@ fn Rack.check_answers(self, bay: Size) fails Fault {
   if @fault_at(bay) is some(fault) { fail fault }
 }
 
-// Lets the events that are due strike, and then fails if the bay can't answer.
+// Lets the events that are due strike, and then fails if the bay can't answer or has a loss to
+// report.
 fn Rack.count_request(edit self, bay: Size) fails Fault {
   request = @traffic.requests
   @traffic.requests += 1
@@ -135,7 +148,10 @@ fn Rack.count_request(edit self, bay: Size) fails Fault {
     }
   }
 
+  if not @has_power { @unreported.clear() }  // This request's fault speaks for every bay.
+  missed = @unreported.swap_remove(bay)
   @check_answers(bay)
+  if missed is some(fault) { fail fault }
 }
 
 // A spare is mostly given what the drive that failed still holds, so the two can share that memory.

@@ -54,6 +54,28 @@ test "a failed drive takes no writes, and comes back with what it had" {
   expect bytes == blocks_of([1])
 }
 
+test "a request that reports an earlier loss does nothing, and the next is answered" {
+  var rack = Rack.new(2, 1)
+  rack.swap_drives(0, 1)
+  expect rack.write(0, 0, blocks_of([1])) fails :dead
+  expect rack.peek(0, 0) == blocks_of([0])
+  rack.write(0, 0, blocks_of([1]))
+  expect rack.peek(0, 0) == blocks_of([1])
+}
+
+test "a fault that could have lost nothing isn't reported once it's over" {
+  var rack = Rack.new(1, 1)
+  rack.write(0, 0, blocks_of([1]))
+  rack.flush(0)
+  rack.fail_drive(0)
+  rack.revive_drive(0)
+  rack.cut_power()
+  rack.restore_power()
+  rack.swap_drives(0, 0)
+  rack.flush(0)
+  expect rack.traffic.flushes == 2
+}
+
 type Bay = Int where 0 <= it <= 1
 type Value = u8 where it <= 2  // With so few, the drives often hold blanks, and twins.
 type Step = write(Bay, Value, Value) | flush(Bay) | fail_and_revive(Bay) | restart
@@ -64,10 +86,12 @@ fn Rack.take_step(edit self, step: Step) {
     :flush(bay) => @flush(bay)
     :fail_and_revive(bay) => {
       @fail_drive(bay)
+      expect @flush(bay) fails :dead
       @revive_drive(bay)
     }
     :restart => {
       @cut_power()
+      expect @flush(0) fails :no_power
       @restore_power()
     }
   }

@@ -14,7 +14,13 @@ pub fn inspect(bay: Size) -> Drive fails Problem {
   {
     blocks = Drives.block_count(bay)
     var bytes = List.filled(block_size, u8(0))
-    if blocks > label_block { Drives.read(bay, label_block, edit bytes) }
+    if blocks > label_block {
+      // The first request may only report a loss that's over, and nothing here relies on the past.
+      Drives.read(bay, label_block, edit bytes) catch _ {
+        Drives.read(bay, label_block, edit bytes)
+      }
+    }
+
     Drive { bay, blocks, label: label.decode(bytes) }
   } catch fault {
     fail problem_with(bay, fault)

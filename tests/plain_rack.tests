@@ -23,6 +23,7 @@ type Plan { event: Event, request: Size }
 type Drive {
   bytes: List<u8>,
   is_dead: Bool = false,
+  next_fault: Fault? = none,  // Its next request fails with this, even if it could be answered.
   undo_blocks: List<Size> = [],
   undo_bytes: List<u8> = [],
 }
@@ -40,25 +41,28 @@ pub fn PlainRack.add_drive(edit self, blocks: Size) -> Size {
   @drives.size - 1
 }
 
-pub fn PlainRack.swap_drives(edit self, bay: Size, other_bay: Size) { @drives.swap(bay, other_bay) }
+pub fn PlainRack.swap_drives(edit self, bay: Size, other_bay: Size) {
+  @drives.swap(bay, other_bay)
+  if bay != other_bay {
+    for moved in [bay, other_bay] { @drives[moved].next_fault = :dead }
+  }
+}
 
 // The drive stops answering, and loses some or all of its cache.
 pub fn PlainRack.fail_drive(edit self, bay: Size) {
-  @drives[bay].lose_cache(edit @rng)
+  @drives[bay].lose_cache(:dead, edit @rng)
   @drives[bay].is_dead = true
 }
 
-// A failed drive answers again, with what it held when it failed, as after a loose cable. An
-// array that's open must have seen it fail first, or nothing could tell it that writes were lost.
+// A failed drive answers again, with what it held when it failed, as after a loose cable.
 pub fn PlainRack.revive_drive(edit self, bay: Size) { @drives[bay].is_dead = false }
 
 // Each drive loses some or all of its cache, and every request fails until `restore_power`.
 pub fn PlainRack.cut_power(edit self) {
-  for edit drive in @drives { drive.lose_cache(edit @rng) }
+  for edit drive in @drives { drive.lose_cache(:no_power, edit @rng) }
   @has_power = false
 }
 
-// A real power cut ends the program too, so open the array afresh, and don't use the old value.
 pub fn PlainRack.restore_power(edit self) { @has_power = true }
 
 // Lets `after` more requests through, and has the event strike during the one that follows.
@@ -89,7 +93,10 @@ pub PlainRack is Drives {
 
   fn write(edit self, bay: Size, block: Size, bytes: [u8]) fails Fault {
     // The blocks reach the cache first, so that an event during this request can tear it.
-    if @fault_at(bay) is none { @drives[bay].store(block, bytes) }
+    if @fault_at(bay) is none and @drives[bay].next_fault is none {
+      @drives[bay].store(block, bytes)
+    }
+
     @count_request(bay)
     @traffic.blocks_written += bytes.size / block_size
   }
@@ -121,7 +128,12 @@ fn PlainRack.count_request(edit self, bay: Size) fails Fault {
     }
   }
 
-  @check_answers(bay)
+  fault = @fault_at(bay) else @drives[bay].next_fault else return
+  for number, edit drive in @drives {
+    if number == bay or not @has_power { drive.next_fault = none }
+  }
+
+  fail fault
 }
 
 // Returns the byte at which a request starts. One that breaks the port's rules is a driver's bug.
@@ -146,7 +158,8 @@ fn Drive.empty_cache(edit self) {
 
 // Leaves each cached block at some version that it has had since the last flush. Losing all and
 // losing nothing are drawn on purpose, since a coin for each block would hardly ever give them.
-fn Drive.lose_cache(edit self, edit rng: random.Rng) {
+fn Drive.lose_cache(edit self, cause: Fault, edit rng: random.Rng) {
+  if @undo_blocks.size > 0 { @next_fault = cause }
   chance_of_loss = F64(rng.below(3)) / 2.0
   for entry, block in reverse @undo_blocks {
     if rng.chance(chance_of_loss) {
