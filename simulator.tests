@@ -76,6 +76,14 @@ test "a fault that could have lost nothing isn't reported once it's over" {
   expect rack.traffic.flushes == 2
 }
 
+test "an event can be scheduled as far off as its type allows" {
+  var rack = Rack.new(1, 1)
+  rack.flush(0)
+  rack.schedule(:power_cut, after: 1 << 56)
+  rack.flush(0)
+  expect rack.has_power
+}
+
 type Bay = Int where 0 <= it <= 1
 type Value = u8 where it <= 2  // With so few, the drives often hold blanks, and twins.
 type Step = write(Bay, Value, Value) | flush(Bay) | fail_and_revive(Bay) | restart
