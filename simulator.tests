@@ -84,6 +84,19 @@ test "an event can be scheduled as far off as its type allows" {
   expect rack.has_power
 }
 
+test "an event strikes after just as many requests as it was told, however many" (
+  earlier: u8,
+  after: Size,
+) {
+  var rack = Rack.new(2, 1)
+  for _ in 0..earlier { rack.flush(0) }
+  rack.schedule(:drive_failure(1), after)
+  for request in 0..100 {
+    rack.flush(0)
+    expect rack.has_failed(1) == (request >= after)
+  }
+}
+
 type Bay = Int where 0 <= it <= 1
 type Value = u8 where it <= 2  // With so few, the drives often hold blanks, and twins.
 type Step = write(Bay, Value, Value) | flush(Bay) | fail_and_revive(Bay) | restart
