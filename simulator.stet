@@ -34,7 +34,7 @@ pub type Rack {
   pub readonly traffic: Traffic = Traffic {},
 }
 
-type Plan { event: Event, request: Size }
+type Plan { event: Event, request: Int }
 
 // A write gives its block a new home in the pool. The cache is kept as an undo log, of each block
 // that was written since the last flush and the home that it had before.

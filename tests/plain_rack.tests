@@ -16,7 +16,7 @@ pub type PlainRack {
   pub readonly traffic: Traffic = Traffic {},
 }
 
-type Plan { event: Event, request: Size }
+type Plan { event: Event, request: Int }
 
 // Writes go straight to `bytes`. The cache is kept as an undo log: each block that was written
 // since the last flush, and what it held before.
