@@ -97,6 +97,14 @@ test "an event strikes after just as many requests as it was told, however many"
   }
 }
 
+test "a rack forgets an event once it has struck, and keeps the others" {
+  var rack = Rack.new(2, 1)
+  rack.schedule(:drive_failure(1), after: 0)
+  rack.schedule(:power_cut, after: 1)
+  rack.flush(0)
+  expect rack.plans.map(plan => plan.event) == [:power_cut]
+}
+
 type Bay = Int where 0 <= it <= 1
 type Value = u8 where it <= 2  // With so few, the drives often hold blanks, and twins.
 type Step = write(Bay, Value, Value) | flush(Bay) | fail_and_revive(Bay) | restart
