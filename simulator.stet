@@ -33,6 +33,8 @@ pub type Rack {
   pub readonly has_power: Bool = true,
   pub readonly traffic: Traffic = Traffic {},
 }
+  // Each request goes through the plans, so only those that are still to come are kept.
+  claim every plan in @plans { plan.request >= @traffic.requests }
 
 type Plan { event: Event, request: Int }
 
