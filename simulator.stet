@@ -142,8 +142,10 @@ fn Rack.check_answers(self, bay: Size) fails Fault {
 // report.
 fn Rack.count_request(edit self, bay: Size) fails Fault {
   request = @traffic.requests
+  due = @plans.filter(plan => plan.request == request)
+  @plans.retain(plan => plan.request > request)
   @traffic.requests += 1
-  for plan in @plans.filter(plan => plan.request == request) {
+  for plan in due {
     match plan.event {
       :power_cut => @cut_power()
       :drive_failure(victim) => @fail_drive(victim)
