@@ -45,6 +45,12 @@ test "a label that points outside its array is refused, even with a good checksu
   expect decode(encode(0, State { ..small, marks: BitSet.of([2]) })) is none
 }
 
+test "a label with more regions than its bitmap has bits is refused" {
+  stripes = each(32_000, 32_001)
+  layout = Layout { drives: 3, chunk_blocks: 1, stripes, region_stripes: 1 }
+  expect (decode(encode(0, State { array_id: 1, layout })) is none) == (stripes == 32_001)
+}
+
 test "a block of another kind or size isn't a label, even with a good checksum" {
   var bytes = encode(0, sample(:whole))
   expect decode(bytes[..block_size - 1]) is none and decode([]) is none
