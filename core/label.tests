@@ -51,6 +51,13 @@ test "a label with more regions than its bitmap has bits is refused" {
   expect (decode(encode(0, State { array_id: 1, layout })) is none) == (stripes == 32_001)
 }
 
+test "an array whose label is accepted can save a mark for any of its stripes" (layout: Layout) {
+  var state = decode(encode(0, State { array_id: 1, layout }))?.state else return
+  state.marks.add((layout.stripes - 1) / layout.region_stripes)
+  is_kept = decode(encode(0, state))?.state == state  // Outside the expect, which would print it.
+  expect is_kept
+}
+
 test "a block of another kind or size isn't a label, even with a good checksum" {
   var bytes = encode(0, sample(:whole))
   expect decode(bytes[..block_size - 1]) is none and decode([]) is none
