@@ -98,6 +98,8 @@ pub fn decode(bytes: [u8]) -> Label? {
     region_stripes: try StripeCount.of(bytes.load_le32(region_stripes_at)),
   }
 
+  if layout.regions() > max_regions { return none }  // Some of its marks couldn't be saved.
+
   slot = Int(bytes[slot_at])
   weak_slot = Int(bytes[weak_slot_at])
   rebuilt = Int(bytes.load_le32(rebuilt_at))
