@@ -80,6 +80,15 @@ pub fn DiskArray.open() -> DiskArray fails Problem uses Drives {
     any assembly.assemble(_) returned trusted { result.members.has_no_new_drive(trusted.bays) }
   }
 
+  // It starts from just what the labels say, and no array is handed out until it's been recovered.
+  claim before Members.take_over(members) {
+    any assembly.assemble(_) returned trusted {
+      identical(members.state, trusted.state) and members.bays == trusted.bays
+    }
+  }
+
+  claim if succeeds { DiskArray.recover returned _ }
+
   // The absent drives' labels are outranked before anything else is written.
   claim before Members.write(_, _, _, _) { Members.take_over returned _ }
 
@@ -116,6 +125,7 @@ pub fn DiskArray.unknowable_blocks(self) -> List<Size> { @lost.list() }
 // Fills `into` with whole blocks, starting at `first`. If any is unknowable, it names the first of
 // those and reads nothing.
 pub fn DiskArray.read(edit self, first: Int, edit into: [u8]) fails Problem uses Drives {
+  claim if succeeds { fits((old self).blocks(), first, into.size) }
   claim before stripes.read(_, _, from, bytes) { fits((old self).blocks(), from, bytes.size) }
   claim before stripes.read(_, _, from, bytes) {
     LostBlocks.first_in(_, from, from + bytes.size / block_size) returned none
@@ -147,6 +157,7 @@ pub fn DiskArray.read(edit self, first: Int, edit into: [u8]) fails Problem uses
 // Writes whole blocks, starting at `first`. Until the next flush, a power cut may leave each of
 // them as it was before.
 pub fn DiskArray.write(edit self, first: Int, bytes: [u8]) fails Problem uses Drives {
+  claim if succeeds { fits((old self).blocks(), first, bytes.size) }
   claim before stripes.write(_, _, from, audio) { fits((old self).blocks(), from, audio.size) }
   claim if succeeds and not bytes.is_empty() { stripes.write(_, _, first, bytes) returned _ }
 
@@ -222,6 +233,9 @@ pub fn DiskArray.flush(edit self) fails Problem uses Drives {
   claim before LostBlocks.save(_, _) { Members.flush returned _ }
   claim before Members.clear_marks(_) { LostBlocks.save returned _ }
   claim if succeeds { Members.clear_marks returned _ }
+  claim if succeeds {
+    every region: Size { not @members.state.marks.has(region) }
+  }
 
   @members.check_running()
   @members.flush()
@@ -329,6 +343,7 @@ fn DiskArray.recover(edit self) {
     }
   }
 
+  claim if succeeds { DiskArray.flush returned _ }
   claim never uses Members.clear_marks except [DiskArray.flush]
 
   // No block outside the marked regions is lost, and none is found again.
@@ -396,7 +411,7 @@ fn DiskArray.lose_missing_chunk(edit self, stripe: Size) {
 fn DiskArray.layout(self) -> Layout { @members.state.layout }
 
 fn DiskArray.check_request(self, first: Int, size: Size) {
-  claim if succeeds { fits(@blocks(), first, size) }
+  claim succeeds == (fits(@blocks(), first, size) and not @members.is_stopped())
 
   @members.check_running()
   if size % block_size != 0 { fail Problem.partial_block }

@@ -54,6 +54,12 @@ pub fn erase(bay: Size, blocks: Size) fails Problem {
 
 // Gives a spare the table of lost blocks, which it has to have before its label makes it a member.
 pub fn prepare_spare(bay: Size, lost_table: [u8]) fails Problem {
+  claim if succeeds {
+    last Drives.write(bay, lost_table_block, lost_table) returned _
+  }
+
+  claim after Drives.write(_, _, _) returned _ { fails or Drives.flush(bay) returned _ }
+
   erase(bay, 1)
   {
     Drives.write(bay, lost_table_block, lost_table)

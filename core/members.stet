@@ -204,6 +204,7 @@ fn Members.try_write_labels(edit self) -> Bool {
   claim if succeeds { result == (@bays == old @bays) }
   claim @state.generation == old @state.generation
   claim if succeeds and result { @is_saved() and @state.health == old @state.health }
+  claim if succeeds and result { Members.try_flush returned true }
   claim before Members.try_flush(members) {
     every bay in members.bays {
       if bay is some(number) { Drives.write(number, label_block) returned _ }
