@@ -82,19 +82,19 @@ Each proof is about one call, and the requests that it makes. None knows what th
 
 | About | Proved | Only tested |
 |-|-|-|
-| Layout | Each block has a place of its own: inside the drives, clear of the metadata, and not on its stripe's parity drive. A read or a write is refused unless it's whole blocks inside the array, and that check refuses nothing else while the array runs. | That parity rotates, and that a valid request goes on to succeed. |
+| Layout | Each block has a place of its own: inside the drives, clear of the metadata, and not on its stripe's parity drive. The drives take turns to hold parity. A read or a write is refused unless it's whole blocks inside the array, and that check refuses nothing else while the array runs. | That a valid request goes on to succeed. |
 | Reading (rule 1) | If a stripe's parity matches its data, a read that succeeds gives that data, whichever drive is missing or fails. A missing chunk is the sum of the parity and each other chunk, counted once, whether it came from the same read or from its drive. No stripe is read from a missing drive, or from a spare that hasn't reached it. | That one failure never stops the array. |
 | Writing (rules 1, 4) | A write that succeeds leaves out none of its blocks. It's cut into bands, and for each one every drive but a missing one is given its new audio or the stripe's new parity, if the old parity matched. | That it changes no other block, that a drive may fail partway through a band, and that parity therefore matches from one write to the next. |
 | Marks (rule 2) | A write changes only stripes whose marks have been saved and flushed on every member. It marks no other region. A flush goes to every member, then the table of lost blocks, and only then clears the marks. | The label's bytes, and that they read back. |
 | Recovery (rules 2, 4, 7) | `open` recovers before it returns, starting from the labels' marks. It revisits only the marked stripes, and all of them before the marks are cleared. Each gets the parity of its data, or else loses just its chunk on the missing drive. No other block is lost. | That this is enough after a power cut. |
 | Lost blocks (rule 3) | A read that includes one doesn't go to the drives. While the array is open, a block stays lost until a write to it succeeds. Each page of the table that changed is written to every member and flushed. A spare is first given a table with a bit for every block. | The table's bytes, and loading them at `open`. |
 | Rebuilding (rules 4, 5) | A call that succeeds does just as many stripes as it was asked for, from where it left off, or finishes. The spare is given the sum of the other drives' chunks, and is flushed before the labels count them. | That it resumes after a restart. |
-| Trust (rule 6) | `open` goes by the newest label. It uses a drive only if that label doesn't name it as missing and its own is at most one generation older, and it leaves no slot empty that has such a drive. The labels name a dropped drive before the call goes on, and its slot is only filled by a spare with no stripes done. | That generations tell every stale drive apart, through interrupted saves. Choosing between arrays. |
+| Trust (rule 6) | `open` goes by the newest label. It uses a drive only if that label doesn't name it as missing and its own is at most one generation older, and it leaves no slot empty that has such a drive. The labels name a dropped drive before the call goes on, and its slot is only filled by a spare with no stripes done. | That generations tell every stale drive apart, through interrupted saves. Choosing between arrays, and opening again after a second failure. |
 | Cost (rule 7) | Writing full stripes reads nothing. With no drive missing, the plan for a band's parity is the one with fewer reads. | Speed and memory. |
 | Sums | Each pass over a sum (core/sums.stet) adds its terms at every byte, and `set` and `add` count each term once, whichever passes they choose. | |
-| The rack | Its test for a silent block is exact, and so are its two loops that copy a block. | All the rest, including that it frees its memory. |
+| The rack | Its test for a silent block is exact, and so are its two loops that copy a block. It keeps no event whose request has passed. | All the rest, including that it reports every loss and frees its memory. |
 
-The claims on reading and writing are in core/stripes.stet, in the words of core/column.stet. The claims share a few small definitions with the code, which are only tested: the layout's sizes and offsets, which slot a stripe is missing (`missing_slot`), and which failures an array can bear (`Health.without`). Those about requests assume that a provider of `Drives` doesn't call back into the package.
+The claims on reading and writing are in core/stripes.stet, in the words of core/column.stet. The claims share a few small definitions with the code, which are only tested: the layout's sizes and offsets, and which slot a stripe is missing (`missing_slot`). Those about requests assume that a provider of `Drives` doesn't call back into the package.
 
 ## What's checked at run time
 Indexes and sums that aren't proved safe, the sizes of buffers, and that each request to a drive is whole blocks. So is that a second failure stops the array before a stripe is worked out without it. A check that fails is a panic, and it isn't proved that none can.

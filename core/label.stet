@@ -27,6 +27,10 @@ pub type Health = whole | degraded(slot: Size) | rebuilding(slot: Size, rebuilt:
 
 // The health once a slot's drive is gone, or none if the array can't do without it.
 pub fn Health.without(self, slot: Size) -> Health? {
+  // It can always do without one drive, and never without two.
+  claim (result is none) == (self is :degraded(other) | :rebuilding(other, _) and other != slot)
+  claim if result is some(health) { health == :degraded(slot) }
+
   match self {
     :whole => :degraded(slot)
     :degraded(weak) | :rebuilding(weak, _) => if weak == slot { :degraded(slot) } else { none }

@@ -150,6 +150,12 @@ pub proof fn blocks_have_homes_of_their_own(layout: Layout, block: Size, other: 
   claim lost_table_block + layout.lost_pages() <= layout.home_of(block).1 < layout.drive_blocks()
 }
 
+// No drive has the parity twice before every drive has had it once.
+pub proof fn parity_rotates(layout: Layout, stripe: Size, later: Size) {
+  require stripe < later < stripe + layout.drives
+  claim layout.parity_slot(stripe) != layout.parity_slot(later)
+}
+
 // Whether `size` bytes from block `first` are some number of full stripes.
 pub spec fn Layout.is_full_stripes(self, first: Int, size: Int) -> Bool {
   first % @stripe_blocks() == 0 and (first + size / block_size) % @stripe_blocks() == 0
