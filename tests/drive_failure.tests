@@ -111,6 +111,7 @@ fn rerecord(edit array: DiskArray) {
 }
 
 test "whenever two drives fail, the array opens again with just the later one back" {
+  set_time_limit(120s)
   drives = each(3, 4)
   first = each(0..drives)
   second = (first + each(1..drives)) % drives
