@@ -4,6 +4,9 @@
 - **Does a drive that's being rebuilt count as missing?** SPEC.md doesn't say. It counts as missing for the stripes that the rebuild hasn't reached, so a power cut can cost blocks there, and only in marked regions.
 - **What is a "sound" stripe?** Taken as one with no unknowable block. The array keeps parity matching in the others too, so a later drive failure costs nothing more.
 - **Can a power cut tear a block?** Taken as no: a drive writes each 4,096-byte block whole or not at all. It may keep any of its unflushed blocks and lose the others.
+- **May a rack hold two arrays?** SPEC.md speaks of one. `create` makes a second, and `open` then refuses both. If one of them loses two drives, `open` returns the other without a word. The alternative is for `open` to take the id of the array that's wanted.
+- **Is a program that ends without a flush a power cut?** Taken as yes, since the labels can't tell them apart. So with a drive missing, it can cost flushed blocks in the marked regions. A journal would prevent that, by writing more.
+- **May an array be open twice?** Taken as no, and nothing enforces it. After `open` or `create`, an earlier `DiskArray` on those drives may give wrong audio. The alternative is a lock in the `Drives` port.
 
 ## Rules that must always hold
 1. Audio that I flushed reads back exactly after one drive fails, at whatever moment, and I can go on recording.
@@ -22,6 +25,7 @@
 - Dropping an array without a flush counts as a power cut.
 - A read that includes an unknowable block reads nothing, and names the first such block.
 - Drives of another array are only erased with `overwrite`. `open` refuses a rack that holds two working arrays.
+- A `create` that's interrupted may leave labels but no array that opens. Create it again with `overwrite`.
 - The smallest drive sets the array's size. Regions are made larger than asked if there would be more than 32,000.
 - The label's fields limit a chunk to 65,535 blocks, and an array to 2^32 - 1 stripes. Space beyond that isn't used.
 - A long call of `rebuild` saves its progress every 64 stripes.
