@@ -16,6 +16,8 @@ pub type Problem =
   // The array has stopped, and every later call fails in the same way.
   | no_power
   | too_many_failures
+  // The array has been opened again, so every call on this value fails with this from now on.
+  | opened_elsewhere
 
 pub Problem is Shown {
   fn text(self) -> Text {
@@ -33,6 +35,7 @@ pub Problem is Shown {
       :several_arrays => "the drives hold more than one array"
       :no_power => "the drives have lost power"
       :too_many_failures => "more than one of the array's drives is missing"
+      :opened_elsewhere => "the array has been opened again elsewhere"
     }
   }
 }

@@ -1,0 +1,61 @@
+// A second user of the rack, in cases that were worked out by hand.
+
+import parity { DiskArray, Options }
+import ../drives { Drives, block_size }
+import ../simulator { Rack }
+import ./helpers { play, restart }
+
+const options = Options { chunk_blocks: 2, region_stripes: 1 }
+
+// A block full of each of these bytes.
+fn blocks_of(values: [u8]) -> List<u8> { values.flat_map(value => List.filled(block_size, value)) }
+
+fn record(edit array: DiskArray, value: u8) {
+  array.write(0, blocks_of([value; 4]))
+  array.flush()
+}
+
+fn plays(edit array: DiskArray, value: u8) -> Bool {
+  play(edit array, 0, 4) == blocks_of([value; 4])
+}
+
+// A rack with an array in its first three bays, on which 1 has been recorded.
+fn recorded_rack(drives: Size) -> (Rack, DiskArray) {
+  var rack = Rack.new(drives, 66, seed: each(0..8))
+  var array = with Drives = edit rack { DiskArray.create([0, 1, 2], options) }
+  with Drives = edit rack { record(edit array, 1) }
+  (rack, array)
+}
+
+test "once an array has been opened again, the older value can't write" {
+  var (rack, older) = recorded_rack(3)
+  with Drives = edit rack {
+    older.write(0, blocks_of([2]))
+    _ = DiskArray.open()
+  }
+
+  written = rack.traffic.blocks_written
+  with Drives = edit rack {
+    expect older.write(0, blocks_of([3])) fails :opened_elsewhere
+  }
+
+  expect rack.traffic.blocks_written == written
+
+  var array = restart(edit rack)
+  rack.fail_drive(1)
+  with Drives = edit rack {
+    expect [blocks_of([1, 1, 1, 1]), blocks_of([2, 1, 1, 1])].has(play(edit array, 0, 4))
+  }
+}
+
+test "nor can it play stale audio from a drive that the newer value never saw" {
+  var (rack, older) = recorded_rack(3)
+  rack.fail_drive(0)
+  var newer = with Drives = edit rack { DiskArray.open() }
+  with Drives = edit rack { record(edit newer, 2) }
+  rack.revive_drive(0)
+  with Drives = edit rack {
+    expect play(edit older, 0, each(4, 1)) fails :opened_elsewhere
+    expect plays(edit newer, 2)
+  }
+}
