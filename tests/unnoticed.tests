@@ -39,11 +39,11 @@ test "a flush fails if the power was cut since the write, though it's back" {
   with Drives = edit rack { expect array.flush() fails :no_power }
 }
 
-type Bay = Int where 0 <= it <= 3
-type Distance = Int where 1 <= it <= 3
-type Mishap = loose_cable(Bay) | replacement(Bay) | exchange(Bay, Distance) | flicker
+pub type Bay = Int where 0 <= it <= 3
+pub type Distance = Int where 1 <= it <= 3
+pub type Mishap = loose_cable(Bay) | replacement(Bay) | exchange(Bay, Distance) | flicker
 
-fn Mishap.strike(self, edit rack: Rack) {
+pub fn Mishap.strike(self, edit rack: Rack) {
   match self {
     :loose_cable(bay) => {
       rack.fail_drive(bay)
