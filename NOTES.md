@@ -6,7 +6,6 @@
 - **Can a power cut tear a block?** Taken as no: a drive writes each 4,096-byte block whole or not at all. It may keep any of its unflushed blocks and lose the others.
 - **May a rack hold two arrays?** SPEC.md speaks of one. `create` makes a second, and `open` then refuses both. If one of them loses two drives, `open` returns the other without a word. The alternative is for `open` to take the id of the array that's wanted.
 - **Is a program that ends without a flush a power cut?** Taken as yes, since the labels can't tell them apart. So with a drive missing, it can cost flushed blocks in the marked regions. A journal would prevent that, by writing more.
-- **May an array be open twice?** Taken as no, and nothing enforces it. After `open` or `create`, an earlier `DiskArray` on those drives may give wrong audio. The alternative is a lock in the `Drives` port.
 
 ## Rules that must always hold
 1. Audio that I flushed reads back exactly after one drive fails, at whatever moment, and I can go on recording.
@@ -16,8 +15,10 @@
 5. An interrupted rebuild resumes where it left off, and loses nothing that I recorded while it ran.
 6. A drive that missed writes is never trusted again until it has been rebuilt.
 7. A full-stripe write reads nothing, and recovery revisits only the marked regions.
+8. The latest `open` wins. Once it has begun to write, every earlier `DiskArray` of that array fails with `:opened_elsewhere`, and writes nothing. What that hadn't flushed is treated as after a power cut.
 
 ## Other rules
+- An `open` has begun to write once it sends its first write, even if that fails. `:opened_elsewhere` then comes before any other problem, even one that had already stopped the earlier value.
 - After a power cut, a block that was written but not flushed holds any one of the versions that it has had since its last flush.
 - A drive that fails one request, or is absent at `open`, is dropped. Only the read of a label is tried twice, since that may just report an earlier loss. If a dropped drive comes back, it can be rebuilt as a spare. If it was the spare, the rebuild starts again.
 - A second missing drive stops the array, reads included, even during a rebuild. The array opens again if that drive comes back, as if after a power cut, whichever of the two failures it met first.

@@ -40,7 +40,7 @@ Blocks are 4,096 bytes. Make each call that touches the drives inside `with Driv
 | `DiskArray` | What it does |
 |-|-|
 | `create(bays, options)` | Makes an array of zeros from 3 to 255 drives. `Options` sets the sizes of chunks (64 KB) and regions (4 stripes). |
-| `open()` | Finds the array, whichever bays its drives are in, and recovers the marked regions. |
+| `open()` | Finds the array, whichever bays its drives are in, and recovers the marked regions. The latest `open` wins, and the array's earlier values fail with `:opened_elsewhere`. |
 | `write(block, bytes)` | Writes whole blocks. Full stripes, of `stripe_blocks()` each, need no reads. |
 | `flush()` | Makes all writes safe, and clears the marks. Call it before you drop the array. |
 | `read(block, edit bytes)` | Reads whole blocks, or fails with `:unknowable(block)`. |

@@ -26,4 +26,9 @@ pub port Drives {
     require bytes.size % block_size == 0
 
   flush(bay: Size) fails Fault
+
+  // Counts how often each array has been opened, so that its earlier values can tell that they're
+  // out of date. A count belongs to no drive, and has to outlast every fault.
+  openings(array_id: u64) readonly -> Size
+  add_opening(array_id: u64)
 }

@@ -73,7 +73,8 @@ pub fn DiskArray.create(in_bays: [Size], options: Options = Options {}) -> DiskA
 }
 
 // Finds the array among the drives, whichever bays they're in. It can do without one of them. If
-// writes were under way when it was last used, their regions are recovered first.
+// writes were under way when it was last used, their regions are recovered first. Once it begins
+// to write, every earlier value of that array is stopped.
 pub fn DiskArray.open() -> DiskArray fails Problem uses Drives {
   // It uses no drive but those that the labels vouch for.
   claim if succeeds {
@@ -410,7 +411,7 @@ fn DiskArray.lose_missing_chunk(edit self, stripe: Size) {
 
 fn DiskArray.layout(self) -> Layout { @members.state.layout }
 
-fn DiskArray.check_request(self, first: Int, size: Size) {
+fn DiskArray.check_request(edit self, first: Int, size: Size) {
   claim succeeds == (fits(@blocks(), first, size) and not @members.is_stopped())
 
   @members.check_running()

@@ -28,6 +28,7 @@ pub type Rack {
   pool: Pool = Pool.new(),
   last_failed: Size? = none,             // The bay in which a drive last failed.
   unreported: Map<Size, Fault> = Map(),  // What each bay's next request has to fail with.
+  opening_counts: Map<u64, Size> = Map(),
   plans: List<Plan> = [],
   rng: random.Rng,
   pub readonly has_power: Bool = true,
@@ -127,6 +128,10 @@ pub Rack is Drives {
     @drives[bay].empty_cache(edit @pool)
     @traffic.flushes += 1
   }
+
+  fn openings(self, array_id: u64) -> Size { @opening_counts.get(array_id) else 0 }
+
+  fn add_opening(edit self, array_id: u64) { @opening_counts.get_or_insert(array_id, 0) += 1 }
 }
 
 fn Rack.fault_at(self, bay: Size) -> Fault? {

@@ -12,6 +12,7 @@ import ./problem { Problem }
 pub type Members {
   pub readonly state: State,
   pub readonly bays: List<Size?>,  // The bay of each slot's drive, unless that's missing.
+  opening: Size,  // The array's count of openings when this value made it or took it over.
   stopped_by: Problem? = none,
   labeled: ProofOnly<State?> = proof_only(none),  // What was last flushed to every member's label.
 }
@@ -61,10 +62,17 @@ pub spec fn Members.is_marked(self, stripe: Int) -> Bool {
 pub fn Members.new(take state: State, take bays: List<Size?>) -> Members {
   proved require state.describes(bays)
 
-  Members { state, bays }
+  Members { opening: Drives.openings(state.array_id), state, bays }
 }
 
-pub fn Members.check_running(self) {
+// Each call on the array starts with this, since anything may have happened since the last one.
+pub fn Members.check_running(edit self) {
+  claim if succeeds { identical(self, old self) and not @is_stopped() }
+  claim if succeeds {
+    last Drives.openings(id) returned count and id == @state.array_id and count == @opening
+  }
+
+  if Drives.openings(@state.array_id) != @opening { @stop(:opened_elsewhere) }
   if @stopped_by is some(problem) { fail problem }
 }
 
@@ -192,7 +200,14 @@ pub fn Members.take_over(edit self) {
 
   claim before Members.save(_) { Members.try_write_labels returned _ }
 
+  // The array's earlier values are stopped before anything is written.
+  claim before Drives.write(_, _, _) { Drives.add_opening(old @state.array_id) returned _ }
+
   if @state.health is :degraded(_) { @check_survivors() }
+
+  // This comes after the last chance of a refusal, which has to leave the earlier values running.
+  Drives.add_opening(@state.array_id)
+  @opening = Drives.openings(@state.array_id)
   _ = @try_write_labels()  // If this drops a drive, the next save says so.
   @save()
   @save()

@@ -155,7 +155,7 @@ fn Hiccup.count_request(edit self, bay: Size) fails Fault {
 }
 
 Hiccup is Drives {
-  forward bay_count, block_count
+  forward bay_count, block_count, openings, add_opening
 
   fn read(edit self, bay: Size, block: Size, edit into: [u8]) fails Fault {
     into.fill(0xbd)  // A failed read may leave anything.

@@ -10,6 +10,7 @@ const cache_blocks = 8192
 
 pub type PlainRack {
   drives: List<Drive> = [],
+  opened: List<u64> = [],  // An array's id for each time that one was opened.
   plans: List<Plan> = [],
   rng: random.Rng,
   pub readonly has_power: Bool = true,
@@ -106,6 +107,10 @@ pub PlainRack is Drives {
     @drives[bay].empty_cache()
     @traffic.flushes += 1
   }
+
+  fn openings(self, array_id: u64) -> Size { @opened.count(id => id == array_id) }
+
+  fn add_opening(edit self, array_id: u64) { @opened.push(array_id) }
 }
 
 fn PlainRack.fault_at(self, bay: Size) -> Fault? {

@@ -57,8 +57,13 @@ fn Pair.restart(edit self) {
   @plain.restore_power()
 }
 
-fn Pair.expect_same(self) {
+fn Pair.expect_same(edit self) {
   expect @rack.traffic == @plain.traffic and @rack.has_power == @plain.has_power
+  for id in [u64(0), 1] {
+    count = with Drives = edit @rack { Drives.openings(id) }
+    expect count == with Drives = edit @plain { Drives.openings(id) }
+  }
+
   for bay in 0..@bays {
     for block in 0..@blocks { expect @rack.peek(bay, block) == @plain.peek(bay, block) }
   }
@@ -79,7 +84,7 @@ fn Pair.act(edit self, edit rng: Rng) {
   bay = rng.below(@bays)
   first = rng.below(@blocks)
   count = rng.below(@blocks - first + 1)
-  match rng.below(16) {
+  match rng.below(17) {
     0..=5 => @ask(:store(bay, first, any_blocks(edit rng, first, count)))
     6..=8 => @ask(:fetch(bay, first, count))
     9..=10 => @ask(:flush(bay))
@@ -88,6 +93,11 @@ fn Pair.act(edit self, edit rng: Rng) {
     14 => {
       @rack.revive_drive(bay)
       @plain.revive_drive(bay)
+    }
+    15 => {
+      id = u64(rng.below(2))
+      with Drives = edit @rack { Drives.add_opening(id) }
+      with Drives = edit @plain { Drives.add_opening(id) }
     }
     else => {
       @rack.swap_drives(bay, 0)
