@@ -59,3 +59,26 @@ test "nor can it play stale audio from a drive that the newer value never saw" {
     expect plays(edit newer, 2)
   }
 }
+
+test "a refused create doesn't make the running array trust a blank drive" {
+  var (rack, array) = recorded_rack(4)
+  rack.fail_drive(0)
+  rack.swap_drives(0, 3)
+  with Drives = edit rack {
+    expect DiskArray.create([0, 1, 2], options) fails :drive_in_use(1)
+    expect plays(edit array, 1) and array.status() == :degraded
+    array = DiskArray.open()
+    expect plays(edit array, 1) and array.status() == :degraded
+  }
+}
+
+test "a flush fails after a power cut that only another array met" {
+  var rack = Rack.new(6, 66, seed: each(0..8))
+  var array = with Drives = edit rack { DiskArray.create([0, 1, 2], options) }
+  var other = with Drives = edit rack { DiskArray.create([3, 4, 5], options) }
+  with Drives = edit rack { array.write(0, blocks_of([1; 4])) }
+  rack.cut_power()
+  with Drives = edit rack { expect play(edit other, 0, 4) fails :no_power }
+  rack.restore_power()
+  with Drives = edit rack { expect array.flush() fails :no_power }
+}
