@@ -16,11 +16,13 @@
 6. A drive that missed writes is never trusted again until it has been rebuilt.
 7. A full-stripe write reads nothing, and recovery revisits only the marked regions.
 8. The latest `open` wins. Once it has begun to write, every earlier `DiskArray` of that array fails with `:opened_elsewhere`, and writes nothing. What that hadn't flushed is treated as after a power cut.
+9. An `open`, `create` or `start_rebuild` that's refused before it writes leaves every running array working, and still able to notice each fault that has struck it.
+10. When `flush` succeeds, my audio is on the drives.
 
 ## Other rules
 - An `open` has begun to write once it sends its first write, even if that fails. `:opened_elsewhere` then comes before any other problem, even one that had already stopped the earlier value.
 - After a power cut, a block that was written but not flushed holds any one of the versions that it has had since its last flush.
-- A drive that fails one request, or is absent at `open`, is dropped. Only the read of a label is tried twice, since that may just report an earlier loss. If a dropped drive comes back, it can be rebuilt as a spare. If it was the spare, the rebuild starts again.
+- A drive that fails one request, or is absent at `open`, is dropped. If a dropped drive comes back, it can be rebuilt as a spare. If it was the spare, the rebuild starts again.
 - A second missing drive stops the array, reads included, even during a rebuild. The array opens again if that drive comes back, as if after a power cut, whichever of the two failures it met first.
 - A drive that's moved to another bay while the array is open counts as failed. So two that trade bays stop the array, and it opens again with both.
 - Dropping an array without a flush counts as a power cut.

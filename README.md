@@ -58,9 +58,13 @@ Calls fail with a `Problem` (core/problem.stet). After `:no_power` or `:too_many
 | `add_drive(blocks)`, `swap_drives(a, b)` | Change what's in the bays. |
 | `traffic`, `peek(bay, block)` | Count the requests, and look at a drive. |
 
-No loss is silent. A bay whose drive was changed, or had unflushed writes when a fault struck, fails its next request even if the fault is over by then. That's how an open array finds out, so a provider of `Drives` that you write has to do the same.
-
 **What can be lost.** A write marks its regions until the next flush. If the power fails in that time *and* a drive is missing, that drive's blocks in the marked regions are unknowable, even ones that were flushed earlier. They give an error until they're written again. Smaller regions and more flushes put less at risk.
+
+## Providing your own drives
+`Rack` is one provider of the `Drives` port (drives.stet). Besides storing blocks, a provider has to:
+- **Keep a stamp for each bay,** so that no loss is silent. A bay gets a stamp that it has never had when its drive is changed, or had unflushed writes when a fault struck. Each `read`, `write` and `flush` comes with a stamp. If that's an older one, the request does nothing and fails, however often and whoever asks: with `:no_power` if the latest cause was a power cut, and otherwise with `:dead`. Code that uses a drive directly passes `Drives.stamp(bay)`.
+- **Count each array's openings,** with `add_opening` and `openings`, which work even with no power.
+- **Give all its users the same stamps and counts,** and keep them for as long as any `DiskArray` lives. They needn't be on the drives.
 
 ## The demo
     stet build demo/main.stet -o tmp/demo && tmp/demo

@@ -11,7 +11,7 @@ import ./core/lost { LostBlocks }
 import ./core/members { Members }
 import ./core/problem
 import ./core/stripes { Buffers }
-import ./drives { Drives, block_size }
+import ./drives { Drives, Stamp, block_size }
 
 // A long call of `rebuild` saves its progress after this many stripes.
 const checkpoint_stripes = 64
@@ -61,13 +61,13 @@ pub fn DiskArray.create(in_bays: [Size], options: Options = Options {}) -> DiskA
     else fail Problem.drive_too_small(smallest.bay)
 
   // The old labels go first, so that a power cut can't leave a half-erased array that still opens.
-  for bay in in_bays { bays.erase(bay, 1) }
+  for drive in found { bays.erase(drive.bay, drive.stamp, 1) }
 
   // The parity of zeros is zero, so this makes every stripe match.
-  for bay in in_bays { bays.erase(bay, layout.drive_blocks()) }
+  for drive in found { bays.erase(drive.bay, drive.stamp, layout.drive_blocks()) }
 
   state = State { array_id: Random.bytes(8).load_le64(0), layout }
-  var members = Members.new(state, in_bays.map(bay => some(bay)))
+  var members = Members.new(state, in_bays.map(bay => some(bay)), bays.stamps_of(found))
   members.save()
   DiskArray { members, lost: LostBlocks.new(), buffers: Buffers.new(layout) }
 }
@@ -93,8 +93,9 @@ pub fn DiskArray.open() -> DiskArray fails Problem uses Drives {
   // The absent drives' labels are outranked before anything else is written.
   claim before Members.write(_, _, _, _) { Members.take_over returned _ }
 
-  Assembly { state, bays: in_bays } = assembly.assemble(bays.survey())
-  var members = Members.new(state, in_bays)
+  found = bays.survey()
+  Assembly { state, bays: in_bays } = assembly.assemble(found)
+  var members = Members.new(state, in_bays, bays.stamps_of(found))
   members.take_over()
 
   lost = LostBlocks.load(edit members)
@@ -253,14 +254,14 @@ pub fn DiskArray.start_rebuild(edit self, bay: Size, overwrite: Bool = false) fa
 
   @flush()  // This also finds a drive that has failed since it was last used.
   if @status() is not :degraded { fail Problem.not_degraded }
-  @prepare_spare(bay, overwrite) catch :no_power { @members.stop(:no_power) }
-  @members.attach_spare(bay)
+  stamp = @prepare_spare(bay, overwrite) catch :no_power { @members.stop(:no_power) }
+  @members.attach_spare(bay, stamp)
   if @status() is :degraded { fail Problem.unusable_drive(bay) }
 }
 
-fn DiskArray.prepare_spare(self, bay: Size, overwrite: Bool) {
+fn DiskArray.prepare_spare(self, bay: Size, overwrite: Bool) -> Stamp {
   // The spare isn't a member, and its table has a bit for every block of the array.
-  claim before bays.prepare_spare(spare, table) {
+  claim before bays.prepare_spare(spare, _, table) {
     not @members.bays.has(spare) and table.size * 8 >= @blocks()
   }
 
@@ -268,7 +269,8 @@ fn DiskArray.prepare_spare(self, bay: Size, overwrite: Bool) {
   is_foreign = drive.label is some(label) and label.state.array_id != @members.state.array_id
   if @bays().has(bay) or (is_foreign and not overwrite) { fail Problem.drive_in_use(bay) }
   if drive.blocks < @layout().drive_blocks() { fail Problem.drive_too_small(bay) }
-  bays.prepare_spare(bay, @lost.encode(0, @layout().lost_pages()))
+  bays.prepare_spare(bay, drive.stamp, @lost.encode(0, @layout().lost_pages()))
+  drive.stamp
 }
 
 // Rebuilds up to this many more stripes, and saves its progress. Call it between writes until it

@@ -2,13 +2,13 @@
 // calls always give the same run.
 //
 // No loss is silent. A bay whose drive was changed, or had unflushed writes when a fault struck,
-// fails its next request even if the fault is over by then.
+// gets a new stamp, and refuses its older ones even once the fault is over.
 
 pub module
 
 import random
 import ./core/pool { Home, Pool }
-import ./drives { Drives, Fault, block_size }
+import ./drives { Drives, Fault, Stamp, block_size }
 
 // A drive whose cache has this many blocks writes them out without being asked.
 const cache_blocks = 8192
@@ -26,8 +26,8 @@ pub data Traffic {
 pub type Rack {
   drives: List<Drive> = [],
   pool: Pool = Pool.new(),
-  last_failed: Size? = none,             // The bay in which a drive last failed.
-  unreported: Map<Size, Fault> = Map(),  // What each bay's next request has to fail with.
+  last_failed: Size? = none,  // The bay in which a drive last failed.
+  histories: Map<Size, History> = Map(),
   opening_counts: Map<u64, Size> = Map(),
   plans: List<Plan> = [],
   rng: random.Rng,
@@ -38,6 +38,9 @@ pub type Rack {
   claim every plan in @plans { plan.request >= @traffic.requests }
 
 type Plan { event: Event, request: Int }
+
+// A bay's latest stamp, and what a request with an older one fails with.
+type History { stamp: Stamp = 0, fault: Fault = :dead }
 
 // A write gives its block a new home in the pool. The cache is kept as an undo log, of each block
 // that was written since the last flush and the home that it had before.
@@ -60,13 +63,13 @@ pub fn Rack.add_drive(edit self, blocks: Size) -> Size {
 pub fn Rack.swap_drives(edit self, bay: Size, other_bay: Size) {
   @drives.swap(bay, other_bay)
   if bay == other_bay { return }
-  @unreported[bay] = :dead
-  @unreported[other_bay] = :dead
+  @renew_stamp(bay, :dead)
+  @renew_stamp(other_bay, :dead)
 }
 
 // The drive stops answering, and loses some or all of its cache.
 pub fn Rack.fail_drive(edit self, bay: Size) {
-  if not @drives[bay].undo.is_empty() { @unreported[bay] = :dead }
+  if not @drives[bay].undo.is_empty() { @renew_stamp(bay, :dead) }
   @drives[bay].lose_cache(edit @pool, edit @rng)
   @drives[bay].is_dead = true
   @last_failed = bay
@@ -79,9 +82,9 @@ pub fn Rack.revive_drive(edit self, bay: Size) { @drives[bay].is_dead = false }
 
 // Each drive loses some or all of its cache, and every request fails until `restore_power`.
 pub fn Rack.cut_power(edit self) {
-  for bay, edit drive in @drives {
-    if not drive.undo.is_empty() { @unreported[bay] = :no_power }
-    drive.lose_cache(edit @pool, edit @rng)
+  for bay in 0..@drives.size {
+    if not @drives[bay].undo.is_empty() { @renew_stamp(bay, :no_power) }
+    @drives[bay].lose_cache(edit @pool, edit @rng)
   }
 
   @has_power = false
@@ -105,26 +108,28 @@ pub Rack is Drives {
   fn bay_count(self) -> Size { @drives.size }
 
   fn block_count(self, bay: Size) -> Size fails Fault {
-    @check_answers(bay)
+    @check_answers(bay, @stamp(bay))
     @drives[bay].homes.size
   }
 
-  fn read(edit self, bay: Size, block: Size, edit into: [u8]) fails Fault {
-    @count_request(bay)
+  fn stamp(self, bay: Size) -> Stamp { @histories.get(bay)?.stamp else 0 }
+
+  fn read(edit self, bay: Size, block: Size, edit into: [u8], stamp: Stamp) fails Fault {
+    @count_request(bay, stamp)
     end = @drives[bay].end_of(block, into.size)
     @pool.gather(@drives[bay].homes[block..end], edit into)
     @traffic.blocks_read += into.size / block_size
   }
 
-  fn write(edit self, bay: Size, block: Size, bytes: [u8]) fails Fault {
+  fn write(edit self, bay: Size, block: Size, bytes: [u8], stamp: Stamp) fails Fault {
     // The blocks reach the cache first, so that an event during this request can tear it.
-    if @fault_at(bay) is none and not @unreported.has(bay) { @store(bay, block, bytes) }
-    @count_request(bay)
+    if @fault_at(bay, stamp) is none { @store(bay, block, bytes) }
+    @count_request(bay, stamp)
     @traffic.blocks_written += bytes.size / block_size
   }
 
-  fn flush(edit self, bay: Size) fails Fault {
-    @count_request(bay)
+  fn flush(edit self, bay: Size, stamp: Stamp) fails Fault {
+    @count_request(bay, stamp)
     @drives[bay].empty_cache(edit @pool)
     @traffic.flushes += 1
   }
@@ -134,18 +139,25 @@ pub Rack is Drives {
   fn add_opening(edit self, array_id: u64) { @opening_counts.get_or_insert(array_id, 0) += 1 }
 }
 
-fn Rack.fault_at(self, bay: Size) -> Fault? {
+fn Rack.renew_stamp(edit self, bay: Size, fault: Fault) {
+  edit history = @histories.get_or_insert(bay, History {})
+  history.stamp += 1
+  history.fault = fault
+}
+
+fn Rack.fault_at(self, bay: Size, stamp: Stamp) -> Fault? {
   if not @has_power { return :no_power }
-  if bay >= @drives.size or @drives[bay].is_dead { :dead } else { none }
+  if bay >= @drives.size or @drives[bay].is_dead { return :dead }
+  history = try @histories.get(bay)
+  if stamp == history.stamp { none } else { history.fault }
 }
 
-fn Rack.check_answers(self, bay: Size) fails Fault {
-  if @fault_at(bay) is some(fault) { fail fault }
+fn Rack.check_answers(self, bay: Size, stamp: Stamp) fails Fault {
+  if @fault_at(bay, stamp) is some(fault) { fail fault }
 }
 
-// Lets the events that are due strike, and then fails if the bay can't answer or has a loss to
-// report.
-fn Rack.count_request(edit self, bay: Size) fails Fault {
+// Lets the events that are due strike, and then fails if the bay can't answer.
+fn Rack.count_request(edit self, bay: Size, stamp: Stamp) fails Fault {
   request = @traffic.requests
   due = @plans.filter(plan => plan.request == request)
   @plans.retain(plan => plan.request > request)
@@ -157,10 +169,7 @@ fn Rack.count_request(edit self, bay: Size) fails Fault {
     }
   }
 
-  if not @has_power { @unreported.clear() }  // This request's fault speaks for every bay.
-  missed = @unreported.swap_remove(bay)
-  @check_answers(bay)
-  if missed is some(fault) { fail fault }
+  @check_answers(bay, stamp)
 }
 
 // A spare is mostly given what the drive that failed still holds, so the two can share that memory.

@@ -1,6 +1,6 @@
 // Work on drives that aren't members of a running array.
 
-import ../drives { Drives, Fault, block_size }
+import ../drives { Drives, Fault, Stamp, block_size }
 import ./label { Label }
 import ./layout { label_block, lost_table_block }
 import ./problem { Problem }
@@ -8,20 +8,16 @@ import ./problem { Problem }
 // How many blocks are zeroed by one request. These few stay in the processor's cache.
 const erase_blocks = 32
 
-pub data Drive { bay: Size, blocks: Size, label: Label? }
+// What was found in a bay, which holds for as long as the bay accepts the stamp.
+pub data Drive { bay: Size, stamp: Stamp, blocks: Size, label: Label? }
 
 pub fn inspect(bay: Size) -> Drive fails Problem {
+  stamp = Drives.stamp(bay)  // This comes first, so that it vouches for all that's found.
   {
     blocks = Drives.block_count(bay)
     var bytes = List.filled(block_size, u8(0))
-    if blocks > label_block {
-      // The first request may only report a loss that's over, and nothing here relies on the past.
-      Drives.read(bay, label_block, edit bytes) catch _ {
-        Drives.read(bay, label_block, edit bytes)
-      }
-    }
-
-    Drive { bay, blocks, label: label.decode(bytes) }
+    if blocks > label_block { Drives.read(bay, label_block, edit bytes, stamp) }
+    Drive { bay, stamp, blocks, label: label.decode(bytes) }
   } catch fault {
     fail problem_with(bay, fault)
   }
@@ -38,32 +34,36 @@ pub fn survey() -> List<Drive> fails Problem {
   found
 }
 
+pub fn stamps_of(drives: [Drive]) -> Map<Size, Stamp> {
+  Map.of(drives, drive => (drive.bay, drive.stamp))
+}
+
 // Zeroes a drive's first blocks, and flushes them.
-pub fn erase(bay: Size, blocks: Size) fails Problem {
+pub fn erase(bay: Size, stamp: Stamp, blocks: Size) fails Problem {
   zeros = List.filled(min(blocks, erase_blocks) * block_size, u8(0))
   {
     for block in 0..blocks by erase_blocks {
-      Drives.write(bay, block, zeros.first_items((blocks - block) * block_size))
+      Drives.write(bay, block, zeros.first_items((blocks - block) * block_size), stamp)
     }
 
-    Drives.flush(bay)
+    Drives.flush(bay, stamp)
   } catch fault {
     fail problem_with(bay, fault)
   }
 }
 
 // Gives a spare the table of lost blocks, which it has to have before its label makes it a member.
-pub fn prepare_spare(bay: Size, lost_table: [u8]) fails Problem {
+pub fn prepare_spare(bay: Size, stamp: Stamp, lost_table: [u8]) fails Problem {
   claim if succeeds {
     last Drives.write(bay, lost_table_block, lost_table) returned _
   }
 
   claim after Drives.write(_, _, _) returned _ { fails or Drives.flush(bay) returned _ }
 
-  erase(bay, 1)
+  erase(bay, stamp, 1)
   {
-    Drives.write(bay, lost_table_block, lost_table)
-    Drives.flush(bay)
+    Drives.write(bay, lost_table_block, lost_table, stamp)
+    Drives.flush(bay, stamp)
   } catch fault {
     fail problem_with(bay, fault)
   }

@@ -4,7 +4,7 @@
 // come back unnoticed with stale data. A second failure stops the array without changing the
 // labels, and then it can be opened again if that drive comes back.
 
-import ../drives { Drives, Fault }
+import ../drives { Drives, Fault, Stamp }
 import ./label { State }
 import ./layout { label_block }
 import ./problem { Problem }
@@ -12,6 +12,7 @@ import ./problem { Problem }
 pub type Members {
   pub readonly state: State,
   pub readonly bays: List<Size?>,  // The bay of each slot's drive, unless that's missing.
+  stamps: Map<Size, Stamp>,  // What each of those bays' stamps was when its drive joined.
   opening: Size,  // The array's count of openings when this value made it or took it over.
   stopped_by: Problem? = none,
   labeled: ProofOnly<State?> = proof_only(none),  // What was last flushed to every member's label.
@@ -59,10 +60,14 @@ pub spec fn Members.is_marked(self, stripe: Int) -> Bool {
   @is_saved() and @state.marks.has(stripe / @state.layout.region_stripes)
 }
 
-pub fn Members.new(take state: State, take bays: List<Size?>) -> Members {
+pub fn Members.new(
+  take state: State,
+  take bays: List<Size?>,
+  take stamps: Map<Size, Stamp>,
+) -> Members {
   proved require state.describes(bays)
 
-  Members { opening: Drives.openings(state.array_id), state, bays }
+  Members { opening: Drives.openings(state.array_id), state, bays, stamps }
 }
 
 // Each call on the array starts with this, since anything may have happened since the last one.
@@ -98,7 +103,7 @@ pub fn Members.read(edit self, slot: Size, block: Size, edit into: [u8]) -> Bool
   }
 
   bay = @bays[slot] else panic("a missing drive is never read")
-  Drives.read(bay, block, edit into) catch fault {
+  Drives.read(bay, block, edit into, @stamps[bay]) catch fault {
     @drop_drive(slot, fault)
     @save()
     return false
@@ -155,9 +160,10 @@ pub fn Members.clear_marks(edit self) {
 }
 
 // Gives the missing slot a spare, on which no stripe is good yet.
-pub fn Members.attach_spare(edit self, bay: Size) {
+pub fn Members.attach_spare(edit self, bay: Size, stamp: Stamp) {
   :degraded(slot) = @state.health else panic("a spare needs an empty slot")
   @bays[slot] = bay
+  @stamps[bay] = stamp
   @state.health = :rebuilding(slot, 0)
   @save()
 }
@@ -250,7 +256,7 @@ fn Members.try_write(edit self, slot: Size, block: Size, bytes: [u8]) -> Bool {
   }
 
   bay = @bays[slot] else return true
-  Drives.write(bay, block, bytes) catch fault {
+  Drives.write(bay, block, bytes, @stamps[bay]) catch fault {
     @drop_drive(slot, fault)
     return false
   }
@@ -270,7 +276,7 @@ fn Members.try_flush(edit self) -> Bool {
   var is_intact = true
   for slot in 0..@bays.size {
     bay = @bays[slot] else continue
-    Drives.flush(bay) catch fault {
+    Drives.flush(bay, @stamps[bay]) catch fault {
       @drop_drive(slot, fault)
       is_intact = false
     }
@@ -293,7 +299,7 @@ fn Members.check_survivors(edit self) {
 
   for slot in 0..@bays.size {
     bay = @bays[slot] else continue
-    Drives.flush(bay) catch fault {
+    Drives.flush(bay, @stamps[bay]) catch fault {
       @stop(if fault is :no_power { :no_power } else { :too_many_failures })
     }
   }

@@ -1,5 +1,5 @@
 import parity { DiskArray, Options }
-import ../drives { Drives, Fault }
+import ../drives { Drives, Fault, Stamp }
 import ../simulator { Rack }
 import ./helpers { audio, play, recorded_array, restart, small_array }
 
@@ -155,22 +155,22 @@ fn Hiccup.count_request(edit self, bay: Size) fails Fault {
 }
 
 Hiccup is Drives {
-  forward bay_count, block_count, openings, add_opening
+  forward bay_count, block_count, stamp, openings, add_opening
 
-  fn read(edit self, bay: Size, block: Size, edit into: [u8]) fails Fault {
+  fn read(edit self, bay: Size, block: Size, edit into: [u8], stamp: Stamp) fails Fault {
     into.fill(0xbd)  // A failed read may leave anything.
     @count_request(bay)
-    Drives.read(bay, block, edit into)
+    Drives.read(bay, block, edit into, stamp)
   }
 
-  fn write(edit self, bay: Size, block: Size, bytes: [u8]) fails Fault {
+  fn write(edit self, bay: Size, block: Size, bytes: [u8], stamp: Stamp) fails Fault {
     @count_request(bay)
-    Drives.write(bay, block, bytes)
+    Drives.write(bay, block, bytes, stamp)
   }
 
-  fn flush(edit self, bay: Size) fails Fault {
+  fn flush(edit self, bay: Size, stamp: Stamp) fails Fault {
     @count_request(bay)
-    Drives.flush(bay)
+    Drives.flush(bay, stamp)
   }
 }
 

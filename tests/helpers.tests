@@ -39,6 +39,17 @@ pub fn play(edit array: DiskArray, first: Int, count: Size) -> List<u8> {
   bytes
 }
 
+// Writes to a drive behind the back of any array, and flushes it.
+pub fn plant(edit rack: Rack, bay: Size, block: Size, bytes: [u8]) {
+  with Drives = edit rack {
+    stamp = Drives.stamp(bay)
+    Drives.write(bay, block, bytes, stamp)
+    Drives.flush(bay, stamp)
+  } catch _ {
+    panic("no fault is due")
+  }
+}
+
 // Whether the drives in these bays add up to zero in every stripe of a small array.
 pub fn parity_matches(rack: Rack, bays: [Size]) -> Bool {
   add_up_to_zero(rack, bays, metadata_blocks, drive_blocks)

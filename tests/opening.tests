@@ -2,7 +2,7 @@ import parity { DiskArray, Options }
 import ../drives { Drives }
 import ../simulator { Rack }
 import ./helpers {
-  audio, drive_blocks, is_cut_short, open_and_drop, play, recorded_array, restart, small,
+  audio, drive_blocks, is_cut_short, open_and_drop, plant, play, recorded_array, restart, small,
 }
 
 test "an array opens with its drives in other bays, and with any one of them gone" {
@@ -102,11 +102,7 @@ test "a copy of a drive that was cut short isn't used" {
   var (rack, array) = recorded_array(3)
   short = rack.add_drive(drive_blocks - 1)
   label = rack.peek(0, 0).list()
-  with Drives = edit rack {
-    Drives.write(short, 0, label)
-    Drives.flush(short)
-  }
-
+  plant(edit rack, short, 0, label)
   rack.fail_drive(0)
   array = restart(edit rack)
   expect array.bays() == [1, 2]

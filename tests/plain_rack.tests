@@ -2,7 +2,7 @@
 // same answers, down to which blocks a seed loses.
 
 import random
-import ../drives { Drives, Fault, block_size }
+import ../drives { Drives, Fault, Stamp, block_size }
 import ../simulator { Event, Traffic }
 
 // A drive whose cache has this many blocks writes them out without being asked.
@@ -11,6 +11,7 @@ const cache_blocks = 8192
 pub type PlainRack {
   drives: List<Drive> = [],
   opened: List<u64> = [],  // An array's id for each time that one was opened.
+  losses: List<Loss> = [],
   plans: List<Plan> = [],
   rng: random.Rng,
   pub readonly has_power: Bool = true,
@@ -19,12 +20,14 @@ pub type PlainRack {
 
 type Plan { event: Event, request: Int }
 
+// A bay's stamp is how many of these it has had.
+type Loss { bay: Size, cause: Fault }
+
 // Writes go straight to `bytes`. The cache is kept as an undo log: each block that was written
 // since the last flush, and what it held before.
 type Drive {
   bytes: List<u8>,
   is_dead: Bool = false,
-  next_fault: Fault? = none,  // Its next request fails with this, even if it could be answered.
   undo_blocks: List<Size> = [],
   undo_bytes: List<u8> = [],
 }
@@ -45,13 +48,13 @@ pub fn PlainRack.add_drive(edit self, blocks: Size) -> Size {
 pub fn PlainRack.swap_drives(edit self, bay: Size, other_bay: Size) {
   @drives.swap(bay, other_bay)
   if bay != other_bay {
-    for moved in [bay, other_bay] { @drives[moved].next_fault = :dead }
+    for moved in [bay, other_bay] { @losses.push(Loss { bay: moved, cause: :dead }) }
   }
 }
 
 // The drive stops answering, and loses some or all of its cache.
 pub fn PlainRack.fail_drive(edit self, bay: Size) {
-  @drives[bay].lose_cache(:dead, edit @rng)
+  @lose_cache(bay, :dead)
   @drives[bay].is_dead = true
 }
 
@@ -60,7 +63,7 @@ pub fn PlainRack.revive_drive(edit self, bay: Size) { @drives[bay].is_dead = fal
 
 // Each drive loses some or all of its cache, and every request fails until `restore_power`.
 pub fn PlainRack.cut_power(edit self) {
-  for edit drive in @drives { drive.lose_cache(:no_power, edit @rng) }
+  for bay in 0..@drives.size { @lose_cache(bay, :no_power) }
   @has_power = false
 }
 
@@ -81,29 +84,28 @@ pub PlainRack is Drives {
   fn bay_count(self) -> Size { @drives.size }
 
   fn block_count(self, bay: Size) -> Size fails Fault {
-    @check_answers(bay)
+    @check_answers(bay, @stamp(bay))
     @drives[bay].bytes.size / block_size
   }
 
-  fn read(edit self, bay: Size, block: Size, edit into: [u8]) fails Fault {
-    @count_request(bay)
+  fn stamp(self, bay: Size) -> Stamp { @losses.count(loss => loss.bay == bay) }
+
+  fn read(edit self, bay: Size, block: Size, edit into: [u8], stamp: Stamp) fails Fault {
+    @count_request(bay, stamp)
     start = @drives[bay].start_of(block, into.size)
     into.copy_from(@drives[bay].bytes[start..start + into.size])
     @traffic.blocks_read += into.size / block_size
   }
 
-  fn write(edit self, bay: Size, block: Size, bytes: [u8]) fails Fault {
+  fn write(edit self, bay: Size, block: Size, bytes: [u8], stamp: Stamp) fails Fault {
     // The blocks reach the cache first, so that an event during this request can tear it.
-    if @fault_at(bay) is none and @drives[bay].next_fault is none {
-      @drives[bay].store(block, bytes)
-    }
-
-    @count_request(bay)
+    if @fault_at(bay, stamp) is none { @drives[bay].store(block, bytes) }
+    @count_request(bay, stamp)
     @traffic.blocks_written += bytes.size / block_size
   }
 
-  fn flush(edit self, bay: Size) fails Fault {
-    @count_request(bay)
+  fn flush(edit self, bay: Size, stamp: Stamp) fails Fault {
+    @count_request(bay, stamp)
     @drives[bay].empty_cache()
     @traffic.flushes += 1
   }
@@ -113,17 +115,24 @@ pub PlainRack is Drives {
   fn add_opening(edit self, array_id: u64) { @opened.push(array_id) }
 }
 
-fn PlainRack.fault_at(self, bay: Size) -> Fault? {
-  if not @has_power { return :no_power }
-  if bay >= @drives.size or @drives[bay].is_dead { :dead } else { none }
+fn PlainRack.lose_cache(edit self, bay: Size, cause: Fault) {
+  if @drives[bay].undo_blocks.size > 0 { @losses.push(Loss { bay, cause }) }
+  @drives[bay].lose_cache(edit @rng)
 }
 
-fn PlainRack.check_answers(self, bay: Size) fails Fault {
-  if @fault_at(bay) is some(fault) { fail fault }
+fn PlainRack.fault_at(self, bay: Size, stamp: Stamp) -> Fault? {
+  if not @has_power { return :no_power }
+  if bay >= @drives.size or @drives[bay].is_dead { return :dead }
+  losses = @losses.filter(loss => loss.bay == bay)
+  losses[stamp..].last()?.cause
+}
+
+fn PlainRack.check_answers(self, bay: Size, stamp: Stamp) fails Fault {
+  if @fault_at(bay, stamp) is some(fault) { fail fault }
 }
 
 // Lets the events that are due strike, and then fails if the bay can't answer.
-fn PlainRack.count_request(edit self, bay: Size) fails Fault {
+fn PlainRack.count_request(edit self, bay: Size, stamp: Stamp) fails Fault {
   request = @traffic.requests
   @traffic.requests += 1
   for plan in @plans.filter(plan => plan.request == request) {
@@ -133,12 +142,7 @@ fn PlainRack.count_request(edit self, bay: Size) fails Fault {
     }
   }
 
-  fault = @fault_at(bay) else @drives[bay].next_fault else return
-  for number, edit drive in @drives {
-    if number == bay or not @has_power { drive.next_fault = none }
-  }
-
-  fail fault
+  @check_answers(bay, stamp)
 }
 
 // Returns the byte at which a request starts. One that breaks the port's rules is a driver's bug.
@@ -163,8 +167,7 @@ fn Drive.empty_cache(edit self) {
 
 // Leaves each cached block at some version that it has had since the last flush. Losing all and
 // losing nothing are drawn on purpose, since a coin for each block would hardly ever give them.
-fn Drive.lose_cache(edit self, cause: Fault, edit rng: random.Rng) {
-  if @undo_blocks.size > 0 { @next_fault = cause }
+fn Drive.lose_cache(edit self, edit rng: random.Rng) {
   chance_of_loss = F64(rng.below(3)) / 2.0
   for entry, block in reverse @undo_blocks {
     if rng.chance(chance_of_loss) {

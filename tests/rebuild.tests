@@ -2,20 +2,13 @@ import parity { DiskArray, Options }
 import ../drives { Drives, block_size }
 import ../simulator { Rack }
 import ./helpers {
-  audio, drive_blocks, is_cut_short, parity_matches, play, recorded_array, restart, small,
+  audio, drive_blocks, is_cut_short, parity_matches, plant, play, recorded_array, restart, small,
 }
 
 // A spare isn't always blank. This one has noise in as many blocks as a small array uses.
 fn add_used_drive(edit rack: Rack, blocks: Size = drive_blocks) -> Size {
   bay = rack.add_drive(blocks)
-  with Drives = edit rack {
-    Drives.write(bay, 0, List.filled(drive_blocks * block_size, u8(0xa5))) catch _ {
-      panic("no fault is due")
-    }
-
-    Drives.flush(bay) catch _ { panic("no fault is due") }
-  }
-
+  plant(edit rack, bay, 0, List.filled(drive_blocks * block_size, u8(0xa5)))
   bay
 }
 

@@ -2,7 +2,7 @@
 
 import parity { DiskArray }
 import random { Rng }
-import ../drives { Drives, Fault, block_size }
+import ../drives { Drives, Fault, Stamp, block_size }
 import ../simulator { Event, Rack }
 import ./helpers { audio, small }
 import ./plain_rack { PlainRack }
@@ -21,16 +21,16 @@ fn Pair.new(bays: Size, blocks: Size, seed: Int) -> Pair {
 type Request = fetch(Size, Size, Size) | store(Size, Size, List<u8>) | flush(Size)
 
 // Returns the request's fault, and what it read.
-fn answer(request: Request) -> (Fault?, List<u8>) {
+fn answer(request: Request, stamp: Stamp) -> (Fault?, List<u8>) {
   var bytes = List<u8>()
   {
     match request {
       :fetch(bay, first, count) => {
         bytes.grow_by(count * block_size, 0xee)
-        Drives.read(bay, first, edit bytes)
+        Drives.read(bay, first, edit bytes, stamp)
       }
-      :store(bay, first, written) => Drives.write(bay, first, written)
-      :flush(bay) => Drives.flush(bay)
+      :store(bay, first, written) => Drives.write(bay, first, written, stamp)
+      :flush(bay) => Drives.flush(bay, stamp)
     }
   } catch fault {
     return (fault, bytes)
@@ -39,10 +39,22 @@ fn answer(request: Request) -> (Fault?, List<u8>) {
   (none, bytes)
 }
 
-fn Pair.ask(edit self, request: Request) {
-  got = with Drives = edit @rack { answer(request) }
-  wanted = with Drives = edit @plain { answer(request) }
+// The request comes with its bay's latest stamp, or with one that's up to `age` before that.
+fn Pair.ask(edit self, request: Request, age: Size = 0) {
+  bay = match request {
+    :fetch(bay, _, _) | :store(bay, _, _) | :flush(bay) => bay
+  }
+
+  stamp = max(@stamp(bay) - age, 0)
+  got = with Drives = edit @rack { answer(request, stamp) }
+  wanted = with Drives = edit @plain { answer(request, stamp) }
   expect got == wanted
+}
+
+fn Pair.stamp(edit self, bay: Size) -> Stamp {
+  stamp = with Drives = edit @rack { Drives.stamp(bay) }
+  expect stamp == with Drives = edit @plain { Drives.stamp(bay) }
+  stamp
 }
 
 fn Pair.schedule(edit self, event: Event, after: Size) {
@@ -84,10 +96,11 @@ fn Pair.act(edit self, edit rng: Rng) {
   bay = rng.below(@bays)
   first = rng.below(@blocks)
   count = rng.below(@blocks - first + 1)
+  age = if rng.below(4) == 0 { 1 + rng.below(3) } else { 0 }
   match rng.below(17) {
-    0..=5 => @ask(:store(bay, first, any_blocks(edit rng, first, count)))
-    6..=8 => @ask(:fetch(bay, first, count))
-    9..=10 => @ask(:flush(bay))
+    0..=5 => @ask(:store(bay, first, any_blocks(edit rng, first, count)), age)
+    6..=8 => @ask(:fetch(bay, first, count), age)
+    9..=10 => @ask(:flush(bay), age)
     11 => @schedule(if rng.below(4) == 0 { :power_cut } else { :drive_failure(bay) }, rng.below(4))
     12..=13 => @restart()
     14 => {
