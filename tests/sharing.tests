@@ -82,3 +82,35 @@ test "a flush fails after a power cut that only another array met" {
   rack.restore_power()
   with Drives = edit rack { expect array.flush() fails :no_power }
 }
+
+test "a drive that create takes counts as failed for the array that had it" {
+  var (rack, array) = recorded_rack(5)
+  var other = with Drives = edit rack {
+    DiskArray.create([2, 3, 4], Options { ..options, overwrite: true })
+  }
+
+  with Drives = edit rack {
+    record(edit other, 2)
+    expect plays(edit array, 1)
+    record(edit array, 3)
+    expect array.status() == :degraded and array.bays() == [0, 1]
+    expect plays(edit array, 3) and plays(edit other, 2)
+  }
+
+  rack.fail_drive(3)
+  with Drives = edit rack { expect plays(edit other, 2) }
+}
+
+test "so does one that's taken as a spare" {
+  var (rack, array) = recorded_rack(6)
+  var other = with Drives = edit rack { DiskArray.create([3, 4, 5], options) }
+  with Drives = edit rack { record(edit other, 2) }
+  rack.fail_drive(3)
+  with Drives = edit rack {
+    other.start_rebuild(0, overwrite: true)
+    expect other.rebuild(32)
+    expect plays(edit array, 1)
+    record(edit array, 3)
+    expect array.bays() == [1, 2] and plays(edit array, 3) and plays(edit other, 2)
+  }
+}
