@@ -18,6 +18,8 @@
 8. The latest `open` wins. Once it has begun to write, every earlier `DiskArray` of that array fails with `:opened_elsewhere`, and writes nothing. What that hadn't flushed is treated as after a power cut.
 9. An `open`, `create` or `start_rebuild` that's refused before it writes leaves every running array working, and still able to notice each fault that has struck it.
 10. When `flush` succeeds, my audio is on the drives.
+11. A rack may hold several arrays, all open at once, and each keeps every promise. Whatever else opens, creates or uses an array, I get my own latest audio or an error.
+12. A drive that's taken with `overwrite` counts as failed for the array that had it, which writes to it no more.
 
 ## Other rules
 - An `open` has begun to write once it sends its first write, even if that fails. `:opened_elsewhere` then comes before any other problem, even one that had already stopped the earlier value.
@@ -28,7 +30,7 @@
 - Dropping an array without a flush counts as a power cut.
 - A read that includes an unknowable block reads nothing, and names the first such block.
 - Drives of another array are only erased with `overwrite`. `open` refuses a rack that holds two working arrays.
-- A `create` that's interrupted may leave labels but no array that opens. Create it again with `overwrite`.
+- A `create` that's interrupted may leave labels but no array that opens. Create it again with `overwrite`. The drives that it had begun to erase count as taken, and the others don't.
 - The smallest drive sets the array's size. Regions are made larger than asked if there would be more than 32,000.
 - The label's fields limit a chunk to 65,535 blocks, and an array to 2^32 - 1 stripes. Space beyond that isn't used.
 - A long call of `rebuild` saves its progress every 64 stripes.

@@ -63,6 +63,7 @@ Calls fail with a `Problem` (core/problem.stet). After `:no_power` or `:too_many
 ## Providing your own drives
 `Rack` is one provider of the `Drives` port (drives.stet). Besides storing blocks, a provider has to:
 - **Keep a stamp for each bay,** so that no loss is silent. A bay gets a stamp that it has never had when its drive is changed, or had unflushed writes when a fault struck. Each `read`, `write` and `flush` comes with a stamp. If that's an older one, the request does nothing and fails, however often and whoever asks: with `:no_power` if the latest cause was a power cut, and otherwise with `:dead`. Code that uses a drive directly passes `Drives.stamp(bay)`.
+- **Let a drive be seized.** `seize` gives the bay a new stamp too, and the older ones get `:dead` from then on.
 - **Count each array's openings,** with `add_opening` and `openings`, which work even with no power.
 - **Give all its users the same stamps and counts,** and keep them for as long as any `DiskArray` lives. They needn't be on the drives.
 

@@ -31,6 +31,10 @@ pub port Drives {
 
   flush(bay: Size, stamp: Stamp) fails Fault
 
+  // Takes a drive from whoever has it, by giving its bay a new stamp, which it returns. To them the
+  // drive is `dead` for good. It fails and does nothing if a request with this stamp would.
+  seize(bay: Size, stamp: Stamp) -> Stamp fails Fault
+
   // Counts how often each array has been opened, so that its earlier values can tell that they're
   // out of date. A count belongs to no drive, and has to outlast every fault.
   openings(array_id: u64) readonly -> Size

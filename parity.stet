@@ -28,7 +28,7 @@ pub data Options {
   // are quicker to recover, but have to be marked more often.
   region_stripes: StripeCount = 4,
 
-  // Whether to erase drives that already belong to an array.
+  // Whether to erase drives that already belong to an array, which then counts them as failed.
   overwrite: Bool = false,
 }
 
@@ -61,13 +61,13 @@ pub fn DiskArray.create(in_bays: [Size], options: Options = Options {}) -> DiskA
     else fail Problem.drive_too_small(smallest.bay)
 
   // The old labels go first, so that a power cut can't leave a half-erased array that still opens.
-  for drive in found { bays.erase(drive.bay, drive.stamp, 1) }
+  stamps = Map.of(found, drive => (drive.bay, bays.seize(drive.bay, drive.stamp)))
 
   // The parity of zeros is zero, so this makes every stripe match.
-  for drive in found { bays.erase(drive.bay, drive.stamp, layout.drive_blocks()) }
+  for bay, stamp in stamps { bays.erase(bay, stamp, layout.drive_blocks()) }
 
   state = State { array_id: Random.bytes(8).load_le64(0), layout }
-  var members = Members.new(state, in_bays.map(bay => some(bay)), bays.stamps_of(found))
+  var members = Members.new(state, in_bays.map(bay => some(bay)), stamps)
   members.save()
   DiskArray { members, lost: LostBlocks.new(), buffers: Buffers.new(layout) }
 }
@@ -95,7 +95,7 @@ pub fn DiskArray.open() -> DiskArray fails Problem uses Drives {
 
   found = bays.survey()
   Assembly { state, bays: in_bays } = assembly.assemble(found)
-  var members = Members.new(state, in_bays, bays.stamps_of(found))
+  var members = Members.new(state, in_bays, Map.of(found, drive => (drive.bay, drive.stamp)))
   members.take_over()
 
   lost = LostBlocks.load(edit members)
@@ -270,7 +270,6 @@ fn DiskArray.prepare_spare(self, bay: Size, overwrite: Bool) -> Stamp {
   if @bays().has(bay) or (is_foreign and not overwrite) { fail Problem.drive_in_use(bay) }
   if drive.blocks < @layout().drive_blocks() { fail Problem.drive_too_small(bay) }
   bays.prepare_spare(bay, drive.stamp, @lost.encode(0, @layout().lost_pages()))
-  drive.stamp
 }
 
 // Rebuilds up to this many more stripes, and saves its progress. Call it between writes until it

@@ -39,8 +39,9 @@ pub type Rack {
 
 type Plan { event: Event, request: Int }
 
-// A bay's latest stamp, and what a request with an older one fails with.
-type History { stamp: Stamp = 0, fault: Fault = :dead }
+// A bay's latest stamp, and what a request with an older one fails with. Those from before it was
+// last seized get `dead`, since what has happened to the drive since then isn't about their writes.
+type History { stamp: Stamp = 0, fault: Fault = :dead, seized_at: Stamp = 0 }
 
 // A write gives its block a new home in the pool. The cache is kept as an undo log, of each block
 // that was written since the last flush and the home that it had before.
@@ -134,6 +135,13 @@ pub Rack is Drives {
     @traffic.flushes += 1
   }
 
+  fn seize(edit self, bay: Size, stamp: Stamp) -> Stamp fails Fault {
+    @check_answers(bay, stamp)
+    @renew_stamp(bay, :dead)
+    @histories[bay].seized_at = @stamp(bay)
+    @stamp(bay)
+  }
+
   fn openings(self, array_id: u64) -> Size { @opening_counts.get(array_id) else 0 }
 
   fn add_opening(edit self, array_id: u64) { @opening_counts.get_or_insert(array_id, 0) += 1 }
@@ -149,6 +157,7 @@ fn Rack.fault_at(self, bay: Size, stamp: Stamp) -> Fault? {
   if not @has_power { return :no_power }
   if bay >= @drives.size or @drives[bay].is_dead { return :dead }
   history = try @histories.get(bay)
+  if stamp < history.seized_at { return :dead }
   if stamp == history.stamp { none } else { history.fault }
 }
 

@@ -34,8 +34,11 @@ pub fn survey() -> List<Drive> fails Problem {
   found
 }
 
-pub fn stamps_of(drives: [Drive]) -> Map<Size, Stamp> {
-  Map.of(drives, drive => (drive.bay, drive.stamp))
+// Takes a drive from any array that has it, running or not, and returns its new stamp.
+pub fn seize(bay: Size, stamp: Stamp) -> Stamp fails Problem {
+  seized = Drives.seize(bay, stamp) catch fault { fail problem_with(bay, fault) }
+  erase(bay, seized, 1)
+  seized
 }
 
 // Zeroes a drive's first blocks, and flushes them.
@@ -52,21 +55,24 @@ pub fn erase(bay: Size, stamp: Stamp, blocks: Size) fails Problem {
   }
 }
 
-// Gives a spare the table of lost blocks, which it has to have before its label makes it a member.
-pub fn prepare_spare(bay: Size, stamp: Stamp, lost_table: [u8]) fails Problem {
+// Seizes a spare and gives it the table of lost blocks, which it has to have before its label makes
+// it a member. Returns its new stamp.
+pub fn prepare_spare(bay: Size, stamp: Stamp, lost_table: [u8]) -> Stamp fails Problem {
   claim if succeeds {
     last Drives.write(bay, lost_table_block, lost_table) returned _
   }
 
   claim after Drives.write(_, _, _) returned _ { fails or Drives.flush(bay) returned _ }
 
-  erase(bay, stamp, 1)
+  seized = seize(bay, stamp)
   {
-    Drives.write(bay, lost_table_block, lost_table, stamp)
-    Drives.flush(bay, stamp)
+    Drives.write(bay, lost_table_block, lost_table, seized)
+    Drives.flush(bay, seized)
   } catch fault {
     fail problem_with(bay, fault)
   }
+
+  seized
 }
 
 fn problem_with(bay: Size, fault: Fault) -> Problem {

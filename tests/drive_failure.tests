@@ -155,7 +155,7 @@ fn Hiccup.count_request(edit self, bay: Size) fails Fault {
 }
 
 Hiccup is Drives {
-  forward bay_count, block_count, stamp, openings, add_opening
+  forward bay_count, block_count, stamp, seize, openings, add_opening
 
   fn read(edit self, bay: Size, block: Size, edit into: [u8], stamp: Stamp) fails Fault {
     into.fill(0xbd)  // A failed read may leave anything.

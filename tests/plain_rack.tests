@@ -21,7 +21,7 @@ pub type PlainRack {
 type Plan { event: Event, request: Int }
 
 // A bay's stamp is how many of these it has had.
-type Loss { bay: Size, cause: Fault }
+type Loss { bay: Size, cause: Fault, is_seizure: Bool = false }
 
 // Writes go straight to `bytes`. The cache is kept as an undo log: each block that was written
 // since the last flush, and what it held before.
@@ -110,6 +110,12 @@ pub PlainRack is Drives {
     @traffic.flushes += 1
   }
 
+  fn seize(edit self, bay: Size, stamp: Stamp) -> Stamp fails Fault {
+    @check_answers(bay, stamp)
+    @losses.push(Loss { bay, cause: :dead, is_seizure: true })
+    stamp + 1
+  }
+
   fn openings(self, array_id: u64) -> Size { @opened.count(id => id == array_id) }
 
   fn add_opening(edit self, array_id: u64) { @opened.push(array_id) }
@@ -124,7 +130,7 @@ fn PlainRack.fault_at(self, bay: Size, stamp: Stamp) -> Fault? {
   if not @has_power { return :no_power }
   if bay >= @drives.size or @drives[bay].is_dead { return :dead }
   losses = @losses.filter(loss => loss.bay == bay)
-  losses[stamp..].last()?.cause
+  if losses[stamp..].any(loss => loss.is_seizure) { :dead } else { losses[stamp..].last()?.cause }
 }
 
 fn PlainRack.check_answers(self, bay: Size, stamp: Stamp) fails Fault {

@@ -18,7 +18,7 @@ fn Pair.new(bays: Size, blocks: Size, seed: Int) -> Pair {
   }
 }
 
-type Request = fetch(Size, Size, Size) | store(Size, Size, List<u8>) | flush(Size)
+type Request = fetch(Size, Size, Size) | store(Size, Size, List<u8>) | flush(Size) | seize(Size)
 
 // Returns the request's fault, and what it read.
 fn answer(request: Request, stamp: Stamp) -> (Fault?, List<u8>) {
@@ -31,6 +31,10 @@ fn answer(request: Request, stamp: Stamp) -> (Fault?, List<u8>) {
       }
       :store(bay, first, written) => Drives.write(bay, first, written, stamp)
       :flush(bay) => Drives.flush(bay, stamp)
+      :seize(bay) => {
+        seized = Drives.seize(bay, stamp)  // It may fail, so it's outside the expect.
+        expect seized == Drives.stamp(bay)
+      }
     }
   } catch fault {
     return (fault, bytes)
@@ -42,7 +46,7 @@ fn answer(request: Request, stamp: Stamp) -> (Fault?, List<u8>) {
 // The request comes with its bay's latest stamp, or with one that's up to `age` before that.
 fn Pair.ask(edit self, request: Request, age: Size = 0) {
   bay = match request {
-    :fetch(bay, _, _) | :store(bay, _, _) | :flush(bay) => bay
+    :fetch(bay, _, _) | :store(bay, _, _) | :flush(bay) | :seize(bay) => bay
   }
 
   stamp = max(@stamp(bay) - age, 0)
@@ -97,7 +101,7 @@ fn Pair.act(edit self, edit rng: Rng) {
   first = rng.below(@blocks)
   count = rng.below(@blocks - first + 1)
   age = if rng.below(4) == 0 { 1 + rng.below(3) } else { 0 }
-  match rng.below(17) {
+  match rng.below(18) {
     0..=5 => @ask(:store(bay, first, any_blocks(edit rng, first, count)), age)
     6..=8 => @ask(:fetch(bay, first, count), age)
     9..=10 => @ask(:flush(bay), age)
@@ -112,6 +116,7 @@ fn Pair.act(edit self, edit rng: Rng) {
       with Drives = edit @rack { Drives.add_opening(id) }
       with Drives = edit @plain { Drives.add_opening(id) }
     }
+    16 => @ask(:seize(bay), age)
     else => {
       @rack.swap_drives(bay, 0)
       @plain.swap_drives(bay, 0)

@@ -114,3 +114,18 @@ test "so does one that's taken as a spare" {
     expect array.bays() == [1, 2] and plays(edit array, 3) and plays(edit other, 2)
   }
 }
+
+test "a power cut that only cost a drive's new array doesn't stop its old one" {
+  var (rack, array) = recorded_rack(5)
+  with Drives = edit rack {
+    var other = DiskArray.create([2, 3, 4], Options { ..options, overwrite: true })
+    other.write(0, blocks_of([2; 4]))
+  }
+
+  rack.cut_power()
+  rack.restore_power()
+  with Drives = edit rack {
+    record(edit array, 3)
+    expect array.bays() == [0, 1] and plays(edit array, 3)
+  }
+}
