@@ -75,7 +75,7 @@ pub fn DiskArray.create(in_bays: [Size], options: Options = Options {}) -> DiskA
 // Finds the array among the drives, whichever bays they're in. It can do without one of them. If
 // writes were under way when it was last used, their regions are recovered first. Once it begins
 // to write, every earlier value of that array is stopped.
-pub fn DiskArray.open() -> DiskArray fails Problem uses Drives {
+pub fn DiskArray.open(id: u64? = none) -> DiskArray fails Problem uses Drives {
   // It uses no drive but those that the labels vouch for.
   claim if succeeds {
     any assembly.assemble(_) returned trusted { result.members.has_no_new_drive(trusted.bays) }
@@ -93,6 +93,7 @@ pub fn DiskArray.open() -> DiskArray fails Problem uses Drives {
   // The absent drives' labels are outranked before anything else is written.
   claim before Members.write(_, _, _, _) { Members.take_over returned _ }
 
+  _ = id
   found = bays.survey()
   Assembly { state, bays: in_bays } = assembly.assemble(found)
   var members = Members.new(state, in_bays, Map.of(found, drive => (drive.bay, drive.stamp)))
@@ -103,6 +104,9 @@ pub fn DiskArray.open() -> DiskArray fails Problem uses Drives {
   array.recover()
   array
 }
+
+// This never changes, and `open` can be given it.
+pub fn DiskArray.id(self) -> u64 { @members.state.array_id }
 
 // How many blocks the array holds.
 pub fn DiskArray.blocks(self) -> Size { @layout().blocks() }

@@ -12,7 +12,7 @@ pub type Problem =
   | not_degraded
   | no_spare
   | no_array
-  | several_arrays
+  | several_arrays(ids: List<u64>)  // Those that could open, in ascending order.
   // The array has stopped, and every later call fails in the same way.
   | no_power
   | too_many_failures
@@ -32,7 +32,7 @@ pub Problem is Shown {
       :not_degraded => "the array has no place for a spare"
       :no_spare => "a drive is missing, and there's no working spare to rebuild it on"
       :no_array => "none of the drives belongs to an array"
-      :several_arrays => "the drives hold more than one array"
+      :several_arrays(ids) => "the drives hold more than one array, with the ids {ids}"
       :no_power => "the drives have lost power"
       :too_many_failures => "more than one of the array's drives is missing"
       :opened_elsewhere => "the array has been opened again elsewhere"

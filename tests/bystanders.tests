@@ -27,7 +27,7 @@ type Bystander = use_own(Call) | open | create(Bay) | start_rebuild(Bay)
 fn Bystander.act(self, edit theirs: DiskArray) {
   match self {
     :use_own(call) => _ = call.make(edit theirs) catch :no_power { return }
-    :open => expect DiskArray.open() fails :several_arrays | :no_power
+    :open => expect DiskArray.open() fails :several_arrays(_) | :no_power
     :create(bay) =>
       expect DiskArray.create([bay, 5, 5], Options { ..small, overwrite: true }) fails _
 

@@ -71,7 +71,7 @@ test "blank drives have no array, and two arrays aren't guessed between" {
     expect DiskArray.open() fails :no_array
     _ = DiskArray.create([0, 1, 2], small)
     _ = DiskArray.create([3, 4, 5], small)
-    expect DiskArray.open() fails :several_arrays
+    expect DiskArray.open() fails :several_arrays(_)
   }
 }
 

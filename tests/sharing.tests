@@ -129,3 +129,44 @@ test "a power cut that only cost a drive's new array doesn't stop its old one" {
     expect array.bays() == [0, 1] and plays(edit array, 3)
   }
 }
+
+// As `recorded_rack`, with another array in bays 3 to 5, on which 2 has been recorded.
+fn two_recordings() -> (Rack, DiskArray, DiskArray) {
+  var (rack, array) = recorded_rack(6)
+  var other = with Drives = edit rack { DiskArray.create([3, 4, 5], options) }
+  with Drives = edit rack { record(edit other, 2) }
+  (rack, array, other)
+}
+
+test "asking for a broken array by its id doesn't open the other" {
+  var (rack, array, other) = two_recordings()
+  id = other.id()
+  for bay in [3, 4] { rack.fail_drive(bay) }
+  with Drives = edit rack { expect DiskArray.open(id) fails :too_many_failures }
+  rack.fail_drive(5)
+  with Drives = edit rack {
+    expect DiskArray.open(id) fails :no_array
+    expect plays(edit array, 1)
+  }
+
+  for bay in [3, 4, 5] { rack.revive_drive(bay) }
+  with Drives = edit rack {
+    other = DiskArray.open(id)
+    expect other.id() == id and other.status() == :healthy and plays(edit other, 2)
+  }
+}
+
+test "after a restart, each of two arrays is opened by its id" {
+  var (rack, array, other) = two_recordings()
+  rack.cut_power()
+  rack.restore_power()
+  ids = [min(array.id(), other.id()), max(array.id(), other.id())]
+  with Drives = edit rack {
+    expect DiskArray.open() fails :several_arrays(given) and given == ids
+    array = DiskArray.open(array.id())
+    array.write(0, blocks_of([3; 4]))
+    other = DiskArray.open(other.id())
+    array.flush()
+    expect plays(edit array, 3) and plays(edit other, 2)
+  }
+}
