@@ -76,6 +76,9 @@ pub fn DiskArray.create(in_bays: [Size], options: Options = Options {}) -> DiskA
 // writes were under way when it was last used, their regions are recovered first. Once it begins
 // to write, every earlier value of that array is stopped.
 pub fn DiskArray.open(id: u64? = none) -> DiskArray fails Problem uses Drives {
+  // Asking for an array by its id never gives another.
+  claim if succeeds and id is some(wanted) { result.id() == wanted }
+
   // It uses no drive but those that the labels vouch for.
   claim if succeeds {
     any assembly.assemble(_) returned trusted { result.members.has_no_new_drive(trusted.bays) }

@@ -75,6 +75,52 @@ test "blank drives have no array, and two arrays aren't guessed between" {
   }
 }
 
+type Choice = Int where 0 <= it <= 2
+
+test "whichever drives of three arrays fail, open finds just what it's asked for" (
+  has_failed: [Bool; 9],
+  wanted: Choice?,
+) {
+  var rack = Rack.new(9, drive_blocks)
+  bays_of: List<List<Size>> = [[0, 3, 6], [1, 4, 7], [2, 5, 8]]
+  var arrays = List<DiskArray>()
+  for bays in bays_of {
+    with Drives = edit rack { arrays.push(DiskArray.create(bays, small)) }
+  }
+
+  for bay in 0..9 {
+    if has_failed[bay] { rack.fail_drive(bay) }
+  }
+
+  candidates = [0, 1, 2].filter(number => wanted is none or wanted == number)
+  answering = bays_of.map(bays => bays.count(bay => not has_failed[bay]))
+  ids = candidates.filter(number => answering[number] >= 2).map(number => arrays[number].id())
+  id = wanted.map(number => arrays[number].id())
+  before = copy rack
+  with Drives = edit rack {
+    if candidates.all(number => answering[number] == 0) {
+      expect DiskArray.open(id) fails :no_array
+    } else if ids.is_empty() {
+      expect DiskArray.open(id) fails :too_many_failures
+    } else if ids.size > 1 {
+      expect DiskArray.open(id) fails :several_arrays(given) and given == ids.sorted()
+    } else {
+      expect DiskArray.open(id).id() == ids[0]
+    }
+  }
+
+  // The arrays that weren't opened haven't been written to, or stopped.
+  for number, edit array in arrays {
+    if ids == [array.id()] { continue }
+    for bay in bays_of[number] {
+      for block in 0..drive_blocks { expect rack.peek(bay, block) == before.peek(bay, block) }
+      rack.revive_drive(bay)
+    }
+
+    with Drives = edit rack { array.flush() }
+  }
+}
+
 test "a drive left over from an older array is ignored" {
   var (rack, array) = recorded_array(4)
   with Drives = edit rack {
