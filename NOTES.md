@@ -4,7 +4,6 @@
 - **Does a drive that's being rebuilt count as missing?** SPEC.md doesn't say. It counts as missing for the stripes that the rebuild hasn't reached, so a power cut can cost blocks there, and only in marked regions.
 - **What is a "sound" stripe?** Taken as one with no unknowable block. The array keeps parity matching in the others too, so a later drive failure costs nothing more.
 - **Can a power cut tear a block?** Taken as no: a drive writes each 4,096-byte block whole or not at all. It may keep any of its unflushed blocks and lose the others.
-- **May a rack hold two arrays?** SPEC.md speaks of one. `create` makes a second, and `open` then refuses both. If one of them loses two drives, `open` returns the other without a word. The alternative is for `open` to take the id of the array that's wanted.
 - **Is a program that ends without a flush a power cut?** Taken as yes, since the labels can't tell them apart. So with a drive missing, it can cost flushed blocks in the marked regions. A journal would prevent that, by writing more.
 
 ## Rules that must always hold
@@ -20,6 +19,7 @@
 10. When `flush` succeeds, my audio is on the drives.
 11. A rack may hold several arrays, all open at once, and each keeps every promise. Whatever else opens, creates or uses an array, I get my own latest audio or an error.
 12. A drive that's taken with `overwrite` counts as failed for the array that had it, which writes to it no more.
+13. Asking for an array by its id never gives me another, and writes to no other's drives.
 
 ## Other rules
 - An `open` has begun to write once it sends its first write, even if that fails. `:opened_elsewhere` then comes before any other problem, even one that had already stopped the earlier value.
@@ -29,7 +29,7 @@
 - A drive that's moved to another bay while the array is open counts as failed. So two that trade bays stop the array, and it opens again with both.
 - Dropping an array without a flush counts as a power cut.
 - A read that includes an unknowable block reads nothing, and names the first such block.
-- Drives of another array are only erased with `overwrite`. `open` refuses a rack that holds two working arrays.
+- Drives of another array are only erased with `overwrite`.
 - A `create` that's interrupted may leave labels but no array that opens. Create it again with `overwrite`. The drives that it had begun to erase count as taken, and the others don't.
 - The smallest drive sets the array's size. Regions are made larger than asked if there would be more than 32,000.
 - The label's fields limit a chunk to 65,535 blocks, and an array to 2^32 - 1 stripes. Space beyond that isn't used.

@@ -40,15 +40,18 @@ Blocks are 4,096 bytes. Make each call that touches the drives inside `with Driv
 | `DiskArray` | What it does |
 |-|-|
 | `create(bays, options)` | Makes an array of zeros from 3 to 255 drives. `Options` sets the sizes of chunks (64 KB) and regions (4 stripes). |
-| `open()` | Finds the array, whichever bays its drives are in, and recovers the marked regions. The latest `open` wins, and the array's earlier values fail with `:opened_elsewhere`. |
+| `open()`, `open(id)` | Finds the array, whichever bays its drives are in, and recovers the marked regions. The latest `open` wins, and the array's earlier values fail with `:opened_elsewhere`. |
 | `write(block, bytes)` | Writes whole blocks. Full stripes, of `stripe_blocks()` each, need no reads. |
 | `flush()` | Makes all writes safe, and clears the marks. Call it before you drop the array. |
 | `read(block, edit bytes)` | Reads whole blocks, or fails with `:unknowable(block)`. |
 | `start_rebuild(bay)` | Takes a spare for the missing drive. |
 | `rebuild(stripes)` | Rebuilds some stripes and saves its progress. It returns true once the array is healthy. |
+| `id()` | Gives the array's id, which never changes. |
 | `status()`, `bays()`, `blocks()`, `unknowable_blocks()` | Say how the array stands. |
 
 Calls fail with a `Problem` (core/problem.stet). After `:no_power` or `:too_many_failures`, open the array again.
+
+**Several arrays.** A rack may hold several, all open at once. Keep each one's `id()`, and give it to `open`. That opens that array or none: it fails with `:no_array` if no drive that answers has the id, and with `:too_many_failures` if too few do. Without an id, `open` takes the only array that can run, or fails with `:several_arrays(ids)`, in ascending order. It then can't tell a broken array from leftover drives, so if yours has lost two drives, you may be given another. A drive that's taken with `overwrite` counts as failed for the array that had it.
 
 | `Rack` | What it does |
 |-|-|

@@ -72,9 +72,9 @@ pub fn DiskArray.create(in_bays: [Size], options: Options = Options {}) -> DiskA
   DiskArray { members, lost: LostBlocks.new(), buffers: Buffers.new(layout) }
 }
 
-// Finds the array among the drives, whichever bays they're in. It can do without one of them. If
-// writes were under way when it was last used, their regions are recovered first. Once it begins
-// to write, every earlier value of that array is stopped.
+// Finds the array with this id, or with none given, the only one that can run. Its drives may be in
+// any bays, and it can do without one of them. If writes were under way when it was last used,
+// their regions are recovered first. Once it begins to write, the array's earlier values stop.
 pub fn DiskArray.open(id: u64? = none) -> DiskArray fails Problem uses Drives {
   // Asking for an array by its id never gives another.
   claim if succeeds and id is some(wanted) { result.id() == wanted }
@@ -96,8 +96,7 @@ pub fn DiskArray.open(id: u64? = none) -> DiskArray fails Problem uses Drives {
   // The absent drives' labels are outranked before anything else is written.
   claim before Members.write(_, _, _, _) { Members.take_over returned _ }
 
-  _ = id
-  found = bays.survey()
+  found = bays.survey().filter(drive => id is none or drive.label?.state.array_id == id)
   Assembly { state, bays: in_bays } = assembly.assemble(found)
   var members = Members.new(state, in_bays, Map.of(found, drive => (drive.bay, drive.stamp)))
   members.take_over()

@@ -81,7 +81,10 @@ pub fn assemble(found: [Drive]) -> Assembly fails Problem {
     if gather(newest.state, found) is some(assembly) { arrays.push(assembly) }
   }
 
-  if arrays.size > 1 { fail Problem.several_arrays([]) }
+  if arrays.size > 1 {
+    fail Problem.several_arrays(arrays.map(assembly => assembly.state.array_id).sorted())
+  }
+
   arrays.pop() else fail Problem.too_many_failures
 }
 
