@@ -1,9 +1,10 @@
-// Random sessions in which several users share a rack, take one another's drives and meet faults.
+// Random sessions in which several users share a rack, take one another's drives and open their
+// arrays again, with faults between calls and during them.
 
 import parity { DiskArray, Options, Problem }
 import random { Rng }
 import ../drives { Drives }
-import ../simulator { Rack }
+import ../simulator { Event, Rack }
 import ./helpers { audio, drive_blocks, play, small }
 
 const bay_count = 9
@@ -13,20 +14,65 @@ const array_blocks = 24
 
 type User {
   array: DiskArray,
-  takes: List<Size>,  // The take that was last written to each block.
+  takes: List<Size>,                         // The take that was last written to each block.
+  unflushed: Map<Size, List<Size>> = Map(),  // The others that a block may hold once it's reopened.
   // The bays that have been hit, or taken, since they joined its array.
   spoiled: Set<Size> = Set(),
-  saw_outage: Bool = false,  // Whether the power has been cut since it got its array.
+  saw_outage: Bool = false,
+  is_reopened: Bool = false,  // Whether an open of its array has been interrupted.
 }
 
-// It may only be stopped by a power cut, or by the loss of two drives.
+// It may only be stopped by a power cut, the loss of two drives or another open of its own array.
 fn User.expect_excused(self, problem: Problem) {
   missing = 3 - @array.bays().count(bay => not @spoiled.has(bay))
   match problem {
     :no_power => expect @saw_outage
-    :too_many_failures => expect missing + Int(@array.status() is :rebuilding(_, _)) >= 2
+    :too_many_failures | :no_array => {
+      expect missing + Int(@array.status() is :rebuilding(_, _)) >= 2
+    }
+    :opened_elsewhere => expect @is_reopened
+    :unknowable(block) => expect @array.unknowable_blocks().has(block)
     else => expect problem is :not_degraded | :no_spare | :drive_in_use(_) | :unusable_drive(_)
   }
+}
+
+fn User.write(edit self, first: Size, count: Size, take_number: Size) {
+  for block in first..first + count {
+    @unflushed.get_or_insert(block, []).push(replace(edit @takes[block], take_number))
+  }
+
+  @array.write(first, audio(take_number, first, count))
+}
+
+// Opens its array again, and finds out which of its takes each block has kept.
+fn User.reopen(edit self, edit rack: Rack) {
+  @is_reopened = true
+  var array = with Drives = edit rack { DiskArray.open(@array.id()) }
+  expect array.id() == @array.id()
+  with Drives = edit rack { expect @array.flush() fails :opened_elsewhere }
+
+  // A copy is played, so that no fault strikes meanwhile. Opening it again loses nothing more.
+  var twin = calmed(rack), takes = copy @takes
+  with Drives = edit twin {
+    var played = DiskArray.open(array.id()) catch problem { panic("it opened before: {problem}") }
+    for block in 0..array_blocks {
+      if array.unknowable_blocks().has(block) { continue }
+      bytes = play(edit played, block, 1)
+      versions = [takes[block]] + (@unflushed.get(block) else [])
+      takes[block] = versions.first_where(version => audio(version, block, 1) == bytes)
+        else panic("block {block} has audio that wasn't its own")
+    }
+  }
+
+  self = User { array, takes }
+}
+
+// The rack with its power on, each drive answering and nothing scheduled.
+fn calmed(take rack: Rack) -> Rack {
+  rack.cancel_schedule()
+  rack.restore_power()
+  for bay in 0..bay_count { rack.revive_drive(bay) }
+  rack
 }
 
 type Crowd { rack: Rack, rng: Rng, users: List<User> = [], takes: Size = 0 }
@@ -35,27 +81,27 @@ fn Crowd.spoil(edit self, bay: Size) {
   for edit user in @users { user.spoiled.add(bay) }
 }
 
-fn Crowd.strike(edit self) {
-  bay = @rng.below(bay_count)
-  match @rng.below(4) {
-    0 => {
-      @rack.cut_power()
-      @rack.restore_power()
-      for edit user in @users { user.saw_outage = true }
-      return
-    }
-    1 => {
-      other_bay = @rng.below(bay_count)
-      @rack.swap_drives(bay, other_bay)
-      @spoil(other_bay)
-    }
-    else => {
-      @rack.fail_drive(bay)
-      @rack.revive_drive(bay)
-    }
+// Ends any fault, once the users have it on record.
+fn Crowd.calm(edit self) {
+  for edit user in @users { user.saw_outage = user.saw_outage or not @rack.has_power }
+  for bay in 0..bay_count {
+    if @rack.has_failed(bay) { @spoil(bay) }
   }
 
-  @spoil(bay)
+  @rack = calmed(@rack)
+}
+
+fn Crowd.strike(edit self) {
+  bay = @rng.below(bay_count)
+  match @rng.below(3) {
+    0 => @rack.cut_power()
+    1 => @rack.fail_drive(bay)
+    else => {
+      other_bay = @rng.below(bay_count)
+      @rack.swap_drives(bay, other_bay)
+      for moved in [bay, other_bay] { @spoil(moved) }
+    }
+  }
 }
 
 fn Crowd.create(edit self) {
@@ -63,43 +109,50 @@ fn Crowd.create(edit self) {
   @rng.shuffle(edit bays)
   bays.truncate(3)
   options = Options { ..small, overwrite: @rng.below(2) == 0 }
-  array = with Drives = edit @rack { DiskArray.create(bays, options) } catch :drive_in_use(_) {
-    return
+  array: DiskArray? = with Drives = edit @rack { DiskArray.create(bays, options) } catch problem {
+    if problem is :drive_in_use(_) { return }
+    none
   }
 
   for bay in bays { @spoil(bay) }
-  @users.push(User { array, takes: List.filled(array_blocks, 0) })
+  if take array is some(made) {
+    @users.push(User { array: made, takes: List.filled(array_blocks, 0) })
+  }
+}
+
+fn Crowd.start_rebuild(edit self, number: Size) {
+  bay = @rng.below(bay_count)
+  overwrite = @rng.below(2) == 0
+  with Drives = edit @rack { @users[number].array.start_rebuild(bay, overwrite) } catch problem {
+    if problem is not :not_degraded | :drive_in_use(_) { @spoil(bay) }
+    fail problem
+  }
+
+  @spoil(bay)
+  _ = @users[number].spoiled.swap_remove(bay)
 }
 
 fn Crowd.call(edit self, number: Size) {
   first = @rng.below(array_blocks)
   count = 1 + @rng.below(min(array_blocks - first, 6))
-  match @rng.below(8) {
-    0..=2 => {
-      @takes += 1
-      with Drives = edit @rack {
-        @users[number].array.write(first, audio(@takes, first, count))
-      }
+  kind = @rng.below(9)
+  if kind == 0 { return @start_rebuild(number) }
 
-      for block in first..first + count { @users[number].takes[block] = @takes }
-    }
-    3..=4 => {
-      edit user = @users[number]
+  @takes += 1
+  edit user = @users[number]
+  match kind {
+    1..=3 => with Drives = edit @rack { user.write(first, count, @takes) }
+    4..=5 => {
       played = with Drives = edit @rack { play(edit user.array, first, count) }
       expect played == audio_of(user.takes, first, count)
     }
-    5 => {
-      with Drives = edit @rack { @users[number].array.flush() }
-      expect_on_drives(@rack, @users[number])
-    }
     6 => {
-      bay = @rng.below(bay_count)
-      overwrite = @rng.below(2) == 0
-      with Drives = edit @rack { @users[number].array.start_rebuild(bay, overwrite) }
-      @spoil(bay)
-      _ = @users[number].spoiled.swap_remove(bay)
+      with Drives = edit @rack { user.array.flush() }
+      user.unflushed.clear()
+      expect_on_drives(calmed(@rack), user)
     }
-    else => with Drives = edit @rack { _ = @users[number].array.rebuild(count) }
+    7 => with Drives = edit @rack { _ = user.array.rebuild(count) }
+    else => user.reopen(edit @rack)
   }
 }
 
@@ -115,29 +168,48 @@ fn expect_on_drives(take rack: Rack, user: User) {
     if not user.array.bays().has(bay) { rack.fail_drive(bay) }
   }
 
-  played = {
+  {
     var array = helpers.restart(edit rack)
-    with Drives = edit rack { play(edit array, 0, array_blocks) }
+    for block in 0..array_blocks {
+      if user.array.unknowable_blocks().has(block) { continue }
+      played = with Drives = edit rack { play(edit array, block, 1) }
+      expect played == audio_of(user.takes, block, 1)
+    }
   } catch problem {
     panic("a flushed array doesn't play: {problem}")
   }
+}
 
-  expect played == audio_of(user.takes, 0, array_blocks)
+fn Crowd.step(edit self) {
+  if @rng.below(10) == 0 {
+    event: Event = if @rng.below(2) == 0 {
+      :power_cut
+    } else {
+      :drive_failure(@rng.below(bay_count))
+    }
+
+    @rack.schedule(event, after: @rng.below(30))
+  }
+
+  match @rng.below(20) {
+    0 => @strike()
+    kind if kind <= 2 or @users.is_empty() => @create()
+    else => {
+      // The latest few are the likeliest to be running.
+      number = @users.size - 1 - @rng.below(min(@users.size, 4))
+      @call(number) catch problem {
+        @calm()
+        @users[number].expect_excused(problem)
+      }
+    }
+  }
+
+  @calm()
 }
 
 fn run_session(seed: Int) {
   var crowd = Crowd { rack: Rack.new(bay_count, drive_blocks, seed), rng: random.new(seed) }
-  for _ in 0..100 {
-    match crowd.rng.below(20) {
-      0 => crowd.strike()
-      kind if kind <= 2 or crowd.users.is_empty() => crowd.create()
-      else => {
-        // The latest few are the likeliest to be running.
-        number = crowd.users.size - 1 - crowd.rng.below(min(crowd.users.size, 4))
-        crowd.call(number) catch problem { crowd.users[number].expect_excused(problem) }
-      }
-    }
-  }
+  for _ in 0..100 { crowd.step() }
 }
 
 test "each user gets its own latest audio or an error, in some fixed sessions" {
