@@ -32,3 +32,68 @@ test "so three of them are no array" {
   for bay in 0..3 { forge(edit rack, bay, generation_at, generation.le_bytes()) }
   with Drives = edit rack { expect DiskArray.open() fails :no_array }
 }
+
+// Where each of a label's fields is, after its magic.
+table Field      | at: Size      | size: Size {
+  array_id       | 8             | 8
+  generation     | generation_at | 8
+  stripes        | 24            | 4
+  region_stripes | 28            | 4
+  chunk_blocks   | 32            | 2
+  drives         | 34            | 1
+  slot           | 35            | 1
+  health         | 36            | 1
+  weak_slot      | 37            | 1
+  rebuilt        | 40            | 4
+  marks          | 64            | 8
+}
+
+// Sums overflow near a power of two, so these are tried from just below each one to just above.
+fn edge_values(field: Field) -> List<u64> {
+  var values: List<u64> = [u64.max_value()]
+  for bit in 0..field.size * 8 {
+    values.extend([(u64(1) << bit) - 1, u64(1) << bit, (u64(1) << bit) + 1])
+  }
+
+  values
+}
+
+// Only a panic fails this. Any problem is a fair answer to a label that lies.
+fn use_if_it_opens(edit rack: Rack) {
+  with Drives = edit rack {
+    var array = DiskArray.open()
+    array.write(array.blocks() - 1, audio(2, 0, 1))
+    _ = play(edit array, 0, array.blocks())
+    array.flush()
+    _ = array.rebuild(helpers.stripes)
+  } catch _ {}
+}
+
+test "no value at the edge of any field, on any number of drives, makes the array panic" {
+  field = each(Field.all)
+  forged_drives = each(1..=3)
+  (rack, _) = recorded_array(3)
+  for value in edge_values(field) {
+    var changed = copy rack
+    for bay in 0..forged_drives {
+      forge(edit changed, bay, field.at, value.le_bytes()[..field.size])
+    }
+
+    use_if_it_opens(edit changed)
+  }
+}
+
+data Forgery { field: Field, value: u64, is_on: [Bool; 3] }
+
+test "nor does any mixture of forged fields" (forgeries: List<Forgery>) {
+  var (rack, _) = recorded_array(3)
+  for Forgery { field, value, is_on } in forgeries {
+    for bay in 0..3 {
+      if is_on[bay] {
+        forge(edit rack, bay, field.at, value.le_bytes()[..field.size])
+      }
+    }
+  }
+
+  use_if_it_opens(edit rack)
+}
