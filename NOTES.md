@@ -32,5 +32,6 @@
 - Drives of another array are only erased with `overwrite`.
 - A `create` that's interrupted may leave labels but no array that opens. Create it again with `overwrite`. The drives that it had begun to erase count as taken, and the others don't.
 - The smallest drive sets the array's size. Regions are made larger than asked if there would be more than 32,000.
+- A label whose generation is 2^55 or more counts as damaged, so its drive is taken for a blank one.
 - The label's fields limit a chunk to 65,535 blocks, and an array to 2^32 - 1 stripes. Space beyond that isn't used.
 - A long call of `rebuild` saves its progress every 64 stripes.

@@ -22,6 +22,9 @@ const rebuilt_at = 40
 const marks_at = 64
 const checksum_at = block_size - 4
 
+// No real use gets this far, and an array that opens below it has room to go on counting.
+const generation_limit = 1 << 55
+
 // While a slot is being rebuilt, its spare is good for the stripes below `rebuilt`.
 pub type Health = whole | degraded(slot: Size) | rebuilding(slot: Size, rebuilt: Size)
 
@@ -121,6 +124,7 @@ pub fn decode(bytes: [u8]) -> Label? {
 
   array_id = bytes.load_le64(array_id_at)
   generation = try Size.of(bytes.load_le64(generation_at))
+  if generation >= generation_limit { return none }
   Label { slot, state: State { array_id, layout, generation, health, marks } }
 }
 

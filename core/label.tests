@@ -45,6 +45,12 @@ test "a label that points outside its array is refused, even with a good checksu
   expect decode(encode(0, State { ..small, marks: BitSet.of([2]) })) is none
 }
 
+test "a label's generation has to be below 2^55" {
+  generation = each((1 << 55) - 1, 1 << 55)
+  expect (decode(encode(0, State { ..sample(:whole), generation })) is none)
+    == (generation == 1 << 55)
+}
+
 test "a label with more regions than its bitmap has bits is refused" {
   stripes = each(32_000, 32_001)
   layout = Layout { drives: 3, chunk_blocks: 1, stripes, region_stripes: 1 }
