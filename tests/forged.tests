@@ -58,10 +58,11 @@ fn edge_values(field: Field) -> List<u64> {
   values
 }
 
-// Only a panic fails this. Any problem is a fair answer to a label that lies.
+// Any problem is a fair answer to a label that lies, but what opens has to fit on its drives.
 fn use_if_it_opens(edit rack: Rack) {
   with Drives = edit rack {
     var array = DiskArray.open()
+    expect array.blocks() <= array.bays().size * helpers.drive_blocks
     array.write(array.blocks() - 1, audio(2, 0, 1))
     _ = play(edit array, 0, array.blocks())
     array.flush()
