@@ -1,4 +1,5 @@
 // Takes the widest array, and the one with the largest chunks, through a failure and a rebuild.
+// Then it opens each by its id, which stops the earlier value.
 
 import parity { ChunkBlocks, DiskArray, Options }
 import ../drives { Drives, block_size }
@@ -23,11 +24,12 @@ fn survives(drive_count: Size, chunk_blocks: ChunkBlocks) -> Bool {
 
   rack.fail_drive(drive_count - 3)
   with Drives = edit rack {
-    array = DiskArray.open()
-    array.read(first, edit played)
+    var newer = DiskArray.open(array.id())
+    newer.read(first, edit played)
+    array.flush() catch :opened_elsewhere { return played == audio }
   }
 
-  played == audio
+  false
 }
 
 fn main() -> u8 {
