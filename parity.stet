@@ -41,6 +41,8 @@ pub unique type DiskArray { members: Members, lost: LostBlocks, buffers: Buffers
   // While it runs, the labels are up to date between one call and the next.
   claim @members.is_stopped() or @members.is_saved()
 
+  claim every pub method { @id() == (old self).id() }
+
   // Only a write changes which blocks are lost, once the array is open.
   claim every pub method except [write] {
     every block: Size { @lost.has(block) == (old @lost).has(block) }
