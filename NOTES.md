@@ -1,10 +1,7 @@
 # Notes
 
 ## Open questions
-- **Does a drive that's being rebuilt count as missing?** SPEC.md doesn't say. It counts as missing for the stripes that the rebuild hasn't reached, so a power cut can cost blocks there, and only in marked regions.
-- **What is a "sound" stripe?** Taken as one with no unknowable block. The array keeps parity matching in the others too, so a later drive failure costs nothing more.
-- **Can a power cut tear a block?** Taken as no: a drive writes each 4,096-byte block whole or not at all. It may keep any of its unflushed blocks and lose the others.
-- **Is a program that ends without a flush a power cut?** Taken as yes, since the labels can't tell them apart. So with a drive missing, it can cost flushed blocks in the marked regions. A journal would prevent that, by writing more.
+- **What should become of a label whose generation is just below 2^55?** It's taken as good. The array then counts past the limit as it's used, so its labels are all damaged at the next `open`. Only a forged label gets there. The alternative is a new problem that stops the array at the limit.
 
 ## Rules that must always hold
 1. Audio that I flushed reads back exactly after one drive fails, at whatever moment, and I can go on recording.
@@ -20,6 +17,10 @@
 11. A rack may hold several arrays, all open at once, and each keeps every promise. Whatever else opens, creates or uses an array, I get my own latest audio or an error.
 12. A drive that's taken with `overwrite` counts as failed for the array that had it, which writes to it no more.
 13. Asking for an array by its id never gives me another, and writes to no other's drives.
+14. A spare counts as missing for the stripes that its rebuild hasn't reached. So a power cut can cost blocks there, and only in marked regions.
+15. A sound stripe is one with no unknowable block. Parity matches in the others too (rule 4), so a later drive failure costs nothing more.
+16. A block is never torn: a drive writes its 4,096 bytes whole or not at all. It may keep any of its unflushed blocks and lose the others.
+17. Ending without a flush counts as a power cut. So with a drive missing, it can cost flushed blocks in the marked regions.
 
 ## Other rules
 - An `open` has begun to write once it sends its first write, even if that fails. `:opened_elsewhere` then comes before any other problem, even one that had already stopped the earlier value.
@@ -27,10 +28,9 @@
 - A drive that fails one request, or is absent at `open`, is dropped. If a dropped drive comes back, it can be rebuilt as a spare. If it was the spare, the rebuild starts again.
 - A second missing drive stops the array, reads included, even during a rebuild. The array opens again if that drive comes back, as if after a power cut, whichever of the two failures it met first.
 - A drive that's moved to another bay while the array is open counts as failed. So two that trade bays stop the array, and it opens again with both.
-- Dropping an array without a flush counts as a power cut.
 - A read that includes an unknowable block reads nothing, and names the first such block.
 - Drives of another array are only erased with `overwrite`.
-- A `create` that's interrupted may leave labels but no array that opens. Create it again with `overwrite`. The drives that it had begun to erase count as taken, and the others don't.
+- A `create` that's interrupted may leave labels but no array that opens. Create it again with `overwrite`. The drives that it had begun to erase count as taken, and the others don't. One whose old label survived is used again if its array is opened before dropping it.
 - The smallest drive sets the array's size. Regions are made larger than asked if there would be more than 32,000.
 - A label whose generation is 2^55 or more counts as damaged, so its drive is taken for a blank one.
 - The label's fields limit a chunk to 65,535 blocks, and an array to 2^32 - 1 stripes. Space beyond that isn't used.
