@@ -69,6 +69,7 @@ Calls fail with a `Problem` (core/problem.stet). After `:no_power` or `:too_many
 - **Let a drive be seized.** `seize` gives the bay a new stamp too, and the older ones get `:dead` from then on.
 - **Count each array's openings,** with `add_opening` and `openings`, which work even with no power.
 - **Give all its users the same stamps and counts,** and keep them for as long as any `DiskArray` lives. They needn't be on the drives.
+- **Serve one `DiskArray` call at a time,** `open` and `create` included, since a call looks at the count of openings only as it begins. `with Drives = edit …` ensures that. Tasks or programs that share a provider have to take turns.
 
 ## The demo
     stet build demo/main.stet -o tmp/demo && tmp/demo
@@ -97,7 +98,9 @@ Each proof is about one call, and the requests that it makes. None knows what th
 | Recovery (rules 2, 4, 7) | `open` recovers before it returns, starting from the labels' marks. It revisits only the marked stripes, and all of them before the marks are cleared. Each gets the parity of its data, or else loses just its chunk on the missing drive. No other block is lost. | That this is enough after a power cut. |
 | Lost blocks (rule 3) | A read that includes one doesn't go to the drives. While the array is open, a block stays lost until a write to it succeeds. Each page of the table that changed is written to every member and flushed. A spare is first given a table with a bit for every block. | The table's bytes, and loading them at `open`. |
 | Rebuilding (rules 4, 5) | A call that succeeds does just as many stripes as it was asked for, from where it left off, or finishes. The spare is given the sum of the other drives' chunks, and is flushed before the labels count them. | That it resumes after a restart. |
-| Trust (rule 6) | `open` goes by the newest label. It uses a drive only if that label doesn't name it as missing and its own is at most one generation older, and it leaves no slot empty that has such a drive. The labels name a dropped drive before the call goes on, and its slot is only filled by a spare with no stripes done. | That generations tell every stale drive apart, through interrupted saves. Choosing between arrays, and opening again after a second failure. |
+| Trust (rule 6) | `open` goes by the newest label. It uses a drive only if that label doesn't name it as missing and its own is at most one generation older, and it leaves no slot empty that has such a drive. The labels name a dropped drive before the call goes on, and its slot is only filled by a spare with no stripes done. | That generations tell every stale drive apart, through interrupted saves. Opening again after a second failure. |
+| The latest `open` (rule 8) | An `open` adds to the array's count of openings before it writes a label. A value's check that it's still running passes only if that count is its own. | That each call begins with that check, so that an earlier value fails and writes nothing. |
+| Several arrays (rules 9 to 13) | An `open` that's given an id returns no array with another id. No call changes an array's id. | That it finds the array, which problem it gives otherwise, and that it writes to no other's drives. All of rules 9 to 12, which rest on the stamps. |
 | Cost (rule 7) | Writing full stripes reads nothing. With no drive missing, the plan for a band's parity is the one with fewer reads. | Speed and memory. |
 | Sums | Each pass over a sum (core/sums.stet) adds its terms at every byte, and `set` and `add` count each term once, whichever passes they choose. | |
 | The rack | Its test for a silent block is exact, and so are its two loops that copy a block. It keeps no event whose request has passed. | All the rest, including that it reports every loss and frees its memory. |
@@ -111,6 +114,9 @@ Indexes and sums that aren't proved safe, the sizes of buffers, and that each re
 - On small arrays, the power is cut during every request of a recording, a recovery and a rebuild. Each drive fails during every request of a recording, for good or for just that request.
 - Any two drives fail at any request, and the array opens with the later one back. Drives come loose, are replaced or trade bays, and the power flickers, between two calls (tests/unnoticed.tests).
 - Random sessions with overlapping faults are compared with a plain model, which also checks which drives are used, how far a rebuild gets and how much recovery reads. They run on 3 to 10 drives, and meet short last regions, enlarged regions, a second page of lost blocks and rebuilds that pass checkpoints (tests/shapes.tests).
+- An earlier value meets every kind of call after an `open` that finished or was cut short (tests/reopening.tests). An array has to give the same answers with and without a second user, who meets its faults first (tests/bystanders.tests).
+- In random sessions, several users share a rack, take one another's drives and open their arrays again, through faults. Each has to get its own latest audio or an error, and after a flush its drives have to hold that audio (tests/crowd.tests).
+- Arrays are opened and used with each field of their labels forged (tests/forged.tests).
 - The simulator is compared with a plain version of itself, and the drives' bytes with those of an earlier version.
 - Scripts in test/ run sessions at full size, the widest array and the largest chunks.
 
