@@ -99,7 +99,7 @@ Each proof is about one call, and the requests that it makes. None knows what th
 | Lost blocks (rule 3) | A read that includes one doesn't go to the drives. While the array is open, a block stays lost until a write to it succeeds. Each page of the table that changed is written to every member and flushed. A spare is first given a table with a bit for every block. | The table's bytes, and loading them at `open`. |
 | Rebuilding (rules 4, 5) | A call that succeeds does just as many stripes as it was asked for, from where it left off, or finishes. The spare is given the sum of the other drives' chunks, and is flushed before the labels count them. | That it resumes after a restart. |
 | Trust (rule 6) | `open` goes by the newest label. It uses a drive only if that label doesn't name it as missing and its own is at most one generation older, and it leaves no slot empty that has such a drive. The labels name a dropped drive before the call goes on, and its slot is only filled by a spare with no stripes done. | That generations tell every stale drive apart, through interrupted saves. Opening again after a second failure. |
-| The latest `open` (rule 8) | An `open` adds to the array's count of openings before it writes a label. A value's check that it's still running passes only if that count is its own. | That each call begins with that check, so that an earlier value fails and writes nothing. |
+| The latest `open` (rule 8) | When `open` takes the drives over, it adds to the array's count of openings before it writes their labels. A value's check that it's still running passes only if that count is its own. | That `open` writes nothing sooner. That each call begins with that check, so that an earlier value fails and writes nothing. |
 | Several arrays (rules 9 to 13) | An `open` that's given an id returns no array with another id. No call changes an array's id. | That it finds the array, which problem it gives otherwise, and that it writes to no other's drives. All of rules 9 to 12, which rest on the stamps. |
 | Cost (rule 7) | Writing full stripes reads nothing. With no drive missing, the plan for a band's parity is the one with fewer reads. | Speed and memory. |
 | Sums | Each pass over a sum (core/sums.stet) adds its terms at every byte, and `set` and `add` count each term once, whichever passes they choose. | |
