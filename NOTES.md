@@ -1,7 +1,7 @@
 # Notes
 
 ## Open questions
-- **What should become of a label whose generation is just below 2^55?** It's taken as good. The array then counts past the limit as it's used, so its labels are all damaged at the next `open`. Only a forged label gets there. The alternative is a new problem that stops the array at the limit.
+None.
 
 ## Rules that must always hold
 1. Audio that I flushed reads back exactly after one drive fails, at whatever moment, and I can go on recording.
@@ -12,15 +12,19 @@
 6. A drive that missed writes is never trusted again until it has been rebuilt.
 7. A full-stripe write reads nothing, and recovery revisits only the marked regions.
 8. The latest `open` wins. Once it has begun to write, every earlier `DiskArray` of that array fails with `:opened_elsewhere`, and writes nothing. What that hadn't flushed is treated as after a power cut.
-9. An `open`, `create` or `start_rebuild` that's refused before it writes leaves every running array working, and still able to notice each fault that has struck it.
+9. An `open`, `create`, `start_rebuild` or `attach_journal` that's refused before it writes leaves every running array working, and still able to notice each fault that has struck it.
 10. When `flush` succeeds, my audio is on the drives.
 11. A rack may hold several arrays, all open at once, and each keeps every promise. Whatever else opens, creates or uses an array, I get my own latest audio or an error.
 12. A drive that's taken with `overwrite` counts as failed for the array that had it, which writes to it no more.
 13. Asking for an array by its id never gives me another, and writes to no other's drives.
-14. A spare counts as missing for the stripes that its rebuild hasn't reached. So a power cut can cost blocks there, and only in marked regions.
+14. A spare counts as missing for the stripes that its rebuild hasn't reached. So without a journal, a power cut can cost blocks there, and only in marked regions.
 15. A sound stripe is one with no unknowable block. Parity matches in the others too (rule 4), so a later drive failure costs nothing more.
 16. A block is never torn: a drive writes its 4,096 bytes whole or not at all. It may keep any of its unflushed blocks and lose the others.
-17. Ending without a flush counts as a power cut. So with a drive missing, it can cost flushed blocks in the marked regions.
+17. Ending without a flush counts as a power cut. So with a drive missing and no journal, it can cost flushed blocks in the marked regions.
+18. With a working journal, my flushed audio reads back exactly after a power cut and one drive failure together, and no block becomes unknowable. That holds whenever the drive failed, for a partly rebuilt spare, however often recovery is cut short, and for all that counts as a power cut. A full journal never refuses a write.
+19. A journal never gives me wrong or outdated audio, whatever its drive held before, and whenever it fails or comes back. What a dropped journal holds is never used again.
+20. Losing the journal never stops a take, or costs more than having had none.
+21. With the default options, a take of full stripes writes at most 2.1 times as many blocks with a journal as without.
 
 ## Other rules
 - An `open` has begun to write once it sends its first write, even if that fails. `:opened_elsewhere` then comes before any other problem, even one that had already stopped the earlier value.
@@ -32,6 +36,12 @@
 - Drives of another array are only erased with `overwrite`.
 - A `create` that's interrupted may leave labels but no array that opens. Create it again with `overwrite`. The drives that it had begun to erase count as taken, and the others don't. One whose old label survived is used again if its array is opened before dropping it.
 - The smallest drive sets the array's size. Regions are made larger than asked if there would be more than 32,000.
-- A label whose generation is 2^55 or more counts as damaged, so its drive is taken for a blank one.
+- A label whose generation is 2^55 or more counts as damaged, so its drive is taken for a blank one. One just below that is taken as good, though the array then counts past the limit, and its labels are all damaged at the next `open`. Only a forged label gets there.
 - The label's fields limit a chunk to 65,535 blocks, and an array to 2^32 - 1 stripes. Space beyond that isn't used.
 - A long call of `rebuild` saves its progress every 64 stripes.
+- `attach_journal` flushes first, so a journal that has failed unnoticed doesn't cause `:has_journal`. That problem comes before any about the drive. A drive that fails while it's being attached gives `:unusable_drive`.
+- A power cut during `attach_journal` or `detach_journal` leaves an array that opens, with that journal or without it.
+- A journal that fails a request, is moved while the array is open, or is absent or damaged at `open`, is dropped by the next `open`, write or flush. A recovery that's under way then goes on as if there had been none.
+- A journal's drive belongs to its array, even once it's dropped, so others need `overwrite`. Its own array may take a dropped one as a journal or a spare without that, but never a working one as a spare.
+- `detach_journal` succeeds if the journal has failed, but can't blank that drive, which then counts as a dropped journal.
+- An unknowable block that's written again but not flushed may be unknowable again after a power cut, even with a journal.
