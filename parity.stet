@@ -3,8 +3,9 @@
 pub module
 
 import ./core/assembly { Assembly }
-import ./core/bays
+import ./core/bays { Drive }
 import ./core/column { Column, reads_agree }
+import ./core/journal { Journal }
 import ./core/label { State }
 import ./core/layout { DriveCount, Layout, Place }
 import ./core/lost { LostBlocks }
@@ -99,8 +100,9 @@ pub fn DiskArray.open(id: u64? = none) -> DiskArray fails Problem uses Drives {
   claim before Members.write(_, _, _, _) { Members.take_over returned _ }
 
   found = bays.survey().filter(drive => id is none or drive.label?.state.array_id == id)
-  Assembly { state, bays: in_bays } = assembly.assemble(found)
-  var members = Members.new(state, in_bays, Map.of(found, drive => (drive.bay, drive.stamp)))
+  Assembly { state, bays: in_bays, journal } = assembly.assemble(found)
+  stamps = Map.of(found, drive => (drive.bay, drive.stamp))
+  var members = Members.new(state, in_bays, stamps, journal.map(drive => Journal.new(drive)))
   members.take_over()
 
   lost = LostBlocks.load(edit members)
@@ -118,8 +120,11 @@ pub fn DiskArray.blocks(self) -> Size { @layout().blocks() }
 // A write that starts and ends at multiples of this many blocks needs no reads.
 pub fn DiskArray.stripe_blocks(self) -> Size { @layout().stripe_blocks() }
 
-// The bays of the drives that are in use.
+// The bays of the drives that are in use, apart from the journal.
 pub fn DiskArray.bays(self) -> List<Size> { @members.bays.filter_map(bay => bay) }
+
+// The journal's bay, unless there's no journal or it has been dropped.
+pub fn DiskArray.journal(self) -> Size? { @members.journal?.bay }
 
 pub fn DiskArray.status(self) -> Status {
   match @members.state.health {
@@ -198,6 +203,7 @@ pub fn DiskArray.write(edit self, first: Int, bytes: [u8]) fails Problem uses Dr
   }
 
   @check_request(first, bytes.size)
+  @members.check_journal()
   if bytes.is_empty() { return }
 
   end = first + bytes.size / block_size
@@ -273,11 +279,40 @@ fn DiskArray.prepare_spare(self, bay: Size, overwrite: Bool) -> Stamp {
     not @members.bays.has(spare) and table.size * 8 >= @blocks()
   }
 
-  drive = bays.inspect(bay)
-  is_foreign = drive.label is some(label) and label.state.array_id != @members.state.array_id
-  if @bays().has(bay) or (is_foreign and not overwrite) { fail Problem.drive_in_use(bay) }
-  if drive.blocks < @layout().drive_blocks() { fail Problem.drive_too_small(bay) }
+  drive = @check_newcomer(bay, overwrite, @layout().drive_blocks())
   bays.prepare_spare(bay, drive.stamp, @lost.encode(0, @layout().lost_pages()))
+}
+
+// Returns the drive in this bay, if the array may take it and it has enough blocks.
+fn DiskArray.check_newcomer(self, bay: Size, overwrite: Bool, min_blocks: Size) -> Drive {
+  drive = bays.inspect(bay)
+  is_own = @bays().has(bay) or @journal() == bay
+  is_foreign = drive.label is some(label) and label.state.array_id != @members.state.array_id
+  if is_own or (is_foreign and not overwrite) { fail Problem.drive_in_use(bay) }
+  if drive.blocks < min_blocks { fail Problem.drive_too_small(bay) }
+  drive
+}
+
+// Flushes, and then makes the drive in this bay the array's journal. It needs at least
+// `2 * stripe_blocks() + 8` blocks, and is otherwise taken or refused as a spare is.
+pub fn DiskArray.attach_journal(edit self, bay: Size, overwrite: Bool = false) fails Problem
+    uses Drives {
+  @flush()  // This also finds a journal that has failed since it was last used.
+  if @journal() is not none { fail Problem.has_journal }
+  journal = @prepare_journal(bay, overwrite) catch :no_power { @members.stop(:no_power) }
+  @members.attach_journal(journal)
+  if @journal() is none { fail Problem.unusable_drive(bay) }
+}
+
+fn DiskArray.prepare_journal(self, bay: Size, overwrite: Bool) -> Journal {
+  drive = @check_newcomer(bay, overwrite, @layout().min_journal_blocks())
+  Journal.new(Drive { ..drive, stamp: bays.seize(bay, drive.stamp) })
+}
+
+// Flushes, and then gives up the journal, if there is one. Its drive then counts as blank.
+pub fn DiskArray.detach_journal(edit self) fails Problem uses Drives {
+  @flush()
+  @members.detach_journal()
 }
 
 // Rebuilds up to this many more stripes, and saves its progress. Call it between writes until it

@@ -3,13 +3,13 @@
 // A generation is flushed to every member before the next one is written, so members are never
 // more than one apart. A drive that's dropped is named as missing for at least one generation
 // before its slot is filled again. So a stale drive is either named in the newest label, or at
-// least two generations behind it.
+// least two generations behind it. All of that goes for the journal's drive too.
 
 import ./bays { Drive }
-import ./label { Label, State }
+import ./label { Label, State, journal_slot }
 import ./problem { Problem }
 
-pub data Assembly { state: State, bays: List<Size?> }
+pub data Assembly { state: State, bays: List<Size?>, journal: Drive? }
 
 // Whether a drive has kept up with an array whose newest label holds this state.
 spec fn is_current(drive: Drive, slot: Int, newest: State) -> Bool {
@@ -21,7 +21,7 @@ spec fn is_current(drive: Drive, slot: Int, newest: State) -> Bool {
 
 // Whether this is what a label's state becomes when it's set beside the drives that were found.
 spec fn Assembly.follows(self, newest: State, found: [Drive]) -> Bool {
-  identical(@state, State { ..newest, health: @state.health })
+  identical(@state, State { ..newest, health: @state.health, has_journal: @journal is not none })
     and newest.health.leads_to(@state.health)
     and @state.describes(@bays)
     and every slot, bay in @bays {
@@ -100,7 +100,9 @@ fn gather(newest: State, found: [Drive]) -> Assembly? {
     }
   }
 
-  var assembly = Assembly { state: newest, bays: [] }
+  journal = find_journal(newest, found)
+  state = State { ..newest, has_journal: journal is not none }
+  var assembly = Assembly { state, bays: [], journal }
   for slot in 0..newest.layout.drives {
     // Each slot so far has a current drive, unless it's named as missing or there's none to be had.
     invariant every done, bay in assembly.bays {
@@ -140,4 +142,17 @@ fn is_member(drive: Drive, slot: Size, newest: State) -> Bool {
     and label.state.generation >= newest.generation - 1
     and newest.health != :degraded(slot)
     and drive.blocks >= newest.layout.drive_blocks()
+}
+
+fn find_journal(newest: State, found: [Drive]) -> Drive? {
+  if not newest.has_journal { return none }
+  found.first_where(drive => is_journal(drive, newest))
+}
+
+fn is_journal(drive: Drive, newest: State) -> Bool {
+  label = drive.label else return false
+  label.state.array_id == newest.array_id
+    and label.slot == journal_slot
+    and label.state.generation >= newest.generation - 1
+    and drive.blocks >= newest.layout.min_journal_blocks()
 }

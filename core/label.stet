@@ -18,12 +18,16 @@ const drives_at = 34
 const slot_at = 35
 const health_at = 36
 const weak_slot_at = 37
+const has_journal_at = 38
 const rebuilt_at = 40
 const marks_at = 64
 const checksum_at = block_size - 4
 
 // No real use gets this far, and an array that opens below it has room to go on counting.
 const generation_limit = 1 << 55
+
+// The slot in the journal's label. No array is wide enough for a member to have it.
+pub const journal_slot = 0xff
 
 // While a slot is being rebuilt, its spare is good for the stripes below `rebuilt`.
 pub type Health = whole | degraded(slot: Size) | rebuilding(slot: Size, rebuilt: Size)
@@ -51,6 +55,7 @@ pub data State {
   layout: Layout,
   generation: Size = 0,  // This goes up each time that the labels are saved.
   health: Health = :whole,
+  has_journal: Bool = false,
   marks: BitSet = BitSet.new(),  // The regions whose parity may not match their data on the drives.
 }
 
@@ -81,6 +86,7 @@ pub fn encode(slot: Size, state: State) -> List<u8> {
   bytes[drives_at] = u8(layout.drives)
   bytes[health_at] = u8(health)
   bytes[weak_slot_at] = u8(weak_slot)
+  bytes[has_journal_at] = u8(state.has_journal)
   bytes.store_le32(rebuilt_at, u32(rebuilt))
   store_bits(state.marks, 0, edit bytes[marks_at..marks_at + max_regions / 8])
   set_slot(edit bytes, slot)
@@ -108,9 +114,12 @@ pub fn decode(bytes: [u8]) -> Label? {
   if layout.regions() > max_regions { return none }  // Some of its marks couldn't be saved.
 
   slot = Int(bytes[slot_at])
+  has_journal = bytes[has_journal_at] != 0
+  if slot >= layout.drives and not (slot == journal_slot and has_journal) { return none }
+
   weak_slot = Int(bytes[weak_slot_at])
   rebuilt = Int(bytes.load_le32(rebuilt_at))
-  if max(slot, weak_slot) >= layout.drives or rebuilt >= layout.stripes { return none }
+  if weak_slot >= layout.drives or rebuilt >= layout.stripes { return none }
   health: Health = match bytes[health_at] {
     0 => :whole
     1 => :degraded(weak_slot)
@@ -125,7 +134,7 @@ pub fn decode(bytes: [u8]) -> Label? {
   array_id = bytes.load_le64(array_id_at)
   generation = try Size.of(bytes.load_le64(generation_at))
   if generation >= generation_limit { return none }
-  Label { slot, state: State { array_id, layout, generation, health, marks } }
+  Label { slot, state: State { array_id, layout, generation, health, has_journal, marks } }
 }
 
 // Fills `bytes` with the part of a set that starts at `first`, lowest bit first.

@@ -86,3 +86,10 @@ test "any part of a set reads back, whatever the bytes held before" (
       == (0 <= number - first < 128 and numbers.any(added => added == number))
   }
 }
+
+test "only an array that has a journal has a label for one" {
+  state = State { ..sample(:whole), has_journal: true }
+  slot = each(0, journal_slot)
+  expect decode(encode(slot, state)) == Label { slot, state }
+  expect decode(encode(journal_slot, sample(:whole))) is none
+}

@@ -91,6 +91,9 @@ pub spec fn Layout.stripe_at(self, block: Int) -> Int {
 // How many blocks the array uses on each drive.
 pub fn Layout.drive_blocks(self) -> Size { @stripe_start(@stripes) }
 
+// How many blocks a drive needs to be the array's journal.
+pub fn Layout.min_journal_blocks(self) -> Size { 2 * @stripe_blocks() + 8 }
+
 pub fn Layout.parity_slot(self, stripe: Size) -> Size {
   claim result < @drives
 

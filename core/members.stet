@@ -3,15 +3,20 @@
 // A drive that fails is dropped, and the others' labels say so before the call goes on. So it can't
 // come back unnoticed with stale data. A second failure stops the array without changing the
 // labels, and then it can be opened again if that drive comes back.
+//
+// The journal's drive shares the labels and is dropped in the same way, but it has no slot, and the
+// array can always do without it.
 
-import ../drives { Drives, Fault, Stamp }
-import ./label { State }
+import ../drives { Drives, Fault, Stamp, block_size }
+import ./journal { Journal }
+import ./label { State, journal_slot }
 import ./layout { label_block }
 import ./problem { Problem }
 
 pub type Members {
   pub readonly state: State,
   pub readonly bays: List<Size?>,  // The bay of each slot's drive, unless that's missing.
+  pub readonly journal: Journal?,
   stamps: Map<Size, Stamp>,  // What each of those bays' stamps was when its drive joined.
   opening: Size,  // The array's count of openings when this value made it or took it over.
   stopped_by: Problem? = none,
@@ -64,10 +69,11 @@ pub fn Members.new(
   take state: State,
   take bays: List<Size?>,
   take stamps: Map<Size, Stamp>,
+  take journal: Journal? = none,
 ) -> Members {
   proved require state.describes(bays)
 
-  Members { opening: Drives.openings(state.array_id), state, bays, stamps }
+  Members { opening: Drives.openings(state.array_id), state, bays, journal, stamps }
 }
 
 // Each call on the array starts with this, since anything may have happened since the last one.
@@ -129,6 +135,7 @@ pub fn Members.flush(edit self) {
   }
 
   if not @try_flush() { @save() }
+  @check_journal()
 }
 
 // Marks the regions `first..end` on the drives, so that they may be changed.
@@ -168,6 +175,29 @@ pub fn Members.attach_spare(edit self, bay: Size, stamp: Stamp) {
   @save()
 }
 
+pub fn Members.attach_journal(edit self, take journal: Journal) {
+  @journal = journal
+  @state.has_journal = true
+  @save()
+}
+
+// The drive is blanked first, so that a power cut can't leave it given up but still in use.
+pub fn Members.detach_journal(edit self) {
+  journal = @journal else return
+  journal.save_label(List.filled(block_size, u8(0))) catch fault { @drop_journal(fault) }
+  @forget_journal()
+  @save()
+}
+
+// Drops the journal unless it still answers.
+pub fn Members.check_journal(edit self) {
+  journal = @journal else return
+  journal.check() catch fault {
+    @drop_journal(fault)
+    @save()
+  }
+}
+
 // Records that the spare has been given the stripes below `end`, unless it has failed meanwhile.
 pub fn Members.checkpoint(edit self, end: Size) {
   // The stripes have to be safe before a label says that they are.
@@ -186,14 +216,12 @@ pub fn Members.checkpoint(edit self, end: Size) {
 pub fn Members.save(edit self) {
   claim if succeeds { @is_saved() }
   claim if succeeds {
-    @state.generation == old @state.generation + 1 + Int(@bays != old @bays)
+    dropped = Int(@bays != old @bays) + Int(@state.has_journal != old @state.has_journal)
+    min(dropped, 1) <= @state.generation - (old @state.generation + 1) <= dropped
   }
 
   @state.generation += 1
-  if not @try_write_labels() {
-    @state.generation += 1
-    if not @try_write_labels() { panic("a second failure stops the array") }
-  }
+  while not @try_write_labels() { @state.generation += 1 }
 }
 
 // Makes this state outrank every other label, before anything is written that would contradict one.
@@ -222,7 +250,10 @@ pub fn Members.take_over(edit self) {
 // Each `try_` method returns false if it dropped a drive, and the labels have yet to say so.
 
 fn Members.try_write_labels(edit self) -> Bool {
-  claim if succeeds { result == (@bays == old @bays) }
+  claim if succeeds {
+    result == (@bays == old @bays and @state.has_journal == old @state.has_journal)
+  }
+
   claim @state.generation == old @state.generation
   claim if succeeds and result { @is_saved() and @state.health == old @state.health }
   claim if succeeds and result { Members.try_flush returned true }
@@ -245,8 +276,23 @@ fn Members.try_write_labels(edit self) -> Bool {
     if not @try_write(slot, label_block, bytes) { is_intact = false }
   }
 
-  if not @try_flush() or not is_intact { return false }
+  if not @try_flush() { is_intact = false }
+
+  // The journal comes last, so that its label is never newer than all of the members'.
+  if not @try_label_journal(edit bytes) or not is_intact { return false }
   @labeled = proof_only(@state)
+  true
+}
+
+// Turns a member's label into the journal's, and saves it.
+fn Members.try_label_journal(edit self, edit bytes: [u8]) -> Bool {
+  journal = @journal else return true
+  label.set_slot(edit bytes, journal_slot)
+  journal.save_label(bytes) catch fault {
+    @drop_journal(fault)
+    return false
+  }
+
   true
 }
 
@@ -290,6 +336,16 @@ fn Members.drop_drive(edit self, slot: Size, fault: Fault) {
   @state.health = @state.health.without(slot) else { @stop(:too_many_failures) }
   @bays[slot] = none
   @check_survivors()
+}
+
+fn Members.drop_journal(edit self, fault: Fault) {
+  if fault is :no_power { @stop(:no_power) }
+  @forget_journal()
+}
+
+fn Members.forget_journal(edit self) {
+  @journal = none
+  @state.has_journal = false
 }
 
 // Stops the array unless all the drives that are left still answer. One may have failed unnoticed,

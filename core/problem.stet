@@ -11,6 +11,7 @@ pub type Problem =
   | drive_in_use(bay: Size)
   | not_degraded
   | no_spare
+  | has_journal
   | no_array
   | several_arrays(ids: List<u64>)  // Those that could open, in ascending order.
   // The array has stopped, and every later call fails in the same way.
@@ -31,6 +32,7 @@ pub Problem is Shown {
       :drive_in_use(bay) => "the drive in bay {bay} is already in use"
       :not_degraded => "the array has no place for a spare"
       :no_spare => "a drive is missing, and there's no working spare to rebuild it on"
+      :has_journal => "the array already has a working journal"
       :no_array => "none of the drives belongs to an array"
       :several_arrays(ids) => "the drives hold more than one array, with the ids {ids}"
       :no_power => "the drives have lost power"

@@ -44,6 +44,7 @@ table Field      | at: Size      | size: Size {
   slot           | 35            | 1
   health         | 36            | 1
   weak_slot      | 37            | 1
+  has_journal    | 38            | 1
   rebuilt        | 40            | 4
   marks          | 64            | 8
 }

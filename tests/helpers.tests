@@ -100,3 +100,14 @@ pub fn recorded_array(drives: Size, seed: Int = 0) -> (Rack, DiskArray) {
 
   (rack, array)
 }
+
+// The least that a small array's journal may have.
+pub fn journal_blocks(drives: Size) -> Size { 2 * (drives - 1) * chunk_blocks + 8 }
+
+// A recorded array with the smallest journal, which is in the bay after its own drives.
+pub fn journaled_array(drives: Size, seed: Int = 0) -> (Rack, DiskArray) {
+  var (rack, array) = recorded_array(drives, seed)
+  bay = rack.add_drive(journal_blocks(drives))
+  with Drives = edit rack { array.attach_journal(bay) }
+  (rack, array)
+}
