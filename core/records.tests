@@ -1,0 +1,37 @@
+test "an index reads back as it was written" (fields: List<(u32, u8, u8, u16, u16)>) {
+  records = fields.first_items(max_records)
+    .map(((stripe, first_chunk, end_chunk, first_row, end_row)) => {
+      Record { stripe, band: Band { first_chunk, end_chunk, first_row, end_row } }
+    })
+
+  expect decode(encode(records)) == records
+}
+
+test "so does a full one, of the last band of the largest array" {
+  band = Band { first_chunk: 253, end_chunk: 254, first_row: 0xfffe, end_row: 0xffff }
+  records = List.filled(max_records, Record { stripe: 0xffff_fffe, band })
+  expect decode(encode(records)) == records
+}
+
+test "a blank or damaged block isn't an index" {
+  expect decode(List.filled(block_size, u8(0))) is none
+
+  var bytes = encode([])
+  bytes[each(0, count_at, entries_at, checksum_at - 1, checksum_at)] ^= 1
+  expect decode(bytes) is none
+}
+
+test "nor is one that counts more records than it can hold, even with a good checksum" {
+  var bytes = encode([])
+  bytes.store_le32(count_at, u32(max_records + 1))
+  bytes.store_le32(checksum_at, crc.crc32c(0, bytes[..checksum_at]))
+  expect decode(bytes) is none
+}
+
+test "a record's parts go to its chunks' slots, and then to the parity's" {
+  layout = Layout { drives: 4, chunk_blocks: 8, stripes: 3, region_stripes: 1 }
+  band = Band { first_chunk: 1, end_chunk: 3, first_row: 2, end_row: 7 }
+  record = Record { stripe: 2, band }
+  expect record.is_within(layout) and record.blocks() == 15
+  expect List.filled_by(record.parts(), part => record.slot_of(layout, part)) == [3, 0, 1]
+}
