@@ -182,7 +182,7 @@ pub fn DiskArray.write(edit self, first: Int, bytes: [u8]) fails Problem uses Dr
     stripes.is_covered(members, block, written.size)
   }
 
-  claim never uses Drives.write except [Members.write, Members.save]
+  claim never uses Drives.write except [Members.write, Members.save, Journal.append, Journal.clear]
 
   // Full stripes need no reads.
   claim if (old self).layout().is_full_stripes(first, bytes.size) { Members.read never called }
@@ -305,8 +305,7 @@ pub fn DiskArray.attach_journal(edit self, bay: Size, overwrite: Bool = false) f
 }
 
 fn DiskArray.prepare_journal(self, bay: Size, overwrite: Bool) -> Journal {
-  drive = @check_newcomer(bay, overwrite, @layout().min_journal_blocks())
-  Journal.new(Drive { ..drive, stamp: bays.seize(bay, drive.stamp) })
+  Journal.prepare(@check_newcomer(bay, overwrite, @layout().min_journal_blocks()))
 }
 
 // Flushes, and then gives up the journal, if there is one. Its drive then counts as blank.
@@ -377,13 +376,14 @@ fn DiskArray.recover(edit self) {
   proved require @members.is_saved()
   claim if succeeds { @members.has_no_new_drive(old @members.bays) }
 
-  // It revisits only marked stripes, and all of them before the marks are cleared.
+  // It revisits only marked stripes. Before the marks are cleared, it has replayed the whole
+  // journal or else revisited them all.
   claim before stripes.resync(_, _, stripe) {
     stripe < plan.stripes and marks.has(stripe / plan.region_stripes)
   }
 
   claim before DiskArray.flush(_) {
-    every stripe in 0..plan.stripes {
+    stripes.replay returned true or every stripe in 0..plan.stripes {
       if marks.has(stripe / plan.region_stripes) { is_recovered(stripe) }
     }
   }
@@ -393,6 +393,8 @@ fn DiskArray.recover(edit self) {
 
   // No block outside the marked regions is lost, and none is found again.
   claim if succeeds { @only_loses_marked_blocks(old self) }
+
+  if stripes.replay(edit @members, edit @buffers) { return @flush() }
 
   shape = @layout()
   regions = @members.state.marks.list()

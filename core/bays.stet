@@ -75,7 +75,7 @@ pub fn prepare_spare(bay: Size, stamp: Stamp, lost_table: [u8]) -> Stamp fails P
   seized
 }
 
-fn problem_with(bay: Size, fault: Fault) -> Problem {
+pub fn problem_with(bay: Size, fault: Fault) -> Problem {
   match fault {
     :dead => :unusable_drive(bay)
     :no_power => :no_power

@@ -1,17 +1,93 @@
-// The drive that an array keeps its journal on.
+// A drive that's given each band, with its new parity, before the members are.
+//
+// A power cut can leave a band on only some of the members, and then a missing drive's blocks in
+// those rows can't be worked out. Writing all the records again, in order, mends that without
+// reading a member. Writing just the first few could undo the later ones, so they go all at once.
 
-import ../drives { Drives, Fault, Stamp }
+import ../drives { Drives, Fault, Stamp, block_size }
 import ./bays { Drive }
+import ./label { State }
 import ./layout { label_block }
+import ./problem { Problem }
+import ./records { Record, first_record_block, index_block, max_records }
+import ./sums { Terms }
 
-pub type Journal { pub readonly bay: Size, stamp: Stamp }
+pub type Journal {
+  pub readonly bay: Size,
+  stamp: Stamp,
+  blocks: Size,
+  pub readonly records: List<Record> = [],
+}
 
-pub fn Journal.new(drive: Drive) -> Journal { Journal { bay: drive.bay, stamp: drive.stamp } }
+// Its records aren't known until it's loaded or cleared.
+pub fn Journal.new(drive: Drive) -> Journal {
+  Journal { bay: drive.bay, stamp: drive.stamp, blocks: drive.blocks }
+}
+
+// Seizes a drive and gives it an empty index, which it has to have before its label makes it the
+// journal.
+pub fn Journal.prepare(drive: Drive) -> Journal fails Problem {
+  var journal = Journal.new(Drive { ..drive, stamp: bays.seize(drive.bay, drive.stamp) })
+  journal.clear() catch fault { fail bays.problem_with(drive.bay, fault) }
+  journal
+}
+
+// Reads the index. The drive counts as dead if that's damaged, or doesn't fit the array's state.
+pub fn Journal.load(edit self, state: State) fails Fault {
+  // An index that's only in the drive's cache could be lost partway through its replay.
+  Drives.flush(@bay, @stamp)
+
+  var bytes = List.filled(block_size, u8(0))
+  @read(index_block, edit bytes)
+  @records = records.decode(bytes) else fail Fault.dead
+  if not @records.all(record => is_marked(record, state)) or @end() > @blocks { fail Fault.dead }
+}
+
+fn is_marked(record: Record, state: State) -> Bool {
+  record.is_within(state.layout) and state.marks.has(record.stripe / state.layout.region_stripes)
+}
+
+pub fn Journal.read(self, block: Size, edit into: [u8]) fails Fault {
+  Drives.read(@bay, block, edit into, @stamp)
+}
 
 // Fails unless the drive still answers.
 pub fn Journal.check(self) fails Fault { Drives.flush(@bay, @stamp) }
 
-pub fn Journal.save_label(self, bytes: [u8]) fails Fault {
-  Drives.write(@bay, label_block, bytes, @stamp)
+pub fn Journal.has_room(self, record: Record) -> Bool {
+  @records.size < max_records and @end() + record.blocks() <= @blocks
+}
+
+// The record is flushed before the index lists it, so one that's torn is never replayed.
+pub fn Journal.append(edit self, record: Record, chunks: Terms, parity: [u8]) fails Fault {
+  require @has_room(record)
+  claim before Drives.write(to, _, _) { to == old @bay }
+
+  start = @end()
+  for part in 0..record.parts() {
+    bytes = if part < chunks.count { chunks.get(part, parity.size) } else { parity }
+    Drives.write(@bay, start + part * record.rows(), bytes, @stamp)
+  }
+
+  Drives.flush(@bay, @stamp)
+  @records.push(record)
+  @save(index_block, records.encode(@records))
+}
+
+// The caller must have flushed the members, or have written nothing to them.
+pub fn Journal.clear(edit self) fails Fault {
+  claim before Drives.write(to, _, _) { to == old @bay }
+
+  @records.clear()
+  @save(index_block, records.encode(@records))
+}
+
+pub fn Journal.save_label(self, bytes: [u8]) fails Fault { @save(label_block, bytes) }
+
+fn Journal.save(self, block: Size, bytes: [u8]) fails Fault {
+  Drives.write(@bay, block, bytes, @stamp)
   Drives.flush(@bay, @stamp)
 }
+
+// The block after the last record.
+fn Journal.end(self) -> Size { first_record_block + @records.sum(record => record.blocks()) }

@@ -12,6 +12,8 @@ import ./journal { Journal }
 import ./label { State, journal_slot }
 import ./layout { label_block }
 import ./problem { Problem }
+import ./records { Record }
+import ./sums { Terms }
 
 pub type Members {
   pub readonly state: State,
@@ -127,6 +129,7 @@ pub fn Members.write(edit self, slot: Size, block: Size, bytes: [u8]) {
   if not @try_write(slot, block, bytes) { @save() }
 }
 
+// This empties the journal too, since the members then have all that it holds.
 pub fn Members.flush(edit self) {
   claim if succeeds {
     every bay in @bays {
@@ -135,7 +138,11 @@ pub fn Members.flush(edit self) {
   }
 
   if not @try_flush() { @save() }
-  @check_journal()
+  edit journal = @journal else return
+  (if journal.records.is_empty() { journal.check() } else { journal.clear() }) catch fault {
+    @drop_journal(fault)
+    @save()
+  }
 }
 
 // Marks the regions `first..end` on the drives, so that they may be changed.
@@ -196,6 +203,41 @@ pub fn Members.check_journal(edit self) {
     @drop_journal(fault)
     @save()
   }
+}
+
+// Makes a band safe in the journal, unless there's none or it fails. The members must have been
+// given all of each earlier band, since a full journal is emptied to make room.
+pub fn Members.log(edit self, record: Record, chunks: Terms, parity: [u8]) {
+  if @journal?.has_room(record) == false { @flush() }
+  edit journal = @journal else return
+  journal.append(record, chunks, parity) catch fault {
+    @drop_journal(fault)
+    @save()
+  }
+}
+
+// Returns the journal's records, or none if there's no journal or it had to be dropped.
+pub fn Members.load_journal(edit self) -> List<Record>? {
+  edit journal = @journal else return none
+  journal.load(@state) catch fault {
+    @drop_journal(fault)
+    @save()
+    return none
+  }
+
+  journal.records
+}
+
+// Returns false if there's no journal, or it failed.
+pub fn Members.read_journal(edit self, block: Size, edit into: [u8]) -> Bool {
+  journal = @journal else return false
+  journal.read(block, edit into) catch fault {
+    @drop_journal(fault)
+    @save()
+    return false
+  }
+
+  true
 }
 
 // Records that the spare has been given the stripes below `end`, unless it has failed meanwhile.

@@ -7,6 +7,7 @@ import ./column { Column, reads_agree }
 import ./layout { Layout, Place, places_are_unique }
 import ./members { Members }
 import ./plan { Band, Gap }
+import ./records { Record, first_record_block }
 import ./sums { Terms, terms_at_once }
 
 // Room for a sum, and for the chunks that one pass adds to it. It's kept from one call to the next.
@@ -332,6 +333,25 @@ fn write_stripe(
   }
 }
 
+// Writes the journal's records to the members again, after which each stripe's parity matches its
+// data. Returns false if there's no journal, or it's dropped before the end.
+pub fn replay(edit members: Members, edit buffers: Buffers) -> Bool {
+  layout = members.state.layout
+  logged = members.load_journal() else return false
+  var from: Size = first_record_block
+  for record in logged {
+    block = layout.stripe_start(record.stripe) + record.band.first_row
+    edit bytes = buffers.sum[..record.rows() * block_size]
+    for part in 0..record.parts() {
+      if not members.read_journal(from, edit bytes) { return false }
+      members.write(record.slot_of(layout, part), block, bytes)
+      from += record.rows()
+    }
+  }
+
+  true
+}
+
 // Makes a stripe's parity match its data. Returns false if a drive is missing, or fails before it
 // has been read.
 pub fn resync(edit members: Members, edit buffers: Buffers, stripe: Size) -> Bool {
@@ -527,7 +547,12 @@ fn write_band(edit members: Members, edit buffers: Buffers, change: Change) {
     panic("a second failure stops the array")
   }
 
+  // A stripe without its parity has all its data on drives, so a power cut can't cost it any.
   missing = members.missing_slot(stripe)
+  if members.journal is not none and missing != layout.parity_slot(stripe) {
+    members.log(Record { stripe, band }, change.terms(), parity)
+  }
+
   for chunk in band.first_chunk..band.end_chunk {
     invariant members.follows(old members)
     invariant missing is none or members.missing_slot(stripe) == missing

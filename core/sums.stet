@@ -7,7 +7,7 @@ pub const terms_at_once = 3
 // Some runs of bytes of one size, the first at `start` and the others `stride` apart.
 pub data Terms { bytes: [u8], start: Size = 0, count: Size, stride: Size }
 
-fn Terms.get(self, number: Size, size: Size) -> [u8] {
+pub fn Terms.get(self, number: Size, size: Size) -> [u8] {
   claim result.size == size and every at in 0..size { result[at] == @byte(number, at) }
 
   @bytes[@start + number * @stride..][..size]

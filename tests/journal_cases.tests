@@ -1,0 +1,232 @@
+// An array with a journal, in cases that were worked out by hand.
+
+import parity { DiskArray, Options }
+import ../drives { Drives, block_size }
+import ../simulator { Rack }
+import ./helpers { audio, is_cut_short, open_and_drop, play, restart }
+
+const options = Options { chunk_blocks: 2, region_stripes: 1 }
+
+fn fill(edit rack: Rack, edit array: DiskArray, first: Size, count: Size, value: u8) {
+  with Drives = edit rack { array.write(first, List.filled(count * block_size, value)) }
+}
+
+fn record(edit rack: Rack, edit array: DiskArray, value: u8) {
+  fill(edit rack, edit array, 0, 4, value)
+  with Drives = edit rack { array.flush() }
+}
+
+// The byte that each of the first few blocks is full of.
+fn values(edit rack: Rack, edit array: DiskArray, count: Size = 4) -> List<u8> {
+  bytes = with Drives = edit rack { play(edit array, 0, count) }
+  found = List.filled_by(count, block => bytes[block * block_size])
+  expect bytes == found.flat_map(value => List.filled(block_size, value))
+  found
+}
+
+fn filled_rack() -> (Rack, DiskArray) {
+  var rack = Rack.new(6, 66, seed: each(0..8))
+  var array = with Drives = edit rack { DiskArray.create([0, 1, 2], options) }
+  fill(edit rack, edit array, 0, 128, 1)
+  with Drives = edit rack { array.flush() }
+  (rack, array)
+}
+
+fn journaled_rack() -> (Rack, DiskArray) {
+  var (rack, array) = filled_rack()
+  with Drives = edit rack { array.attach_journal(3) }
+  (rack, array)
+}
+
+fn expect_intact_without_drive_1(edit rack: Rack) {
+  var array = restart(edit rack)
+  expect array.status() == :degraded and array.bays() == [0, 2] and array.journal() == 3
+  expect array.unknowable_blocks().is_empty()
+  expect values(edit rack, edit array) is [1 | 2, 1, 1, 1]
+}
+
+test "a power cut loses nothing, whether the drive failed before it or while the power was off" {
+  var (rack, array) = journaled_rack()
+  if each(false, true) { rack.fail_drive(1) }
+  fill(edit rack, edit array, 0, 1, 2)
+  rack.cut_power()
+  rack.fail_drive(1)
+  expect_intact_without_drive_1(edit rack)
+}
+
+test "nor does one at any request of the write, or of the open" {
+  var (rack, array) = journaled_rack()
+  rack.fail_drive(1)
+  after = each(0..=50)
+  is_cut = if each(false, true) {
+    is_cut_short(edit rack, after, (edit live) => fill(edit live, edit array, 0, 1, 2))
+  } else {
+    fill(edit rack, edit array, 0, 1, 2)
+    rack.cut_power()
+    is_cut_short(edit rack, after, open_and_drop)
+  }
+
+  expect after < 50 or not is_cut
+  expect_intact_without_drive_1(edit rack)
+}
+
+test "the smallest journal covers a write that's many times its size" {
+  var (rack, array) = filled_rack()
+  for blocks in [15, 16] { _ = rack.add_drive(blocks) }
+  with Drives = edit rack {
+    expect array.attach_journal(6) fails :drive_too_small(6)
+    array.attach_journal(7)
+  }
+
+  rack.fail_drive(0)
+  fill(edit rack, edit array, 1, 126, 2)
+  array = restart(edit rack)
+  found = values(edit rack, edit array, 128)
+  expect found[0] == 1 and found[127] == 1 and found.all(value => value is 1 | 2)
+
+  with Drives = edit rack {
+    array.start_rebuild(4)
+    expect array.rebuild(32)
+  }
+
+  rack.fail_drive(1)
+  expect values(edit rack, edit array, 128) == found
+}
+
+test "it covers the stripes on both sides of a rebuild's progress" {
+  var (rack, array) = journaled_rack()
+  rack.fail_drive(1)
+  with Drives = edit rack {
+    array.start_rebuild(4)
+    _ = array.rebuild(8)
+  }
+
+  for block in [0, 120] { fill(edit rack, edit array, block, 1, 2) }
+  array = restart(edit rack)
+  expect array.status() == :rebuilding(8, 32)
+  for block, value in values(edit rack, edit array, 128) {
+    expect value == 1 or (value == 2 and block is 0 | 120)
+  }
+}
+
+test "a journal that comes back isn't replayed, even once it's attached again" {
+  var (rack, array) = journaled_rack()
+  fill(edit rack, edit array, 0, 4, 2)
+  rack.cut_power()
+  rack.fail_drive(3)
+  array = restart(edit rack)
+  expect array.status() == :healthy and array.journal() is none
+  expect array.unknowable_blocks().is_empty()
+
+  record(edit rack, edit array, 3)
+  rack.revive_drive(3)
+  rack.fail_drive(1)
+  fill(edit rack, edit array, 0, 1, 4)
+  array = restart(edit rack)
+  found = values(edit rack, edit array, 2)
+  expect array.journal() is none and found is [3 | 4, 3] and array.unknowable_blocks() == [2, 3]
+
+  with Drives = edit rack { array.attach_journal(3) }
+  array = restart(edit rack)
+  expect array.journal() == 3 and array.unknowable_blocks() == [2, 3]
+  expect values(edit rack, edit array, 2) == found
+
+  record(edit rack, edit array, 5)
+  expect values(edit rack, edit array) == [5, 5, 5, 5]
+}
+
+test "losing the journal doesn't stop a degraded take" {
+  var (rack, array) = journaled_rack()
+  for bay in [1, 3] { rack.fail_drive(bay) }
+  record(edit rack, edit array, 2)
+  if each(false, true) { array = restart(edit rack) }
+  expect array.status() == :degraded and array.journal() is none
+  expect values(edit rack, edit array) == [2, 2, 2, 2]
+}
+
+test "it covers a second failed drive that comes back, and the earlier value can't touch it" {
+  var (rack, older) = journaled_rack()
+  rack.fail_drive(1)
+  fill(edit rack, edit older, 0, 1, 2)
+  rack.fail_drive(0)
+  with Drives = edit rack {
+    expect older.flush() fails :too_many_failures
+    expect older.attach_journal(5) fails :too_many_failures
+    expect older.detach_journal() fails :too_many_failures
+  }
+
+  rack.revive_drive(0)
+  rack.swap_drives(3, 4)
+  var array = with Drives = edit rack { DiskArray.open() }
+  expect array.journal() == 4
+  expect values(edit rack, edit array) is [1 | 2, 1, 1, 1]
+
+  written = rack.traffic.blocks_written
+  with Drives = edit rack {
+    expect older.attach_journal(5) fails :opened_elsewhere
+    expect older.detach_journal() fails :opened_elsewhere
+  }
+
+  expect rack.traffic.blocks_written == written
+}
+
+test "a journal belongs to its array until it's detached or overwritten" {
+  var (rack, array) = journaled_rack()
+  with Drives = edit rack {
+    expect array.attach_journal(4) fails :has_journal
+    expect DiskArray.create([3, 4, 5]) fails :drive_in_use(3)
+  }
+
+  rack.fail_drive(1)
+  var other = with Drives = edit rack {
+    expect array.start_rebuild(3, overwrite: true) fails :drive_in_use(3)
+    for _ in 0..2 { array.detach_journal() }
+    expect array.attach_journal(0) fails :drive_in_use(0)
+    expect array.attach_journal(1) fails :unusable_drive(1)
+    array.attach_journal(4)
+    expect DiskArray.create([3, 4, 5]) fails :drive_in_use(4)
+    DiskArray.create([3, 4, 5], Options { ..options, overwrite: true })
+  }
+
+  record(edit rack, edit other, 2)
+  record(edit rack, edit array, 3)
+  expect array.journal() is none
+  expect values(edit rack, edit array) == [3, 3, 3, 3]
+  expect values(edit rack, edit other) == [2, 2, 2, 2]
+}
+
+// How many blocks a take of 64 full stripes writes, with the default options. It may read none.
+fn cost_of_take(drives: Size, journal_blocks: Size?, flushes_each: Bool = false) -> Size {
+  var rack = Rack.new(drives, 1100)
+  var array = with Drives = edit rack { DiskArray.create(List.filled_by(drives, bay => bay)) }
+  if journal_blocks is some(blocks) {
+    bay = rack.add_drive(blocks)
+    with Drives = edit rack { array.attach_journal(bay) }
+  }
+
+  before = rack.traffic
+  bytes = audio(1, 0, array.stripe_blocks())
+  with Drives = edit rack {
+    for stripe in 0..64 {
+      array.write(stripe * array.stripe_blocks(), bytes)
+      if flushes_each { array.flush() }
+    }
+
+    array.flush()
+  }
+
+  expect rack.traffic.blocks_read == before.blocks_read
+  rack.traffic.blocks_written - before.blocks_written
+}
+
+test "a take of full stripes reads nothing, and writes at most 2.1 times as much" {
+  expect cost_of_take(5, none) == 5205
+  expect cost_of_take(5, 1100) <= 10_930
+}
+
+test "that holds for other widths, the smallest journal and a flush after each stripe" {
+  drives = each(3, 4, 8)
+  flushes_each = each(false, true)
+  expect 10 * cost_of_take(drives, 2 * 16 * (drives - 1) + 8, flushes_each)
+    <= 21 * cost_of_take(drives, none, flushes_each)
+}
