@@ -9,7 +9,7 @@ import ./helpers { audio, drive_blocks, play, small }
 
 const bay_count = 9
 
-// An array of three drives has this many.
+// An array of three drives has at least this many.
 const array_blocks = 24
 
 type User {
@@ -32,6 +32,7 @@ fn User.expect_excused(self, problem: Problem) {
     }
     :opened_elsewhere => expect @is_reopened
     :unknowable(block) => expect @array.unknowable_blocks().has(block)
+    :has_journal => expect @array.journal() is not none
     else => expect problem is :not_degraded | :no_spare | :drive_in_use(_) | :unusable_drive(_)
   }
 }
@@ -75,7 +76,7 @@ fn calmed(take rack: Rack) -> Rack {
   rack
 }
 
-type Crowd { rack: Rack, rng: Rng, users: List<User> = [], takes: Size = 0 }
+type Crowd { rack: Rack, rng: Rng, has_journals: Bool, users: List<User> = [], takes: Size = 0 }
 
 fn Crowd.spoil(edit self, bay: Size) {
   for edit user in @users { user.spoiled.add(bay) }
@@ -132,7 +133,24 @@ fn Crowd.start_rebuild(edit self, number: Size) {
   _ = @users[number].spoiled.swap_remove(bay)
 }
 
+fn Crowd.change_journal(edit self, number: Size) {
+  if @rng.below(8) == 0 {
+    return with Drives = edit @rack { @users[number].array.detach_journal() }
+  }
+
+  bay = @rng.below(bay_count)
+  overwrite = @rng.below(2) == 0
+  with Drives = edit @rack { @users[number].array.attach_journal(bay, overwrite) } catch problem {
+    if problem is not :has_journal | :drive_in_use(_) { @spoil(bay) }
+    fail problem
+  }
+
+  @spoil(bay)
+}
+
 fn Crowd.call(edit self, number: Size) {
+  if @has_journals and @rng.below(4) == 0 { return @change_journal(number) }
+
   first = @rng.below(array_blocks)
   count = 1 + @rng.below(min(array_blocks - first, 6))
   kind = @rng.below(9)
@@ -207,8 +225,9 @@ fn Crowd.step(edit self) {
   @calm()
 }
 
-fn run_session(seed: Int) {
-  var crowd = Crowd { rack: Rack.new(bay_count, drive_blocks, seed), rng: random.new(seed) }
+fn run_session(seed: Int, has_journals: Bool = false) {
+  blocks = if has_journals { helpers.journal_blocks(3) } else { drive_blocks }
+  var crowd = Crowd { rack: Rack.new(bay_count, blocks, seed), rng: random.new(seed), has_journals }
   for _ in 0..100 { crowd.step() }
 }
 
@@ -217,3 +236,9 @@ test "each user gets its own latest audio or an error, in some fixed sessions" {
 }
 
 test "and in any session" (seed: Int) { run_session(seed) }
+
+test "so does each in some fixed sessions with journals" {
+  run_session(each(0..40), has_journals: true)
+}
+
+test "and in any session with journals" (seed: Int) { run_session(seed, has_journals: true) }

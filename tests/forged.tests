@@ -85,6 +85,20 @@ test "no value at the edge of any field, on any number of drives, makes the arra
   }
 }
 
+test "nor does one on the journal, with or without the other drives" {
+  field = each(Field.all)
+  first_forged = each(0, 3)
+  (rack, _) = helpers.journaled_array(3)
+  for value in edge_values(field) {
+    var changed = copy rack
+    for bay in first_forged..4 {
+      forge(edit changed, bay, field.at, value.le_bytes()[..field.size])
+    }
+
+    use_if_it_opens(edit changed)
+  }
+}
+
 data Forgery { field: Field, value: u64, is_on: [Bool; 3] }
 
 test "nor does any mixture of forged fields" (forgeries: List<Forgery>) {

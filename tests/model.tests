@@ -24,6 +24,15 @@ type Model {
   spare: Size? = none,             // The bay that this step offered as a spare.
   stripes_asked: Size = 0,         // How many stripes this step asked to have rebuilt.
   failed_bays: Set<Size> = Set(),  // The drives that have failed since the array was last healthy.
+  journal: JournalDrive? = none,
+}
+
+// The drive that a session may use as a journal, and for nothing else.
+data JournalDrive {
+  bay: Size,
+  is_attached: Bool = false,  // As it was after the last step.
+  may_join: Bool = false,     // Whether this step offered it.
+  may_leave: Bool = false,    // Whether it may have failed or been detached, since it joined.
 }
 
 fn Model.write(edit self, edit array: DiskArray, first: Size, count: Size) {
@@ -67,6 +76,7 @@ fn Model.settle(edit self, edit array: DiskArray) {
     if lost.has(number) {
       if not block.versions.has(none) {
         expect @marked.has(@shape.region_of(number)) and array.status() is not :healthy
+        expect array.journal() is none
         newly_lost.push(number)
       }
 
@@ -87,6 +97,7 @@ fn Model.settle(edit self, edit array: DiskArray) {
 }
 
 fn Model.act(edit self, edit array: DiskArray, edit rng: Rng) {
+  if @journal is not none and rng.below(5) == 0 { return @change_journal(edit array, edit rng) }
   (first, count) = @shape.any_blocks(edit rng)
   match rng.below(10) {
     0..=2 => @write(edit array, first, count)
@@ -94,12 +105,42 @@ fn Model.act(edit self, edit array: DiskArray, edit rng: Rng) {
     5 => @flush(edit array)
     6 => if array.status() is :degraded {
       @flush(edit array)
-      bay = rng.below(Drives.bay_count())
+      bay = rng.below(@shape.drives + 1)
       @spare = bay
       array.start_rebuild(bay) catch :unusable_drive(_) | :drive_in_use(_) {}
     }
     else => @rebuild(edit array, @shape.any_rebuild_step(edit rng))
   }
+}
+
+// Attaches the journal, or now and then detaches it.
+fn Model.change_journal(edit self, edit array: DiskArray, edit rng: Rng) {
+  is_attaching = array.journal() is none
+  if not is_attaching and rng.below(10) > 0 { return }
+
+  @flush(edit array)
+  edit journal = @journal else panic("this session has a journal")
+  if is_attaching {
+    journal.may_join = true
+    array.attach_journal(journal.bay) catch :unusable_drive(_) { expect journal.may_leave }
+  } else {
+    journal.may_leave = true
+    array.detach_journal()
+  }
+}
+
+// The most that a recovery may read from the journal: its label and index, and each unflushed block
+// with its parity.
+fn Model.journal_reads(self) -> Size {
+  if @journal is none { return 0 }
+  2 + 2 * @blocks.values().sum(block => block.versions.size - 1)
+}
+
+// The journal only joins if it's attached, and only leaves if it fails or is detached.
+fn JournalDrive.check(edit self, rack: Rack, array: DiskArray) {
+  is_attached = array.journal() == @bay
+  expect is_attached == @is_attached or if is_attached { @may_join } else { @may_leave }
+  self = JournalDrive { bay: @bay, is_attached, may_leave: rack.has_failed(@bay) }
 }
 
 fn Model.rebuild(edit self, edit array: DiskArray, stripes: Size) {
@@ -149,6 +190,11 @@ fn Model.plan_faults(edit self, edit rack: Rack, edit rng: Rng, bays: Size, odds
     rack.schedule(:drive_failure(bay), after: rng.below(12 * bays))
     @failed_bays.add(bay)
   }
+
+  if edit @journal is some(journal) and rng.below(4 * odds) == 0 {
+    rack.schedule(:drive_failure(journal.bay), after: rng.below(12 * bays))
+    journal.may_leave = true
+  }
 }
 
 // Starts the array again, through whatever further faults come while it's being opened.
@@ -160,6 +206,7 @@ fn Model.restart(edit self, edit rack: Rack, edit rng: Rng, bays: Size) -> DiskA
       if rng.below(2) == 0 { rack.revive_drive(bay) }
     }
 
+    if @journal is some(journal) and rng.below(4) > 0 { rack.revive_drive(journal.bay) }
     @plan_faults(edit rack, edit rng, bays, odds: 2)
     before = rack.traffic.blocks_read
     var array = with Drives = edit rack { DiskArray.open() } catch problem {
@@ -167,8 +214,8 @@ fn Model.restart(edit self, edit rack: Rack, edit rng: Rng, bays: Size) -> DiskA
       continue
     }
 
-    // Beyond the labels and the tables, only the data in the marked regions may be read.
-    expect rack.traffic.blocks_read - before
+    // Beyond the labels, tables and journal, only the data in the marked regions may be read.
+    expect rack.traffic.blocks_read - before - @journal_reads()
       <= bays * @shape.metadata_blocks() + @marked.keys().sum(region => @shape.blocks_in(region))
 
     rack.cancel_schedule()
@@ -185,12 +232,17 @@ fn Model.expect_excused(self, problem: Problem) {
   expect problem == :no_power or (problem == :too_many_failures and @failed_bays.size >= 2)
 }
 
-fn run_session(seed: Int, shape: Shape) {
+fn run_session(seed: Int, shape: Shape, has_journal: Bool = false) {
   var rng = random.new(seed)
   var (rack, array) = shape.new_array(seed)
   bays = 1 + rack.add_drive(shape.drive_blocks())
   blocks = Map.of(shape.used_blocks(), number => (number, Block {}))
   var model = Model { shape, blocks, members: array.bays() }
+  if has_journal {
+    size = (2 * shape.stripe_blocks() + 8) * (1 + rng.below(3))
+    model.journal = JournalDrive { bay: rack.add_drive(size) }
+  }
+
   for _ in 0..150 {
     model.plan_faults(edit rack, edit rng, bays, odds: 8)
     var is_running = true
@@ -202,6 +254,7 @@ fn run_session(seed: Int, shape: Shape) {
     rack.cancel_schedule()
     if not is_running or rng.below(50) == 0 { array = model.restart(edit rack, edit rng, bays) }
     model.check_members(array)
+    if edit model.journal is some(journal) { journal.check(rack, array) }
     if array.status() is :healthy and array.bays().all(bay => not rack.has_failed(bay)) {
       expect shape.parity_matches(rack, array.bays())
       model.failed_bays.retain(bay => rack.has_failed(bay))
@@ -228,4 +281,16 @@ test "it agrees across two pages of lost blocks" { run_session(each(0..6), shape
 test "it agrees when the regions have been enlarged" {
   set_time_limit(120s)
   run_session(each(0..6), shapes.enlarged_regions)
+}
+
+test "with a journal, it agrees and loses nothing in some fixed sessions" {
+  run_session(each(0..40), shapes.small(drives: each(3, 4, 6)), has_journal: true)
+}
+
+test "it does with a journal in any small shape" (seed: Int) {
+  run_session(seed, shapes.any_small(seed), has_journal: true)
+}
+
+test "it does with a journal through rebuilds that pass checkpoints" {
+  run_session(each(0..10), shapes.long, has_journal: true)
 }
