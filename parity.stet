@@ -297,6 +297,10 @@ fn DiskArray.check_newcomer(self, bay: Size, overwrite: Bool, min_blocks: Size) 
 // `2 * stripe_blocks() + 8` blocks, and is otherwise taken or refused as a spare is.
 pub fn DiskArray.attach_journal(edit self, bay: Size, overwrite: Bool = false) fails Problem
     uses Drives {
+  claim before Members.attach_journal(_, _) {
+    DiskArray.flush returned _ and Journal.clear returned _
+  }
+
   @flush()  // This also finds a journal that has failed since it was last used.
   if @journal() is not none { fail Problem.has_journal }
   journal = @prepare_journal(bay, overwrite) catch :no_power { @members.stop(:no_power) }

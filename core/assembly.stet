@@ -46,6 +46,7 @@ spec fn is_newest(state: State, found: [Drive]) -> Bool {
 // Finds the one array that has enough of its drives here to run. They may be in any bays.
 pub fn assemble(found: [Drive]) -> Assembly fails Problem {
   claim if succeeds { result.state.describes(result.bays) }
+  claim if succeeds { result.state.has_journal == (result.journal is not none) }
 
   // It goes by the newest label, uses only current drives, and leaves none of those out.
   claim if succeeds {
@@ -145,6 +146,15 @@ fn is_member(drive: Drive, slot: Size, newest: State) -> Bool {
 }
 
 fn find_journal(newest: State, found: [Drive]) -> Drive? {
+  // It never takes another array's drive, a journal that was dropped, or one that has fallen
+  // behind.
+  claim if result is some(drive) {
+    newest.has_journal
+      and drive.label is some(label)
+      and (label.state.array_id, label.slot) == (newest.array_id, journal_slot)
+      and newest.generation - label.state.generation < 2
+  }
+
   if not newest.has_journal { return none }
   found.first_where(drive => is_journal(drive, newest))
 }

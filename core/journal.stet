@@ -34,6 +34,10 @@ pub fn Journal.prepare(drive: Drive) -> Journal fails Problem {
 
 // Reads the index. The drive counts as dead if that's damaged, or doesn't fit the array's state.
 pub fn Journal.load(edit self, state: State) fails Fault {
+  claim if succeeds {
+    every record in @records { is_marked(record, state) }
+  }
+
   // An index that's only in the drive's cache could be lost partway through its replay.
   Drives.flush(@bay, @stamp)
 
@@ -43,7 +47,7 @@ pub fn Journal.load(edit self, state: State) fails Fault {
   if not @records.all(record => is_marked(record, state)) or @end() > @blocks { fail Fault.dead }
 }
 
-fn is_marked(record: Record, state: State) -> Bool {
+pub fn is_marked(record: Record, state: State) -> Bool {
   record.is_within(state.layout) and state.marks.has(record.stripe / state.layout.region_stripes)
 }
 
@@ -62,6 +66,11 @@ pub fn Journal.has_room(self, record: Record) -> Bool {
 pub fn Journal.append(edit self, record: Record, chunks: Terms, parity: [u8]) fails Fault {
   require @has_room(record)
   claim before Drives.write(to, _, _) { to == old @bay }
+  claim before Journal.save(_, _, _) {
+    after Drives.write(_, _, _) returned _ { Drives.flush(old @bay) returned _ }
+  }
+
+  claim if succeeds { Journal.save(_, index_block) returned _ }
 
   start = @end()
   for part in 0..record.parts() {
@@ -85,6 +94,8 @@ pub fn Journal.clear(edit self) fails Fault {
 pub fn Journal.save_label(self, bytes: [u8]) fails Fault { @save(label_block, bytes) }
 
 fn Journal.save(self, block: Size, bytes: [u8]) fails Fault {
+  claim after Drives.write(_, _, _) returned _ { fails or Drives.flush(@bay) returned _ }
+
   Drives.write(@bay, block, bytes, @stamp)
   Drives.flush(@bay, @stamp)
 }

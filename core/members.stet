@@ -8,7 +8,7 @@
 // array can always do without it.
 
 import ../drives { Drives, Fault, Stamp, block_size }
-import ./journal { Journal }
+import ./journal { Journal, is_marked }
 import ./label { State, journal_slot }
 import ./layout { label_block }
 import ./problem { Problem }
@@ -25,6 +25,7 @@ pub type Members {
   labeled: ProofOnly<State?> = proof_only(none),  // What was last flushed to every member's label.
 }
   claim @state.describes(@bays)
+  claim @state.has_journal == (@journal is not none)
 
   claim every method { @state.layout == old @state.layout }
   claim every method {
@@ -41,6 +42,9 @@ pub type Members {
     (old @state.health).leads_to(@state.health)
   }
   claim every method except [attach_spare] { @has_no_new_drive(old @bays) }
+
+  // A journal that has been dropped stays so, until one is attached.
+  claim every method except [attach_journal] { old @state.has_journal or not @state.has_journal }
 
   claim every method except [mark, clear_marks] { identical(@state.marks, old @state.marks) }
 
@@ -73,7 +77,7 @@ pub fn Members.new(
   take stamps: Map<Size, Stamp>,
   take journal: Journal? = none,
 ) -> Members {
-  proved require state.describes(bays)
+  proved require state.describes(bays) and state.has_journal == (journal is not none)
 
   Members { opening: Drives.openings(state.array_id), state, bays, journal, stamps }
 }
@@ -131,6 +135,7 @@ pub fn Members.write(edit self, slot: Size, block: Size, bytes: [u8]) {
 
 // This empties the journal too, since the members then have all that it holds.
 pub fn Members.flush(edit self) {
+  claim before Journal.clear(_) { Members.try_flush returned _ }
   claim if succeeds {
     every bay in @bays {
       if bay is some(number) { Drives.flush(number) returned _ }
@@ -208,6 +213,9 @@ pub fn Members.check_journal(edit self) {
 // Makes a band safe in the journal, unless there's none or it fails. The members must have been
 // given all of each earlier band, since a full journal is emptied to make room.
 pub fn Members.log(edit self, record: Record, chunks: Terms, parity: [u8]) {
+  claim if succeeds and @state.has_journal { Journal.append(_, record, _, parity) returned _ }
+  claim never uses Journal.clear except [Members.flush]
+
   if @journal?.has_room(record) == false { @flush() }
   edit journal = @journal else return
   journal.append(record, chunks, parity) catch fault {
@@ -218,6 +226,10 @@ pub fn Members.log(edit self, record: Record, chunks: Terms, parity: [u8]) {
 
 // Returns the journal's records, or none if there's no journal or it had to be dropped.
 pub fn Members.load_journal(edit self) -> List<Record>? {
+  claim if succeeds and result is some(logged) {
+    every record in logged { is_marked(record, @state) }
+  }
+
   edit journal = @journal else return none
   journal.load(@state) catch fault {
     @drop_journal(fault)
@@ -244,7 +256,9 @@ pub fn Members.read_journal(edit self, block: Size, edit into: [u8]) -> Bool {
 pub fn Members.checkpoint(edit self, end: Size) {
   // The stripes have to be safe before a label says that they are.
   claim before Members.save(members) {
-    members.state.health is :degraded(_) or Members.flush returned _
+    members.state.health is :degraded(_)
+      or members.state.health == old @state.health
+      or Members.flush returned _
   }
 
   @flush()
@@ -263,7 +277,11 @@ pub fn Members.save(edit self) {
   }
 
   @state.generation += 1
-  while not @try_write_labels() { @state.generation += 1 }
+  if @try_write_labels() { return }
+  @state.generation += 1
+  if @try_write_labels() { return }
+  @state.generation += 1  // A member and the journal have failed, one after the other.
+  if not @try_write_labels() { panic("a second failure stops the array") }
 }
 
 // Makes this state outrank every other label, before anything is written that would contradict one.
@@ -297,6 +315,10 @@ fn Members.try_write_labels(edit self) -> Bool {
   }
 
   claim @state.generation == old @state.generation
+  claim if succeeds and @bays != old @bays {
+    @state.health is :degraded(_) and (old @state.health) is not :degraded(_)
+  }
+
   claim if succeeds and result { @is_saved() and @state.health == old @state.health }
   claim if succeeds and result { Members.try_flush returned true }
   claim before Members.try_flush(members) {

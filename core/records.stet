@@ -42,6 +42,12 @@ pub fn Record.is_within(self, layout: Layout) -> Bool {
     and @band.first_chunk < @band.end_chunk <= layout.data_chunks()
 }
 
+// Once it's been emptied, even the smallest journal has room for any record.
+pub proof fn any_record_fits(layout: Layout, record: Record) {
+  require record.is_within(layout)
+  claim first_record_block + record.blocks() <= layout.min_journal_blocks()
+}
+
 pub fn encode(records: [Record]) -> List<u8> {
   require records.size <= max_records
 

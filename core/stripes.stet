@@ -4,6 +4,7 @@ part steps/stripes
 
 import ../drives { block_size }
 import ./column { Column, reads_agree }
+import ./journal { Journal }
 import ./layout { Layout, Place, places_are_unique }
 import ./members { Members }
 import ./plan { Band, Gap }
@@ -336,13 +337,21 @@ fn write_stripe(
 // Writes the journal's records to the members again, after which each stripe's parity matches its
 // data. Returns false if there's no journal, or it's dropped before the end.
 pub fn replay(edit members: Members, edit buffers: Buffers) -> Bool {
+  claim if succeeds { members.follows(old members) } else { members.is_stopped() }
+  claim if succeeds and result { old members.state.has_journal }
+  claim never uses Members.read
+
   layout = members.state.layout
   logged = members.load_journal() else return false
   var from: Size = first_record_block
   for record in logged {
+    invariant members.follows(old members)
+
     block = layout.stripe_start(record.stripe) + record.band.first_row
     edit bytes = buffers.sum[..record.rows() * block_size]
     for part in 0..record.parts() {
+      invariant members.follows(old members)
+
       if not members.read_journal(from, edit bytes) { return false }
       members.write(record.slot_of(layout, part), block, bytes)
       from += record.rows()
@@ -528,6 +537,13 @@ fn write_band(edit members: Members, edit buffers: Buffers, change: Change) {
         written[column.offset - change.band.first_row * block_size] == change.new_byte(column, slot)
       }
     }
+  }
+
+  // While there's a journal, no member is changed until it has the band, unless there's no parity.
+  claim before Members.write(now, _, _, _) {
+    not now.state.has_journal
+      or now.missing_slot(change.stripe) == change.layout.parity_slot(change.stripe)
+      or Journal.append(_, Record { stripe: change.stripe, band: change.band }) returned _
   }
 
   // Only the missing drive is left out.

@@ -2,7 +2,6 @@
 
 import parity { DiskArray, Options, Problem, Status }
 import ../drives { Drives }
-import ../simulator { Rack }
 import ./helpers { audio, drive_blocks, play, recorded_array, small }
 import ./unnoticed { Bay, Mishap }
 

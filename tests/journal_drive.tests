@@ -2,7 +2,6 @@
 
 import parity { DiskArray, Options }
 import ../drives { Drives }
-import ../simulator { Rack }
 import ./helpers {
   audio, drive_blocks, is_cut_short, journal_blocks, journaled_array, open_and_drop, play,
   recorded_array, restart, small,
