@@ -7,7 +7,7 @@
 import ../drives { Drives, Fault, Stamp, block_size }
 import ./bays { Drive }
 import ./label { State }
-import ./layout { label_block }
+import ./layout { Layout, label_block }
 import ./problem { Problem }
 import ./records { Record, first_record_block, index_block, max_records }
 import ./sums { Terms }
@@ -62,8 +62,17 @@ pub fn Journal.has_room(self, record: Record) -> Bool {
   @records.size < max_records and @end() + record.blocks() <= @blocks
 }
 
-// The record is flushed before the index lists it, so one that's torn is never replayed.
-pub fn Journal.append(edit self, record: Record, chunks: Terms, parity: [u8]) fails Fault {
+// The record is flushed before the index lists it, so one that's torn is never replayed. Its part
+// for the `missing` slot is left unwritten. That slot stays missing for the stripe until a
+// rebuild's checkpoint, which empties the journal first.
+pub fn Journal.append(
+  edit self,
+  record: Record,
+  chunks: Terms,
+  parity: [u8],
+  layout: Layout,
+  missing: Size?,
+) fails Fault {
   require @has_room(record)
   claim before Drives.write(to, _, _) { to == old @bay }
   claim before Journal.save(_, _, _) {
@@ -74,6 +83,7 @@ pub fn Journal.append(edit self, record: Record, chunks: Terms, parity: [u8]) fa
 
   start = @end()
   for part in 0..record.parts() {
+    if record.slot_of(layout, part) == missing { continue }
     bytes = if part < chunks.count { chunks.get(part, parity.size) } else { parity }
     Drives.write(@bay, start + part * record.rows(), bytes, @stamp)
   }

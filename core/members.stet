@@ -217,8 +217,9 @@ pub fn Members.log(edit self, record: Record, chunks: Terms, parity: [u8]) {
   claim never uses Journal.clear except [Members.flush]
 
   if @journal?.has_room(record) == false { @flush() }
+  missing = @missing_slot(record.stripe)
   edit journal = @journal else return
-  journal.append(record, chunks, parity) catch fault {
+  journal.append(record, chunks, parity, @state.layout, missing) catch fault {
     @drop_journal(fault)
     @save()
   }

@@ -1,8 +1,9 @@
 // What the journal's drive holds: its label, an index, and then the records one after another.
 //
 // A record is one band of a write: the new blocks of each of its chunks, and then their new parity.
-// Only the index says which records there are. It's one block, so a power cut leaves either the old
-// list or the new one, and nothing else on the drive is ever taken for a record.
+// It leaves a gap for a chunk whose drive is missing. Only the index says which records there are.
+// That's one block, so a power cut leaves either the old list or the new one, and nothing else on
+// the drive is ever taken for a record.
 
 import crc
 import ../drives { block_size }

@@ -352,10 +352,13 @@ pub fn replay(edit members: Members, edit buffers: Buffers) -> Bool {
     for part in 0..record.parts() {
       invariant members.follows(old members)
 
-      if not members.read_journal(from, edit bytes) { return false }
-      members.write(record.slot_of(layout, part), block, bytes)
-      from += record.rows()
+      slot = record.slot_of(layout, part)
+      if slot == members.missing_slot(record.stripe) { continue }  // The journal may not have it.
+      if not members.read_journal(from + part * record.rows(), edit bytes) { return false }
+      members.write(slot, block, bytes)
     }
+
+    from += record.blocks()
   }
 
   true

@@ -195,21 +195,25 @@ test "a journal belongs to its array until it's detached or overwritten" {
   expect values(edit rack, edit other) == [2, 2, 2, 2]
 }
 
-// How many blocks a take of 64 full stripes writes, with the default options. It may read none.
-fn cost_of_take(drives: Size, journal_blocks: Size?, flushes_each: Bool = false) -> Size {
-  var rack = Rack.new(drives, 1100)
-  var array = with Drives = edit rack { DiskArray.create(List.filled_by(drives, bay => bay)) }
+// A take of full stripes, with the default options.
+data Take { drives: Size, stripes: Size = 64, flushes_each: Bool = false, failed_bay: Size? = none }
+
+// How many blocks it writes. It may read none.
+fn Take.cost(self, journal_blocks: Size?) -> Size {
+  var rack = Rack.new(@drives, 1100)
+  var array = with Drives = edit rack { DiskArray.create(List.filled_by(@drives, bay => bay)) }
   if journal_blocks is some(blocks) {
     bay = rack.add_drive(blocks)
     with Drives = edit rack { array.attach_journal(bay) }
   }
 
+  if @failed_bay is some(bay) { rack.fail_drive(bay) }
   before = rack.traffic
   bytes = audio(1, 0, array.stripe_blocks())
   with Drives = edit rack {
-    for stripe in 0..64 {
+    for stripe in 0..@stripes {
       array.write(stripe * array.stripe_blocks(), bytes)
-      if flushes_each { array.flush() }
+      if @flushes_each { array.flush() }
     }
 
     array.flush()
@@ -220,13 +224,26 @@ fn cost_of_take(drives: Size, journal_blocks: Size?, flushes_each: Bool = false)
 }
 
 test "a take of full stripes reads nothing, and writes at most 2.1 times as much" {
-  expect cost_of_take(5, none) == 5205
-  expect cost_of_take(5, 1100) <= 10_930
+  expect Take { drives: 5 }.cost(none) == 5205
+  expect Take { drives: 5 }.cost(1100) <= 10_930
+}
+
+fn Take.expect_cheap_with_smallest_journal(self) {
+  expect 10 * @cost(2 * 16 * (@drives - 1) + 8) <= 21 * @cost(none)
 }
 
 test "that holds for other widths, the smallest journal and a flush after each stripe" {
-  drives = each(3, 4, 8)
-  flushes_each = each(false, true)
-  expect 10 * cost_of_take(drives, 2 * 16 * (drives - 1) + 8, flushes_each)
-    <= 21 * cost_of_take(drives, none, flushes_each)
+  Take {
+    drives: each(3, 4, 8),
+    flushes_each: each(false, true),
+  }.expect_cheap_with_smallest_journal()
+}
+
+test "it holds for a short take too, whichever drive is missing" {
+  Take {
+    drives: each(3, 5),
+    stripes: each(1, 2, 5),
+    flushes_each: each(false, true),
+    failed_bay: each(none, 0, 1, 2),
+  }.expect_cheap_with_smallest_journal()
 }

@@ -5,8 +5,8 @@ import parity { DiskArray, Options }
 import ../drives { Drives, block_size }
 import ../simulator { Rack }
 import ./helpers {
-  audio, is_cut_short, journal_blocks, journaled_array, open_and_drop, parity_matches, plant, play,
-  restart,
+  audio, drive_blocks, is_cut_short, journal_blocks, journaled_array, open_and_drop, parity_matches,
+  plant, play, restart,
 }
 
 // The journal of an array of three drives.
@@ -89,6 +89,26 @@ test "nor does a drive that fails at any request of a recovery, which is then cu
   }
 
   panic("the recovery never finished")
+}
+
+test "nor does a cut at any request of a rebuild that passes the stripes of the journal's records" {
+  seed = each(0..3)
+  victim = each(0..3)
+  for after in 0..1000 {
+    var (rack, array) = journaled_array(3, seed: seed * 1000 + after)
+    spare = rack.add_drive(drive_blocks)
+    rack.fail_drive(victim)
+    with Drives = edit rack { array.start_rebuild(spare) }
+    overdub(edit rack, edit array)
+    is_cut = is_cut_short(edit rack, after, (edit live) => {
+      with Drives = edit live { _ = array.rebuild(4) }
+    })
+
+    expect_nothing_lost(edit rack)
+    if not is_cut { return }
+  }
+
+  panic("the rebuild never finished")
 }
 
 test "a journal that fails at any request of a recovery costs no more than having had none" {
