@@ -301,6 +301,8 @@ pub fn DiskArray.attach_journal(edit self, bay: Size, overwrite: Bool = false) f
     DiskArray.flush returned _ and Journal.clear returned _
   }
 
+  claim if succeeds { @journal() is not none }
+
   @flush()  // This also finds a journal that has failed since it was last used.
   if @journal() is not none { fail Problem.has_journal }
   journal = @prepare_journal(bay, overwrite) catch :no_power { @members.stop(:no_power) }
@@ -314,6 +316,9 @@ fn DiskArray.prepare_journal(self, bay: Size, overwrite: Bool) -> Journal {
 
 // Flushes, and then gives up the journal, if there is one. Its drive then counts as blank.
 pub fn DiskArray.detach_journal(edit self) fails Problem uses Drives {
+  claim before Members.detach_journal(_) { DiskArray.flush returned _ }
+  claim if succeeds { @journal() is none }
+
   @flush()
   @members.detach_journal()
 }

@@ -404,6 +404,11 @@ fn Members.drop_drive(edit self, slot: Size, fault: Fault) {
 }
 
 fn Members.drop_journal(edit self, fault: Fault) {
+  // A dead journal neither stops the array nor counts as a missing drive.
+  claim if fault is :dead {
+    succeeds and @stopped_by == old @stopped_by and @state.health == old @state.health
+  }
+
   if fault is :no_power { @stop(:no_power) }
   @forget_journal()
 }

@@ -341,6 +341,15 @@ pub fn replay(edit members: Members, edit buffers: Buffers) -> Bool {
   claim if succeeds and result { old members.state.has_journal }
   claim never uses Members.read
 
+  // It revisits only marked stripes, and gives a drive nothing but what the journal just gave.
+  claim before Members.write(now, _, block, written) {
+    if (old members).is_saved() { is_covered(now, block, written.size) }
+  }
+
+  claim before Members.write(_, _, _, written) {
+    last Members.read_journal(_, _, bytes) returned true and bytes == written
+  }
+
   layout = members.state.layout
   logged = members.load_journal() else return false
   var from: Size = first_record_block
