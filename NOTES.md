@@ -41,7 +41,8 @@ None.
 - A long call of `rebuild` saves its progress every 64 stripes.
 - `attach_journal` flushes first, so a journal that has failed unnoticed doesn't cause `:has_journal`. That problem comes before any about the drive. A drive that fails while it's being attached gives `:unusable_drive`.
 - A power cut during `attach_journal` or `detach_journal` leaves an array that opens, with that journal or without it.
-- A journal that fails a request, is moved while the array is open, or is absent or damaged at `open`, is dropped by the next `open`, write or flush. A recovery that's under way then goes on as if there had been none.
+- A recovery whose journal fails goes on as if there had been none. So does one that finds the journal's label or index damaged.
+- A journal that moves or comes back before any call has noticed has missed nothing, so `open` still finds and uses it.
 - A journal's drive belongs to its array, even once it's dropped, so others need `overwrite`. Its own array may take a dropped one as a journal or a spare without that, but never a working one as a spare.
 - `detach_journal` succeeds if the journal has failed, but can't blank that drive, which then counts as a dropped journal.
 - An unknowable block that's written again but not flushed may be unknowable again after a power cut, even with a journal.

@@ -1,5 +1,5 @@
 # parity
-One block device made of several drives, for a studio's recording software. Data is striped with rotating parity, so a take goes on when a drive dies. The array recovers from power cuts, and rebuilds onto a spare between writes. It comes with a rack of simulated drives that fail when you tell them to.
+One block device made of several drives, for a studio's recording software. Data is striped with rotating parity, so a take goes on when a drive dies. The array recovers from power cuts, and rebuilds onto a spare between writes. With a journal drive, it loses nothing to a power cut even while a drive is missing. It comes with a rack of simulated drives that fail when you tell them to.
 
 ## Using it
 Add it to a Stet program with `stet add PATH studio/parity`, and put `  may use Random` below its entry in package.stet, since a new array gets a random id.
@@ -46,8 +46,10 @@ Blocks are 4,096 bytes. Make each call that touches the drives inside `with Driv
 | `read(block, edit bytes)` | Reads whole blocks, or fails with `:unknowable(block)`. |
 | `start_rebuild(bay)` | Takes a spare for the missing drive. |
 | `rebuild(stripes)` | Rebuilds some stripes and saves its progress. It returns true once the array is healthy. |
+| `attach_journal(bay)`, `detach_journal()` | Flush, and then take a drive as the journal, or give it up. |
+| `journal()` | Gives the journal's bay, or none. |
 | `id()` | Gives the array's id, which never changes. |
-| `status()`, `bays()`, `blocks()`, `unknowable_blocks()` | Say how the array stands. |
+| `status()`, `bays()`, `blocks()`, `unknowable_blocks()` | Say how the array stands. They don't count the journal. |
 
 Calls fail with a `Problem` (core/problem.stet). After `:no_power` or `:too_many_failures`, open the array again.
 
@@ -61,7 +63,43 @@ Calls fail with a `Problem` (core/problem.stet). After `:no_power` or `:too_many
 | `add_drive(blocks)`, `swap_drives(a, b)` | Change what's in the bays. |
 | `traffic`, `peek(bay, block)` | Count the requests, and look at a drive. |
 
-**What can be lost.** A write marks its regions until the next flush. If the power fails in that time *and* a drive is missing, that drive's blocks in the marked regions are unknowable, even ones that were flushed earlier. They give an error until they're written again. Smaller regions and more flushes put less at risk.
+**What can be lost.** A write marks its regions until the next flush. If the power fails in that time *and* a drive is missing *and* there's no working journal, that drive's blocks in the marked regions are unknowable, even ones that were flushed earlier. They give an error until they're written again. Smaller regions and more flushes put less at risk.
+
+## The journal
+While an array has a working journal, a power cut together with one missing drive makes no block unknowable. Any array can take one, whether it's healthy, degraded or rebuilding, and even if an earlier version made it.
+
+```stet
+import studio/parity { DiskArray }
+import studio/parity/drives { Drives, block_size }
+import studio/parity/simulator { Rack }
+
+fn main() {
+  var rack = Rack.new(drives: 5, blocks: 1024)
+  var array = with Drives = edit rack { DiskArray.create([0, 1, 2, 3]) }
+  with Drives = edit rack { array.attach_journal(4) }
+
+  rack.fail_drive(1)
+  with Drives = edit rack { array.write(0, List.filled(block_size, u8(7))) }
+  rack.cut_power()
+  rack.restore_power()
+  array = with Drives = edit rack { DiskArray.open() }  // This finds the journal in any bay.
+  Console.print("{array.status()}, and lost: {array.unknowable_blocks()}")  // degraded, and lost: []
+}
+```
+
+The drive needs at least `2 * stripe_blocks() + 8` blocks. It's otherwise taken or refused as a spare is, `overwrite` included, and then belongs to the array until it's detached. A second one is refused with `:has_journal`.
+
+A journal that fails, is moved while the array is open, or is absent at `open`, is dropped, and the take goes on. No call fails to tell you, so look at `journal()` after a flush or an `open`, and attach a drive again if it's none. That can be the same drive, whose old contents are never used.
+
+**What it costs.**
+- A bay, and a little over twice the writes. With the default options, a take of full stripes still reads nothing, and writes at most 2.1 times the blocks. On five drives, 64 stripes take 10,411 blocks and not 5,205. Short writes cost more: one block takes 5 and not 2.
+- Flushes. The journal is flushed once in each `write`, and twice more for each stripe, or up to six times for part of one. When it's full, the other drives are flushed and it starts again, so a larger one does that less often. It holds up to 408 records, each of them a stripe or part of one.
+
+**What can still be lost.**
+- Audio that wasn't flushed. After a power cut, each block holds one of the versions that it has had since its last flush.
+- A missing drive's blocks in the marked regions, if the journal is lost too, before recovery ends. That's just what having no journal would cost.
+- Blocks that were already unknowable, until they've been written again and flushed.
+- The array, if two of its drives fail for good. The journal isn't a second parity drive.
 
 ## Providing your own drives
 `Rack` is one provider of the `Drives` port (drives.stet). Besides storing blocks, a provider has to:
@@ -86,6 +124,8 @@ A rack takes memory only for blocks that aren't all zeros, and a spare shares th
 ## How it works
 Each drive holds a label, a table of lost blocks and then its chunks (core/layout.stet). The label is one checksummed block with the write-intent bitmap, the rebuild's progress and a generation number, by which stale drives are recognized (core/assembly.stet).
 
+A write is cut into bands, each of which is the same rows of some of a stripe's chunks. The journal is given each band's new audio and parity before the other drives are (core/journal.stet), and a flush empties it. Recovery writes all its records again, in order, which makes parity match without reading the missing drive.
+
 ## What's proved
 Each proof is about one call, and the requests that it makes. None knows what the drives hold, or what a power cut leaves there. So the promises in NOTES.md are proved in these parts, and are only tested from one call or restart to the next.
 
@@ -95,20 +135,22 @@ Each proof is about one call, and the requests that it makes. None knows what th
 | Reading (rule 1) | If a stripe's parity matches its data, a read that succeeds gives that data, whichever drive is missing or fails. A missing chunk is the sum of the parity and each other chunk, counted once, whether it came from the same read or from its drive. No stripe is read from a missing drive, or from a spare that hasn't reached it. | That one failure never stops the array. |
 | Writing (rules 1, 4) | A write that succeeds leaves out none of its blocks. It's cut into bands, and for each one every drive but a missing one is given its new audio or the stripe's new parity, if the old parity matched. | That it changes no other block, that a drive may fail partway through a band, and that parity therefore matches from one write to the next. |
 | Marks (rule 2) | A write changes only stripes whose marks have been saved and flushed on every member. It marks no other region. A flush goes to every member, then the table of lost blocks, and only then clears the marks. | The label's bytes, and that they read back. |
-| Recovery (rules 2, 4, 7) | `open` recovers before it returns, starting from the labels' marks. It revisits only the marked stripes, and all of them before the marks are cleared. Each gets the parity of its data, or else loses just its chunk on the missing drive. No other block is lost. | That this is enough after a power cut. |
+| Recovery (rules 2, 4, 7) | `open` recovers before it returns, starting from the labels' marks. It revisits only the marked stripes. Unless it has replayed a journal, it revisits all of them before the marks are cleared, and each gets the parity of its data, or else loses just its chunk on the missing drive. No other block is lost. | That this is enough after a power cut. |
 | Lost blocks (rule 3) | A read that includes one doesn't go to the drives. While the array is open, a block stays lost until a write to it succeeds. Each page of the table that changed is written to every member and flushed. A spare is first given a table with a bit for every block. | The table's bytes, and loading them at `open`. |
 | Rebuilding (rules 4, 5) | A call that succeeds does just as many stripes as it was asked for, from where it left off, or finishes. The spare is given the sum of the other drives' chunks, and is flushed before the labels count them. | That it resumes after a restart. |
 | Trust (rule 6) | `open` goes by the newest label. It uses a drive only if that label doesn't name it as missing and its own is at most one generation older, and it leaves no slot empty that has such a drive. The labels name a dropped drive before the call goes on, and its slot is only filled by a spare with no stripes done. | That generations tell every stale drive apart, through interrupted saves. Opening again after a second failure. |
 | The latest `open` (rule 8) | When `open` takes the drives over, it adds to the array's count of openings before it writes their labels. A value's check that it's still running passes only if that count is its own. | That `open` writes nothing sooner. That each call begins with that check, so that an earlier value fails and writes nothing. |
 | Several arrays (rules 9 to 13) | An `open` that's given an id returns no array with another id. No call changes an array's id. | That it finds the array, which problem it gives otherwise, and that it writes to no other's drives. All of rules 9 to 12, which rest on the stamps. |
-| Cost (rule 7) | Writing full stripes reads nothing. With no drive missing, the plan for a band's parity is the one with fewer reads. | Speed and memory. |
+| The journal (rule 18) | While there is one, no member is given a band until that's been added to the journal, unless its stripe's parity drive is missing. A record is flushed before the index is written. A flush goes to the members before it empties the journal. A replay reads no member, and writes only to marked stripes, and only bytes that it has just read from the journal. | The bytes of the records and the index, that a replay puts them all back in the right places, and that no block is therefore lost. That a full journal never refuses a write. |
+| Losing the journal (rules 19, 20) | Dropping a dead journal neither stops the array nor changes its status. While the array is open, it then has none until one is attached, and that's emptied first. The search for it at `open` finds none unless the newest label says that there's one, and then only a drive of this array that's labeled as its journal and is at most one generation older. | That each failure is noticed, that the take goes on, that a stale journal is never replayed, and that losing one costs no more than having had none. |
+| Cost (rules 7, 21) | Writing full stripes reads nothing, with or without a journal. With no drive missing, the plan for a band's parity is the one with fewer reads. | How many blocks a journal adds. Speed and memory. |
 | Sums | Each pass over a sum (core/sums.stet) adds its terms at every byte, and `set` and `add` count each term once, whichever passes they choose. | |
 | The rack | Its test for a silent block is exact, and so are its two loops that copy a block. It keeps no event whose request has passed. | All the rest, including that it reports every loss and frees its memory. |
 
 The claims on reading and writing are in core/stripes.stet, in the words of core/column.stet. The claims share a few small definitions with the code, which are only tested: the layout's sizes and offsets, and which slot a stripe is missing (`missing_slot`). Those about requests assume that a provider of `Drives` doesn't call back into the package.
 
 ## What's checked at run time
-Indexes and sums that aren't proved safe, the sizes of buffers, and that each request to a drive is whole blocks. So is that a second failure stops the array before a stripe is worked out without it. A check that fails is a panic, and it isn't proved that none can.
+Indexes and sums that aren't proved safe, the sizes of buffers, and that each request to a drive is whole blocks. So is that a second failure stops the array before a stripe is worked out without it, and that the journal has room for each record that it's given. A check that fails is a panic, and it isn't proved that none can.
 
 ## What's tested
 - On small arrays, the power is cut during every request of a recording, a recovery and a rebuild. Each drive fails during every request of a recording, for good or for just that request.
@@ -116,8 +158,9 @@ Indexes and sums that aren't proved safe, the sizes of buffers, and that each re
 - Random sessions with overlapping faults are compared with a plain model, which also checks which drives are used, how far a rebuild gets and how much recovery reads. They run on 3 to 10 drives, and meet short last regions, enlarged regions, a second page of lost blocks and rebuilds that pass checkpoints (tests/shapes.tests).
 - An earlier value meets every kind of call after an `open` that finished or was cut short (tests/reopening.tests). An array has to give the same answers with and without a second user, who meets its faults first (tests/bystanders.tests).
 - In random sessions, several users share a rack, take one another's drives and open their arrays again, through faults. Each has to get its own latest audio or an error, and after a flush its drives have to hold that audio (tests/crowd.tests).
+- With a journal, the power is cut during every request of a recording, a recovery, a rebuild, and of attaching and detaching it. The journal fails during every request of a take and a recovery, comes back stale, and has its index damaged (tests/journal_faults.tests). Random sessions and crowds use journals too.
 - Arrays are opened and used with each field of their labels forged (tests/forged.tests).
 - The simulator is compared with a plain version of itself, and the drives' bytes with those of an earlier version.
-- Scripts in test/ run sessions at full size, the widest array and the largest chunks.
+- Scripts in test/ run sessions at full size, the widest array and the largest chunks, with and without a journal.
 
 Drives that return wrong data without an error aren't simulated, and wouldn't be noticed.
