@@ -26,8 +26,6 @@ pub fn LostBlocks.load(edit members: Members) -> LostBlocks {
 
     var first_copy: List<u8>? = none
     for slot in 0..members.bays.size {
-      invariant members.follows(old members)
-
       if members.bays[slot] is none { continue }
       if not members.read(slot, lost_table_block + page, edit bytes) { continue }
       load_bits(edit lost.blocks, page * page_bits, bytes)

@@ -359,8 +359,6 @@ pub fn replay(edit members: Members, edit buffers: Buffers) -> Bool {
     block = layout.stripe_start(record.stripe) + record.band.first_row
     edit bytes = buffers.sum[..record.rows() * block_size]
     for part in 0..record.parts() {
-      invariant members.follows(old members)
-
       slot = record.slot_of(layout, part)
       if slot == members.missing_slot(record.stripe) { continue }  // The journal may not have it.
       if not members.read_journal(from + part * record.rows(), edit bytes) { return false }
@@ -590,7 +588,6 @@ fn write_band(edit members: Members, edit buffers: Buffers, change: Change) {
     }
 
     slot = layout.data_slot(stripe, chunk)
-    prove layout.chunk_in(stripe, slot) == chunk
     if slot != missing { members.write(slot, change.block(), change.new_bytes(chunk)) }
   }
 
@@ -660,9 +657,9 @@ fn compute_parity(
       if not members.read(layout.parity_slot(stripe), block, edit parity) { return false }
       edit replaced = operands[..parity.size]
       for chunk in band.first_chunk..band.end_chunk {
-        invariant members.follows(old members)
-
         invariant members.state.health == (old members).state.health
+
+        // The old parity has had the difference added for each chunk so far.
         invariant every column: Column {
           done = chunk - band.first_chunk
           if change.reaches(column) and reads_agree(layout, column) {
@@ -672,7 +669,6 @@ fn compute_parity(
         }
 
         if not members.read(layout.data_slot(stripe, chunk), block, edit replaced) { return false }
-        spec earlier = parity
         sums.add_two(edit parity, replaced, change.new_bytes(chunk))
         prove every column: Column {
           if change.reaches(column) and reads_agree(layout, column) {
@@ -682,9 +678,7 @@ fn compute_parity(
         } by {
           at = column.index_in(layout, block)
           step = column.byte(chunk) ^ change.byte_after(column, chunk)
-          prove layout.chunk_in(stripe, layout.data_slot(stripe, chunk)) == chunk
           prove replaced[at] == column.byte(chunk)
-          prove parity[at] == (earlier[at] ^ step)
           regroup(column.parity, change.difference(column, chunk - band.first_chunk), step)
         }
       }
