@@ -1,7 +1,7 @@
 # Notes
 
 ## Open questions
-None.
+- **Is it right that `take_back` refuses a drive once anything has been recorded without it?** The ticket doesn't mention writes, but rule 6 forbids trusting a drive that missed some, so that gives `:needs_rebuild`. So does a drive that was dropped with writes unflushed, as after a power cut in mid-take, even with a journal. The array tracks writes by region, and each region is on every drive, so even a short write that went only to other drives counts.
 
 ## Rules that must always hold
 1. Audio that I flushed reads back exactly after one drive fails, at whatever moment, and I can go on recording.
@@ -9,10 +9,10 @@ None.
 3. I'm never given wrong audio. A block that a power cut and a missing drive left unknowable gives an error until I write it again, even after a rebuild or a restart. No block outside the marked regions is lost.
 4. Once recovery or a rebuild finishes, parity matches data in every stripe.
 5. An interrupted rebuild resumes where it left off, and loses nothing that I recorded while it ran.
-6. A drive that missed writes is never trusted again until it has been rebuilt.
+6. A drive that missed writes is never trusted again until it has been rebuilt. That goes for `take_back` too.
 7. A full-stripe write reads nothing, and recovery revisits only the marked regions.
 8. The latest `open` wins. Once it has begun to write, every earlier `DiskArray` of that array fails with `:opened_elsewhere`, and writes nothing. What that hadn't flushed is treated as after a power cut.
-9. An `open`, `create`, `start_rebuild` or `attach_journal` that's refused before it writes leaves every running array working, and still able to notice each fault that has struck it.
+9. An `open`, `create`, `start_rebuild`, `attach_journal` or `take_back` that's refused before it writes leaves every running array working, and still able to notice each fault that has struck it.
 10. When `flush` succeeds, my audio is on the drives.
 11. A rack may hold several arrays, all open at once, and each keeps every promise. Whatever else opens, creates or uses an array, I get my own latest audio or an error.
 12. A drive that's taken with `overwrite` counts as failed for the array that had it, which writes to it no more.
@@ -25,11 +25,18 @@ None.
 19. A journal never gives me wrong or outdated audio, whatever its drive held before, and whenever it fails or comes back. What a dropped journal holds is never used again.
 20. Losing the journal never stops a take, or costs more than having had none.
 21. With the default options, a take of full stripes writes at most 2.1 times as many blocks with a journal as without.
+22. A refused `take_back` writes nothing to that drive, and leaves my array working.
+23. A power cut during `take_back` costs me no audio. The array opens either healthy, or degraded with the drive still there to be taken back.
+24. `open` never takes a drive back by itself.
 
 ## Other rules
 - An `open` has begun to write once it sends its first write, even if that fails. `:opened_elsewhere` then comes before any other problem, even one that had already stopped the earlier value.
 - After a power cut, a block that was written but not flushed holds any one of the versions that it has had since its last flush.
-- A drive that fails one request, or is absent at `open`, is dropped. If a dropped drive comes back, it can be rebuilt as a spare. If it was the spare, the rebuild starts again.
+- A drive that fails one request, or is absent at `open`, is dropped. If a dropped drive comes back, it can be rebuilt as a spare, or taken back if it has missed nothing. If it was the spare, it can't be taken back, and the rebuild starts again.
+- A dropped drive can still be taken back after a rebuild onto another drive has failed, but not once one has finished.
+- A drive that an earlier version dropped can't be taken back, since its labels don't say whether it missed writes.
+- If another drive fails while `take_back` is saving the labels, the call succeeds, and the array is degraded without that one.
+- `take_back` begins with an ordinary flush, even if it's then refused. Rules 22 and 23 are about what follows: that flush writes to the drives in use, and until it ends, earlier writes are at risk as in rule 17.
 - A second missing drive stops the array, reads included, even during a rebuild. The array opens again if that drive comes back, as if after a power cut, whichever of the two failures it met first.
 - A drive that's moved to another bay while the array is open counts as failed. So two that trade bays stop the array, and it opens again with both.
 - A read that includes an unknowable block reads nothing, and names the first such block.
