@@ -125,6 +125,7 @@ fn gather(newest: State, found: [Drive]) -> Assembly? {
 
     bay = found.first_where(drive => is_member(drive, slot, newest))?.bay
     if bay is none {
+      assembly.state.dropped_in = newest.next_dropped_in()
       assembly.state.health = try assembly.state.health.without(slot)
     }
 

@@ -20,6 +20,7 @@ const health_at = 36
 const weak_slot_at = 37
 const has_journal_at = 38
 const rebuilt_at = 40
+const dropped_in_at = 48
 const marks_at = 64
 const checksum_at = block_size - 4
 
@@ -57,6 +58,18 @@ pub data State {
   health: Health = :whole,
   has_journal: Bool = false,
   marks: BitSet = BitSet.new(),  // The regions whose parity may not match their data on the drives.
+
+  // The generation in which the array stopped being whole, for as long as the drive that it dropped
+  // has missed no write. Earlier versions left this field zero, which stands for none.
+  dropped_in: Size? = none,
+}
+
+// What `dropped_in` becomes if a drive is dropped now. With a region marked, the drive may have
+// lost writes from its cache. A spare that's dropped changes nothing for the drive that it was to
+// replace.
+pub fn State.next_dropped_in(self) -> Size? {
+  if not @marks.is_empty() { return none }
+  if @health is :whole { @generation } else { @dropped_in }
 }
 
 // Whether each slot has a bay, except for the one that this state names as missing.
@@ -88,6 +101,7 @@ pub fn encode(slot: Size, state: State) -> List<u8> {
   bytes[weak_slot_at] = u8(weak_slot)
   bytes[has_journal_at] = u8(state.has_journal)
   bytes.store_le32(rebuilt_at, u32(rebuilt))
+  bytes.store_le64(dropped_in_at, u64(state.dropped_in else 0))
   store_bits(state.marks, 0, edit bytes[marks_at..marks_at + max_regions / 8])
   set_slot(edit bytes, slot)
   bytes
@@ -134,7 +148,15 @@ pub fn decode(bytes: [u8]) -> Label? {
   array_id = bytes.load_le64(array_id_at)
   generation = try Size.of(bytes.load_le64(generation_at))
   if generation >= generation_limit { return none }
-  Label { slot, state: State { array_id, layout, generation, health, has_journal, marks } }
+
+  dropped_in = match try Size.of(bytes.load_le64(dropped_in_at)) {
+    0 => none
+    number => some(number)
+  }
+
+  if dropped_in is not none and not marks.is_empty() { return none }
+  state = State { array_id, layout, generation, health, has_journal, marks, dropped_in }
+  Label { slot, state }
 }
 
 // Fills `bytes` with the part of a set that starts at `first`, lowest bit first.

@@ -93,3 +93,19 @@ test "only an array that has a journal has a label for one" {
   expect decode(encode(slot, state)) == Label { slot, state }
   expect decode(encode(journal_slot, sample(:whole))) is none
 }
+
+test "a label keeps the generation in which a drive was dropped, but never beside a mark" {
+  marked = State { ..sample(each(Health.degraded(1), :rebuilding(1, 5))), dropped_in: 1 << 39 }
+  state = State { ..marked, marks: BitSet.new() }
+  expect decode(encode(0, state)) == Label { slot: 0, state }
+  expect decode(encode(0, marked)) is none
+}
+
+test "only a drive that leaves a whole array with no marks has missed nothing" {
+  clean = State { ..sample(:whole), marks: BitSet.new() }
+  expect clean.next_dropped_in() == 1 << 40
+  expect sample(:whole).next_dropped_in() is none
+
+  dropped_in: Size? = each(none, 7)
+  expect State { ..clean, health: :rebuilding(1, 5), dropped_in }.next_dropped_in() == dropped_in
+}

@@ -164,6 +164,7 @@ pub fn Members.mark(edit self, first: Size, end: Size) {
     }
 
     if @state.marks.has(region) { continue }
+    @state.dropped_in = none  // A drive that's missing is about to miss a write.
     @state.marks.add(region)
     is_changed = true
   }
@@ -265,6 +266,7 @@ pub fn Members.checkpoint(edit self, end: Size) {
   @flush()
   :rebuilding(slot, _) = @state.health else return
   @state.health = if end == @state.layout.stripes { :whole } else { :rebuilding(slot, end) }
+  if @state.health is :whole { @state.dropped_in = none }
   @save()
 }
 
@@ -398,6 +400,7 @@ fn Members.try_flush(edit self) -> Bool {
 
 fn Members.drop_drive(edit self, slot: Size, fault: Fault) {
   if fault is :no_power { @stop(:no_power) }
+  @state.dropped_in = @state.next_dropped_in()
   @state.health = @state.health.without(slot) else { @stop(:too_many_failures) }
   @bays[slot] = none
   @check_survivors()
