@@ -293,6 +293,21 @@ fn DiskArray.check_newcomer(self, bay: Size, overwrite: Bool, min_blocks: Size) 
   drive
 }
 
+// Flushes, and then puts the drive that the array dropped back in its place, from whichever bay
+// it's in now. No audio is copied, so one that may have missed a write is refused with
+// `:needs_rebuild`.
+pub fn DiskArray.take_back(edit self, bay: Size) fails Problem uses Drives {
+  @flush()  // This also finds a drive that has failed or moved since it was last used.
+  if @status() is not :degraded { fail Problem.not_degraded }
+  drive = @check_newcomer(bay, overwrite: false, min_blocks: 0) catch :no_power {
+    @members.stop(:no_power)
+  }
+
+  if not assembly.can_return(drive, @members.state) { fail Problem.needs_rebuild(bay) }
+  @members.take_back(bay, drive.stamp)
+  if not @bays().has(bay) { fail Problem.unusable_drive(bay) }
+}
+
 // Flushes, and then makes the drive in this bay the array's journal. It needs at least
 // `2 * stripe_blocks() + 8` blocks, and is otherwise taken or refused as a spare is.
 pub fn DiskArray.attach_journal(edit self, bay: Size, overwrite: Bool = false) fails Problem

@@ -146,6 +146,22 @@ fn is_member(drive: Drive, slot: Size, newest: State) -> Bool {
     and drive.blocks >= newest.layout.drive_blocks()
 }
 
+// Whether this is the drive that a degraded array dropped, and it has missed no write since. The
+// slot's earlier drives are too far behind for that, and its later ones are spares.
+pub fn can_return(drive: Drive, state: State) -> Bool {
+  label = drive.label else return false
+  dropped_in = state.dropped_in else return false
+
+  // A spare that had just been finished may have been dropped before its own label said so.
+  oldest = dropped_in - 1
+  is_later_spare = label.state.health is :rebuilding(_, _) and label.state.generation > oldest
+  label.state.array_id == state.array_id
+    and state.health == :degraded(label.slot)
+    and label.state.generation >= oldest
+    and not is_later_spare
+    and drive.blocks >= state.layout.drive_blocks()
+}
+
 fn find_journal(newest: State, found: [Drive]) -> Drive? {
   // It never takes another array's drive, a journal that was dropped, or one that has fallen
   // behind.

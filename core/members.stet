@@ -188,6 +188,28 @@ pub fn Members.attach_spare(edit self, bay: Size, stamp: Stamp) {
   @save()
 }
 
+// Gives the missing slot its own drive again, unless that fails on the way.
+pub fn Members.take_back(edit self, bay: Size, stamp: Stamp) {
+  :degraded(slot) = @state.health else panic("a drive needs an empty slot to go back to")
+
+  // Its label catches up first, or a power cut could leave it too far behind the others to be used.
+  {
+    Drives.write(bay, label_block, label.encode(slot, @state), stamp)
+    Drives.flush(bay, stamp)
+  } catch fault {
+    if fault is :no_power { @stop(:no_power) }
+
+    // It may have kept that label, so it has to be named as missing for one more generation.
+    return @save()
+  }
+
+  @bays[slot] = bay
+  @stamps[bay] = stamp
+  @state.health = :whole
+  @state.dropped_in = none
+  @save()
+}
+
 pub fn Members.attach_journal(edit self, take journal: Journal) {
   @journal = journal
   @state.has_journal = true

@@ -9,6 +9,7 @@ pub type Problem =
   | unusable_drive(bay: Size)
   | drive_too_small(bay: Size)
   | drive_in_use(bay: Size)
+  | needs_rebuild(bay: Size)
   | not_degraded
   | no_spare
   | has_journal
@@ -30,6 +31,7 @@ pub Problem is Shown {
       :unusable_drive(bay) => "bay {bay} has no working drive"
       :drive_too_small(bay) => "the drive in bay {bay} is too small"
       :drive_in_use(bay) => "the drive in bay {bay} is already in use"
+      :needs_rebuild(bay) => "the drive in bay {bay} can't be taken back without a rebuild"
       :not_degraded => "the array has no place for a spare"
       :no_spare => "a drive is missing, and there's no working spare to rebuild it on"
       :has_journal => "the array already has a working journal"

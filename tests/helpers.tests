@@ -111,3 +111,11 @@ pub fn journaled_array(drives: Size, seed: Int = 0) -> (Rack, DiskArray) {
   with Drives = edit rack { array.attach_journal(bay) }
   (rack, array)
 }
+
+// Starts the array with this drive's cable loose, and then pushes the plug back in.
+pub fn loosen(edit rack: Rack, bay: Size) -> DiskArray {
+  rack.fail_drive(bay)
+  array = restart(edit rack)
+  rack.revive_drive(bay)
+  array
+}
