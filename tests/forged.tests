@@ -8,7 +8,7 @@ import ./helpers { audio, plant, play, recorded_array }
 
 const generation_at = 16
 
-fn forge(edit rack: Rack, bay: Size, at: Size, bytes: [u8]) {
+pub fn forge(edit rack: Rack, bay: Size, at: Size, bytes: [u8]) {
   var label = rack.peek(bay, 0).list()
   label[at..at + bytes.size].copy_from(bytes)
   label.store_le32(block_size - 4, crc.crc32c(0, label[..block_size - 4]))
@@ -34,7 +34,7 @@ test "so three of them are no array" {
 }
 
 // Where each of a label's fields is, after its magic.
-table Field      | at: Size      | size: Size {
+pub table Field  | at: Size      | size: Size {
   array_id       | 8             | 8
   generation     | generation_at | 8
   stripes        | 24            | 4
