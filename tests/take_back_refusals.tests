@@ -23,7 +23,7 @@ fn expect_refused(edit rack: Rack, edit array: DiskArray, bay: Size) {
 }
 
 // It's taken back, and then the array can do without drive 2.
-fn expect_taken_back(edit rack: Rack, edit array: DiskArray, bay: Size) {
+pub fn expect_taken_back(edit rack: Rack, edit array: DiskArray, bay: Size) {
   with Drives = edit rack { array.take_back(bay) }
   expect array.status() == :healthy and parity_matches(rack, array.bays())
   rack.fail_drive(2)
