@@ -1,5 +1,5 @@
 // Takes the widest array, and the one with the largest chunks, through a failure and a rebuild.
-// Then it opens each by its id, which stops the earlier value.
+// Then it takes back a loose drive, and opens each by its id, which stops the earlier value.
 
 import parity { ChunkBlocks, DiskArray, Options }
 import ../drives { Drives, block_size }
@@ -21,6 +21,10 @@ fn survives(drive_count: Size, chunk_blocks: ChunkBlocks) -> Bool {
     array.start_rebuild(drive_count)
     _ = array.rebuild(8)
   }
+
+  with Drives = edit rack { array.flush() }
+  rack.swap_drives(drive_count, drive_count - 2)
+  with Drives = edit rack { array.take_back(drive_count - 2) }
 
   rack.fail_drive(drive_count - 3)
   with Drives = edit rack {

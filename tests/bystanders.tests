@@ -21,7 +21,7 @@ fn Call.make(self, edit array: DiskArray) -> List<u8> {
 }
 
 // What someone else does. Each bay here is one of the first array's.
-type Bystander = use_own(Call) | open | create(Bay) | start_rebuild(Bay)
+type Bystander = use_own(Call) | open | create(Bay) | start_rebuild(Bay) | take_back(Bay)
 
 fn Bystander.act(self, edit theirs: DiskArray) {
   match self {
@@ -32,6 +32,7 @@ fn Bystander.act(self, edit theirs: DiskArray) {
 
     // This is refused, unless a mishap has left a blank drive there.
     :start_rebuild(bay) => theirs.start_rebuild(bay) catch _ {}
+    :take_back(bay) => expect theirs.take_back(bay) fails _
   }
 }
 

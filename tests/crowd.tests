@@ -33,6 +33,7 @@ fn User.expect_excused(self, problem: Problem) {
     :opened_elsewhere => expect @is_reopened
     :unknowable(block) => expect @array.unknowable_blocks().has(block)
     :has_journal => expect @array.journal() is not none
+    :needs_rebuild(_) => expect @array.status() is :degraded
     else => expect problem is :not_degraded | :no_spare | :drive_in_use(_) | :unusable_drive(_)
   }
 }
@@ -76,7 +77,14 @@ fn calmed(take rack: Rack) -> Rack {
   rack
 }
 
-type Crowd { rack: Rack, rng: Rng, has_journals: Bool, users: List<User> = [], takes: Size = 0 }
+type Crowd {
+  rack: Rack,
+  rng: Rng,
+  has_journals: Bool,
+  has_loose_cables: Bool,
+  users: List<User> = [],
+  takes: Size = 0,
+}
 
 fn Crowd.spoil(edit self, bay: Size) {
   for edit user in @users { user.spoiled.add(bay) }
@@ -148,7 +156,28 @@ fn Crowd.change_journal(edit self, number: Size) {
   @spoil(bay)
 }
 
+// Moves one of its drives, and then offers it the drive in every bay, whoever that belongs to.
+fn Crowd.take_back(edit self, number: Size) {
+  if @users[number].array.status() is :healthy {
+    moved = [@users[number].array.bays()[@rng.below(3)], @rng.below(bay_count)]
+    @rack.swap_drives(moved[0], moved[1])
+    for bay in moved { @spoil(bay) }
+  }
+
+  edit user = @users[number]
+  for bay in 0..bay_count {
+    with Drives = edit @rack { user.array.take_back(bay) } catch :needs_rebuild(_)
+        | :drive_in_use(_) {
+      continue
+    }
+
+    _ = user.spoiled.swap_remove(bay)
+    return
+  }
+}
+
 fn Crowd.call(edit self, number: Size) {
+  if @has_loose_cables and @rng.below(3) == 0 { return @take_back(number) }
   if @has_journals and @rng.below(4) == 0 { return @change_journal(number) }
 
   first = @rng.below(array_blocks)
@@ -225,9 +254,10 @@ fn Crowd.step(edit self) {
   @calm()
 }
 
-fn run_session(seed: Int, has_journals: Bool = false) {
+fn run_session(seed: Int, has_journals: Bool = false, has_loose_cables: Bool = false) {
   blocks = if has_journals { helpers.journal_blocks(3) } else { drive_blocks }
-  var crowd = Crowd { rack: Rack.new(bay_count, blocks, seed), rng: random.new(seed), has_journals }
+  rack = Rack.new(bay_count, blocks, seed)
+  var crowd = Crowd { rack, rng: random.new(seed), has_journals, has_loose_cables }
   for _ in 0..100 { crowd.step() }
 }
 
@@ -242,3 +272,11 @@ test "so does each in some fixed sessions with journals" {
 }
 
 test "and in any session with journals" (seed: Int) { run_session(seed, has_journals: true) }
+
+test "so does each in some fixed sessions in which drives are taken back" {
+  run_session(each(0..40), has_journals: each(false, true), has_loose_cables: true)
+}
+
+test "and in any session in which they are" (seed: Int, has_journals: Bool) {
+  run_session(seed, has_journals, has_loose_cables: true)
+}

@@ -100,6 +100,26 @@ test "nor does one on the journal, with or without the other drives" {
   }
 }
 
+test "nor does one on a drive that's offered back, or on those of the array that dropped it" {
+  field = each(Field.all)
+  forged_bays: List<Size> = each([1], [0, 2], [0, 1, 2])
+  var (rack, _) = recorded_array(3)
+  _ = helpers.loosen(edit rack, 1)
+  for value in edge_values(field) {
+    var changed = copy rack
+    for bay in forged_bays {
+      forge(edit changed, bay, field.at, value.le_bytes()[..field.size])
+    }
+
+    with Drives = edit changed {
+      var array = DiskArray.open()
+      array.take_back(1)
+    } catch _ {}
+
+    use_if_it_opens(edit changed)
+  }
+}
+
 data Forgery { field: Field, value: u64, is_on: [Bool; 3] }
 
 test "nor does any mixture of forged fields" (forgeries: List<Forgery>) {

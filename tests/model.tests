@@ -25,6 +25,9 @@ type Model {
   stripes_asked: Size = 0,         // How many stripes this step asked to have rebuilt.
   failed_bays: Set<Size> = Set(),  // The drives that have failed since the array was last healthy.
   journal: JournalDrive? = none,
+  returning: Size? = none,   // The bay that this step asked to have taken back.
+  intact: Size? = none,      // A dropped drive that has surely missed nothing.
+  stale: Set<Size> = Set(),  // The drives that surely have.
 }
 
 // The drive that a session may use as a journal, and for nothing else.
@@ -37,12 +40,16 @@ data JournalDrive {
 
 fn Model.write(edit self, edit array: DiskArray, first: Size, count: Size) {
   @takes += 1
+  @intact = none
   for number in first..first + count {
     @blocks[number].versions.push(@takes)
     @marked.add(@shape.region_of(number))
   }
 
   array.write(first, audio(@takes, first, count))
+  for bay in 0..=@shape.drives {
+    if not array.bays().has(bay) { @stale.add(bay) }
+  }
 }
 
 fn Model.flush(edit self, edit array: DiskArray) {
@@ -113,6 +120,40 @@ fn Model.act(edit self, edit array: DiskArray, edit rng: Rng) {
   }
 }
 
+// Mostly leaves the audio alone, so that a dropped drive often misses nothing.
+fn Model.act_with_loose_cables(edit self, edit array: DiskArray, edit rng: Rng) {
+  if rng.below(3) == 0 { return @act(edit array, edit rng) }
+
+  @flush(edit array)
+  bay = rng.below(@shape.drives + 1)
+  @returning = bay
+  array.take_back(bay) catch problem {
+    match problem {
+      :needs_rebuild(_) => expect bay != @intact
+      :not_degraded | :drive_in_use(_) | :unusable_drive(_) => {}
+      else => fail problem
+    }
+
+    return
+  }
+
+  expect array.bays().has(bay)
+}
+
+// Notes what's known of the drives that left in a step. In a quiet one, no write was unflushed.
+fn Model.note_dropped(edit self, array: DiskArray, is_quiet: Bool) {
+  may_have_finished = @status is :rebuilding(done, all) and done + @stripes_asked >= all
+  if may_have_finished or @spare == @intact or array.bays().any(bay => bay == @intact) {
+    @intact = none
+  }
+
+  for bay in @members {
+    if array.bays().has(bay) { continue }
+    if @status is :healthy and is_quiet { @intact = bay }
+    if @status is :rebuilding(_, _) and not may_have_finished { @stale.add(bay) }
+  }
+}
+
 // Attaches the journal, or now and then detaches it.
 fn Model.change_journal(edit self, edit array: DiskArray, edit rng: Rng) {
   is_attaching = array.journal() is none
@@ -168,18 +209,28 @@ fn Model.check_members(edit self, array: DiskArray) {
   status = array.status()
   expect array.bays().size == @shape.drives - Int(status is :degraded)
 
-  // A drive only leaves if it failed, and only comes back as a spare with no stripes done.
+  // A drive only leaves if it failed. It only comes back as a spare with no stripes done, or by
+  // being taken back when it has missed nothing.
+  is_back = @status is :degraded
+    and @returning is some(bay)
+    and not @members.has(bay)
+    and array.bays().has(bay)
+    and not @stale.has(bay)
+
   for bay in @members { expect array.bays().has(bay) or @failed_bays.has(bay) }
   for bay in array.bays() {
-    expect @members.has(bay) or (bay == @spare and status is :rebuilding(0, _))
+    expect @members.has(bay)
+      or (bay == @spare and status is :rebuilding(0, _))
+      or (bay == @returning and is_back and status is not :rebuilding(_, _))
   }
 
   // A rebuild never goes back, and never counts stripes that it wasn't asked to do.
-  if status is not :degraded {
+  if status is not :degraded and not is_back {
     expect @progress(@status) <= @progress(status) <= @progress(@status) + @stripes_asked
   }
 
-  (@members, @status, @spare, @stripes_asked) = (array.bays(), status, none, 0)
+  @stale.retain(bay => not array.bays().has(bay))
+  (@members, @status, @spare, @returning, @stripes_asked) = (array.bays(), status, none, none, 0)
 }
 
 // Sometimes plans a power cut, and sometimes a drive's failure, for the next few requests.
@@ -232,7 +283,7 @@ fn Model.expect_excused(self, problem: Problem) {
   expect problem == :no_power or (problem == :too_many_failures and @failed_bays.size >= 2)
 }
 
-fn run_session(seed: Int, shape: Shape, has_journal: Bool = false) {
+fn run_session(seed: Int, shape: Shape, has_journal: Bool = false, has_loose_cables: Bool = false) {
   var rng = random.new(seed)
   var (rack, array) = shape.new_array(seed)
   bays = 1 + rack.add_drive(shape.drive_blocks())
@@ -245,14 +296,23 @@ fn run_session(seed: Int, shape: Shape, has_journal: Bool = false) {
 
   for _ in 0..150 {
     model.plan_faults(edit rack, edit rng, bays, odds: 8)
-    var is_running = true
-    with Drives = edit rack { model.act(edit array, edit rng) } catch problem {
+    if has_loose_cables { rack.revive_drive(rng.below(bays)) }
+    var is_running = true, is_quiet = model.marked.is_empty()
+    with Drives = edit rack {
+      if has_loose_cables {
+        model.act_with_loose_cables(edit array, edit rng)
+      } else {
+        model.act(edit array, edit rng)
+      }
+    } catch problem {
       model.expect_excused(problem)
       is_running = false
     }
 
     rack.cancel_schedule()
+    is_quiet = is_quiet and model.marked.is_empty()
     if not is_running or rng.below(50) == 0 { array = model.restart(edit rack, edit rng, bays) }
+    model.note_dropped(array, is_quiet)
     model.check_members(array)
     if edit model.journal is some(journal) { journal.check(rack, array) }
     if array.status() is :healthy and array.bays().all(bay => not rack.has_failed(bay)) {
@@ -293,4 +353,13 @@ test "it does with a journal in any small shape" (seed: Int) {
 
 test "it does with a journal through rebuilds that pass checkpoints" {
   run_session(each(0..10), shapes.long, has_journal: true)
+}
+
+test "it takes back the drives that missed nothing, and no others, in some fixed sessions" {
+  shape = shapes.small(drives: each(3, 4))
+  run_session(each(0..40), shape, has_journal: each(false, true), has_loose_cables: true)
+}
+
+test "it does with loose cables in any small shape" (seed: Int, has_journal: Bool) {
+  run_session(seed, shapes.any_small(seed), has_journal, has_loose_cables: true)
 }

@@ -9,7 +9,14 @@ import ./unnoticed { Bay, Mishap }
 // The array has 36 blocks, so some of these are empty, and some would be refused anyway.
 type Block = Int where 0 <= it <= 36
 type Count = Int where 0 <= it <= 8
-type Call = read(Block, Count) | write(Block, Count) | flush | start_rebuild(Bay) | rebuild(Count)
+
+type Call =
+  | read(Block, Count)
+  | write(Block, Count)
+  | flush
+  | start_rebuild(Bay)
+  | rebuild(Count)
+  | take_back(Bay)
 
 fn Call.make(self, edit array: DiskArray) {
   match self {
@@ -18,6 +25,7 @@ fn Call.make(self, edit array: DiskArray) {
     :flush => array.flush()
     :start_rebuild(bay) => array.start_rebuild(bay, overwrite: true)
     :rebuild(stripes) => _ = array.rebuild(stripes)
+    :take_back(bay) => array.take_back(bay)
   }
 }
 
