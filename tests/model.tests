@@ -28,6 +28,8 @@ type Model {
   returning: Size? = none,   // The bay that this step asked to have taken back.
   intact: Size? = none,      // A dropped drive that has surely missed nothing.
   stale: Set<Size> = Set(),  // The drives that surely have.
+  // Whether a drive in use has failed and come back since the flush.
+  has_hidden_loss: Bool = false,
 }
 
 // The drive that a session may use as a journal, and for nothing else.
@@ -55,6 +57,7 @@ fn Model.write(edit self, edit array: DiskArray, first: Size, count: Size) {
 fn Model.flush(edit self, edit array: DiskArray) {
   array.flush()
   @marked.clear()
+  @has_hidden_loss = false
   for _, edit block in @blocks { block = Block { versions: [block.latest()] } }
 }
 
@@ -101,6 +104,7 @@ fn Model.settle(edit self, edit array: DiskArray) {
   }
 
   @marked.clear()
+  @has_hidden_loss = false
 }
 
 fn Model.act(edit self, edit array: DiskArray, edit rng: Rng) {
@@ -118,6 +122,15 @@ fn Model.act(edit self, edit array: DiskArray, edit rng: Rng) {
     }
     else => @rebuild(edit array, @shape.any_rebuild_step(edit rng))
   }
+}
+
+// If the array hasn't yet dropped the drive, its next flush finds out what that has lost.
+fn Model.plug_in(edit self, edit rack: Rack, bay: Size) {
+  if rack.has_failed(bay) and @members.has(bay) and not @marked.is_empty() {
+    @has_hidden_loss = true
+  }
+
+  rack.revive_drive(bay)
 }
 
 // Mostly leaves the audio alone, so that a dropped drive often misses nothing.
@@ -296,7 +309,7 @@ fn run_session(seed: Int, shape: Shape, has_journal: Bool = false, has_loose_cab
 
   for _ in 0..150 {
     model.plan_faults(edit rack, edit rng, bays, odds: 8)
-    if has_loose_cables { rack.revive_drive(rng.below(bays)) }
+    if has_loose_cables { model.plug_in(edit rack, rng.below(bays)) }
     var is_running = true, is_quiet = model.marked.is_empty()
     with Drives = edit rack {
       if has_loose_cables {
@@ -315,6 +328,7 @@ fn run_session(seed: Int, shape: Shape, has_journal: Bool = false, has_loose_cab
     model.note_dropped(array, is_quiet)
     model.check_members(array)
     if edit model.journal is some(journal) { journal.check(rack, array) }
+    if model.has_hidden_loss { continue }
     if array.status() is :healthy and array.bays().all(bay => not rack.has_failed(bay)) {
       expect shape.parity_matches(rack, array.bays())
       model.failed_bays.retain(bay => rack.has_failed(bay))
@@ -358,6 +372,10 @@ test "it does with a journal through rebuilds that pass checkpoints" {
 test "it takes back the drives that missed nothing, and no others, in some fixed sessions" {
   shape = shapes.small(drives: each(3, 4))
   run_session(each(0..40), shape, has_journal: each(false, true), has_loose_cables: true)
+}
+
+test "it does when a drive loses its cache and is back before any call notices" {
+  run_session(204, shapes.small(drives: 3), has_loose_cables: true)
 }
 
 test "it does with loose cables in any small shape" (seed: Int, has_journal: Bool) {
