@@ -224,7 +224,7 @@ fn Model.check_members(edit self, array: DiskArray) {
 
   // A drive only leaves if it failed. It only comes back as a spare with no stripes done, or by
   // being taken back when it has missed nothing.
-  is_back = @status is :degraded
+  is_back = @status is not :healthy
     and @returning is some(bay)
     and not @members.has(bay)
     and array.bays().has(bay)
@@ -376,6 +376,10 @@ test "it takes back the drives that missed nothing, and no others, in some fixed
 
 test "it does when a drive loses its cache and is back before any call notices" {
   run_session(204, shapes.small(drives: 3), has_loose_cables: true)
+}
+
+test "it does when a spare fails in the step that takes its drive back" {
+  run_session(3627, shapes.small(drives: 4), has_loose_cables: true)
 }
 
 test "it does with loose cables in any small shape" (seed: Int, has_journal: Bool) {
