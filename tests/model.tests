@@ -274,6 +274,7 @@ fn Model.restart(edit self, edit rack: Rack, edit rng: Rng, bays: Size) -> DiskA
     @plan_faults(edit rack, edit rng, bays, odds: 2)
     before = rack.traffic.blocks_read
     var array = with Drives = edit rack { DiskArray.open() } catch problem {
+      if problem is :no_array and @members.all(bay => rack.has_failed(bay)) { continue }
       @expect_excused(problem)
       continue
     }
@@ -380,6 +381,10 @@ test "it does when a drive loses its cache and is back before any call notices" 
 
 test "it does when a spare fails in the step that takes its drive back" {
   run_session(3627, shapes.small(drives: 4), has_loose_cables: true)
+}
+
+test "it does when all its drives are out at once" {
+  run_session(5069, shapes.small(drives: 3), has_loose_cables: true)
 }
 
 test "it does with loose cables in any small shape" (seed: Int, has_journal: Bool) {
