@@ -182,6 +182,11 @@ pub fn DiskArray.write(edit self, first: Int, bytes: [u8]) fails Problem uses Dr
     stripes.is_covered(members, block, written.size)
   }
 
+  // By then the labels no longer vouch for a missing drive, so that can't be taken back.
+  claim before Members.write(members, _, _, _) {
+    members.is_saved() and members.state.dropped_in is none
+  }
+
   claim never uses Drives.write except [Members.write, Members.save, Journal.append, Journal.clear]
 
   // Full stripes need no reads.
@@ -297,6 +302,23 @@ fn DiskArray.check_newcomer(self, bay: Size, overwrite: Bool, min_blocks: Size) 
 // it's in now. No audio is copied, so one that may have missed a write is refused with
 // `:needs_rebuild`.
 pub fn DiskArray.take_back(edit self, bay: Size) fails Problem uses Drives {
+  claim if succeeds { @bays().has(bay) and @status() is not :rebuilding(_, _) }
+  claim before Members.take_back(members, taken, stamp) {
+    DiskArray.flush returned _ and any assembly.can_return(drive, state) returned true {
+      (drive.bay, drive.stamp) == (taken, stamp)
+        and taken == bay
+        and identical(state, members.state)
+    }
+  }
+
+  // Beyond its flush, a call that's refused writes nothing and takes no drive from anyone.
+  claim never uses Drives.write except [DiskArray.flush, Members.take_back]
+  claim never uses Drives.seize
+  claim if not @members.is_stopped()
+      and fails :not_degraded | :drive_in_use(_) | :needs_rebuild(_) {
+    Members.take_back never called
+  }
+
   @flush()  // This also finds a drive that has failed or moved since it was last used.
   if @status() is not :degraded { fail Problem.not_degraded }
   drive = @check_newcomer(bay, overwrite: false, min_blocks: 0) catch :no_power {

@@ -21,7 +21,14 @@ spec fn is_current(drive: Drive, slot: Int, newest: State) -> Bool {
 
 // Whether this is what a label's state becomes when it's set beside the drives that were found.
 spec fn Assembly.follows(self, newest: State, found: [Drive]) -> Bool {
-  identical(@state, State { ..newest, health: @state.health, has_journal: @journal is not none })
+  dropped_in = if @state.health is :degraded(_) {
+    newest.next_dropped_in()
+  } else {
+    newest.dropped_in
+  }
+
+  has_journal = @journal is not none
+  identical(@state, State { ..newest, health: @state.health, has_journal, dropped_in })
     and newest.health.leads_to(@state.health)
     and @state.describes(@bays)
     and every slot, bay in @bays {
@@ -45,7 +52,10 @@ spec fn is_newest(state: State, found: [Drive]) -> Bool {
 
 // Finds the one array that has enough of its drives here to run. They may be in any bays.
 pub fn assemble(found: [Drive]) -> Assembly fails Problem {
-  claim if succeeds { result.state.describes(result.bays) }
+  claim if succeeds {
+    result.state.describes(result.bays) and result.state.is_consistent()
+  }
+
   claim if succeeds { result.state.has_journal == (result.journal is not none) }
 
   // It goes by the newest label, uses only current drives, and leaves none of those out.
@@ -90,6 +100,7 @@ pub fn assemble(found: [Drive]) -> Assembly fails Problem {
 }
 
 fn gather(newest: State, found: [Drive]) -> Assembly? {
+  proved require newest.is_consistent()
   claim if result is some(assembly) { assembly.follows(newest, found) }
 
   // One missing drive never stops it.
@@ -123,6 +134,13 @@ fn gather(newest: State, found: [Drive]) -> Assembly? {
       every drive in found { not is_current(drive, missing, newest) }
     }
 
+    invariant assembly.state.dropped_in
+      == if assembly.state.health is :degraded(missing) and missing < slot {
+        newest.next_dropped_in()
+      } else {
+        newest.dropped_in
+      }
+
     bay = found.first_where(drive => is_member(drive, slot, newest))?.bay
     if bay is none {
       assembly.state.dropped_in = newest.next_dropped_in()
@@ -149,6 +167,14 @@ fn is_member(drive: Drive, slot: Size, newest: State) -> Bool {
 // Whether this is the drive that a degraded array dropped, and it has missed no write since. The
 // slot's earlier drives are too far behind for that, and its later ones are spares.
 pub fn can_return(drive: Drive, state: State) -> Bool {
+  // It never passes another array's drive, another slot's, a journal, or any that the labels
+  // don't vouch for.
+  claim if result {
+    state.dropped_in is some(generation)
+      and state.health is :degraded(slot)
+      and is_current(drive, slot, State { ..state, generation })
+  }
+
   label = drive.label else return false
   dropped_in = state.dropped_in else return false
 

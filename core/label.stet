@@ -79,7 +79,10 @@ pub spec fn State.describes(self, bays: [Size?]) -> Bool {
   }
 }
 
-pub data Label { slot: Size, state: State }
+// A mark is saved before each write, so labels that have one can't vouch for a missing drive.
+pub fn State.is_consistent(self) -> Bool { @dropped_in is none or @marks.is_empty() }
+
+pub data Label { slot: Size, state: State } where state.is_consistent()
 
 pub fn encode(slot: Size, state: State) -> List<u8> {
   layout = state.layout
@@ -154,8 +157,8 @@ pub fn decode(bytes: [u8]) -> Label? {
     number => some(number)
   }
 
-  if dropped_in is not none and not marks.is_empty() { return none }
   state = State { array_id, layout, generation, health, has_journal, marks, dropped_in }
+  if not state.is_consistent() { return none }
   Label { slot, state }
 }
 

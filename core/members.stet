@@ -26,6 +26,7 @@ pub type Members {
 }
   claim @state.describes(@bays)
   claim @state.has_journal == (@journal is not none)
+  claim @state.is_consistent()
 
   claim every method { @state.layout == old @state.layout }
   claim every method {
@@ -37,11 +38,19 @@ pub type Members {
     if succeeds and (old self).is_saved() { @is_saved() }
   }
 
-  // Only a spare fills a slot, and only a checkpoint makes its chunks count.
-  claim every method except [attach_spare, checkpoint] {
+  // Only a spare or a drive that's taken back fills a slot, and only a checkpoint makes a spare's
+  // chunks count.
+  claim every method except [attach_spare, checkpoint, take_back] {
     (old @state.health).leads_to(@state.health)
   }
-  claim every method except [attach_spare] { @has_no_new_drive(old @bays) }
+  claim every method except [attach_spare, take_back] { @has_no_new_drive(old @bays) }
+
+  // Once a missing drive may have missed a write, the labels don't vouch for it again.
+  claim every method except [checkpoint, take_back] {
+    (old @state.health) is :whole
+      or @state.dropped_in is none
+      or @state.dropped_in == old @state.dropped_in
+  }
 
   // A journal that has been dropped stays so, until one is attached.
   claim every method except [attach_journal] { old @state.has_journal or not @state.has_journal }
@@ -78,6 +87,7 @@ pub fn Members.new(
   take journal: Journal? = none,
 ) -> Members {
   proved require state.describes(bays) and state.has_journal == (journal is not none)
+  proved require state.is_consistent()
 
   Members { opening: Drives.openings(state.array_id), state, bays, journal, stamps }
 }
@@ -190,6 +200,22 @@ pub fn Members.attach_spare(edit self, bay: Size, stamp: Stamp) {
 
 // Gives the missing slot its own drive again, unless that fails on the way.
 pub fn Members.take_back(edit self, bay: Size, stamp: Stamp) {
+  proved require @state.dropped_in is not none
+
+  // No other slot gets a drive, and this one is never left as a spare.
+  claim every slot, now in @bays {
+    now is none or now == (old @bays)[slot] or (now == bay and old @state.health == :degraded(slot))
+  }
+
+  claim @state.health is not :rebuilding(_, _)
+
+  // It copies nothing, and the drive's own label is safe before any says that it's back.
+  claim never uses Drives.read
+  claim before Members.save(members) {
+    members.state.health == old @state.health
+      or (Drives.write(bay, label_block) returned _ and Drives.flush(bay) returned _)
+  }
+
   :degraded(slot) = @state.health else panic("a drive needs an empty slot to go back to")
 
   // Its label catches up first, or a power cut could leave it too far behind the others to be used.
@@ -388,6 +414,10 @@ fn Members.try_label_journal(edit self, edit bytes: [u8]) -> Bool {
 fn Members.try_write(edit self, slot: Size, block: Size, bytes: [u8]) -> Bool {
   claim before Drives.write(to, at, written) {
     (old @bays).get(slot) == some(some(to)) and at == block and written == bytes
+  }
+
+  claim if succeeds and @bays.get(slot) is some(some(to)) {
+    result and Drives.write(to, block, bytes) returned _
   }
 
   bay = @bays[slot] else return true
