@@ -1,5 +1,5 @@
 # parity
-One block device made of several drives, for a studio's recording software. Data is striped with rotating parity, so a take goes on when a drive dies. The array recovers from power cuts, and rebuilds onto a spare between writes. With a journal drive, it loses nothing to a power cut even while a drive is missing. It comes with a rack of simulated drives that fail when you tell them to.
+One block device made of several drives, for a studio's recording software. Data is striped with rotating parity, so a take goes on when a drive dies. The array recovers from power cuts, and rebuilds onto a spare between writes. A drive whose cable was loose can be taken back without a rebuild, if it missed no writes. With a journal drive, it loses nothing to a power cut even while a drive is missing. It comes with a rack of simulated drives that fail when you tell them to.
 
 ## Using it
 Add it to a Stet program with `stet add PATH studio/parity`, and put `  may use Random` below its entry in package.stet, since a new array gets a random id.
@@ -46,6 +46,7 @@ Blocks are 4,096 bytes. Make each call that touches the drives inside `with Driv
 | `read(block, edit bytes)` | Reads whole blocks, or fails with `:unknowable(block)`. |
 | `start_rebuild(bay)` | Takes a spare for the missing drive. |
 | `rebuild(stripes)` | Rebuilds some stripes and saves its progress. It returns true once the array is healthy. |
+| `take_back(bay)` | Flushes, and then puts the dropped drive back in its place, if it has missed no writes. |
 | `attach_journal(bay)`, `detach_journal()` | Flush, and then take a drive as the journal, or give it up. |
 | `journal()` | Gives the journal's bay, or none. |
 | `id()` | Gives the array's id, which never changes. |
@@ -64,6 +65,42 @@ Calls fail with a `Problem` (core/problem.stet). After `:no_power` or `:too_many
 | `traffic`, `peek(bay, block)` | Count the requests, and look at a drive. |
 
 **What can be lost.** A write marks its regions until the next flush. If the power fails in that time *and* a drive is missing *and* there's no working journal, that drive's blocks in the marked regions are unknowable, even ones that were flushed earlier. They give an error until they're written again. Smaller regions and more flushes put less at risk.
+
+## Taking a drive back
+If a drive was absent at `open`, or failed or was moved while the array was open, `take_back` makes the array healthy at once. It reads one label, writes the labels and copies no audio. The drive may be in any bay, and any number of restarts may have passed. `open` never does this by itself.
+
+```stet
+import studio/parity { DiskArray }
+import studio/parity/drives { Drives }
+import studio/parity/simulator { Rack }
+
+fn main() {
+  var rack = Rack.new(drives: 4, blocks: 1024)
+  var array = with Drives = edit rack { DiskArray.create([0, 1, 2, 3]) }
+
+  rack.fail_drive(1)  // Its cable is loose at power-up.
+  array = with Drives = edit rack { DiskArray.open() }
+  rack.revive_drive(1)
+  with Drives = edit rack {
+    array.take_back(1) catch :needs_rebuild(_) { array.start_rebuild(1) }
+  }
+
+  Console.print("{array.status()}")  // healthy
+}
+```
+
+**Take it back before you record.** A drive that may have missed a write needs a rebuild. That's so if anything was written while it was out, or was unflushed when it was dropped, as after a power cut in mid-take. A journal doesn't change that. Reading, flushing and restarting cost the drive nothing.
+
+After the flush, which fails as it always does, the problem is the first of these that applies:
+
+| Problem | When |
+|-|-|
+| `:not_degraded` | The array is healthy or rebuilding. |
+| `:unusable_drive(bay)` | The bay has no working drive. This is also the problem if the drive fails during the call, and the array then goes on degraded. |
+| `:drive_in_use(bay)` | This array is using the drive, even as its journal, or it belongs to another array. |
+| `:needs_rebuild(bay)` | It may have missed a write, or it's any other drive, such as a blank one or an unfinished spare. So is one that an earlier version of this package dropped. |
+
+After a power cut during the call, the array opens either healthy, or degraded with the drive still there to be taken back.
 
 ## The journal
 While an array has a working journal, a power cut together with one missing drive makes no block unknowable. Any array can take one, whether it's healthy, degraded or rebuilding, and even if an earlier version made it.
@@ -122,7 +159,7 @@ It repeats a harder session on ten fresh racks: 403 MB, half of it in short writ
 A rack takes memory only for blocks that aren't all zeros, and a spare shares those that it has in common with the drive that failed (core/pool.stet). A read of more than 512 KB from one drive uses several cores, so a program that uses the rack gets Stet's runtime for threads. That runtime also keeps a dropped rack's memory for the next one.
 
 ## How it works
-Each drive holds a label, a table of lost blocks and then its chunks (core/layout.stet). The label is one checksummed block with the write-intent bitmap, the rebuild's progress and a generation number, by which stale drives are recognized (core/assembly.stet).
+Each drive holds a label, a table of lost blocks and then its chunks (core/layout.stet). The label is one checksummed block with the write-intent bitmap, the rebuild's progress and a generation number, by which stale drives are recognized (core/assembly.stet). If a drive is dropped with no region marked, the label also keeps the generation in which that happened, until the next mark. `take_back` goes by that.
 
 A write is cut into bands, each of which is the same rows of some of a stripe's chunks. The journal is given each band's new audio and parity before the other drives are (core/journal.stet), and a flush empties it. Recovery writes all its records again, in order, which makes parity match without reading the missing drive.
 
@@ -138,7 +175,8 @@ Each proof is about one call, and the requests that it makes. None knows what th
 | Recovery (rules 2, 4, 7) | `open` recovers before it returns, starting from the labels' marks. It revisits only the marked stripes. Unless it has replayed a journal, it revisits all of them before the marks are cleared, and each gets the parity of its data, or else loses just its chunk on the missing drive. No other block is lost. | That this is enough after a power cut. |
 | Lost blocks (rule 3) | A read that includes one doesn't go to the drives. While the array is open, a block stays lost until a write to it succeeds. Each page of the table that changed is written to every member and flushed. A spare is first given a table with a bit for every block. | The table's bytes, and loading them at `open`. |
 | Rebuilding (rules 4, 5) | A call that succeeds does just as many stripes as it was asked for, from where it left off, or finishes. The spare is given the sum of the other drives' chunks, and is flushed before the labels count them. | That it resumes after a restart. |
-| Trust (rule 6) | `open` goes by the newest label. It uses a drive only if that label doesn't name it as missing and its own is at most one generation older, and it leaves no slot empty that has such a drive. The labels name a dropped drive before the call goes on, and its slot is only filled by a spare with no stripes done. | That generations tell every stale drive apart, through interrupted saves. Opening again after a second failure. |
+| Trust (rule 6) | `open` goes by the newest label. It uses a drive only if that label doesn't name it as missing and its own is at most one generation older, and it leaves no slot empty that has such a drive. The labels name a dropped drive before the call goes on, and its slot is only filled by a spare with no stripes done, or by `take_back`. | That generations tell every stale drive apart, through interrupted saves. Opening again after a second failure. |
+| Taking a drive back (rules 6, 22 to 24) | Before a write gives a drive any audio, the saved labels have stopped vouching for a missing drive. They never vouch for one while a region is marked. `take_back` flushes first, and only takes a drive that they vouch for, whose label has this array's id, the missing slot and a recent enough generation. That drive is given a label and flushed before the others' say that it's back. A call that succeeds leaves the drive in use, and not as a spare. One that's refused with `:not_degraded`, `:drive_in_use` or `:needs_rebuild` writes nothing beyond its flush. | That a drive which missed nothing is accepted, and that spares and a slot's earlier drives aren't. Which problem is given, and that the array goes on working. Power cuts and failures during the call, and what it costs. |
 | The latest `open` (rule 8) | When `open` takes the drives over, it adds to the array's count of openings before it writes their labels. A value's check that it's still running passes only if that count is its own. | That `open` writes nothing sooner. That each call begins with that check, so that an earlier value fails and writes nothing. |
 | Several arrays (rules 9 to 13) | An `open` that's given an id returns no array with another id. No call changes an array's id. | That it finds the array, which problem it gives otherwise, and that it writes to no other's drives. All of rules 9 to 12, which rest on the stamps. |
 | The journal (rule 18) | While there is one, no member is given a band until that's been added to the journal, unless its stripe's parity drive is missing. A record is flushed before the index is written. A flush goes to the members before it empties the journal. A replay reads no member, and writes only to marked stripes, and only bytes that it has just read from the journal. | The bytes of the records and the index, that a replay puts them all back in the right places, and that no block is therefore lost. That a full journal never refuses a write. |
@@ -159,6 +197,7 @@ Indexes and sums that aren't proved safe, the sizes of buffers, and that each re
 - An earlier value meets every kind of call after an `open` that finished or was cut short (tests/reopening.tests). An array has to give the same answers with and without a second user, who meets its faults first (tests/bystanders.tests).
 - In random sessions, several users share a rack, take one another's drives and open their arrays again, through faults. Each has to get its own latest audio or an error, and after a flush its drives have to hold that audio (tests/crowd.tests).
 - With a journal, the power is cut during every request of a recording, a recovery, a rebuild, and of attaching and detaching it. The journal fails during every request of a take and a recovery, comes back stale, and has its index damaged (tests/journal_faults.tests). Random sessions and crowds use journals too.
+- The power is cut, and each drive and the journal fail, during every request of `take_back` (tests/take_back_faults.tests). Random sessions check that it takes back the drives that missed nothing, and none that missed a write. Crowds offer it one another's drives.
 - Arrays are opened and used with each field of their labels forged (tests/forged.tests).
 - The simulator is compared with a plain version of itself, and the drives' bytes with those of an earlier version.
 - Scripts in test/ run sessions at full size, the widest array and the largest chunks, with and without a journal.
