@@ -234,6 +234,13 @@ pub fn Members.take_back(edit self, bay: Size, stamp: Stamp) {
   @state.health = :whole
   @state.dropped_in = none
   @save()
+
+  // It may have failed while the drives after it were being flushed.
+  if @bays[slot] is none { return }
+  Drives.flush(bay, stamp) catch fault {
+    @drop_drive(slot, fault)
+    @save()
+  }
 }
 
 pub fn Members.attach_journal(edit self, take journal: Journal) {

@@ -8,7 +8,7 @@ import ./helpers { parity_matches, play, recorded_array, restart, stripes }
 import ./take_back_refusals { expect_taken_back }
 
 // With a journal, `take_back` makes fewer requests than this.
-const requests = 16
+const requests = 17
 
 fn loosened(seed: Int) -> (Rack, DiskArray) {
   var (rack, _) = journaled_array(3, seed)
@@ -45,13 +45,13 @@ fn expect_mendable(edit rack: Rack, edit array: DiskArray) {
 test "if the drive fails, the array goes on degraded, and can take it back later" {
   var (rack, array) = loosened(each(0..4))
   problem = take_back_with_failure(edit rack, edit array, 1, each(0..=requests))
+  if not rack.has_failed(1) {
+    expect problem is none and array.status() == :healthy
+    return
+  }
 
-  // A failure after the drive's last request is only found by the next call.
-  expect problem == if array.status() is :degraded { some(Problem.unusable_drive(1)) } else { none }
+  expect problem == :unusable_drive(1) and array.status() == :degraded and array.journal() == 3
   with Drives = edit rack { expect play(edit array, 0, 24) == audio(1, 0, 24) }
-  if not rack.has_failed(1) { return }
-
-  expect array.status() == :degraded and array.journal() == 3
   rack.revive_drive(1)
   if each(false, true) { array = restart(edit rack) }
   expect_taken_back(edit rack, edit array, 1)
