@@ -164,28 +164,30 @@ Each drive holds a label, a table of lost blocks and then its chunks (core/layou
 A write is cut into bands, each of which is the same rows of some of a stripe's chunks. The journal is given each band's new audio and parity before the other drives are (core/journal.stet), and a flush empties it. Recovery writes all its records again, in order, which makes parity match without reading the missing drive.
 
 ## What's proved
-Each proof is about one call, and the requests that it makes. None knows what the drives hold, or what a power cut leaves there. So the promises in NOTES.md are proved in these parts, and are only tested from one call or restart to the next.
+Each proof is about one call, and the requests that it makes. None knows what the drives hold, or what a power cut leaves there. So the rules in NOTES.md are proved in these parts, and are only tested from one call or restart to the next. It's also only tested that `open` and `take_back` find the drives' labels, and that a label reads back as it was saved.
+
+Below, a *member* is a drive that the array is using, other than its journal, and a *slot* is a member's place in the array. The labels *vouch for* a dropped drive while they say that it has missed no write.
 
 | About | Proved | Only tested |
 |-|-|-|
-| Layout | Each block has a place of its own: inside the drives, clear of the metadata, and not on its stripe's parity drive. The drives take turns to hold parity. A read or a write is refused unless it's whole blocks inside the array, and that check refuses nothing else while the array runs. | That a valid request goes on to succeed. |
+| Layout | Each block has a place of its own: inside the drives, clear of the metadata, and not on its stripe's parity drive. The drives take turns to hold parity. A read or a write is refused unless it's whole blocks inside the array, and while the array runs, that check lets every such request through. | That a valid request goes on to succeed. |
 | Reading (rule 1) | If a stripe's parity matches its data, a read that succeeds gives that data, whichever drive is missing or fails. A missing chunk is the sum of the parity and each other chunk, counted once, whether it came from the same read or from its drive. No stripe is read from a missing drive, or from a spare that hasn't reached it. | That one failure never stops the array. |
-| Writing (rules 1, 4) | A write that succeeds leaves out none of its blocks. It's cut into bands, and for each one every drive but a missing one is given its new audio or the stripe's new parity, if the old parity matched. | That it changes no other block, that a drive may fail partway through a band, and that parity therefore matches from one write to the next. |
-| Marks (rule 2) | A write changes only stripes whose marks have been saved and flushed on every member. It marks no other region. A flush goes to every member, then the table of lost blocks, and only then clears the marks. | The label's bytes, and that they read back. |
-| Recovery (rules 2, 4, 7) | `open` recovers before it returns, starting from the labels' marks. It revisits only the marked stripes. Unless it has replayed a journal, it revisits all of them before the marks are cleared, and each gets the parity of its data, or else loses just its chunk on the missing drive. No other block is lost. | That this is enough after a power cut. |
-| Lost blocks (rule 3) | A read that includes one doesn't go to the drives. While the array is open, a block stays lost until a write to it succeeds. Each page of the table that changed is written to every member and flushed. A spare is first given a table with a bit for every block. | The table's bytes, and loading them at `open`. |
+| Writing (rules 1, 4) | A write that succeeds leaves out none of its blocks. Each drive that a band changes, unless it's missing, is given its new audio or the new parity. That parity is right if the old one was. | That it changes no other block, that a drive may fail partway through a band, and that parity therefore matches from one write to the next. |
+| Marks (rule 2) | A write changes only stripes whose marks have been saved and flushed on every member. It marks no other region. `flush` flushes every member, then saves the table of lost blocks, and only then clears the marks. | That the marks are still there after a power cut. |
+| Recovery (rules 2, 4, 7) | `open` recovers before it returns, starting from the labels' marks. It revisits only the marked stripes, and loses no block outside them. Unless it has replayed a journal, it revisits all of them before the marks are cleared: each gets the parity of its data, or else its blocks on the missing drive are recorded as lost. | That no other block of a marked stripe is lost. That this is enough after a power cut. |
+| Lost blocks (rule 3) | A read that includes one doesn't go to the drives. While the array is open, a block stays lost until a write to it succeeds. A flush saves each changed page of the table on every member. A spare is first given a table of the right size. | That the saved table, and a spare's, name the right blocks, and that `open` loads them. |
 | Rebuilding (rules 4, 5) | A call that succeeds does just as many stripes as it was asked for, from where it left off, or finishes. The spare is given the sum of the other drives' chunks, and is flushed before the labels count them. | That it resumes after a restart. |
-| Trust (rule 6) | `open` goes by the newest label. It uses a drive only if that label doesn't name it as missing and its own is at most one generation older, and it leaves no slot empty that has such a drive. The labels name a dropped drive before the call goes on, and its slot is only filled by a spare with no stripes done, or by `take_back`. | That generations tell every stale drive apart, through interrupted saves. Opening again after a second failure. |
-| Taking a drive back (rules 6, 22 to 24) | Before a write gives a drive any audio, the saved labels have stopped vouching for a missing drive. They never vouch for one while a region is marked. `take_back` flushes first, and only takes a drive that they vouch for, whose label has this array's id, the missing slot and a recent enough generation. That drive is given a label and flushed before the others' say that it's back. A call that succeeds leaves the drive in use, and not as a spare. One that's refused with `:not_degraded`, `:drive_in_use` or `:needs_rebuild` writes nothing beyond its flush. | That a drive which missed nothing is accepted, and that spares and a slot's earlier drives aren't. Which problem is given, and that the array goes on working. Power cuts and failures during the call, and what it costs. |
-| The latest `open` (rule 8) | When `open` takes the drives over, it adds to the array's count of openings before it writes their labels. A value's check that it's still running passes only if that count is its own. | That `open` writes nothing sooner. That each call begins with that check, so that an earlier value fails and writes nothing. |
+| Trust (rule 6) | `open` goes by the newest label that it found. It uses a drive only if that label doesn't name it as missing, and the drive's own label is at most one generation older. It leaves no slot empty that has such a drive. The labels name a dropped drive before the call goes on, and its slot is only filled by a spare with no stripes done, or by `take_back`. | That generations tell every stale drive apart, through interrupted saves. Opening again after a second failure. |
+| Taking a drive back (rules 6, 22 to 24) | Before a write gives a drive any audio, the saved labels have stopped vouching for a missing drive. They never vouch for one while a region is marked. `take_back` flushes first, and only takes a drive that they vouch for, whose label has this array's id, the missing slot and a recent enough generation. That drive's label is written and flushed before the other labels say that it's back. A call that succeeds leaves the drive in use, and not as a spare. One that's refused with `:not_degraded`, `:drive_in_use` or `:needs_rebuild` writes nothing beyond its flush. | That a drive which missed a write is still refused after a restart. That one which missed nothing is accepted, and that unfinished spares and a slot's earlier drives aren't. Which problem is given, and that the array goes on working. Power cuts and failures during the call, and what it costs. |
+| The latest `open` (rule 8) | When `open` takes the drives over, it adds to the array's count of openings before it writes their labels. A `DiskArray` passes its check that it's still running only if that count equals the one that it has stored. | That `open` writes nothing sooner. That each call begins with that check, so that an earlier value fails and writes nothing. |
 | Several arrays (rules 9 to 13) | An `open` that's given an id returns no array with another id. No call changes an array's id. | That it finds the array, which problem it gives otherwise, and that it writes to no other's drives. All of rules 9 to 12, which rest on the stamps. |
-| The journal (rule 18) | While there is one, no member is given a band until that's been added to the journal, unless its stripe's parity drive is missing. A record is flushed before the index is written. A flush goes to the members before it empties the journal. A replay reads no member, and writes only to marked stripes, and only bytes that it has just read from the journal. | The bytes of the records and the index, that a replay puts them all back in the right places, and that no block is therefore lost. That a full journal never refuses a write. |
-| Losing the journal (rules 19, 20) | Dropping a dead journal neither stops the array nor changes its status. While the array is open, it then has none until one is attached, and that's emptied first. The search for it at `open` finds none unless the newest label says that there's one, and then only a drive of this array that's labeled as its journal and is at most one generation older. | That each failure is noticed, that the take goes on, that a stale journal is never replayed, and that losing one costs no more than having had none. |
+| The journal (rule 18) | While there is one, no member is given a band until that's been added to the journal, unless its stripe's parity drive is missing. A record is flushed before the index is written. A flush goes to the members before it empties the journal. A replay reads no member, and writes only to marked stripes, and only bytes that it has just read from the journal. | The bytes of the records and the index, that a replay puts them all back in the right places, and that no block is therefore lost. That emptying the journal leaves no record, and that a full one never refuses a write. |
+| Losing the journal (rules 19, 20) | Dropping a dead journal neither stops the array nor changes its status. While the array is open, it then has none until one is attached. The search at `open` finds a journal only if the newest label says that there's one. It then finds only a drive that's labeled as this array's journal, and is at most one generation older. | That a stale journal is never replayed: `open` uses only the one that the search found, and a new one starts empty. That each failure is noticed, that the take goes on, and that losing a journal costs no more than having had none. |
 | Cost (rules 7, 21) | Writing full stripes reads nothing, with or without a journal. With no drive missing, the plan for a band's parity is the one with fewer reads. | How many blocks a journal adds. Speed and memory. |
-| Sums | Each pass over a sum (core/sums.stet) adds its terms at every byte, and `set` and `add` count each term once, whichever passes they choose. | |
-| The rack | Its test for a silent block is exact, and so are its two loops that copy a block. It keeps no event whose request has passed. | All the rest, including that it reports every loss and frees its memory. |
+| Parity arithmetic | The loops that add up chunks (core/sums.stet) count each chunk exactly once, at every byte. | |
+| The rack | Its test for a block of zeros is exact, and so are its two loops that copy a block. It keeps no scheduled event whose time has passed. | All the rest, including that it reports every loss and frees its memory. |
 
-The claims on reading and writing are in core/stripes.stet, in the words of core/column.stet. The claims share a few small definitions with the code, which are only tested: the layout's sizes and offsets, and which slot a stripe is missing (`missing_slot`). Those about requests assume that a provider of `Drives` doesn't call back into the package.
+The claims on reading and writing are in core/stripes.stet, in the words of core/column.stet. The claims share a few small definitions with the code, which are only tested, such as the layout's sizes and offsets, and which slot a stripe is missing (`missing_slot`). The claims about requests assume that a provider of `Drives` doesn't call back into the package.
 
 ## What's checked at run time
 Indexes and sums that aren't proved safe, the sizes of buffers, and that each request to a drive is whole blocks. So is that a second failure stops the array before a stripe is worked out without it, and that the journal has room for each record that it's given. A check that fails is a panic, and it isn't proved that none can.
