@@ -1,0 +1,117 @@
+// A degraded array that loses another drive, in cases that were worked out by hand.
+
+import parity { DiskArray }
+import ../drives { Drives }
+import ../simulator { Rack }
+import ./filled { fill, filled_rack, options, record, values }
+import ./helpers { is_cut_short, loosen, open_and_drop, restart }
+
+fn expect_ones(edit rack: Rack, edit array: DiskArray) {
+  expect values(edit rack, edit array, 128) == List.filled(128, u8(1))
+}
+
+fn expect_no_restart(edit rack: Rack) {
+  written = rack.traffic.blocks_written
+  expect restart(edit rack) fails :too_many_failures
+  expect rack.traffic.blocks_written == written
+}
+
+test "open takes back the dropped drive when it needs it, and drops the newly missing one" {
+  var (rack, array) = filled_rack()
+  journal: Size? = each(none, 3)
+  if journal is some(bay) {
+    with Drives = edit rack { array.attach_journal(bay) }
+  }
+
+  _ = loosen(edit rack, 1)
+  rack.fail_drive(0)
+  for _ in 0..2 {
+    array = restart(edit rack)
+    expect array.status() == :degraded and array.bays() == [1, 2] and array.journal() == journal
+    expect_ones(edit rack, edit array)
+    rack.revive_drive(0)
+  }
+
+  with Drives = edit rack { array.take_back(0) }
+  expect array.status() == :healthy and array.journal() == journal
+}
+
+test "it doesn't if that drive missed a write" {
+  var (rack, _) = filled_rack()
+  var array = loosen(edit rack, 1)
+  fill(edit rack, edit array, 0, 1, 2)
+  with Drives = edit rack { array.flush() }
+  rack.fail_drive(0)
+  expect_no_restart(edit rack)
+
+  rack.revive_drive(0)
+  array = restart(edit rack)
+  expect array.status() == :degraded and array.bays() == [0, 2]
+}
+
+test "nor does it go back to the drive that it did without, once that has missed a write" {
+  var (rack, _) = filled_rack()
+  _ = loosen(edit rack, 1)
+  rack.fail_drive(0)
+  var array = restart(edit rack)
+  record(edit rack, edit array, 2)
+  rack.revive_drive(0)
+  rack.fail_drive(2)
+  expect_no_restart(edit rack)
+
+  rack.revive_drive(2)
+  array = restart(edit rack)
+  expect array.status() == :degraded and array.bays() == [1, 2]
+  expect values(edit rack, edit array, 128) == List.filled(4, u8(2)) + List.filled(124, u8(1))
+}
+
+test "nor does it take a drive back while a rebuild is under way" {
+  var (rack, _) = filled_rack()
+  var array = loosen(edit rack, 1)
+  with Drives = edit rack { array.start_rebuild(4) }
+  rack.fail_drive(0)
+  if each(false, true) { rack.fail_drive(4) }
+  expect_no_restart(edit rack)
+}
+
+test "a power cut at any request of that open loses nothing, whichever drive is missing next" {
+  var (rack, _) = filled_rack()
+  _ = loosen(edit rack, 1)
+  rack.fail_drive(0)
+  after = each(0..=32)
+  is_cut = is_cut_short(edit rack, after, open_and_drop)
+  expect after < 32 or not is_cut
+
+  rack.revive_drive(0)
+  absent: Size? = each(none, 0, 1, 2)
+  if absent is some(bay) { rack.fail_drive(bay) }
+  var array = restart(edit rack)
+  expect_ones(edit rack, edit array)
+}
+
+test "it counts as an array that can run, with or without an id" {
+  var (rack, older) = filled_rack()
+  older = loosen(edit rack, 1)
+  rack.fail_drive(0)
+  with Drives = edit rack {
+    other = DiskArray.create([3, 4, 5], options)
+    expect DiskArray.open() fails :several_arrays(ids) and ids == [older.id(), other.id()].sorted()
+    expect DiskArray.open(older.id()).bays() == [1, 2]
+    expect older.flush() fails :opened_elsewhere
+  }
+}
+
+test "the unknowable blocks stay as they are" {
+  var (rack, array) = filled_rack()
+  fill(edit rack, edit array, 0, 1, 1)
+  array = loosen(edit rack, 1)
+  with Drives = edit rack {
+    array.start_rebuild(1)
+    expect array.rebuild(32)
+  }
+
+  _ = loosen(edit rack, 1)
+  rack.fail_drive(0)
+  array = restart(edit rack)
+  expect array.bays() == [1, 2] and array.unknowable_blocks() == [2, 3]
+}
