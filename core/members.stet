@@ -320,14 +320,21 @@ pub fn Members.checkpoint(edit self, end: Size) {
 
   @flush()
   :rebuilding(slot, _) = @state.health else return
-  @state.health = if end == @state.layout.stripes { :whole } else { :rebuilding(slot, end) }
-  if @state.health is :whole { @state.dropped_in = none }
-  @save()
+  if end != @state.layout.stripes {
+    @state.health = :rebuilding(slot, end)
+    return @save()
+  }
+
+  // The others stop vouching for the old drive before the spare's label says that it's finished.
+  // Otherwise the slot could have two drives to take back, each unaware of the other's writes.
+  @state.health = :whole
+  @state.dropped_in = none
+  @save(last_slot: slot)
 }
 
 // Writes the state to every drive as a new generation, and flushes it. If a drive fails on the way,
-// one more generation says so.
-pub fn Members.save(edit self) {
+// one more generation says so. A `last_slot` only gets its label once the others' are safe.
+pub fn Members.save(edit self, last_slot: Size? = none) {
   claim if succeeds { @is_saved() }
   claim if succeeds {
     dropped = Int(@bays != old @bays) + Int(@state.has_journal != old @state.has_journal)
@@ -335,7 +342,7 @@ pub fn Members.save(edit self) {
   }
 
   @state.generation += 1
-  if @try_write_labels() { return }
+  if @try_write_labels(last_slot) { return }
   @state.generation += 1
   if @try_write_labels() { return }
   @state.generation += 1  // A member and the journal have failed, one after the other.
@@ -367,7 +374,7 @@ pub fn Members.take_over(edit self) {
 
 // Each `try_` method returns false if it dropped a drive, and the labels have yet to say so.
 
-fn Members.try_write_labels(edit self) -> Bool {
+fn Members.try_write_labels(edit self, last_slot: Size? = none) -> Bool {
   claim if succeeds {
     result == (@bays == old @bays and @state.has_journal == old @state.has_journal)
   }
@@ -380,9 +387,18 @@ fn Members.try_write_labels(edit self) -> Bool {
   claim if succeeds and result { @is_saved() and @state.health == old @state.health }
   claim if succeeds and result { Members.try_flush returned true }
   claim before Members.try_flush(members) {
-    every bay in members.bays {
-      if bay is some(number) { Drives.write(number, label_block) returned _ }
+    every slot, bay in members.bays {
+      if bay is some(number) and slot != last_slot { Drives.write(number, label_block) returned _ }
     }
+  }
+
+  claim if succeeds and last_slot is some(slot) and @bays.get(slot) is some(some(bay)) {
+    Drives.write(bay, label_block) returned _
+  }
+
+  claim after Members.try_write(_, _, _, _) returned _ { fails or Members.try_flush returned _ }
+  claim before Members.try_write(_, slot, _, _) {
+    slot != last_slot or Members.try_flush returned _
   }
 
   // This is encoded once, so a drive that's dropped on the way can't change this generation.
@@ -394,11 +410,17 @@ fn Members.try_write_labels(edit self) -> Bool {
       @bays[other] is none or @bays[other] == (old @bays)[other]
     }
 
+    if slot == last_slot { continue }
     if slot > 0 { label.set_slot(edit bytes, slot) }
     if not @try_write(slot, label_block, bytes) { is_intact = false }
   }
 
   if not @try_flush() { is_intact = false }
+  if last_slot is some(slot) {
+    label.set_slot(edit bytes, slot)
+    if not @try_write(slot, label_block, bytes) { is_intact = false }
+    if not @try_flush() { is_intact = false }
+  }
 
   // The journal comes last, so that its label is never newer than all of the members'.
   if not @try_label_journal(edit bytes) or not is_intact { return false }

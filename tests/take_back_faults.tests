@@ -151,3 +151,26 @@ test "a spare that fails at any request of its rebuild is taken back only if it 
     expect_taken_back(edit rack, edit array, spare)
   }
 }
+
+test "wherever a rebuild is cut short, the spare and the old drive can't both be taken back" {
+  var (rack, _) = recorded_array(3, seed: each(0..8))
+  var array = loosen(edit rack, 1)
+  spare = rack.add_drive(drive_blocks)
+  with Drives = edit rack { array.start_rebuild(spare) }
+  after = each(3 * stripes..=3 * stripes + 12)
+  is_cut = is_cut_short(edit rack, after, (edit live) => {
+    with Drives = edit live { _ = array.rebuild(stripes) }
+  })
+
+  expect after < 3 * stripes + 12 or not is_cut
+  _ = loosen(edit rack, spare)
+  var taken = 0
+  for bay in [1, spare] {
+    var twin = copy rack
+    array = restart(edit twin)
+    expect_taken_back(edit twin, edit array, bay) catch :needs_rebuild(_) { continue }
+    taken += 1
+  }
+
+  expect taken == 1
+}
