@@ -9,7 +9,7 @@
 3. I'm never given wrong audio. A block that a power cut and a missing drive left unknowable gives an error until I write it again, even after a rebuild or a restart. No block outside the marked regions is lost.
 4. Once recovery or a rebuild finishes, parity matches data in every stripe.
 5. An interrupted rebuild resumes where it left off, and loses nothing that I recorded while it ran.
-6. A drive that missed writes is never trusted again until it has been rebuilt. That goes for `take_back` too.
+6. A drive that missed writes is never trusted again until it has been rebuilt. That goes for `take_back` too, and for `open`, even as a last resort.
 7. A full-stripe write reads nothing, and recovery revisits only the marked regions.
 8. The latest `open` wins. Once it has begun to write, every earlier `DiskArray` of that array fails with `:opened_elsewhere`, and writes nothing. What that hadn't flushed is treated as after a power cut.
 9. An `open`, `create`, `start_rebuild`, `attach_journal` or `take_back` that's refused before it writes leaves every running array working, and still able to notice each fault that has struck it.
@@ -27,17 +27,17 @@
 21. With the default options, a take of full stripes writes at most 2.1 times as many blocks with a journal as without.
 22. A refused `take_back` writes nothing to that drive, and leaves my array working.
 23. A power cut during `take_back` costs me no audio. The array opens either healthy, or degraded with the drive still there to be taken back.
-24. `open` never takes a drive back by itself.
+24. `open` only takes a drive back by itself as a last resort: when a degraded array has one more drive missing, and the drive that it dropped is there and is one that `take_back` would accept. It then always does, and a power cut during that `open` costs me no audio.
 
 ## Other rules
 - An `open` has begun to write once it sends its first write, even if that fails. `:opened_elsewhere` then comes before any other problem, even one that had already stopped the earlier value.
 - After a power cut, a block that was written but not flushed holds any one of the versions that it has had since its last flush.
 - A drive that fails one request, or is absent at `open`, is dropped. If a dropped drive comes back, it can be rebuilt as a spare, or taken back if it has missed nothing. If it was the spare, it can't be taken back, and the rebuild starts again.
 - A dropped drive can still be taken back after a rebuild onto another drive has failed, but not once one has finished.
-- A drive that an earlier version dropped can't be taken back, since its labels don't say whether it missed writes.
+- A drive that was dropped by a version without `take_back` can't be taken back, since its labels don't say whether it missed writes.
 - If another drive fails while `take_back` is saving the labels, the call succeeds, and the array is degraded without that one.
 - `take_back` begins with an ordinary flush, even if it's then refused. Rules 22 and 23 are about what follows: that flush writes to the drives in use, and until it ends, earlier writes are at risk as in rule 17.
-- A second missing drive stops the array, reads included, even during a rebuild. The array opens again if that drive comes back, as if after a power cut, whichever of the two failures it met first.
+- A second missing drive stops the array, reads included, even during a rebuild. The array opens again if that drive comes back, as if after a power cut, whichever of the two failures it met first. It also opens if just the first comes back, and has missed nothing (rule 24).
 - A drive that's moved to another bay while the array is open counts as failed. So two that trade bays stop the array, and it opens again with both.
 - A read that includes an unknowable block reads nothing, and names the first such block.
 - Drives of another array are only erased with `overwrite`.

@@ -40,7 +40,7 @@ Blocks are 4,096 bytes. Make each call that touches the drives inside `with Driv
 | `DiskArray` | What it does |
 |-|-|
 | `create(bays, options)` | Makes an array of zeros from 3 to 255 drives. `Options` sets the sizes of chunks (64 KB) and regions (4 stripes). |
-| `open()`, `open(id)` | Finds the array, whichever bays its drives are in, and recovers the marked regions. The latest `open` wins, and the array's earlier values fail with `:opened_elsewhere`. |
+| `open()`, `open(id)` | Finds the array, whichever bays its drives are in, and recovers the marked regions. As a last resort, it takes back the dropped drive. The latest `open` wins, and the array's earlier values fail with `:opened_elsewhere`. |
 | `write(block, bytes)` | Writes whole blocks. Full stripes, of `stripe_blocks()` each, need no reads. |
 | `flush()` | Makes all writes safe, and clears the marks. Call it before you drop the array. |
 | `read(block, edit bytes)` | Reads whole blocks, or fails with `:unknowable(block)`. |
@@ -67,7 +67,7 @@ Calls fail with a `Problem` (core/problem.stet). After `:no_power` or `:too_many
 **What can be lost.** A write marks its regions until the next flush. If the power fails in that time *and* a drive is missing *and* there's no working journal, that drive's blocks in the marked regions are unknowable, even ones that were flushed earlier. They give an error until they're written again. Smaller regions and more flushes put less at risk.
 
 ## Taking a drive back
-If a drive was absent at `open`, or failed or was moved while the array was open, `take_back` makes the array healthy at once. It reads one label, writes the labels and copies no audio. The drive may be in any bay, and any number of restarts may have passed. `open` never does this by itself.
+If a drive was absent at `open`, or failed or was moved while the array was open, `take_back` makes the array healthy at once. It reads one label, writes the labels and copies no audio. The drive may be in any bay, and any number of restarts may have passed.
 
 ```stet
 import studio/parity { DiskArray }
@@ -98,9 +98,11 @@ After the flush, which fails as it always does, the problem is the first of thes
 | `:not_degraded` | The array is healthy or rebuilding. |
 | `:unusable_drive(bay)` | The bay has no working drive. This is also the problem if the drive fails during the call, and the array then goes on degraded. |
 | `:drive_in_use(bay)` | This array is using the drive, even as its journal, or it belongs to another array. |
-| `:needs_rebuild(bay)` | It may have missed a write, or it's any other drive, such as a blank one or an unfinished spare. So is one that an earlier version of this package dropped. |
+| `:needs_rebuild(bay)` | It may have missed a write, or it's any other drive, such as a blank one or an unfinished spare. So is one that was dropped by a version of this package that had no `take_back`. |
 
 After a power cut during the call, the array opens either healthy, or degraded with the drive still there to be taken back.
+
+**As a last resort, `open` takes the drive back by itself.** That's only when a degraded array has one more drive missing, and the dropped drive is there and is one that `take_back` would accept. This counts as an array that can run, with or without an id. It opens degraded, with its journal and unknowable blocks as they were, and the newly missing drive is dropped like any that's absent at `open`. If the dropped drive may have missed a write, or a rebuild was under way, `open` fails with `:too_many_failures`.
 
 ## The journal
 While an array has a working journal, a power cut together with one missing drive makes no block unknowable. Any array can take one, whether it's healthy, degraded or rebuilding, and even if an earlier version made it.
@@ -159,7 +161,7 @@ It repeats a harder session on ten fresh racks: 403 MB, half of it in short writ
 A rack takes memory only for blocks that aren't all zeros, and a spare shares those that it has in common with the drive that failed (core/pool.stet). A read of more than 512 KB from one drive uses several cores, so a program that uses the rack gets Stet's runtime for threads. That runtime also keeps a dropped rack's memory for the next one.
 
 ## How it works
-Each drive holds a label, a table of lost blocks and then its chunks (core/layout.stet). The label is one checksummed block with the write-intent bitmap, the rebuild's progress and a generation number, by which stale drives are recognized (core/assembly.stet). If a drive is dropped with no region marked, the label also keeps the generation in which that happened, until the next mark. `take_back` goes by that.
+Each drive holds a label, a table of lost blocks and then its chunks (core/layout.stet). The label is one checksummed block with the write-intent bitmap, the rebuild's progress and a generation number, by which stale drives are recognized (core/assembly.stet). If a drive is dropped with no region marked, the label also keeps the generation in which that happened, until the next mark. `take_back` and the last resort go by that.
 
 A write is cut into bands, each of which is the same rows of some of a stripe's chunks. The journal is given each band's new audio and parity before the other drives are (core/journal.stet), and a flush empties it. Recovery writes all its records again, in order, which makes parity match without reading the missing drive.
 
@@ -177,8 +179,9 @@ Below, a *member* is a drive that the array is using, other than its journal, an
 | Recovery (rules 2, 4, 7) | `open` recovers before it returns, starting from the labels' marks. It revisits only the marked stripes, and loses no block outside them. Unless it has replayed a journal, it revisits all of them before the marks are cleared: each gets the parity of its data, or else its blocks on the missing drive are recorded as lost. | That no other block of a marked stripe is lost. That this is enough after a power cut. |
 | Lost blocks (rule 3) | A read that includes one doesn't go to the drives. While the array is open, a block stays lost until a write to it succeeds. A flush saves each changed page of the table on every member. A spare is first given a table of the right size. | That the saved table, and a spare's, name the right blocks, and that `open` loads them. |
 | Rebuilding (rules 4, 5) | A call that succeeds does just as many stripes as it was asked for, from where it left off, or finishes. The spare is given the sum of the other drives' chunks, and is flushed before the labels count them. | That it resumes after a restart. |
-| Trust (rule 6) | `open` goes by the newest label that it found. It uses a drive only if that label doesn't name it as missing, and the drive's own label is at most one generation older. It leaves no slot empty that has such a drive. The labels name a dropped drive before the call goes on, and its slot is only filled by a spare with no stripes done, or by `take_back`. | That generations tell every stale drive apart, through interrupted saves. Opening again after a second failure. |
-| Taking a drive back (rules 6, 22 to 24) | Before a write gives a drive any audio, the saved labels have stopped vouching for a missing drive. They never vouch for one while a region is marked. `take_back` flushes first, and only takes a drive that they vouch for, whose label has this array's id, the missing slot and a recent enough generation. That drive's label is written and flushed before the other labels say that it's back. A call that succeeds leaves the drive in use, and not as a spare. One that's refused with `:not_degraded`, `:drive_in_use` or `:needs_rebuild` writes nothing beyond its flush. | That a drive which missed a write is still refused after a restart. That one which missed nothing is accepted, and that unfinished spares and a slot's earlier drives aren't. Which problem is given, and that the array goes on working. Power cuts and failures during the call, and what it costs. |
+| Trust (rule 6) | `open` goes by the newest label that it found. Except as a last resort, it uses a drive only if that label doesn't name it as missing, and the drive's own label is at most one generation older. It leaves no slot empty that has such a drive, unless that's labeled as a spare that was dropped. The labels name a dropped drive before the call goes on, and while the array is open, its slot is only filled by a spare with no stripes done, or by `take_back`. | That generations tell every stale drive apart, through interrupted saves. Opening again after a second failure. |
+| Taking a drive back (rules 6, 22, 23) | Before a write gives a drive any audio, the saved labels have stopped vouching for a missing drive. They never vouch for one while a region is marked. `take_back` flushes first, and only takes a drive that they vouch for, whose label has this array's id, the missing slot and a recent enough generation. That drive's label is written and flushed before the other labels say that it's back. A call that succeeds leaves the drive in use, and not as a spare. One that's refused with `:not_degraded`, `:drive_in_use` or `:needs_rebuild` writes nothing beyond its flush. | That a drive which missed a write is still refused after a restart. That one which missed nothing is accepted, and that unfinished spares and a slot's earlier drives aren't. Which problem is given, and that the array goes on working. Power cuts and failures during the call, and what it costs. |
+| The last resort (rules 6, 24) | `open` only uses the dropped drive if it passes `take_back`'s test of its label, and another slot has no drive to use. The array is then degraded, and that drive's label is written and flushed before the others'. | That the array opens whenever it should, that a drive which missed a write is never used, and that a slot never has two drives to take back. Power cuts and failures during that `open`. |
 | The latest `open` (rule 8) | When `open` takes the drives over, it adds to the array's count of openings before it writes their labels. A `DiskArray` passes its check that it's still running only if that count equals the one that it has stored. | That `open` writes nothing sooner. That each call begins with that check, so that an earlier value fails and writes nothing. |
 | Several arrays (rules 9 to 13) | An `open` that's given an id returns no array with another id. No call changes an array's id. | That it finds the array, which problem it gives otherwise, and that it writes to no other's drives. All of rules 9 to 12, which rest on the stamps. |
 | The journal (rule 18) | While there is one, no member is given a band until that's been added to the journal, unless its stripe's parity drive is missing. A record is flushed before the index is written. A flush goes to the members before it empties the journal. A replay reads no member, and writes only to marked stripes, and only bytes that it has just read from the journal. | The bytes of the records and the index, that a replay puts them all back in the right places, and that no block is therefore lost. That emptying the journal leaves no record, and that a full one never refuses a write. |
@@ -200,6 +203,7 @@ Indexes and sums that aren't proved safe, the sizes of buffers, and that each re
 - In random sessions, several users share a rack, take one another's drives and open their arrays again, through faults. Each has to get its own latest audio or an error, and after a flush its drives have to hold that audio (tests/crowd.tests).
 - With a journal, the power is cut during every request of a recording, a recovery, a rebuild, and of attaching and detaching it. The journal fails during every request of a take and a recovery, comes back stale, and has its index damaged (tests/journal_faults.tests). Random sessions and crowds use journals too.
 - The power is cut, and each drive and the journal fail, during every request of `take_back` (tests/take_back_faults.tests). Random sessions check that it takes back the drives that missed nothing, and none that missed a write. Crowds offer it one another's drives.
+- The power is cut during every request of an `open` that takes a drive back. In random sessions of loose cables, rebuilds and interrupted calls, the array is opened with every choice of its drives, and has to give the latest audio or not open (tests/last_resort.tests).
 - Arrays are opened and used with each field of their labels forged (tests/forged.tests).
 - The simulator is compared with a plain version of itself, and the drives' bytes with those of an earlier version.
 - Scripts in test/ run sessions at full size, the widest array and the largest chunks, with and without a journal.

@@ -76,8 +76,9 @@ pub fn DiskArray.create(in_bays: [Size], options: Options = Options {}) -> DiskA
 }
 
 // Finds the array with this id, or with none given, the only one that can run. Its drives may be in
-// any bays, and it can do without one of them. If writes were under way when it was last used,
-// their regions are recovered first. Once it begins to write, the array's earlier values stop.
+// any bays, and it can do without one of them. If it needs the drive that it dropped, it takes that
+// back, unless `take_back` wouldn't. If writes were under way when it was last used, their regions
+// are recovered first. Once it begins to write, the array's earlier values stop.
 pub fn DiskArray.open(id: u64? = none) -> DiskArray fails Problem uses Drives {
   // Asking for an array by its id never gives another.
   claim if succeeds and id is some(wanted) { result.id() == wanted }
@@ -88,9 +89,10 @@ pub fn DiskArray.open(id: u64? = none) -> DiskArray fails Problem uses Drives {
   }
 
   // It starts from just what the labels say, and no array is handed out until it's been recovered.
-  claim before Members.take_over(members) {
+  claim before Members.take_over(members, returned_slot) {
     any assembly.assemble(_) returned trusted {
-      identical(members.state, trusted.state) and members.bays == trusted.bays
+      identical(members.state, trusted.state)
+        and (members.bays, returned_slot) == (trusted.bays, trusted.returned_slot)
     }
   }
 
@@ -100,10 +102,10 @@ pub fn DiskArray.open(id: u64? = none) -> DiskArray fails Problem uses Drives {
   claim before Members.write(_, _, _, _) { Members.take_over returned _ }
 
   found = bays.survey().filter(drive => id is none or drive.label?.state.array_id == id)
-  Assembly { state, bays: in_bays, journal } = assembly.assemble(found)
+  Assembly { state, bays: in_bays, journal, returned_slot } = assembly.assemble(found)
   stamps = Map.of(found, drive => (drive.bay, drive.stamp))
   var members = Members.new(state, in_bays, stamps, journal.map(drive => Journal.new(drive)))
-  members.take_over()
+  members.take_over(returned_slot)
 
   lost = LostBlocks.load(edit members)
   var array = DiskArray { members, lost, buffers: Buffers.new(state.layout) }

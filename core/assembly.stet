@@ -4,12 +4,21 @@
 // more than one apart. A drive that's dropped is named as missing for at least one generation
 // before its slot is filled again. So a stale drive is either named in the newest label, or at
 // least two generations behind it. All of that goes for the journal's drive too.
+//
+// The exception is a slot that's filled as a last resort, which is done at once. Nothing has been
+// written since that slot's drive was dropped, so only an unfinished spare could be stale. Such a
+// spare is known by its own label.
 
 import ./bays { Drive }
 import ./label { Label, State, journal_slot }
 import ./problem { Problem }
 
-pub data Assembly { state: State, bays: List<Size?>, journal: Drive? }
+pub data Assembly {
+  state: State,
+  bays: List<Size?>,
+  journal: Drive?,
+  returned_slot: Size? = none,  // The slot whose dropped drive is taken back as a last resort.
+}
 
 // Whether a drive has kept up with an array whose newest label holds this state.
 spec fn is_current(drive: Drive, slot: Int, newest: State) -> Bool {
@@ -17,6 +26,7 @@ spec fn is_current(drive: Drive, slot: Int, newest: State) -> Bool {
     and (label.state.array_id, label.slot) == (newest.array_id, slot)
     and newest.generation - label.state.generation < 2
     and drive.blocks >= newest.layout.drive_blocks()
+    and not is_dropped_spare(label, newest)
 }
 
 // Whether this is what a label's state becomes when it's set beside the drives that were found.
@@ -29,6 +39,7 @@ spec fn Assembly.follows(self, newest: State, found: [Drive]) -> Bool {
 
   has_journal = @journal is not none
   identical(@state, State { ..newest, health: @state.health, has_journal, dropped_in })
+    and @returned_slot is none
     and newest.health.leads_to(@state.health)
     and @state.describes(@bays)
     and every slot, bay in @bays {
@@ -37,6 +48,23 @@ spec fn Assembly.follows(self, newest: State, found: [Drive]) -> Bool {
       } else {
         newest.health == :degraded(slot)
           or every drive in found { not is_current(drive, slot, newest) }
+      }
+    }
+}
+
+// Whether this is the label's state with its dropped drive back, in place of one that isn't here.
+spec fn Assembly.is_last_resort(self, newest: State, found: [Drive]) -> Bool {
+  identical(@state, State { ..newest, health: @state.health, has_journal: @journal is not none })
+    and newest.health is :degraded(dropped)
+    and @returned_slot == dropped
+    and @state.health is :degraded(missing)
+    and missing != dropped
+    and @state.describes(@bays)
+    and every slot, bay in @bays {
+      if bay is some(number) {
+        any drive in found { drive.bay == number and can_fill(drive, slot, newest) }
+      } else {
+        every drive in found { not is_current(drive, slot, newest) }
       }
     }
 }
@@ -58,12 +86,13 @@ pub fn assemble(found: [Drive]) -> Assembly fails Problem {
 
   claim if succeeds { result.state.has_journal == (result.journal is not none) }
 
-  // It goes by the newest label, uses only current drives, and leaves none of those out.
+  // It goes by the newest label, and leaves out no current drive. It uses no other, unless it can't
+  // do without the one that was dropped, and that can return.
   claim if succeeds {
     any drive in found {
       drive.label is some(label)
         and is_newest(label.state, found)
-        and result.follows(label.state, found)
+        and (result.follows(label.state, found) or result.is_last_resort(label.state, found))
     }
   }
 
@@ -79,7 +108,7 @@ pub fn assemble(found: [Drive]) -> Assembly fails Problem {
       any drive in found {
         drive.label is some(label)
           and is_newest(label.state, found)
-          and assembly.follows(label.state, found)
+          and (assembly.follows(label.state, found) or assembly.is_last_resort(label.state, found))
       }
     }
 
@@ -89,7 +118,8 @@ pub fn assemble(found: [Drive]) -> Assembly fails Problem {
     }
 
     prove is_newest(newest.state, found)
-    if gather(newest.state, found) is some(assembly) { arrays.push(assembly) }
+    gathered = gather(newest.state, found) else gather_as_last_resort(newest.state, found)
+    if gathered is some(assembly) { arrays.push(assembly) }
   }
 
   if arrays.size > 1 {
@@ -153,6 +183,40 @@ fn gather(newest: State, found: [Drive]) -> Assembly? {
   assembly
 }
 
+// Takes back the drive that a degraded array dropped, if just one of its others is missing. Neither
+// has missed a write, so the labels go on to vouch for that one, with the same `dropped_in`.
+fn gather_as_last_resort(newest: State, found: [Drive]) -> Assembly? {
+  claim if result is some(assembly) { assembly.is_last_resort(newest, found) }
+
+  // It finds an array whenever all the slots but one of the others can be filled.
+  claim every weak in 0..newest.layout.drives {
+    if newest.health is :degraded(dropped)
+        and weak != dropped
+        and every slot in 0..newest.layout.drives {
+          (slot != weak) == any drive in found { can_fill(drive, slot, newest) }
+        } {
+      result is not none
+    }
+  }
+
+  :degraded(dropped) = newest.health else return none
+  in_bays = List.filled_by(newest.layout.drives, slot => {
+    found.first_where(drive => can_fill(drive, slot, newest))?.bay
+  })
+
+  missing = try in_bays.find(none)
+  if missing == dropped or in_bays[missing + 1..].has(none) { return none }
+
+  journal = find_journal(newest, found)
+  state = State { ..newest, health: :degraded(missing), has_journal: journal is not none }
+  Assembly { state, bays: in_bays, journal, returned_slot: dropped }
+}
+
+fn can_fill(drive: Drive, slot: Size, newest: State) -> Bool {
+  if newest.health == :degraded(slot) { return can_return(drive, newest) }
+  is_member(drive, slot, newest)
+}
+
 fn is_member(drive: Drive, slot: Size, newest: State) -> Bool {
   claim result == (is_current(drive, slot, newest) and newest.health != :degraded(slot))
 
@@ -162,6 +226,17 @@ fn is_member(drive: Drive, slot: Size, newest: State) -> Bool {
     and label.state.generation >= newest.generation - 1
     and newest.health != :degraded(slot)
     and drive.blocks >= newest.layout.drive_blocks()
+    and not is_dropped_spare(label, newest)
+}
+
+// Whether this is an unfinished spare that a degraded array has had since it was last whole. One
+// that was finished by then may not say so, but its label is older.
+fn is_dropped_spare(label: Label, state: State) -> Bool {
+  dropped_in = state.dropped_in else return false
+  state.health is :degraded(_)
+    and label.state.health is :rebuilding(slot, _)
+    and slot == label.slot
+    and label.state.generation >= dropped_in
 }
 
 // Whether this is the drive that a degraded array dropped, and it has missed no write since. The
@@ -177,14 +252,10 @@ pub fn can_return(drive: Drive, state: State) -> Bool {
 
   label = drive.label else return false
   dropped_in = state.dropped_in else return false
-
-  // A spare that had just been finished may have been dropped before its own label said so.
-  oldest = dropped_in - 1
-  is_later_spare = label.state.health is :rebuilding(_, _) and label.state.generation > oldest
   label.state.array_id == state.array_id
     and state.health == :degraded(label.slot)
-    and label.state.generation >= oldest
-    and not is_later_spare
+    and label.state.generation >= dropped_in - 1
+    and not is_dropped_spare(label, state)
     and drive.blocks >= state.layout.drive_blocks()
 }
 

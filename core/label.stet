@@ -59,8 +59,8 @@ pub data State {
   has_journal: Bool = false,
   marks: BitSet = BitSet.new(),  // The regions whose parity may not match their data on the drives.
 
-  // The generation in which the array stopped being whole, for as long as the drive that it dropped
-  // has missed no write. Earlier versions left this field zero, which stands for none.
+  // The generation in which the array stopped being whole, for as long as the drive that it's
+  // missing has missed no write. Earlier versions left this field zero, which stands for none.
   dropped_in: Size? = none,
 }
 

@@ -352,12 +352,19 @@ pub fn Members.save(edit self, last_slot: Size? = none) {
 // Makes this state outrank every other label, before anything is written that would contradict one.
 // A save that was interrupted may have left a member one generation behind, so that's caught up
 // first. It may also have left an absent drive one generation ahead, so two saves follow.
-pub fn Members.take_over(edit self) {
+pub fn Members.take_over(edit self, returned_slot: Size?) {
   claim if succeeds {
     @is_saved() and @state.generation >= old @state.generation + 2
   }
 
   claim before Members.save(_) { Members.try_write_labels returned _ }
+
+  // A returned drive's own label is safe before any other says that it's back.
+  claim before Members.try_write_labels(_, _) {
+    if returned_slot is some(slot) {
+      Members.try_write(_, slot, label_block) returned _ and Members.try_flush returned _
+    }
+  }
 
   // The array's earlier values are stopped before anything is written.
   claim before Drives.write(_, _, _) { Drives.add_opening(old @state.array_id) returned _ }
@@ -367,6 +374,14 @@ pub fn Members.take_over(edit self) {
   // This comes after the last chance of a refusal, which has to leave the earlier values running.
   Drives.add_opening(@state.array_id)
   @opening = Drives.openings(@state.array_id)
+
+  // A power cut mustn't leave this drive too far behind labels that rely on it. The array is
+  // degraded, so a drive that fails here stops it.
+  if returned_slot is some(slot) {
+    _ = @try_write(slot, label_block, label.encode(slot, @state))
+    _ = @try_flush()
+  }
+
   _ = @try_write_labels()  // If this drops a drive, the next save says so.
   @save()
   @save()

@@ -115,3 +115,52 @@ test "the unknowable blocks stay as they are" {
   array = restart(edit rack)
   expect array.bays() == [1, 2] and array.unknowable_blocks() == [2, 3]
 }
+
+test "a spare that failed doesn't stand in the way, and is never used in that drive's place" {
+  var (rack, _) = filled_rack()
+  rack.swap_drives(1, 4)  // The spare's bay comes first, so it's found first.
+  var array = loosen(edit rack, 4)
+  with Drives = edit rack { array.start_rebuild(1) }
+  rack.fail_drive(1)
+  with Drives = edit rack { array.flush() }
+  rack.revive_drive(1)
+  rack.fail_drive(0)
+  _ = is_cut_short(edit rack, each(0..=32), open_and_drop)
+
+  var twin = copy rack
+  array = restart(edit twin)
+  expect array.bays() == [4, 2]
+  expect_ones(edit twin, edit array)
+
+  rack.fail_drive(4)
+  expect_no_restart(edit rack)
+}
+
+test "if the dropped drive fails at any request of that open, the other can still come back" {
+  var (rack, _) = filled_rack()
+  _ = loosen(edit rack, 1)
+  rack.fail_drive(0)
+  rack.schedule(:drive_failure(1), after: each(0..=32))
+  open_and_drop(edit rack) catch :too_many_failures {}
+  rack.fail_drive(1)
+  rack.revive_drive(0)
+  var array = restart(edit rack)
+  expect array.bays() == [0, 2]
+  expect_ones(edit rack, edit array)
+}
+
+test "the newly missing drive can be taken back, even if it left with news of a spare" {
+  var (rack, _) = filled_rack()
+  var array = loosen(edit rack, 1)
+
+  // This cuts the labels' save, once drive 0 has its own and before drive 2 does.
+  expect is_cut_short(edit rack, 7, (edit live) => {
+    with Drives = edit live { array.start_rebuild(4) }
+  })
+
+  for bay in [0, 4] { rack.fail_drive(bay) }
+  array = restart(edit rack)
+  rack.revive_drive(0)
+  with Drives = edit rack { array.take_back(0) }
+  expect array.status() == :healthy and array.bays() == [0, 1, 2]
+}

@@ -25,9 +25,10 @@ type Model {
   stripes_asked: Size = 0,         // How many stripes this step asked to have rebuilt.
   failed_bays: Set<Size> = Set(),  // The drives that have failed since the array was last healthy.
   journal: JournalDrive? = none,
-  returning: Size? = none,   // The bay that this step asked to have taken back.
-  intact: Size? = none,      // A dropped drive that has surely missed nothing.
-  stale: Set<Size> = Set(),  // The drives that surely have.
+  returning: Size? = none,      // The bay that this step asked to have taken back.
+  has_restarted: Bool = false,  // Whether this step opened the array again.
+  intact: Size? = none,         // A dropped drive that has surely missed nothing.
+  stale: Set<Size> = Set(),     // The drives that surely have.
   // Whether a drive in use has failed and come back since the flush.
   has_hidden_loss: Bool = false,
 }
@@ -162,7 +163,7 @@ fn Model.note_dropped(edit self, array: DiskArray, is_quiet: Bool) {
 
   for bay in @members {
     if array.bays().has(bay) { continue }
-    if @status is :healthy and is_quiet { @intact = bay }
+    if @status is not :rebuilding(_, _) and is_quiet { @intact = bay }
     if @status is :rebuilding(_, _) and not may_have_finished { @stale.add(bay) }
   }
 }
@@ -230,11 +231,18 @@ fn Model.check_members(edit self, array: DiskArray) {
     and array.bays().has(bay)
     and not @stale.has(bay)
 
+  // An open only takes one back if it's left without another.
+  is_last_resort = @has_restarted
+    and @status is not :healthy
+    and status is :degraded
+    and @members.any(bay => not array.bays().has(bay))
+
   for bay in @members { expect array.bays().has(bay) or @failed_bays.has(bay) }
   for bay in array.bays() {
     expect @members.has(bay)
       or (bay == @spare and status is :rebuilding(0, _))
       or (bay == @returning and is_back and status is not :rebuilding(_, _))
+      or (is_last_resort and not @stale.has(bay))
   }
 
   // A rebuild never goes back, and never counts stripes that it wasn't asked to do.
@@ -244,6 +252,7 @@ fn Model.check_members(edit self, array: DiskArray) {
 
   @stale.retain(bay => not array.bays().has(bay))
   (@members, @status, @spare, @returning, @stripes_asked) = (array.bays(), status, none, none, 0)
+  @has_restarted = false
 }
 
 // Sometimes plans a power cut, and sometimes a drive's failure, for the next few requests.
@@ -263,6 +272,7 @@ fn Model.plan_faults(edit self, edit rack: Rack, edit rng: Rng, bays: Size, odds
 
 // Starts the array again, through whatever further faults come while it's being opened.
 fn Model.restart(edit self, edit rack: Rack, edit rng: Rng, bays: Size) -> DiskArray {
+  @has_restarted = true
   loop {
     if rng.below(4) > 0 { rack.cut_power() }  // Otherwise the drives may keep their caches.
     rack.restore_power()
