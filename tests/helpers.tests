@@ -50,6 +50,12 @@ pub fn plant(edit rack: Rack, bay: Size, block: Size, bytes: [u8]) {
   }
 }
 
+pub fn flip(edit rack: Rack, bay: Size, block: Size, bit: Size) {
+  var bytes = rack.peek(bay, block).list()
+  bytes[bit / 8] ^= u8(1) << (bit % 8)
+  plant(edit rack, bay, block, bytes)
+}
+
 // Whether the drives in these bays add up to zero in every stripe of a small array.
 pub fn parity_matches(rack: Rack, bays: [Size]) -> Bool {
   add_up_to_zero(rack, bays, metadata_blocks, drive_blocks)
