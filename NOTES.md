@@ -28,6 +28,7 @@
 22. A refused `take_back` writes nothing to that drive, and leaves my array working.
 23. A power cut during `take_back` costs me no audio. The array opens either healthy, or degraded with the drive still there to be taken back.
 24. `open` only takes a drive back by itself as a last resort: when a degraded array has one more drive missing, and the drive that it dropped is there and is one that `take_back` would accept. It then always does, and a power cut during that `open` costs me no audio.
+25. One flipped bit on the journal never gives me wrong audio. A damaged record never reaches the other drives, unless a version without checksums left it.
 
 ## Other rules
 - An `open` has begun to write once it sends its first write, even if that fails. `:opened_elsewhere` then comes before any other problem, even one that had already stopped the earlier value.
@@ -48,7 +49,7 @@
 - A long call of `rebuild` saves its progress every 64 stripes.
 - `attach_journal` flushes first, so a journal that has failed unnoticed doesn't cause `:has_journal`. That problem comes before any about the drive. A drive that fails while it's being attached gives `:unusable_drive`.
 - A power cut during `attach_journal` or `detach_journal` leaves an array that opens, with that journal or without it.
-- A recovery whose journal fails goes on as if there had been none. So does one that finds the journal's label or index damaged.
+- A recovery whose journal fails goes on as if there had been none. So does one that finds the journal's label, its index or any of its records damaged, even in a part for a drive that has since gone missing.
 - A journal that moves or comes back before any call has noticed has missed nothing, so `open` still finds and uses it.
 - A journal's drive belongs to its array, even once it's dropped, so others need `overwrite`. Its own array may take a dropped one as a journal or a spare without that, but never a working one as a spare.
 - `detach_journal` succeeds if the journal has failed, but can't blank that drive, which then counts as a dropped journal.

@@ -128,15 +128,16 @@ fn main() {
 
 The drive needs at least `2 * stripe_blocks() + 8` blocks. It's otherwise taken or refused as a spare is, `overwrite` included, and then belongs to the array until it's detached. A second one is refused with `:has_journal`.
 
-A journal that fails, is moved while the array is open, or is absent at `open`, is dropped, and the take goes on. No call fails to tell you, so look at `journal()` after a flush or an `open`, and attach a drive again if it's none. That can be the same drive, whose old contents are never used.
+A journal that fails, is moved while the array is open, or is absent or damaged at `open`, is dropped, and the take goes on. No call fails to tell you, so look at `journal()` after a flush or an `open`, and attach a drive again if it's none. That can be the same drive, whose old contents are never used.
 
 **What it costs.**
 - A bay, and a little over twice the writes. With the default options, a take of full stripes still reads nothing, and writes at most 2.1 times the blocks. On five drives, 64 stripes take 10,411 blocks and not 5,205. Short writes cost more: one block takes 5 and not 2.
-- Flushes. The journal is flushed once in each `write`, and twice more for each stripe, or up to six times for part of one. When it's full, the other drives are flushed and it starts again, so a larger one does that less often. It holds up to 408 records, each of them a stripe or part of one.
+- Flushes. The journal is flushed once in each `write`, and twice more for each stripe, or up to six times for part of one. When it's full, the other drives are flushed and it starts again, so a larger one does that less often. It holds up to 272 records, each of them a stripe or part of one.
+- Checksums. Each record has one, and a recovery reads the records twice: to check them all, and then to replay them.
 
 **What can still be lost.**
 - Audio that wasn't flushed. After a power cut, each block holds one of the versions that it has had since its last flush.
-- A missing drive's blocks in the marked regions, if the journal is lost too, before recovery ends. That's just what having no journal would cost.
+- A missing drive's blocks in the marked regions, if the journal is lost or damaged too, before recovery ends. That's just what having no journal would cost.
 - Blocks that were already unknowable, until they've been written again and flushed.
 - The array, if two of its drives fail for good. The journal isn't a second parity drive.
 
@@ -163,7 +164,7 @@ A rack takes memory only for blocks that aren't all zeros, and a spare shares th
 ## How it works
 Each drive holds a label, a table of lost blocks and then its chunks (core/layout.stet). The label is one checksummed block with the write-intent bitmap, the rebuild's progress and a generation number, by which stale drives are recognized (core/assembly.stet). If a drive is dropped with no region marked, the label also keeps the generation in which that happened, until the next mark. `take_back` and the last resort go by that.
 
-A write is cut into bands, each of which is the same rows of some of a stripe's chunks. The journal is given each band's new audio and parity before the other drives are (core/journal.stet), and a flush empties it. Recovery writes all its records again, in order, which makes parity match without reading the missing drive.
+A write is cut into bands, each of which is the same rows of some of a stripe's chunks. The journal is given each band's new audio and parity before the other drives are (core/journal.stet), and a flush empties it. Recovery checks all its records against the checksums in its index. It then writes them again, in order, which makes parity match without reading the missing drive. Records that an earlier version left have no checksums, and are replayed unchecked.
 
 ## What's proved
 Each proof is about one call, and the requests that it makes. None knows what the drives hold, or what a power cut leaves there. So the rules in NOTES.md are proved in these parts, and are only tested from one call or restart to the next. It's also only tested that `open` and `take_back` find the drives' labels, and that a label reads back as it was saved.
@@ -185,7 +186,7 @@ Below, a *member* is a drive that the array is using, other than its journal, an
 | The latest `open` (rule 8) | When `open` takes the drives over, it adds to the array's count of openings before it writes their labels. A `DiskArray` passes its check that it's still running only if that count equals the one that it has stored. | That `open` writes nothing sooner. That each call begins with that check, so that an earlier value fails and writes nothing. |
 | Several arrays (rules 9 to 13) | An `open` that's given an id returns no array with another id. No call changes an array's id. | That it finds the array, which problem it gives otherwise, and that it writes to no other's drives. All of rules 9 to 12, which rest on the stamps. |
 | The journal (rule 18) | While there is one, no member is given a band until that's been added to the journal, unless its stripe's parity drive is missing. A record is flushed before the index is written. A flush goes to the members before it empties the journal. A replay reads no member, and writes only to marked stripes, and only bytes that it has just read from the journal. | The bytes of the records and the index, that a replay puts them all back in the right places, and that no block is therefore lost. That emptying the journal leaves no record, and that a full one never refuses a write. |
-| Losing the journal (rules 19, 20) | Dropping a dead journal neither stops the array nor changes its status. While the array is open, it then has none until one is attached. The search at `open` finds a journal only if the newest label says that there's one. It then finds only a drive that's labeled as this array's journal, and is at most one generation older. | That a stale journal is never replayed: `open` uses only the one that the search found, and a new one starts empty. That each failure is noticed, that the take goes on, and that losing a journal costs no more than having had none. |
+| Losing the journal (rules 19, 20, 25) | Dropping a dead journal neither stops the array nor changes its status. While the array is open, it then has none until one is attached. The search at `open` finds a journal only if the newest label says that there's one. It then finds only a drive that's labeled as this array's journal, and is at most one generation older. | That a stale journal is never replayed: `open` uses only the one that the search found, and a new one starts empty. That each failure and each damaged record is noticed, that the take goes on, and that losing a journal costs no more than having had none. |
 | Cost (rules 7, 21) | Writing full stripes reads nothing, with or without a journal. With no drive missing, the plan for a band's parity is the one with fewer reads. | How many blocks a journal adds. Speed and memory. |
 | Parity arithmetic | The loops that add up chunks (core/sums.stet) count each chunk exactly once, at every byte. | |
 | The rack | Its test for a block of zeros is exact, and so are its two loops that copy a block. It keeps no scheduled event whose time has passed. | All the rest, including that it reports every loss and frees its memory. |
@@ -201,11 +202,11 @@ Indexes and sums that aren't proved safe, the sizes of buffers, and that each re
 - Random sessions with overlapping faults are compared with a plain model, which also checks which drives are used, how far a rebuild gets and how much recovery reads. They run on 3 to 10 drives, and meet short last regions, enlarged regions, a second page of lost blocks and rebuilds that pass checkpoints (tests/shapes.tests).
 - An earlier value meets every kind of call after an `open` that finished or was cut short (tests/reopening.tests). An array has to give the same answers with and without a second user, who meets its faults first (tests/bystanders.tests).
 - In random sessions, several users share a rack, take one another's drives and open their arrays again, through faults. Each has to get its own latest audio or an error, and after a flush its drives have to hold that audio (tests/crowd.tests).
-- With a journal, the power is cut during every request of a recording, a recovery, a rebuild, and of attaching and detaching it. The journal fails during every request of a take and a recovery, comes back stale, and has its index damaged (tests/journal_faults.tests). Random sessions and crowds use journals too.
+- With a journal, the power is cut during every request of a recording, a recovery, a rebuild, and of attaching and detaching it. The journal fails during every request of a take and a recovery, comes back stale, and has its index damaged (tests/journal_faults.tests). A bit is flipped in each of its blocks after random writes, and in each read of a recovery (tests/journal_damage.tests). Random sessions and crowds use journals too.
 - The power is cut, and each drive and the journal fail, during every request of `take_back` (tests/take_back_faults.tests). Random sessions check that it takes back the drives that missed nothing, and none that missed a write. Crowds offer it one another's drives.
 - The power is cut during every request of an `open` that takes a drive back. In random sessions of loose cables, rebuilds and interrupted calls, the array is opened with every choice of its drives, and has to give the latest audio or not open (tests/last_resort.tests).
 - Arrays are opened and used with each field of their labels forged (tests/forged.tests).
-- The simulator is compared with a plain version of itself, and the drives' bytes with those of an earlier version.
+- The simulator is compared with a plain version of itself, and the drives' bytes with those of an earlier version, whose journal is also replayed.
 - Scripts in test/ run sessions at full size, the widest array and the largest chunks, with and without a journal.
 
-Drives that return wrong data without an error aren't simulated, and wouldn't be noticed.
+Audio and parity on the members have no checksums, so damage to those wouldn't be noticed.

@@ -9,14 +9,15 @@ import ./bays { Drive }
 import ./label { State }
 import ./layout { Layout, label_block }
 import ./problem { Problem }
-import ./records { Record, first_record_block, index_block, max_records }
+import ./records { Entry, Record, Seal, first_record_block, index_block, max_records }
 import ./sums { Terms }
 
 pub type Journal {
   pub readonly bay: Size,
   stamp: Stamp,
   blocks: Size,
-  pub readonly records: List<Record> = [],
+  pub readonly entries: List<Entry> = [],
+  checksums: Map<Size, u32> = Map(),  // Of each part that `load` checked, by its first block.
 }
 
 // Its records aren't known until it's loaded or cleared.
@@ -32,10 +33,11 @@ pub fn Journal.prepare(drive: Drive) -> Journal fails Problem {
   journal
 }
 
-// Reads the index. The drive counts as dead if that's damaged, or doesn't fit the array's state.
+// Reads the index, and checks all its records before any is replayed. The drive counts as dead if
+// one of those is damaged, or doesn't fit the array's state.
 pub fn Journal.load(edit self, state: State) fails Fault {
   claim if succeeds {
-    every record in @records { is_marked(record, state) }
+    every entry in @entries { is_marked(entry.record, state) }
   }
 
   // An index that's only in the drive's cache could be lost partway through its replay.
@@ -43,23 +45,55 @@ pub fn Journal.load(edit self, state: State) fails Fault {
 
   var bytes = List.filled(block_size, u8(0))
   @read(index_block, edit bytes)
-  @records = records.decode(bytes) else fail Fault.dead
-  if not @records.all(record => is_marked(record, state)) or @end() > @blocks { fail Fault.dead }
+  @entries = records.decode(bytes) else fail Fault.dead
+  if not @entries.all(entry => is_marked(entry.record, state)) or @end() > @blocks {
+    fail Fault.dead
+  }
+
+  @checksums = @check_seals(state.layout)
+}
+
+// Reads each record that has a seal, and returns the checksums of their parts.
+fn Journal.check_seals(self, layout: Layout) -> Map<Size, u32> fails Fault {
+  var checksums = Map<Size, u32>(), start: Size = first_record_block
+  for Entry { record, seal } in @entries {
+    if seal is some(expected) {
+      var found = Seal { missing: expected.missing }
+      var bytes = List.filled(record.rows() * block_size, u8(0))
+      for part in 0..record.parts() {
+        if record.slot_of(layout, part) == expected.missing { continue }
+        block = start + part * record.rows()
+        @read(block, edit bytes)
+        checksums[block] = records.part_checksum(bytes)
+        found.add(checksums[block])
+      }
+
+      if found != expected { fail Fault.dead }
+    }
+
+    start += record.blocks()
+  }
+
+  checksums
 }
 
 pub fn is_marked(record: Record, state: State) -> Bool {
   record.is_within(state.layout) and state.marks.has(record.stripe / state.layout.region_stripes)
 }
 
+// The drive counts as dead if this is a part that has changed since it was checked.
 pub fn Journal.read(self, block: Size, edit into: [u8]) fails Fault {
   Drives.read(@bay, block, edit into, @stamp)
+  if @checksums.get(block) is some(checked) and records.part_checksum(into) != checked {
+    fail Fault.dead
+  }
 }
 
 // Fails unless the drive still answers.
 pub fn Journal.check(self) fails Fault { Drives.flush(@bay, @stamp) }
 
 pub fn Journal.has_room(self, record: Record) -> Bool {
-  @records.size < max_records and @end() + record.blocks() <= @blocks
+  @entries.size < max_records and @end() + record.blocks() <= @blocks
 }
 
 // The record is flushed before the index lists it, so one that's torn is never replayed. Its part
@@ -82,23 +116,26 @@ pub fn Journal.append(
   claim if succeeds { Journal.save(_, index_block) returned _ }
 
   start = @end()
+  var seal = Seal { missing }
   for part in 0..record.parts() {
     if record.slot_of(layout, part) == missing { continue }
     bytes = if part < chunks.count { chunks.get(part, parity.size) } else { parity }
     Drives.write(@bay, start + part * record.rows(), bytes, @stamp)
+    seal.add(records.part_checksum(bytes))
   }
 
   Drives.flush(@bay, @stamp)
-  @records.push(record)
-  @save(index_block, records.encode(@records))
+  @entries.push(Entry { record, seal })
+  @save(index_block, records.encode(@entries))
 }
 
 // The caller must have flushed the members, or have written nothing to them.
 pub fn Journal.clear(edit self) fails Fault {
   claim before Drives.write(to, _, _) { to == old @bay }
 
-  @records.clear()
-  @save(index_block, records.encode(@records))
+  @entries.clear()
+  @checksums.clear()
+  @save(index_block, records.encode(@entries))
 }
 
 pub fn Journal.save_label(self, bytes: [u8]) fails Fault { @save(label_block, bytes) }
@@ -111,4 +148,6 @@ fn Journal.save(self, block: Size, bytes: [u8]) fails Fault {
 }
 
 // The block after the last record.
-fn Journal.end(self) -> Size { first_record_block + @records.sum(record => record.blocks()) }
+fn Journal.end(self) -> Size {
+  first_record_block + @entries.sum(entry => entry.record.blocks())
+}

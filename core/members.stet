@@ -154,7 +154,7 @@ pub fn Members.flush(edit self) {
 
   if not @try_flush() { @save() }
   edit journal = @journal else return
-  (if journal.records.is_empty() { journal.check() } else { journal.clear() }) catch fault {
+  (if journal.entries.is_empty() { journal.check() } else { journal.clear() }) catch fault {
     @drop_journal(fault)
     @save()
   }
@@ -294,7 +294,7 @@ pub fn Members.load_journal(edit self) -> List<Record>? {
     return none
   }
 
-  journal.records
+  journal.entries.map(entry => entry.record)
 }
 
 // Returns false if there's no journal, or it failed.

@@ -1,16 +1,20 @@
-test "an index reads back as it was written" (fields: List<(u32, u8, u8, u16, u16)>) {
-  records = fields.first_items(max_records)
-    .map(((stripe, first_chunk, end_chunk, first_row, end_row)) => {
-      Record { stripe, band: Band { first_chunk, end_chunk, first_row, end_row } }
+type Slot = Int where 0 <= it <= 254
+
+test "an index reads back as it was written" (fields: List<(u32, u8, u8, u16, u16, Slot?, u32)>) {
+  entries = fields.first_items(max_records)
+    .map(((stripe, first_chunk, end_chunk, first_row, end_row, missing, checksum)) => {
+      record = Record { stripe, band: Band { first_chunk, end_chunk, first_row, end_row } }
+      Entry { record, seal: Seal { missing, checksum } }
     })
 
-  expect decode(encode(records)) == records
+  expect decode(encode(entries)) == entries
 }
 
 test "so does a full one, of the last band of the largest array" {
   band = Band { first_chunk: 253, end_chunk: 254, first_row: 0xfffe, end_row: 0xffff }
-  records = List.filled(max_records, Record { stripe: 0xffff_fffe, band })
-  expect decode(encode(records)) == records
+  seal = Seal { missing: 254, checksum: 0xffff_ffff }
+  entries = List.filled(max_records, Entry { record: Record { stripe: 0xffff_fffe, band }, seal })
+  expect decode(encode(entries)) == entries
 }
 
 test "a blank or damaged block isn't an index" {
@@ -23,7 +27,9 @@ test "a blank or damaged block isn't an index" {
 
 test "nor is one that counts more records than it can hold, even with a good checksum" {
   var bytes = encode([])
-  bytes.store_le32(count_at, u32(max_records + 1))
+  (start, count) = each((magic, max_records + 1), (unsealed_magic, 409))
+  bytes[..start.size].copy_from(start)
+  bytes.store_le32(count_at, u32(count))
   bytes.store_le32(checksum_at, crc.crc32c(0, bytes[..checksum_at]))
   expect decode(bytes) is none
 }

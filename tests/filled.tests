@@ -17,7 +17,12 @@ pub fn record(edit rack: Rack, edit array: DiskArray, value: u8) {
 }
 
 // The byte that each of a few blocks is full of.
-pub fn values(edit rack: Rack, edit array: DiskArray, count: Size = 4, first: Size = 0) -> List<u8> {
+pub fn values(
+  edit rack: Rack,
+  edit array: DiskArray,
+  count: Size = 4,
+  first: Size = 0,
+) -> List<u8> {
   bytes = with Drives = edit rack { play(edit array, first, count) }
   found = List.filled_by(count, block => bytes[block * block_size])
   expect bytes == found.flat_map(value => List.filled(block_size, value))

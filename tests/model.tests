@@ -185,10 +185,10 @@ fn Model.change_journal(edit self, edit array: DiskArray, edit rng: Rng) {
 }
 
 // The most that a recovery may read from the journal: its label and index, and each unflushed block
-// with its parity.
+// with its parity, once to check them and once to replay them.
 fn Model.journal_reads(self) -> Size {
   if @journal is none { return 0 }
-  2 + 2 * @blocks.values().sum(block => block.versions.size - 1)
+  2 + 4 * @blocks.values().sum(block => block.versions.size - 1)
 }
 
 // The journal only joins if it's attached, and only leaves if it fails or is detached.
