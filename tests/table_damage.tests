@@ -1,10 +1,12 @@
 // Damage to the drives' tables of lost blocks.
 
 import parity { DiskArray }
-import ../drives { Drives }
+import random { Rng }
+import ../drives { Drives, block_size }
 import ../simulator { Rack }
 import ./filled { fill, filled_rack, values }
-import ./helpers { flip, restart }
+import ./helpers { audio, flip, is_cut_short, open_and_drop, plant, play, restart }
+import ./shapes { Shape }
 
 const table_block = 1
 
@@ -47,4 +49,97 @@ test "a block that really was lost stays so" {
   flip(edit rack, each(0, 4, 2), table_block, bit: 2)
   array = restart(edit rack)
   expect array.status() == :healthy and array.unknowable_blocks() == [2, 3]
+}
+
+// An array that has lost some blocks, and is left degraded, rebuilding or healthy.
+fn array_with_losses(shape: Shape, edit rng: Rng) -> (Rack, DiskArray) {
+  var (rack, array) = shape.new_array(rng.below(1000))
+  spare = rack.add_drive(shape.drive_blocks())
+  rack.fail_drive(rng.below(shape.drives))
+  for _ in 0..rng.below(3) {
+    (first, count) = shape.any_blocks(edit rng)
+    with Drives = edit rack { array.write(first, audio(1, first, count)) }
+  }
+
+  array = restart(edit rack)
+  with Drives = edit rack {
+    if rng.below(3) > 0 {
+      array.start_rebuild(spare)
+      _ = array.rebuild(rng.below(2) * shape.stripes)
+    }
+  }
+
+  (rack, array)
+}
+
+// Flips the bit of a block that's in use, or else fills a page with zeros, ones or noise.
+fn damage_table(edit rack: Rack, shape: Shape, bay: Size, edit rng: Rng) {
+  page_bits = block_size * 8
+  (block, _) = shape.any_blocks(edit rng)
+  page = table_block + block / page_bits
+  match rng.below(4) {
+    0 => plant(edit rack, bay, page, List.filled(block_size, u8(0xff * rng.below(2))))
+    1 => plant(edit rack, bay, page, List.filled_by(block_size, _ => u8(rng.below(256))))
+    else => flip(edit rack, bay, page, block % page_bits)
+  }
+}
+
+fn table_of(rack: Rack, shape: Shape, bay: Size) -> List<List<u8>> {
+  List.filled_by(shape.metadata_blocks() - 1, page => rack.peek(bay, table_block + page).list())
+}
+
+fn expect_damage_contained(seed: Int, shape: Shape) {
+  var rng = random.new(seed)
+  var (rack, intact) = array_with_losses(shape, edit rng)
+  bays = intact.bays()
+  good_table = table_of(rack, shape, bays[0])
+  damage_table(edit rack, shape, bays[rng.below(bays.size)], edit rng)
+  _ = is_cut_short(edit rack, rng.below(16 * shape.drives), open_and_drop)
+
+  array = restart(edit rack)
+  lost = array.unknowable_blocks()
+  expect (array.status(), array.bays()) == (intact.status(), bays)
+  if bays.size >= 3 {
+    expect lost == intact.unknowable_blocks()
+    for bay in bays { expect table_of(rack, shape, bay) == good_table }
+  } else {
+    expect intact.unknowable_blocks().all(block => lost.has(block))
+    expect lost.all(block => block < array.blocks())
+  }
+}
+
+test "any damage to one table changes nothing, or with two drives in use, only adds doubt" {
+  expect_damage_contained(each(0..100), shapes.small(drives: each(3, 4)))
+}
+
+test "that holds in any small shape" (seed: Int) {
+  expect_damage_contained(seed, shapes.any_small(seed))
+}
+
+test "it holds across two pages" { expect_damage_contained(each(0..20), shapes.two_pages) }
+
+test "a loss whose save was cut short is still known, whichever table is then damaged" {
+  var (rack, array) = helpers.recorded_array(each(3, 4), seed: each(0..4))
+  with Drives = edit rack { array.write(0, audio(2, 0, 1)) }
+  rack.cut_power()
+  rack.fail_drive(1)
+  var twin = copy rack
+  lost = restart(edit twin).unknowable_blocks()
+
+  after = each(0..=50)
+  is_cut = is_cut_short(edit rack, after, open_and_drop)
+  expect after < 50 or not is_cut
+  rack.restore_power()
+  flip(edit rack, each(0, 2), table_block, bit: lost[0])
+  expect restart(edit rack).unknowable_blocks() == lost
+}
+
+test "a block in doubt can be read once it's written again" {
+  var (rack, array) = filled_rack()
+  flip(edit rack, 1, table_block, bit: 0)
+  rack.fail_drive(0)
+  array = restart(edit rack)
+  with Drives = edit rack { expect play(edit array, 0, 1) fails :unknowable(0) }
+  fill(edit rack, edit array, 0, 1, 2)
+  expect values(edit rack, edit array) == [2, 1, 1, 1]
 }
