@@ -6,7 +6,7 @@
 ## Rules that must always hold
 1. Audio that I flushed reads back exactly after one drive fails, at whatever moment, and I can go on recording.
 2. Audio that I flushed reads back exactly after a power cut at any write, even one during recovery.
-3. I'm never given wrong audio. A block that a power cut and a missing drive left unknowable gives an error until I write it again, even after a rebuild or a restart. No block outside the marked regions is lost.
+3. I'm never given wrong audio. A block that a power cut and a missing drive left unknowable gives an error until I write it again, even after a rebuild or a restart. No block outside the marked regions is lost, unless a damaged table leaves it in doubt (rule 27).
 4. Once recovery or a rebuild finishes, parity matches data in every stripe.
 5. An interrupted rebuild resumes where it left off, and loses nothing that I recorded while it ran.
 6. A drive that missed writes is never trusted again until it has been rebuilt. That goes for `take_back` too, and for `open`, even as a last resort.
@@ -29,6 +29,8 @@
 23. A power cut during `take_back` costs me no audio. The array opens either healthy, or degraded with the drive still there to be taken back.
 24. `open` only takes a drive back by itself as a last resort: when a degraded array has one more drive missing, and the drive that it dropped is there and is one that `take_back` would accept. It then always does, and a power cut during that `open` costs me no audio.
 25. One flipped bit on the journal never gives me wrong audio. A damaged record never reaches the other drives, unless a version without checksums left it.
+26. Damage to one drive's table of lost blocks never gives me wrong audio, so a block that really was lost stays so. A block outside the array is never listed, whatever the tables hold.
+27. With three or more drives in use and nothing unflushed, damage to one drive's table changes no answer, and `open` puts that table right. Otherwise a block in doubt may count as unknowable.
 
 ## Other rules
 - An `open` has begun to write once it sends its first write, even if that fails. `:opened_elsewhere` then comes before any other problem, even one that had already stopped the earlier value.
@@ -40,6 +42,7 @@
 - `take_back` begins with an ordinary flush, even if it's then refused. Rules 22 and 23 are about what follows: that flush writes to the drives in use, and until it ends, earlier writes are at risk as in rule 17.
 - A second missing drive stops the array, reads included, even during a rebuild. The array opens again if that drive comes back, as if after a power cut, whichever of the two failures it met first. It also opens if just the first comes back, and has missed nothing (rule 24).
 - A drive that's moved to another bay while the array is open counts as failed. So two that trade bays stop the array, and it opens again with both.
+- A spare that's being rebuilt counts as a drive in use for rule 27, and the journal doesn't.
 - A read that includes an unknowable block reads nothing, and names the first such block.
 - Drives of another array are only erased with `overwrite`.
 - A `create` that's interrupted may leave labels but no array that opens. Create it again with `overwrite`. The drives that it had begun to erase count as taken, and the others don't. One whose old label survived is used again if its array is opened before dropping it.

@@ -66,6 +66,8 @@ Calls fail with a `Problem` (core/problem.stet). After `:no_power` or `:too_many
 
 **What can be lost.** A write marks its regions until the next flush. If the power fails in that time *and* a drive is missing *and* there's no working journal, that drive's blocks in the marked regions are unknowable, even ones that were flushed earlier. They give an error until they're written again. Smaller regions and more flushes put less at risk.
 
+**A damaged table.** Each drive has a copy of the table of those lost blocks. With three or more drives in use and nothing unflushed, damage to one copy changes no answer, and `open` puts it right. Otherwise a block in doubt may count as unknowable until it's written again: `open` believes any two copies that list it, or either one if only two drives are in use. Damage to one copy never hides a block that really was lost.
+
 ## Taking a drive back
 If a drive was absent at `open`, or failed or was moved while the array was open, `take_back` makes the array healthy at once. It reads one label, writes the labels and copies no audio. The drive may be in any bay, and any number of restarts may have passed.
 
@@ -178,7 +180,7 @@ Below, a *member* is a drive that the array is using, other than its journal, an
 | Writing (rules 1, 4) | A write that succeeds leaves out none of its blocks. Each drive that a band changes, unless it's missing, is given its new audio or the new parity. That parity is right if the old one was. | That it changes no other block, that a drive may fail partway through a band, and that parity therefore matches from one write to the next. |
 | Marks (rule 2) | A write changes only stripes whose marks have been saved and flushed on every member. It marks no other region. `flush` flushes every member, then saves the table of lost blocks, and only then clears the marks. | That the marks are still there after a power cut. |
 | Recovery (rules 2, 4, 7) | `open` recovers before it returns, starting from the labels' marks. It revisits only the marked stripes, and loses no block outside them. Unless it has replayed a journal, it revisits all of them before the marks are cleared: each gets the parity of its data, or else its blocks on the missing drive are recorded as lost. | That no other block of a marked stripe is lost. That this is enough after a power cut. |
-| Lost blocks (rule 3) | A read that includes one doesn't go to the drives. While the array is open, a block stays lost until a write to it succeeds. A flush saves each changed page of the table on every member. A spare is first given a table of the right size. | That the saved table, and a spare's, name the right blocks, and that `open` loads them. |
+| Lost blocks (rules 3, 26, 27) | A read that includes one doesn't go to the drives. While the array is open, a block stays lost until a write to it succeeds. A flush saves each changed page of the table on every member. A spare is first given a table of the right size. No block outside the array is ever listed. The rule for copies that disagree lets no single one hide a loss, or among three or more, make one up. | That the saved table, and a spare's, name the right blocks. That `open` reads and counts the copies correctly, and mends a damaged one. |
 | Rebuilding (rules 4, 5) | A call that succeeds does just as many stripes as it was asked for, from where it left off, or finishes. The spare is given the sum of the other drives' chunks, and is flushed before the labels count them. | That it resumes after a restart. |
 | Trust (rule 6) | `open` goes by the newest label that it found. Except as a last resort, it uses a drive only if that label doesn't name it as missing, and the drive's own label is at most one generation older. It leaves no slot empty that has such a drive, unless that's labeled as a spare that was dropped. The labels name a dropped drive before the call goes on, and while the array is open, its slot is only filled by a spare with no stripes done, or by `take_back`. | That generations tell every stale drive apart, through interrupted saves. Opening again after a second failure. |
 | Taking a drive back (rules 6, 22, 23) | Before a write gives a drive any audio, the saved labels have stopped vouching for a missing drive. They never vouch for one while a region is marked. `take_back` flushes first, and only takes a drive that they vouch for, whose label has this array's id, the missing slot and a recent enough generation. That drive's label is written and flushed before the other labels say that it's back. A call that succeeds leaves the drive in use, and not as a spare. One that's refused with `:not_degraded`, `:drive_in_use` or `:needs_rebuild` writes nothing beyond its flush. | That a drive which missed a write is still refused after a restart. That one which missed nothing is accepted, and that unfinished spares and a slot's earlier drives aren't. Which problem is given, and that the array goes on working. Power cuts and failures during the call, and what it costs. |
@@ -205,6 +207,7 @@ Indexes and sums that aren't proved safe, the sizes of buffers, and that each re
 - With a journal, the power is cut during every request of a recording, a recovery, a rebuild, and of attaching and detaching it. The journal fails during every request of a take and a recovery, comes back stale, and has its index damaged (tests/journal_faults.tests). A bit is flipped in each of its blocks after random writes, and in each read of a recovery (tests/journal_damage.tests). Random sessions and crowds use journals too.
 - The power is cut, and each drive and the journal fail, during every request of `take_back` (tests/take_back_faults.tests). Random sessions check that it takes back the drives that missed nothing, and none that missed a write. Crowds offer it one another's drives.
 - The power is cut during every request of an `open` that takes a drive back. In random sessions of loose cables, rebuilds and interrupted calls, the array is opened with every choice of its drives, and has to give the latest audio or not open (tests/last_resort.tests).
+- One drive's table of lost blocks has a bit flipped or a page overwritten, in healthy, degraded and rebuilding arrays, and the next `open` may be cut short (tests/table_damage.tests).
 - Arrays are opened and used with each field of their labels forged (tests/forged.tests).
 - The simulator is compared with a plain version of itself, and the drives' bytes with those of an earlier version, whose journal is also replayed.
 - Scripts in test/ run sessions at full size, the widest array and the largest chunks, with and without a journal.

@@ -45,7 +45,7 @@ pub unique type DiskArray { members: Members, lost: LostBlocks, buffers: Buffers
   claim every pub method { @id() == (old self).id() }
 
   // A block outside the array is never listed as lost.
-  claim every block: Size { not @lost.has(block) or block < @members.state.layout.blocks() }
+  claim @lost.is_below(@members.state.layout.blocks())
 
   // Only a write changes which blocks are lost, once the array is open.
   claim every pub method except [write] {

@@ -15,26 +15,54 @@ pub type LostBlocks { blocks: BitSet = BitSet.new(), unsaved_pages: BitSet = Bit
 
 pub fn LostBlocks.new() -> LostBlocks { LostBlocks {} }
 
-// Reads every drive's copy. They differ if a save was interrupted, and then a block that's lost in
-// any of them is lost.
+// Reads every drive's copy, and has the next save mend any that's damaged.
+//
+// The copies also differ if a save was interrupted, but then either answer is safe. A block that
+// was being added is still marked, so recovery loses it again, and one that was being removed has
+// its new audio.
 pub fn LostBlocks.load(edit members: Members) -> LostBlocks {
+  spec shape = (old members).state.layout
   claim if succeeds { members.follows(old members) } else { members.is_stopped() }
+  claim if succeeds { result.is_below(shape.blocks()) }
 
+  layout = members.state.layout
   var lost = LostBlocks {}, bytes = List.filled(block_size, u8(0))
-  for page in 0..members.state.layout.lost_pages() {
-    invariant members.follows(old members)
+  for page in 0..layout.lost_pages() {
+    invariant members.follows(old members) and lost.is_below(shape.blocks())
 
-    var first_copy: List<u8>? = none
+    var copies = List<BitSet>(), in_any = BitSet.new()
     for slot in 0..members.bays.size {
       if members.bays[slot] is none { continue }
       if not members.read(slot, lost_table_block + page, edit bytes) { continue }
-      load_bits(edit lost.blocks, page * page_bits, bytes)
-      if first_copy is none { first_copy = bytes }
-      if first_copy != some(bytes) { lost.unsaved_pages.add(page) }
+      var bits = BitSet.new()
+      load_bits(edit bits, 0, bytes)
+      in_any.add_all(bits)
+      copies.push(bits)
+    }
+
+    for bit in in_any.list() {
+      block = page * page_bits + bit
+      votes = copies.count(bits => bits.has(bit))
+      is_lost = block < layout.blocks() and is_believed(votes, copies.size)
+      if is_lost { lost.blocks.add(block) }
+      if not is_lost or votes < copies.size { lost.unsaved_pages.add(page) }
     }
   }
 
   lost
+}
+
+// Whether a block counts as lost, if this many of the copies say so.
+fn is_believed(votes: Size, copies: Size) -> Bool {
+  // One damaged copy never hides a loss, and among three or more, it never makes one up.
+  claim if votes >= max(copies - 1, 1) { result }
+  claim if copies >= 3 and votes <= 1 { not result }
+
+  votes >= if copies >= 3 { 2 } else { 1 }
+}
+
+pub spec fn LostBlocks.is_below(self, end: Int) -> Bool {
+  every block: Size { not @has(block) or block < end }
 }
 
 pub spec fn LostBlocks.has(self, block: Int) -> Bool { @blocks.has(block) }
