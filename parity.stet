@@ -34,8 +34,9 @@ pub data Options {
 }
 
 // A degraded array works, but has a drive missing and can't lose another. Nor can one that's being
-// rebuilt, until all its stripes are done.
-pub type Status = healthy | degraded | rebuilding(done: Size, stripes: Size)
+// rebuilt, until all its stripes are done. A value is stopped for good once a call on it has failed
+// with `:no_power`, `:too_many_failures` or `:opened_elsewhere`.
+pub type Status = healthy | degraded | rebuilding(done: Size, stripes: Size) | stopped
 
 // Every call on one has to be made with the same drives as the call that made it.
 pub unique type DiskArray { members: Members, lost: LostBlocks, buffers: Buffers }

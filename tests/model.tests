@@ -215,6 +215,7 @@ fn Model.progress(self, status: Status) -> Size {
     :healthy => @shape.stripes
     :degraded => 0
     :rebuilding(done, _) => done
+    :stopped => panic("a session restarts an array that has stopped")
   }
 }
 

@@ -62,6 +62,7 @@ test "a rebuild resumes after a power cut during any request" {
         expect done == 0
         with Drives = edit rack { array.start_rebuild(4) }
       }
+      :stopped => panic("no call on it has failed")
     }
 
     expect_rebuilt(edit rack, edit array, audio(1, 0, 36))
