@@ -45,6 +45,13 @@ pub unique type DiskArray { members: Members, lost: LostBlocks, buffers: Buffers
 
   claim every pub method { @id() == (old self).id() }
 
+  // Its status is `:stopped` just when a call has failed in one of these ways, and then for good.
+  claim every pub method {
+    (@status() is :stopped)
+      == ((old self).status() is :stopped
+        or fails :no_power | :too_many_failures | :opened_elsewhere)
+  }
+
   // A block outside the array is never listed as lost.
   claim @lost.is_below(@members.state.layout.blocks())
 
