@@ -31,6 +31,7 @@
 25. One flipped bit on the journal never gives me wrong audio. A damaged record never reaches the other drives, unless a version without checksums left it.
 26. Damage to one drive's table of lost blocks never gives me wrong audio, so a block that really was lost stays so. A block outside the array is never listed, whatever the tables hold.
 27. With three or more drives in use and nothing unflushed, damage to one drive's table changes no answer, and `open` puts that table right. Otherwise a block in doubt may count as unknowable.
+28. Once a call on a value has failed with `:no_power`, `:too_many_failures` or `:opened_elsewhere`, its status is `:stopped` for good, and it isn't until then.
 
 ## Other rules
 - An `open` has begun to write once it sends its first write, even if that fails. `:opened_elsewhere` then comes before any other problem, even one that had already stopped the earlier value.

@@ -54,6 +54,8 @@ Blocks are 4,096 bytes. Make each call that touches the drives inside `with Driv
 
 Calls fail with a `Problem` (core/problem.stet). After `:no_power` or `:too_many_failures`, open the array again.
 
+The status is `:healthy`, `:degraded`, `:rebuilding(done, stripes)` or `:stopped`. A value is `:stopped` for good once a call on it has failed with `:no_power`, `:too_many_failures` or `:opened_elsewhere`. `status()` asks no drive, so it only shows a fault that a call has met.
+
 **Several arrays.** A rack may hold several, all open at once. Keep each one's `id()`, and give it to `open`. That opens that array or none: it fails with `:no_array` if no drive that answers has the id, and with `:too_many_failures` if too few do. Without an id, `open` takes the only array that can run, or fails with `:several_arrays(ids)`, in ascending order. It then can't tell a broken array from leftover drives, so if yours has lost two drives, you may be given another. A drive that's taken with `overwrite` counts as failed for the array that had it.
 
 | `Rack` | What it does |
@@ -186,6 +188,7 @@ Below, a *member* is a drive that the array is using, other than its journal, an
 | Taking a drive back (rules 6, 22, 23) | Before a write gives a drive any audio, the saved labels have stopped vouching for a missing drive. They never vouch for one while a region is marked. `take_back` flushes first, and only takes a drive that they vouch for, whose label has this array's id, the missing slot and a recent enough generation. That drive's label is written and flushed before the other labels say that it's back. A call that succeeds leaves the drive in use, and not as a spare. One that's refused with `:not_degraded`, `:drive_in_use` or `:needs_rebuild` writes nothing beyond its flush. | That a drive which missed a write is still refused after a restart. That one which missed nothing is accepted, and that unfinished spares and a slot's earlier drives aren't. Which problem is given, and that the array goes on working. Power cuts and failures during the call, and what it costs. |
 | The last resort (rules 6, 24) | `open` only uses the dropped drive if it passes `take_back`'s test of its label, and another slot has no drive to use. The array is then degraded, and that drive's label is written and flushed before the others'. | That the array opens whenever it should, that a drive which missed a write is never used, and that a slot never has two drives to take back. Power cuts and failures during that `open`. |
 | The latest `open` (rule 8) | When `open` takes the drives over, it adds to the array's count of openings before it writes their labels. A `DiskArray` passes its check that it's still running only if that count equals the one that it has stored. | That `open` writes nothing sooner. That each call begins with that check, so that an earlier value fails and writes nothing. |
+| Stopping (rule 28) | After any call on a value, its status is `:stopped` just if it was already, or that call failed with `:no_power`, `:too_many_failures` or `:opened_elsewhere`. | That a new value isn't stopped. |
 | Several arrays (rules 9 to 13) | An `open` that's given an id returns no array with another id. No call changes an array's id. | That it finds the array, which problem it gives otherwise, and that it writes to no other's drives. All of rules 9 to 12, which rest on the stamps. |
 | The journal (rule 18) | While there is one, no member is given a band until that's been added to the journal, unless its stripe's parity drive is missing. A record is flushed before the index is written. A flush goes to the members before it empties the journal. A replay reads no member, and writes only to marked stripes, and only bytes that it has just read from the journal. | The bytes of the records and the index, that a replay puts them all back in the right places, and that no block is therefore lost. That emptying the journal leaves no record, and that a full one never refuses a write. |
 | Losing the journal (rules 19, 20, 25) | Dropping a dead journal neither stops the array nor changes its status. While the array is open, it then has none until one is attached. The search at `open` finds a journal only if the newest label says that there's one. It then finds only a drive that's labeled as this array's journal, and is at most one generation older. | That a stale journal is never replayed: `open` uses only the one that the search found, and a new one starts empty. That each failure and each damaged record is noticed, that the take goes on, and that losing a journal costs no more than having had none. |

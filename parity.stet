@@ -140,6 +140,7 @@ pub fn DiskArray.bays(self) -> List<Size> { @members.bays.filter_map(bay => bay)
 pub fn DiskArray.journal(self) -> Size? { @members.journal?.bay }
 
 pub fn DiskArray.status(self) -> Status {
+  if @members.stopped_by is not none { return :stopped }
   match @members.state.health {
     :whole => :healthy
     :degraded(_) => :degraded
@@ -225,6 +226,7 @@ pub fn DiskArray.write(edit self, first: Int, bytes: [u8]) fails Problem uses Dr
   if bytes.is_empty() { return }
 
   end = first + bytes.size / block_size
+  proof layout.blocks_end_in_a_stripe(@layout(), end)
   @mark(first, end)
   stripes.write(edit @members, edit @buffers, first, bytes)
   @lost.remove(first, end)

@@ -164,6 +164,11 @@ pub spec fn Layout.is_full_stripes(self, first: Int, size: Int) -> Bool {
   first % @stripe_blocks() == 0 and (first + size / block_size) % @stripe_blocks() == 0
 }
 
+pub proof fn blocks_end_in_a_stripe(layout: Layout, end: Size) {
+  require end <= layout.blocks()
+  claim end.ceil_div(layout.stripe_blocks()) <= layout.stripes
+}
+
 // Whether a region has any of the blocks `first..end`.
 pub spec fn Layout.overlaps(self, region: Int, first: Int, end: Int) -> Bool {
   opaque

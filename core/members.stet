@@ -21,7 +21,7 @@ pub type Members {
   pub readonly journal: Journal?,
   stamps: Map<Size, Stamp>,  // What each of those bays' stamps was when its drive joined.
   opening: Size,  // The array's count of openings when this value made it or took it over.
-  stopped_by: Problem? = none,
+  pub readonly stopped_by: Problem? = none,
   labeled: ProofOnly<State?> = proof_only(none),  // What was last flushed to every member's label.
 }
   claim @state.describes(@bays)
@@ -29,8 +29,15 @@ pub type Members {
   claim @state.is_consistent()
 
   claim every method { @state.layout == old @state.layout }
+
+  // A call stops the array just when it fails, and nothing starts it again.
+  claim @stopped_by is none | some(:no_power | :too_many_failures | :opened_elsewhere)
   claim every method {
-    if fails { @is_stopped() }
+    if succeeds { @stopped_by == old @stopped_by } else { @is_stopped() }
+  }
+
+  claim every method except [forget_journal] {
+    succeeds or fails :no_power | :too_many_failures | :opened_elsewhere
   }
 
   // A call doesn't go on until the labels name any drive that it dropped, and hold any new marks.
@@ -72,6 +79,7 @@ pub spec fn Members.follows(self, earlier: Members) -> Bool {
     and identical(@state.marks, earlier.state.marks)
     and earlier.state.health.leads_to(@state.health)
     and @has_no_new_drive(earlier.bays)
+    and @stopped_by == earlier.stopped_by
     and (@is_saved() or not earlier.is_saved())
 }
 
@@ -532,6 +540,8 @@ fn Members.check_survivors(edit self) {
 
 // Fails with this problem, now and in every later call.
 pub fn Members.stop(edit self, problem: Problem) -> never {
+  proved require problem is :no_power | :too_many_failures | :opened_elsewhere
+
   @stopped_by = problem
   fail problem
 }

@@ -240,13 +240,15 @@ fn work_out(edit members: Members, edit buffers: Buffers, piece: Piece, edit int
   true
 }
 
-// Whether a recovery would revisit all that a request to a drive changes.
+// Whether a recovery would revisit all that a request to a drive changes, and no drive that misses
+// it could be taken back.
 pub spec fn is_covered(members: Members, block: Int, size: Int) -> Bool {
   layout = members.state.layout
   stripe = layout.stripe_at(block)
   0 <= stripe < layout.stripes
     and layout.stripe_at(block + size / block_size - 1) == stripe
     and members.is_marked(stripe)
+    and members.state.dropped_in is none
 }
 
 // Writes whole blocks of data, starting at `first`, along with their parity.
@@ -260,6 +262,7 @@ pub fn write(edit members: Members, edit buffers: Buffers, first: Size, bytes: [
 
   claim before Members.write(now, _, block, written) { is_covered(now, block, written.size) }
   claim if succeeds { members.follows(old members) } else { members.is_stopped() }
+  claim succeeds or fails :no_power | :too_many_failures | :opened_elsewhere
   claim if shape.is_full_stripes(first, bytes.size) { Members.read never called }
 
   // Every band is of this audio, and every block of it is in a band.

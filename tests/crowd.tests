@@ -20,6 +20,12 @@ type User {
   spoiled: Set<Size> = Set(),
   saw_outage: Bool = false,
   is_reopened: Bool = false,  // Whether an open of its array has been interrupted.
+  had_spare: Bool = false,    // Whether it was rebuilding, when its status last said.
+}
+
+fn User.is_rebuilding(self) -> Bool {
+  if @array.status() is :stopped { return @had_spare and @array.bays().size == 3 }
+  @array.status() is :rebuilding(_, _)
 }
 
 // It may only be stopped by a power cut, the loss of two drives or another open of its own array.
@@ -27,9 +33,7 @@ fn User.expect_excused(self, problem: Problem) {
   missing = 3 - @array.bays().count(bay => not @spoiled.has(bay))
   match problem {
     :no_power => expect @saw_outage
-    :too_many_failures | :no_array => {
-      expect missing + Int(@array.status() is :rebuilding(_, _)) >= 2
-    }
+    :too_many_failures | :no_array => expect missing + Int(@is_rebuilding()) >= 2
     :opened_elsewhere => expect @is_reopened
     :unknowable(block) => expect @array.unknowable_blocks().has(block)
     :has_journal => expect @array.journal() is not none
@@ -244,6 +248,7 @@ fn Crowd.step(edit self) {
     else => {
       // The latest few are the likeliest to be running.
       number = @users.size - 1 - @rng.below(min(@users.size, 4))
+      @users[number].had_spare = @users[number].is_rebuilding()
       @call(number) catch problem {
         @calm()
         @users[number].expect_excused(problem)
