@@ -46,7 +46,7 @@ Blocks are 4,096 bytes. Make each call that touches the drives inside `with Driv
 | `read(block, edit bytes)` | Reads whole blocks, or fails with `:unknowable(block)`. |
 | `start_rebuild(bay)` | Takes a spare for the missing drive. |
 | `rebuild(stripes)` | Rebuilds some stripes and saves its progress. It returns true once the array is healthy. |
-| `take_back(bay)` | Flushes, and then puts the dropped drive back in its place, if it has missed no writes. |
+| `take_back(bay)` | Flushes, and then puts the dropped drive back in its place, if it has missed no writes. It doesn't test the drive, so it's only for one that's known to be sound. |
 | `attach_journal(bay)`, `detach_journal()` | Flush, and then take a drive as the journal, or give it up. |
 | `journal()` | Gives the journal's bay, or none. |
 | `id()` | Gives the array's id, which never changes. |
@@ -73,6 +73,8 @@ The status is `:healthy`, `:degraded`, `:rebuilding(done, stripes)` or `:stopped
 ## Taking a drive back
 If a drive was absent at `open`, or failed or was moved while the array was open, `take_back` makes the array healthy at once. It reads one label, writes the labels and copies no audio. The drive may be in any bay, and any number of restarts may have passed.
 
+**`take_back` doesn't test a drive, so it's only for one that you know to be sound,** such as one whose cable you found loose. A worn drive that still gives its label is accepted too. The array then says that it's healthy, but the next failure may stop it. If you don't know why a drive was dropped, rebuild onto another.
+
 ```stet
 import studio/parity { DiskArray }
 import studio/parity/drives { Drives }
@@ -84,7 +86,9 @@ fn main() {
 
   rack.fail_drive(1)  // Its cable is loose at power-up.
   array = with Drives = edit rack { DiskArray.open() }
-  rack.revive_drive(1)
+  rack.revive_drive(1)  // The cable is pushed back in.
+
+  // take_back doesn't test the drive. Only call it for one that's known to be sound, as this is.
   with Drives = edit rack {
     array.take_back(1) catch :needs_rebuild(_) { array.start_rebuild(1) }
   }
@@ -106,7 +110,7 @@ After the flush, which fails as it always does, the problem is the first of thes
 
 After a power cut during the call, the array opens either healthy, or degraded with the drive still there to be taken back.
 
-**As a last resort, `open` takes the drive back by itself.** That's only when a degraded array has one more drive missing, and the dropped drive is there and is one that `take_back` would accept. This counts as an array that can run, with or without an id. It opens degraded, with its journal and unknowable blocks as they were, and the newly missing drive is dropped like any that's absent at `open`. If the dropped drive may have missed a write, or a rebuild was under way, `open` fails with `:too_many_failures`.
+**As a last resort, `open` takes the drive back by itself.** That's only when a degraded array has one more drive missing, and the dropped drive is there and is one that `take_back` would accept. This counts as an array that can run, with or without an id. It opens degraded, with its journal and unknowable blocks as they were, and the newly missing drive is dropped like any that's absent at `open`. If the dropped drive may have missed a write, or a rebuild was under way, `open` fails with `:too_many_failures`. It doesn't test the drive either.
 
 ## The journal
 While an array has a working journal, a power cut together with one missing drive makes no block unknowable. Any array can take one, whether it's healthy, degraded or rebuilding, and even if an earlier version made it.

@@ -315,7 +315,7 @@ fn DiskArray.check_newcomer(self, bay: Size, overwrite: Bool, min_blocks: Size) 
 
 // Flushes, and then puts the drive that the array dropped back in its place, from whichever bay
 // it's in now. No audio is copied, so one that may have missed a write is refused with
-// `:needs_rebuild`.
+// `:needs_rebuild`. The drive isn't tested, so this is only for one that's known to be sound.
 pub fn DiskArray.take_back(edit self, bay: Size) fails Problem uses Drives {
   claim if succeeds { @bays().has(bay) and @status() is not :rebuilding(_, _) }
   claim before Members.take_back(members, taken, stamp) {
