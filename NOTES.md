@@ -1,7 +1,7 @@
 # Notes
 
 ## Open questions
-- **Is it right that `take_back` refuses a drive once anything has been recorded without it?** The ticket doesn't mention writes, but rule 6 forbids trusting a drive that missed some, so that gives `:needs_rebuild`. So does a drive that was dropped with writes unflushed, as after a power cut in mid-take, even with a journal. The array tracks writes by region, and each region is on every drive, so even a short write that went only to other drives counts.
+None.
 
 ## Rules that must always hold
 1. Audio that I flushed reads back exactly after one drive fails, at whatever moment, and I can go on recording.
@@ -32,6 +32,7 @@
 26. Damage to one drive's table of lost blocks never gives me wrong audio, so a block that really was lost stays so. A block outside the array is never listed, whatever the tables hold.
 27. With three or more drives in use and nothing unflushed, damage to one drive's table changes no answer, and `open` puts that table right. Otherwise a block in doubt may count as unknowable.
 28. Once a call on a value has failed with `:no_power`, `:too_many_failures` or `:opened_elsewhere`, its status is `:stopped` for good, and it isn't until then.
+29. A drive needs a rebuild once anything was written while it was out, or was unflushed when it was dropped. That's so even with a journal, and even if the write went only to other drives.
 
 ## Other rules
 - An `open` has begun to write once it sends its first write, even if that fails. `:opened_elsewhere` then comes before any other problem, even one that had already stopped the earlier value.

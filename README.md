@@ -189,7 +189,7 @@ Below, a *member* is a drive that the array is using, other than its journal, an
 | Lost blocks (rules 3, 26, 27) | A read that includes one doesn't go to the drives. While the array is open, a block stays lost until a write to it succeeds. A flush saves each changed page of the table on every member. A spare is first given a table of the right size. No block outside the array is ever listed. The rule for copies that disagree lets no single one hide a loss, or among three or more, make one up. | That the saved table, and a spare's, name the right blocks. That `open` reads and counts the copies correctly, and mends a damaged one. |
 | Rebuilding (rules 4, 5) | A call that succeeds does just as many stripes as it was asked for, from where it left off, or finishes. The spare is given the sum of the other drives' chunks, and is flushed before the labels count them. | That it resumes after a restart. |
 | Trust (rule 6) | `open` goes by the newest label that it found. Except as a last resort, it uses a drive only if that label doesn't name it as missing, and the drive's own label is at most one generation older. It leaves no slot empty that has such a drive, unless that's labeled as a spare that was dropped. The labels name a dropped drive before the call goes on, and while the array is open, its slot is only filled by a spare with no stripes done, or by `take_back`. | That generations tell every stale drive apart, through interrupted saves. Opening again after a second failure. |
-| Taking a drive back (rules 6, 22, 23) | Before a write gives a drive any audio, the saved labels have stopped vouching for a missing drive. They never vouch for one while a region is marked. `take_back` flushes first, and only takes a drive that they vouch for, whose label has this array's id, the missing slot and a recent enough generation. That drive's label is written and flushed before the other labels say that it's back. A call that succeeds leaves the drive in use, and not as a spare. One that's refused with `:not_degraded`, `:drive_in_use` or `:needs_rebuild` writes nothing beyond its flush. | That a drive which missed a write is still refused after a restart. That one which missed nothing is accepted, and that unfinished spares and a slot's earlier drives aren't. Which problem is given, and that the array goes on working. Power cuts and failures during the call, and what it costs. |
+| Taking a drive back (rules 6, 22, 23, 29) | Before a write gives a drive any audio, the saved labels have stopped vouching for a missing drive. They never vouch for one while a region is marked. `take_back` flushes first, and only takes a drive that they vouch for, whose label has this array's id, the missing slot and a recent enough generation. That drive's label is written and flushed before the other labels say that it's back. A call that succeeds leaves the drive in use, and not as a spare. One that's refused with `:not_degraded`, `:drive_in_use` or `:needs_rebuild` writes nothing beyond its flush. | That a drive which missed a write is still refused after a restart. That one which missed nothing is accepted, and that unfinished spares and a slot's earlier drives aren't. Which problem is given, and that the array goes on working. Power cuts and failures during the call, and what it costs. |
 | The last resort (rules 6, 24) | `open` only uses the dropped drive if it passes `take_back`'s test of its label, and another slot has no drive to use. The array is then degraded, and that drive's label is written and flushed before the others'. | That the array opens whenever it should, that a drive which missed a write is never used, and that a slot never has two drives to take back. Power cuts and failures during that `open`. |
 | The latest `open` (rule 8) | When `open` takes the drives over, it adds to the array's count of openings before it writes their labels. A `DiskArray` passes its check that it's still running only if that count equals the one that it has stored. | That `open` writes nothing sooner. That each call begins with that check, so that an earlier value fails and writes nothing. |
 | Stopping (rule 28) | After any call on a value, its status is `:stopped` just if it was already, or that call failed with `:no_power`, `:too_many_failures` or `:opened_elsewhere`. | That a new value isn't stopped. |
