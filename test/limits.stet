@@ -1,5 +1,6 @@
 // Takes the widest array, and the one with the largest chunks, through a failure and a rebuild.
-// Then it takes back a loose drive, and opens each by its id, which stops the earlier value.
+// Then it takes back a loose drive, and opens each by its id, which stops the earlier value. Last,
+// it opens each with a table damaged and another drive gone, so that the dropped one is needed.
 
 import parity { ChunkBlocks, DiskArray, Options }
 import ../drives { Drives, block_size }
@@ -30,10 +31,24 @@ fn survives(drive_count: Size, chunk_blocks: ChunkBlocks) -> Bool {
   with Drives = edit rack {
     var newer = DiskArray.open(array.id())
     newer.read(first, edit played)
-    array.flush() catch :opened_elsewhere { return played == audio }
+    array.flush() catch :opened_elsewhere {}
   }
 
-  false
+  if array.status() is not :stopped or played != audio { return false }
+
+  rack.revive_drive(drive_count - 3)
+  rack.fail_drive(drive_count - 2)
+  played.fill(0)
+  with Drives = edit rack {
+    Drives.write(0, 1, List.filled(block_size, u8(0xff)), Drives.stamp(0))
+    array = DiskArray.open()
+
+    // Two drives can't overrule a table, so they doubt all the blocks of its first page.
+    if array.unknowable_blocks().size != if drive_count == 3 { 32_768 } else { 0 } { return false }
+    array.read(first, edit played)
+  }
+
+  played == audio
 }
 
 fn main() -> u8 {
