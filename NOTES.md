@@ -1,7 +1,7 @@
 # Notes
 
 ## Open questions
-None.
+- **Is one exception to rule 6 acceptable, on drives that the previous version left?** If that version lost power in a rebuild's last save, the labels may vouch for both the finished spare and the old drive. An array of three could then record on the spare and one other drive, and later open on the remaining two, if both that recorded are absent. Those labels don't show this, so ruling it out would mean refusing the last resort to every array that the previous version left degraded. I've allowed it. This version never leaves such labels, and any write, `take_back` or finished rebuild that both other drives see ends the risk.
 
 ## Rules that must always hold
 1. Audio that I flushed reads back exactly after one drive fails, at whatever moment, and I can go on recording.
