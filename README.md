@@ -112,6 +112,8 @@ After a power cut during the call, the array opens either healthy, or degraded w
 
 **As a last resort, `open` takes the drive back by itself.** That's only when a degraded array has one more drive missing, and the dropped drive is there and is one that `take_back` would accept. This counts as an array that can run, with or without an id. It opens degraded, with its journal and unknowable blocks as they were, and the newly missing drive is dropped like any that's absent at `open`. If the dropped drive may have missed a write, or a rebuild was under way, `open` fails with `:too_many_failures`. It doesn't test the drive either.
 
+**One limit on drives that an earlier version left.** If a version without the last resort lost power as it saved the end of a rebuild, both the finished spare and the old drive may pass as having missed nothing. An array of three drives could then record on the spare and one other drive, and later open on the remaining two, with outdated audio, if both drives that recorded are absent. This version never leaves drives in that state. Any write, `take_back` or finished rebuild that both other drives see ends the risk.
+
 ## The journal
 While an array has a working journal, a power cut together with one missing drive makes no block unknowable. Any array can take one, whether it's healthy, degraded or rebuilding, and even if an earlier version made it.
 
@@ -186,17 +188,17 @@ Below, a *member* is a drive that the array is using, other than its journal, an
 | Writing (rules 1, 4) | A write that succeeds leaves out none of its blocks. Each drive that a band changes, unless it's missing, is given its new audio or the new parity. That parity is right if the old one was. | That it changes no other block, that a drive may fail partway through a band, and that parity therefore matches from one write to the next. |
 | Marks (rule 2) | A write changes only stripes whose marks have been saved and flushed on every member. It marks no other region. `flush` flushes every member, then saves the table of lost blocks, and only then clears the marks. | That the marks are still there after a power cut. |
 | Recovery (rules 2, 4, 7) | `open` recovers before it returns, starting from the labels' marks. It revisits only the marked stripes, and loses no block outside them. Unless it has replayed a journal, it revisits all of them before the marks are cleared: each gets the parity of its data, or else its blocks on the missing drive are recorded as lost. | That no other block of a marked stripe is lost. That this is enough after a power cut. |
-| Lost blocks (rules 3, 26, 27) | A read that includes one doesn't go to the drives. While the array is open, a block stays lost until a write to it succeeds. A flush saves each changed page of the table on every member. A spare is first given a table of the right size. No block outside the array is ever listed. The rule for copies that disagree lets no single one hide a loss, or among three or more, make one up. | That the saved table, and a spare's, name the right blocks. That `open` reads and counts the copies correctly, and mends a damaged one. |
+| Lost blocks (rules 3, 22) | A read that includes one doesn't go to the drives. While the array is open, a block stays lost until a write to it succeeds. A flush saves each changed page of the table on every member. A spare is first given a table of the right size. No block outside the array is ever listed. The rule for copies that disagree lets no single one hide a loss, or among three or more, make one up. | That the saved table, and a spare's, name the right blocks. That `open` reads and counts the copies correctly, and mends a damaged one. |
 | Rebuilding (rules 4, 5) | A call that succeeds does just as many stripes as it was asked for, from where it left off, or finishes. The spare is given the sum of the other drives' chunks, and is flushed before the labels count them. | That it resumes after a restart. |
 | Trust (rule 6) | `open` goes by the newest label that it found. Except as a last resort, it uses a drive only if that label doesn't name it as missing, and the drive's own label is at most one generation older. It leaves no slot empty that has such a drive, unless that's labeled as a spare that was dropped. The labels name a dropped drive before the call goes on, and while the array is open, its slot is only filled by a spare with no stripes done, or by `take_back`. | That generations tell every stale drive apart, through interrupted saves. Opening again after a second failure. |
-| Taking a drive back (rules 6, 22, 23, 29) | Before a write gives a drive any audio, the saved labels have stopped vouching for a missing drive. They never vouch for one while a region is marked. `take_back` flushes first, and only takes a drive that they vouch for, whose label has this array's id, the missing slot and a recent enough generation. That drive's label is written and flushed before the other labels say that it's back. A call that succeeds leaves the drive in use, and not as a spare. One that's refused with `:not_degraded`, `:drive_in_use` or `:needs_rebuild` writes nothing beyond its flush. | That a drive which missed a write is still refused after a restart. That one which missed nothing is accepted, and that unfinished spares and a slot's earlier drives aren't. Which problem is given, and that the array goes on working. Power cuts and failures during the call, and what it costs. |
-| The last resort (rules 6, 24) | `open` only uses the dropped drive if it passes `take_back`'s test of its label, and another slot has no drive to use. The array is then degraded, and that drive's label is written and flushed before the others'. | That the array opens whenever it should, that a drive which missed a write is never used, and that a slot never has two drives to take back. Power cuts and failures during that `open`. |
+| Taking a drive back (rules 6, 9, 20) | Before a write gives a drive any audio, the saved labels have stopped vouching for a missing drive. They never vouch for one while a region is marked. `take_back` flushes first, and only takes a drive that they vouch for, whose label has this array's id, the missing slot and a recent enough generation. That drive's label is written and flushed before the other labels say that it's back. A call that succeeds leaves the drive in use, and not as a spare. One that's refused with `:not_degraded`, `:drive_in_use` or `:needs_rebuild` writes nothing beyond its flush. | That a drive which missed a write is still refused after a restart. That one which missed nothing is accepted, and that unfinished spares and a slot's earlier drives aren't. Which problem is given, and that the array goes on working. Power cuts and failures during the call, and what it costs. |
+| The last resort (rules 6, 21) | `open` only uses the dropped drive if it passes `take_back`'s test of its label, and another slot has no drive to use. The array is then degraded, and that drive's label is written and flushed before the others'. | That the array opens whenever it should, that a drive which missed a write is never used, and that a slot never has two drives to take back. Power cuts and failures during that `open`. |
 | The latest `open` (rule 8) | When `open` takes the drives over, it adds to the array's count of openings before it writes their labels. A `DiskArray` passes its check that it's still running only if that count equals the one that it has stored. | That `open` writes nothing sooner. That each call begins with that check, so that an earlier value fails and writes nothing. |
-| Stopping (rule 28) | After any call on a value, its status is `:stopped` just if it was already, or that call failed with `:no_power`, `:too_many_failures` or `:opened_elsewhere`. | That a new value isn't stopped. |
+| Stopping (rule 23) | After any call on a value, its status is `:stopped` just if it was already, or that call failed with `:no_power`, `:too_many_failures` or `:opened_elsewhere`. | That a new value isn't stopped. |
 | Several arrays (rules 9 to 13) | An `open` that's given an id returns no array with another id. No call changes an array's id. | That it finds the array, which problem it gives otherwise, and that it writes to no other's drives. All of rules 9 to 12, which rest on the stamps. |
-| The journal (rule 18) | While there is one, no member is given a band until that's been added to the journal, unless its stripe's parity drive is missing. A record is flushed before the index is written. A flush goes to the members before it empties the journal. A replay reads no member, and writes only to marked stripes, and only bytes that it has just read from the journal. | The bytes of the records and the index, that a replay puts them all back in the right places, and that no block is therefore lost. That emptying the journal leaves no record, and that a full one never refuses a write. |
-| Losing the journal (rules 19, 20, 25) | Dropping a dead journal neither stops the array nor changes its status. While the array is open, it then has none until one is attached. The search at `open` finds a journal only if the newest label says that there's one. It then finds only a drive that's labeled as this array's journal, and is at most one generation older. | That a stale journal is never replayed: `open` uses only the one that the search found, and a new one starts empty. That each failure and each damaged record is noticed, that the take goes on, and that losing a journal costs no more than having had none. |
-| Cost (rules 7, 21) | Writing full stripes reads nothing, with or without a journal. With no drive missing, the plan for a band's parity is the one with fewer reads. | How many blocks a journal adds. Speed and memory. |
+| The journal (rule 16) | While there is one, no member is given a band until that's been added to the journal, unless its stripe's parity drive is missing. A record is flushed before the index is written. A flush goes to the members before it empties the journal. A replay reads no member, and writes only to marked stripes, and only bytes that it has just read from the journal. | The bytes of the records and the index, that a replay puts them all back in the right places, and that no block is therefore lost. That emptying the journal leaves no record, and that a full one never refuses a write. |
+| Losing the journal (rules 17, 18) | Dropping a dead journal neither stops the array nor changes its status. While the array is open, it then has none until one is attached. The search at `open` finds a journal only if the newest label says that there's one. It then finds only a drive that's labeled as this array's journal, and is at most one generation older. | That a stale journal is never replayed: `open` uses only the one that the search found, and a new one starts empty. That each failure and each damaged record is noticed, that the take goes on, and that losing a journal costs no more than having had none. |
+| Cost (rules 7, 19) | Writing full stripes reads nothing, with or without a journal. With no drive missing, the plan for a band's parity is the one with fewer reads. | How many blocks a journal adds. Speed and memory. |
 | Parity arithmetic | The loops that add up chunks (core/sums.stet) count each chunk exactly once, at every byte. | |
 | The rack | Its test for a block of zeros is exact, and so are its two loops that copy a block. It keeps no scheduled event whose time has passed. | All the rest, including that it reports every loss and frees its memory. |
 
