@@ -3,7 +3,7 @@
 import parity { DiskArray, Options, Problem, Status }
 import ../drives { Drives }
 import ./helpers { audio, drive_blocks, play, recorded_array, small }
-import ./unnoticed { Bay, Mishap }
+import ./mishaps { Bay, Mishap }
 
 type Stripe = Int where 0 <= it < helpers.stripes
 type Call = read(Stripe) | write(Stripe) | flush

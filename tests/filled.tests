@@ -11,6 +11,7 @@ pub fn fill(edit rack: Rack, edit array: DiskArray, first: Size, count: Size, va
   with Drives = edit rack { array.write(first, List.filled(count * block_size, value)) }
 }
 
+// Fills the first stripe, and flushes it.
 pub fn record(edit rack: Rack, edit array: DiskArray, value: u8) {
   fill(edit rack, edit array, 0, 4, value)
   with Drives = edit rack { array.flush() }
@@ -29,10 +30,22 @@ pub fn values(
   found
 }
 
+pub fn expect_ones(edit rack: Rack, edit array: DiskArray, count: Size = 128) {
+  expect values(edit rack, edit array, count).all(value => value == 1)
+}
+
+// Six drives, with an array in the first three bays whose 128 blocks are full of 1 and flushed.
 pub fn filled_rack() -> (Rack, DiskArray) {
   var rack = Rack.new(6, 66, seed: each(0..8))
   var array = with Drives = edit rack { DiskArray.create([0, 1, 2], options) }
   fill(edit rack, edit array, 0, 128, 1)
   with Drives = edit rack { array.flush() }
+  (rack, array)
+}
+
+// As `filled_rack`, with a journal in bay 3.
+pub fn journaled_rack() -> (Rack, DiskArray) {
+  var (rack, array) = filled_rack()
+  with Drives = edit rack { array.attach_journal(3) }
   (rack, array)
 }

@@ -1,24 +1,15 @@
 // Labels that have a right checksum, but that the package didn't write.
 
-import crc
 import parity { DiskArray }
-import ../drives { Drives, block_size }
+import ../drives { Drives }
 import ../simulator { Rack }
-import ./helpers { audio, plant, play, recorded_array }
-
-const generation_at = 16
-
-pub fn forge(edit rack: Rack, bay: Size, at: Size, bytes: [u8]) {
-  var label = rack.peek(bay, 0).list()
-  label[at..at + bytes.size].copy_from(bytes)
-  label.store_le32(block_size - 4, crc.crc32c(0, label[..block_size - 4]))
-  plant(edit rack, bay, 0, label)
-}
+import ./forging { Field, forge }
+import ./helpers { audio, play, recorded_array }
 
 test "a label with a generation of 2^55 or more counts as damaged" {
   generation: u64 = each(1 << 56, 1 << 55)
   var (rack, array) = recorded_array(3)
-  forge(edit rack, 0, generation_at, generation.le_bytes())
+  forge(edit rack, 0, Field.generation.at, generation.le_bytes())
   with Drives = edit rack {
     array = DiskArray.open()
     expect array.status() == :degraded and array.bays() == [1, 2]
@@ -29,25 +20,11 @@ test "a label with a generation of 2^55 or more counts as damaged" {
 test "so three of them are no array" {
   generation: u64 = each(1 << 56, 1 << 55)
   var (rack, _) = recorded_array(3)
-  for bay in 0..3 { forge(edit rack, bay, generation_at, generation.le_bytes()) }
-  with Drives = edit rack { expect DiskArray.open() fails :no_array }
-}
+  for bay in 0..3 {
+    forge(edit rack, bay, Field.generation.at, generation.le_bytes())
+  }
 
-// Where each of a label's fields is, after its magic.
-pub table Field  | at: Size      | size: Size {
-  array_id       | 8             | 8
-  generation     | generation_at | 8
-  stripes        | 24            | 4
-  region_stripes | 28            | 4
-  chunk_blocks   | 32            | 2
-  drives         | 34            | 1
-  slot           | 35            | 1
-  health         | 36            | 1
-  weak_slot      | 37            | 1
-  has_journal    | 38            | 1
-  rebuilt        | 40            | 4
-  dropped_in     | 48            | 8
-  marks          | 64            | 8
+  with Drives = edit rack { expect DiskArray.open() fails :no_array }
 }
 
 // Sums overflow near a power of two, so these are tried from just below each one to just above.

@@ -125,3 +125,11 @@ pub fn loosen(edit rack: Rack, bay: Size) -> DiskArray {
   rack.revive_drive(bay)
   array
 }
+
+// A recorded array of three takes this drive back, and can then do without drive 2.
+pub fn expect_taken_back(edit rack: Rack, edit array: DiskArray, bay: Size) {
+  with Drives = edit rack { array.take_back(bay) }
+  expect array.status() == :healthy and parity_matches(rack, array.bays())
+  rack.fail_drive(2)
+  with Drives = edit rack { expect play(edit array, 0, 24) == audio(1, 0, 24) }
+}

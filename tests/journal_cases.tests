@@ -3,14 +3,8 @@
 import parity { DiskArray, Options }
 import ../drives { Drives, block_size }
 import ../simulator { Rack }
-import ./filled { fill, filled_rack, options, record, values }
+import ./filled { fill, filled_rack, journaled_rack, options, record, values }
 import ./helpers { audio, is_cut_short, open_and_drop, play, restart }
-
-fn journaled_rack() -> (Rack, DiskArray) {
-  var (rack, array) = filled_rack()
-  with Drives = edit rack { array.attach_journal(3) }
-  (rack, array)
-}
 
 fn expect_intact_without_drive_1(edit rack: Rack) {
   var array = restart(edit rack)

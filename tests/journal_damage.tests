@@ -4,7 +4,7 @@ import parity { DiskArray }
 import random
 import ../drives { Drives, Fault, Stamp, block_size }
 import ../simulator { Rack }
-import ./filled { fill, filled_rack, values }
+import ./filled { fill, journaled_rack, values }
 import ./helpers { audio, drive_blocks, flip, journal_blocks, journaled_array, restart }
 
 const index_block = 1
@@ -14,8 +14,7 @@ const audio_block = 2
 const parity_block = 3
 
 test "a damaged record costs the journal, and no audio when a drive fails later" {
-  var (rack, array) = filled_rack()
-  with Drives = edit rack { array.attach_journal(3) }
+  var (rack, array) = journaled_rack()
   fill(edit rack, edit array, 0, 1, 2)
   flip(edit rack, 3, each(parity_block, audio_block), bit: 0)
   array = restart(edit rack)
@@ -29,8 +28,7 @@ test "a damaged record costs the journal, and no audio when a drive fails later"
 }
 
 test "with a drive missing, it costs what having no journal would" {
-  var (rack, array) = filled_rack()
-  with Drives = edit rack { array.attach_journal(3) }
+  var (rack, array) = journaled_rack()
   rack.fail_drive(1)
   fill(edit rack, edit array, 0, 1, 2)
   var intact = copy rack
@@ -130,8 +128,7 @@ LateFlip is Drives {
 }
 
 test "a bit that flips at any read of the journal doesn't reach the other drives either" {
-  var (rack, array) = filled_rack()
-  with Drives = edit rack { array.attach_journal(3) }
+  var (rack, array) = journaled_rack()
   for block in [0, 5] { fill(edit rack, edit array, block, 1, 2) }
   var late = LateFlip { bay: 3, reads_left: each(0..12) }
   array = with Drives = edit rack {

@@ -3,12 +3,8 @@
 import parity { DiskArray }
 import ../drives { Drives }
 import ../simulator { Rack }
-import ./filled { fill, filled_rack, options, record, values }
+import ./filled { expect_ones, fill, filled_rack, options, record, values }
 import ./helpers { is_cut_short, loosen, open_and_drop, restart }
-
-fn expect_ones(edit rack: Rack, edit array: DiskArray) {
-  expect values(edit rack, edit array, 128) == List.filled(128, u8(1))
-}
 
 fn expect_no_restart(edit rack: Rack) {
   written = rack.traffic.blocks_written

@@ -4,7 +4,7 @@ import parity { DiskArray }
 import ../drives { Drives }
 import ../simulator { Rack }
 import ./helpers { audio, drive_blocks, is_cut_short, open_and_drop, play, recorded_array, restart }
-import ./unnoticed { Bay, Mishap }
+import ./mishaps { Bay, Mishap }
 
 // The array has 36 blocks, so some of these are empty, and some would be refused anyway.
 type Block = Int where 0 <= it <= 36

@@ -4,7 +4,7 @@ import parity { DiskArray }
 import random { Rng }
 import ../drives { Drives, block_size }
 import ../simulator { Rack }
-import ./filled { fill, filled_rack, values }
+import ./filled { expect_ones, fill, filled_rack, values }
 import ./helpers { audio, flip, is_cut_short, open_and_drop, plant, play, restart }
 import ./shapes { Shape }
 
@@ -15,11 +15,11 @@ test "a bit in one drive's table doesn't cost a good block, even once another dr
   flip(edit rack, 1, table_block, bit: 0)
   array = restart(edit rack)
   expect array.status() == :healthy and array.unknowable_blocks().is_empty()
-  expect values(edit rack, edit array, 128).all(value => value == 1)
+  expect_ones(edit rack, edit array)
 
   rack.fail_drive(0)
   array = restart(edit rack)
-  expect values(edit rack, edit array, 128).all(value => value == 1)
+  expect_ones(edit rack, edit array)
 }
 
 test "a block outside the array isn't listed, even if every table has it" {

@@ -3,15 +3,11 @@
 import parity { DiskArray }
 import ../drives { Drives }
 import ../simulator { Rack }
-import ./filled { fill, filled_rack, options, record, values }
+import ./filled { expect_ones, fill, filled_rack, journaled_rack, options, record, values }
 import ./helpers { is_cut_short, loosen, restart }
 
 fn take_back(edit rack: Rack, edit array: DiskArray, bay: Size) {
   with Drives = edit rack { array.take_back(bay) }
-}
-
-fn expect_ones(edit rack: Rack, edit array: DiskArray, count: Size = 128) {
-  expect values(edit rack, edit array, count).all(value => value == 1)
 }
 
 test "a drive that was absent at open is taken back, however many restarts later" {
@@ -61,8 +57,7 @@ test "so is one that was moved, from the bay that it's in now" {
 }
 
 test "the journal isn't taken for it, and goes on working" {
-  var (rack, array) = filled_rack()
-  with Drives = edit rack { array.attach_journal(3) }
+  var (rack, array) = journaled_rack()
   array = loosen(edit rack, 1)
   expect take_back(edit rack, edit array, 3) fails :drive_in_use(3)
   take_back(edit rack, edit array, 1)

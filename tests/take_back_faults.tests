@@ -3,9 +3,10 @@
 import parity { DiskArray, Problem }
 import ../drives { Drives }
 import ../simulator { Rack }
-import ./helpers { audio, drive_blocks, is_cut_short, journaled_array, loosen, open_and_drop }
-import ./helpers { parity_matches, play, recorded_array, restart, stripes }
-import ./take_back_refusals { expect_taken_back }
+import ./helpers {
+  audio, drive_blocks, expect_taken_back, is_cut_short, journaled_array, loosen, open_and_drop,
+  parity_matches, play, recorded_array, restart, stripes,
+}
 
 // With a journal, `take_back` makes fewer requests than this.
 const requests = 17

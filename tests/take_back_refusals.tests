@@ -3,9 +3,11 @@
 import parity { DiskArray, Options }
 import ../drives { Drives }
 import ../simulator { Rack }
-import ./forged { Field, forge }
-import ./helpers { audio, drive_blocks, is_cut_short, journaled_array, loosen, parity_matches }
-import ./helpers { plant, play, recorded_array, restart, small, stripes }
+import ./forging { Field, forge }
+import ./helpers {
+  audio, drive_blocks, expect_taken_back, is_cut_short, journaled_array, loosen, plant, play,
+  recorded_array, restart, small, stripes,
+}
 
 // It's refused, also after a restart, and nothing is written to any drive.
 fn expect_refused(edit rack: Rack, edit array: DiskArray, bay: Size) {
@@ -20,14 +22,6 @@ fn expect_refused(edit rack: Rack, edit array: DiskArray, bay: Size) {
     expect array.status() == :degraded and rack.traffic.blocks_written == written
     array = restart(edit rack)
   }
-}
-
-// It's taken back, and then the array can do without drive 2.
-pub fn expect_taken_back(edit rack: Rack, edit array: DiskArray, bay: Size) {
-  with Drives = edit rack { array.take_back(bay) }
-  expect array.status() == :healthy and parity_matches(rack, array.bays())
-  rack.fail_drive(2)
-  with Drives = edit rack { expect play(edit array, 0, 24) == audio(1, 0, 24) }
 }
 
 fn rebuild_onto(edit rack: Rack, edit array: DiskArray, bay: Size, count: Size = stripes) {

@@ -1,9 +1,9 @@
 // Faults that are over before the open array makes its next request.
 
-import parity { DiskArray, Problem }
+import parity { DiskArray }
 import ../drives { Drives }
-import ../simulator { Rack }
 import ./helpers { audio, drive_blocks, parity_matches, play, recorded_array, restart }
+import ./mishaps { Mishap }
 
 test "a blank drive in the bay of one that failed unnoticed isn't taken for it" {
   var (rack, array) = recorded_array(3)
@@ -37,37 +37,6 @@ test "a flush fails if the power was cut since the write, though it's back" {
   rack.cut_power()
   rack.restore_power()
   with Drives = edit rack { expect array.flush() fails :no_power }
-}
-
-pub type Bay = Int where 0 <= it <= 3
-pub type Distance = Int where 1 <= it <= 3
-pub type Mishap = loose_cable(Bay) | replacement(Bay) | exchange(Bay, Distance) | flicker
-
-pub fn Mishap.strike(self, edit rack: Rack) {
-  match self {
-    :loose_cable(bay) => {
-      rack.fail_drive(bay)
-      rack.revive_drive(bay)
-    }
-    :replacement(bay) => {
-      rack.fail_drive(bay)
-      rack.swap_drives(bay, rack.add_drive(drive_blocks))
-    }
-    :exchange(bay, distance) => rack.swap_drives(bay, (bay + distance) % 4)
-    :flicker => {
-      rack.cut_power()
-      rack.restore_power()
-    }
-  }
-}
-
-// What it may stop the array with. One that affects a single drive mustn't stop it.
-fn Mishap.excuse(self) -> Problem? {
-  match self {
-    :loose_cable(_) | :replacement(_) => none
-    :exchange(_, _) => :too_many_failures
-    :flicker => :no_power
-  }
 }
 
 data Overdub { first: Int where 0 <= it <= 24, count: Int where 0 <= it <= 12 }
