@@ -43,6 +43,20 @@ test "with a drive missing, it costs what having no journal would" {
   expect values(edit rack, edit array, 124, first: 4).all(value => value == 1)
 }
 
+test "a damaged record of a drive that then fails costs just that drive's marked blocks" {
+  var (rack, array) = journaled_rack()
+  fill(edit rack, edit array, 0, 1, 2)
+  flip(edit rack, 3, audio_block, bit: 0)
+  rack.cut_power()
+  rack.fail_drive(0)
+  array = restart(edit rack)
+  expect array.status() == :degraded and array.journal() is none
+  expect array.unknowable_blocks() == [0, 1]
+  expect values(edit rack, edit array, 126, first: 2).all(value => value == 1)
+  expect values(edit rack, edit array, 2, first: 1) fails problem
+    and "{problem}" == "block 1 was lost to a power cut while a drive was missing"
+}
+
 // Cuts the power after a few writes. A drive may fail at any point, and may be partly rebuilt.
 fn interrupted_rack(seed: Int, drives: Size) -> Rack {
   var rng = random.new(seed)

@@ -3,7 +3,7 @@
 import parity { DiskArray }
 import ../drives { Drives }
 import ../simulator { Rack }
-import ./filled { expect_ones, fill, filled_rack, options, record, values }
+import ./filled { expect_ones, fill, filled_rack, journaled_rack, options, record, values }
 import ./helpers { is_cut_short, loosen, open_and_drop, restart }
 
 fn expect_no_restart(edit rack: Rack) {
@@ -159,4 +159,51 @@ test "the newly missing drive can be taken back, even if it left with news of a 
   rack.revive_drive(0)
   with Drives = edit rack { array.take_back(0) }
   expect array.status() == :healthy and array.bays() == [0, 1, 2]
+}
+
+test "a last resort finds the dropped drive in another bay, and the array can then be rebuilt" {
+  var (rack, _) = filled_rack()
+  _ = loosen(edit rack, 1)
+  rack.swap_drives(1, 5)
+  rack.fail_drive(0)
+  var array = restart(edit rack)
+  expect array.status() == :degraded and array.bays() == [5, 2]
+
+  with Drives = edit rack {
+    array.start_rebuild(4)
+    expect array.rebuild(32)
+  }
+
+  expect array.status() == :healthy and array.bays() == [4, 5, 2]
+  rack.fail_drive(2)
+  expect_ones(edit rack, edit array)
+}
+
+test "a journal that's absent at a last resort stays dropped" {
+  var (rack, _) = journaled_rack()
+  _ = loosen(edit rack, 1)
+  for bay in [0, 3] { rack.fail_drive(bay) }
+  var array = restart(edit rack)
+  expect array.status() == :degraded and array.bays() == [1, 2] and array.journal() is none
+  expect_ones(edit rack, edit array)
+
+  for bay in [0, 3] { rack.revive_drive(bay) }
+  array = restart(edit rack)
+  with Drives = edit rack { array.take_back(0) }
+  expect array.status() == :healthy and array.journal() is none
+}
+
+test "a dropped drive that has since been the journal isn't taken back, even as a last resort" {
+  var (rack, _) = filled_rack()
+  var array = loosen(edit rack, 1)
+  with Drives = edit rack {
+    array.attach_journal(1)
+    array.detach_journal()
+    expect array.take_back(1) fails :needs_rebuild(1)
+  }
+
+  rack.fail_drive(0)
+  expect restart(edit rack) fails problem
+    and problem == :too_many_failures
+    and "{problem}" == "more than one of the array's drives is missing"
 }

@@ -1,6 +1,7 @@
 import parity { DiskArray, Options }
 import ../drives { Drives, block_size }
 import ../simulator { Rack }
+import ./filled { filled_rack, options }
 import ./helpers {
   audio, drive_blocks, is_cut_short, parity_matches, plant, play, recorded_array, restart, small,
 }
@@ -169,8 +170,8 @@ test "a lost block stays lost after every drive has been replaced" {
 test "so does one on the table's second page, and a used spare brings no losses of its own" {
   // The table's second page starts with stripe 2,048.
   var rack = Rack.new(3, 3 + 2050 * 8)
-  options = Options { chunk_blocks: 8, region_stripes: 1 }
-  var array = with Drives = edit rack { DiskArray.create([0, 1, 2], options) }
+  large = Options { chunk_blocks: 8, region_stripes: 1 }
+  var array = with Drives = edit rack { DiskArray.create([0, 1, 2], large) }
   with Drives = edit rack { array.write(32_767, audio(1, 32_767, 2)) }
   rack.fail_drive(2)
   array = restart(edit rack)
@@ -235,4 +236,33 @@ test "a spare leaves its old array before it's given this one's table of lost bl
   }
 
   panic("the spare was never taken")
+}
+
+test "a rebuild with nothing to do, or of no stripes, makes no request" {
+  var (rack, array) = filled_rack()
+  var before = rack.traffic
+  with Drives = edit rack { expect array.rebuild(5) }
+  expect rack.traffic == before
+
+  rack.fail_drive(1)
+  with Drives = edit rack { array.start_rebuild(4) }
+  before = rack.traffic
+  with Drives = edit rack { expect not array.rebuild(0) }
+  expect rack.traffic == before and array.status() == :rebuilding(0, 32)
+}
+
+test "a spare needs only the blocks that the array uses, and may be smaller than its drives" {
+  var (rack, _) = filled_rack()
+  for blocks in [41, 39, 40] { _ = rack.add_drive(blocks) }
+  var array = with Drives = edit rack { DiskArray.create([3, 4, 6], options) }
+  expect array.blocks() == 76
+
+  rack.fail_drive(3)
+  with Drives = edit rack {
+    expect array.start_rebuild(7) fails problem
+      and problem == :drive_too_small(7)
+      and "{problem}" == "the drive in bay 7 is too small"
+    array.start_rebuild(8)
+    expect array.rebuild(19)
+  }
 }

@@ -143,3 +143,16 @@ test "a block in doubt can be read once it's written again" {
   fill(edit rack, edit array, 0, 1, 2)
   expect values(edit rack, edit array) == [2, 1, 1, 1]
 }
+
+test "a block that two tables list is unknowable until it's written again" {
+  var (rack, array) = filled_rack()
+  for bay in [0, 1] { flip(edit rack, bay, table_block, bit: 0) }
+  array = restart(edit rack)
+  expect array.status() == :healthy and array.unknowable_blocks() == [0]
+
+  fill(edit rack, edit array, 0, 1, 2)
+  with Drives = edit rack { array.flush() }
+  array = restart(edit rack)
+  expect array.unknowable_blocks().is_empty()
+  expect values(edit rack, edit array, 128) == [u8(2)] + List.filled(127, u8(1))
+}
