@@ -1,7 +1,7 @@
 import parity { DiskArray, Options }
 import ../drives { Drives, Fault, Stamp }
 import ../simulator { Rack }
-import ./helpers { audio, play, recorded_array, restart, small_array }
+import ./helpers { at_every_request, audio, play, recorded_array, restart, small_array }
 
 test "with any drive missing, a write of any place and length reads back" {
   var (rack, array) = small_array(4)
@@ -27,19 +27,18 @@ fn overdub(edit array: DiskArray) {
 
 test "nothing is lost when any drive fails during any request" {
   victim = each(0..5)
-  for after in 0..1000 {
+  at_every_request(after => {
     var (rack, array) = small_array(5, seed: after)
     with Drives = edit rack { array.write(0, audio(1, 0, 32)) }
     rack.schedule(:drive_failure(victim), after)
     end = rack.traffic.requests + after
     with Drives = edit rack { overdub(edit array) }
-    if rack.traffic.requests <= end { return }
+    if rack.traffic.requests <= end { return false }
 
     with Drives = edit rack { overdub(edit array) }
     expect array.status() == :degraded and not array.bays().has(victim)
-  }
-
-  panic("the session never ended")
+    true
+  })
 }
 
 test "full stripes need no reads with a drive missing either" {
@@ -116,7 +115,7 @@ test "whenever two drives fail, the array opens again with just the later one ba
   first = each(0..drives)
   second = (first + each(1..drives)) % drives
   gap = each(0, 1, 3, 8)
-  for after in 0..1000 {
+  at_every_request(after => {
     var (rack, array) = recorded_array(drives, seed: after)
     rack.schedule(:drive_failure(first), after)
     rack.schedule(:drive_failure(second), after + gap)
@@ -124,7 +123,7 @@ test "whenever two drives fail, the array opens again with just the later one ba
       rerecord(edit array) catch :too_many_failures {}
     }
 
-    if not rack.has_failed(second) { return }
+    if not rack.has_failed(second) { return false }
 
     rack.revive_drive(second)
     with Drives = edit rack {
@@ -138,9 +137,9 @@ test "whenever two drives fail, the array opens again with just the later one ba
         expect lost.has(block) or play(edit array, block, 1) == audio(1, block, 1)
       }
     }
-  }
 
-  panic("the session never ended")
+    true
+  })
 }
 
 // Has one request fail and do nothing, though its drive goes on answering.
@@ -175,7 +174,7 @@ Hiccup is Drives {
 }
 
 test "a drive that fails any one request is dropped for good, though it answers the next" {
-  for after in 0..1000 {
+  at_every_request(after => {
     var (rack, array) = small_array(5, seed: after)
     with Drives = edit rack { array.write(0, audio(1, 0, 32)) }
     var hiccup = Hiccup { requests_left: after }
@@ -183,13 +182,12 @@ test "a drive that fails any one request is dropped for good, though it answers 
       with Drives = edit hiccup { overdub(edit array) }
     }
 
-    victim = hiccup.victim else return
+    victim = hiccup.victim else return false
     expect array.bays() == [0, 1, 2, 3, 4].filter(bay => bay != victim)
 
     array = restart(edit rack)
     expect array.status() == :degraded and not array.bays().has(victim)
     with Drives = edit rack { overdub(edit array) }
-  }
-
-  panic("the session never ended")
+    true
+  })
 }

@@ -92,6 +92,20 @@ pub fn is_cut_short(edit rack: Rack, after: Size, work: fn(edit Rack) fails Prob
   false
 }
 
+// Runs a trial with its fault set to strike after 0 requests, then after 1, and so on. The trial
+// returns whether the fault struck, and the first in which it didn't is the last. Make any choices
+// with `each` before this, and not in the trial.
+pub fn at_every_request<E>(trial: fn(Size) -> Bool fails E) {
+  for after in 0..1000 {
+    Log.line("fault after {after} requests")  // A failure's report ends with this.
+    if trial(after) { continue }
+    expect after > 0
+    return
+  }
+
+  panic("the work never ended")
+}
+
 pub fn open_and_drop(edit rack: Rack) {
   with Drives = edit rack { _ = DiskArray.open() }
 }

@@ -3,8 +3,8 @@
 import parity { DiskArray, Options }
 import ../drives { Drives }
 import ./helpers {
-  audio, drive_blocks, is_cut_short, journal_blocks, journaled_array, open_and_drop, play,
-  recorded_array, restart, small,
+  at_every_request, audio, drive_blocks, is_cut_short, journal_blocks, journaled_array,
+  open_and_drop, play, recorded_array, restart, small,
 }
 
 test "a healthy, degraded or rebuilding array takes a journal, and finds it in any bay" {
@@ -130,7 +130,7 @@ test "interrupted openings never cost the journal" {
 test "a power cut while attaching or detaching leaves the journal, or else a blank drive" {
   seed = each(0..6)
   is_attaching = each(false, true)
-  for after in 0..100 {
+  at_every_request(after => {
     var (rack, array) = journaled_array(3, seed)
     if is_attaching {
       with Drives = edit rack { array.detach_journal() }
@@ -149,11 +149,7 @@ test "a power cut while attaching or detaching leaves the journal, or else a bla
       if array.journal() is none { _ = DiskArray.create([3, 4, 5], small) }
     }
 
-    if not is_cut {
-      expect (array.journal() == 3) == is_attaching
-      return
-    }
-  }
-
-  panic("the call never finished")
+    expect is_cut or (array.journal() == 3) == is_attaching
+    is_cut
+  })
 }

@@ -5,8 +5,8 @@ import parity { DiskArray, Options }
 import ../drives { Drives, block_size }
 import ../simulator { Rack }
 import ./helpers {
-  audio, drive_blocks, is_cut_short, journal_blocks, journaled_array, open_and_drop, parity_matches,
-  plant, play, restart,
+  at_every_request, audio, drive_blocks, is_cut_short, journal_blocks, journaled_array,
+  open_and_drop, parity_matches, plant, play, restart,
 }
 
 // The journal of an array of three drives.
@@ -47,7 +47,7 @@ test "a power cut at any request of a recording loses nothing, whichever drive i
   seed = each(0..3)
   victim = each(0..3)
   fails_first = each(false, true)
-  for after in 0..1000 {
+  at_every_request(after => {
     var (rack, array) = journaled_array(3, seed: seed * 1000 + after)
     if fails_first { rack.fail_drive(victim) }
     is_cut = is_cut_short(edit rack, after, (edit live) => {
@@ -57,10 +57,8 @@ test "a power cut at any request of a recording loses nothing, whichever drive i
 
     rack.fail_drive(victim)
     expect_nothing_lost(edit rack)
-    if not is_cut { return }
-  }
-
-  panic("the recording never finished")
+    is_cut
+  })
 }
 
 // A rack whose power was cut after the overdubs, and is back.
@@ -79,22 +77,20 @@ fn interrupted_rack(seed: Int, has_journal: Bool = true) -> Rack {
 test "nor does a drive that fails at any request of a recovery, which is then cut short twice" {
   seed = each(0..3)
   victim = each(0..3)
-  for after in 0..1000 {
+  at_every_request(after => {
     var rack = interrupted_rack(seed * 1000 + after)
     rack.schedule(:drive_failure(victim), after)
     is_cut = is_cut_short(edit rack, after + 4 * seed, open_and_drop)
     _ = is_cut_short(edit rack, after, open_and_drop)
     expect_nothing_lost(edit rack)
-    if not is_cut { return }
-  }
-
-  panic("the recovery never finished")
+    is_cut
+  })
 }
 
 test "nor does a cut at any request of a rebuild that passes the stripes of the journal's records" {
   seed = each(0..3)
   victim = each(0..3)
-  for after in 0..1000 {
+  at_every_request(after => {
     var (rack, array) = journaled_array(3, seed: seed * 1000 + after)
     spare = rack.add_drive(drive_blocks)
     rack.fail_drive(victim)
@@ -105,10 +101,8 @@ test "nor does a cut at any request of a rebuild that passes the stripes of the 
     })
 
     expect_nothing_lost(edit rack)
-    if not is_cut { return }
-  }
-
-  panic("the rebuild never finished")
+    is_cut
+  })
 }
 
 test "a journal that fails at any request of a recovery costs no more than having had none" {
@@ -117,24 +111,23 @@ test "a journal that fails at any request of a recovery costs no more than havin
   var plain = interrupted_rack(seed, has_journal: false)
   if victim is some(bay) { plain.fail_drive(bay) }
   lost_anyway = restart(edit plain).unknowable_blocks()
-  for after in 0..1000 {
+  at_every_request(after => {
     var rack = interrupted_rack(seed * 1000 + after)
     if victim is some(bay) { rack.fail_drive(bay) }
     rack.schedule(:drive_failure(journal_bay), after)
     var array = with Drives = edit rack { DiskArray.open() }
-    if not rack.has_failed(journal_bay) { return }
+    if not rack.has_failed(journal_bay) { return false }
 
     expect array.journal() is none
     expect array.unknowable_blocks().all(block => lost_anyway.has(block))
     expect_no_wrong_audio(edit rack, edit array)
-  }
-
-  panic("the recovery never finished")
+    true
+  })
 }
 
 test "one that fails at any request of a degraded take doesn't stop it, or undo it later" {
   victim = each(0..3)
-  for after in 0..1000 {
+  at_every_request(after => {
     var (rack, array) = journaled_array(3, seed: after)
     rack.fail_drive(victim)
     rack.schedule(:drive_failure(journal_bay), after)
@@ -144,7 +137,7 @@ test "one that fails at any request of a degraded take doesn't stop it, or undo 
       array.flush()
     }
 
-    if not rack.has_failed(journal_bay) { return }
+    if not rack.has_failed(journal_bay) { return false }
     expect array.journal() is none
 
     rack.revive_drive(journal_bay)
@@ -153,9 +146,9 @@ test "one that fails at any request of a degraded take doesn't stop it, or undo 
     with Drives = edit rack {
       expect play(edit array, 0, 24) == audio(5, 0, 16) + audio(1, 16, 8)
     }
-  }
 
-  panic("the take never finished")
+    true
+  })
 }
 
 test "more short writes than the index can list are all covered" {

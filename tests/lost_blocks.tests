@@ -1,7 +1,9 @@
 import parity { DiskArray, Options }
 import ../drives { Drives }
 import ../simulator { Rack }
-import ./helpers { audio, is_cut_short, open_and_drop, play, recorded_array, restart }
+import ./helpers {
+  at_every_request, audio, is_cut_short, open_and_drop, play, recorded_array, restart,
+}
 
 // Cuts the power during a write to block 12, which marks stripes 2 and 3, and takes drive 0 away.
 // That has blocks 16 and 17 of stripe 2, and the parity of stripe 3.
@@ -25,20 +27,18 @@ fn expect_only_16_and_17_lost(edit array: DiskArray) {
 
 test "only the missing drive's blocks in marked regions are lost, wherever recovery is cut" {
   seed = each(0..4)
-  for after in 0..1000 {
+  at_every_request(after => {
     var rack = damaged_rack(seed * 1000 + after)
     is_cut = is_cut_short(edit rack, after, open_and_drop)
     var array = restart(edit rack)
     with Drives = edit rack { expect_only_16_and_17_lost(edit array) }
-    if not is_cut { return }
-  }
-
-  panic("the recovery never ended")
+    is_cut
+  })
 }
 
 test "a lost block has its new audio or is still lost, wherever its rewrite is cut" {
   seed = each(0..8)
-  for after in 0..1000 {
+  at_every_request(after => {
     var rack = damaged_rack(seed * 1000 + after)
     var array = restart(edit rack)
     is_cut = is_cut_short(edit rack, after, (edit live) => {
@@ -54,14 +54,12 @@ test "a lost block has its new audio or is still lost, wherever its rewrite is c
     expect [2, 3].all(bay => rack.peek(bay, 1) == rack.peek(1, 1))
     with Drives = edit rack {
       expect play(edit array, 17, 1) fails :unknowable(17)
-      if is_cut and array.unknowable_blocks() == [16, 17] { continue }
+      if is_cut and array.unknowable_blocks() == [16, 17] { return true }
       expect play(edit array, 16, 1) == audio(3, 16, 1)
     }
 
-    if not is_cut { return }
-  }
-
-  panic("the rewrite never ended")
+    is_cut
+  })
 }
 
 test "a flush leaves nothing for a power cut and a missing drive to lose" {

@@ -2,7 +2,8 @@ import parity { DiskArray, Options }
 import ../drives { Drives }
 import ../simulator { Rack }
 import ./helpers {
-  audio, drive_blocks, is_cut_short, open_and_drop, plant, play, recorded_array, restart, small,
+  at_every_request, audio, drive_blocks, is_cut_short, open_and_drop, plant, play, recorded_array,
+  restart, small,
 }
 
 test "an array opens with its drives in other bays, and with any one of them gone" {
@@ -156,7 +157,7 @@ test "a copy of a drive that was cut short isn't used" {
 
 test "an interrupted overwrite leaves the old array, the new one or none, and never a mixture" {
   seed = each(0..16)
-  for after in 0..1000 {
+  at_every_request(after => {
     var (rack, array) = recorded_array(3, seed: seed * 1000 + after)
     is_cut = is_cut_short(edit rack, after, (edit live) => {
       with Drives = edit live {
@@ -164,13 +165,11 @@ test "an interrupted overwrite leaves the old array, the new one or none, and ne
       }
     })
 
-    array = restart(edit rack) catch :no_array | :too_many_failures { continue }
+    array = restart(edit rack) catch :no_array | :too_many_failures { return true }
     with Drives = edit rack {
       expect [audio(0, 0, 24), audio(1, 0, 24)].has(play(edit array, 0, 24))
     }
 
-    if not is_cut { return }
-  }
-
-  panic("the array was never made")
+    is_cut
+  })
 }

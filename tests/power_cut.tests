@@ -2,7 +2,8 @@ import parity { DiskArray, Options, StripeCount }
 import ../drives { Drives }
 import ../simulator { Rack }
 import ./helpers {
-  audio, is_cut_short, open_and_drop, parity_matches, play, recorded_array, restart,
+  at_every_request, audio, is_cut_short, open_and_drop, parity_matches, play, recorded_array,
+  restart,
 }
 
 // Take 2 is written to blocks 5..15 and flushed, and then take 3 to blocks 13..16 and flushed.
@@ -40,7 +41,7 @@ fn expect_recovered(edit rack: Rack, flushes: Int) {
 
 test "flushed audio survives a power cut during any request" {
   seed = each(0..8)
-  for after in 0..1000 {
+  at_every_request(after => {
     var (rack, array) = recorded_array(4, seed: seed * 1000 + after)
     var flushes = 0
     is_cut = is_cut_short(edit rack, after, (edit live) => {
@@ -48,24 +49,20 @@ test "flushed audio survives a power cut during any request" {
     })
 
     expect_recovered(edit rack, flushes)
-    if not is_cut { return }
-  }
-
-  panic("the session never ended")
+    is_cut
+  })
 }
 
 test "recovery survives a power cut during any of its own requests" {
   seed = each(0..8)
-  for after in 0..1000 {
+  at_every_request(after => {
     var (rack, array) = recorded_array(4, seed: seed * 1000 + after)
     with Drives = edit rack { array.write(5, audio(2, 5, 10)) }
     rack.cut_power()
     is_cut = is_cut_short(edit rack, after, open_and_drop)
     expect_recovered(edit rack, 0)
-    if not is_cut { return }
-  }
-
-  panic("the recovery never ended")
+    is_cut
+  })
 }
 
 fn blocks_read_by_restart(edit rack: Rack) -> Int {

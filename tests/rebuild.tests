@@ -3,7 +3,8 @@ import ../drives { Drives, block_size }
 import ../simulator { Rack }
 import ./filled { filled_rack, options }
 import ./helpers {
-  audio, drive_blocks, is_cut_short, parity_matches, plant, play, recorded_array, restart, small,
+  at_every_request, audio, drive_blocks, is_cut_short, parity_matches, plant, play, recorded_array,
+  restart, small,
 }
 
 // A spare isn't always blank. This one has noise in as many blocks as a small array uses.
@@ -45,7 +46,7 @@ test "writes behind, across and ahead of a rebuild all reach the spare" {
 
 test "a rebuild resumes after a power cut during any request" {
   seed = each(0..4)
-  for after in 0..1000 {
+  at_every_request(after => {
     var (rack, array) = degraded_array(seed * 1000 + after)
     var done = 0
     is_cut = is_cut_short(edit rack, after, (edit live) => {
@@ -67,10 +68,8 @@ test "a rebuild resumes after a power cut during any request" {
     }
 
     expect_rebuilt(edit rack, edit array, audio(1, 0, 36))
-    if not is_cut { return }
-  }
-
-  panic("the rebuild never ended")
+    is_cut
+  })
 }
 
 test "a resumed rebuild reads only the stripes that were left" {
@@ -117,7 +116,7 @@ test "a call does just as many stripes as it's asked for, and saves them" {
 }
 
 test "a spare that fails during any request can be replaced" {
-  for after in 0..1000 {
+  at_every_request(after => {
     var (rack, array) = degraded_array(seed: after)
     other = add_used_drive(edit rack)
     rack.schedule(:drive_failure(4), after)
@@ -132,7 +131,7 @@ test "a spare that fails during any request can be replaced" {
       }
     }
 
-    if problem is none { return }
+    if problem is none { return false }
     expect problem == :no_spare or problem == :unusable_drive(4)
     with Drives = edit rack { array.start_rebuild(other) }
 
@@ -141,9 +140,8 @@ test "a spare that fails during any request can be replaced" {
     array = restart(edit rack)
     expect array.bays() == [0, other, 2, 3]
     expect_rebuilt(edit rack, edit array, audio(1, 0, 36))
-  }
-
-  panic("the rebuild never ended")
+    true
+  })
 }
 
 test "a lost block stays lost after every drive has been replaced" {
@@ -214,7 +212,7 @@ test "a spare that won't do is refused" {
 
 test "a spare leaves its old array before it's given this one's table of lost blocks" {
   seed = each(0..4)
-  for after in 0..1000 {
+  at_every_request(after => {
     var (rack, array) = recorded_array(3, seed: seed * 1000 + after)
     with Drives = edit rack { array.write(0, audio(1, 0, 1)) }
     rack.fail_drive(0)
@@ -232,10 +230,8 @@ test "a spare leaves its old array before it's given this one's table of lost bl
     for bay in [1, 2] { rack.fail_drive(bay) }
     array = restart(edit rack)
     expect array.bays().has(4) and array.unknowable_blocks().is_empty()
-    if not is_cut { return }
-  }
-
-  panic("the spare was never taken")
+    is_cut
+  })
 }
 
 test "a rebuild with nothing to do, or of no stripes, makes no request" {
