@@ -34,9 +34,12 @@ pub fn expect_ones(edit rack: Rack, edit array: DiskArray, count: Size = 128) {
   expect values(edit rack, edit array, count).all(value => value == 1)
 }
 
+pub fn each_seed() -> Int { each(0..8) }
+
 // Six drives, with an array in the first three bays whose 128 blocks are full of 1 and flushed.
-pub fn filled_rack() -> (Rack, DiskArray) {
-  var rack = Rack.new(6, 66, seed: each(0..8))
+// Unless it's given a seed, the test runs once for each.
+pub fn filled_rack(seed: Int? = none) -> (Rack, DiskArray) {
+  var rack = Rack.new(6, 66, seed else each_seed())
   var array = with Drives = edit rack { DiskArray.create([0, 1, 2], options) }
   fill(edit rack, edit array, 0, 128, 1)
   with Drives = edit rack { array.flush() }
@@ -44,8 +47,8 @@ pub fn filled_rack() -> (Rack, DiskArray) {
 }
 
 // As `filled_rack`, with a journal in bay 3.
-pub fn journaled_rack() -> (Rack, DiskArray) {
-  var (rack, array) = filled_rack()
+pub fn journaled_rack(seed: Int? = none) -> (Rack, DiskArray) {
+  var (rack, array) = filled_rack(seed)
   with Drives = edit rack { array.attach_journal(3) }
   (rack, array)
 }

@@ -92,6 +92,19 @@ pub fn is_cut_short(edit rack: Rack, after: Size, work: fn(edit Rack) fails Prob
   false
 }
 
+// Does some work with a drive set to fail after so many requests. Returns whether it did fail.
+pub fn fails_during(
+  edit rack: Rack,
+  victim: Size,
+  after: Size,
+  work: fn(edit Rack) fails Problem,
+) -> Bool {
+  rack.schedule(:drive_failure(victim), after)
+  work(edit rack)
+  rack.cancel_schedule()
+  rack.has_failed(victim)
+}
+
 // Runs a trial with its fault set to strike after 0 requests, then after 1, and so on. The trial
 // returns whether the fault struck, and the first in which it didn't is the last. Make any choices
 // with `each` before this, and not in the trial.

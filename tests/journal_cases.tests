@@ -3,8 +3,8 @@
 import parity { DiskArray, Options }
 import ../drives { Drives, block_size }
 import ../simulator { Rack }
-import ./filled { fill, filled_rack, journaled_rack, options, record, values }
-import ./helpers { audio, is_cut_short, open_and_drop, play, restart }
+import ./filled { each_seed, fill, filled_rack, journaled_rack, options, record, values }
+import ./helpers { at_every_request, audio, is_cut_short, open_and_drop, play, restart }
 
 fn expect_intact_without_drive_1(edit rack: Rack) {
   var array = restart(edit rack)
@@ -23,19 +23,22 @@ test "a power cut loses nothing, whether the drive failed before it or while the
 }
 
 test "nor does one at any request of the write, or of the open" {
-  var (rack, array) = journaled_rack()
-  rack.fail_drive(1)
-  after = each(0..=50)
-  is_cut = if each(false, true) {
-    is_cut_short(edit rack, after, (edit live) => fill(edit live, edit array, 0, 1, 2))
-  } else {
-    fill(edit rack, edit array, 0, 1, 2)
-    rack.cut_power()
-    is_cut_short(edit rack, after, open_and_drop)
-  }
+  seed = each_seed()
+  cuts_write = each(false, true)
+  at_every_request(after => {
+    var (rack, array) = journaled_rack(seed)
+    rack.fail_drive(1)
+    is_cut = if cuts_write {
+      is_cut_short(edit rack, after, (edit live) => fill(edit live, edit array, 0, 1, 2))
+    } else {
+      fill(edit rack, edit array, 0, 1, 2)
+      rack.cut_power()
+      is_cut_short(edit rack, after, open_and_drop)
+    }
 
-  expect after < 50 or not is_cut
-  expect_intact_without_drive_1(edit rack)
+    expect_intact_without_drive_1(edit rack)
+    is_cut
+  })
 }
 
 test "the smallest journal covers a write that's many times its size" {

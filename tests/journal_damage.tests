@@ -4,8 +4,10 @@ import parity { DiskArray }
 import random
 import ../drives { Drives, Fault, Stamp, block_size }
 import ../simulator { Rack }
-import ./filled { fill, journaled_rack, values }
-import ./helpers { audio, drive_blocks, flip, journal_blocks, journaled_array, restart }
+import ./filled { each_seed, fill, journaled_rack, values }
+import ./helpers {
+  at_every_request, audio, drive_blocks, flip, journal_blocks, journaled_array, restart,
+}
 
 const index_block = 1
 
@@ -142,14 +144,20 @@ LateFlip is Drives {
 }
 
 test "a bit that flips at any read of the journal doesn't reach the other drives either" {
-  var (rack, array) = journaled_rack()
-  for block in [0, 5] { fill(edit rack, edit array, block, 1, 2) }
-  var late = LateFlip { bay: 3, reads_left: each(0..12) }
-  array = with Drives = edit rack {
-    with Drives = edit late { DiskArray.open() }
-  }
+  seed = each_seed()
+  victim = each(0..3)
+  at_every_request(after => {
+    var (rack, array) = journaled_rack(seed)
+    for block in [0, 5] { fill(edit rack, edit array, block, 1, 2) }
+    var late = LateFlip { bay: 3, reads_left: after }
+    array = with Drives = edit rack {
+      with Drives = edit late { DiskArray.open() }
+    }
 
-  expect (array.journal() is none) == (late.reads_left < 0)
-  rack.fail_drive(each(0..3))
-  expect values(edit rack, edit array, 8) is [1 | 2, 1, 1, 1, 1, 1 | 2, 1, 1]
+    is_flipped = late.reads_left < 0
+    expect (array.journal() is none) == is_flipped
+    rack.fail_drive(victim)
+    expect values(edit rack, edit array, 8) is [1 | 2, 1, 1, 1, 1, 1 | 2, 1, 1]
+    is_flipped
+  })
 }

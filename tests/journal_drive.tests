@@ -3,8 +3,8 @@
 import parity { DiskArray, Options }
 import ../drives { Drives }
 import ./helpers {
-  at_every_request, audio, drive_blocks, is_cut_short, journal_blocks, journaled_array,
-  open_and_drop, play, recorded_array, restart, small,
+  at_every_request, audio, drive_blocks, fails_during, is_cut_short, journal_blocks,
+  journaled_array, open_and_drop, play, recorded_array, restart, small,
 }
 
 test "a healthy, degraded or rebuilding array takes a journal, and finds it in any bay" {
@@ -104,27 +104,38 @@ test "its array can take a dropped journal afresh, as a journal or a spare" {
 }
 
 test "a drive that fails as it's attached is never mistaken for the next journal" {
-  var (rack, array) = recorded_array(3, seed: each(0..4))
-  for _ in 0..2 { _ = rack.add_drive(journal_blocks(3)) }
-  rack.schedule(:drive_failure(3), after: each(0..20))
-  with Drives = edit rack {
-    array.attach_journal(3) catch :unusable_drive(3) { expect array.journal() is none }
-  }
-
-  rack.cancel_schedule()
-  rack.fail_drive(3)
-  with Drives = edit rack { array.attach_journal(4) }
-  rack.revive_drive(3)
+  seed = each(0..4)
   is_gone = each(false, true)
-  if is_gone { rack.fail_drive(4) }
-  expect restart(edit rack).journal() == if is_gone { none } else { some(4) }
+  at_every_request(after => {
+    var (rack, array) = recorded_array(3, seed)
+    for _ in 0..2 { _ = rack.add_drive(journal_blocks(3)) }
+    has_struck = fails_during(edit rack, 3, after, (edit live) => {
+      with Drives = edit live {
+        array.attach_journal(3) catch :unusable_drive(3) { expect array.journal() is none }
+      }
+    })
+
+    rack.fail_drive(3)
+    with Drives = edit rack { array.attach_journal(4) }
+    rack.revive_drive(3)
+    if is_gone { rack.fail_drive(4) }
+    expect restart(edit rack).journal() == if is_gone { none } else { some(4) }
+    has_struck
+  })
 }
 
 test "interrupted openings never cost the journal" {
-  after = each(0..28)
-  var (rack, _) = journaled_array(3, seed: each(0..4))
-  for _ in 0..6 { expect is_cut_short(edit rack, after, open_and_drop) }
-  expect restart(edit rack).journal() == 3
+  seed = each(0..4)
+  at_every_request(after => {
+    var (rack, _) = journaled_array(3, seed)
+    is_cut = is_cut_short(edit rack, after, open_and_drop)
+    for _ in 0..5 {
+      expect is_cut_short(edit rack, after, open_and_drop) == is_cut
+    }
+
+    expect restart(edit rack).journal() == 3
+    is_cut
+  })
 }
 
 test "a power cut while attaching or detaching leaves the journal, or else a blank drive" {

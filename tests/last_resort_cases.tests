@@ -4,7 +4,7 @@ import parity { DiskArray }
 import ../drives { Drives }
 import ../simulator { Rack }
 import ./filled { expect_ones, fill, filled_rack, journaled_rack, options, record, values }
-import ./helpers { is_cut_short, loosen, open_and_drop, restart }
+import ./helpers { at_every_request, fails_during, is_cut_short, loosen, open_and_drop, restart }
 
 fn expect_no_restart(edit rack: Rack) {
   written = rack.traffic.blocks_written
@@ -71,18 +71,19 @@ test "nor does it take a drive back while a rebuild is under way" {
 }
 
 test "a power cut at any request of that open loses nothing, whichever drive is missing next" {
-  var (rack, _) = filled_rack()
-  _ = loosen(edit rack, 1)
-  rack.fail_drive(0)
-  after = each(0..=32)
-  is_cut = is_cut_short(edit rack, after, open_and_drop)
-  expect after < 32 or not is_cut
-
-  rack.revive_drive(0)
+  var (before, _) = filled_rack()
+  _ = loosen(edit before, 1)
+  before.fail_drive(0)
   absent: Size? = each(none, 0, 1, 2)
-  if absent is some(bay) { rack.fail_drive(bay) }
-  var array = restart(edit rack)
-  expect_ones(edit rack, edit array)
+  at_every_request(after => {
+    var rack = copy before
+    is_cut = is_cut_short(edit rack, after, open_and_drop)
+    rack.revive_drive(0)
+    if absent is some(bay) { rack.fail_drive(bay) }
+    var array = restart(edit rack)
+    expect_ones(edit rack, edit array)
+    is_cut
+  })
 }
 
 test "it counts as an array that can run, with or without an id" {
@@ -113,36 +114,46 @@ test "the unknowable blocks stay as they are" {
 }
 
 test "a spare that failed doesn't stand in the way, and is never used in that drive's place" {
-  var (rack, _) = filled_rack()
-  rack.swap_drives(1, 4)  // The spare's bay comes first, so it's found first.
-  var array = loosen(edit rack, 4)
-  with Drives = edit rack { array.start_rebuild(1) }
-  rack.fail_drive(1)
-  with Drives = edit rack { array.flush() }
-  rack.revive_drive(1)
-  rack.fail_drive(0)
-  _ = is_cut_short(edit rack, each(0..=32), open_and_drop)
+  var (before, _) = filled_rack()
+  before.swap_drives(1, 4)  // The spare's bay comes first, so it's found first.
+  var older = loosen(edit before, 4)
+  with Drives = edit before { older.start_rebuild(1) }
+  before.fail_drive(1)
+  with Drives = edit before { older.flush() }
+  before.revive_drive(1)
+  before.fail_drive(0)
+  at_every_request(after => {
+    var rack = copy before
+    is_cut = is_cut_short(edit rack, after, open_and_drop)
 
-  var twin = copy rack
-  array = restart(edit twin)
-  expect array.bays() == [4, 2]
-  expect_ones(edit twin, edit array)
+    var twin = copy rack
+    var array = restart(edit twin)
+    expect array.bays() == [4, 2]
+    expect_ones(edit twin, edit array)
 
-  rack.fail_drive(4)
-  expect_no_restart(edit rack)
+    rack.fail_drive(4)
+    expect_no_restart(edit rack)
+    is_cut
+  })
 }
 
 test "if the dropped drive fails at any request of that open, the other can still come back" {
-  var (rack, _) = filled_rack()
-  _ = loosen(edit rack, 1)
-  rack.fail_drive(0)
-  rack.schedule(:drive_failure(1), after: each(0..=32))
-  open_and_drop(edit rack) catch :too_many_failures {}
-  rack.fail_drive(1)
-  rack.revive_drive(0)
-  var array = restart(edit rack)
-  expect array.bays() == [0, 2]
-  expect_ones(edit rack, edit array)
+  var (before, _) = filled_rack()
+  _ = loosen(edit before, 1)
+  before.fail_drive(0)
+  at_every_request(after => {
+    var rack = copy before
+    has_struck = fails_during(edit rack, 1, after, (edit live) => {
+      open_and_drop(edit live) catch :too_many_failures {}
+    })
+
+    rack.fail_drive(1)
+    rack.revive_drive(0)
+    var array = restart(edit rack)
+    expect array.bays() == [0, 2]
+    expect_ones(edit rack, edit array)
+    has_struck
+  })
 }
 
 test "the newly missing drive can be taken back, even if it left with news of a spare" {

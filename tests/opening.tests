@@ -38,20 +38,27 @@ test "a drive that missed writes isn't trusted when it comes back" {
 }
 
 test "interrupted openings can't make a stale drive's label the newest" {
-  after = each(0..21)
-  var (rack, array) = recorded_array(3, seed: each(0..4))
-  for _ in 0..12 { expect is_cut_short(edit rack, after, open_and_drop) }
-  rack.fail_drive(0)
-  array = restart(edit rack)
-  with Drives = edit rack {
-    array.write(0, audio(2, 0, 24))
-    array.flush()
-  }
+  seed = each(0..4)
+  at_every_request(after => {
+    var (rack, array) = recorded_array(3, seed)
+    is_cut = is_cut_short(edit rack, after, open_and_drop)
+    for _ in 0..11 {
+      expect is_cut_short(edit rack, after, open_and_drop) == is_cut
+    }
 
-  rack.revive_drive(0)
-  array = restart(edit rack)
-  expect array.bays() == [1, 2]
-  with Drives = edit rack { expect play(edit array, 0, 24) == audio(2, 0, 24) }
+    rack.fail_drive(0)
+    array = restart(edit rack)
+    with Drives = edit rack {
+      array.write(0, audio(2, 0, 24))
+      array.flush()
+    }
+
+    rack.revive_drive(0)
+    array = restart(edit rack)
+    expect array.bays() == [1, 2]
+    with Drives = edit rack { expect play(edit array, 0, 24) == audio(2, 0, 24) }
+    is_cut
+  })
 }
 
 test "with two drives gone nothing is written, and the array opens once they're back" {
@@ -134,15 +141,19 @@ test "a drive left over from an older array is ignored" {
 }
 
 test "a drive that left with the newest label isn't mistaken for its spare" {
-  var (rack, array) = recorded_array(3, seed: each(0..8))
-  spare = rack.add_drive(drive_blocks)
-  expect is_cut_short(edit rack, each(0..21), open_and_drop)
-  rack.fail_drive(0)
-  array = restart(edit rack)
-  with Drives = edit rack { array.start_rebuild(spare) }
-  rack.revive_drive(0)
-  array = restart(edit rack)
-  expect array.bays() == [spare, 1, 2]
+  seed = each(0..8)
+  at_every_request(after => {
+    var (rack, array) = recorded_array(3, seed)
+    spare = rack.add_drive(drive_blocks)
+    is_cut = is_cut_short(edit rack, after, open_and_drop)
+    rack.fail_drive(0)
+    array = restart(edit rack)
+    with Drives = edit rack { array.start_rebuild(spare) }
+    rack.revive_drive(0)
+    array = restart(edit rack)
+    expect array.bays() == [spare, 1, 2]
+    is_cut
+  })
 }
 
 test "a copy of a drive that was cut short isn't used" {

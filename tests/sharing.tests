@@ -3,7 +3,7 @@
 import parity { DiskArray, Options }
 import ../drives { Drives }
 import ../simulator { Rack }
-import ./filled { fill, options, record, values }
+import ./filled { each_seed, fill, options, record, values }
 import ./helpers { restart }
 
 fn plays(edit rack: Rack, edit array: DiskArray, value: u8) -> Bool {
@@ -12,7 +12,7 @@ fn plays(edit rack: Rack, edit array: DiskArray, value: u8) -> Bool {
 
 // A rack with an array in its first three bays, on which 1 has been recorded.
 fn recorded_rack(drives: Size) -> (Rack, DiskArray) {
-  var rack = Rack.new(drives, 66, seed: each(0..8))
+  var rack = Rack.new(drives, 66, each_seed())
   var array = with Drives = edit rack { DiskArray.create([0, 1, 2], options) }
   record(edit rack, edit array, 1)
   (rack, array)
@@ -70,7 +70,7 @@ test "a refused create doesn't make the running array trust a blank drive" {
 }
 
 test "a flush fails after a power cut that only another array met" {
-  var rack = Rack.new(6, 66, seed: each(0..8))
+  var rack = Rack.new(6, 66, each_seed())
   var array = with Drives = edit rack { DiskArray.create([0, 1, 2], options) }
   var other = with Drives = edit rack { DiskArray.create([3, 4, 5], options) }
   fill(edit rack, edit array, 0, 4, 1)

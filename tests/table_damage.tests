@@ -5,7 +5,9 @@ import random { Rng }
 import ../drives { Drives, block_size }
 import ../simulator { Rack }
 import ./filled { expect_ones, fill, filled_rack, values }
-import ./helpers { audio, flip, is_cut_short, open_and_drop, plant, play, restart }
+import ./helpers {
+  at_every_request, audio, flip, is_cut_short, open_and_drop, plant, play, restart,
+}
 import ./shapes { Shape }
 
 const table_block = 1
@@ -119,19 +121,22 @@ test "that holds in any small shape" (seed: Int) {
 test "it holds across two pages" { expect_damage_contained(each(0..20), shapes.two_pages) }
 
 test "a loss whose save was cut short is still known, whichever table is then damaged" {
-  var (rack, array) = helpers.recorded_array(each(3, 4), seed: each(0..4))
-  with Drives = edit rack { array.write(0, audio(2, 0, 1)) }
-  rack.cut_power()
-  rack.fail_drive(1)
-  var twin = copy rack
+  var (before, array) = helpers.recorded_array(each(3, 4), seed: each(0..4))
+  with Drives = edit before { array.write(0, audio(2, 0, 1)) }
+  before.cut_power()
+  before.fail_drive(1)
+  var twin = copy before
   lost = restart(edit twin).unknowable_blocks()
 
-  after = each(0..=50)
-  is_cut = is_cut_short(edit rack, after, open_and_drop)
-  expect after < 50 or not is_cut
-  rack.restore_power()
-  flip(edit rack, each(0, 2), table_block, bit: lost[0])
-  expect restart(edit rack).unknowable_blocks() == lost
+  damaged = each(0, 2)
+  at_every_request(after => {
+    var rack = copy before
+    is_cut = is_cut_short(edit rack, after, open_and_drop)
+    rack.restore_power()
+    flip(edit rack, damaged, table_block, bit: lost[0])
+    expect restart(edit rack).unknowable_blocks() == lost
+    is_cut
+  })
 }
 
 test "a block in doubt can be read once it's written again" {

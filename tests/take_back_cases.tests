@@ -3,8 +3,10 @@
 import parity { DiskArray }
 import ../drives { Drives }
 import ../simulator { Rack }
-import ./filled { expect_ones, fill, filled_rack, journaled_rack, options, record, values }
-import ./helpers { is_cut_short, loosen, restart }
+import ./filled {
+  each_seed, expect_ones, fill, filled_rack, journaled_rack, options, record, values,
+}
+import ./helpers { at_every_request, is_cut_short, loosen, restart }
 
 fn take_back(edit rack: Rack, edit array: DiskArray, bay: Size) {
   with Drives = edit rack { array.take_back(bay) }
@@ -91,19 +93,21 @@ test "another array's drive isn't taken for it, and an earlier value takes nothi
 }
 
 test "a power cut at any request leaves the array healthy, or the drive there to be taken back" {
-  var (rack, _) = filled_rack()
-  var array = loosen(edit rack, 1)
-  after = each(0..=15)
-  is_cut = is_cut_short(edit rack, after, (edit live) => take_back(edit live, edit array, 1))
-  expect after < 15 or not is_cut
+  seed = each_seed()
+  at_every_request(after => {
+    var (rack, _) = filled_rack(seed)
+    var array = loosen(edit rack, 1)
+    is_cut = is_cut_short(edit rack, after, (edit live) => take_back(edit live, edit array, 1))
 
-  array = restart(edit rack)
-  expect array.unknowable_blocks().is_empty()
-  if is_cut and array.status() is :degraded { take_back(edit rack, edit array, 1) }
-  expect array.status() == :healthy
+    array = restart(edit rack)
+    expect array.unknowable_blocks().is_empty()
+    if is_cut and array.status() is :degraded { take_back(edit rack, edit array, 1) }
+    expect array.status() == :healthy
 
-  rack.fail_drive(2)
-  expect_ones(edit rack, edit array)
+    rack.fail_drive(2)
+    expect_ones(edit rack, edit array)
+    is_cut
+  })
 }
 
 test "nothing is taken back during a rebuild" {

@@ -5,8 +5,8 @@ import ../drives { Drives }
 import ../simulator { Rack }
 import ./forging { Field, forge }
 import ./helpers {
-  audio, drive_blocks, expect_taken_back, is_cut_short, journaled_array, loosen, plant, play,
-  recorded_array, restart, small, stripes,
+  at_every_request, audio, drive_blocks, expect_taken_back, is_cut_short, journaled_array, loosen,
+  plant, play, recorded_array, restart, small, stripes,
 }
 
 // It's refused, also after a restart, and nothing is written to any drive.
@@ -65,17 +65,19 @@ test "so does one that left with writes unflushed, with or without a journal" {
 }
 
 test "wherever a write is cut short, the drive is refused or else the array is as it was" {
-  var (rack, _) = recorded_array(3, seed: each(0..4))
-  var array = loosen(edit rack, 1)
-  after = each(0..=12)
-  is_cut = is_cut_short(edit rack, after, (edit live) => {
-    with Drives = edit live { array.write(0, audio(2, 0, 4)) }
-  })
+  seed = each(0..4)
+  at_every_request(after => {
+    var (rack, _) = recorded_array(3, seed)
+    var array = loosen(edit rack, 1)
+    is_cut = is_cut_short(edit rack, after, (edit live) => {
+      with Drives = edit live { array.write(0, audio(2, 0, 4)) }
+    })
 
-  expect after < 12 or not is_cut
-  array = restart(edit rack)
-  expect_taken_back(edit rack, edit array, 1) catch :needs_rebuild(1) { return }
-  expect is_cut
+    array = restart(edit rack)
+    expect_taken_back(edit rack, edit array, 1) catch :needs_rebuild(1) { return is_cut }
+    expect is_cut
+    true
+  })
 }
 
 test "a write that's empty or refused, or a change of journal, costs the drive nothing" {
