@@ -10,7 +10,7 @@ test "an index reads back as it was written" (fields: List<(u32, u8, u8, u16, u1
   expect decode(encode(entries)) == entries
 }
 
-test "so does a full one, of the last band of the largest array" {
+test "a full index, of the last band of the largest array, reads back as it was written" {
   band = Band { first_chunk: 253, end_chunk: 254, first_row: 0xfffe, end_row: 0xffff }
   seal = Seal { missing: 254, checksum: 0xffff_ffff }
   entries = List.filled(max_records, Entry { record: Record { stripe: 0xffff_fffe, band }, seal })
@@ -25,7 +25,7 @@ test "a blank or damaged block isn't an index" {
   expect decode(bytes) is none
 }
 
-test "nor is one that counts more records than it can hold, even with a good checksum" {
+test "an index that counts more records than it can hold is refused, even with a good checksum" {
   var bytes = encode([])
   (start, count) = each((magic, max_records + 1), (unsealed_magic, 409))
   bytes[..start.size].copy_from(start)

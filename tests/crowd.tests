@@ -270,18 +270,25 @@ test "each user gets its own latest audio or an error, in some fixed sessions" {
   run_session(each(0..40))
 }
 
-test "and in any session" (seed: Int) { run_session(seed) }
+test "each user gets its own latest audio or an error, in any session" (seed: Int) {
+  run_session(seed)
+}
 
-test "so does each in some fixed sessions with journals" {
+test "each user gets its own latest audio or an error, in some fixed sessions with journals" {
   run_session(each(0..40), has_journals: true)
 }
 
-test "and in any session with journals" (seed: Int) { run_session(seed, has_journals: true) }
+test "each user gets its own latest audio or an error, in any session with journals" (seed: Int) {
+  run_session(seed, has_journals: true)
+}
 
-test "so does each in some fixed sessions in which drives are taken back" {
+test "each user gets its own latest audio or an error, in some fixed sessions with loose cables" {
   run_session(each(0..40), has_journals: each(false, true), has_loose_cables: true)
 }
 
-test "and in any session in which they are" (seed: Int, has_journals: Bool) {
+test "each user gets its own latest audio or an error, in any session with loose cables" (
+  seed: Int,
+  has_journals: Bool,
+) {
   run_session(seed, has_journals, has_loose_cables: true)
 }

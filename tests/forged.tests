@@ -17,7 +17,7 @@ test "a label with a generation of 2^55 or more counts as damaged" {
   }
 }
 
-test "so three of them are no array" {
+test "three labels with a generation of 2^55 or more are no array" {
   generation: u64 = each(1 << 56, 1 << 55)
   var (rack, _) = recorded_array(3)
   for bay in 0..3 {
@@ -49,7 +49,7 @@ fn use_if_it_opens(edit rack: Rack) {
   } catch _ {}
 }
 
-test "no value at the edge of any field, on any number of drives, makes the array panic" {
+test "no value at the edge of a label's field, on any number of drives, makes the array panic" {
   field = each(Field.all)
   forged_drives = each(1..=3)
   (rack, _) = recorded_array(3)
@@ -63,7 +63,7 @@ test "no value at the edge of any field, on any number of drives, makes the arra
   }
 }
 
-test "nor does one on the journal, with or without the other drives" {
+test "no forged field on the journal makes the array panic, with or without the other drives" {
   field = each(Field.all)
   first_forged = each(0, 3)
   (rack, _) = helpers.journaled_array(3)
@@ -77,7 +77,7 @@ test "nor does one on the journal, with or without the other drives" {
   }
 }
 
-test "nor does one on a drive that's offered back, or on those of the array that dropped it" {
+test "no forged field makes take_back panic, on the drive that's offered or on the others" {
   field = each(Field.all)
   forged_bays: List<Size> = each([1], [0, 2], [0, 1, 2])
   var (rack, _) = recorded_array(3)
@@ -99,7 +99,7 @@ test "nor does one on a drive that's offered back, or on those of the array that
 
 data Forgery { field: Field, value: u64, is_on: [Bool; 3] }
 
-test "nor does any mixture of forged fields" (forgeries: List<Forgery>) {
+test "no mixture of forged fields makes the array panic" (forgeries: List<Forgery>) {
   var (rack, _) = recorded_array(3)
   for Forgery { field, value, is_on } in forgeries {
     for bay in 0..3 {

@@ -13,7 +13,7 @@ fn expect_intact_without_drive_1(edit rack: Rack) {
   expect values(edit rack, edit array) is [1 | 2, 1, 1, 1]
 }
 
-test "a power cut loses nothing, whether the drive failed before it or while the power was off" {
+test "with a journal, a power cut loses nothing, whether a drive failed before it or during it" {
   var (rack, array) = journaled_rack()
   if each(false, true) { rack.fail_drive(1) }
   fill(edit rack, edit array, 0, 1, 2)
@@ -22,7 +22,7 @@ test "a power cut loses nothing, whether the drive failed before it or while the
   expect_intact_without_drive_1(edit rack)
 }
 
-test "nor does one at any request of the write, or of the open" {
+test "with a journal, a cut at any request of a degraded write or its recovery loses nothing" {
   seed = each_seed()
   cuts_write = each(false, true)
   at_every_request(after => {
@@ -64,7 +64,7 @@ test "the smallest journal covers a write that's many times its size" {
   expect values(edit rack, edit array, 128) == found
 }
 
-test "it covers the stripes on both sides of a rebuild's progress" {
+test "a journal covers the stripes on both sides of a rebuild's progress" {
   var (rack, array) = journaled_rack()
   rack.fail_drive(1)
   with Drives = edit rack {
@@ -115,7 +115,7 @@ test "losing the journal doesn't stop a degraded take" {
   expect values(edit rack, edit array) == [2, 2, 2, 2]
 }
 
-test "it covers a second failed drive that comes back, and the earlier value can't touch it" {
+test "a journal covers a second failed drive that comes back, and no earlier value touches it" {
   var (rack, older) = journaled_rack()
   rack.fail_drive(1)
   fill(edit rack, edit older, 0, 1, 2)
@@ -194,7 +194,7 @@ fn Take.cost(self, journal_blocks: Size?) -> Size {
   rack.traffic.blocks_written - before.blocks_written
 }
 
-test "a take of full stripes reads nothing, and writes at most 2.1 times as much" {
+test "with a journal, a take of full stripes reads nothing, and writes at most 2.1 times as much" {
   expect Take { drives: 5 }.cost(none) == 5205
   expect Take { drives: 5 }.cost(1100) <= 10_930
 }
@@ -203,14 +203,14 @@ fn Take.expect_cheap_with_smallest_journal(self) {
   expect 10 * @cost(2 * 16 * (@drives - 1) + 8) <= 21 * @cost(none)
 }
 
-test "that holds for other widths, the smallest journal and a flush after each stripe" {
+test "the smallest journal costs at most 2.1 times the writes, at other widths and flush rates" {
   Take {
     drives: each(3, 4, 8),
     flushes_each: each(false, true),
   }.expect_cheap_with_smallest_journal()
 }
 
-test "it holds for a short take too, whichever drive is missing" {
+test "a journal costs a short take at most 2.1 times the writes, whichever drive is missing" {
   Take {
     drives: each(3, 5),
     stripes: each(1, 2, 5),

@@ -29,7 +29,7 @@ test "a damaged record costs the journal, and no audio when a drive fails later"
   expect journal is none
 }
 
-test "with a drive missing, it costs what having no journal would" {
+test "with a drive missing, a damaged record costs what having no journal would" {
   var (rack, array) = journaled_rack()
   rack.fail_drive(1)
   fill(edit rack, edit array, 0, 1, 2)
@@ -125,7 +125,10 @@ test "a flip in any block of the journal does nothing, or just what a damaged in
   expect_flips_contained(each(0..60), drives: each(3, 4))
 }
 
-test "that holds after any writes" (seed: Int, extra_drives: u8) {
+test "after any writes, a flip in the journal does nothing, or just what a damaged index does" (
+  seed: Int,
+  extra_drives: u8,
+) {
   expect_flips_contained(seed, drives: 3 + extra_drives % 4)
 }
 
@@ -143,7 +146,7 @@ LateFlip is Drives {
   }
 }
 
-test "a bit that flips at any read of the journal doesn't reach the other drives either" {
+test "a bit that flips at any read of the journal doesn't reach the other drives" {
   seed = each_seed()
   victim = each(0..3)
   at_every_request(after => {

@@ -27,7 +27,7 @@ test "a healthy, degraded or rebuilding array takes a journal, and finds it in a
   expect array.journal() == other_bay and (array.status(), array.bays(), array.blocks()) == before
 }
 
-test "a drive that's refused isn't written to, and both arrays go on" {
+test "a drive that's refused as a journal isn't written to, and both arrays go on" {
   var (rack, array) = recorded_array(3)
   for _ in 0..3 { _ = rack.add_drive(journal_blocks(3)) }
   short = rack.add_drive(journal_blocks(3) - 1)
@@ -89,7 +89,7 @@ test "a journal that fails or moves is dropped by any write or flush, and stays 
   expect restart(edit rack).journal() is none
 }
 
-test "its array can take a dropped journal afresh, as a journal or a spare" {
+test "an array can take its dropped journal afresh, as a journal or a spare" {
   var (rack, array) = journaled_array(3)
   for bay in [1, 3] { rack.fail_drive(bay) }
   array = restart(edit rack)

@@ -43,7 +43,7 @@ fn expect_nothing_lost(edit rack: Rack) {
   expect_no_wrong_audio(edit rack, edit array)
 }
 
-test "a power cut at any request of a recording loses nothing, whichever drive is missing" {
+test "with a journal, a cut at any request of a take loses nothing, whichever drive is missing" {
   seed = each(0..3)
   victim = each(0..3)
   fails_first = each(false, true)
@@ -74,7 +74,7 @@ fn interrupted_rack(seed: Int, has_journal: Bool = true) -> Rack {
   rack
 }
 
-test "nor does a drive that fails at any request of a recovery, which is then cut short twice" {
+test "with a journal, a failure at any request of a recovery that's cut short twice loses nothing" {
   seed = each(0..3)
   victim = each(0..3)
   at_every_request(after => {
@@ -87,7 +87,7 @@ test "nor does a drive that fails at any request of a recovery, which is then cu
   })
 }
 
-test "nor does a cut at any request of a rebuild that passes the stripes of the journal's records" {
+test "a cut at any request of a rebuild that passes the journal's records loses nothing" {
   seed = each(0..3)
   victim = each(0..3)
   at_every_request(after => {
@@ -125,7 +125,7 @@ test "a journal that fails at any request of a recovery costs no more than havin
   })
 }
 
-test "one that fails at any request of a degraded take doesn't stop it, or undo it later" {
+test "a journal that fails at any request of a degraded take doesn't stop it, or undo it later" {
   victim = each(0..3)
   at_every_request(after => {
     var (rack, array) = journaled_array(3, seed: after)
@@ -151,7 +151,7 @@ test "one that fails at any request of a degraded take doesn't stop it, or undo 
   })
 }
 
-test "more short writes than the index can list are all covered" {
+test "a journal covers more short writes than its index can list" {
   var rack = Rack.new(4, 1000, seed: each(0..3))
   var array = with Drives = edit rack { DiskArray.create([0, 1, 2], Options { chunk_blocks: 1 }) }
   with Drives = edit rack {
@@ -216,7 +216,7 @@ test "a journal is dropped if its index is damaged, or lists what it can't hold"
   expect_no_wrong_audio(edit rack, edit array)
 }
 
-test "so is a copy of one that's too short for its records" {
+test "a copy of a journal that's too short for its records is dropped" {
   var (rack, array) = helpers.recorded_array(3)
   _ = rack.add_drive(99)
   with Drives = edit rack { array.attach_journal(journal_bay) }

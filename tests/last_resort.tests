@@ -100,11 +100,15 @@ test "until something is recorded, the array opens without any one of its drives
   run_session(each(0..100), drives: each(3, 4), spares: 0)
 }
 
-test "whichever drives and spares are there, it gives the latest audio or doesn't open" {
+test "whichever drives and spares are there, the array gives the latest audio or doesn't open" {
   set_time_limit(120s)
   run_session(each(0..200), drives: 3, spares: 1)
 }
 
-test "both hold in any session" (seed: Int, is_wide: Bool, spares: u8) {
+test "in any session, each choice of drives opens if it must, and then gives the latest audio" (
+  seed: Int,
+  is_wide: Bool,
+  spares: u8,
+) {
   run_session(seed, drives: 3 + Int(is_wide), spares: spares % 3)
 }

@@ -32,7 +32,7 @@ test "open takes back the dropped drive when it needs it, and drops the newly mi
   expect array.status() == :healthy and array.journal() == journal
 }
 
-test "it doesn't if that drive missed a write" {
+test "open doesn't take back a dropped drive that missed a write" {
   var (rack, _) = filled_rack()
   var array = loosen(edit rack, 1)
   fill(edit rack, edit array, 0, 1, 2)
@@ -45,7 +45,7 @@ test "it doesn't if that drive missed a write" {
   expect array.status() == :degraded and array.bays() == [0, 2]
 }
 
-test "nor does it go back to the drive that it did without, once that has missed a write" {
+test "open doesn't go back to the drive that a last resort dropped, once that has missed a write" {
   var (rack, _) = filled_rack()
   _ = loosen(edit rack, 1)
   rack.fail_drive(0)
@@ -61,7 +61,7 @@ test "nor does it go back to the drive that it did without, once that has missed
   expect values(edit rack, edit array, 128) == List.filled(4, u8(2)) + List.filled(124, u8(1))
 }
 
-test "nor does it take a drive back while a rebuild is under way" {
+test "open doesn't take a drive back while a rebuild is under way" {
   var (rack, _) = filled_rack()
   var array = loosen(edit rack, 1)
   with Drives = edit rack { array.start_rebuild(4) }
@@ -70,7 +70,7 @@ test "nor does it take a drive back while a rebuild is under way" {
   expect_no_restart(edit rack)
 }
 
-test "a power cut at any request of that open loses nothing, whichever drive is missing next" {
+test "a power cut at any request of a last resort loses nothing, whichever drive is missing next" {
   var (before, _) = filled_rack()
   _ = loosen(edit before, 1)
   before.fail_drive(0)
@@ -86,7 +86,7 @@ test "a power cut at any request of that open loses nothing, whichever drive is 
   })
 }
 
-test "it counts as an array that can run, with or without an id" {
+test "an array that needs the last resort counts as one that can run, with or without an id" {
   var (rack, older) = filled_rack()
   older = loosen(edit rack, 1)
   rack.fail_drive(0)
@@ -98,7 +98,7 @@ test "it counts as an array that can run, with or without an id" {
   }
 }
 
-test "the unknowable blocks stay as they are" {
+test "a last resort leaves the unknowable blocks as they are" {
   var (rack, array) = filled_rack()
   fill(edit rack, edit array, 0, 1, 1)
   array = loosen(edit rack, 1)
@@ -113,7 +113,7 @@ test "the unknowable blocks stay as they are" {
   expect array.bays() == [1, 2] and array.unknowable_blocks() == [2, 3]
 }
 
-test "a spare that failed doesn't stand in the way, and is never used in that drive's place" {
+test "a spare that failed doesn't prevent a last resort, and is never used for one" {
   var (before, _) = filled_rack()
   before.swap_drives(1, 4)  // The spare's bay comes first, so it's found first.
   var older = loosen(edit before, 4)
@@ -137,7 +137,7 @@ test "a spare that failed doesn't stand in the way, and is never used in that dr
   })
 }
 
-test "if the dropped drive fails at any request of that open, the other can still come back" {
+test "if the dropped drive fails at any request of a last resort, the other can still come back" {
   var (before, _) = filled_rack()
   _ = loosen(edit before, 1)
   before.fail_drive(0)
@@ -156,7 +156,7 @@ test "if the dropped drive fails at any request of that open, the other can stil
   })
 }
 
-test "the newly missing drive can be taken back, even if it left with news of a spare" {
+test "the drive that a last resort drops can be taken back, even if it left with news of a spare" {
   var (rack, _) = filled_rack()
   var array = loosen(edit rack, 1)
 

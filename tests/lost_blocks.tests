@@ -86,7 +86,7 @@ test "losses on both sides of a page of the table are kept" {
   expect array.unknowable_blocks() == [32_736, 32_769]
 }
 
-test "the table is only written when it has changed" {
+test "the table of lost blocks is only written when it has changed" {
   var rack = damaged_rack(0)
   var array = restart(edit rack)
   before = rack.traffic.blocks_written

@@ -356,48 +356,61 @@ test "the array agrees with the model in any session" (seed: Int, extra_drives: 
   run_session(seed, shapes.small(drives: 3 + extra_drives % 4))
 }
 
-test "it agrees in any small shape" (seed: Int) { run_session(seed, shapes.any_small(seed)) }
+test "the array agrees with the model in any small shape" (seed: Int) {
+  run_session(seed, shapes.any_small(seed))
+}
 
-test "it agrees with a short last region" { run_session(each(0..10), shapes.short_last_region) }
+test "the array agrees with the model when its last region is short" {
+  run_session(each(0..10), shapes.short_last_region)
+}
 
-test "it agrees through rebuilds that pass checkpoints" { run_session(each(0..10), shapes.long) }
+test "the array agrees with the model through rebuilds that pass checkpoints" {
+  run_session(each(0..10), shapes.long)
+}
 
-test "it agrees across two pages of lost blocks" { run_session(each(0..6), shapes.two_pages) }
+test "the array agrees with the model across two pages of lost blocks" {
+  run_session(each(0..6), shapes.two_pages)
+}
 
-test "it agrees when the regions have been enlarged" {
+test "the array agrees with the model when its regions have been enlarged" {
   set_time_limit(120s)
   run_session(each(0..6), shapes.enlarged_regions)
 }
 
-test "with a journal, it agrees and loses nothing in some fixed sessions" {
+test "with a journal, the array agrees with the model and loses nothing in some fixed sessions" {
   run_session(each(0..40), shapes.small(drives: each(3, 4, 6)), has_journal: true)
 }
 
-test "it does with a journal in any small shape" (seed: Int) {
+test "with a journal, the array agrees with the model and loses nothing in any small shape" (
+  seed: Int,
+) {
   run_session(seed, shapes.any_small(seed), has_journal: true)
 }
 
-test "it does with a journal through rebuilds that pass checkpoints" {
+test "with a journal, the array agrees with the model through rebuilds that pass checkpoints" {
   run_session(each(0..10), shapes.long, has_journal: true)
 }
 
-test "it takes back the drives that missed nothing, and no others, in some fixed sessions" {
+test "the array takes back the drives that missed nothing, and no others, in some fixed sessions" {
   shape = shapes.small(drives: each(3, 4))
   run_session(each(0..40), shape, has_journal: each(false, true), has_loose_cables: true)
 }
 
-test "it does when a drive loses its cache and is back before any call notices" {
+test "the array agrees with the model when a drive loses its cache and is back unnoticed" {
   run_session(204, shapes.small(drives: 3), has_loose_cables: true)
 }
 
-test "it does when a spare fails in the step that takes its drive back" {
+test "the array agrees with the model when a spare fails in the step that takes its drive back" {
   run_session(3627, shapes.small(drives: 4), has_loose_cables: true)
 }
 
-test "it does when all its drives are out at once" {
+test "the array agrees with the model when all its drives are out at once" {
   run_session(5069, shapes.small(drives: 3), has_loose_cables: true)
 }
 
-test "it does with loose cables in any small shape" (seed: Int, has_journal: Bool) {
+test "the array takes back the drives that missed nothing, and no others, in any small shape" (
+  seed: Int,
+  has_journal: Bool,
+) {
   run_session(seed, shapes.any_small(seed), has_journal, has_loose_cables: true)
 }

@@ -94,7 +94,7 @@ fn long_rebuild() -> (Rack, DiskArray) {
   (rack, array)
 }
 
-test "one long call saves its progress as it goes" {
+test "one long call of rebuild saves its progress as it goes" {
   var (rack, array) = long_rebuild()
   rack.schedule(:power_cut, after: 500)
   with Drives = edit rack { expect array.rebuild(200) fails :no_power }
@@ -102,7 +102,7 @@ test "one long call saves its progress as it goes" {
   expect array.status() == :rebuilding(128, 200)
 }
 
-test "a call does just as many stripes as it's asked for, and saves them" {
+test "rebuild does just as many stripes as it's asked for, and saves them" {
   var (rack, array) = long_rebuild()
   done = each(0, 7)
   count = each(63, 64, 65, 128, 129, 192)
@@ -165,7 +165,7 @@ test "a lost block stays lost after every drive has been replaced" {
   }
 }
 
-test "so does one on the table's second page, and a used spare brings no losses of its own" {
+test "a loss on the table's second page outlasts every drive, and a used spare brings none" {
   // The table's second page starts with stripe 2,048.
   var rack = Rack.new(3, 3 + 2050 * 8)
   large = Options { chunk_blocks: 8, region_stripes: 1 }

@@ -63,7 +63,7 @@ test "once an open has written, no call on an earlier value succeeds or reaches 
   expect_stopped(edit rack, edit older, call)
 }
 
-test "that holds when the newer value has replaced every drive" (call: Call) {
+test "an earlier value stays stopped when the newer one has replaced every drive" (call: Call) {
   var (rack, older) = recorded_array(4)
   var newer = restart(edit rack)
   for bay in 0..4 {
@@ -81,7 +81,9 @@ test "that holds when the newer value has replaced every drive" (call: Call) {
   with Drives = edit rack { expect play(edit newer, 0, 36) == audio(1, 0, 36) }
 }
 
-test "and when the older value had already stopped" (call: Call) {
+test "an earlier value that had already stopped fails with :opened_elsewhere after an open" (
+  call: Call,
+) {
   var (rack, older) = recorded_array(4)
   rack.cut_power()
   with Drives = edit rack { expect older.flush() fails :no_power }

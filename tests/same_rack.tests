@@ -124,7 +124,7 @@ fn Pair.act(edit self, edit rng: Rng) {
   }
 }
 
-test "any requests and faults leave the same drives" (seed: Int) {
+test "the rack matches the plain one after any requests and faults" (seed: Int) {
   var rng = random.new(seed), pair = Pair.new(bays: 3, blocks: 10, seed)
   for _ in 0..100 {
     pair.act(edit rng)
@@ -132,7 +132,7 @@ test "any requests and faults leave the same drives" (seed: Int) {
   }
 }
 
-test "so does a drive that overfills its cache and several slabs of memory" {
+test "the rack matches the plain one when a drive overfills its cache and several slabs of memory" {
   var pair = Pair.new(bays: 1, blocks: 9000, seed: each(0..3))
   for first in 0..9000 by 300 { pair.ask(:store(0, first, audio(1, first, 300))) }
   pair.ask(:store(0, 4000, audio(2, 4000, 300)))

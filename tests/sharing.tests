@@ -46,7 +46,7 @@ test "once an array has been opened again, the older value can't write" {
   expect values(edit rack, edit array) is [1 | 2, 1, 1, 1]
 }
 
-test "nor can it play stale audio from a drive that the newer value never saw" {
+test "an older value can't play stale audio from a drive that the newer one never saw" {
   var (rack, older) = recorded_rack(3)
   rack.fail_drive(0)
   var newer = with Drives = edit rack { DiskArray.open() }
@@ -93,7 +93,7 @@ test "a drive that create takes counts as failed for the array that had it" {
   expect plays(edit rack, edit other, 2)
 }
 
-test "so does one that's taken as a spare" {
+test "a drive that's taken as a spare counts as failed for the array that had it" {
   var (rack, array, other) = two_recordings()
   rack.fail_drive(3)
   with Drives = edit rack {

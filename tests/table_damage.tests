@@ -46,7 +46,7 @@ fn rebuilt_rack() -> (Rack, DiskArray) {
   (rack, array)
 }
 
-test "a block that really was lost stays so" {
+test "a block that really was lost stays so when one table is damaged" {
   var (rack, array) = rebuilt_rack()
   flip(edit rack, each(0, 4, 2), table_block, bit: 2)
   array = restart(edit rack)
@@ -114,11 +114,13 @@ test "any damage to one table changes nothing, or with two drives in use, only a
   expect_damage_contained(each(0..100), shapes.small(drives: each(3, 4)))
 }
 
-test "that holds in any small shape" (seed: Int) {
+test "damage to one table changes nothing or only adds doubt, in any small shape" (seed: Int) {
   expect_damage_contained(seed, shapes.any_small(seed))
 }
 
-test "it holds across two pages" { expect_damage_contained(each(0..20), shapes.two_pages) }
+test "damage to one table changes nothing or only adds doubt, across two pages" {
+  expect_damage_contained(each(0..20), shapes.two_pages)
+}
 
 test "a loss whose save was cut short is still known, whichever table is then damaged" {
   var (before, array) = helpers.recorded_array(each(3, 4), seed: each(0..4))

@@ -30,7 +30,7 @@ test "a drive that was absent at open is taken back, however many restarts later
   expect_ones(edit rack, edit array)
 }
 
-test "so is one that failed while the array was open, once it works again" {
+test "a drive that failed while the array was open is taken back, once it works again" {
   var (rack, array) = filled_rack()
   rack.fail_drive(1)
   expect_ones(edit rack, edit array)
@@ -44,7 +44,7 @@ test "so is one that failed while the array was open, once it works again" {
   expect values(edit rack, edit array, 128) == List.filled(4, u8(2)) + List.filled(124, u8(1))
 }
 
-test "so is one that was moved, from the bay that it's in now" {
+test "a drive that was moved is taken back from the bay that it's in now" {
   var (rack, array) = filled_rack()
   rack.swap_drives(1, 4)
   with Drives = edit rack {
@@ -58,7 +58,7 @@ test "so is one that was moved, from the bay that it's in now" {
   }
 }
 
-test "the journal isn't taken for it, and goes on working" {
+test "the journal isn't taken for the dropped drive, and goes on working" {
   var (rack, array) = journaled_rack()
   array = loosen(edit rack, 1)
   expect take_back(edit rack, edit array, 3) fails :drive_in_use(3)
@@ -73,7 +73,7 @@ test "the journal isn't taken for it, and goes on working" {
   expect found[0] is 1 | 2 and found[1..].all(value => value == 1)
 }
 
-test "another array's drive isn't taken for it, and an earlier value takes nothing back" {
+test "take_back refuses another array's drive, and an earlier value takes nothing back" {
   var (rack, first) = filled_rack()
   other = with Drives = edit rack { DiskArray.create([3, 4, 5], options) }
   rack.fail_drive(1)
@@ -92,7 +92,7 @@ test "another array's drive isn't taken for it, and an earlier value takes nothi
   with Drives = edit rack { expect DiskArray.open(other.id()).status() == :healthy }
 }
 
-test "a power cut at any request leaves the array healthy, or the drive there to be taken back" {
+test "a cut at any request of take_back leaves the array healthy, or the drive there to take back" {
   seed = each_seed()
   at_every_request(after => {
     var (rack, _) = filled_rack(seed)
@@ -118,7 +118,7 @@ test "nothing is taken back during a rebuild" {
   expect array.status() == :rebuilding(0, 32)
 }
 
-test "it reads one label and writes six, far below its limit of 100 blocks each way" {
+test "take_back reads one label and writes six, far below its limit of 100 blocks each way" {
   var rack = Rack.new(5, 9280)
   var array = with Drives = edit rack { DiskArray.create([0, 1, 2, 3, 4]) }
   fill(edit rack, edit array, 0, 3072, 1)

@@ -39,7 +39,7 @@ fn expect_mendable(edit rack: Rack, edit array: DiskArray) {
   with Drives = edit rack { expect play(edit array, 0, 24) == audio(1, 0, 24) }
 }
 
-test "if the drive fails, the array goes on degraded, and can take it back later" {
+test "if a drive fails as it's taken back, the array goes on degraded, and can take it back later" {
   seed = each(0..4)
   restarts = each(false, true)
   at_every_request(after => {
@@ -72,7 +72,7 @@ test "a drive that failed while it was being taken back is never mistaken for it
   })
 }
 
-test "if another drive fails, the array is stopped or degraded, and loses nothing" {
+test "if another drive fails during take_back, the array stops or is degraded, and loses nothing" {
   seed = each(0..4)
   victim = each(0, 2)
   at_every_request(after => {
@@ -92,7 +92,7 @@ test "if another drive fails, the array is stopped or degraded, and loses nothin
   })
 }
 
-test "if the journal fails, the drive is taken back all the same" {
+test "if the journal fails during take_back, the drive is taken back all the same" {
   seed = each(0..4)
   at_every_request(after => {
     var (rack, array) = loosened(seed)
@@ -116,7 +116,7 @@ fn expect_mendable_after_any_cut_open(before: Rack) {
   })
 }
 
-test "a power cut stops the value, and one that comes with a loose cable loses nothing either" {
+test "a power cut during take_back stops the value, and loses nothing even with a loose cable" {
   seed = each(0..3)
   at_every_request(after => {
     var (rack, array) = loosened(seed)
@@ -149,7 +149,7 @@ test "a drive that fails at any request of an open can be taken back" {
   })
 }
 
-test "one that fails during a flush is taken back only if its audio was safe by then" {
+test "a drive that fails during a flush is taken back only if its audio was safe by then" {
   seed = each(0..4)
   at_every_request(after => {
     var (rack, array) = recorded_array(3, seed)

@@ -45,7 +45,7 @@ test "a drive that was out during a write needs a rebuild, and then has the new 
   with Drives = edit rack { expect play(edit array, first, 1) == audio(2, first, 1) }
 }
 
-test "so does one that left with writes unflushed, with or without a journal" {
+test "a drive that left with writes unflushed needs a rebuild, with or without a journal" {
   seed = each(0..4)
   var (rack, array) = if each(false, true) {
     journaled_array(3, seed)
@@ -64,7 +64,7 @@ test "so does one that left with writes unflushed, with or without a journal" {
   expect_refused(edit rack, edit array, 1)
 }
 
-test "wherever a write is cut short, the drive is refused or else the array is as it was" {
+test "wherever a write is cut short, the dropped drive is refused or else the array is as it was" {
   seed = each(0..4)
   at_every_request(after => {
     var (rack, _) = recorded_array(3, seed)
@@ -80,7 +80,7 @@ test "wherever a write is cut short, the drive is refused or else the array is a
   })
 }
 
-test "a write that's empty or refused, or a change of journal, costs the drive nothing" {
+test "a write that's empty or refused, or a change of journal, costs a dropped drive nothing" {
   var (rack, _) = journaled_array(3)
   var array = loosen(edit rack, 1)
   with Drives = edit rack {
@@ -93,7 +93,7 @@ test "a write that's empty or refused, or a change of journal, costs the drive n
   expect_taken_back(edit rack, edit array, 1)
 }
 
-test "a spare that was dropped is refused, and the drive that it was to replace isn't" {
+test "take_back refuses a spare that was dropped, and not the drive that it was to replace" {
   var (rack, _) = recorded_array(3)
   var array = loosen(edit rack, 1)
   spare = rack.add_drive(drive_blocks)
@@ -124,7 +124,7 @@ test "of the drives that a slot has had, only the last is taken back" {
   expect_taken_back(edit rack, edit array, spare)
 }
 
-test "nor is an earlier drive of another slot, or a journal that was dropped" {
+test "take_back refuses an earlier drive of another slot, and a journal that was dropped" {
   var (rack, array) = journaled_array(3)
   for bay in [0, 3] { rack.fail_drive(bay) }
   rebuild_onto(edit rack, edit array, rack.add_drive(drive_blocks))
@@ -133,7 +133,7 @@ test "nor is an earlier drive of another slot, or a journal that was dropped" {
   expect_refused(edit rack, edit array, each(0, 3))
 }
 
-test "a drive that's too small is refused, even with the right label" {
+test "take_back refuses a drive that's too small, even with the right label" {
   var (rack, _) = recorded_array(3)
   var array = loosen(edit rack, 1)
   blocks = each(0, drive_blocks - 1)
@@ -143,7 +143,7 @@ test "a drive that's too small is refused, even with the right label" {
   with Drives = edit rack { expect array.take_back(99) fails :unusable_drive(99) }
 }
 
-test "a drive that has been put to another use is refused" {
+test "take_back refuses a drive that has been put to another use" {
   var (rack, _) = recorded_array(3)
   var array = loosen(edit rack, 1)
   in_bays = [1, rack.add_drive(drive_blocks), rack.add_drive(drive_blocks)]
