@@ -14,6 +14,7 @@ data Block { versions: List<Size?> = [0] }
 
 fn Block.latest(self) -> Size? { @versions[@versions.size - 1] }
 
+// What's known of the array from one step to the next.
 type Model {
   shape: Shape,
   blocks: Map<Size, Block>,   // Those in the shape's spans, and any others that have been lost.
@@ -21,23 +22,29 @@ type Model {
   takes: Size = 0,
   members: List<Size>,  // The bays that the array used after the last step.
   status: Status = :healthy,
-  spare: Size? = none,             // The bay that this step offered as a spare.
-  stripes_asked: Size = 0,         // How many stripes this step asked to have rebuilt.
   failed_bays: Set<Size> = Set(),  // The drives that have failed since the array was last healthy.
   journal: JournalDrive? = none,
-  returning: Size? = none,      // The bay that this step asked to have taken back.
-  has_restarted: Bool = false,  // Whether this step opened the array again.
-  intact: Size? = none,         // A dropped drive that has surely missed nothing.
-  stale: Set<Size> = Set(),     // The drives that surely have.
+  intact: Size? = none,      // A dropped drive that has surely missed nothing.
+  stale: Set<Size> = Set(),  // The drives that surely have.
+
   // Whether a drive in use has failed and come back since the flush.
   has_hidden_loss: Bool = false,
+}
+
+// What one step did, which says how the array may have changed.
+data Step {
+  spare: Size? = none,      // The bay that it offered as a spare.
+  returning: Size? = none,  // The bay that it asked to have taken back.
+  stripes_asked: Size = 0,  // How many stripes it asked to have rebuilt.
+  has_offered_journal: Bool = false,
+  has_restarted: Bool = false,
+  is_quiet: Bool = false,  // Whether no write was unflushed, either before its call or after.
 }
 
 // The drive that a session may use as a journal, and for nothing else.
 data JournalDrive {
   bay: Size,
   is_attached: Bool = false,  // As it was after the last step.
-  may_join: Bool = false,     // Whether this step offered it.
   may_leave: Bool = false,    // Whether it may have failed or been detached, since it joined.
 }
 
@@ -108,8 +115,11 @@ fn Model.settle(edit self, edit array: DiskArray) {
   @has_hidden_loss = false
 }
 
-fn Model.act(edit self, edit array: DiskArray, edit rng: Rng) {
-  if @journal is not none and rng.below(5) == 0 { return @change_journal(edit array, edit rng) }
+fn Model.act(edit self, edit array: DiskArray, edit step: Step, edit rng: Rng) {
+  if @journal is not none and rng.below(5) == 0 {
+    return @change_journal(edit array, edit step, edit rng)
+  }
+
   (first, count) = @shape.any_blocks(edit rng)
   match rng.below(10) {
     0..=2 => @write(edit array, first, count)
@@ -118,10 +128,13 @@ fn Model.act(edit self, edit array: DiskArray, edit rng: Rng) {
     6 => if array.status() is :degraded {
       @flush(edit array)
       bay = rng.below(@shape.drives + 1)
-      @spare = bay
+      step.spare = bay
       array.start_rebuild(bay) catch :unusable_drive(_) | :drive_in_use(_) {}
     }
-    else => @rebuild(edit array, @shape.any_rebuild_step(edit rng))
+    else => {
+      step.stripes_asked = @shape.any_rebuild_step(edit rng)
+      @rebuild(edit array, step.stripes_asked)
+    }
   }
 }
 
@@ -135,12 +148,12 @@ fn Model.plug_in(edit self, edit rack: Rack, bay: Size) {
 }
 
 // Mostly leaves the audio alone, so that a dropped drive often misses nothing.
-fn Model.act_with_loose_cables(edit self, edit array: DiskArray, edit rng: Rng) {
-  if rng.below(3) == 0 { return @act(edit array, edit rng) }
+fn Model.act_with_loose_cables(edit self, edit array: DiskArray, edit step: Step, edit rng: Rng) {
+  if rng.below(3) == 0 { return @act(edit array, edit step, edit rng) }
 
   @flush(edit array)
   bay = rng.below(@shape.drives + 1)
-  @returning = bay
+  step.returning = bay
   array.take_back(bay) catch problem {
     match problem {
       :needs_rebuild(_) => expect bay != @intact
@@ -154,29 +167,29 @@ fn Model.act_with_loose_cables(edit self, edit array: DiskArray, edit rng: Rng) 
   expect array.bays().has(bay)
 }
 
-// Notes what's known of the drives that left in a step. In a quiet one, no write was unflushed.
-fn Model.note_dropped(edit self, array: DiskArray, is_quiet: Bool) {
-  may_have_finished = @status is :rebuilding(done, all) and done + @stripes_asked >= all
-  if may_have_finished or @spare == @intact or array.bays().any(bay => bay == @intact) {
+// Notes what's known of the drives that left in a step.
+fn Model.note_dropped(edit self, array: DiskArray, step: Step) {
+  may_have_finished = @status is :rebuilding(done, all) and done + step.stripes_asked >= all
+  if may_have_finished or step.spare == @intact or array.bays().any(bay => bay == @intact) {
     @intact = none
   }
 
   for bay in @members {
     if array.bays().has(bay) { continue }
-    if @status is not :rebuilding(_, _) and is_quiet { @intact = bay }
+    if @status is not :rebuilding(_, _) and step.is_quiet { @intact = bay }
     if @status is :rebuilding(_, _) and not may_have_finished { @stale.add(bay) }
   }
 }
 
 // Attaches the journal, or now and then detaches it.
-fn Model.change_journal(edit self, edit array: DiskArray, edit rng: Rng) {
+fn Model.change_journal(edit self, edit array: DiskArray, edit step: Step, edit rng: Rng) {
   is_attaching = array.journal() is none
   if not is_attaching and rng.below(10) > 0 { return }
 
   @flush(edit array)
   edit journal = @journal else panic("this session has a journal")
   if is_attaching {
-    journal.may_join = true
+    step.has_offered_journal = true
     array.attach_journal(journal.bay) catch :unusable_drive(_) { expect journal.may_leave }
   } else {
     journal.may_leave = true
@@ -192,14 +205,14 @@ fn Model.journal_reads(self) -> Size {
 }
 
 // The journal only joins if it's attached, and only leaves if it fails or is detached.
-fn JournalDrive.check(edit self, rack: Rack, array: DiskArray) {
+fn JournalDrive.check(edit self, rack: Rack, array: DiskArray, step: Step) {
   is_attached = array.journal() == @bay
-  expect is_attached == @is_attached or if is_attached { @may_join } else { @may_leave }
+  expect is_attached == @is_attached
+    or if is_attached { step.has_offered_journal } else { @may_leave }
   self = JournalDrive { bay: @bay, is_attached, may_leave: rack.has_failed(@bay) }
 }
 
-fn Model.rebuild(edit self, edit array: DiskArray, stripes: Size) {
-  @stripes_asked = stripes
+fn Model.rebuild(self, edit array: DiskArray, stripes: Size) {
   is_healthy = array.rebuild(stripes) catch :no_spare {
     expect array.status() is :degraded
     return
@@ -220,20 +233,20 @@ fn Model.progress(self, status: Status) -> Size {
 }
 
 // Checks which drives the array uses after a step, and any restarts that it led to.
-fn Model.check_members(edit self, array: DiskArray) {
+fn Model.check_members(edit self, array: DiskArray, step: Step) {
   status = array.status()
   expect array.bays().size == @shape.drives - Int(status is :degraded)
 
   // A drive only leaves if it failed. It only comes back as a spare with no stripes done, or by
   // being taken back when it has missed nothing.
   is_back = @status is not :healthy
-    and @returning is some(bay)
+    and step.returning is some(bay)
     and not @members.has(bay)
     and array.bays().has(bay)
     and not @stale.has(bay)
 
   // An open only takes one back if it's left without another.
-  is_last_resort = @has_restarted
+  is_last_resort = step.has_restarted
     and @status is not :healthy
     and status is :degraded
     and @members.any(bay => not array.bays().has(bay))
@@ -241,19 +254,18 @@ fn Model.check_members(edit self, array: DiskArray) {
   for bay in @members { expect array.bays().has(bay) or @failed_bays.has(bay) }
   for bay in array.bays() {
     expect @members.has(bay)
-      or (bay == @spare and status is :rebuilding(0, _))
-      or (bay == @returning and is_back and status is not :rebuilding(_, _))
+      or (bay == step.spare and status is :rebuilding(0, _))
+      or (bay == step.returning and is_back and status is not :rebuilding(_, _))
       or (is_last_resort and not @stale.has(bay))
   }
 
   // A rebuild never goes back, and never counts stripes that it wasn't asked to do.
   if status is not :degraded and not is_back {
-    expect @progress(@status) <= @progress(status) <= @progress(@status) + @stripes_asked
+    expect @progress(@status) <= @progress(status) <= @progress(@status) + step.stripes_asked
   }
 
   @stale.retain(bay => not array.bays().has(bay))
-  (@members, @status, @spare, @returning, @stripes_asked) = (array.bays(), status, none, none, 0)
-  @has_restarted = false
+  (@members, @status) = (array.bays(), status)
 }
 
 // Sometimes plans a power cut, and sometimes a drive's failure, for the next few requests.
@@ -273,7 +285,6 @@ fn Model.plan_faults(edit self, edit rack: Rack, edit rng: Rng, bays: Size, odds
 
 // Starts the array again, through whatever further faults come while it's being opened.
 fn Model.restart(edit self, edit rack: Rack, edit rng: Rng, bays: Size) -> DiskArray {
-  @has_restarted = true
   loop {
     if rng.below(4) > 0 { rack.cut_power() }  // Otherwise the drives may keep their caches.
     rack.restore_power()
@@ -322,12 +333,13 @@ fn run_session(seed: Int, shape: Shape, has_journal: Bool = false, has_loose_cab
   for _ in 0..150 {
     model.plan_faults(edit rack, edit rng, bays, odds: 8)
     if has_loose_cables { model.plug_in(edit rack, rng.below(bays)) }
-    var is_running = true, is_quiet = model.marked.is_empty()
+    was_flushed = model.marked.is_empty()
+    var step = Step {}, is_running = true
     with Drives = edit rack {
       if has_loose_cables {
-        model.act_with_loose_cables(edit array, edit rng)
+        model.act_with_loose_cables(edit array, edit step, edit rng)
       } else {
-        model.act(edit array, edit rng)
+        model.act(edit array, edit step, edit rng)
       }
     } catch problem {
       model.expect_excused(problem)
@@ -335,11 +347,12 @@ fn run_session(seed: Int, shape: Shape, has_journal: Bool = false, has_loose_cab
     }
 
     rack.cancel_schedule()
-    is_quiet = is_quiet and model.marked.is_empty()
-    if not is_running or rng.below(50) == 0 { array = model.restart(edit rack, edit rng, bays) }
-    model.note_dropped(array, is_quiet)
-    model.check_members(array)
-    if edit model.journal is some(journal) { journal.check(rack, array) }
+    step.is_quiet = was_flushed and model.marked.is_empty()
+    step.has_restarted = not is_running or rng.below(50) == 0
+    if step.has_restarted { array = model.restart(edit rack, edit rng, bays) }
+    model.note_dropped(array, step)
+    model.check_members(array, step)
+    if edit model.journal is some(journal) { journal.check(rack, array, step) }
     if model.has_hidden_loss { continue }
     if array.status() is :healthy and array.bays().all(bay => not rack.has_failed(bay)) {
       expect shape.parity_matches(rack, array.bays())
