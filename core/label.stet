@@ -4,6 +4,7 @@
 import bitset { BitSet }
 import crc
 import ../drives { block_size }
+import ./bitmaps { load_bits, store_bits }
 import ./layout { ChunkBlocks, DriveCount, Layout, StripeCount, max_regions }
 
 const magic = "StParity"
@@ -160,27 +161,4 @@ pub fn decode(bytes: [u8]) -> Label? {
   state = State { array_id, layout, generation, health, has_journal, marks, dropped_in }
   if not state.is_consistent() { return none }
   Label { slot, state }
-}
-
-// Fills `bytes` with the part of a set that starts at `first`, lowest bit first.
-pub fn store_bits(set: BitSet, first: Size, edit bytes: [u8]) {
-  bytes.fill(0)
-  set.each_in(first, first + bytes.size * 8, number => {
-    bytes[(number - first) / 8] |= u8(1) << ((number - first) % 8)
-  })
-}
-
-// Adds to a set what `store_bits` wrote.
-pub fn load_bits(edit set: BitSet, first: Size, bytes: [u8]) {
-  require bytes.size % 8 == 0
-
-  for at in 0..bytes.size by 8 {
-    var word = bytes.load_le64(at)
-    while word != 0 {
-      decreases word
-
-      set.add(first + at * 8 + word.trailing_zeros())
-      word &= word - 1
-    }
-  }
 }

@@ -6,7 +6,7 @@
 
 import bitset { BitSet }
 import ../drives { block_size }
-import ./label { load_bits, store_bits }
+import ./bitmaps { load_bits, store_bits }
 import ./layout { lost_table_block, page_bits }
 import ./members { Members }
 
