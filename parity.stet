@@ -234,29 +234,29 @@ pub fn DiskArray.write(edit self, first: Int, bytes: [u8]) fails Problem uses Dr
 
 // Marks the regions of the blocks `first..end`.
 fn DiskArray.mark(edit self, first: Size, end: Size) {
-  spec shape = (old self).layout()
+  spec old_layout = (old self).layout()
   proved require first < end and @members.is_saved()
-  claim @layout() == shape and identical(@lost, old @lost)
+  claim @layout() == old_layout and identical(@lost, old @lost)
   claim every region: Size {
     @members.state.marks.has(region)
-      == (shape.overlaps(region, first, end) or (old @members).state.marks.has(region))
+      == (old_layout.overlaps(region, first, end) or (old @members).state.marks.has(region))
   }
 
   claim if succeeds { @members.is_saved() }
   claim if succeeds {
-    every stripe in first / shape.stripe_blocks()..end.ceil_div(shape.stripe_blocks()) {
+    every stripe in first / old_layout.stripe_blocks()..end.ceil_div(old_layout.stripe_blocks()) {
       @members.is_marked(stripe)
     }
   }
 
   region_blocks = @layout().region_blocks()
-  proof layout.regions_cover_stripes(shape, first, end)
+  proof layout.regions_cover_stripes(old_layout, first, end)
   first_region = first / region_blocks
   end_region = end.ceil_div(region_blocks)
 
   // Without this step, the prover takes a minute to connect the lemma with the marks.
   prove every region: Size {
-    (first_region <= region < end_region) == shape.overlaps(region, first, end)
+    (first_region <= region < end_region) == old_layout.overlaps(region, first, end)
   }
 
   @members.mark(first_region, end_region)
@@ -433,19 +433,19 @@ pub fn DiskArray.rebuild(edit self, max_stripes: Size) -> Bool fails Problem use
 // The marks stay until the end, so a recovery that's interrupted just starts again.
 fn DiskArray.recover(edit self) {
   spec marks = (old @members).state.marks
-  spec plan = (old self).layout()
+  spec old_layout = (old self).layout()
   proved require @members.is_saved()
   claim if succeeds { @members.has_no_new_drive(old @members.bays) }
 
   // It revisits only marked stripes. Before the marks are cleared, it has replayed the whole
   // journal or else revisited them all.
   claim before stripes.resync(_, _, stripe) {
-    stripe < plan.stripes and marks.has(stripe / plan.region_stripes)
+    stripe < old_layout.stripes and marks.has(stripe / old_layout.region_stripes)
   }
 
   claim before DiskArray.flush(_) {
-    stripes.replay returned true or every stripe in 0..plan.stripes {
-      if marks.has(stripe / plan.region_stripes) { is_recovered(stripe) }
+    stripes.replay returned true or every stripe in 0..old_layout.stripes {
+      if marks.has(stripe / old_layout.region_stripes) { is_recovered(stripe) }
     }
   }
 
@@ -457,26 +457,26 @@ fn DiskArray.recover(edit self) {
 
   if stripes.replay(edit @members, edit @buffers) { return @flush() }
 
-  shape = @layout()
+  layout = @layout()
   regions = @members.state.marks.list()
   for done, region in regions {
     invariant @members.follows(old @members) and @only_loses_marked_blocks(old self)
 
     // No stripe of the regions so far has been left out.
-    invariant every stripe in 0..shape.stripes {
-      if regions[..done].has(stripe / shape.region_stripes) { is_recovered(stripe) }
+    invariant every stripe in 0..layout.stripes {
+      if regions[..done].has(stripe / layout.region_stripes) { is_recovered(stripe) }
     }
 
-    first = region * shape.region_stripes
-    for stripe in first..min(first + shape.region_stripes, shape.stripes) {
+    first = region * layout.region_stripes
+    for stripe in first..min(first + layout.region_stripes, layout.stripes) {
       invariant @members.follows(old @members) and @only_loses_marked_blocks(old self)
-      invariant every earlier in 0..shape.stripes {
-        if regions[..done].has(earlier / shape.region_stripes) or first <= earlier < stripe {
+      invariant every earlier in 0..layout.stripes {
+        if regions[..done].has(earlier / layout.region_stripes) or first <= earlier < stripe {
           is_recovered(earlier)
         }
       }
 
-      prove stripe / shape.region_stripes == region
+      prove stripe / layout.region_stripes == region
       if not stripes.resync(edit @members, edit @buffers, stripe) { @lose_missing_chunk(stripe) }
     }
   }

@@ -21,7 +21,7 @@ pub spec fn Column.run(self, first: Int, count: Int) -> u8 {
 }
 
 // The parity that the column's data should have.
-pub spec fn Column.total(self, layout: Layout) -> u8 { @run(0, layout.drives - 1) }
+pub spec fn Column.total(self, layout: Layout) -> u8 { @run(0, layout.data_chunks()) }
 
 // Where the column's byte is, in a request that starts at this block of a drive.
 pub spec fn Column.index_in(self, layout: Layout, block: Int) -> Int {
@@ -32,7 +32,7 @@ pub spec fn Column.index_in(self, layout: Layout, block: Int) -> Int {
 // Where a chunk's byte is, in audio that starts at this block of the array.
 pub spec fn Column.place_in(self, layout: Layout, chunk: Int, first: Int) -> Int {
   opaque
-  ((@stripe * (layout.drives - 1) + chunk) * layout.chunk_blocks - first) * block_size + @offset
+  ((@stripe * layout.data_chunks() + chunk) * layout.chunk_blocks - first) * block_size + @offset
 }
 
 // What the drive in a slot holds.
@@ -56,7 +56,7 @@ pub spec fn Column.is_sound(self, layout: Layout) -> Bool {
 // Whether audio that starts at this block of the array has each of the column's bytes that it
 // reaches.
 pub spec fn Column.is_in(self, layout: Layout, first: Int, audio: [u8]) -> Bool {
-  every chunk in 0..layout.drives - 1 {
+  every chunk in 0..layout.data_chunks() {
     at = @place_in(layout, chunk, first)
     if 0 <= at < audio.size { audio[at] == @byte(chunk) }
   }

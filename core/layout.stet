@@ -68,7 +68,12 @@ pub fn Layout.fit(
   best
 }
 
-pub fn Layout.data_chunks(self) -> Size { @drives - 1 }
+pub fn Layout.data_chunks(self) -> Size {
+  // Other claims are stated with this, so a slip here mustn't go unnoticed.
+  claim result + 1 == @drives
+
+  @drives - 1
+}
 
 // How many blocks of data there are in a stripe, in a region and in the whole array.
 pub fn Layout.stripe_blocks(self) -> Size { @data_chunks() * @chunk_blocks }

@@ -21,14 +21,14 @@ pub fn LostBlocks.new() -> LostBlocks { LostBlocks {} }
 // was being added is still marked, so recovery loses it again, and one that was being removed has
 // its new audio.
 pub fn LostBlocks.load(edit members: Members) -> LostBlocks {
-  spec shape = (old members).state.layout
+  spec old_layout = (old members).state.layout
   claim if succeeds { members.follows(old members) } else { members.is_stopped() }
-  claim if succeeds { result.is_below(shape.blocks()) }
+  claim if succeeds { result.is_below(old_layout.blocks()) }
 
   layout = members.state.layout
   var lost = LostBlocks {}, bytes = List.filled(block_size, u8(0))
   for page in 0..layout.lost_pages() {
-    invariant members.follows(old members) and lost.is_below(shape.blocks())
+    invariant members.follows(old members) and lost.is_below(old_layout.blocks())
 
     var copies = List<BitSet>(), in_any = BitSet.new()
     for slot in 0..members.bays.size {

@@ -18,18 +18,18 @@ pub fn Buffers.new(layout: Layout) -> Buffers {
   size = layout.chunk_blocks * block_size
   Buffers {
     sum: List.filled(size, u8(0)),
-    operands: List.filled(min(layout.drives - 2, terms_at_once) * size, u8(0)),
+    operands: List.filled(min(layout.data_chunks() - 1, terms_at_once) * size, u8(0)),
   }
 }
 
 // Reads whole blocks of data, starting at `first`.
 pub fn read(edit members: Members, edit buffers: Buffers, first: Size, edit into: [u8]) {
-  spec shape = (old members).state.layout
+  spec old_layout = (old members).state.layout
   proved require into.size % block_size == 0
   claim if succeeds { members.follows(old members) } else { members.is_stopped() }
   claim every column: Column {
-    if succeeds and column.is_sound(shape) and reads_agree(shape, column) {
-      column.is_in(shape, first, into)
+    if succeeds and column.is_sound(old_layout) and reads_agree(old_layout, column) {
+      column.is_in(old_layout, first, into)
     }
   }
 
@@ -39,8 +39,8 @@ pub fn read(edit members: Members, edit buffers: Buffers, first: Size, edit into
     decreases into.size - done
     invariant members.follows(old members) and done % block_size == 0 and done <= into.size
     invariant every column: Column {
-      if column.is_sound(shape) and reads_agree(shape, column) {
-        column.is_in(shape, first, into[..done])
+      if column.is_sound(old_layout) and reads_agree(old_layout, column) {
+        column.is_in(old_layout, first, into[..done])
       }
     }
 
@@ -48,11 +48,11 @@ pub fn read(edit members: Members, edit buffers: Buffers, first: Size, edit into
     end = min(into.size, done + (stripe_blocks - block % stripe_blocks) * block_size)
     read_stripe(edit members, edit buffers, block, edit into[done..end])
     prove every column: Column {
-      if column.is_sound(shape) and reads_agree(shape, column) {
-        column.is_in(shape, first, into[..end])
+      if column.is_sound(old_layout) and reads_agree(old_layout, column) {
+        column.is_in(old_layout, first, into[..end])
       }
     } by {
-      stripes_join(shape, column, first, into, done, end)
+      stripes_join(old_layout, column, first, into, done, end)
     }
 
     done = end
@@ -62,18 +62,19 @@ pub fn read(edit members: Members, edit buffers: Buffers, first: Size, edit into
 // Reads blocks that are all in one stripe. What's on a missing drive is left until last, since most
 // of what it's worked out from has often been read by then.
 fn read_stripe(edit members: Members, edit buffers: Buffers, first: Size, edit into: [u8]) {
-  spec shape = (old members).state.layout
-  spec this = first / shape.stripe_blocks()
+  spec old_layout = (old members).state.layout
+  spec this = first / old_layout.stripe_blocks()
   proved require into.size % block_size == 0
-  proved require first % shape.stripe_blocks() + into.size / block_size <= shape.stripe_blocks()
+  proved require first % old_layout.stripe_blocks() + into.size / block_size
+    <= old_layout.stripe_blocks()
   claim if succeeds { members.follows(old members) } else { members.is_stopped() }
   claim before Members.read(now, slot, _, _) { slot != now.missing_slot(this) }
   claim every column: Column {
     if succeeds
         and column.stripe == this
-        and column.is_sound(shape)
-        and reads_agree(shape, column) {
-      column.is_in(shape, first, into)
+        and column.is_sound(old_layout)
+        and reads_agree(old_layout, column) {
+      column.is_in(old_layout, first, into)
     }
   }
 
@@ -157,13 +158,13 @@ type Piece { stripe: Size, chunk: Size, block: Size, start: Size, end: Size }
 spec fn Piece.is_within(self, layout: Layout, size: Int) -> Bool {
   stride = layout.chunk_blocks * block_size
   @start < @end <= min(size, @start + stride)
-    and @chunk < layout.drives - 1
-    and size - @end < (layout.drives - 1 - @chunk) * stride
+    and @chunk < layout.data_chunks()
+    and size - @end < (layout.data_chunks() - @chunk) * stride
 }
 
 // Whether `into` has the column's byte of each other chunk that it reaches.
 spec fn Piece.has_neighbors(self, layout: Layout, column: Column, into: [u8]) -> Bool {
-  every other in 0..layout.drives - 1 {
+  every other in 0..layout.data_chunks() {
     at = @start
       + (other - @chunk) * (layout.chunk_blocks * block_size)
       + column.index_in(layout, @block)
@@ -173,21 +174,22 @@ spec fn Piece.has_neighbors(self, layout: Layout, column: Column, into: [u8]) ->
 
 // Fills a missing piece, once the rest of `into` has been read. Returns false if a drive failed.
 fn work_out(edit members: Members, edit buffers: Buffers, piece: Piece, edit into: [u8]) -> Bool {
-  spec shape = (old members).state.layout
+  spec old_layout = (old members).state.layout
   claim if succeeds { members.follows(old members) } else { members.is_stopped() }
   claim every at in 0..into.size { piece.start <= at < piece.end or into[at] == (old into)[at] }
 
   // The parity and each other chunk count exactly once, whether from `into` or from their drive.
   claim every column: Column {
-    at = column.index_in(shape, piece.block)
+    at = column.index_in(old_layout, piece.block)
     if succeeds
         and result
         and column.stripe == piece.stripe
         and 0 <= at < piece.end - piece.start
-        and reads_agree(shape, column)
-        and piece.is_within(shape, into.size)
-        and piece.has_neighbors(shape, column, old into) {
-      into[piece.start + at] == (column.parity ^ column.total(shape) ^ column.byte(piece.chunk))
+        and reads_agree(old_layout, column)
+        and piece.is_within(old_layout, into.size)
+        and piece.has_neighbors(old_layout, column, old into) {
+      into[piece.start + at]
+        == (column.parity ^ column.total(old_layout) ^ column.byte(piece.chunk))
     }
   }
 
@@ -253,29 +255,31 @@ pub spec fn is_covered(members: Members, block: Int, size: Int) -> Bool {
 
 // Writes whole blocks of data, starting at `first`, along with their parity.
 pub fn write(edit members: Members, edit buffers: Buffers, first: Size, bytes: [u8]) {
-  spec shape = (old members).state.layout
-  spec end_stripe = (first + bytes.size / block_size).ceil_div(shape.stripe_blocks())
-  proved require end_stripe <= shape.stripes
-  proved require every stripe in first / shape.stripe_blocks()..end_stripe {
+  spec old_layout = (old members).state.layout
+  spec end_stripe = (first + bytes.size / block_size).ceil_div(old_layout.stripe_blocks())
+  proved require end_stripe <= old_layout.stripes
+  proved require every stripe in first / old_layout.stripe_blocks()..end_stripe {
     members.is_marked(stripe)
   }
 
   claim before Members.write(now, _, block, written) { is_covered(now, block, written.size) }
   claim if succeeds { members.follows(old members) } else { members.is_stopped() }
   claim succeeds or fails :no_power | :too_many_failures | :opened_elsewhere
-  claim if shape.is_full_stripes(first, bytes.size) { Members.read never called }
+  claim if old_layout.is_full_stripes(first, bytes.size) { Members.read never called }
 
   // Every band is of this audio, and every block of it is in a band.
   claim before write_band(_, _, change) { change.first == first and change.bytes == bytes }
   claim if succeeds {
-    every block in first..first + bytes.size / block_size { is_written(shape, block) }
+    every block in first..first + bytes.size / block_size { is_written(old_layout, block) }
   }
 
   stripe_blocks = members.state.layout.stripe_blocks()
   end = first + bytes.size / block_size
   for stripe in first / stripe_blocks..end.ceil_div(stripe_blocks) {
     invariant members.follows(old members)
-    invariant every block in first..min(end, stripe * stripe_blocks) { is_written(shape, block) }
+    invariant every block in first..min(end, stripe * stripe_blocks) {
+      is_written(old_layout, block)
+    }
 
     write_stripe(edit members, edit buffers, stripe, first, bytes)
   }
@@ -294,17 +298,20 @@ fn write_stripe(
   first: Size,
   bytes: [u8],
 ) {
-  spec shape = (old members).state.layout
-  spec start = stripe * shape.stripe_blocks()
+  spec old_layout = (old members).state.layout
+  spec start = stripe * old_layout.stripe_blocks()
   spec end = first + bytes.size / block_size
-  proved require stripe < shape.stripes and members.is_marked(stripe)
+  proved require stripe < old_layout.stripes and members.is_marked(stripe)
   claim before Members.write(now, _, block, written) { is_covered(now, block, written.size) }
   claim if succeeds { members.follows(old members) } else { members.is_stopped() }
-  claim if first <= start and start + shape.stripe_blocks() <= end { Members.read never called }
+  claim if first <= start and start + old_layout.stripe_blocks() <= end {
+    Members.read never called
+  }
+
   claim before write_band(_, _, change) { change.first == first and change.bytes == bytes }
   claim if succeeds {
-    every block in max(first, start)..min(end, start + shape.stripe_blocks()) {
-      is_written(shape, block)
+    every block in max(first, start)..min(end, start + old_layout.stripe_blocks()) {
+      is_written(old_layout, block)
     }
   }
 
@@ -321,7 +328,7 @@ fn write_stripe(
       if any earlier in 0..done {
         bands[earlier].has(offset / layout.chunk_blocks, offset % layout.chunk_blocks)
       } {
-        is_written(shape, block)
+        is_written(old_layout, block)
       }
     }
 
@@ -329,7 +336,7 @@ fn write_stripe(
 
     // A full stripe's band has every chunk, so there's nothing to read.
     prove if from == 0 and to == stripe_blocks {
-      band.first_chunk == 0 and band.end_chunk == layout.drives - 1
+      band.first_chunk == 0 and band.end_chunk == layout.data_chunks()
     }
 
     change = Change { layout, stripe, band, bytes, first }
@@ -403,15 +410,17 @@ pub fn rebuild(edit members: Members, edit buffers: Buffers, stripe: Size, slot:
 
 // Gives a slot the sum of what all the others hold. Returns false if one of those failed.
 fn recompute_chunk(edit members: Members, edit buffers: Buffers, stripe: Size, slot: Size) -> Bool {
-  spec shape = (old members).state.layout
+  spec old_layout = (old members).state.layout
   require buffers.sum.size == members.state.layout.chunk_blocks * block_size
   claim if succeeds { members.follows(old members) } else { members.is_stopped() }
   claim if succeeds and result { Members.write(_, slot) returned _ }
-  claim before Members.write(_, _, _, bytes) { bytes.size == shape.chunk_blocks * block_size }
+  claim before Members.write(_, _, _, bytes) { bytes.size == old_layout.chunk_blocks * block_size }
   claim before Members.write(_, to, at_block, bytes) {
-    to == slot and at_block == shape.stripe_start(stripe) and every column: Column {
-      if column.stripe == stripe and column.offset < bytes.size and reads_agree(shape, column) {
-        bytes[column.offset] == column.rest_of(shape, slot)
+    to == slot and at_block == old_layout.stripe_start(stripe) and every column: Column {
+      if column.stripe == stripe
+          and column.offset < bytes.size
+          and reads_agree(old_layout, column) {
+        bytes[column.offset] == column.rest_of(old_layout, slot)
       }
     }
   }
@@ -437,7 +446,7 @@ fn recompute_chunk(edit members: Members, edit buffers: Buffers, stripe: Size, s
   } by {
     others_complete(others, column, layout)
     prove layout.chunk_in(stripe, first) == if chunk is none { some(0) } else { none }
-    cancel(column.parity, others.total(column, layout.drives - 1), column.byte(skipped))
+    cancel(column.parity, others.total(column, layout.data_chunks()), column.byte(skipped))
   }
 
   if is_read { members.write(slot, block, buffers.sum) }
@@ -451,7 +460,7 @@ spec fn Change.is_within(self, layout: Layout) -> Bool {
   @layout == layout
     and @stripe < layout.stripes
     and @band.first_row < @band.end_row <= layout.chunk_blocks
-    and @band.first_chunk < @band.end_chunk <= layout.drives - 1
+    and @band.first_chunk < @band.end_chunk <= layout.data_chunks()
 }
 
 // Whether the band has this block of the array.
@@ -492,7 +501,7 @@ fn Change.terms(self) -> Terms {
 
 fn Change.start_of(self, chunk: Size) -> Size {
   claim result
-    == ((@stripe * (@layout.drives - 1) + chunk) * @layout.chunk_blocks + @band.first_row - @first)
+    == ((@stripe * @layout.data_chunks() + chunk) * @layout.chunk_blocks + @band.first_row - @first)
       * block_size
 
   block = @layout.block_at(Place { stripe: @stripe, chunk, row: @band.first_row })
@@ -508,7 +517,7 @@ spec fn Change.reaches(self, column: Column) -> Bool {
 // The column's data with the new audio in it.
 spec fn Change.applied_to(self, column: Column) -> Column {
   opaque
-  chunks = range_list(0, @layout.drives - 1).map(chunk => @byte_after(column, chunk))
+  chunks = range_list(0, @layout.data_chunks()).map(chunk => @byte_after(column, chunk))
   Column { ..column, chunks }
 }
 
@@ -537,7 +546,7 @@ fn write_band(edit members: Members, edit buffers: Buffers, change: Change) {
   claim before Members.write(now, _, block, written) { is_covered(now, block, written.size) }
   claim if succeeds { members.follows(old members) } else { members.is_stopped() }
 
-  claim if change.band.first_chunk == 0 and change.band.end_chunk == change.layout.drives - 1 {
+  claim if change.band.first_chunk == 0 and change.band.end_chunk == change.layout.data_chunks() {
     Members.read never called
   }
 
@@ -607,7 +616,7 @@ fn compute_parity(
 ) -> Bool {
   proved require change.is_within(members.state.layout) and parity.size == change.size()
   claim before Members.read(now, slot, _, _) { slot != now.missing_slot(change.stripe) }
-  claim if change.band.first_chunk == 0 and change.band.end_chunk == change.layout.drives - 1 {
+  claim if change.band.first_chunk == 0 and change.band.end_chunk == change.layout.data_chunks() {
     Members.read never called
   }
 
@@ -691,7 +700,7 @@ fn compute_parity(
           parity[column.index_in(layout, block)] == change.applied_to(column).total(layout)
         }
       } by {
-        updating_works(change, column, layout.drives - 1)
+        updating_works(change, column, layout.data_chunks())
       }
 
       true
@@ -716,25 +725,25 @@ spec fn Others.total(self, column: Column, end: Int) -> u8 {
 
 // Reads those rows, and adds them to `sum`. Returns false if one of their drives failed.
 fn add_others(edit members: Members, others: Others, edit sum: [u8], edit operands: [u8]) -> Bool {
-  spec shape = (old members).state.layout
+  spec old_layout = (old members).state.layout
   claim if succeeds { members.follows(old members) } else { members.is_stopped() }
   claim if succeeds and result { members.state.health == old members.state.health }
   claim before Members.read(now, slot, block, _) {
     now.state.health == (old members).state.health
       and block == others.block
-      and slot < shape.drives
-      and shape.chunk_in(others.stripe, slot) is some(chunk)
+      and slot < old_layout.drives
+      and old_layout.chunk_in(others.stripe, slot) is some(chunk)
       and not (others.first_skipped <= chunk < others.end_skipped)
   }
 
   claim every column: Column {
-    at = column.index_in(shape, others.block)
+    at = column.index_in(old_layout, others.block)
     if succeeds
         and result
         and column.stripe == others.stripe
         and 0 <= at < sum.size
-        and reads_agree(shape, column) {
-      sum[at] == ((old sum)[at] ^ others.total(column, shape.data_chunks()))
+        and reads_agree(old_layout, column) {
+      sum[at] == ((old sum)[at] ^ others.total(column, old_layout.data_chunks()))
     }
   }
 

@@ -57,14 +57,14 @@ proof fn others_are_the_rest(others: Others, column: Column, end: Int) {
 }
 
 proof fn others_complete(others: Others, column: Column, layout: Layout) {
-  require others.first_skipped <= others.end_skipped <= layout.drives - 1
+  require others.first_skipped <= others.end_skipped <= layout.data_chunks()
   claim column.total(layout)
-    == (others.total(column, layout.drives - 1)
+    == (others.total(column, layout.data_chunks())
       ^ column.run(others.first_skipped, others.end_skipped - others.first_skipped))
 
-  others_are_the_rest(others, column, layout.drives - 1)
+  others_are_the_rest(others, column, layout.data_chunks())
   runs_join(column, 0, others.first_skipped, others.end_skipped - others.first_skipped)
-  runs_join(column, 0, others.end_skipped, layout.drives - 1 - others.end_skipped)
+  runs_join(column, 0, others.end_skipped, layout.data_chunks() - others.end_skipped)
 }
 
 // The same rows of the chunks before a piece and after it, as far as `into` has them.
@@ -93,7 +93,7 @@ proof fn neighbors_complete(
   spec at = column.index_in(layout, piece.block)
   spec before = piece.start / stride
   spec after = (into.size - piece.end) / stride
-  spec from_drives = others.total(column, layout.drives - 1)
+  spec from_drives = others.total(column, layout.data_chunks())
 
   require piece.is_within(layout, into.size), piece.has_neighbors(layout, column, into)
   require 0 <= at < piece.end - piece.start
@@ -153,11 +153,11 @@ proof fn recomputing_works(change: Change, others: Others, terms: Terms, column:
 
   claim change.applied_to(column).total(layout)
     == (terms.total(band.end_chunk - band.first_chunk, at)
-      ^ others.total(column, layout.drives - 1))
+      ^ others.total(column, layout.data_chunks()))
 
   after = change.applied_to(column)
   terms_add_up(terms, at, after, band.first_chunk, band.end_chunk - band.first_chunk)
-  others_are_kept(others, column, after, layout.drives - 1)
+  others_are_kept(others, column, after, layout.data_chunks())
   others_complete(others, after, layout)
 }
 
@@ -171,7 +171,7 @@ spec fn Change.difference(self, column: Column, count: Int) -> u8 {
 proof fn updating_works(change: Change, column: Column, end: Int) {
   spec band = change.band
 
-  require change.is_within(change.layout), 0 <= end <= change.layout.drives - 1
+  require change.is_within(change.layout), 0 <= end <= change.layout.data_chunks()
   decreases end
 
   claim change.applied_to(column).run(0, end)
@@ -205,7 +205,7 @@ spec fn Piece.is_of(self, layout: Layout, first: Int, size: Int) -> Bool {
   start = chunk_start(layout, first, @chunk)
   @stripe == first / layout.stripe_blocks()
     and @stripe < layout.stripes
-    and @chunk < layout.drives - 1
+    and @chunk < layout.data_chunks()
     and @start == max(0, start)
     and @end == min(size, start + layout.chunk_blocks * block_size)
     and @start < @end
@@ -219,7 +219,7 @@ spec fn has_all_but(
   missing: Size?,
   into: [u8],
 ) -> Bool {
-  every chunk in 0..layout.drives - 1 {
+  every chunk in 0..layout.data_chunks() {
     at = chunk_start(layout, first, chunk) + column.offset
     if 0 <= at < into.size and missing != chunk { into[at] == column.byte(chunk) }
   }
@@ -241,7 +241,7 @@ proof fn next_chunk_is_found(layout: Layout, first: Size, chunk: Int, done: Size
 
 proof fn places_follow_chunks(layout: Layout, first: Size, column: Column) {
   require column.stripe == first / layout.stripe_blocks()
-  claim every chunk in 0..layout.drives - 1 {
+  claim every chunk in 0..layout.data_chunks() {
     column.place_in(layout, chunk, first) == chunk_start(layout, first, chunk) + column.offset
   }
 }
@@ -258,7 +258,7 @@ proof fn piece_fits(piece: Piece, layout: Layout, first: Size, column: Column, i
     == chunk_start(layout, first, piece.chunk) + column.offset
   claim (column.parity ^ column.total(layout) ^ column.byte(piece.chunk))
     == column.byte(piece.chunk)
-  claim every chunk in 0..layout.drives - 1 {
+  claim every chunk in 0..layout.data_chunks() {
     chunk == piece.chunk
       or not (piece.start <= chunk_start(layout, first, chunk) + column.offset < piece.end)
   }
