@@ -198,7 +198,7 @@ pub fn DiskArray.write(edit self, first: Int, bytes: [u8]) fails Problem uses Dr
 
   // By then the labels no longer vouch for a missing drive, so that can't be taken back.
   claim before Members.write(members, _, _, _) {
-    members.is_saved() and members.state.dropped_in is none
+    members.is_saved() and members.state.vouched_since is none
   }
 
   claim never uses Drives.write except [Members.write, Members.save, Journal.append, Journal.clear]

@@ -30,15 +30,15 @@ spec fn is_current(drive: Drive, slot: Int, newest: State) -> Bool {
 }
 
 // Whether this is what a label's state becomes when it's set beside the drives that were found.
-spec fn Assembly.follows(self, newest: State, found: [Drive]) -> Bool {
-  dropped_in = if @state.health is :degraded(_) {
-    newest.next_dropped_in()
+spec fn Assembly.uses_current_drives(self, newest: State, found: [Drive]) -> Bool {
+  vouched_since = if @state.health is :degraded(_) {
+    newest.vouched_since_after_drop()
   } else {
-    newest.dropped_in
+    newest.vouched_since
   }
 
   has_journal = @journal is not none
-  identical(@state, State { ..newest, health: @state.health, has_journal, dropped_in })
+  identical(@state, State { ..newest, health: @state.health, has_journal, vouched_since })
     and @returned_slot is none
     and newest.health.leads_to(@state.health)
     and @state.describes(@bays)
@@ -92,7 +92,8 @@ pub fn assemble(found: [Drive]) -> Assembly fails Problem {
     any drive in found {
       drive.label is some(label)
         and is_newest(label.state, found)
-        and (result.follows(label.state, found) or result.is_last_resort(label.state, found))
+        and (result.uses_current_drives(label.state, found)
+          or result.is_last_resort(label.state, found))
     }
   }
 
@@ -108,7 +109,8 @@ pub fn assemble(found: [Drive]) -> Assembly fails Problem {
       any drive in found {
         drive.label is some(label)
           and is_newest(label.state, found)
-          and (assembly.follows(label.state, found) or assembly.is_last_resort(label.state, found))
+          and (assembly.uses_current_drives(label.state, found)
+            or assembly.is_last_resort(label.state, found))
       }
     }
 
@@ -131,7 +133,7 @@ pub fn assemble(found: [Drive]) -> Assembly fails Problem {
 
 fn gather(newest: State, found: [Drive]) -> Assembly? {
   proved require newest.is_consistent()
-  claim if result is some(assembly) { assembly.follows(newest, found) }
+  claim if result is some(assembly) { assembly.uses_current_drives(newest, found) }
 
   // One missing drive never stops it.
   claim every weak in 0..newest.layout.drives {
@@ -164,16 +166,16 @@ fn gather(newest: State, found: [Drive]) -> Assembly? {
       every drive in found { not is_current(drive, missing, newest) }
     }
 
-    invariant assembly.state.dropped_in
+    invariant assembly.state.vouched_since
       == if assembly.state.health is :degraded(missing) and missing < slot {
-        newest.next_dropped_in()
+        newest.vouched_since_after_drop()
       } else {
-        newest.dropped_in
+        newest.vouched_since
       }
 
     bay = found.first_where(drive => is_member(drive, slot, newest))?.bay
     if bay is none {
-      assembly.state.dropped_in = newest.next_dropped_in()
+      assembly.state.vouched_since = newest.vouched_since_after_drop()
       assembly.state.health = try assembly.state.health.without(slot)
     }
 
@@ -184,7 +186,7 @@ fn gather(newest: State, found: [Drive]) -> Assembly? {
 }
 
 // Takes back the drive that a degraded array dropped, if just one of its others is missing. Neither
-// has missed a write, so the labels go on to vouch for that one, with the same `dropped_in`.
+// has missed a write, so the labels go on to vouch for that one, with the same `vouched_since`.
 fn gather_as_last_resort(newest: State, found: [Drive]) -> Assembly? {
   claim if result is some(assembly) { assembly.is_last_resort(newest, found) }
 
@@ -232,11 +234,11 @@ fn is_member(drive: Drive, slot: Size, newest: State) -> Bool {
 // Whether this is an unfinished spare that a degraded array has had since it was last whole. One
 // that was finished by then may not say so, but its label is older.
 fn is_dropped_spare(label: Label, state: State) -> Bool {
-  dropped_in = state.dropped_in else return false
+  vouched_since = state.vouched_since else return false
   state.health is :degraded(_)
     and label.state.health is :rebuilding(slot, _)
     and slot == label.slot
-    and label.state.generation >= dropped_in
+    and label.state.generation >= vouched_since
 }
 
 // Whether this is the drive that a degraded array dropped, and it has missed no write since. The
@@ -245,16 +247,16 @@ pub fn can_return(drive: Drive, state: State) -> Bool {
   // It never passes another array's drive, another slot's, a journal, or any that the labels
   // don't vouch for.
   claim if result {
-    state.dropped_in is some(generation)
+    state.vouched_since is some(generation)
       and state.health is :degraded(slot)
       and is_current(drive, slot, State { ..state, generation })
   }
 
   label = drive.label else return false
-  dropped_in = state.dropped_in else return false
+  vouched_since = state.vouched_since else return false
   label.state.array_id == state.array_id
     and state.health == :degraded(label.slot)
-    and label.state.generation >= dropped_in - 1
+    and label.state.generation >= vouched_since - 1
     and not is_dropped_spare(label, state)
     and drive.blocks >= state.layout.drive_blocks()
 }

@@ -21,7 +21,7 @@ const health_at = 36
 const weak_slot_at = 37
 const has_journal_at = 38
 const rebuilt_at = 40
-const dropped_in_at = 48
+const vouched_since_at = 48
 const marks_at = 64
 const checksum_at = block_size - 4
 
@@ -60,17 +60,18 @@ pub data State {
   has_journal: Bool = false,
   marks: BitSet = BitSet.new(),  // The regions whose parity may not match their data on the drives.
 
-  // The generation in which the array stopped being whole, for as long as the drive that it's
-  // missing has missed no write. Earlier versions left this field zero, which stands for none.
-  dropped_in: Size? = none,
+  // While this is set, the labels vouch for the dropped drive: it has missed no write since this
+  // generation, in which the array stopped being whole. Earlier versions left this field zero,
+  // which stands for none.
+  vouched_since: Size? = none,
 }
 
-// What `dropped_in` becomes if a drive is dropped now. With a region marked, the drive may have
+// What `vouched_since` becomes if a drive is dropped now. With a region marked, the drive may have
 // lost writes from its cache. A spare that's dropped changes nothing for the drive that it was to
 // replace.
-pub fn State.next_dropped_in(self) -> Size? {
+pub fn State.vouched_since_after_drop(self) -> Size? {
   if not @marks.is_empty() { return none }
-  if @health is :whole { @generation } else { @dropped_in }
+  if @health is :whole { @generation } else { @vouched_since }
 }
 
 // Whether each slot has a bay, except for the one that this state names as missing.
@@ -81,7 +82,7 @@ pub spec fn State.describes(self, bays: [Size?]) -> Bool {
 }
 
 // A mark is saved before each write, so labels that have one can't vouch for a missing drive.
-pub fn State.is_consistent(self) -> Bool { @dropped_in is none or @marks.is_empty() }
+pub fn State.is_consistent(self) -> Bool { @vouched_since is none or @marks.is_empty() }
 
 pub data Label { slot: Size, state: State } where state.is_consistent()
 
@@ -105,7 +106,7 @@ pub fn encode(slot: Size, state: State) -> List<u8> {
   bytes[weak_slot_at] = u8(weak_slot)
   bytes[has_journal_at] = u8(state.has_journal)
   bytes.store_le32(rebuilt_at, u32(rebuilt))
-  bytes.store_le64(dropped_in_at, u64(state.dropped_in else 0))
+  bytes.store_le64(vouched_since_at, u64(state.vouched_since else 0))
   store_bits(state.marks, 0, edit bytes[marks_at..marks_at + max_regions / 8])
   set_slot(edit bytes, slot)
   bytes
@@ -153,12 +154,12 @@ pub fn decode(bytes: [u8]) -> Label? {
   generation = try Size.of(bytes.load_le64(generation_at))
   if generation >= generation_limit { return none }
 
-  dropped_in = match try Size.of(bytes.load_le64(dropped_in_at)) {
+  vouched_since = match try Size.of(bytes.load_le64(vouched_since_at)) {
     0 => none
     number => some(number)
   }
 
-  state = State { array_id, layout, generation, health, has_journal, marks, dropped_in }
+  state = State { array_id, layout, generation, health, has_journal, marks, vouched_since }
   if not state.is_consistent() { return none }
   Label { slot, state }
 }

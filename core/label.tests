@@ -81,7 +81,7 @@ test "only an array that has a journal has a label for one" {
 }
 
 test "a label keeps the generation in which a drive was dropped, but never beside a mark" {
-  marked = State { ..sample(each(Health.degraded(1), :rebuilding(1, 5))), dropped_in: 1 << 39 }
+  marked = State { ..sample(each(Health.degraded(1), :rebuilding(1, 5))), vouched_since: 1 << 39 }
   state = State { ..marked, marks: BitSet.new() }
   expect decode(encode(0, state)) == Label { slot: 0, state }
   expect decode(encode(0, marked)) is none
@@ -89,9 +89,10 @@ test "a label keeps the generation in which a drive was dropped, but never besid
 
 test "only a drive that leaves a whole array with no marks has missed nothing" {
   clean = State { ..sample(:whole), marks: BitSet.new() }
-  expect clean.next_dropped_in() == 1 << 40
-  expect sample(:whole).next_dropped_in() is none
+  expect clean.vouched_since_after_drop() == 1 << 40
+  expect sample(:whole).vouched_since_after_drop() is none
 
-  dropped_in: Size? = each(none, 7)
-  expect State { ..clean, health: :rebuilding(1, 5), dropped_in }.next_dropped_in() == dropped_in
+  vouched_since: Size? = each(none, 7)
+  expect State { ..clean, health: :rebuilding(1, 5), vouched_since }.vouched_since_after_drop()
+    == vouched_since
 }

@@ -55,8 +55,8 @@ pub type Members {
   // Once a missing drive may have missed a write, the labels don't vouch for it again.
   claim every method except [checkpoint, take_back] {
     (old @state.health) is :whole
-      or @state.dropped_in is none
-      or @state.dropped_in == old @state.dropped_in
+      or @state.vouched_since is none
+      or @state.vouched_since == old @state.vouched_since
   }
 
   // A journal that has been dropped stays so, until one is attached.
@@ -182,7 +182,7 @@ pub fn Members.mark(edit self, first: Size, end: Size) {
     }
 
     if @state.marks.has(region) { continue }
-    @state.dropped_in = none  // A drive that's missing is about to miss a write.
+    @state.vouched_since = none  // A drive that's missing is about to miss a write.
     @state.marks.add(region)
     is_changed = true
   }
@@ -208,7 +208,7 @@ pub fn Members.attach_spare(edit self, bay: Size, stamp: Stamp) {
 
 // Gives the missing slot its own drive again, unless that fails on the way.
 pub fn Members.take_back(edit self, bay: Size, stamp: Stamp) {
-  proved require @state.dropped_in is not none
+  proved require @state.vouched_since is not none
 
   // No other slot gets a drive, and this one is never left as a spare.
   claim every slot, now in @bays {
@@ -240,7 +240,7 @@ pub fn Members.take_back(edit self, bay: Size, stamp: Stamp) {
   @bays[slot] = bay
   @stamps[bay] = stamp
   @state.health = :whole
-  @state.dropped_in = none
+  @state.vouched_since = none
   @save()
 
   // It may have failed while the drives after it were being flushed.
@@ -336,7 +336,7 @@ pub fn Members.checkpoint(edit self, end: Size) {
   // The others stop vouching for the old drive before the spare's label says that it's finished.
   // Otherwise the slot could have two drives to take back, each unaware of the other's writes.
   @state.health = :whole
-  @state.dropped_in = none
+  @state.vouched_since = none
   @save(last_slot: slot)
 }
 
@@ -504,7 +504,7 @@ fn Members.try_flush(edit self) -> Bool {
 
 fn Members.drop_drive(edit self, slot: Size, fault: Fault) {
   if fault is :no_power { @stop(:no_power) }
-  @state.dropped_in = @state.next_dropped_in()
+  @state.vouched_since = @state.vouched_since_after_drop()
   @state.health = @state.health.without(slot) else { @stop(:too_many_failures) }
   @bays[slot] = none
   @check_survivors()

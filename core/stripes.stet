@@ -250,7 +250,7 @@ pub spec fn is_covered(members: Members, block: Int, size: Int) -> Bool {
   0 <= stripe < layout.stripes
     and layout.stripe_at(block + size / block_size - 1) == stripe
     and members.is_marked(stripe)
-    and members.state.dropped_in is none
+    and members.state.vouched_since is none
 }
 
 // Writes whole blocks of data, starting at `first`, along with their parity.

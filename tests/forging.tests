@@ -18,7 +18,7 @@ pub table Field  | at: Size | size: Size {
   weak_slot      | 37       | 1
   has_journal    | 38       | 1
   rebuilt        | 40       | 4
-  dropped_in     | 48       | 8
+  vouched_since  | 48       | 8
   marks          | 64       | 8
 }
 

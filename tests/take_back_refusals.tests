@@ -159,7 +159,7 @@ test "an array that an earlier version left degraded opens, but its drive needs 
   var (rack, _) = recorded_array(3)
   _ = loosen(edit rack, 1)
   for bay in [0, 2] {
-    forge(edit rack, bay, Field.dropped_in.at, u64(0).le_bytes())
+    forge(edit rack, bay, Field.vouched_since.at, u64(0).le_bytes())
   }
 
   var array = restart(edit rack)
