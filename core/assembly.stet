@@ -69,6 +69,12 @@ spec fn Assembly.is_last_resort(self, newest: State, found: [Drive]) -> Bool {
     }
 }
 
+// Whether a last resort may give a slot this drive.
+spec fn can_fill(drive: Drive, slot: Size, newest: State) -> Bool {
+  if newest.health == :degraded(slot) { return can_return(drive, newest) }
+  is_current(drive, slot, newest)
+}
+
 // Whether no drive has a later label of the same array.
 spec fn is_newest(state: State, found: [Drive]) -> Bool {
   every drive in found {
@@ -120,8 +126,7 @@ pub fn assemble(found: [Drive]) -> Assembly fails Problem {
     }
 
     prove is_newest(newest.state, found)
-    gathered = gather(newest.state, found) else gather_as_last_resort(newest.state, found)
-    if gathered is some(assembly) { arrays.push(assembly) }
+    if gather(newest.state, found) is some(assembly) { arrays.push(assembly) }
   }
 
   if arrays.size > 1 {
@@ -131,66 +136,23 @@ pub fn assemble(found: [Drive]) -> Assembly fails Problem {
   arrays.pop() else fail Problem.too_many_failures
 }
 
+// Gives each slot its drive, or returns none if more than one would be missing.
 fn gather(newest: State, found: [Drive]) -> Assembly? {
   proved require newest.is_consistent()
-  claim if result is some(assembly) { assembly.uses_current_drives(newest, found) }
+  claim if result is some(assembly) {
+    assembly.uses_current_drives(newest, found) or assembly.is_last_resort(newest, found)
+  }
 
-  // One missing drive never stops it.
+  // One missing drive never stops it, or calls for the last resort.
   claim every weak in 0..newest.layout.drives {
     if newest.health.without(weak) is not none and every slot in 0..newest.layout.drives {
       slot == weak or any drive in found { is_current(drive, slot, newest) }
     } {
-      result is not none
+      result is some(assembly) and assembly.returned_slot is none
     }
   }
 
-  journal = find_journal(newest, found)
-  state = State { ..newest, has_journal: journal is not none }
-  var assembly = Assembly { state, bays: [], journal }
-  for slot in 0..newest.layout.drives {
-    // Each slot so far has a current drive, unless it's named as missing or there's none to be had.
-    invariant every done, bay in assembly.bays {
-      if bay is some(number) {
-        any drive in found { drive.bay == number and is_current(drive, done, newest) }
-      } else {
-        newest.health == :degraded(done)
-          or every drive in found { not is_current(drive, done, newest) }
-      }
-    }
-
-    invariant assembly.state.health == newest.health
-      or (assembly.state.health is :degraded(missing) and missing < slot)
-
-    invariant if assembly.state.health != newest.health
-        and assembly.state.health is :degraded(missing) {
-      every drive in found { not is_current(drive, missing, newest) }
-    }
-
-    invariant assembly.state.vouched_since
-      == if assembly.state.health is :degraded(missing) and missing < slot {
-        newest.vouched_since_after_drop()
-      } else {
-        newest.vouched_since
-      }
-
-    bay = found.first_where(drive => is_member(drive, slot, newest))?.bay
-    if bay is none {
-      assembly.state.vouched_since = newest.vouched_since_after_drop()
-      assembly.state.health = try assembly.state.health.without(slot)
-    }
-
-    assembly.bays.push(bay)
-  }
-
-  assembly
-}
-
-// Takes back the drive that a degraded array dropped, if just one of its others is missing. Neither
-// has missed a write, so the labels go on to vouch for that one, with the same `vouched_since`.
-fn gather_as_last_resort(newest: State, found: [Drive]) -> Assembly? {
-  claim if result is some(assembly) { assembly.is_last_resort(newest, found) }
-
-  // It finds an array whenever all the slots but one of the others can be filled.
+  // Nor does a second, if the dropped drive can return.
   claim every weak in 0..newest.layout.drives {
     if newest.health is :degraded(dropped)
         and weak != dropped
@@ -201,34 +163,68 @@ fn gather_as_last_resort(newest: State, found: [Drive]) -> Assembly? {
     }
   }
 
-  :degraded(dropped) = newest.health else return none
-  in_bays = List.filled_by(newest.layout.drives, slot => {
-    found.first_where(drive => can_fill(drive, slot, newest))?.bay
-  })
+  var state = newest, in_bays = find_members(newest, found), returned_slot: Size? = none
 
-  missing = try in_bays.find(none)
-  if missing == dropped or in_bays[missing + 1..].has(none) { return none }
+  // As a last resort, the dropped drive gets its slot back.
+  if newest.health is :degraded(dropped) and is_another_missing(in_bays, dropped) {
+    in_bays[dropped] = found.first_where(drive => can_return(drive, newest))?.bay
+    state.health = :whole
+    returned_slot = dropped
+    prove every slot, bay in in_bays {
+      bay is not none or every drive in found { not can_fill(drive, slot, newest) }
+    }
+  }
+
+  // After a last resort, neither drive has missed a write, so the labels go on to vouch for the one
+  // that's missing now, since the same generation.
+  if in_bays.find(none) is some(missing) {
+    if is_another_missing(in_bays, missing) { return none }
+    state.health = try state.health.without(missing)
+    state.vouched_since = newest.vouched_since_after_drop()
+  }
 
   journal = find_journal(newest, found)
-  state = State { ..newest, health: :degraded(missing), has_journal: journal is not none }
-  Assembly { state, bays: in_bays, journal, returned_slot: dropped }
+  state.has_journal = journal is not none
+  Assembly { state, bays: in_bays, journal, returned_slot }
 }
 
-fn can_fill(drive: Drive, slot: Size, newest: State) -> Bool {
-  if newest.health == :degraded(slot) { return can_return(drive, newest) }
-  is_member(drive, slot, newest)
+fn find_members(newest: State, found: [Drive]) -> List<Size?> {
+  claim result.size == newest.layout.drives
+  claim every slot, bay in result {
+    if bay is some(number) {
+      newest.health != :degraded(slot)
+        and any drive in found { drive.bay == number and is_current(drive, slot, newest) }
+    } else {
+      newest.health == :degraded(slot)
+        or every drive in found { not is_current(drive, slot, newest) }
+    }
+  }
+
+  List.filled_by(newest.layout.drives, slot => {
+    found.first_where(drive => is_member(drive, slot, newest))?.bay
+  })
+}
+
+fn is_another_missing(in_bays: [Size?], slot: Size) -> Bool {
+  any other, bay in in_bays { bay is none and other != slot }
+}
+
+// Whether a drive is labeled for this slot of the array, is at most one generation behind the one
+// that's given, and has enough blocks.
+fn has_kept_up(drive: Drive, state: State, slot: Size, generation: Size, min_blocks: Size) -> Bool {
+  label = drive.label else return false
+  label.state.array_id == state.array_id
+    and label.slot == slot
+    and label.state.generation >= generation - 1
+    and drive.blocks >= min_blocks
+    and not is_dropped_spare(label, state)
 }
 
 fn is_member(drive: Drive, slot: Size, newest: State) -> Bool {
   claim result == (is_current(drive, slot, newest) and newest.health != :degraded(slot))
 
-  label = drive.label else return false
-  label.state.array_id == newest.array_id
-    and label.slot == slot
-    and label.state.generation >= newest.generation - 1
-    and newest.health != :degraded(slot)
-    and drive.blocks >= newest.layout.drive_blocks()
-    and not is_dropped_spare(label, newest)
+  newest.health != :degraded(slot)
+    and has_kept_up(drive, newest, slot, newest.generation, newest.layout.drive_blocks())
 }
 
 // Whether this is an unfinished spare that a degraded array has had since it was last whole. One
@@ -252,13 +248,9 @@ pub fn can_return(drive: Drive, state: State) -> Bool {
       and is_current(drive, slot, State { ..state, generation })
   }
 
-  label = drive.label else return false
-  vouched_since = state.vouched_since else return false
-  label.state.array_id == state.array_id
-    and state.health == :degraded(label.slot)
-    and label.state.generation >= vouched_since - 1
-    and not is_dropped_spare(label, state)
-    and drive.blocks >= state.layout.drive_blocks()
+  :degraded(slot) = state.health else return false
+  generation = state.vouched_since else return false
+  has_kept_up(drive, state, slot, generation, state.layout.drive_blocks())
 }
 
 fn find_journal(newest: State, found: [Drive]) -> Drive? {
@@ -276,9 +268,5 @@ fn find_journal(newest: State, found: [Drive]) -> Drive? {
 }
 
 fn is_journal(drive: Drive, newest: State) -> Bool {
-  label = drive.label else return false
-  label.state.array_id == newest.array_id
-    and label.slot == journal_slot
-    and label.state.generation >= newest.generation - 1
-    and drive.blocks >= newest.layout.min_journal_blocks()
+  has_kept_up(drive, newest, journal_slot, newest.generation, newest.layout.min_journal_blocks())
 }
