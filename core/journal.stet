@@ -9,7 +9,7 @@ import ./bays { Drive }
 import ./label { State }
 import ./layout { Layout, label_block }
 import ./problem { Problem }
-import ./records { Entry, Record, Seal, first_record_block, index_block, max_records }
+import ./records { Entry, Part, Record, Seal, first_record_block, index_block, max_records }
 import ./sums { Terms }
 
 pub type Journal {
@@ -17,7 +17,6 @@ pub type Journal {
   stamp: Stamp,
   blocks: Size,
   pub readonly entries: List<Entry> = [],
-  checksums: Map<Size, u32> = Map(),  // Of each part that `load` checked, by its first block.
 }
 
 // Its records aren't known until it's loaded or cleared.
@@ -33,60 +32,58 @@ pub fn Journal.prepare(drive: Drive) -> Journal fails Problem {
   journal
 }
 
-// Reads the index, and checks all its records before any is replayed. The drive counts as dead if
-// one of those is damaged, or doesn't fit the array's state.
-pub fn Journal.load(edit self, state: State) fails Fault {
+// Reads the index, checks all its records and returns their parts, in the order to replay them. The
+// drive counts as dead if a record is damaged, or doesn't fit the array's state.
+pub fn Journal.load(edit self, state: State) -> List<Part> fails Fault {
   claim if succeeds {
-    every entry in @entries { is_marked(entry.record, state) }
+    every part in result { is_marked(part.record, state) }
   }
 
   // An index that's only in the drive's cache could be lost partway through its replay.
   Drives.flush(@bay, @stamp)
 
   var bytes = List.filled(block_size, u8(0))
-  @read(index_block, edit bytes)
+  Drives.read(@bay, index_block, edit bytes, @stamp)
   @entries = records.decode(bytes) else fail Fault.dead
   if not @entries.all(entry => is_marked(entry.record, state)) or @end() > @blocks {
     fail Fault.dead
   }
 
-  @checksums = @check_seals(state.layout)
-}
-
-// Reads each record that has a seal, and returns the checksums of their parts.
-fn Journal.check_seals(self, layout: Layout) -> Map<Size, u32> fails Fault {
-  var checksums = Map<Size, u32>(), start: Size = first_record_block
+  var all = List<Part>(), start: Size = first_record_block
   for Entry { record, seal } in @entries {
-    if seal is some(expected) {
-      var found = Seal { missing: expected.missing }
-      var bytes = List.filled(record.rows() * block_size, u8(0))
-      for part in 0..record.parts() {
-        if record.slot_of(layout, part) == expected.missing { continue }
-        block = start + part * record.rows()
-        @read(block, edit bytes)
-        checksums[block] = records.part_checksum(bytes)
-        found.add(checksums[block])
-      }
-
-      if found != expected { fail Fault.dead }
-    }
-
+    var parts = record.parts(state.layout, start, seal?.missing)
+    if seal is some(expected) { @check_seal(expected, record, edit parts) }
+    all.append(parts)
     start += record.blocks()
   }
 
-  checksums
+  all
+}
+
+// Reads a record's parts and gives each its checksum. The drive counts as dead unless they match.
+fn Journal.check_seal(self, seal: Seal, record: Record, edit parts: [Part]) fails Fault {
+  claim every at, part in parts { part.record == (old parts)[at].record }
+
+  var found = Seal { missing: seal.missing }
+  var bytes = List.filled(record.rows() * block_size, u8(0))
+  for edit part in parts {
+    Drives.read(@bay, part.block, edit bytes, @stamp)
+    checksum = records.part_checksum(bytes)
+    part.checksum = checksum
+    found.add(checksum)
+  }
+
+  if found != seal { fail Fault.dead }
 }
 
 pub fn is_marked(record: Record, state: State) -> Bool {
   record.is_within(state.layout) and state.marks.has(record.stripe / state.layout.region_stripes)
 }
 
-// The drive counts as dead if this is a part that has changed since it was checked.
-pub fn Journal.read(self, block: Size, edit into: [u8]) fails Fault {
-  Drives.read(@bay, block, edit into, @stamp)
-  if @checksums.get(block) is some(checked) and records.part_checksum(into) != checked {
-    fail Fault.dead
-  }
+// The drive counts as dead if the part has a checksum, and no longer matches it.
+pub fn Journal.read(self, part: Part, edit into: [u8]) fails Fault {
+  Drives.read(@bay, part.block, edit into, @stamp)
+  if part.checksum is some(checked) and records.part_checksum(into) != checked { fail Fault.dead }
 }
 
 // Fails unless the drive still answers.
@@ -115,12 +112,10 @@ pub fn Journal.append(
 
   claim if succeeds { Journal.save(_, index_block) returned _ }
 
-  start = @end()
   var seal = Seal { missing }
-  for part in 0..record.parts() {
-    if record.slot_of(layout, part) == missing { continue }
-    bytes = if part < chunks.count { chunks.get(part, parity.size) } else { parity }
-    Drives.write(@bay, start + part * record.rows(), bytes, @stamp)
+  for Part { number, block, .. } in record.parts(layout, @end(), missing) {
+    bytes = if number < chunks.count { chunks.get(number, parity.size) } else { parity }
+    Drives.write(@bay, block, bytes, @stamp)
     seal.add(records.part_checksum(bytes))
   }
 
@@ -134,7 +129,6 @@ pub fn Journal.clear(edit self) fails Fault {
   claim before Drives.write(to, _, _) { to == old @bay }
 
   @entries.clear()
-  @checksums.clear()
   @save(index_block, records.encode(@entries))
 }
 

@@ -12,7 +12,7 @@ import ./journal { Journal, is_marked }
 import ./label { State, journal_slot }
 import ./layout { label_block }
 import ./problem { Problem }
-import ./records { Record }
+import ./records { Part, Record }
 import ./sums { Terms }
 
 pub type Members {
@@ -289,10 +289,11 @@ pub fn Members.log(edit self, record: Record, chunks: Terms, parity: [u8]) {
   }
 }
 
-// Returns the journal's records, or none if there's no journal or it had to be dropped.
-pub fn Members.load_journal(edit self) -> List<Record>? {
-  claim if succeeds and result is some(logged) {
-    every record in logged { is_marked(record, @state) }
+// Returns the parts of the journal's records, or none if there's no journal or it had to be
+// dropped.
+pub fn Members.load_journal(edit self) -> List<Part>? {
+  claim if succeeds and result is some(parts) {
+    every part in parts { is_marked(part.record, @state) }
   }
 
   edit journal = @journal else return none
@@ -301,14 +302,12 @@ pub fn Members.load_journal(edit self) -> List<Record>? {
     @save()
     return none
   }
-
-  journal.entries.map(entry => entry.record)
 }
 
 // Returns false if there's no journal, or it failed.
-pub fn Members.read_journal(edit self, block: Size, edit into: [u8]) -> Bool {
+pub fn Members.read_journal(edit self, part: Part, edit into: [u8]) -> Bool {
   journal = @journal else return false
-  journal.read(block, edit into) catch fault {
+  journal.read(part, edit into) catch fault {
     @drop_journal(fault)
     @save()
     return false

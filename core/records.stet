@@ -36,18 +36,36 @@ pub data Seal { missing: Size?, checksum: u32 = 0 }
 
 pub data Entry { record: Record, seal: Seal? }
 
+// One of a record's chunks, or its parity. It starts at `block` of the journal, and belongs on
+// `slot`. It only has a checksum once it has been checked against its record's seal.
+pub data Part { record: Record, number: Size, block: Size, slot: Size, checksum: u32? = none }
+
 pub fn part_checksum(bytes: [u8]) -> u32 { crc.crc32c(0, bytes) }
 
 pub fn Seal.add(edit self, of_part: u32) { @checksum = crc.crc32c(@checksum, of_part.le_bytes()) }
 
 // A record has a part for each of its chunks and one for the parity, each of `rows` blocks.
-pub fn Record.parts(self) -> Size { @band.end_chunk - @band.first_chunk + 1 }
+fn Record.part_count(self) -> Size { @band.end_chunk - @band.first_chunk + 1 }
 pub fn Record.rows(self) -> Size { @band.end_row - @band.first_row }
-pub fn Record.blocks(self) -> Size { @parts() * @rows() }
+pub fn Record.blocks(self) -> Size { @part_count() * @rows() }
 
-// The slot that a part belongs on.
-pub fn Record.slot_of(self, layout: Layout, part: Size) -> Size {
-  chunk = @band.first_chunk + part
+// The parts of a record that starts at this block of the journal, but for the `missing` slot's.
+pub fn Record.parts(self, layout: Layout, start: Size, missing: Size?) -> List<Part> {
+  claim every part in result { part.record == self }
+
+  var parts = List<Part>()
+  parts.reserve(@part_count())
+  for number in 0..@part_count() {
+    slot = @slot_of(layout, number)
+    if slot == missing { continue }
+    parts.push(Part { record: self, number, block: start + number * @rows(), slot })
+  }
+
+  parts
+}
+
+fn Record.slot_of(self, layout: Layout, number: Size) -> Size {
+  chunk = @band.first_chunk + number
   if chunk < @band.end_chunk { return layout.data_slot(@stripe, chunk) }
   layout.parity_slot(@stripe)
 }

@@ -39,5 +39,12 @@ test "a record's parts go to its chunks' slots, and then to the parity's" {
   band = Band { first_chunk: 1, end_chunk: 3, first_row: 2, end_row: 7 }
   record = Record { stripe: 2, band }
   expect record.is_within(layout) and record.blocks() == 15
-  expect List.filled_by(record.parts(), part => record.slot_of(layout, part)) == [3, 0, 1]
+  expect record.parts(layout, start: 20, missing: none).map(part => part.slot) == [3, 0, 1]
+}
+
+test "a record leaves a gap for a missing slot, and its other parts stay where they were" {
+  layout = Layout { drives: 4, chunk_blocks: 8, stripes: 3, region_stripes: 1 }
+  band = Band { first_chunk: 1, end_chunk: 3, first_row: 2, end_row: 7 }
+  parts = Record { stripe: 2, band }.parts(layout, start: 20, missing: 0)
+  expect parts.map(part => (part.number, part.block, part.slot)) == [(0, 20, 3), (2, 30, 1)]
 }

@@ -8,7 +8,7 @@ import ./journal { Journal }
 import ./layout { Layout, Place, places_are_unique }
 import ./members { Members }
 import ./plan { Band, Gap }
-import ./records { Record, first_record_block }
+import ./records { Record }
 import ./sums { Terms, terms_at_once }
 
 // Room for a sum, and for the chunks that one pass adds to it. It's kept from one call to the next.
@@ -361,21 +361,17 @@ pub fn replay(edit members: Members, edit buffers: Buffers) -> Bool {
   }
 
   layout = members.state.layout
-  logged = members.load_journal() else return false
-  var from: Size = first_record_block
-  for record in logged {
+  parts = members.load_journal() else return false
+  for part in parts {
     invariant members.follows(old members)
 
-    block = layout.stripe_start(record.stripe) + record.band.first_row
-    edit bytes = buffers.sum[..record.rows() * block_size]
-    for part in 0..record.parts() {
-      slot = record.slot_of(layout, part)
-      if slot == members.missing_slot(record.stripe) { continue }  // The journal may not have it.
-      if not members.read_journal(from + part * record.rows(), edit bytes) { return false }
-      members.write(slot, block, bytes)
-    }
+    // The slot's drive may have gone since the record was written.
+    Record { stripe, band } = part.record
+    if part.slot == members.missing_slot(stripe) { continue }
 
-    from += record.blocks()
+    edit bytes = buffers.sum[..part.record.rows() * block_size]
+    if not members.read_journal(part, edit bytes) { return false }
+    members.write(part.slot, layout.stripe_start(stripe) + band.first_row, bytes)
   }
 
   true
