@@ -161,11 +161,7 @@ pub fn Members.flush(edit self) {
   }
 
   if not @try_flush() { @save() }
-  edit journal = @journal else return
-  (if journal.entries.is_empty() { journal.check() } else { journal.clear() }) catch fault {
-    @drop_journal(fault)
-    @save()
-  }
+  @empty_journal()
 }
 
 // Marks the regions `first..end` on the drives, so that they may be changed.
@@ -268,10 +264,14 @@ pub fn Members.detach_journal(edit self) {
 // Drops the journal unless it still answers.
 pub fn Members.check_journal(edit self) {
   journal = @journal else return
-  journal.check() catch fault {
-    @drop_journal(fault)
-    @save()
-  }
+  journal.check() catch fault { @lose_journal(fault) }
+}
+
+// The members must have been flushed. A journal that's empty already only has to answer.
+fn Members.empty_journal(edit self) {
+  edit journal = @journal else return
+  if journal.entries.is_empty() { return @check_journal() }
+  journal.clear() catch fault { @lose_journal(fault) }
 }
 
 // Makes a band safe in the journal, unless there's none or it fails. The members must have been
@@ -284,8 +284,7 @@ pub fn Members.log(edit self, record: Record, chunks: Terms, parity: [u8]) {
   missing = @missing_slot(record.stripe)
   edit journal = @journal else return
   journal.append(record, chunks, parity, @state.layout, missing) catch fault {
-    @drop_journal(fault)
-    @save()
+    @lose_journal(fault)
   }
 }
 
@@ -298,8 +297,7 @@ pub fn Members.load_journal(edit self) -> List<Part>? {
 
   edit journal = @journal else return none
   journal.load(@state) catch fault {
-    @drop_journal(fault)
-    @save()
+    @lose_journal(fault)
     return none
   }
 }
@@ -308,8 +306,7 @@ pub fn Members.load_journal(edit self) -> List<Part>? {
 pub fn Members.read_journal(edit self, part: Part, edit into: [u8]) -> Bool {
   journal = @journal else return false
   journal.read(part, edit into) catch fault {
-    @drop_journal(fault)
-    @save()
+    @lose_journal(fault)
     return false
   }
 
@@ -507,6 +504,12 @@ fn Members.drop_drive(edit self, slot: Size, fault: Fault) {
   @state.health = @state.health.without(slot) else { @stop(:too_many_failures) }
   @bays[slot] = none
   @check_survivors()
+}
+
+// Goes on without a journal that has failed, once the labels say so.
+fn Members.lose_journal(edit self, fault: Fault) {
+  @drop_journal(fault)
+  @save()
 }
 
 fn Members.drop_journal(edit self, fault: Fault) {
