@@ -222,11 +222,8 @@ pub fn Members.take_back(edit self, bay: Size, stamp: Stamp) {
 
   :degraded(slot) = @state.health else panic("a drive needs an empty slot to go back to")
 
-  // Its label catches up first, or a power cut could leave it too far behind the others to be used.
-  {
-    Drives.write(bay, label_block, label.encode(slot, @state), stamp)
-    Drives.flush(bay, stamp)
-  } catch fault {
+  @stamps[bay] = stamp
+  @catch_up(slot, bay, flushed: [bay]) catch fault {
     if fault is :no_power { @stop(:no_power) }
 
     // It may have kept that label, so it has to be named as missing for one more generation.
@@ -234,7 +231,6 @@ pub fn Members.take_back(edit self, bay: Size, stamp: Stamp) {
   }
 
   @bays[slot] = bay
-  @stamps[bay] = stamp
   @state.health = :whole
   @state.vouched_since = none
   @save()
@@ -269,6 +265,8 @@ pub fn Members.check_journal(edit self) {
 
 // The members must have been flushed. A journal that's empty already only has to answer.
 fn Members.empty_journal(edit self) {
+  claim if succeeds and (old self).is_saved() { @is_saved() }
+
   edit journal = @journal else return
   if journal.entries.is_empty() { return @check_journal() }
   journal.clear() catch fault { @lose_journal(fault) }
@@ -366,7 +364,7 @@ pub fn Members.take_over(edit self, returned_slot: Size?) {
   // A returned drive's own label is safe before any other says that it's back.
   claim before Members.try_write_labels(_, _) {
     if returned_slot is some(slot) {
-      Members.try_write(_, slot, label_block) returned _ and Members.try_flush returned _
+      (old @bays).get(slot) is some(some(bay)) and Members.catch_up(_, slot, bay) returned _
     }
   }
 
@@ -379,16 +377,32 @@ pub fn Members.take_over(edit self, returned_slot: Size?) {
   Drives.add_opening(@state.array_id)
   @opening = Drives.openings(@state.array_id)
 
-  // A power cut mustn't leave this drive too far behind labels that rely on it. The array is
-  // degraded, so a drive that fails here stops it.
+  // The array is degraded, so it can't do without a drive that fails here.
   if returned_slot is some(slot) {
-    _ = @try_write(slot, label_block, label.encode(slot, @state))
-    _ = @try_flush()
+    bay = @bays[slot] else panic("a returned drive has its slot")
+    @catch_up(slot, bay, flushed: @bays) catch fault { @stop_without_drive(fault) }
   }
 
   _ = @try_write_labels()  // If this drops a drive, the next save says so.
   @save()
   @save()
+}
+
+// Gives a returning drive the latest label, or a power cut could leave it too far behind labels
+// that rely on it. It then flushes these bays, which include that drive's.
+fn Members.catch_up(self, slot: Size, bay: Size, flushed: [Size?]) fails Fault {
+  proved require flushed.has(bay)
+  claim if succeeds { Drives.write(bay, label_block) returned _ }
+  claim after Drives.write(_, _, _) returned _ { fails or Drives.flush(bay) returned _ }
+
+  Drives.write(bay, label_block, label.encode(slot, @state), @stamps[bay])
+  for done, other in flushed {
+    invariant if flushed[..done].has(bay) {
+      after Drives.write(_, _, _) returned _ { Drives.flush(bay) returned _ }
+    }
+
+    if other is some(number) { Drives.flush(number, @stamps[number]) }
+  }
 }
 
 // Each `try_` method returns false if it dropped a drive, and the labels have yet to say so.
@@ -508,6 +522,8 @@ fn Members.drop_drive(edit self, slot: Size, fault: Fault) {
 
 // Goes on without a journal that has failed, once the labels say so.
 fn Members.lose_journal(edit self, fault: Fault) {
+  claim if succeeds { @is_saved() }
+
   @drop_journal(fault)
   @save()
 }
@@ -534,10 +550,13 @@ fn Members.check_survivors(edit self) {
 
   for slot in 0..@bays.size {
     bay = @bays[slot] else continue
-    Drives.flush(bay, @stamps[bay]) catch fault {
-      @stop(if fault is :no_power { :no_power } else { :too_many_failures })
-    }
+    Drives.flush(bay, @stamps[bay]) catch fault { @stop_without_drive(fault) }
   }
+}
+
+// A drive that the array can't do without has met this fault.
+fn Members.stop_without_drive(edit self, fault: Fault) -> never {
+  @stop(if fault is :no_power { :no_power } else { :too_many_failures })
 }
 
 // Fails with this problem, now and in every later call.
