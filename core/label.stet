@@ -87,6 +87,13 @@ pub fn State.is_consistent(self) -> Bool { @vouched_since is none or @marks.is_e
 pub data Label { slot: Size, state: State } where state.is_consistent()
 
 pub fn encode(slot: Size, state: State) -> List<u8> {
+  var bytes = draft(state)
+  set_slot(edit bytes, slot)
+  bytes
+}
+
+// All of a label that's the same on every drive. It needs `set_slot` before it's written.
+pub fn draft(state: State) -> List<u8> {
   layout = state.layout
   (health, weak_slot, rebuilt) = match state.health {
     :whole => (0, 0, 0)
@@ -108,11 +115,10 @@ pub fn encode(slot: Size, state: State) -> List<u8> {
   bytes.store_le32(rebuilt_at, u32(rebuilt))
   bytes.store_le64(vouched_since_at, u64(state.vouched_since else 0))
   store_bits(state.marks, 0, edit bytes[marks_at..marks_at + max_regions / 8])
-  set_slot(edit bytes, slot)
   bytes
 }
 
-// Turns one member's label into another's.
+// Turns a draft, or one member's label, into this slot's label.
 pub fn set_slot(edit bytes: [u8], slot: Size) {
   bytes[slot_at] = u8(slot)
   bytes.store_le32(checksum_at, crc.crc32c(0, bytes[..checksum_at]))

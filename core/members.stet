@@ -320,6 +320,8 @@ pub fn Members.checkpoint(edit self, end: Size) {
       or Members.flush returned _
   }
 
+  claim before Members.save_with_spare_last(_, _) { Members.flush returned _ }
+
   @flush()
   :rebuilding(slot, _) = @state.health else return
   if end != @state.layout.stripes {
@@ -327,28 +329,47 @@ pub fn Members.checkpoint(edit self, end: Size) {
     return @save()
   }
 
-  // The others stop vouching for the old drive before the spare's label says that it's finished.
-  // Otherwise the slot could have two drives to take back, each unaware of the other's writes.
   @state.health = :whole
   @state.vouched_since = none
-  @save(last_slot: slot)
+  @save_with_spare_last(slot)
 }
 
 // Writes the state to every drive as a new generation, and flushes it. If a drive fails on the way,
-// one more generation says so. A `last_slot` only gets its label once the others' are safe.
-pub fn Members.save(edit self, last_slot: Size? = none) {
+// one more generation says so.
+pub fn Members.save(edit self) {
   claim if succeeds { @is_saved() }
-  claim if succeeds {
-    dropped = Int(@bays != old @bays) + Int(@state.has_journal != old @state.has_journal)
-    min(dropped, 1) <= @state.generation - (old @state.generation + 1) <= dropped
-  }
+  claim if succeeds { @is_one_save_after(old self) }
 
   @state.generation += 1
-  if @try_write_labels(last_slot) { return }
+  if @try_write_labels() { return }
   @state.generation += 1
   if @try_write_labels() { return }
   @state.generation += 1  // A member and the journal have failed, one after the other.
   if not @try_write_labels() { panic("a second failure stops the array") }
+}
+
+// As `save`, but the others stop vouching for the old drive before the spare's label says that it's
+// finished. Otherwise the slot could have two drives to take back, each unaware of the other's
+// writes.
+fn Members.save_with_spare_last(edit self, spare: Size) {
+  claim if succeeds { @is_saved() }
+  claim if succeeds { @is_one_save_after(old self) }
+  claim if succeeds { Members.try_label_members(_, _, :only(spare)) returned _ }
+  claim before Members.try_label_members(_, _, turn) {
+    not turn.has(spare) or Members.try_label_members(_, _, :all_but(spare)) returned _
+  }
+
+  @state.generation += 1
+  var bytes = label.draft(@state)
+  are_others_intact = @try_label_members(edit bytes, :all_but(spare))
+  is_spare_intact = @try_label_members(edit bytes, :only(spare))
+  if not @try_finish_labels(edit bytes, are_others_intact and is_spare_intact) { @save() }
+}
+
+// A save takes one generation, and if it drops any drives, up to one more for each.
+spec fn Members.is_one_save_after(self, earlier: Members) -> Bool {
+  dropped = Int(@bays != earlier.bays) + Int(@state.has_journal != earlier.state.has_journal)
+  min(dropped, 1) <= @state.generation - (earlier.state.generation + 1) <= dropped
 }
 
 // Makes this state outrank every other label, before anything is written that would contradict one.
@@ -362,7 +383,7 @@ pub fn Members.take_over(edit self, returned_slot: Size?) {
   claim before Members.save(_) { Members.try_write_labels returned _ }
 
   // A returned drive's own label is safe before any other says that it's back.
-  claim before Members.try_write_labels(_, _) {
+  claim before Members.try_write_labels(_) {
     if returned_slot is some(slot) {
       (old @bays).get(slot) is some(some(bay)) and Members.catch_up(_, slot, bay) returned _
     }
@@ -407,7 +428,7 @@ fn Members.catch_up(self, slot: Size, bay: Size, flushed: [Size?]) fails Fault {
 
 // Each `try_` method returns false if it dropped a drive, and the labels have yet to say so.
 
-fn Members.try_write_labels(edit self, last_slot: Size? = none) -> Bool {
+fn Members.try_write_labels(edit self) -> Bool {
   claim if succeeds {
     result == (@bays == old @bays and @state.has_journal == old @state.has_journal)
   }
@@ -418,59 +439,73 @@ fn Members.try_write_labels(edit self, last_slot: Size? = none) -> Bool {
   }
 
   claim if succeeds and result { @is_saved() and @state.health == old @state.health }
+  claim if succeeds and result { Members.try_label_members(_, _, :all) returned true }
+
+  // This is encoded once, so a drive that's dropped on the way can't change this generation.
+  var bytes = label.draft(@state)
+  are_members_intact = @try_label_members(edit bytes, :all)
+  @try_finish_labels(edit bytes, are_members_intact)
+}
+
+// Which slots are given a label before the next flush.
+type Turn = all | all_but(Size) | only(Size)
+
+fn Turn.has(self, slot: Size) -> Bool {
+  match self {
+    :all => true
+    :all_but(other) => slot != other
+    :only(one) => slot == one
+  }
+}
+
+// Makes a label of the draft for each of the turn's slots, writes it, and flushes every member.
+fn Members.try_label_members(edit self, edit draft: [u8], turn: Turn) -> Bool {
+  claim if succeeds { result == (@bays == old @bays) }
+  claim if succeeds and result { identical(self, old self) }
+  claim @state.generation == old @state.generation and @state.has_journal == old @state.has_journal
+  claim if succeeds and @bays != old @bays {
+    @state.health is :degraded(_) and (old @state.health) is not :degraded(_)
+  }
+
   claim if succeeds and result { Members.try_flush returned true }
   claim before Members.try_flush(members) {
     every slot, bay in members.bays {
-      if bay is some(number) and slot != last_slot { Drives.write(number, label_block) returned _ }
+      if bay is some(number) and turn.has(slot) { Drives.write(number, label_block) returned _ }
     }
   }
 
-  claim if succeeds and last_slot is some(slot) and @bays.get(slot) is some(some(bay)) {
-    Drives.write(bay, label_block) returned _
-  }
-
+  claim before Members.try_write(_, slot, _, _) { turn.has(slot) }
   claim after Members.try_write(_, _, _, _) returned _ { fails or Members.try_flush returned _ }
-  claim before Members.try_write(_, slot, _, _) {
-    slot != last_slot or Members.try_flush returned _
-  }
+  claim if succeeds { Members.try_flush returned _ }
 
-  // This is encoded once, so a drive that's dropped on the way can't change this generation.
-  var bytes = label.encode(0, @state), is_intact = true
+  var is_intact = true
   for slot in 0..@bays.size {
     invariant is_intact == (@bays == old @bays)
-    invariant if is_intact { @state.health == old @state.health }
+    invariant if is_intact { identical(self, old self) }
     invariant every other in 0..@bays.size {
       @bays[other] is none or @bays[other] == (old @bays)[other]
     }
 
-    if slot == last_slot { continue }
-    if slot > 0 { label.set_slot(edit bytes, slot) }
-    if not @try_write(slot, label_block, bytes) { is_intact = false }
+    if not turn.has(slot) { continue }
+    label.set_slot(edit draft, slot)
+    if not @try_write(slot, label_block, draft) { is_intact = false }
   }
 
-  if not @try_flush() { is_intact = false }
-  if last_slot is some(slot) {
-    label.set_slot(edit bytes, slot)
-    if not @try_write(slot, label_block, bytes) { is_intact = false }
-    if not @try_flush() { is_intact = false }
-  }
-
-  // The journal comes last, so that its label is never newer than all of the members'.
-  if not @try_label_journal(edit bytes) or not is_intact { return false }
-  @labeled = proof_only(@state)
-  true
+  @try_flush() and is_intact
 }
 
-// Turns a member's label into the journal's, and saves it.
-fn Members.try_label_journal(edit self, edit bytes: [u8]) -> Bool {
-  journal = @journal else return true
-  label.set_slot(edit bytes, journal_slot)
-  journal.save_label(bytes) catch fault {
-    @drop_journal(fault)
-    return false
+// Ends a generation with the journal's label, so that's never newer than all of the members'.
+fn Members.try_finish_labels(edit self, edit draft: [u8], are_members_intact: Bool) -> Bool {
+  if @journal is some(journal) {
+    label.set_slot(edit draft, journal_slot)
+    journal.save_label(draft) catch fault {
+      @drop_journal(fault)
+      return false
+    }
   }
 
-  true
+  if are_members_intact { @labeled = proof_only(@state) }
+  are_members_intact
 }
 
 fn Members.try_write(edit self, slot: Size, block: Size, bytes: [u8]) -> Bool {
