@@ -202,7 +202,7 @@ Below, a *member* is a drive that the array is using, other than its journal, an
 | Parity arithmetic | The loops that add up chunks (core/sums.stet) count each chunk exactly once, at every byte. | |
 | The rack | Its test for a block of zeros is exact, and so are its two loops that copy a block. It keeps no scheduled event whose time has passed. | All the rest, including that it reports every loss and frees its memory. |
 
-The claims on reading and writing are in core/stripes.stet, in the words of core/column.stet. The claims share a few small definitions with the code, which are only tested, such as the layout's sizes and offsets, which slot a stripe is missing (`missing_slot`), and which labels are a dropped spare's (`is_dropped_spare`). The claims about requests assume that a provider of `Drives` doesn't call back into the package.
+The claims on reading and writing are in core/stripes/, in the words of core/column.stet. The claims share a few small definitions with the code, which are only tested, such as the layout's sizes and offsets, which slot a stripe is missing (`missing_slot`), and which labels are a dropped spare's (`is_dropped_spare`). The claims about requests assume that a provider of `Drives` doesn't call back into the package.
 
 ## What's checked at run time
 Indexes and sums that aren't proved safe, the sizes of buffers, and that each request to a drive is whole blocks. So is that a second failure stops the array before a stripe is worked out without it, and that the journal has room for each record that it's given. A check that fails is a panic, and it isn't proved that none can.

@@ -11,7 +11,11 @@ import ./core/layout { DriveCount, Layout, Place }
 import ./core/lost { LostBlocks }
 import ./core/members { Members }
 import ./core/problem
-import ./core/stripes { Buffers }
+import ./core/stripes/adding { Buffers }
+import ./core/stripes/changes { is_covered }
+import ./core/stripes/reading
+import ./core/stripes/repair
+import ./core/stripes/writing
 import ./drives { Drives, Stamp, block_size }
 
 // A long call of `rebuild` saves its progress after this many stripes.
@@ -155,12 +159,12 @@ pub fn DiskArray.unknowable_blocks(self) -> List<Size> { @lost.list() }
 // those and reads nothing.
 pub fn DiskArray.read(edit self, first: Int, edit into: [u8]) fails Problem uses Drives {
   claim if succeeds { fits((old self).blocks(), first, into.size) }
-  claim before stripes.read(_, _, from, bytes) { fits((old self).blocks(), from, bytes.size) }
-  claim before stripes.read(_, _, from, bytes) {
+  claim before reading.read(_, _, from, bytes) { fits((old self).blocks(), from, bytes.size) }
+  claim before reading.read(_, _, from, bytes) {
     LostBlocks.first_in(_, from, from + bytes.size / block_size) returned none
   }
 
-  claim before stripes.read(_, _, from, bytes) {
+  claim before reading.read(_, _, from, bytes) {
     every block in from..from + bytes.size / block_size { not (old @lost).has(block) }
   }
 
@@ -180,20 +184,20 @@ pub fn DiskArray.read(edit self, first: Int, edit into: [u8]) fails Problem uses
     fail Problem.unknowable(block)
   }
 
-  stripes.read(edit @members, edit @buffers, first, edit into)
+  reading.read(edit @members, edit @buffers, first, edit into)
 }
 
 // Writes whole blocks, starting at `first`. Until the next flush, a power cut may leave each of
 // them as it was before.
 pub fn DiskArray.write(edit self, first: Int, bytes: [u8]) fails Problem uses Drives {
   claim if succeeds { fits((old self).blocks(), first, bytes.size) }
-  claim before stripes.write(_, _, from, audio) { fits((old self).blocks(), from, audio.size) }
-  claim if succeeds and not bytes.is_empty() { stripes.write(_, _, first, bytes) returned _ }
+  claim before writing.write(_, _, from, audio) { fits((old self).blocks(), from, audio.size) }
+  claim if succeeds and not bytes.is_empty() { writing.write(_, _, first, bytes) returned _ }
 
   // A region is marked before anything in it changes.
-  claim before stripes.write(_, _, _, _) { Members.mark returned _ }
+  claim before writing.write(_, _, _, _) { Members.mark returned _ }
   claim before Members.write(members, _, block, written) {
-    stripes.is_covered(members, block, written.size)
+    is_covered(members, block, written.size)
   }
 
   // By then the labels no longer vouch for a missing drive, so that can't be taken back.
@@ -228,7 +232,7 @@ pub fn DiskArray.write(edit self, first: Int, bytes: [u8]) fails Problem uses Dr
   end = first + bytes.size / block_size
   proof layout.blocks_end_in_a_stripe(@layout(), end)
   @mark(first, end)
-  stripes.write(edit @members, edit @buffers, first, bytes)
+  writing.write(edit @members, edit @buffers, first, bytes)
   @lost.remove(first, end)
 }
 
@@ -392,7 +396,7 @@ pub fn DiskArray.rebuild(edit self, max_stripes: Size) -> Bool fails Problem use
   // No stripe counts as rebuilt until it has been.
   claim before Members.checkpoint(_, end) {
     (old @members).state.health is :rebuilding(slot, done)
-      and every stripe in done..end { stripes.rebuild(_, _, stripe, slot) returned _ }
+      and every stripe in done..end { repair.rebuild(_, _, stripe, slot) returned _ }
   }
 
   @members.check_running()
@@ -407,7 +411,7 @@ pub fn DiskArray.rebuild(edit self, max_stripes: Size) -> Bool fails Problem use
         :rebuilding(still, now) => still == spare
           and now == done + max_stripes - left
           and (now < @layout().stripes or done >= @layout().stripes)
-          and every stripe in done..now { stripes.rebuild(_, _, stripe, spare) returned _ }
+          and every stripe in done..now { repair.rebuild(_, _, stripe, spare) returned _ }
       }
       else => @members.state.health == (old @members).state.health
     }
@@ -417,9 +421,9 @@ pub fn DiskArray.rebuild(edit self, max_stripes: Size) -> Bool fails Problem use
     for stripe in rebuilt..rebuilt + count {
       invariant @members.follows(before)
       invariant (old @members).state.health is :rebuilding(_, done)
-        and every earlier in done..stripe { stripes.rebuild(_, _, earlier, slot) returned _ }
+        and every earlier in done..stripe { repair.rebuild(_, _, earlier, slot) returned _ }
 
-      stripes.rebuild(edit @members, edit @buffers, stripe, slot)
+      repair.rebuild(edit @members, edit @buffers, stripe, slot)
     }
 
     @members.checkpoint(rebuilt + count)
@@ -439,12 +443,12 @@ fn DiskArray.recover(edit self) {
 
   // It revisits only marked stripes. Before the marks are cleared, it has replayed the whole
   // journal or else revisited them all.
-  claim before stripes.resync(_, _, stripe) {
+  claim before repair.resync(_, _, stripe) {
     stripe < old_layout.stripes and marks.has(stripe / old_layout.region_stripes)
   }
 
   claim before DiskArray.flush(_) {
-    stripes.replay returned true or every stripe in 0..old_layout.stripes {
+    repair.replay returned true or every stripe in 0..old_layout.stripes {
       if marks.has(stripe / old_layout.region_stripes) { is_recovered(stripe) }
     }
   }
@@ -455,7 +459,7 @@ fn DiskArray.recover(edit self) {
   // No block outside the marked regions is lost, and none is found again.
   claim if succeeds { @only_loses_marked_blocks(old self) }
 
-  if stripes.replay(edit @members, edit @buffers) { return @flush() }
+  if repair.replay(edit @members, edit @buffers) { return @flush() }
 
   layout = @layout()
   regions = @members.state.marks.list()
@@ -477,7 +481,7 @@ fn DiskArray.recover(edit self) {
       }
 
       prove stripe / layout.region_stripes == region
-      if not stripes.resync(edit @members, edit @buffers, stripe) { @lose_missing_chunk(stripe) }
+      if not repair.resync(edit @members, edit @buffers, stripe) { @lose_missing_chunk(stripe) }
     }
   }
 
@@ -485,7 +489,7 @@ fn DiskArray.recover(edit self) {
 }
 
 spec fn is_recovered(stripe: Int) -> Bool {
-  stripes.resync(_, _, stripe) returned true or DiskArray.lose_missing_chunk(_, stripe) returned _
+  repair.resync(_, _, stripe) returned true or DiskArray.lose_missing_chunk(_, stripe) returned _
 }
 
 spec fn DiskArray.only_loses_marked_blocks(self, earlier: DiskArray) -> Bool {

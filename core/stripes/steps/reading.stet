@@ -1,71 +1,6 @@
-// Lemmas for the claims in stripes.stet. A reader can skip them.
+// Lemmas for the claims in reading.stet. A reader can skip them.
 
-part of stripes
-
-// The sum of the operands that have been read, and not yet added.
-spec fn waiting(operands: [u8], count: Size, size: Size, at: Int) -> u8 {
-  opaque
-  Terms { bytes: operands, count, stride: size }.total(count, at)
-}
-
-proof fn regroup(a: u8, b: u8, c: u8) { claim (a ^ (b ^ c)) == ((a ^ b) ^ c) }
-
-proof fn runs_join(column: Column, first: Int, count: Int, more: Int) {
-  require count >= 0, more >= 0
-  decreases more
-  claim column.run(first, count + more)
-    == (column.run(first, count) ^ column.run(first + count, more))
-
-  if more > 0 {
-    runs_join(column, first, count, more - 1)
-    regroup(
-      column.run(first, count),
-      column.run(first + count, more - 1),
-      column.byte(first + count + more - 1),
-    )
-  }
-}
-
-proof fn terms_add_up(terms: Terms, at: Int, column: Column, first: Int, count: Int) {
-  require every number in 0..count { terms.byte(number, at) == column.byte(first + number) }
-  decreases count
-  claim terms.total(count, at) == column.run(first, count)
-
-  if count > 0 { terms_add_up(terms, at, column, first, count - 1) }
-}
-
-proof fn cancel(parity: u8, others: u8, skipped: u8) {
-  claim (parity ^ (others ^ skipped) ^ skipped) == (parity ^ others)
-  claim (parity ^ (others ^ skipped) ^ parity) == (skipped ^ others)
-}
-
-proof fn others_are_the_rest(others: Others, column: Column, end: Int) {
-  require others.first_skipped <= others.end_skipped, end >= 0
-  decreases end
-  claim others.total(column, end)
-    == (column.run(0, min(end, others.first_skipped))
-      ^ column.run(others.end_skipped, end - others.end_skipped))
-
-  if end > 0 {
-    others_are_the_rest(others, column, end - 1)
-    regroup(
-      column.run(0, others.first_skipped),
-      column.run(others.end_skipped, end - 1 - others.end_skipped),
-      column.byte(end - 1),
-    )
-  }
-}
-
-proof fn others_complete(others: Others, column: Column, layout: Layout) {
-  require others.first_skipped <= others.end_skipped <= layout.data_chunks()
-  claim column.total(layout)
-    == (others.total(column, layout.data_chunks())
-      ^ column.run(others.first_skipped, others.end_skipped - others.first_skipped))
-
-  others_are_the_rest(others, column, layout.data_chunks())
-  runs_join(column, 0, others.first_skipped, others.end_skipped - others.first_skipped)
-  runs_join(column, 0, others.end_skipped, layout.data_chunks() - others.end_skipped)
-}
+part of reading
 
 // The same rows of the chunks before a piece and after it, as far as `into` has them.
 spec fn Piece.earlier(self, stride: Size, into: [u8]) -> Terms {
@@ -124,74 +59,6 @@ proof fn neighbors_complete(
   prove column.run(chunk - before, before + 1)
     == (column.run(chunk - before, before) ^ column.byte(chunk))
   others_complete(others, column, layout)
-}
-
-spec fn Change.has_terms(self, terms: Terms, column: Column) -> Bool {
-  at = column.offset - @band.first_row * block_size
-  every number in 0..@band.end_chunk - @band.first_chunk {
-    terms.byte(number, at) == @byte_after(column, @band.first_chunk + number)
-  }
-}
-
-proof fn others_are_kept(others: Others, column: Column, after: Column, end: Int) {
-  require every chunk in 0..end {
-    others.first_skipped <= chunk < others.end_skipped or after.byte(chunk) == column.byte(chunk)
-  }
-
-  decreases end
-  claim others.total(after, end) == others.total(column, end)
-
-  if end > 0 { others_are_kept(others, column, after, end - 1) }
-}
-
-proof fn recomputing_works(change: Change, others: Others, terms: Terms, column: Column) {
-  spec (layout, band) = (change.layout, change.band)
-  spec at = column.offset - band.first_row * block_size
-
-  require change.is_within(layout), change.has_terms(terms, column)
-  require others.first_skipped == band.first_chunk, others.end_skipped == band.end_chunk
-
-  claim change.applied_to(column).total(layout)
-    == (terms.total(band.end_chunk - band.first_chunk, at)
-      ^ others.total(column, layout.data_chunks()))
-
-  after = change.applied_to(column)
-  terms_add_up(terms, at, after, band.first_chunk, band.end_chunk - band.first_chunk)
-  others_are_kept(others, column, after, layout.data_chunks())
-  others_complete(others, after, layout)
-}
-
-// What the band's first `count` chunks change in the parity.
-spec fn Change.difference(self, column: Column, count: Int) -> u8 {
-  if count <= 0 { return 0 }
-  chunk = @band.first_chunk + count - 1
-  @difference(column, count - 1) ^ (column.byte(chunk) ^ @byte_after(column, chunk))
-}
-
-proof fn updating_works(change: Change, column: Column, end: Int) {
-  spec band = change.band
-
-  require change.is_within(change.layout), 0 <= end <= change.layout.data_chunks()
-  decreases end
-
-  claim change.applied_to(column).run(0, end)
-    == (column.run(0, end) ^ change.difference(column, min(end, band.end_chunk) - band.first_chunk))
-
-  if end > 0 {
-    updating_works(change, column, end - 1)
-    difference = change.difference(column, min(end - 1, band.end_chunk) - band.first_chunk)
-    byte_cancels(
-      column.run(0, end - 1),
-      difference,
-      column.byte(end - 1),
-      change.byte_after(column, end - 1),
-    )
-  }
-}
-
-proof fn byte_cancels(sum: u8, difference: u8, was: u8, now: u8) {
-  claim (sum ^ difference ^ now) == (sum ^ was ^ (difference ^ (was ^ now)))
-  claim (sum ^ difference ^ was) == (sum ^ was ^ difference)
 }
 
 // Where a chunk would start in a read from block `first` of its stripe, which may be before the
