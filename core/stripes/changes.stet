@@ -59,6 +59,16 @@ fn Change.terms(self) -> Terms {
   }
 }
 
+// The same rows of the chunks that the band leaves as they are.
+fn Change.others(self) -> Others {
+  Others {
+    stripe: @stripe,
+    block: @block(),
+    first_skipped: @band.first_chunk,
+    end_skipped: @band.end_chunk,
+  }
+}
+
 fn Change.start_of(self, chunk: Size) -> Size {
   claim result
     == ((@stripe * @layout.data_chunks() + chunk) * @layout.chunk_blocks + @band.first_row - @first)
@@ -84,6 +94,15 @@ spec fn Change.applied_to(self, column: Column) -> Column {
 spec fn Change.byte_after(self, column: Column, chunk: Int) -> u8 {
   if not (@band.first_chunk <= chunk < @band.end_chunk) { return column.byte(chunk) }
   @bytes.get(column.place_in(@layout, chunk, @first)) else 0
+}
+
+// Whether this is the parity of the band's rows with the new audio in them, if it was sound before.
+spec fn Change.has_parity(self, parity: [u8]) -> Bool {
+  every column: Column {
+    if @reaches(column) and column.is_sound(@layout) and reads_agree(@layout, column) {
+      parity[column.offset - @band.first_row * block_size] == @applied_to(column).total(@layout)
+    }
+  }
 }
 
 // What a slot has to hold once the change is made.
@@ -151,9 +170,10 @@ pub fn write_band(edit members: Members, edit buffers: Buffers, change: Change) 
   prove layout.stripe_at(change.block()) == stripe
   prove layout.stripe_at(change.block() + change.size() / block_size - 1) == stripe
   edit parity = buffers.sum[..change.size()]
-  if not compute_parity(edit members, change, edit parity, edit buffers.operands)
-      and not compute_parity(edit members, change, edit parity, edit buffers.operands) {
-    panic("a second failure stops the array")
+  if not compute_parity(edit members, change, edit parity, edit buffers.operands) {
+    // A drive failed as it was being read, so the band is planned again without it.
+    is_computed = compute_parity(edit members, change, edit parity, edit buffers.operands)
+    if not is_computed { panic("a second failure stops the array") }
   }
 
   // A stripe without its parity has all its data on drives, so a power cut can't cost it any.
@@ -192,91 +212,67 @@ fn compute_parity(
   }
 
   claim if succeeds { members.follows(old members) } else { members.is_stopped() }
-  claim every column: Column {
-    if succeeds
-        and result
-        and (old members).missing_slot(change.stripe) != change.layout.parity_slot(change.stripe)
-        and change.reaches(column)
-        and column.is_sound(change.layout)
-        and reads_agree(change.layout, column) {
-      parity[column.offset - change.band.first_row * block_size]
-        == change.applied_to(column).total(change.layout)
-    }
+  claim if succeeds
+      and result
+      and (old members).missing_slot(change.stripe) != change.layout.parity_slot(change.stripe) {
+    change.has_parity(parity)
   }
+
+  match plan.method_for(change.band, change.layout.data_chunks(), gap_in(members, change.stripe)) {
+    :skip => true
+    :recompute => recompute_parity(edit members, change, edit parity, edit operands)
+    :update => update_parity(edit members, change, edit parity, edit operands[..parity.size])
+  }
+}
+
+// Adds up the new audio and the chunks that stay as they are.
+fn recompute_parity(
+  edit members: Members,
+  change: Change,
+  edit parity: [u8],
+  edit operands: [u8],
+) -> Bool {
+  proved require change.is_within(members.state.layout) and parity.size == change.size()
+  claim if succeeds { members.follows(old members) } else { members.is_stopped() }
+  claim if succeeds and result { change.has_parity(parity) }
+
+  sums.set(edit parity, change.terms())
+  spec new_audio = parity
+  is_read = add_others(edit members, change.others(), edit parity, edit operands)
+  proof recomputing_gives_parity(change, change.terms(), new_audio, parity)
+  is_read
+}
+
+// Takes the old audio out of the old parity, and puts the new audio in.
+fn update_parity(
+  edit members: Members,
+  change: Change,
+  edit parity: [u8],
+  edit replaced: [u8],
+) -> Bool {
+  proved require change.is_within(members.state.layout) and parity.size == change.size()
+  proved require replaced.size == parity.size
+  claim if succeeds { members.follows(old members) } else { members.is_stopped() }
+  claim if succeeds and result { change.has_parity(parity) }
 
   Change { layout, stripe, band, .. } = change
   block = change.block()
-  prove every column: Column {
-    if column.stripe == stripe {
-      column.index_in(layout, block) == column.offset - band.first_row * block_size
+  proof columns_are_in_band(change)
+  if not members.read(layout.parity_slot(stripe), block, edit parity) { return false }
+  for chunk in band.first_chunk..band.end_chunk {
+    invariant members.state.health == (old members).state.health
+    invariant every column: Column {
+      if reads_agree(layout, column) { change.is_updated(column, chunk, parity) }
     }
+
+    if not members.read(layout.data_slot(stripe, chunk), block, edit replaced) { return false }
+    spec earlier = parity
+    sums.add_two(edit parity, replaced, change.new_bytes(chunk))
+    proof chunk_is_updated(change, chunk, earlier, replaced, parity)
   }
 
-  match plan.method_for(band, layout.data_chunks(), gap_in(members, stripe)) {
-    :skip => true
-    :recompute => {
-      sums.set(edit parity, change.terms())
-      others = Others {
-        stripe,
-        block,
-        first_skipped: band.first_chunk,
-        end_skipped: band.end_chunk,
-      }
-
-      spec terms = change.terms()
-      is_read = add_others(edit members, others, edit parity, edit operands)
-      prove every column: Column {
-        at = column.index_in(layout, block)
-        if is_read and change.reaches(column) and reads_agree(layout, column) {
-          parity[at] == change.applied_to(column).total(layout)
-        }
-      } by {
-        recomputing_works(change, others, terms, column)
-      }
-
-      is_read
-    }
-    :update => {
-      if not members.read(layout.parity_slot(stripe), block, edit parity) { return false }
-      edit replaced = operands[..parity.size]
-      for chunk in band.first_chunk..band.end_chunk {
-        invariant members.state.health == (old members).state.health
-
-        // The old parity has had the difference added for each chunk so far.
-        invariant every column: Column {
-          done = chunk - band.first_chunk
-          if change.reaches(column) and reads_agree(layout, column) {
-            parity[column.index_in(layout, block)]
-              == (column.parity ^ change.difference(column, done))
-          }
-        }
-
-        if not members.read(layout.data_slot(stripe, chunk), block, edit replaced) { return false }
-        sums.add_two(edit parity, replaced, change.new_bytes(chunk))
-        prove every column: Column {
-          if change.reaches(column) and reads_agree(layout, column) {
-            parity[column.index_in(layout, block)]
-              == (column.parity ^ change.difference(column, chunk + 1 - band.first_chunk))
-          }
-        } by {
-          at = column.index_in(layout, block)
-          step = column.byte(chunk) ^ change.byte_after(column, chunk)
-          prove replaced[at] == column.byte(chunk)
-          regroup(column.parity, change.difference(column, chunk - band.first_chunk), step)
-        }
-      }
-
-      prove every column: Column {
-        if change.reaches(column) and column.is_sound(layout) and reads_agree(layout, column) {
-          parity[column.index_in(layout, block)] == change.applied_to(column).total(layout)
-        }
-      } by {
-        updating_works(change, column, layout.data_chunks())
-      }
-
-      true
-    }
-  }
+  proof updating_gives_parity(change, parity)
+  true
 }
 
 fn gap_in(members: Members, stripe: Size) -> Gap {
