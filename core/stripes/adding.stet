@@ -29,7 +29,8 @@ pub spec fn Others.total(self, column: Column, end: Int) -> u8 {
   @total(column, end - 1) ^ if is_skipped { 0 } else { column.byte(end - 1) }
 }
 
-// Reads those rows, and adds them to `sum`. Returns false if one of their drives failed.
+// Reads those rows into `operands`, and adds them to `sum` a few at a time. Returns false if one of
+// their drives failed.
 pub fn add_others(
   edit members: Members,
   others: Others,
@@ -63,10 +64,8 @@ pub fn add_others(
   for chunk in 0..layout.data_chunks() {
     invariant count < 3 and count * sum.size <= operands.size
     invariant every column: Column {
-      at = column.index_in(layout, others.block)
-      if column.stripe == others.stripe and 0 <= at < sum.size and reads_agree(layout, column) {
-        (sum[at] ^ waiting(operands, count, sum.size, at))
-          == ((old sum)[at] ^ others.total(column, chunk))
+      if reads_agree(layout, column) {
+        others.is_counted(layout, column, chunk, old sum, sum, operands, count)
       }
     }
 
@@ -74,26 +73,9 @@ pub fn add_others(
     slot = layout.data_slot(others.stripe, chunk)
     spec earlier = operands
     if not members.read(slot, others.block, edit operands.chunk(count, sum.size)) { return false }
-    prove layout.chunk_in(others.stripe, slot) == chunk
-
-    prove every at in 0..sum.size {
-      waiting(operands, count + 1, sum.size, at)
-        == (waiting(earlier, count, sum.size, at) ^ operands[count * sum.size + at])
-    }
+    proof operand_is_counted(others, layout, chunk, old sum, sum, earlier, operands, count)
 
     count += 1
-    prove every column: Column {
-      at = column.index_in(layout, others.block)
-      if column.stripe == others.stripe and 0 <= at < sum.size and reads_agree(layout, column) {
-        (sum[at] ^ waiting(operands, count, sum.size, at))
-          == ((old sum)[at] ^ others.total(column, chunk + 1))
-      }
-    } by {
-      at = column.index_in(layout, others.block)
-      regroup(sum[at], waiting(earlier, count - 1, sum.size, at), column.byte(chunk))
-      regroup((old sum)[at], others.total(column, chunk), column.byte(chunk))
-    }
-
     if count == terms_at_once {
       sums.add(edit sum, Terms { bytes: operands, count, stride: sum.size })
       count = 0

@@ -65,81 +65,69 @@ fn read_stripe(edit members: Members, edit buffers: Buffers, first: Size, edit i
     }
   }
 
+  missing = read_present(edit members, first, edit into)
+  spec partial = into
+  if missing is some(piece) and not work_out(edit members, edit buffers, piece, edit into) {
+    panic("a second failure stops the array")
+  }
+
+  proof stripe_is_complete(old_layout, first, missing, partial, into)
+}
+
+// Reads each piece that's on a working drive, and returns the one that isn't.
+fn read_present(edit members: Members, first: Size, edit into: [u8]) -> Piece? {
+  spec old_layout = (old members).state.layout
+  spec this = first / old_layout.stripe_blocks()
+  proved require into.size % block_size == 0
+  proved require first % old_layout.stripe_blocks() + into.size / block_size
+    <= old_layout.stripe_blocks()
+  claim if succeeds { members.follows(old members) } else { members.is_stopped() }
+  claim if succeeds and result is some(piece) { piece.is_missing(members, first, into.size) }
+  claim every column: Column {
+    if succeeds
+        and column.stripe == this
+        and reads_agree(old_layout, column)
+        and column.is_sound(old_layout) {
+      has_all_but(old_layout, first, column, result?.chunk, into)
+    }
+  }
+
   layout = members.state.layout
   var missing: Piece? = none, done: Size = 0
   spec var next = first % layout.stripe_blocks() / layout.chunk_blocks
   while done < into.size {
     decreases into.size - done
-    invariant done == min(into.size, max(0, chunk_start(layout, first, next)))
-      and done % block_size == 0
-    invariant if missing is some(piece) {
-      piece.chunk < next
-        and piece.is_of(layout, first, into.size)
-        and members.missing_slot(piece.stripe) == layout.data_slot(piece.stripe, piece.chunk)
+    invariant is_at_chunk(layout, first, into.size, done, next)
+    invariant if missing is some(gap) {
+      gap.chunk < next and gap.is_missing(members, first, into.size)
     }
 
-    invariant every column: Column {
-      if column.stripe == this and column.is_sound(layout) and reads_agree(layout, column) {
-        every chunk in 0..next {
-          at = chunk_start(layout, first, chunk) + column.offset
-          if 0 <= at < into.size and missing?.chunk != chunk {
-            at < done and into[at] == column.byte(chunk)
-          }
-        }
-      }
-    }
+    invariant has_chunks_below(layout, first, next, missing?.chunk, done, into)
 
-    Place { stripe, chunk, row } = layout.place_of(first + done / block_size)
-    proof next_chunk_is_found(layout, first, next, done)
+    piece = piece_at(layout, first, into.size, done)
+    proof piece_is_next(layout, first, into.size, done, next, piece)
+    slot = layout.data_slot(piece.stripe, piece.chunk)
+    is_read = slot != members.missing_slot(piece.stripe)
+      and members.read(slot, piece.block, edit into[piece.start..piece.end])
 
-    // The read has reached the next chunk of this stripe.
-    prove stripe == this
-      and chunk == next
-      and row * block_size == done - chunk_start(layout, first, chunk)
-
-    end = min(into.size, done + (layout.chunk_blocks - row) * block_size)
-    slot = layout.data_slot(stripe, chunk)
-    block = layout.stripe_start(stripe) + row
-    prove layout.chunk_in(stripe, slot) == chunk
-    prove every column: Column {
-      if column.stripe == this {
-        column.index_in(layout, block) == chunk_start(layout, first, chunk) + column.offset - done
-      }
-    }
-
-    if slot == members.missing_slot(stripe) or not members.read(slot, block, edit into[done..end]) {
-      prove missing is none
-      missing = Piece { stripe, chunk, block, start: done, end }
-    }
-
-    done = end
+    if not is_read { missing = piece }
+    done = piece.end
     spec next += 1
   }
 
-  spec partial = into
-  prove every column: Column {
-    if column.stripe == this and column.is_sound(layout) and reads_agree(layout, column) {
-      has_all_but(layout, first, column, missing?.chunk, partial)
-    }
-  }
-
-  if missing is some(piece) and not work_out(edit members, edit buffers, piece, edit into) {
-    panic("a second failure stops the array")
-  }
-
-  prove every column: Column {
-    if column.stripe == this and column.is_sound(layout) and reads_agree(layout, column) {
-      column.is_in(layout, first, into)
-    }
-  } by {
-    places_follow_chunks(layout, first, column)
-    if missing is some(piece) { piece_fits(piece, layout, first, column, partial) }
-  }
+  missing
 }
 
 // The part of a read that's in one chunk. It's at `block` on its drive, and fills the bytes
 // `start..end` of what's read from its stripe.
 type Piece { stripe: Size, chunk: Size, block: Size, start: Size, end: Size }
+
+// The piece that begins at byte `start` of a read of `size` bytes from block `first`.
+fn piece_at(layout: Layout, first: Size, size: Size, start: Size) -> Piece {
+  Place { stripe, chunk, row } = layout.place_of(first + start / block_size)
+  end = min(size, start + (layout.chunk_blocks - row) * block_size)
+  Piece { stripe, chunk, block: layout.stripe_start(stripe) + row, start, end }
+}
 
 // Whether a read of `size` bytes that has this piece stays in the piece's stripe.
 spec fn Piece.is_within(self, layout: Layout, size: Int) -> Bool {
@@ -159,6 +147,24 @@ spec fn Piece.has_neighbors(self, layout: Layout, column: Column, into: [u8]) ->
   }
 }
 
+// Whether the piece has the sum of the column's parity and other chunks, if `partial` had its
+// neighbors.
+spec fn Piece.is_worked_out(
+  self,
+  layout: Layout,
+  column: Column,
+  partial: [u8],
+  into: [u8],
+) -> Bool {
+  at = column.index_in(layout, @block)
+  if column.stripe == @stripe
+      and 0 <= at < @end - @start
+      and @is_within(layout, into.size)
+      and @has_neighbors(layout, column, partial) {
+    into[@start + at] == (column.parity ^ column.total(layout) ^ column.byte(@chunk))
+  }
+}
+
 // Fills a missing piece, once the rest of `into` has been read. Returns false if a drive failed.
 fn work_out(edit members: Members, edit buffers: Buffers, piece: Piece, edit into: [u8]) -> Bool {
   spec old_layout = (old members).state.layout
@@ -167,16 +173,8 @@ fn work_out(edit members: Members, edit buffers: Buffers, piece: Piece, edit int
 
   // The parity and each other chunk count exactly once, whether from `into` or from their drive.
   claim every column: Column {
-    at = column.index_in(old_layout, piece.block)
-    if succeeds
-        and result
-        and column.stripe == piece.stripe
-        and 0 <= at < piece.end - piece.start
-        and reads_agree(old_layout, column)
-        and piece.is_within(old_layout, into.size)
-        and piece.has_neighbors(old_layout, column, old into) {
-      into[piece.start + at]
-        == (column.parity ^ column.total(old_layout) ^ column.byte(piece.chunk))
+    if succeeds and result and reads_agree(old_layout, column) {
+      piece.is_worked_out(old_layout, column, old into, into)
     }
   }
 

@@ -8,6 +8,59 @@ spec fn waiting(operands: [u8], count: Size, size: Size, at: Int) -> u8 {
   Terms { bytes: operands, count, stride: size }.total(count, at)
 }
 
+// Whether `sum` and the operands that are waiting add up to `start` and the chunks below `end`.
+spec fn Others.is_counted(
+  self,
+  layout: Layout,
+  column: Column,
+  end: Int,
+  start: [u8],
+  sum: [u8],
+  operands: [u8],
+  count: Size,
+) -> Bool {
+  at = column.index_in(layout, @block)
+  if column.stripe == @stripe and 0 <= at < sum.size {
+    (sum[at] ^ waiting(operands, count, sum.size, at)) == (start[at] ^ @total(column, end))
+  }
+}
+
+// Reading a chunk into the next operand, which turns `earlier` into `operands`, counts that chunk.
+proof fn operand_is_counted(
+  others: Others,
+  layout: Layout,
+  chunk: Size,
+  start: [u8],
+  sum: [u8],
+  earlier: [u8],
+  operands: [u8],
+  count: Size,
+) {
+  require chunk < layout.data_chunks(), not (others.first_skipped <= chunk < others.end_skipped)
+  require count < 3, start.size == sum.size, earlier.size == operands.size
+  require (count + 1) * sum.size <= operands.size
+  require every at in 0..count * sum.size { operands[at] == earlier[at] }
+
+  claim layout.chunk_in(others.stripe, layout.data_slot(others.stripe, chunk)) == chunk
+  claim every column: Column {
+    at = column.index_in(layout, others.block)
+    if others.is_counted(layout, column, chunk, start, sum, earlier, count)
+        and (if column.stripe == others.stripe and 0 <= at < sum.size {
+          operands[count * sum.size + at] == column.byte(chunk)
+        }) {
+      others.is_counted(layout, column, chunk + 1, start, sum, operands, count + 1)
+    }
+  } by {
+    at = column.index_in(layout, others.block)
+    if column.stripe == others.stripe and 0 <= at < sum.size {
+      prove waiting(operands, count + 1, sum.size, at)
+        == (waiting(earlier, count, sum.size, at) ^ operands[count * sum.size + at])
+      regroup(sum[at], waiting(earlier, count, sum.size, at), column.byte(chunk))
+      regroup(start[at], others.total(column, chunk), column.byte(chunk))
+    }
+  }
+}
+
 pub proof fn regroup(a: u8, b: u8, c: u8) { claim (a ^ (b ^ c)) == ((a ^ b) ^ c) }
 
 pub proof fn runs_join(column: Column, first: Int, count: Int, more: Int) {

@@ -79,6 +79,38 @@ spec fn Piece.is_of(self, layout: Layout, first: Int, size: Int) -> Bool {
     and (@block - layout.stripe_start(@stripe)) * block_size == @start - start
 }
 
+spec fn Piece.is_missing(self, members: Members, first: Int, size: Int) -> Bool {
+  layout = members.state.layout
+  @is_of(layout, first, size) and members.missing_slot(@stripe) == layout.data_slot(@stripe, @chunk)
+}
+
+// Whether such a read has done just the bytes that come before this chunk.
+spec fn is_at_chunk(layout: Layout, first: Int, size: Int, done: Int, chunk: Int) -> Bool {
+  done == min(size, max(0, chunk_start(layout, first, chunk))) and done % block_size == 0
+}
+
+// Whether the first `done` bytes have all that the read wants of the chunks below `end`, but for
+// the missing one.
+spec fn has_chunks_below(
+  layout: Layout,
+  first: Int,
+  end: Int,
+  missing: Size?,
+  done: Int,
+  into: [u8],
+) -> Bool {
+  every column: Column {
+    if column.stripe == first / layout.stripe_blocks()
+        and column.is_sound(layout)
+        and reads_agree(layout, column) {
+      every chunk in 0..end {
+        at = chunk_start(layout, first, chunk) + column.offset
+        if 0 <= at < into.size and missing != chunk { at < done and into[at] == column.byte(chunk) }
+      }
+    }
+  }
+}
+
 spec fn has_all_but(
   layout: Layout,
   first: Int,
@@ -106,6 +138,33 @@ proof fn next_chunk_is_found(layout: Layout, first: Size, chunk: Int, done: Size
   prove first % layout.stripe_blocks() + done / block_size == chunk * layout.chunk_blocks + row
 }
 
+// The read has reached the next chunk of its stripe.
+proof fn piece_is_next(
+  layout: Layout,
+  first: Size,
+  size: Size,
+  done: Size,
+  chunk: Int,
+  piece: Piece,
+) {
+  require chunk >= 0, chunk_start(layout, first, chunk + 1) > 0
+  require done < size, size % block_size == 0, is_at_chunk(layout, first, size, done, chunk)
+  require first % layout.stripe_blocks() + size / block_size <= layout.stripe_blocks()
+  require first + done / block_size < layout.blocks()
+  require piece == piece_at(layout, first, size, done)
+
+  claim piece.chunk == chunk and piece.start == done and piece.is_of(layout, first, size)
+  claim layout.chunk_in(piece.stripe, layout.data_slot(piece.stripe, piece.chunk)) == piece.chunk
+  claim every column: Column {
+    if column.stripe == piece.stripe {
+      column.index_in(layout, piece.block)
+        == chunk_start(layout, first, chunk) + column.offset - done
+    }
+  }
+
+  next_chunk_is_found(layout, first, chunk, done)
+}
+
 proof fn places_follow_chunks(layout: Layout, first: Size, column: Column) {
   require column.stripe == first / layout.stripe_blocks()
   claim every chunk in 0..layout.data_chunks() {
@@ -128,6 +187,36 @@ proof fn piece_fits(piece: Piece, layout: Layout, first: Size, column: Column, i
   claim every chunk in 0..layout.data_chunks() {
     chunk == piece.chunk
       or not (piece.start <= chunk_start(layout, first, chunk) + column.offset < piece.end)
+  }
+}
+
+// What `read_present` left in `partial` is what `work_out` needs, and with the missing piece it's
+// all there.
+proof fn stripe_is_complete(
+  layout: Layout,
+  first: Size,
+  missing: Piece?,
+  partial: [u8],
+  into: [u8],
+) {
+  require partial.size == into.size
+  require first % layout.stripe_blocks() * block_size + into.size
+    <= layout.stripe_blocks() * block_size
+  require if missing is some(piece) { piece.is_of(layout, first, into.size) }
+  require every at in 0..into.size {
+    (missing is some(piece) and piece.start <= at < piece.end) or into[at] == partial[at]
+  }
+
+  claim every column: Column {
+    if column.stripe == first / layout.stripe_blocks()
+        and column.is_sound(layout)
+        and has_all_but(layout, first, column, missing?.chunk, partial)
+        and (if missing is some(piece) { piece.is_worked_out(layout, column, partial, into) }) {
+      column.is_in(layout, first, into)
+    }
+  } by {
+    places_follow_chunks(layout, first, column)
+    if missing is some(piece) { piece_fits(piece, layout, first, column, partial) }
   }
 }
 
