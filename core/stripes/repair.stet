@@ -62,6 +62,7 @@ pub fn rebuild(edit members: Members, edit buffers: Buffers, stripe: Size, slot:
   proved require members.missing_slot(stripe) == slot
   claim before Members.read(now, other, _, _) { other != now.missing_slot(stripe) }
   claim if succeeds { members.follows(old members) } else { members.is_stopped() }
+  claim succeeds or fails :no_power | :too_many_failures | :opened_elsewhere
   claim if succeeds { recompute_chunk(_, _, stripe, slot) returned true }
 
   if not recompute_chunk(edit members, edit buffers, stripe, slot) {
