@@ -1,8 +1,10 @@
 # parity
-One block device made of several drives, for a studio's recording software. Data is striped with rotating parity, so a take goes on when a drive dies. The array recovers from power cuts, and rebuilds onto a spare between writes. A drive whose cable was loose can be taken back without a rebuild, if it missed no writes. With a journal drive, it loses nothing to a power cut even while a drive is missing. It comes with a rack of simulated drives that fail when you tell them to.
+This package joins several drives into one, called an *array*, for a studio's recording software. A take goes on when a drive dies, and the array recovers from power cuts. The package comes with a *rack* of simulated drives, which fail when you tell them to.
 
-## Using it
-Add it to a Stet program with `stet add PATH studio/parity`, and put `  may use Random` below its entry in package.stet, since a new array gets a random id.
+## Record, survive a failure and play back
+Add the package to a Stet program with `stet add PATH studio/parity`. Then put the line `  may use Random` below its entry in package.stet, since each new array gets a random id.
+
+Each drive sits in a numbered *bay* of the rack, and stores *blocks* of 4,096 bytes. The array spreads your audio over its drives in *stripes*. A stripe has one *chunk* of blocks on each drive. One of those chunks is the *parity*, from which any one of the others can be worked out.
 
 ```stet
 import studio/parity { DiskArray }
@@ -10,70 +12,111 @@ import studio/parity/drives { Drives, block_size }
 import studio/parity/simulator { Rack }
 
 fn main() {
-  var rack = Rack.new(drives: 5, blocks: 1024)  // Four for the array, and a spare in bay 4.
+  var rack = Rack.new(drives: 5, blocks: 1024)  // Four are for the array, and bay 4 has a spare.
   var array = with Drives = edit rack { DiskArray.create([0, 1, 2, 3]) }
   audio = List.filled(array.stripe_blocks() * block_size, u8(7))
 
-  rack.schedule(:drive_failure(1), after: 10)  // It dies in the middle of the write.
+  // Record. Drive 1 dies in the middle of the write, and the take goes on.
+  rack.schedule(:drive_failure(1), after: 10)
   with Drives = edit rack {
     array.write(0, audio)
-    array.flush()
-    array.start_rebuild(4)
-    _ = array.rebuild(8)  // Do a few stripes at a time, between writes.
+    array.flush()  // The audio is only safe once it's been flushed.
   }
 
+  Console.print("{array.status()}")  // degraded
+
+  // Start to fill the spare, a few stripes at a time. You can record between these calls.
+  with Drives = edit rack {
+    array.start_rebuild(4)
+    _ = array.rebuild(8)
+  }
+
+  // After a power cut, open the array again, finish the rebuild and play back.
   rack.cut_power()
   rack.restore_power()
+  var played = List.filled(audio.size, u8(0))
   with Drives = edit rack {
     array = DiskArray.open()
     while not array.rebuild(8) {}
-
-    var played = List.filled(audio.size, u8(0))
     array.read(0, edit played)
-    Console.print("{array.status()}, and intact: {played == audio}")  // healthy, and intact: true
   }
+
+  Console.print("{array.status()}, and intact: {played == audio}")  // healthy, and intact: true
 }
 ```
 
-Blocks are 4,096 bytes. Make each call that touches the drives inside `with Drives = edit rack { … }`, and inject faults between those blocks or by `schedule`.
+Make each call that touches the drives inside `with Drives = edit rack { … }`.
 
-| `DiskArray` | What it does |
+When a drive fails, is moved while the array is open, or is absent at `open`, the array *drops* it and goes on without it. The array is then *degraded*, and can't lose another drive. A *rebuild* makes it healthy again, by filling a *spare* drive with what the dropped one should hold.
+
+| Call | What it does |
 |-|-|
-| `create(bays, options)` | Makes an array of zeros from 3 to 255 drives. `Options` sets the sizes of chunks (64 KB) and regions (4 stripes). |
-| `open()`, `open(id)` | Finds the array, whichever bays its drives are in, and recovers the marked regions. As a last resort, it takes back the dropped drive. The latest `open` wins, and the array's earlier values fail with `:opened_elsewhere`. |
-| `write(block, bytes)` | Writes whole blocks. Full stripes, of `stripe_blocks()` each, need no reads. |
-| `flush()` | Makes all writes safe, and clears the marks. Call it before you drop the array. |
-| `read(block, edit bytes)` | Reads whole blocks, or fails with `:unknowable(block)`. |
-| `start_rebuild(bay)` | Takes a spare for the missing drive. |
-| `rebuild(stripes)` | Rebuilds some stripes and saves its progress. It returns true once the array is healthy. |
-| `take_back(bay)` | Flushes, and then puts the dropped drive back in its place, if it has missed no writes. It doesn't test the drive, so it's only for one that's known to be sound. |
-| `attach_journal(bay)`, `detach_journal()` | Flush, and then take a drive as the journal, or give it up. |
-| `journal()` | Gives the journal's bay, or none. |
-| `id()` | Gives the array's id, which never changes. |
-| `status()`, `bays()`, `blocks()`, `unknowable_blocks()` | Say how the array stands. They don't count the journal. |
+| `create(bays, options)` | It makes an array of zeros from 3 to 255 drives. `Options` sets the size of a chunk, which is 64 KB by default. Another array's drives are only erased if you set `overwrite`. |
+| `open()` | It finds the array, whichever bays its drives are in, and recovers from any power cut. |
+| `write(block, bytes)` | It writes whole blocks. Full stripes, of `stripe_blocks()` each, need no reads. |
+| `flush()` | It makes all earlier writes safe. Call it before you finish with the array. |
+| `read(block, edit bytes)` | It reads whole blocks. |
+| `start_rebuild(bay)` | It takes a spare for the missing drive. |
+| `rebuild(stripes)` | It rebuilds some stripes and saves its progress. It returns true once the array is healthy. |
+| `blocks()`, `bays()` | They give the array's size, and the bays of the drives that it's spread over. |
+| `status()` | It gives `:healthy`, `:degraded`, `:rebuilding(done, stripes)` or `:stopped`. It asks no drive, so it only shows a fault that a call has met. |
 
-Calls fail with a `Problem` (core/problem.stet). After `:no_power` or `:too_many_failures`, open the array again.
+A call that fails gives a `Problem`, and core/problem.stet lists them. Three of them stop a `DiskArray` value for good. After `:no_power` or `:too_many_failures`, open the array again. `:opened_elsewhere` means that the array has been opened since, and only the latest value works.
 
-The status is `:healthy`, `:degraded`, `:rebuilding(done, stripes)` or `:stopped`. A value is `:stopped` for good once a call on it has failed with `:no_power`, `:too_many_failures` or `:opened_elsewhere`. `status()` asks no drive, so it only shows a fault that a call has met.
+## What can be lost
+Flushed audio reads back exactly after one drive failure, or after a power cut at any moment. These are the limits of that promise.
 
-**Several arrays.** A rack may hold several, all open at once. Keep each one's `id()`, and give it to `open`. That opens that array or none: it fails with `:no_array` if no drive that answers has the id, and with `:too_many_failures` if too few do. Without an id, `open` takes the only array that can run, or fails with `:several_arrays(ids)`, in ascending order. It then can't tell a broken array from leftover drives, so if yours has lost two drives, you may be given another. A drive that's taken with `overwrite` counts as failed for the array that had it.
+**Audio that wasn't flushed can be lost.** After a power cut, each block holds one of the versions that it has had since its last flush. Ending without a flush counts as a power cut.
 
-| `Rack` | What it does |
-|-|-|
-| `cut_power()`, `restore_power()` | Each drive loses some or all of its unflushed blocks, as the rack's seed decides. |
-| `fail_drive(bay)`, `revive_drive(bay)` | A drive stops answering, or comes back stale. |
-| `schedule(event, after: n)` | Has `:power_cut` or `:drive_failure(bay)` strike after n more requests. |
-| `add_drive(blocks)`, `swap_drives(a, b)` | Change what's in the bays. |
-| `traffic`, `peek(bay, block)` | Count the requests, and look at a drive. |
+**A power cut together with a missing drive can cost flushed audio.** The stripes are grouped into *regions*, of four stripes each unless `Options` says otherwise. A write *marks* the regions that it changes, until the next flush, and recovery revisits only those. If a drive is missing as well, its blocks in the marked regions can't be worked out, even ones that were flushed earlier. A spare counts as missing for the stripes that its rebuild hasn't reached.
 
-**What can be lost.** A write marks its regions until the next flush. If the power fails in that time *and* a drive is missing *and* there's no working journal, that drive's blocks in the marked regions are unknowable, even ones that were flushed earlier. They give an error until they're written again. Smaller regions and more flushes put less at risk.
+Such blocks are *unknowable*. `unknowable_blocks()` lists them, and reading one fails with `:unknowable(block)` until it's written again. If the power fails before that write is flushed, the block may be unknowable again. Smaller regions and more flushes put less at risk, and an extra drive called the *journal*, described below, prevents this loss.
 
-**A damaged table.** Each drive has a copy of the table of those lost blocks. With three or more drives in use and nothing unflushed, damage to one copy changes no answer, and `open` puts it right. Otherwise a block in doubt may count as unknowable until it's written again: `open` believes any two copies that list it, or either one if only two drives are in use. Damage to one copy never hides a block that really was lost.
+**Two missing drives stop the array.** If both have failed for good, the array is lost, even with a journal.
 
-## Taking a drive back
-If a drive was absent at `open`, or failed or was moved while the array was open, `take_back` makes the array healthy at once. It reads one label, writes the labels and copies no audio. The drive may be in any bay, and any number of restarts may have passed.
+**Damage to audio or parity isn't noticed,** since the array's drives keep no checksums of those.
 
-**`take_back` doesn't test a drive, so it's only for one that you know to be sound,** such as one whose cable you found loose. A worn drive that still gives its label is accepted too. The array then says that it's healthy, but the next failure may stop it. If you don't know why a drive was dropped, rebuild onto another.
+**Damage to the table of unknowable blocks can put good blocks in doubt.** Each drive has a copy of that table. With three or more drives in use and nothing unflushed, damage to one copy changes no answer, and `open` puts it right. Otherwise a good block may count as unknowable until it's written again, because `open` believes any two copies that list it, or either one if only two drives are in use. Damage to one copy never hides a block that really was lost.
+
+## Other features
+
+### The journal
+The journal is given a *record* of each write before the other drives are changed. While it works, a power cut together with one missing drive makes no block unknowable. Any array can take a journal, even one that's degraded or rebuilding, or that an earlier version made.
+
+```stet
+import studio/parity { DiskArray }
+import studio/parity/drives { Drives, block_size }
+import studio/parity/simulator { Rack }
+
+fn main() {
+  var rack = Rack.new(drives: 5, blocks: 1024)
+  var array = with Drives = edit rack { DiskArray.create([0, 1, 2, 3]) }
+  with Drives = edit rack { array.attach_journal(4) }
+
+  rack.fail_drive(1)
+  with Drives = edit rack { array.write(0, List.filled(block_size, u8(7))) }
+  rack.cut_power()
+  rack.restore_power()
+  array = with Drives = edit rack { DiskArray.open() }  // This finds the journal in any bay.
+  Console.print("{array.status()}, and lost: {array.unknowable_blocks()}")  // degraded, and lost: []
+}
+```
+
+`attach_journal(bay)` flushes, and then takes a drive of at least `2 * stripe_blocks() + 8` blocks. The drive is otherwise taken or refused as a spare is, and a second journal is refused with `:has_journal`. It belongs to the array until `detach_journal()`, which also flushes first. `journal()` gives its bay, or none, and `status()`, `bays()` and `blocks()` don't count it.
+
+**No call fails to tell you that the journal has gone.** If it fails, is moved while the array is open, or is absent or damaged at `open`, it's dropped and the take goes on. So look at `journal()` after a flush or an `open`, and attach a drive again if it's none. That can be the same drive, whose old contents are never used.
+
+A journal that's lost before recovery ends costs just what having none would. Nor does a journal bring back blocks that were already unknowable, or protect them until they've been written again and flushed. Records have checksums, so a damaged one is never used, but those that an earlier version left have none and are used unchecked.
+
+A journal slows the array down in three ways.
+- It takes a little over twice the writes. With the default options, a take of full stripes still reads nothing, and writes at most 2.1 times the blocks. Short writes cost more, so one block takes 5 and not 2.
+- It's flushed once in each `write`, and twice more for each stripe, or up to six times for part of one. It holds up to 272 records, each of a stripe or part of one. When it's full, the other drives are flushed and it starts again, which a larger one does less often.
+- A recovery reads its records twice, first to check them and then to write them again.
+
+### Taking a drive back
+If a dropped drive has missed no write, `take_back(bay)` makes the array healthy at once, and copies no audio. The drive may be in any bay, and any number of restarts may have passed.
+
+**`take_back` doesn't test a drive, so it's only for one that you know to be sound,** such as one whose cable you found loose. A worn drive that still answers is accepted too. The array then says that it's healthy, but the next failure may stop it. If you don't know why a drive was dropped, rebuild onto another.
 
 ```stet
 import studio/parity { DiskArray }
@@ -97,128 +140,87 @@ fn main() {
 }
 ```
 
-**Take it back before you record.** A drive that may have missed a write needs a rebuild. That's so if anything was written while it was out, or was unflushed when it was dropped, as after a power cut in mid-take. A journal doesn't change that. Reading, flushing and restarting cost the drive nothing.
+**Take the drive back before you record.** It needs a rebuild if anything was written while it was out, or was unflushed when it was dropped, even with a journal. Reading, flushing and restarting cost it nothing.
 
-After the flush, which fails as it always does, the problem is the first of these that applies:
+The call begins with a flush, which can fail as any flush does. After that, it fails with the first of these problems that applies.
 
 | Problem | When |
 |-|-|
 | `:not_degraded` | The array is healthy or rebuilding. |
-| `:unusable_drive(bay)` | The bay has no working drive. This is also the problem if the drive fails during the call, and the array then goes on degraded. |
+| `:unusable_drive(bay)` | The bay has no working drive, or its drive fails during the call. The array goes on degraded. |
 | `:drive_in_use(bay)` | This array is using the drive, even as its journal, or it belongs to another array. |
-| `:needs_rebuild(bay)` | It may have missed a write, or it's any other drive, such as a blank one or an unfinished spare. So is one that was dropped by a version of this package that had no `take_back`. |
+| `:needs_rebuild(bay)` | The drive may have missed a write, or was dropped by a version that had no `take_back`. Any other drive gets this too, such as a blank one or an unfinished spare. |
 
 After a power cut during the call, the array opens either healthy, or degraded with the drive still there to be taken back.
 
-**As a last resort, `open` takes the drive back by itself.** That's only when a degraded array has one more drive missing, and the dropped drive is there and is one that `take_back` would accept. This counts as an array that can run, with or without an id. It opens degraded, with its journal and unknowable blocks as they were, and the newly missing drive is dropped like any that's absent at `open`. If the dropped drive may have missed a write, or a rebuild was under way, `open` fails with `:too_many_failures`. It doesn't test the drive either.
+### When `open` takes a drive back
+A degraded array may find one more drive missing at `open`. If the drive that it dropped is there, and `take_back` would accept it, `open` takes it back by itself. This is called the *last resort*, and it doesn't test the drive either. The array opens degraded, with its journal and unknowable blocks as they were, and drops the newly missing drive. If the dropped drive may have missed a write, or a rebuild was under way, `open` fails with `:too_many_failures`.
 
-**One limit on drives that an earlier version left.** If a version without the last resort lost power as it saved the end of a rebuild, both the finished spare and the old drive may pass as having missed nothing. An array of three drives could then record on the spare and one other drive, and later open on the remaining two, with outdated audio, if both drives that recorded are absent. This version never leaves drives in that state. Any write, `take_back` or finished rebuild that both other drives see ends the risk.
+**There's one case in which it can give outdated audio.** If a version from before the last resort lost power as it saved the end of a rebuild, both the finished spare and the old drive may pass as having missed nothing. An array of three drives could then record on the spare and one other drive, and later open on the remaining two, if both that recorded are absent. This version never leaves drives in that state. Any write, `take_back` or finished rebuild that both other drives see ends the risk.
 
-## The journal
-While an array has a working journal, a power cut together with one missing drive makes no block unknowable. Any array can take one, whether it's healthy, degraded or rebuilding, and even if an earlier version made it.
+### Several arrays
+A rack may hold several arrays, all open at once. Keep each one's `id()`, which never changes, and call `open(id)`. That opens that array or none. It fails with `:no_array` if no drive that answers has the id, and with `:too_many_failures` if too few do.
 
-```stet
-import studio/parity { DiskArray }
-import studio/parity/drives { Drives, block_size }
-import studio/parity/simulator { Rack }
+Without an id, `open` takes the only array that can run, even if that needs the last resort. If more than one can, it fails with `:several_arrays(ids)`, in ascending order. It can't tell a broken array from leftover drives, so **if yours has lost two drives, you may be given another.** A drive that's taken with `overwrite` counts as failed for the array that had it.
 
-fn main() {
-  var rack = Rack.new(drives: 5, blocks: 1024)
-  var array = with Drives = edit rack { DiskArray.create([0, 1, 2, 3]) }
-  with Drives = edit rack { array.attach_journal(4) }
+### The rack
+Make these calls outside the `with` blocks. To have a fault strike during a call on the array, schedule it.
 
-  rack.fail_drive(1)
-  with Drives = edit rack { array.write(0, List.filled(block_size, u8(7))) }
-  rack.cut_power()
-  rack.restore_power()
-  array = with Drives = edit rack { DiskArray.open() }  // This finds the journal in any bay.
-  Console.print("{array.status()}, and lost: {array.unknowable_blocks()}")  // degraded, and lost: []
-}
-```
+| Call | What it does |
+|-|-|
+| `cut_power()`, `restore_power()` | Each drive loses some or all of its unflushed blocks, as the rack's seed decides. |
+| `fail_drive(bay)`, `revive_drive(bay)` | A drive stops answering, or comes back with what it held then. |
+| `schedule(event, after: n)` | A `:power_cut` or a `:drive_failure(bay)` strikes after n more *requests*, which are the drives' reads, writes and flushes. |
+| `add_drive(blocks)`, `swap_drives(a, b)` | They change what's in the bays. |
+| `traffic`, `peek(bay, block)` | They count the requests, and look at a drive. |
 
-The drive needs at least `2 * stripe_blocks() + 8` blocks. It's otherwise taken or refused as a spare is, `overwrite` included, and then belongs to the array until it's detached. A second one is refused with `:has_journal`.
+A rack takes memory for each block that isn't all zeros. Its long reads use several cores, so your program gets Stet's runtime for threads, which keeps a rack's memory for the next one once you've finished with it.
 
-A journal that fails, is moved while the array is open, or is absent or damaged at `open`, is dropped, and the take goes on. No call fails to tell you, so look at `journal()` after a flush or an `open`, and attach a drive again if it's none. That can be the same drive, whose old contents are never used.
-
-**What it costs.**
-- A bay, and a little over twice the writes. With the default options, a take of full stripes still reads nothing, and writes at most 2.1 times the blocks. On five drives, 64 stripes take 10,411 blocks and not 5,205. Short writes cost more: one block takes 5 and not 2.
-- Flushes. The journal is flushed once in each `write`, and twice more for each stripe, or up to six times for part of one. When it's full, the other drives are flushed and it starts again, so a larger one does that less often. It holds up to 272 records, each of them a stripe or part of one.
-- Checksums. Each record has one, and a recovery reads the records twice: to check them all, and then to replay them.
-
-**What can still be lost.**
-- Audio that wasn't flushed. After a power cut, each block holds one of the versions that it has had since its last flush.
-- A missing drive's blocks in the marked regions, if the journal is lost or damaged too, before recovery ends. That's just what having no journal would cost.
-- Blocks that were already unknowable, until they've been written again and flushed.
-- The array, if two of its drives fail for good. The journal isn't a second parity drive.
-
-## Providing your own drives
-`Rack` is one provider of the `Drives` port (drives.stet). Besides storing blocks, a provider has to:
-- **Keep a stamp for each bay,** so that no loss is silent. A bay gets a stamp that it has never had when its drive is changed, or had unflushed writes when a fault struck. Each `read`, `write` and `flush` comes with a stamp. If that's an older one, the request does nothing and fails, however often and whoever asks: with `:no_power` if the latest cause was a power cut, and otherwise with `:dead`. Code that uses a drive directly passes `Drives.stamp(bay)`.
-- **Let a drive be seized.** `seize` gives the bay a new stamp too, and the older ones get `:dead` from then on.
+### Your own drives
+In place of `Rack`, you can write your own provider of the `Drives` port in drives.stet. It has to store each block whole or not at all, and do these things too.
+- **Keep a *stamp* for each bay,** which is a number that stops a loss from being silent. A bay gets a stamp that it has never had when its drive is changed, or had unflushed writes when a fault struck. Each request comes with a stamp, and one with an older stamp does nothing and fails, however often and whoever asks. It fails with `:no_power` if the latest cause was a power cut, and otherwise with `:dead`. Code that uses a drive directly passes `Drives.stamp(bay)`.
+- **Let a drive be seized.** `seize` gives the bay a new stamp, and the older ones get `:dead` from then on.
 - **Count each array's openings,** with `add_opening` and `openings`, which work even with no power.
-- **Give all its users the same stamps and counts,** and keep them for as long as any `DiskArray` lives. They needn't be on the drives.
-- **Serve one `DiskArray` call at a time,** `open` and `create` included, since a call looks at the count of openings only as it begins. `with Drives = edit …` ensures that. Tasks or programs that share a provider have to take turns.
+- **Give all its users the same stamps and counts,** for as long as any `DiskArray` lives. They needn't be kept on the drives.
+- **Serve one call on an array at a time,** including `open` and `create`. `with Drives = edit …` ensures that, but tasks or programs that share a provider have to take turns.
 
-## The demo
+### The demo
     stet build demo/main.stet -o tmp/demo && tmp/demo
 
-It records 48 tracks, 377 MB in all, through a drive failure, a rebuild and a power cut. Then it fails another drive and checks every byte. That takes about half a second and 470 MB of memory, nearly all of it the simulated drives.
+The demo records 48 tracks, 377 MB in all, through a drive failure, a rebuild and a power cut. Then it fails another drive and checks every byte. That takes about half a second and 470 MB of memory. DESIGN.md describes a benchmark, and how the package works inside.
 
-## Speed
-    stet build bench/main.stet -o tmp/bench && tmp/bench
+## What's proved and what's only tested
+Each proof is about one call and the requests that it makes. None knows what the drives hold, or what a power cut leaves there. So **the promises are proved only in the parts below, and are only tested from one call or restart to the next.** The numbers are those of the rules in NOTES.md.
 
-It repeats a harder session on ten fresh racks: 403 MB, half of it in short writes, with two drive failures, a rebuild and two power cuts. Each takes about 0.3 s on a 2.5 GHz Xeon, and the peak is 520 MB. Most of that time goes on moving the drives' blocks to and from memory.
-
-A rack takes memory only for blocks that aren't all zeros, and a spare shares those that it has in common with the drive that failed (core/pool.stet). A read of more than 512 KB from one drive uses several cores, so a program that uses the rack gets Stet's runtime for threads. That runtime also keeps a dropped rack's memory for the next one.
-
-## How it works
-Each drive holds a label, a table of lost blocks and then its chunks (core/layout.stet). The label is one checksummed block with the write-intent bitmap, the rebuild's progress and a generation number, by which stale drives are recognized (core/assembly.stet). If a drive is dropped with no region marked, the label also keeps the generation in which that happened, until the next mark. `take_back` and the last resort go by that.
-
-A write is cut into bands, each of which is the same rows of some of a stripe's chunks. The journal is given each band's new audio and parity before the other drives are (core/journal.stet), and a flush empties it. Recovery checks all its records against the checksums in its index. It then writes them again, in order, which makes parity match without reading the missing drive. Records that an earlier version left have no checksums, and are replayed unchecked.
-
-## What's proved
-Each proof is about one call, and the requests that it makes. None knows what the drives hold, or what a power cut leaves there. So the rules in NOTES.md are proved in these parts, and are only tested from one call or restart to the next. It's also only tested that `open` and `take_back` find the drives' labels, and that a label reads back as it was saved.
-
-Below, a *member* is a drive that the array is using, other than its journal, and a *slot* is a member's place in the array. The labels *vouch for* a dropped drive while they say that it has missed no write.
+Each drive has a *label*, which is a block that names its array and holds that array's state, including the marks. The labels are numbered each time that they're saved, and they *vouch for* a dropped drive while they say that it has missed no write.
 
 | About | Proved | Only tested |
 |-|-|-|
-| Layout | Each block has a place of its own: inside the drives, clear of the metadata, and not on its stripe's parity drive. The drives take turns to hold parity. A read or a write is refused unless it's whole blocks inside the array, and while the array runs, that check lets every such request through. | That a valid request goes on to succeed. |
-| Reading (rule 1) | If a stripe's parity matches its data, a read that succeeds gives that data, whichever drive is missing or fails. A missing chunk is the sum of the parity and each other chunk, counted once, whether it came from the same read or from its drive. No stripe is read from a missing drive, or from a spare that hasn't reached it. | That one failure never stops the array. |
-| Writing (rules 1, 4) | A write that succeeds leaves out none of its blocks. Each drive that a band changes, unless it's missing, is given its new audio or the new parity. That parity is right if the old one was. | That it changes no other block, that a drive may fail partway through a band, and that parity therefore matches from one write to the next. |
-| Marks (rule 2) | A write changes only stripes whose marks have been saved and flushed on every member. It marks no other region. `flush` flushes every member, then saves the table of lost blocks, and only then clears the marks. | That the marks are still there after a power cut. |
-| Recovery (rules 2, 4, 7) | `open` recovers before it returns, starting from the labels' marks. It revisits only the marked stripes, and loses no block outside them. Unless it has replayed a journal, it revisits all of them before the marks are cleared: each gets the parity of its data, or else its blocks on the missing drive are recorded as lost. | That no other block of a marked stripe is lost. That this is enough after a power cut. |
-| Lost blocks (rules 3, 22) | A read that includes one doesn't go to the drives. While the array is open, a block stays lost until a write to it succeeds. A flush saves each changed page of the table on every member. A spare is first given a table of the right size. No block outside the array is ever listed. The rule for copies that disagree lets no single one hide a loss, or among three or more, make one up. | That the saved table, and a spare's, name the right blocks. That `open` reads and counts the copies correctly, and mends a damaged one. |
-| Rebuilding (rules 4, 5) | A call that succeeds does just as many stripes as it was asked for, from where it left off, or finishes. The spare is given the sum of the other drives' chunks, and is flushed before the labels count them. | That it resumes after a restart. |
-| Trust (rule 6) | `open` goes by the newest label that it found. Except as a last resort, it uses a drive only if that label doesn't name it as missing, and the drive's own label is at most one generation older. It leaves no slot empty that has such a drive, unless that's labeled as a spare that was dropped. The labels name a dropped drive before the call goes on, and while the array is open, its slot is only filled by a spare with no stripes done, or by `take_back`. | That generations tell every stale drive apart, through interrupted saves. Opening again after a second failure. |
-| Taking a drive back (rules 6, 9, 20) | Before a write gives a drive any audio, the saved labels have stopped vouching for a missing drive. They never vouch for one while a region is marked. `take_back` flushes first, and only takes a drive that they vouch for, whose label has this array's id, the missing slot and a recent enough generation. That drive's label is written and flushed before the other labels say that it's back. A call that succeeds leaves the drive in use, and not as a spare. One that's refused with `:not_degraded`, `:drive_in_use` or `:needs_rebuild` writes nothing beyond its flush. | That a drive which missed a write is still refused after a restart. That one which missed nothing is accepted, and that unfinished spares and a slot's earlier drives aren't. Which problem is given, and that the array goes on working. Power cuts and failures during the call, and what it costs. |
-| The last resort (rules 6, 21) | `open` only uses the dropped drive if it passes `take_back`'s test of its label, and another slot has no drive to use. The array is then degraded, and that drive's label is written and flushed before the others'. | That the array opens whenever it should, that a drive which missed a write is never used, and that a slot never has two drives to take back. Power cuts and failures during that `open`. |
-| The latest `open` (rule 8) | When `open` takes the drives over, it adds to the array's count of openings before it writes their labels. A `DiskArray` passes its check that it's still running only if that count equals the one that it has stored. | That `open` writes nothing sooner. That each call begins with that check, so that an earlier value fails and writes nothing. |
-| Stopping (rule 23) | After any call on a value, its status is `:stopped` just if it was already, or that call failed with `:no_power`, `:too_many_failures` or `:opened_elsewhere`. | That a new value isn't stopped. |
-| Several arrays (rules 9 to 13) | An `open` that's given an id returns no array with another id. No call changes an array's id. | That it finds the array, which problem it gives otherwise, and that it writes to no other's drives. All of rules 9 to 12, which rest on the stamps. |
-| The journal (rule 16) | While there is one, no member is given a band until that's been added to the journal, unless its stripe's parity drive is missing. A record is flushed before the index is written. A flush goes to the members before it empties the journal. A replay reads no member, and writes only to marked stripes, and only bytes that it has just read from the journal. | The bytes of the records and the index, that a replay puts them all back in the right places, and that no block is therefore lost. That emptying the journal leaves no record, and that a full one never refuses a write. |
-| Losing the journal (rules 17, 18) | Dropping a dead journal neither stops the array nor changes its status. While the array is open, it then has none until one is attached. The search at `open` finds a journal only if the newest label says that there's one. It then finds only a drive that's labeled as this array's journal, and is at most one generation older. | That a stale journal is never replayed: `open` uses only the one that the search found, and a new one starts empty. That each failure and each damaged record is noticed, that the take goes on, and that losing a journal costs no more than having had none. |
-| Cost (rules 7, 19) | Writing full stripes reads nothing, with or without a journal. With no drive missing, the plan for a band's parity is the one with fewer reads. | How many blocks a journal adds. Speed and memory. |
-| Parity arithmetic | The loops that add up chunks (core/sums.stet) count each chunk exactly once, at every byte. | |
-| The rack | Its test for a block of zeros is exact, and so are its two loops that copy a block. It keeps no scheduled event whose time has passed. | All the rest, including that it reports every loss and frees its memory. |
+| Layout | Each block has its own place on the drives, and the drives take turns to hold parity. A read or a write is refused unless it's whole blocks inside the array. | A valid read or write goes on to succeed. |
+| Reading (rule 1) | If a stripe's parity matches its data, a read that succeeds gives that data, whichever drive is missing or fails. | One failure never stops the array. |
+| Writing (rules 1, 4) | A write that succeeds leaves out none of its blocks. Each working drive that it changes is given its new audio, or a parity that's right if the old one was. | No other block changes, and parity matches from one write to the next, even if a drive fails partway. |
+| Marks (rule 2) | A write marks just its own regions, and changes none until its mark is saved on every drive in use. `flush` flushes those drives, then saves the table of unknowable blocks, and only then clears the marks. | The marks are still there after a power cut. |
+| Recovery (rules 2, 4, 7) | `open` recovers before it returns. It revisits only marked stripes, and loses no block outside them. Unless it has used a journal, it gives each of them the parity of its data, or records the missing drive's blocks there as unknowable. | No other block of those stripes is lost, and this is enough after a power cut. |
+| Unknowable blocks (rules 3, 22) | While the array is open, such a block can't be read until a write to it succeeds. A flush saves the table's changes on every drive in use. No block outside the array is listed. The rule for copies that disagree lets no single one hide a loss, or among three or more, make one up. | The saved tables, including a spare's, name the right blocks. `open` reads and counts them correctly, and mends a damaged one. |
+| Rebuilding (rules 4, 5) | A call that succeeds does just the stripes that it was asked for, from where it left off, or finishes. The spare is given the chunks that make parity match, and is flushed before the labels count them. | A rebuild resumes after a restart. |
+| Outdated drives (rule 6) | `open` goes by the newest label that it found. Except as a last resort, it uses no drive that this names as missing, or whose own label is more than one save behind. The labels name a dropped drive before the call goes on. | The labels are found, read back as they were saved, and tell every outdated drive apart through interrupted saves. The array opens again after a second failure. |
+| Taking a drive back (rules 6, 9, 20, 21) | The labels stop vouching for a missing drive before a write gives any drive audio. `take_back` and the last resort only take a drive that the labels vouch for, and its own label is saved before the others say that it's back. The last resort needs another drive to be missing. A `take_back` that fails with `:not_degraded`, `:drive_in_use` or `:needs_rebuild` writes nothing beyond its flush. | The right drives are accepted and refused, even after a restart, and no place ever has two to take back. The right problem is given, the array goes on working, and faults during the call lose nothing. |
+| The latest `open` (rule 8) | `open` counts its opening before it saves the labels. A value only passes its check that it's still running if that count hasn't changed. | `open` writes nothing sooner, and each call begins with that check. |
+| Stopping (rule 23) | After a call, a value is `:stopped` just if it was already, or the call failed with one of the three problems that stop it. | A new value isn't stopped. |
+| Several arrays (rules 9 to 13) | `open(id)` returns no array with another id, and no call changes an id. | Everything else in those rules is only tested. |
+| The journal (rule 16) | While there is one, no other drive is given a write before it is, unless that stripe's parity drive is missing. A record is flushed before it's listed, and the other drives are flushed before the journal is emptied. Recovery from it writes only to marked stripes, and only what it has just read there. | The records hold the right bytes and go back to the right places, so no block is lost. Emptying leaves no record, and a full journal never refuses a write. |
+| Losing the journal (rules 17, 18) | Dropping a dead journal neither stops the array nor changes its status. `open` only finds one if the newest label has one, and the drive is labeled as this array's journal and is at most one save behind. | An outdated or damaged record is never used. Each failure is noticed, the take goes on, and it costs no more than having had no journal. |
+| Cost (rules 7, 19) | Writing full stripes reads nothing, with or without a journal. | The other costs, speed and memory are only measured. |
+| The rack | Its test for a block of zeros and its loops that copy a block are exact. It keeps no scheduled event whose time has passed. | Everything else is only tested, including that it reports every loss and frees its memory. |
 
-The claims on reading and writing are in core/stripes/, in the words of core/column.stet. The claims share a few small definitions with the code, which are only tested, such as the layout's sizes and offsets, which slot a stripe is missing (`missing_slot`), and which labels are a dropped spare's (`is_dropped_spare`). The claims about requests assume that a provider of `Drives` doesn't call back into the package.
+The proofs share a few small definitions with the code, and those are only tested. They include the sizes and offsets on a drive, which drive a stripe is missing, and which labels are a dropped spare's. The proofs also assume that a provider of `Drives` doesn't call back into the package.
 
-## What's checked at run time
-Indexes and sums that aren't proved safe, the sizes of buffers, and that each request to a drive is whole blocks. So is that a second failure stops the array before a stripe is worked out without it, and that the journal has room for each record that it's given. A check that fails is a panic, and it isn't proved that none can.
+Some things are checked as the program runs. These are the indexes and sums that aren't proved safe, the sizes of buffers, that each request is whole blocks, that a second failure stops the array before a stripe is worked out, and that the journal has room for each record. A check that fails is a panic, and it isn't proved that none can.
 
-## What's tested
-- On small arrays, the power is cut during every request of a recording, a recovery and a rebuild. Each drive fails during every request of a recording, for good or for just that request.
-- Any two drives fail at any request, and the array opens with the later one back. Drives come loose, are replaced or trade bays, and the power flickers, between two calls (tests/unnoticed.tests).
-- Random sessions with overlapping faults are compared with a plain model, which also checks which drives are used, how far a rebuild gets and how much recovery reads. They run on 3 to 10 drives, and meet short last regions, enlarged regions, a second page of lost blocks and rebuilds that pass checkpoints (tests/shapes.tests).
-- An earlier value meets every kind of call after an `open` that finished or was cut short (tests/reopening.tests). An array has to give the same answers with and without a second user, who meets its faults first (tests/bystanders.tests).
-- In random sessions, several users share a rack, take one another's drives and open their arrays again, through faults. Each has to get its own latest audio or an error, and after a flush its drives have to hold that audio (tests/crowd.tests).
-- With a journal, the power is cut during every request of a recording, a recovery, a rebuild, and of attaching and detaching it. The journal fails during every request of a take and a recovery, comes back stale, and has its index damaged (tests/journal_faults.tests). A bit is flipped in each of its blocks after random writes, and in each read of a recovery (tests/journal_damage.tests). Random sessions and crowds use journals too.
-- The power is cut, and each drive and the journal fail, during every request of `take_back` (tests/take_back_faults.tests). Random sessions check that it takes back the drives that missed nothing, and none that missed a write. Crowds offer it one another's drives.
-- The power is cut during every request of an `open` that takes a drive back. In random sessions of loose cables, rebuilds and interrupted calls, the array is opened with every choice of its drives, and has to give the latest audio or not open (tests/last_resort.tests).
-- One drive's table of lost blocks has a bit flipped or a page overwritten, in healthy, degraded and rebuilding arrays, and the next `open` may be cut short (tests/table_damage.tests).
-- Arrays are opened and used with each field of their labels forged (tests/forged.tests).
-- The simulator is compared with a plain version of itself, and the drives' bytes with those of an earlier version, whose journal is also replayed.
-- Scripts in test/ run sessions at full size, the widest array and the largest chunks, with and without a journal.
-
-Audio and parity on the members have no checksums, so damage to those wouldn't be noticed.
+The tests cover the rest in these ways.
+- On small arrays, the power is cut during every request of a recording, a recovery and a rebuild, with and without a journal. It's also cut throughout `take_back`, the last resort, and attaching or detaching a journal.
+- Each drive, and the journal, fails during every request of a recording, an `open` and `take_back`. Drives also fail in pairs, come loose and trade bays.
+- Random sessions on 3 to 10 drives, with overlapping faults, are compared with a plain model. In others, several users share a rack and take one another's drives, or the array is opened with every choice of its drives.
+- Labels are forged, and the journal and the table of unknowable blocks are damaged.
+- The rack is compared with a plain version of itself, and the drives' bytes with those of an earlier version.
+- The scripts in test/ run sessions at full size, and on the widest array and the largest chunks.
