@@ -14,7 +14,7 @@
 11. A rack may hold several arrays, all open at once, and each keeps every promise. Whatever else opens, creates or uses an array, I get my own latest audio or an error.
 12. A drive that's taken with `overwrite` counts as failed for the array that had it, which writes to it no more.
 13. Asking for an array by its id never gives me another, and writes to no other's drives.
-14. Ending without a flush counts as a power cut, and a spare counts as missing for the stripes that its rebuild hasn't reached. So without a journal, either can play its part in costing flushed blocks, though only in the marked regions (rule 3).
+14. Ending without a flush counts as a power cut, and a spare counts as missing for the stripes that its rebuild hasn't reached. So without a journal, both can lead to the loss that rule 3 describes, which is only in the marked regions.
 15. A block is never torn: a drive writes its 4,096 bytes whole or not at all. It may keep any of its unflushed blocks and lose the others.
 16. With a working journal, my flushed audio reads back exactly after a power cut and one drive failure together, and no block becomes unknowable. That holds whenever the drive failed, for a partly rebuilt spare, however often recovery is cut short, and for all that counts as a power cut. A full journal never refuses a write.
 17. A journal never gives me wrong or outdated audio, whatever its drive held before, whenever it fails or comes back, and even with one bit flipped. What a dropped journal holds is never used again, and a damaged record never reaches the other drives, unless a version without checksums left it.
@@ -27,15 +27,14 @@
 
 ## Other rules
 - An `open` has begun to write once it sends its first write, even if that fails. `:opened_elsewhere` then comes before any other problem, even one that had already stopped the earlier value.
-- A drive that fails one request, or is absent at `open`, is dropped. If it comes back, it can be used as a spare. If it was the spare, the rebuild starts again.
+- One failed request is enough to drop a drive. If it comes back, it can be used as a spare. If it was the spare, the rebuild starts again.
 - A dropped drive can still be taken back after a rebuild onto another drive has failed, but not once one has finished.
 - If another drive fails while `take_back` is saving the labels, the call succeeds, and the array is degraded without that one.
 - Rules 9 and 20 are about what follows the flush with which `take_back` begins. That flush writes to the drives in use, even if the call is then refused, and until it ends, earlier writes are at risk as in rule 14.
-- A second missing drive stops the array, reads included, even during a rebuild. The array opens again if that drive comes back, as if after a power cut, whichever of the two failures it met first.
-- A drive that's moved to another bay while the array is open counts as failed. So two that trade bays stop the array, and it opens again with both.
+- A second missing drive stops reads too, even during a rebuild. The array opens again if that drive comes back, as if after a power cut, whichever of the two failures it met first.
+- Two drives that trade bays while the array is open stop it, and it opens again with both.
 - A spare that's being rebuilt counts as a drive in use for rule 22, and the journal doesn't.
 - A read that includes an unknowable block reads nothing, and names the first such block.
-- Drives of another array are only erased with `overwrite`.
 - A `create` that's interrupted may leave labels but no array that opens. Create it again with `overwrite`. The drives that it had begun to erase count as taken, and the others don't. One whose old label survived is used again if its array is opened before dropping it.
 - The smallest drive sets the array's size. Regions are made larger than asked if there would be more than 32,000.
 - A label whose generation is 2^55 or more counts as damaged, so its drive is taken for a blank one. One just below that is taken as good, though the array then counts past the limit, and its labels are all damaged at the next `open`. Only a forged label gets there.
