@@ -122,6 +122,8 @@ fn Members.try_label_members(edit self, edit draft: [u8], turn: Turn) -> Bool {
   var is_intact = true
   for slot in 0..@bays.size {
     invariant is_intact == (@bays == old @bays)
+
+    // Nothing changes until a drive is dropped.
     invariant if is_intact { identical(self, old self) }
     invariant every other in 0..@bays.size {
       @bays[other] is none or @bays[other] == (old @bays)[other]

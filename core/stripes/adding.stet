@@ -62,6 +62,7 @@ pub fn add_others(
   layout = members.state.layout
   var count: Size = 0
   for chunk in 0..layout.data_chunks() {
+    // There are `count` operands that have been read and not yet added, and room for one more.
     invariant count < 3 and count * sum.size <= operands.size
     invariant every column: Column {
       if reads_agree(layout, column) {

@@ -70,7 +70,6 @@ proof fn recomputing_gives_parity(change: Change, terms: Terms, new_audio: [u8],
               }
     }
   } by {
-    columns_are_in_band(change)
     if change.has_terms(terms, column) { recomputing_works(change, change.others(), terms, column) }
   }
 }

@@ -165,13 +165,6 @@ proof fn piece_is_next(
   next_chunk_is_found(layout, first, chunk, done)
 }
 
-proof fn places_follow_chunks(layout: Layout, first: Size, column: Column) {
-  require column.stripe == first / layout.stripe_blocks()
-  claim every chunk in 0..layout.data_chunks() {
-    column.place_in(layout, chunk, first) == chunk_start(layout, first, chunk) + column.offset
-  }
-}
-
 proof fn piece_fits(piece: Piece, layout: Layout, first: Size, column: Column, into: [u8]) {
   require piece.is_of(layout, first, into.size),
     column.stripe == piece.stripe,
@@ -215,7 +208,6 @@ proof fn stripe_is_complete(
       column.is_in(layout, first, into)
     }
   } by {
-    places_follow_chunks(layout, first, column)
     if missing is some(piece) { piece_fits(piece, layout, first, column, partial) }
   }
 }
