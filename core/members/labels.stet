@@ -52,6 +52,13 @@ fn Members.save_with_spare_last(edit self, spare: Size) {
   claim if succeeds { @is_saved() }
   claim if succeeds { @is_one_save_after(old self) }
   claim if succeeds { Members.try_label_members(_, _, :only(spare)) returned _ }
+
+  // Unless every member has been given its label, another generation follows.
+  claim if succeeds and Members.save never called {
+    Members.try_label_members(_, _, :all_but(spare)) returned true
+      and Members.try_label_members(_, _, :only(spare)) returned true
+  }
+
   claim before Members.try_label_members(_, _, turn) {
     not turn.has(spare) or Members.try_label_members(_, _, :all_but(spare)) returned _
   }
@@ -92,6 +99,9 @@ fn Members.try_write_labels(edit self) -> Bool {
 type Turn = all | all_but(Size) | only(Size)
 
 fn Turn.has(self, slot: Size) -> Bool {
+  // The claims on the labels' order are stated with this, so a slip here mustn't go unnoticed.
+  claim result != (self == :all_but(slot) or (self is :only(other) and other != slot))
+
   match self {
     :all => true
     :all_but(other) => slot != other
@@ -101,6 +111,10 @@ fn Turn.has(self, slot: Size) -> Bool {
 
 // Makes a label of the draft for each of the turn's slots, writes it, and flushes every member.
 fn Members.try_label_members(edit self, edit draft: [u8], turn: Turn) -> Bool {
+  // The type says these too, but callers' proofs need them here.
+  claim @state.describes(@bays) and @state.is_consistent()
+  claim @state.has_journal == (@journal is not none)
+
   claim if succeeds { result == (@bays == old @bays) }
   claim if succeeds and result { identical(self, old self) }
   claim @state.generation == old @state.generation and @state.has_journal == old @state.has_journal
@@ -139,6 +153,14 @@ fn Members.try_label_members(edit self, edit draft: [u8], turn: Turn) -> Bool {
 
 // Ends a generation with the journal's label, so that's never newer than all of the members'.
 fn Members.try_finish_labels(edit self, edit draft: [u8], are_members_intact: Bool) -> Bool {
+  claim @bays == old @bays
+    and identical(@state, State { ..old @state, has_journal: @state.has_journal })
+  claim if succeeds {
+    result == (are_members_intact and @state.has_journal == old @state.has_journal)
+  }
+
+  claim if succeeds and result { @is_saved() }
+
   if @journal is some(journal) {
     label.set_slot(edit draft, journal_slot)
     journal.save_label(draft) catch fault {
